@@ -1,0 +1,119 @@
+// Exact geometry, in whole centimeters. x runs across the site, and y runs from the lift station
+// down the slope.
+
+pub data Point { x: Int, y: Int }
+pub Point is Ordered
+
+pub data Segment { from: Point, to: Point }
+
+pub fn Point.plus(self, offset: Point) -> Point { Point { x: @x + offset.x, y: @y + offset.y } }
+
+pub fn Point.minus(self, other: Point) -> Point { Point { x: @x - other.x, y: @y - other.y } }
+
+pub fn Point.dot(self, other: Point) -> Int { @x * other.x + @y * other.y }
+
+pub fn Point.cross(self, other: Point) -> Int { @x * other.y - @y * other.x }
+
+pub fn Point.distance_to(self, other: Point) -> F64 {
+  gap = other.minus(self)
+  F64(gap.dot(gap)).sqrt()
+}
+
+pub fn Segment.span(self) -> Point { @to.minus(@from) }
+
+pub fn Segment.length(self) -> F64 { @from.distance_to(@to) }
+
+pub fn Segment.middle(self) -> Point { @point_at(1, 2) }
+
+pub fn Segment.reversed(self) -> Segment { Segment { from: @to, to: @from } }
+
+// The direction that's square to the segment, on the left of someone who walks along it.
+pub fn Segment.left(self) -> Point { Point { x: @span().y, y: -@span().x } }
+
+// The point that's `part / whole` of the way along, to the nearest centimeter.
+pub fn Segment.point_at(self, part: Int, whole: Int) -> Point {
+  require whole > 0
+
+  Point {
+    x: @from.x + (2 * @span().x * part + whole).floor_div(2 * whole),
+    y: @from.y + (2 * @span().y * part + whole).floor_div(2 * whole),
+  }
+}
+
+pub fn Segment.has(self, point: Point) -> Bool {
+  (to_start, to_end) = (@from.minus(point), @to.minus(point))
+  to_start.cross(to_end) == 0 and to_start.dot(to_end) <= 0
+}
+
+// Where two segments cross like an X. It's none if they only touch, or lie along one line.
+pub fn Segment.crossing(self, other: Segment) -> Point? {
+  (start_side, end_side) = (other.side_of(@from), other.side_of(@to))
+  if start_side.sign() * end_side.sign() >= 0 { return none }
+  if @side_of(other.from).sign() * @side_of(other.to).sign() >= 0 { return none }
+  @point_at(start_side.abs(), start_side.abs() + end_side.abs())
+}
+
+fn Segment.side_of(self, point: Point) -> Int { @span().cross(point.minus(@from)) }
+
+// Whether all of the segment is at least `room` away from the point.
+pub fn Segment.is_clear_of(self, point: Point, room: Int) -> Bool {
+  (span, offset) = (@span(), point.minus(@from))
+  if offset.dot(span) <= 0 { return offset.dot(offset) >= room * room }
+  if offset.dot(span) >= span.dot(span) {
+    beyond = point.minus(@to)
+    return beyond.dot(beyond) >= room * room
+  }
+
+  span.cross(offset) * span.cross(offset) >= room * room * span.dot(span)
+}
+
+// This holds `is_clear_of` to its meaning. The point that's `part / whole` of the way along a clear
+// segment is at least `room` away. Both sides are scaled by `whole`, so nothing is rounded.
+pub proof fn clear_all_along(segment: Segment, point: Point, room: Int, part: Int, whole: Int) {
+  require segment.is_clear_of(point, room) and 0 <= part <= whole
+
+  spec x = part * (segment.to.x - segment.from.x) - whole * (point.x - segment.from.x)
+  spec y = part * (segment.to.y - segment.from.y) - whole * (point.y - segment.from.y)
+  claim x * x + y * y >= whole * whole * room * room
+
+  spec sx = segment.to.x - segment.from.x
+  spec sy = segment.to.y - segment.from.y
+  spec px = point.x - segment.from.x
+  spec py = point.y - segment.from.y
+  if px * sx + py * sy <= 0 {
+    nearest_at_end(sx, sy, px, py, room, part, whole)
+  } else if px * sx + py * sy >= sx * sx + sy * sy {
+    nearest_at_end(-sx, -sy, px - sx, py - sy, room, whole - part, whole)
+  } else {
+    nearest_at_side(sx, sy, px, py, room, part, whole)
+  }
+}
+
+// In these two, (sx, sy) is the segment's span, and (px, py) is the point as seen from its start.
+proof fn nearest_at_end(sx: Int, sy: Int, px: Int, py: Int, room: Int, part: Int, whole: Int) {
+  require px * sx + py * sy <= 0 and px * px + py * py >= room * room and 0 <= part <= whole
+
+  spec x = part * sx - whole * px
+  spec y = part * sy - whole * py
+  claim x * x + y * y >= whole * whole * room * room
+
+  prove part * whole * (px * sx + py * sy) <= 0
+  prove whole * whole * (px * px + py * py) >= whole * whole * (room * room)
+  prove (part * sx) * (part * sx) + (part * sy) * (part * sy) >= 0
+}
+
+proof fn nearest_at_side(sx: Int, sy: Int, px: Int, py: Int, room: Int, part: Int, whole: Int) {
+  spec size = sx * sx + sy * sy
+  spec side = sx * py - sy * px
+
+  require size > 0 and side * side >= room * room * size
+
+  spec x = part * sx - whole * px
+  spec y = part * sy - whole * py
+  claim x * x + y * y >= whole * whole * room * room
+
+  spec along = x * sx + y * sy
+  prove (x * x + y * y) * size == along * along + whole * whole * (side * side)
+  prove whole * whole * (side * side) >= whole * whole * (room * room * size)
+  prove (x * x + y * y) * size >= (whole * whole * room * room) * size
+}

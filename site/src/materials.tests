@@ -1,0 +1,55 @@
+import ./helpers { Sketch, at, line }
+
+fn counts(fences: [Segment]) -> (Int, Int) {
+  needed = needed_for(fences, 250)
+  (needed.posts.size, needed.nets.size)
+}
+
+expect counts([]) == (0, 0)
+expect counts([line(0, 0, 5, 0)]) == (3, 2)
+expect counts([line(0, 0, 5.5, 0)]) == (4, 3)
+expect needed_for([line(0, 0, 6, 0)], 250).posts == [at(0, 0), at(2, 0), at(4, 0), at(6, 0)]
+
+test "a corner post is counted once" {
+  expect counts([line(0, 0, 5, 0), line(5, 5, 5, 0)]) == (5, 4)
+}
+
+test "a fence that ends on another shares a post with it" {
+  expect counts([line(0, 0, 5, 0), line(2.5, 0, 2.5, 2)]) == (4, 3)
+
+  // Here the joint leaves 1 m on one side and 4 m on the other, which takes two nets.
+  expect counts([line(0, 0, 5, 0), line(1, 0, 1, 2)]) == (5, 4)
+}
+
+test "fences that cross share a post" {
+  expect counts([line(0, 0, 3, 3), line(0, 3, 3, 0)]) == (5, 4)
+}
+
+test "fences that overlap share their posts and nets" {
+  expect counts([line(0, 0, 7, 0), line(7, 0, 0, 0)]) == (4, 3)
+  expect counts([line(0, 0, 5, 0), line(7.5, 0, 2.5, 0)]) == (4, 3)
+}
+
+test "a run lists only what the fences before it haven't set out" {
+  needed = needed_for([line(0, 0, 5, 0), line(5, 0, 5, 2), line(0, 0, 5, 0)], 250)
+  expect needed.runs.map(run => (run.posts, run.nets)) == [(3, 2), (1, 1), (0, 0)]
+}
+
+fn fences_of(sketches: [Sketch]) -> List<Segment> {
+  sketches.map(sketch => sketch.segment()).filter(fence => fence.from != fence.to)
+}
+
+test "every net hangs between two posts, and is long enough" (sketches: List<Sketch>) {
+  needed = needed_for(fences_of(sketches), 250)
+  for net in needed.nets {
+    expect needed.posts.has(net.from) and needed.posts.has(net.to)
+
+    // Posts are placed to the nearest centimeter.
+    expect net.length() < 252.0
+  }
+}
+
+test "drawing every fence again, backward, takes nothing more" (sketches: List<Sketch>) {
+  fences = fences_of(sketches)
+  expect counts(fences.map(fence => fence.reversed()).reversed() + fences) == counts(fences)
+}
