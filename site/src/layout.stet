@@ -1,0 +1,121 @@
+// What stands on the snow: fences, the lift's gates and the entrances to the lanes.
+import json { Json }
+import ./geometry { Point, Segment }
+
+// Everything is set out on a grid of this many centimeters.
+pub const grid = 50
+pub const max_fences = 300
+pub const max_gates = 12
+
+pub type Meters = Int where 10 <= it <= 48, "Give a whole number from 10 to 48."
+pub type Arrivals = Int where 0 <= it <= 4000, "Give a whole number from 0 to 4000."
+
+// The sign that stands at an entrance. Its skiers are drawn in its color.
+pub table Sign | letter: Str {
+  a            | "A"
+  b            | "B"
+  c            | "C"
+  d            | "D"
+  e            | "E"
+  f            | "F"
+}
+
+// Skiers cross the line toward its left, and `arrivals` of them come in an hour.
+pub data Entrance { key sign: Sign, name: Text = "", line: Segment, arrivals: Arrivals = 600 }
+
+// The lift station runs along the top of the site, and each gate is an opening in it.
+pub data Layout {
+  width: Meters = 32,
+  depth: Meters = 22,
+  fences: List<Segment> = [],
+  gates: List<Segment> = [],
+  entrances: List<Entrance> = [],
+}
+
+pub Layout is Json
+
+// Each case has a position in the layout's list of that kind.
+pub type Piece = fence(Size) | gate(Size) | entrance(Size)
+
+pub fn Layout.far_corner(self) -> Point { Point { x: @width * 100, y: @depth * 100 } }
+
+pub fn Layout.lines(self) -> List<Segment> {
+  @fences + @gates + @entrances.map(entrance => entrance.line)
+}
+
+// Whether this could be set out on the site.
+pub fn Layout.is_sound(self) -> Bool {
+  @fences.size <= max_fences
+    and @gates.size <= max_gates
+    and @fences.all(fence => @has_room_for(fence))
+    and @gates.all(gate => @has_room_for(gate) and gate.from.y == 0 and gate.to.y == 0)
+    and @entrances.all(entrance => @has_room_for(entrance.line))
+    and @entrances.all(entrance => @entrances.count(other => other.sign == entrance.sign) == 1)
+}
+
+fn Layout.has_room_for(self, line: Segment) -> Bool {
+  line.from != line.to and @is_on_grid(line.from) and @is_on_grid(line.to)
+}
+
+fn Layout.is_on_grid(self, point: Point) -> Bool {
+  0 <= point.x <= @width * 100
+    and 0 <= point.y <= @depth * 100
+    and point.x % grid == 0
+    and point.y % grid == 0
+}
+
+pub fn Layout.free_sign(self) -> Sign? {
+  Sign.all.first_where(sign => not @entrances.any(entrance => entrance.sign == sign))
+}
+
+pub fn Layout.line_of(self, piece: Piece) -> Segment? {
+  match piece {
+    :fence(index) => @fences.get(index)
+    :gate(index) => @gates.get(index)
+    :entrance(index) => @entrances.get(index)?.line
+  }
+}
+
+pub fn Layout.with_line(self, piece: Piece, line: Segment) -> Layout {
+  var changed = self
+  match piece {
+    :fence(index) => changed.fences[index] = line
+    :gate(index) => changed.gates[index] = line
+    :entrance(index) => changed.entrances[index].line = line
+  }
+
+  changed
+}
+
+pub fn Layout.without(self, piece: Piece) -> Layout {
+  var changed = self
+  match piece {
+    :fence(index) => _ = changed.fences.remove(index)
+    :gate(index) => _ = changed.gates.remove(index)
+    :entrance(index) => _ = changed.entrances.remove(index)
+  }
+
+  changed
+}
+
+// Each place where a fence, a gate or an entrance ends, once.
+pub fn Layout.ends(self) -> List<Point> {
+  Set.of(@lines().flat_map(line => [line.from, line.to])).keys()
+}
+
+// The stretches of the station's front that have no gate. Nobody can ski through them.
+pub fn Layout.station_walls(self) -> List<Segment> {
+  var walls = List<Segment>(), x = 0
+  for gate in @gates.sorted_by(gate => min(gate.from.x, gate.to.x)) {
+    opens_at = min(gate.from.x, gate.to.x)
+    if x < opens_at { walls.push(along_station(x, opens_at)) }
+    x = max(x, max(gate.from.x, gate.to.x))
+  }
+
+  if x < @far_corner().x { walls.push(along_station(x, @far_corner().x)) }
+  walls
+}
+
+pub fn along_station(from_x: Int, to_x: Int) -> Segment {
+  Segment { from: Point { x: from_x, y: 0 }, to: Point { x: to_x, y: 0 } }
+}

@@ -1,0 +1,23 @@
+// All that's saved about a morning's setup.
+import json { Json }
+import ./layout { Layout }
+import ./materials { NetLength }
+
+// In people an hour.
+pub type LiftRate = Int where 300 <= it <= 6000, "Give a whole number from 300 to 6000."
+pub type RushMinutes = Int where 5 <= it <= 90, "Give a whole number from 5 to 90."
+
+pub data Plan {
+  title: Text = "",
+  layout: Layout,
+  lift_rate: LiftRate = 2400,
+  rush_minutes: RushMinutes = 30,
+  net_length: NetLength = 250,
+} where layout.is_sound()
+
+pub Plan is Json
+
+// It's none if the layout couldn't be set out.
+pub fn Plan.with_layout(self, layout: Layout) -> Plan? {
+  if layout.is_sound() { Plan { ..self, layout } } else { none }
+}
