@@ -1,5 +1,6 @@
 // Tests give positions in meters, as the page shows them.
 import ./geometry { Point, Segment }
+import ./layout { Entrance, Layout }
 
 pub fn at(x: F64, y: F64) -> Point {
   Point { x: (x * 100.0).round().to_int_clamped(), y: (y * 100.0).round().to_int_clamped() }
@@ -18,5 +19,36 @@ pub fn Sketch.segment(self, scale: Int = 100) -> Segment {
   Segment {
     from: Point { x: @x1 * scale, y: @y1 * scale },
     to: Point { x: @x2 * scale, y: @y2 * scale },
+  }
+}
+
+// A lane that runs straight up to its own gate, with its left fence at `x`.
+pub fn straight_lane(width: F64, length: F64, x: F64 = 4.0) -> Layout {
+  Layout {
+    width: 12,
+    depth: 12,
+    fences: [line(x, 0, x, length), line(x + width, 0, x + width, length)],
+    gates: [line(x, 0, x + width, 0)],
+    entrances: [Entrance { sign: :a, line: line(x, length, x + width, length) }],
+  }
+}
+
+pub fn with_fences(layout: Layout, fences: List<Segment>) -> Layout {
+  Layout { ..layout, fences: layout.fences + fences }
+}
+
+// Fences scattered over a small site, between three entrances and two gates.
+pub fn scattered(sketches: [Sketch]) -> Layout {
+  fences = sketches[..min(sketches.size, 8)].map(sketch => sketch.segment(scale: 150))
+  Layout {
+    width: 10,
+    depth: 10,
+    fences: fences.filter(fence => fence.from != fence.to),
+    gates: [line(1.5, 0, 3, 0), line(6, 0, 7.5, 0)],
+    entrances: [
+      Entrance { sign: :a, line: line(0, 9, 3, 9), arrivals: 2000 },
+      Entrance { sign: :b, line: line(3, 9, 4.5, 9), arrivals: 300 },
+      Entrance { sign: :c, line: line(7.5, 9, 9, 7.5), arrivals: 1500 },
+    ],
   }
 }
