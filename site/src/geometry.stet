@@ -67,6 +67,15 @@ pub fn Segment.is_clear_of(self, point: Point, room: Int) -> Bool {
   span.cross(offset) * span.cross(offset) >= room * room * span.dot(span)
 }
 
+// Whether two segments stay at least `room` apart.
+pub fn Segment.keeps_from(self, other: Segment, room: Int) -> Bool {
+  @is_clear_of(other.from, room)
+    and @is_clear_of(other.to, room)
+    and other.is_clear_of(@from, room)
+    and other.is_clear_of(@to, room)
+    and @crossing(other) is none
+}
+
 // This holds `is_clear_of` to its meaning. The point that's `part / whole` of the way along a clear
 // segment is at least `room` away. Both sides are scaled by `whole`, so nothing is rounded.
 pub proof fn clear_all_along(segment: Segment, point: Point, room: Int, part: Int, whole: Int) {

@@ -39,3 +39,9 @@ test "clearance agrees with a walk along the segment" (sketch: Sketch, x: Peg, y
   expect fence.is_clear_of(point, max(nearest.to_int_clamped() - 2, 0))
   expect not fence.is_clear_of(point, nearest.to_int_clamped() + 2)
 }
+
+test "segments that cross don't keep apart, however far off their ends are" {
+  expect line(0, 0, 4, 0).keeps_from(line(2, 0.5, 2, 3), 50)
+  expect not line(0, 0, 4, 0).keeps_from(line(2, 0.4, 2, 3), 50)
+  expect not line(0, 0, 4, 0).keeps_from(line(2, -3, 2, 3), 50)
+}

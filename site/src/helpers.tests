@@ -1,6 +1,6 @@
 // Tests give positions in meters, as the page shows them.
 import ./geometry { Point, Segment }
-import ./layout { Entrance, Layout }
+import ./layout { Arrivals, Entrance, Layout }
 
 pub fn at(x: F64, y: F64) -> Point {
   Point { x: (x * 100.0).round().to_int_clamped(), y: (y * 100.0).round().to_int_clamped() }
@@ -49,6 +49,31 @@ pub fn scattered(sketches: [Sketch]) -> Layout {
       Entrance { sign: :a, line: line(0, 9, 3, 9), arrivals: 2000 },
       Entrance { sign: :b, line: line(3, 9, 4.5, 9), arrivals: 300 },
       Entrance { sign: :c, line: line(7.5, 9, 9, 7.5), arrivals: 1500 },
+    ],
+  }
+}
+
+// Three lanes that are each a meter wide. A joins the main lane from the side 4 m before the gate,
+// and B does 8 m before it, while C comes straight up from behind.
+pub fn comb(a: Arrivals, b: Arrivals, c: Arrivals) -> Layout {
+  Layout {
+    width: 12,
+    depth: 16,
+    fences: [
+      line(8, 0, 8, 14),
+      line(7, 0, 7, 3.5),
+      line(7, 4.5, 7, 7.5),
+      line(7, 8.5, 7, 14),
+      line(7, 3.5, 1.5, 3.5),
+      line(7, 4.5, 1.5, 4.5),
+      line(7, 7.5, 3.5, 7.5),
+      line(7, 8.5, 3.5, 8.5),
+    ],
+    gates: [line(7, 0, 8, 0)],
+    entrances: [
+      Entrance { sign: :a, line: line(1.5, 3.5, 1.5, 4.5), arrivals: a },
+      Entrance { sign: :b, line: line(3.5, 7.5, 3.5, 8.5), arrivals: b },
+      Entrance { sign: :c, line: line(7, 14, 8, 14), arrivals: c },
     ],
   }
 }

@@ -1,0 +1,63 @@
+import ./helpers { Sketch, at, comb, line, scattered, straight_lane, with_fences }
+import ./layout { Entrance }
+
+fn capacity(layout: Layout) -> Int { survey(layout).capacity() }
+
+test "a straight lane holds its whole rows times the people abreast" {
+  expect [0.5, 1.0, 1.5, 2.0, 2.5, 3.0].map(width => capacity(straight_lane(width, 9)))
+    == [0, 5, 10, 10, 15, 20]
+  expect capacity(straight_lane(1.5, 8.5)) == 8
+  expect capacity(straight_lane(1.5, 1.5)) == 0
+}
+
+test "a slanting lane holds as many as a straight one of its size" {
+  // It's 2.12 m wide and about 10 m long, which is five rows of two.
+  slanting = Layout {
+    fences: [line(1, 0, 9, 8), line(4, 0, 10.5, 6.5)],
+    gates: [line(1, 0, 4, 0)],
+    entrances: [Entrance { sign: :a, line: line(9, 8, 10.5, 6.5) }],
+  }
+
+  expect capacity(slanting) == 10
+}
+
+test "a lane that's pinched or fenced off holds nobody, even where it's wide" {
+  expect capacity(with_fences(straight_lane(2, 9), [line(4, 1, 5.5, 1)])) == 0
+  expect capacity(with_fences(straight_lane(2, 9), [line(4, 1, 6, 1)])) == 0
+  expect capacity(Layout { ..straight_lane(2, 9), gates: [] }) == 0
+}
+
+test "a dead end off a lane adds nothing" {
+  expect capacity(comb(0, 0, 0).without(:entrance(0)))
+    == capacity(with_fences(comb(0, 0, 0), [line(7, 3.5, 7, 4.5)]))
+}
+
+test "open snow isn't a lane" {
+  expect capacity(Layout { ..straight_lane(2, 9), fences: [] }) == 0
+  expect capacity(straight_lane(2, 9).without(:fence(0))) == 0
+}
+
+test "lanes end where they merge" {
+  maze = survey(comb(0, 0, 0))
+  expect maze.lanes.map(lane => (lane.entrances, lane.into, lane.spots.size))
+    == [([0, 1, 2], none, 2), ([0], 0, 3), ([1, 2], 0, 2), ([1], 2, 2), ([2], 2, 3)]
+  expect maze.lanes[0].back().distance_to(at(7.5, 4)) <= 50.0
+  expect maze.feeders(none) == [0] and maze.feeders(2) == [3, 4]
+  expect maze.lanes_from(1) == [0, 2, 3]
+}
+
+test "an entrance has lanes just when it's open, and their spots are by their paths" (
+  sketches: List<Sketch>,
+) {
+  set_time_limit(120s)
+  maze = survey(scattered(sketches))
+  for entrance, route in maze.routes {
+    expect maze.lanes_from(entrance).is_empty() == (route is not :open(_))
+  }
+
+  for lane in maze.lanes {
+    for spot in lane.spots {
+      expect lane.path.any(point => point.distance_to(spot.line.middle()) <= 300.0)
+    }
+  }
+}

@@ -1,0 +1,108 @@
+// Stands people on skis in a lane, a row at a time. A lane holds as many as there are spots.
+import ./center_line { CenterLine }
+import ./geometry { Point, Segment }
+import ./terrain { reach }
+import ./vector { Vector }
+
+// A row takes a pair of skis and a hand's breadth, and each person in it takes a file this wide.
+pub const row_length = 180
+pub const file_width = 75
+
+// A spot is the snow within `half_width` of a line, which runs from the tails toward the tips.
+const half_line = 60.0
+const half_width = 25
+
+const shuffle = 10.0
+
+// This keeps a float's rounding from costing a lane of just the right size a row or a file.
+const slack = 0.5
+
+pub data Spot { line: Segment }
+
+pub fn Spot.new(middle: Vector, heading: Vector) -> Spot {
+  (tail, tip) = (middle.minus(heading.times(half_line)), middle.plus(heading.times(half_line)))
+  Spot { line: Segment { from: tail.rounded(), to: tip.rounded() } }
+}
+
+pub fn Spot.is_clear_of(self, fence: Segment) -> Bool { @line.keeps_from(fence, half_width) }
+
+pub fn Spot.is_apart_from(self, other: Spot) -> Bool {
+  @line.keeps_from(other.line, 2 * half_width)
+}
+
+// Everyone has their skis clear of the fences and of everyone else.
+pub spec fn all_have_room(spots: [Spot], fences: [Segment]) -> Bool {
+  every later in 0..spots.size {
+    (every fence in fences { spots[later].is_clear_of(fence) })
+      and every earlier in 0..later { spots[later].is_apart_from(spots[earlier]) }
+  }
+}
+
+// Adds to `taken` the spots along a path that no earlier lane has used, from the front backward.
+pub fn fill(edit taken: List<Spot>, path: [Point], fences: [Segment]) -> List<Spot> {
+  claim taken == old taken + result
+  claim if all_have_room(old taken, fences) { all_have_room(taken, fences) }
+
+  center_line = CenterLine(path)
+  length = center_line.length()
+  var added = List<Spot>(), used = 0.0
+  while used + F64(row_length) <= length + slack {
+    invariant taken == old taken + added
+    invariant if all_have_room(old taken, fences) { all_have_room(taken, fences) }
+
+    row = keep_free(edit taken, row_at(center_line, used + F64(row_length) / 2.0, fences), fences)
+
+    // Where nobody can stand, as in the mouth of a merge, the row moves back a little.
+    used += if row.is_empty() { shuffle } else { F64(row_length) }
+    added.extend(row)
+  }
+
+  added
+}
+
+fn keep_free(edit taken: List<Spot>, row: [Spot], fences: [Segment]) -> List<Spot> {
+  claim taken == old taken + result
+  claim if all_have_room(old taken, fences) { all_have_room(taken, fences) }
+
+  var added = List<Spot>()
+  for spot in row {
+    invariant if all_have_room(old taken, fences) { all_have_room(taken, fences) }
+
+    if is_free(spot, taken, fences) {
+      taken.push(spot)
+      added.push(spot)
+    }
+  }
+
+  added
+}
+
+fn is_free(spot: Spot, taken: [Spot], fences: [Segment]) -> Bool {
+  claim if result {
+    (every fence in fences { spot.is_clear_of(fence) })
+      and every other in taken { spot.is_apart_from(other) }
+  }
+
+  fences.all(fence => spot.is_clear_of(fence)) and taken.all(other => spot.is_apart_from(other))
+}
+
+// How far it is across a lane at its middle, or none if it hasn't a fence on each side there.
+pub fn width_at(middle: Vector, heading: Vector, fences: [Segment]) -> F64? {
+  near = fences.map(fence => middle.way_to(fence)).filter(way => way.length() <= F64(reach))
+  for side in [heading.left(), heading.left().times(-1.0)] {
+    if not near.any(way => way.unit().dot(side) > 0.3) { return none }
+  }
+
+  2.0 * try near.map(way => way.length()).min()
+}
+
+// As many as fit abreast, spread evenly across the lane.
+fn row_at(center_line: CenterLine, distance: F64, fences: [Segment]) -> List<Spot> {
+  (middle, heading) = (center_line.point_at(distance), center_line.heading_at(distance))
+  width = width_at(middle, heading, fences) else return []
+  abreast = ((width + slack) / F64(file_width)).floor().to_int_clamped()
+  List.filled_by(abreast, file => {
+    offset = width * (0.5 - (F64(file) + 0.5) / F64(abreast))
+    Spot(middle.plus(heading.left().times(offset)), heading)
+  })
+}
