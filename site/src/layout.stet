@@ -26,7 +26,7 @@ pub data Entrance { key sign: Sign, name: Text = "", line: Segment, arrivals: Ar
 // The lift station runs along the top of the site, and each gate is an opening in it.
 pub data Layout {
   width: Meters = 32,
-  depth: Meters = 22,
+  depth: Meters = 20,
   fences: List<Segment> = [],
   gates: List<Segment> = [],
   entrances: List<Entrance> = [],

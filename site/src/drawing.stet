@@ -1,0 +1,108 @@
+// The layers of the measured plan, which the board and the printed sheet share. They draw in
+// centimeters.
+import ./center_line { CenterLine }
+import ./frame { placed, polyline, station_depth }
+import ./geometry { Point, Segment }
+import ./layout { Entrance, Layout }
+import ./maze { Lane, Maze }
+import ./vector { Vector }
+import ./wording
+
+pub view Line(along: Segment, ...line) {
+  <line x1={along.from.x} y1={along.from.y} x2={along.to.x} y2={along.to.y} .../>
+}
+
+pub view Ground(layout: Layout) {
+  corner = layout.far_corner()
+
+  <g class="ground">
+    <rect width={corner.x} height={corner.y}/>
+    for meter in 0..=layout.width {
+      <line class.major={meter % 5 == 0} x1={meter * 100} x2={meter * 100} y2={corner.y + 20}/>
+      if meter % 5 == 0 {
+        <text x={meter * 100} y={corner.y + 65}>"{meter} m"</text>
+      }
+    }
+    for meter in 1..=layout.depth {
+      <line class.major={meter % 5 == 0} x1="-20" x2={corner.x} y1={meter * 100} y2={meter * 100}/>
+      if meter % 5 == 0 { <text x="-72" y={meter * 100}>"{meter} m"</text> }
+    }
+  </g>
+}
+
+pub view Station(layout: Layout, lift_rate: Int) {
+  (width, cable) = (layout.far_corner().x, -170)
+
+  <g class="station">
+    <rect class="building" y={-station_depth} width={width} height={station_depth} rx="16"/>
+    <path class="cable" d="M 0 {cable} H {width}"/>
+    for chair in 0..width / 400 {
+      <g class="chair" transform="translate({200 + chair * 400} {cable})">
+        <rect x="-22" y="-52" width="44" height="104" rx="12"/>
+        <path d="M -22 -26 h 44 M -22 0 h 44 M -22 26 h 44"/>
+      </g>
+    }
+    <text x={width - 30} y="-55">"Lift · {lift_rate.with_commas()} an hour"</text>
+    for index, gate in layout.gates key index {
+      left = min(gate.from.x, gate.to.x)
+      <g class="gate">
+        <rect x={left + 6} y="-95" width={gate.span().x.abs() - 12} height="95" rx="10"/>
+        <path d="M {gate.middle().x - 16} -38 l 16 -18 l 16 18"/>
+      </g>
+    }
+  </g>
+}
+
+pub view Fences(fences: [Segment], posts: [Point]) {
+  <g class="fences">
+    for index, fence in fences key index { <Line along={fence}/> }
+    for index, post in posts key index { <circle cx={post.x} cy={post.y} r="11"/> }
+  </g>
+}
+
+pub view Entrances(entrances: [Entrance]) {
+  for entrance in entrances {
+    (middle, heading) = (Vector.of(entrance.line.middle()), Vector.of(entrance.line.left()).unit())
+    <g class="entrance sign-{entrance.sign.name}">
+      <Line along={entrance.line}/>
+      <g transform={placed(middle, heading)}>
+        <path d="M 30 -28 L 72 0 L 30 28 Z"/>
+        <circle r="42"/>
+      </g>
+      <text x={middle.x} y={middle.y}>{entrance.sign.letter}</text>
+    </g>
+  }
+}
+
+// The line down each lane, and a pair of tracks wherever someone can stand.
+pub view Tracks(layout: Layout, maze: Maze) {
+  for index, lane in maze.lanes key index {
+    <g
+      class="lane sign-{layout.entrances[lane.entrances[0]].sign.name}"
+      class.shared={lane.starts_at_merge()}
+    >
+      <polyline points={polyline(CenterLine(lane.path).points)}/>
+      for place, spot in lane.spots key place { <Line class="spot" along={spot.line}/> }
+    </g>
+  }
+}
+
+pub view LaneLabels(layout: Layout, maze: Maze) {
+  for index, lane in maze.lanes key index {
+    center_line = CenterLine(lane.path)
+    <Tag
+      class="lane-tag"
+      at={center_line.point_at(center_line.length() / 2.0)}
+      text="{wording.lane_name(layout, lane)} · {lane.spots.size}"
+    />
+  }
+}
+
+// A few words on a rounded plate.
+pub view Tag(at: Vector, text: Str, ...g) {
+  width = text.char_count() * 22 + 44
+  <g class="tag" transform="translate({at.x.to_fixed(0)} {at.y.to_fixed(0)})" ...>
+    <rect x={-width / 2} y="-32" width={width} height="64" rx="32"/>
+    <text>{text}</text>
+  </g>
+}

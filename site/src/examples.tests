@@ -1,0 +1,23 @@
+import ./flows
+import ./maze { survey }
+
+fn turns_in(example: Example) -> List<Int> {
+  maze = survey(example.plan().layout)
+  List.filled_by(maze.routes.size, entrance => flows.one_turn_in(maze, entrance))
+}
+
+expect turns_in(:side_entry) == [2, 4, 4]
+expect turns_in(:three_abreast) == [3, 3, 3]
+expect turns_in(:ski_school) == [8, 8, 8, 8, 2]
+
+test "the finished examples are closed, and all their lanes are open" {
+  for example in [Example.side_entry, :three_abreast, :ski_school] {
+    maze = survey(example.plan().layout)
+    expect maze.shortcut is none and maze.routes.all(route => route is :open(_))
+  }
+}
+
+test "Three faults has one of each" {
+  maze = survey(Example.three_faults.plan().layout)
+  expect maze.routes is [:too_narrow(_, _), :open(_), :no_gate] and maze.shortcut is not none
+}

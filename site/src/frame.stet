@@ -1,0 +1,33 @@
+// The part of the world that a drawing shows: the site, the station above it, and rulers.
+import ./geometry { Point }
+import ./layout { Layout }
+import ./vector { Vector }
+
+const margin = 130
+const right_margin = 50
+
+pub const station_depth = 260
+
+pub data Frame { left: Int, top: Int, width: Int, height: Int }
+
+pub fn Frame.of(layout: Layout) -> Frame {
+  Frame {
+    left: -margin,
+    top: -station_depth,
+    width: margin + layout.far_corner().x + right_margin,
+    height: station_depth + layout.far_corner().y + margin,
+  }
+}
+
+pub fn Frame.view_box(self) -> Text { "{@left} {@top} {@width} {@height}" }
+
+pub fn polyline(points: [Vector]) -> Text {
+  points.map(point => "{point.x.to_fixed(0)},{point.y.to_fixed(0)}").join(" ")
+}
+
+// An SVG transform that puts the origin at `middle`, with the x axis along `heading`.
+pub fn placed(middle: Vector, heading: Vector) -> Text {
+  "translate({middle.x.to_fixed(0)} {middle.y.to_fixed(0)}) rotate({degrees(heading).to_fixed(0)})"
+}
+
+pub fn degrees(heading: Vector) -> F64 { heading.y.atan2(heading.x).to_degrees() }
