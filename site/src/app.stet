@@ -23,7 +23,7 @@ view Page() {
         posts={materials.needed_for(@plan.layout.fences, 250).posts}
       />
       <drawing.Entrances entrances={@plan.layout.entrances}/>
-      <drawing.LaneLabels layout={@plan.layout} maze={@maze}/>
+      <drawing.LaneLabels maze={@maze}/>
     </svg>
   </main>
 }

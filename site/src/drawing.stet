@@ -6,7 +6,6 @@ import ./geometry { Point, Segment }
 import ./layout { Entrance, Layout }
 import ./maze { Lane, Maze }
 import ./vector { Vector }
-import ./wording
 
 pub view Line(along: Segment, ...line) {
   <line x1={along.from.x} y1={along.from.y} x2={along.to.x} y2={along.to.y} .../>
@@ -87,13 +86,13 @@ pub view Tracks(layout: Layout, maze: Maze) {
   }
 }
 
-pub view LaneLabels(layout: Layout, maze: Maze) {
+pub view LaneLabels(maze: Maze) {
   for index, lane in maze.lanes key index {
     center_line = CenterLine(lane.path)
     <Tag
       class="lane-tag"
       at={center_line.point_at(center_line.length() / 2.0)}
-      text="{wording.lane_name(layout, lane)} · {lane.spots.size}"
+      text="{lane.spots.size}"
     />
   }
 }

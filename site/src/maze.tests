@@ -39,8 +39,10 @@ test "open snow isn't a lane" {
 
 test "lanes end where they merge" {
   maze = survey(comb(0, 0, 0))
+
+  // The lane between the merges is 4 m long, but the tips of A's first skier take up half a meter.
   expect maze.lanes.map(lane => (lane.entrances, lane.into, lane.spots.size))
-    == [([0, 1, 2], none, 2), ([0], 0, 3), ([1, 2], 0, 2), ([1], 2, 2), ([2], 2, 3)]
+    == [([0, 1, 2], none, 2), ([0], 0, 3), ([1, 2], 0, 1), ([1], 2, 2), ([2], 2, 3)]
   expect maze.lanes[0].back().distance_to(at(7.5, 4)) <= 50.0
   expect maze.feeders(none) == [0] and maze.feeders(2) == [3, 4]
   expect maze.lanes_from(1) == [0, 2, 3]

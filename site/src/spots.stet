@@ -1,4 +1,4 @@
-// Stands people on skis in a lane, a row at a time. A lane holds as many as there are spots.
+// Stands people on skis in a lane. A lane holds as many as there are spots.
 import ./center_line { CenterLine }
 import ./geometry { Point, Segment }
 import ./terrain { reach }
@@ -8,11 +8,13 @@ import ./vector { Vector }
 pub const row_length = 180
 pub const file_width = 75
 
-// A spot is the snow within `half_width` of a line, which runs from the tails toward the tips.
-const half_line = 60.0
-const half_width = 25
+// A spot is a line from the tails toward the tips, with room round it. The line and the gap to the
+// next person make up a row's length.
+const half_line = 65.0
+const gap_to_skier = 50
+const gap_to_fence = 20
 
-const shuffle = 10.0
+const shuffle = 10
 
 // This keeps a float's rounding from costing a lane of just the right size a row or a file.
 const slack = 0.5
@@ -24,11 +26,9 @@ pub fn Spot.new(middle: Vector, heading: Vector) -> Spot {
   Spot { line: Segment { from: tail.rounded(), to: tip.rounded() } }
 }
 
-pub fn Spot.is_clear_of(self, fence: Segment) -> Bool { @line.keeps_from(fence, half_width) }
+pub fn Spot.is_clear_of(self, fence: Segment) -> Bool { @line.keeps_from(fence, gap_to_fence) }
 
-pub fn Spot.is_apart_from(self, other: Spot) -> Bool {
-  @line.keeps_from(other.line, 2 * half_width)
-}
+pub fn Spot.is_apart_from(self, other: Spot) -> Bool { @line.keeps_from(other.line, gap_to_skier) }
 
 // Everyone has their skis clear of the fences and of everyone else.
 pub spec fn all_have_room(spots: [Spot], fences: [Segment]) -> Bool {
@@ -43,29 +43,9 @@ pub fn fill(edit taken: List<Spot>, path: [Point], fences: [Segment]) -> List<Sp
   claim taken == old taken + result
   claim if all_have_room(old taken, fences) { all_have_room(taken, fences) }
 
-  center_line = CenterLine(path)
-  length = center_line.length()
-  var added = List<Spot>(), used = 0.0
-  while used + F64(row_length) <= length + slack {
-    invariant taken == old taken + added
-    invariant if all_have_room(old taken, fences) { all_have_room(taken, fences) }
-
-    row = keep_free(edit taken, row_at(center_line, used + F64(row_length) / 2.0, fences), fences)
-
-    // Where nobody can stand, as in the mouth of a merge, the row moves back a little.
-    used += if row.is_empty() { shuffle } else { F64(row_length) }
-    added.extend(row)
-  }
-
-  added
-}
-
-fn keep_free(edit taken: List<Spot>, row: [Spot], fences: [Segment]) -> List<Spot> {
-  claim taken == old taken + result
-  claim if all_have_room(old taken, fences) { all_have_room(taken, fences) }
-
   var added = List<Spot>()
-  for spot in row {
+  for spot in candidates(CenterLine(path), fences) {
+    invariant taken == old taken + added
     invariant if all_have_room(old taken, fences) { all_have_room(taken, fences) }
 
     if is_free(spot, taken, fences) {
@@ -77,13 +57,27 @@ fn keep_free(edit taken: List<Spot>, row: [Spot], fences: [Segment]) -> List<Spo
   added
 }
 
+// Rows that overlap, a shuffle apart. Each file takes the first place that's free, so the outside
+// of a bend holds more people than the inside does.
+fn candidates(center_line: CenterLine, fences: [Segment]) -> List<Spot> {
+  last = (center_line.length() + slack).to_int_clamped() - row_length / 2
+  var spots = List<Spot>()
+  for distance in row_length / 2..=last by shuffle {
+    spots.extend(row_at(center_line, F64(distance), fences))
+  }
+
+  spots
+}
+
 fn is_free(spot: Spot, taken: [Spot], fences: [Segment]) -> Bool {
   claim if result {
     (every fence in fences { spot.is_clear_of(fence) })
       and every other in taken { spot.is_apart_from(other) }
   }
 
-  fences.all(fence => spot.is_clear_of(fence)) and taken.all(other => spot.is_apart_from(other))
+  // Whoever is in the way was most likely the last to be placed.
+  taken.find_last_where(other => not spot.is_apart_from(other)) is none
+    and fences.all(fence => spot.is_clear_of(fence))
 }
 
 // How far it is across a lane at its middle, or none if it hasn't a fence on each side there.
