@@ -1,0 +1,111 @@
+// Puts the survey, the flows and the forecast together into what the supervisor reads.
+import fields { Fields }
+import ./center_line { CenterLine }
+import ./flows
+import ./forecast { Forecast, Outlook }
+import ./layout { Entrance }
+import ./maze { Maze }
+import ./plan { Plan }
+import ./routes { Route }
+import ./wording { duration, place }
+
+// A wait that's shorter than this isn't worth explaining, in milliseconds.
+const short_wait = 30_000
+
+pub data Reading {
+  entrance: Entrance,
+  route: Route,
+  merges: Int,
+  one_turn_in: Int,
+  flow: Int,
+  outlook: Outlook,
+}
+
+pub fn readings(plan: Plan, maze: Maze, forecast: Forecast) -> List<Reading> {
+  hourly = flows.hourly(plan, maze)
+  List.filled_by(maze.routes.size, index => Reading {
+    entrance: plan.layout.entrances[index],
+    route: maze.routes[index],
+    merges: maze.lanes_from(index).count(lane => maze.lanes[lane].starts_at_merge()),
+    one_turn_in: flows.one_turn_in(maze, index),
+    flow: hourly[index],
+    outlook: forecast.outlooks[index],
+  })
+}
+
+fn Reading.wait(self) -> Int { @outlook.longest_wait() else 0 }
+
+// Who waits longest, and why.
+pub fn verdict(readings: [Reading]) -> Text {
+  busy = readings.filter(reading => reading.outlook.longest_wait() is not none)
+  worst = busy.max_by(reading => reading.wait()) else return "Nobody reaches the lift yet."
+  best = busy.min_by(reading => reading.wait()) else worst
+  if worst.wait() < short_wait { return "The lift keeps up, and nobody has to wait for long." }
+
+  (slow, fast) = (worst.entrance.sign.letter, best.entrance.sign.letter)
+  if busy.size == 1 { return "{slow} waits up to {duration(worst.wait())}." }
+  if worst.wait() * 2 < best.wait() * 3 {
+    return "The waits are about even, at up to {duration(worst.wait())}."
+  }
+
+  reason = if worst.one_turn_in > best.one_turn_in {
+    "Taking turns gives {slow} 1 seat in {worst.one_turn_in}, and {fast} 1 in {best.one_turn_in}."
+  } else {
+    "More people come to {slow} than its turns let through."
+  }
+
+  "{slow} waits up to {duration(worst.wait())}, and {fast} only {duration(best.wait())}. {reason}"
+}
+
+// What has to be mended before the plan works.
+pub fn problems(plan: Plan, maze: Maze) -> List<Text> {
+  var found = List<Text>()
+  if plan.layout.gates.is_empty() {
+    found.push("The lift has no gate. Add one along the station.")
+  }
+
+  if maze.routes.is_empty() {
+    found.push("There's no entrance. Fence a lane to a gate, and draw an entrance across its end.")
+    return found
+  }
+
+  for index, route in maze.routes {
+    letter = plan.layout.entrances[index].sign.letter
+    match route {
+      :open(_) => {}
+      :too_narrow(_, pinch) =>
+        found.push("Lane {letter} is too narrow for skis at {place(pinch)}. It needs 1 m.")
+      :no_gate =>
+        found.push("Lane {letter} never reaches a gate. Clear its way, or turn its entrance round.")
+    }
+  }
+
+  if maze.shortcut is not none {
+    found.push("There's a gap in the fences, where skiers can reach a gate without lining up.")
+  }
+
+  found
+}
+
+// `length` is in centimeters, and `flow` is in people an hour.
+pub data LaneRow { name: Text, length: Int, holds: Int, flow: Int }
+pub LaneRow is Fields
+
+// The lanes of the maze, and then one that holds nobody for each entrance that's closed.
+pub fn lane_rows(plan: Plan, maze: Maze) -> List<LaneRow> {
+  hourly = flows.hourly(plan, maze)
+  var rows = maze.lanes.map(lane => LaneRow {
+    name: wording.lane_name(plan.layout, lane),
+    length: CenterLine(lane.path).length().round().to_int_clamped(),
+    holds: lane.spots.size,
+    flow: lane.entrances.sum(entrance => hourly[entrance]),
+  })
+
+  for index, route in maze.routes {
+    if route is :open(_) { continue }
+    name = "{plan.layout.entrances[index].sign.letter} (closed)"
+    rows.push(LaneRow { name, length: 0, holds: 0, flow: 0 })
+  }
+
+  rows
+}

@@ -1,0 +1,37 @@
+import ./helpers { comb, line, straight_lane, with_fences }
+import ./layout { Layout }
+import ./maze { survey }
+
+fn verdict_on(layout: Layout) -> Text {
+  (plan, maze) = (Plan { layout }, survey(layout))
+  verdict(readings(plan, maze, Forecast(plan, maze)))
+}
+
+fn problems_in(layout: Layout) -> List<Text> { problems(Plan { layout }, survey(layout)) }
+
+test "the verdict blames the merges only when they're the cause" {
+  expect verdict_on(comb(900, 900, 900))
+    .ends_with("Taking turns gives C 1 seat in 4, and A 1 in 2.")
+  expect verdict_on(comb(3000, 100, 100))
+    .ends_with("More people come to A than its turns let through.")
+  expect verdict_on(comb(1800, 900, 900)).starts_with("The waits are about even, at up to 15 min")
+  expect verdict_on(comb(3600, 0, 0)) == "A waits up to 15 min 00 s."
+  expect verdict_on(comb(500, 500, 500)) == "The lift keeps up, and nobody has to wait for long."
+  expect verdict_on(comb(0, 0, 0)) == "Nobody reaches the lift yet."
+}
+
+test "each fault is named" {
+  expect problems_in(comb(0, 0, 0)) == []
+  expect problems_in(straight_lane(0.5, 9))
+    == ["Lane A is too narrow for skis at 4.25 / 9. It needs 1 m."]
+  expect problems_in(Layout {}).size == 2
+  expect problems_in(comb(0, 0, 0).without(:entrance(2)))
+    == ["There's a gap in the fences, where skiers can reach a gate without lining up."]
+}
+
+test "a shared lane carries the flows of the lanes behind it, and a closed one has nothing" {
+  layout = with_fences(comb(900, 2000, 900), [line(7, 12, 8, 12)])
+  rows = lane_rows(Plan { layout }, survey(layout))
+  expect rows.map(row => "{row.name} {row.flow}") == ["A+B 2400", "A 900", "B 1500", "C (closed) 0"]
+  expect rows[3].holds == 0
+}
