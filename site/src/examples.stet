@@ -40,8 +40,8 @@ fn side_entry() -> Layout {
     gates: [gate(6, 8)],
     entrances: [
       entrance(:a, "Village", 5.5, 7, 900),
-      entrance(:b, "Blue run", 14, 15.5, 900),
-      entrance(:c, "Red run", 23.5, 25, 900),
+      entrance(:b, "Glacier run", 14, 15.5, 900),
+      entrance(:c, "Valley run", 23.5, 25, 900),
     ],
   }
 }
@@ -58,8 +58,8 @@ fn three_abreast() -> Layout {
     gates: [gate(15, 17)],
     entrances: [
       entrance(:a, "Village", 7, 8.5, 900),
-      entrance(:b, "Blue run", 15, 17, 900),
-      entrance(:c, "Red run", 23.5, 25, 900),
+      entrance(:b, "Glacier run", 15, 17, 900),
+      entrance(:c, "Valley run", 23.5, 25, 900),
     ],
   }
 }
@@ -80,8 +80,8 @@ fn ski_school() -> Layout {
     entrances: [
       entrance(:a, "Village", 7.5, 9, 650),
       entrance(:b, "Car park", 9, 10.5, 450),
-      entrance(:c, "Blue run", 21.5, 23, 600),
-      entrance(:d, "Red run", 23, 24.5, 600),
+      entrance(:c, "Glacier run", 21.5, 23, 600),
+      entrance(:d, "Valley run", 23, 24.5, 600),
       entrance(:e, "Ski school", 29, 30.5, 250),
     ],
   }

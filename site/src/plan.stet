@@ -1,6 +1,6 @@
 // All that's saved about a morning's setup.
 import json { Json }
-import ./layout { Layout }
+import ./layout { Entrance, Layout }
 import ./materials { NetLength }
 
 // In people an hour.
@@ -20,4 +20,9 @@ pub Plan is Json
 // It's none if the layout couldn't be set out.
 pub fn Plan.with_layout(self, layout: Layout) -> Plan? {
   if layout.is_sound() { Plan { ..self, layout } } else { none }
+}
+
+pub fn Plan.with_entrance(self, changed: Entrance) -> Plan {
+  entrances = @layout.entrances.map(it => if it.sign == changed.sign { changed } else { it })
+  Plan { ..self, layout: Layout { ..@layout, entrances } }
 }

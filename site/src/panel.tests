@@ -1,0 +1,84 @@
+import test_tabs { BrowserTab, css, open_tab, role }
+import ./helpers { comb, line, straight_lane, with_fences }
+import ./pages { enter, open_layout, open_plan, totals }
+
+with test_tabs
+
+// The lane holds five rows of two, and each of its fences takes four nets and five posts.
+fn open_one_lane() -> BrowserTab {
+  tab = open_plan(Plan { layout: straight_lane(1.5, 9), lift_rate: 1200, rush_minutes: 10 })
+  enter(tab, "Arrivals an hour at A", "1800")
+  tab
+}
+
+test "one lane's figures are those worked out by hand" {
+  tab = open_one_lane()
+  expect totals(tab) == ["10", "1,200", "10", "8"]
+  expect tab.texts(css(".wait")) == ["5 min 00 s"]
+  expect tab.texts(css(".reading p")) == [
+    "0 merges · every seat · 1,200 an hour get on",
+    "Up to 90 on the slope, starting after 1 min 06 s",
+  ]
+}
+
+test "each entrance shows its merges, its turns and its flow" {
+  tab = open_layout(comb(900, 4000, 300))
+  expect tab.texts(css(".turns")) == [
+    "1 merge · 1 seat in 2 · 900 an hour get on",
+    "2 merges · 1 seat in 4 · 1,200 an hour get on",
+    "2 merges · 1 seat in 4 · 300 an hour get on",
+  ]
+  expect tab.count(css(".spill")) == 1 and tab.count(css(".sign-b .spill")) == 1
+  tab.click("Lanes")
+  expect tab.texts(css("tbody tr[aria-rowindex]")) == [
+    "A+B+C 3.8 m 2 2,400",
+    "A 6.1 m 3 900",
+    "B+C 4.0 m 1 1,500",
+    "B 4.1 m 2 1,200",
+    "C 6.3 m 3 300",
+  ]
+}
+
+test "a closed lane says why, and adds nothing to the totals" {
+  tab = open_layout(straight_lane(0.5, 9))
+  expect tab.texts(css(".wait")) == ["Too narrow"] and totals(tab)[..2] == ["0", "0"]
+  expect tab.texts(css(".problem")) == ["Lane A is too narrow for skis at 4.25 / 9. It needs 1 m."]
+}
+
+test "the lift, the rush and the nets can be changed" {
+  tab = open_one_lane()
+  tab.click("Lift and site")
+  enter(tab, "People the lift carries in an hour", "900")
+  enter(tab, "Minutes that the rush lasts", "20")
+  tab.type("Length of a net", "3.0 m")
+  tab.click("Waits")
+  expect totals(tab) == ["10", "900", "8", "6"] and tab.texts(css(".wait")) == ["20 min 00 s"]
+}
+
+test "a number that's out of range is turned down" {
+  tab = open_one_lane()
+  for text in ["-5", "4001", "many", ""] {
+    enter(tab, "Arrivals an hour at A", text)
+    expect tab.texts(css(".wait")) == ["5 min 00 s"]
+  }
+}
+
+test "the site can't be shrunk past a fence" {
+  tab = open_layout(comb(0, 0, 0))
+  tab.click("Lift and site")
+  enter(tab, "Site depth in m", "13")
+  expect tab.value("Site depth in m") == "16"
+  expect tab.is_visible("Something stands beyond that edge. Move or remove it first.")
+  enter(tab, "Site depth in m", "14")
+  expect tab.value("Site depth in m") == "14"
+}
+
+test "a slide of the crowd is one step to undo" {
+  tab = open_one_lane()
+  tab.type("Crowd at A", "2400")
+  expect tab.texts(css(".wait")) == ["10 min 00 s"]
+  tab.click("Undo")
+  expect tab.value("Arrivals an hour at A") == "1800"
+  tab.click("Redo")
+  expect tab.value("Arrivals an hour at A") == "2400" and tab.is_disabled("Redo")
+}

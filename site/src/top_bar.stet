@@ -1,0 +1,44 @@
+import icons { Icon }
+import widgets/menus
+import ./desk
+import ./examples { Example }
+import ./plan { Plan }
+
+pub view TopBar() {
+  <header class="top-bar">
+    <h1><span class="logo"><Icon name={icons.cable_car}/></span>"Ski Lift Queue Maze"</h1>
+    <input
+      aria-label="Name of the plan"
+      placeholder="Name this plan"
+      maxlength="60"
+      value={desk.plan.title}
+      on.change={desk.save(Plan { ..desk.saved, title: value })}
+    />
+    <button
+      class="ghost icon"
+      aria-label="Undo"
+      data-tip="Undo"
+      disabled={not desk.can_undo}
+      on.click={desk.undo()}
+    >
+      <Icon name={icons.undo_2}/>
+    </button>
+    <button
+      class="ghost icon"
+      aria-label="Redo"
+      data-tip="Redo"
+      disabled={not desk.can_redo}
+      on.click={desk.redo()}
+    >
+      <Icon name={icons.redo_2}/>
+    </button>
+    <menus.Menu class="ghost">
+      view label() { "Examples" <Icon name={icons.chevron_down}/> }
+      for example in Example.all {
+        <menus.MenuItem aria-label={example.title} on.click={desk.save(example.plan())}>
+          <span class="example">{example.title}<small>{example.hint}</small></span>
+        </menus.MenuItem>
+      }
+    </menus.Menu>
+  </header>
+}
