@@ -68,6 +68,16 @@ pub fn Layout.free_sign(self) -> Sign? {
   Sign.all.first_where(sign => not @entrances.any(entrance => entrance.sign == sign))
 }
 
+pub fn Layout.nearest_on_site(self, point: Point) -> Point {
+  Point { x: point.x.clamp(0, @far_corner().x), y: point.y.clamp(0, @far_corner().y) }
+}
+
+pub fn Layout.pieces(self) -> List<Piece> {
+  List.filled_by(@fences.size, index => Piece.fence(index))
+    + List.filled_by(@gates.size, index => Piece.gate(index))
+    + List.filled_by(@entrances.size, index => Piece.entrance(index))
+}
+
 pub fn Layout.line_of(self, piece: Piece) -> Segment? {
   match piece {
     :fence(index) => @fences.get(index)

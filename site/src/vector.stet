@@ -19,6 +19,8 @@ pub fn Vector.dot(self, other: Vector) -> F64 { @x * other.x + @y * other.y }
 
 pub fn Vector.length(self) -> F64 { @dot(self).sqrt() }
 
+pub fn Vector.distance_to(self, point: Point) -> F64 { @minus(Vector.of(point)).length() }
+
 pub fn Vector.left(self) -> Vector { Vector { x: @y, y: -@x } }
 
 // A vector with no length has no direction, and stays as it is.
