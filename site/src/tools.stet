@@ -1,0 +1,162 @@
+// What a stroke of each tool does to a layout. A click is a stroke that ends where it began.
+import ./geometry { Point, Segment }
+import ./layout { Entrance, Layout, Piece, along_station, grid }
+import ./routes
+import ./targets { Edit, Target }
+import ./terrain { Terrain, reach }
+
+pub table Tool | title: Str | hint: Str {
+  move         | "Move"     | "Drag a fence, a post, a merge or an entrance. Hold Shift to untie a fence."
+  fence        | "Fence"    | "Drag from one post to the next."
+  merge        | "Merge"    | "Press where two lanes should join, and drag the way that they go."
+  entrance     | "Entrance" | "Click in the open end of a lane, or drag across it."
+  gate         | "Gate"     | "Click where a lane meets the station, or drag along it."
+  erase        | "Erase"    | "Click something to remove it, or drag along a fence to cut a gap."
+}
+
+// `held` is what was under the pointer when it was pressed. The stroke's ends are on the grid.
+pub data Stroke { tool: Tool, line: Segment, held: Target? = none, is_untied: Bool = false }
+
+pub fn Stroke.is_click(self) -> Bool { @line.from == @line.to }
+
+// It's none if the stroke does nothing. The layout that it gives may not fit the site.
+pub fn Stroke.applied_to(self, layout: Layout) -> Edit? {
+  match @tool {
+    :move => (try @held).moved(layout, @line.span(), is_untied: @is_untied)
+    :fence => if @is_click() { none } else { add_fence(layout, @line) }
+    :merge => add_merge(layout, @line)
+    :entrance =>
+      add_entrance(layout, if @is_click() { across_lane(layout, @line.from) } else { @line })
+    :gate => add_gate(layout, along_station(@line.from.x, @line.to.x))
+    :erase => {
+      :piece(piece) = try @held else return none
+      Edit { layout: erased(layout, piece, @line) }
+    }
+  }
+}
+
+fn add_fence(layout: Layout, fence: Segment) -> Edit? {
+  if layout.fences.any(it => it.has(fence.from) and it.has(fence.to)) { return none }
+  Edit {
+    layout: Layout { ..layout, fences: layout.fences + [fence] },
+    selected: :piece(:fence(layout.fences.size)),
+  }
+}
+
+// Two lanes of 1.5 m, which funnel into one of 2 m. The stroke starts at the tip of the divider.
+fn add_merge(layout: Layout, stroke: Segment) -> Edit {
+  (tip, ahead) = (stroke.from, square_direction(stroke.span()))
+  var fences = layout.fences
+  fences.push(Segment { from: tip, to: beside(tip, ahead, -300, 0) })
+  for side in [-1, 1] {
+    corners = [(-300, 150), (50, 150), (200, 100), (400, 100)].map(
+      ((along, across)) => beside(tip, ahead, along, side * across)
+    )
+    for index in 1..corners.size {
+      fences.push(Segment { from: corners[index - 1], to: corners[index] })
+    }
+  }
+
+  Edit { layout: Layout { ..layout, fences } }
+}
+
+// The nearest of the four directions. A click points at the station.
+fn square_direction(span: Point) -> Point {
+  if span.x.abs() > span.y.abs() { return Point { x: span.x.sign(), y: 0 } }
+  Point { x: 0, y: if span.y > 0 { 1 } else { -1 } }
+}
+
+fn beside(origin: Point, ahead: Point, along: Int, across: Int) -> Point {
+  origin.plus(Point {
+    x: ahead.x * along - ahead.y * across,
+    y: ahead.y * along + ahead.x * across,
+  })
+}
+
+fn add_gate(layout: Layout, stroke: Segment) -> Edit? {
+  gate = if stroke.from != stroke.to {
+    stroke
+  } else {
+    between_fences(layout, stroke.from, Point { x: grid, y: 0 }) else around(layout, stroke.from)
+  }
+
+  if layout.gates.any(it => it.has(gate.from) and it.has(gate.to)) { return none }
+  Edit {
+    layout: Layout { ..layout, gates: layout.gates + [gate] },
+    selected: :piece(:gate(layout.gates.size)),
+  }
+}
+
+fn add_entrance(layout: Layout, line: Segment) -> Edit? {
+  if layout.entrances.any(it => it.line.middle() == line.middle()) { return none }
+  piece = Piece.entrance(layout.entrances.size)
+  added = Layout {
+    ..layout,
+    entrances: layout.entrances + [Entrance { sign: try layout.free_sign(), line }],
+  }
+
+  Edit { layout: added.with_line(piece, facing_in(added, line)), selected: :piece(piece) }
+}
+
+// An entrance faces the shorter way to a gate, or the station if it has no way yet.
+fn facing_in(layout: Layout, line: Segment) -> Segment {
+  terrain = Terrain(layout)
+  best = [line, line.reversed()].min_by(choice => match routes.route_from(layout, terrain, choice) {
+    :open(way) => (0, Int(way.size))
+    :too_narrow(way, _) => (1, Int(way.size))
+    :no_gate => (2, choice.left().y)
+  })
+
+  best else line
+}
+
+// The shortest line from fence to fence that runs square through a point.
+fn across_lane(layout: Layout, point: Point) -> Segment {
+  strides = [Point { x: grid, y: 0 }, Point { x: 0, y: grid }]
+  lines = strides.filter_map(stride => between_fences(layout, point, stride))
+  lines.min_by(line => line.length()) else around(layout, point)
+}
+
+fn between_fences(layout: Layout, point: Point, stride: Point) -> Segment? {
+  back = Point { x: -stride.x, y: -stride.y }
+  Segment { from: try next_fence(layout, point, back), to: try next_fence(layout, point, stride) }
+}
+
+fn next_fence(layout: Layout, start: Point, stride: Point) -> Point? {
+  var point = start
+  for _ in 0..reach / grid {
+    point = point.plus(stride)
+    if layout.fences.any(fence => fence.has(point)) { return point }
+  }
+
+  none
+}
+
+fn around(layout: Layout, point: Point) -> Segment {
+  Segment {
+    from: layout.nearest_on_site(Point { ..point, x: point.x - 100 }),
+    to: layout.nearest_on_site(Point { ..point, x: point.x + 100 }),
+  }
+}
+
+// A stroke along a fence cuts out just that part. The cut ends on the grid, so that what's left
+// stays in line.
+fn erased(layout: Layout, piece: Piece, stroke: Segment) -> Layout {
+  :fence(index) = piece else return layout.without(piece)
+  if stroke.from == stroke.to { return layout.without(piece) }
+  fence = layout.fences[index]
+  steps = fence.span().x.gcd(fence.span().y) / grid
+  (start, end) = (nearest_step(fence, steps, stroke.from), nearest_step(fence, steps, stroke.to))
+  if start == end { return layout }
+
+  var rest = layout.without(piece)
+  before = Segment { ..fence, to: fence.point_at(min(start, end), steps) }
+  after = Segment { ..fence, from: fence.point_at(max(start, end), steps) }
+  rest.fences.extend([before, after].filter(part => part.from != part.to))
+  rest
+}
+
+fn nearest_step(fence: Segment, steps: Int, point: Point) -> Int {
+  share = F64(point.minus(fence.from).dot(fence.span())) / F64(fence.span().dot(fence.span()))
+  (share * F64(steps)).round().to_int_clamped(0, steps)
+}

@@ -1,0 +1,53 @@
+import ./helpers { line, straight_lane }
+import ./maze { survey }
+
+fn after(layout: Layout, tool: Tool, stroke: Segment, held: Piece? = none) -> Layout {
+  edited =
+    Stroke { tool, line: stroke, held: held.map(piece => Target.piece(piece)) }.applied_to(layout)
+  edited?.layout else layout
+}
+
+fn click(x: F64, y: F64) -> Segment { line(x, y, x, y) }
+
+test "a fence needs a drag, and isn't added where there's one already" {
+  once = after(Layout {}, :fence, line(1, 1, 5, 1))
+  expect once.fences == [line(1, 1, 5, 1)]
+  expect after(once, :fence, click(8, 8)) == once and after(once, :fence, line(4, 1, 2, 1)) == once
+}
+
+test "a click fits a gate or an entrance to its lane, once" {
+  lane = straight_lane(1.5, 9)
+  bare = Layout { ..lane, gates: [], entrances: [] }
+  expect after(after(bare, :gate, click(4.5, 1)), :entrance, click(5, 9)) == lane
+  expect after(after(lane, :gate, click(4.5, 1)), :entrance, click(5, 9)) == lane
+}
+
+test "an entrance faces its gate, whichever way it's drawn" {
+  lane = straight_lane(2, 9)
+  for stroke in [line(4, 9, 6, 9), line(6, 9, 4, 9)] {
+    expect after(Layout { ..lane, entrances: [] }, :entrance, stroke) == lane
+    expect after(Layout {}, :entrance, stroke).entrances == lane.entrances
+  }
+}
+
+test "a merge with a gate and two entrances is a working maze" {
+  var layout = after(Layout {}, :merge, click(10, 4))
+  layout = after(layout, :gate, click(10, 0))
+  layout = after(after(layout, :entrance, click(9, 7)), :entrance, click(11, 7))
+  maze = survey(layout)
+  expect maze.shortcut is none and maze.lanes.map(lane => lane.entrances) == [[0, 1], [0], [1]]
+}
+
+test "a merge points the way that it's dragged" {
+  expect after(Layout {}, :merge, line(10, 5, 12, 5.5)).fences[0] == line(10, 5, 7, 5)
+  expect after(Layout {}, :merge, line(10, 5, 10.5, 8)).fences[0] == line(10, 5, 10, 2)
+}
+
+test "the eraser takes a whole piece, or the part of a fence that it's dragged along" {
+  layout = Layout { fences: [line(0, 1, 8, 5)] }
+  expect after(layout, :erase, click(2, 2), held: :fence(0)).fences == []
+  expect after(layout, :erase, line(5, 3, 2, 2), held: :fence(0)).fences
+    == [line(0, 1, 2, 2), line(5, 3.5, 8, 5)]
+  expect after(layout, :erase, line(6, 4, 12, 4), held: :fence(0)).fences == [line(0, 1, 6, 4)]
+  expect after(layout, :erase, line(2, 2, 1.5, 3), held: :fence(0)) == layout
+}
