@@ -3,12 +3,13 @@ import widgets/toasts
 import widgets/tooltips
 import ./board { Board }
 import ./panel { Panel }
+import ./tool_bar { ToolBar }
 import ./top_bar { TopBar }
 
 view Page() {
   <div class="planner">
     <TopBar/>
-    <main class="workbench"><Board/></main>
+    <main class="workbench"><ToolBar/><Board/></main>
     <Panel/>
     <toasts.ToastList/>
     <tooltips.Tooltips/>

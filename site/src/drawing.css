@@ -34,3 +34,10 @@ line, path, polyline { stroke-linecap: round; stroke-linejoin: round }
 
 .tag rect { fill: var(--tag, var(--card)); stroke: var(--tag, var(--grid-major)); stroke-width: 3 }
 .tag text { fill: var(--tag-text, var(--foreground)) }
+.tag.alarm { --tag: var(--alarm); --tag-text: white }
+
+.merge circle { fill: #ffd23f; stroke: #1f2937; stroke-width: 5 }
+.merge path { fill: none; stroke: #1f2937; stroke-width: 7 }
+
+.fault { fill: none; stroke: var(--alarm); stroke-width: 7; stroke-dasharray: 18 20 }
+.pinch { fill: var(--alarm); fill-opacity: 0.16; stroke: var(--alarm); stroke-width: 7 }

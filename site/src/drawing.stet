@@ -5,6 +5,7 @@ import ./frame { placed, polyline, station_depth }
 import ./geometry { Point, Segment }
 import ./layout { Entrance, Layout }
 import ./maze { Lane, Maze }
+import ./targets { gate_depth, marker_radius }
 import ./vector { Vector }
 
 pub view Line(along: Segment, ...line) {
@@ -45,7 +46,13 @@ pub view Station(layout: Layout, lift_rate: Int) {
     for index, gate in layout.gates key index {
       left = min(gate.from.x, gate.to.x)
       <g class="gate">
-        <rect x={left + 6} y="-95" width={gate.span().x.abs() - 12} height="95" rx="10"/>
+        <rect
+          x={left + 6}
+          y={-gate_depth}
+          width={gate.span().x.abs() - 12}
+          height={gate_depth}
+          rx="10"
+        />
         <path d="M {gate.middle().x - 16} -38 l 16 -18 l 16 18"/>
       </g>
     }
@@ -66,7 +73,7 @@ pub view Entrances(entrances: [Entrance]) {
       <Line along={entrance.line}/>
       <g transform={placed(middle, heading)}>
         <path d="M 30 -28 L 72 0 L 30 28 Z"/>
-        <circle r="42"/>
+        <circle r={marker_radius}/>
       </g>
       <text x={middle.x} y={middle.y}>{entrance.sign.letter}</text>
     </g>
@@ -84,6 +91,47 @@ pub view Tracks(layout: Layout, maze: Maze) {
       for place, spot in lane.spots key place { <Line class="spot" along={spot.line}/> }
     </g>
   }
+}
+
+pub view Merges(maze: Maze) {
+  for index, lane in maze.lanes key index {
+    if not lane.starts_at_merge() { continue }
+    center_line = CenterLine(lane.path)
+    <g
+      class="merge"
+      transform={placed(Vector.of(lane.back()), center_line.heading_at(center_line.length()))}
+    >
+      <circle r={marker_radius}/>
+      <path d="M -22 -17 Q -8 0 4 0 H 22 M -22 17 Q -8 0 4 0 M 10 -12 L 22 0 L 10 12"/>
+    </g>
+  }
+}
+
+// Shows where a lane pinches or leads nowhere, and how skiers could get round the line.
+pub view Faults(layout: Layout, maze: Maze) {
+  if maze.shortcut is some(way) and not maze.routes.is_empty() {
+    shortcut = CenterLine(way)
+    <polyline class="fault" points={polyline(shortcut.points)}/>
+    <Tag class="alarm" at={shortcut.point_at(200.0)} text="Shortcut"/>
+  }
+  for index, route in maze.routes key index {
+    line = layout.entrances[index].line
+    match route {
+      :open(_) => {}
+      :too_narrow(way, pinch) => {
+        <polyline class="fault" points={polyline(CenterLine(way).points)}/>
+        <circle class="pinch" cx={pinch.x} cy={pinch.y} r="70"/>
+        <Tag class="alarm" at={outside(line)} text="Too narrow"/>
+      }
+      :no_gate => <Tag class="alarm" at={outside(line)} text="No way to a gate"/>
+    }
+  }
+}
+
+// A place for a tag, on the slope in front of an entrance.
+pub fn outside(entrance: Segment) -> Vector {
+  back = Vector.of(entrance.left()).unit().times(-1.0)
+  Vector.of(entrance.middle()).plus(Vector { x: back.x * 250.0, y: back.y * 95.0 })
 }
 
 pub view LaneLabels(maze: Maze) {

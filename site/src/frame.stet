@@ -1,5 +1,4 @@
 // The part of the world that a drawing shows: the site, the station above it, and rulers.
-import ./geometry { Point }
 import ./layout { Layout }
 import ./vector { Vector }
 
@@ -20,6 +19,14 @@ pub fn Frame.of(layout: Layout) -> Frame {
 }
 
 pub fn Frame.view_box(self) -> Text { "{@left} {@top} {@width} {@height}" }
+
+// The point at a pixel of an <svg> of this size, and how many centimeters a pixel covers. The frame
+// is drawn as large as fits, in the middle.
+pub fn Frame.point_under(self, pixel: Vector, width: F64, height: F64) -> (Vector, F64) {
+  scale = max(F64(@width) / max(width, 1.0), F64(@height) / max(height, 1.0))
+  middle = Vector { x: F64(@left) + F64(@width) / 2.0, y: F64(@top) + F64(@height) / 2.0 }
+  (middle.plus(pixel.minus(Vector { x: width / 2.0, y: height / 2.0 }).times(scale)), scale)
+}
 
 pub fn polyline(points: [Vector]) -> Text {
   points.map(point => "{point.x.to_fixed(0)},{point.y.to_fixed(0)}").join(" ")

@@ -24,3 +24,25 @@ pub fn enter(tab: BrowserTab, field: Str, text: Str) {
 
 // What the lanes hold, the flow, the posts and the nets.
 pub fn totals(tab: BrowserTab) -> List<Text> { tab.texts(css(".totals dd")) }
+
+pub fn point_at(tab: BrowserTab, x: F64, y: F64) {
+  tab.point_at(css("#plan"), x * 100.0, y * 100.0)
+}
+
+pub fn click_at(tab: BrowserTab, x: F64, y: F64) {
+  point_at(tab, x, y)
+  tab.pointer_down()
+  tab.pointer_up()
+}
+
+// Leaves the button held.
+pub fn begin_drag(tab: BrowserTab, x1: F64, y1: F64, x2: F64, y2: F64) {
+  point_at(tab, x1, y1)
+  tab.pointer_down()
+  point_at(tab, x2, y2)
+}
+
+pub fn drag(tab: BrowserTab, x1: F64, y1: F64, x2: F64, y2: F64) {
+  begin_drag(tab, x1, y1, x2, y2)
+  tab.pointer_up()
+}
