@@ -3,13 +3,14 @@ import widgets/toasts
 import widgets/tooltips
 import ./board { Board }
 import ./panel { Panel }
+import ./timeline { Timeline }
 import ./tool_bar { ToolBar }
 import ./top_bar { TopBar }
 
 view Page() {
   <div class="planner">
     <TopBar/>
-    <main class="workbench"><ToolBar/><Board/></main>
+    <main class="workbench"><ToolBar/><Board/><Timeline/></main>
     <Panel/>
     <toasts.ToastList/>
     <tooltips.Tooltips/>

@@ -4,6 +4,7 @@ import ./desk
 import ./drawing { Line, Tag }
 import ./frame { Frame }
 import ./hand
+import ./skiers { Skiers, SpillTags }
 import ./targets { Target }
 import ./vector { Vector }
 import ./wording { meters }
@@ -31,11 +32,13 @@ pub view Board() {
         <drawing.Tracks layout={desk.layout} maze={desk.maze}/>
         if hand.hovered is some(target) { <Halo class="hovered" target={target}/> }
         if hand.selected is some(target) { <Halo class="selected" target={target}/> }
+        <Skiers/>
         <drawing.Fences fences={desk.layout.fences} posts={desk.needed.posts}/>
         <drawing.Faults layout={desk.layout} maze={desk.maze}/>
         <drawing.LaneLabels maze={desk.maze}/>
         <drawing.Merges maze={desk.maze}/>
         <drawing.Entrances entrances={desk.layout.entrances}/>
+        <SpillTags/>
         <Guides/>
       </svg>
     </Zoomable>

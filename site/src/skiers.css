@@ -1,0 +1,7 @@
+.skier path { stroke: color-mix(in srgb, var(--sign) 55%, var(--post)); stroke-width: 8; stroke-linecap: round }
+.skier ellipse { fill: var(--sign) }
+.skier circle { fill: white; stroke: #1f2937; stroke-width: 3 }
+
+@media (prefers-reduced-motion: no-preference) {
+  .skier { transition: transform 0.18s ease-out }
+}
