@@ -32,3 +32,7 @@
   .board { flex: 1; height: auto; min-height: 0; max-height: none }
   .panel { overflow-y: auto; border-left: 1px solid var(--border) }
 }
+
+@media print {
+  .planner:has(> .sheet) > :not(.sheet) { display: none }
+}

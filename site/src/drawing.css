@@ -16,7 +16,7 @@ line, path, polyline { stroke-linecap: round; stroke-linejoin: round }
 .cable { stroke: #8fa3bd; stroke-width: 5 }
 .chair rect { fill: #d8342c }
 .chair path { stroke: var(--station); stroke-width: 4 }
-.station text { fill: #dbe5f2; text-anchor: end }
+.station text { fill: var(--station-text, #dbe5f2); text-anchor: end }
 .gate rect { fill: #2fbf71 }
 .gate path { fill: none; stroke: #06331b; stroke-width: 10 }
 

@@ -4,7 +4,7 @@ import ./desk
 import ./examples { Example }
 import ./plan { Plan }
 
-pub view TopBar() {
+pub view TopBar(on.sheet) {
   <header class="top-bar">
     <h1><span class="logo"><Icon name={icons.cable_car}/></span>"Ski Lift Queue Maze"</h1>
     <input
@@ -40,5 +40,6 @@ pub view TopBar() {
         </menus.MenuItem>
       }
     </menus.Menu>
+    <button class="primary" on.click={on.sheet()}><Icon name={icons.printer}/>"Setup plan"</button>
   </header>
 }
