@@ -1,7 +1,10 @@
 // A planner for the fences in front of a ski lift.
+import widgets/shortcuts
 import widgets/toasts
 import widgets/tooltips
 import ./board { Board }
+import ./commands
+import ./help { Help }
 import ./panel { Panel }
 import ./sheet { Sheet }
 import ./timeline { Timeline }
@@ -9,13 +12,20 @@ import ./tool_bar { ToolBar }
 import ./top_bar { TopBar }
 
 view Page() {
-  var shows_sheet = false
+  var listener = shortcuts.Listener()
 
-  <div class="planner">
-    <TopBar on.sheet={@shows_sheet = true}/>
+  <div
+    class="planner"
+    on.keydown={if @listener.press(event, commands.all) is some(order) { commands.run(order) }}
+  >
+    <TopBar/>
     <main class="workbench"><ToolBar/><Board/><Timeline/></main>
     <Panel/>
-    if @shows_sheet { <Sheet on.close={@shows_sheet = false}/> }
+    match commands.overlay {
+      some(:sheet) => <Sheet on.close={commands.show(none)}/>
+      some(:help) => <Help on.close={commands.show(none)}/>
+      none => {}
+    }
     <toasts.ToastList/>
     <tooltips.Tooltips/>
   </div>

@@ -1,5 +1,6 @@
 // The plan on the screen, where things are drawn and dragged.
 import extra/zoomable { Zoomable }
+import ./commands
 import ./desk
 import ./drawing { Line, Tag }
 import ./frame { Frame }
@@ -26,6 +27,7 @@ pub view Board() {
         on.pointerup={hand.release(event)}
         on.pointercancel={hand.cancel()}
         on.pointerleave={hand.leave()}
+        on.keydown={commands.press_on_plan(event)}
       >
         <drawing.Ground layout={desk.layout}/>
         <drawing.Station layout={desk.layout} lift_rate={desk.plan.lift_rate}/>

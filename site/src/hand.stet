@@ -53,7 +53,7 @@ pub fn choose(chosen: Tool) {
   @tool = chosen
 }
 
-pub fn select(target: Target?) { @latest = Edit { layout: desk.layout, selected: target } }
+pub fn select(take target: Target?) { @latest = Edit { layout: desk.layout, selected: target } }
 
 // Returns false if the press was on open snow, where it's free to pan the plan.
 pub fn press(event: PointerEvent) -> Bool {

@@ -1,5 +1,6 @@
 // The tools above the plan, and beside them what the tool does or what's selected.
 import icons { Icon }
+import ./commands
 import ./desk
 import ./hand
 import ./layout { Layout, Piece }
@@ -11,7 +12,13 @@ pub view ToolBar() {
   <div class="tool-bar">
     <div class="tools" role="group" aria-label="Tools">
       for tool in Tool.all {
-        <button class="ghost" aria-pressed={hand.tool == tool} on.click={hand.choose(tool)}>
+        <button
+          class="ghost"
+          aria-pressed={hand.tool == tool}
+          data-tip={tool.title}
+          data-tip-keys={tool.shortcut.upper_ascii()}
+          on.click={hand.choose(tool)}
+        >
           <ToolIcon tool={tool}/>
           {tool.title}
         </button>
@@ -45,9 +52,7 @@ view PieceButtons(piece: Piece) {
   if piece is :entrance(_) {
     <button class="small" on.click={turn_round(piece)}>"Turn round"</button>
   }
-  <button class="small" on.click={hand.apply(Edit { layout: desk.layout.without(piece) })}>
-    "Remove"
-  </button>
+  <button class="small" on.click={commands.run(:remove)}>"Remove"</button>
 }
 
 fn turn_round(piece: Piece) {

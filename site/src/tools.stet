@@ -5,13 +5,13 @@ import ./routes
 import ./targets { Edit, Target }
 import ./terrain { Terrain, reach }
 
-pub table Tool | title: Str | hint: Str {
-  move         | "Move"     | "Drag a fence, a post, a merge or an entrance. Hold Shift to untie a fence."
-  fence        | "Fence"    | "Drag from one post to the next."
-  merge        | "Merge"    | "Press where two lanes should join, and drag the way that they go."
-  entrance     | "Entrance" | "Click in the open end of a lane, or drag across it."
-  gate         | "Gate"     | "Click where a lane meets the station, or drag along it."
-  erase        | "Erase"    | "Click something to remove it, or drag along a fence to cut a gap."
+pub table Tool | shortcut: Str | title: Str | hint: Str {
+  move         | "v"           | "Move"     | "Drag a fence, a post, a merge or an entrance. Hold Shift to untie a fence."
+  fence        | "f"           | "Fence"    | "Drag from one post to the next."
+  merge        | "m"           | "Merge"    | "Press where two lanes should join, and drag the way that they go."
+  entrance     | "e"           | "Entrance" | "Click in the open end of a lane, or drag across it."
+  gate         | "g"           | "Gate"     | "Click where a lane meets the station, or drag along it."
+  erase        | "x"           | "Erase"    | "Click something to remove it, or drag along a fence to cut a gap."
 }
 
 // `held` is what was under the pointer when it was pressed. The stroke's ends are on the grid.

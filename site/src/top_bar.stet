@@ -1,10 +1,11 @@
 import icons { Icon }
 import widgets/menus
+import ./commands
 import ./desk
 import ./examples { Example }
 import ./plan { Plan }
 
-pub view TopBar(on.sheet) {
+pub view TopBar() {
   <header class="top-bar">
     <h1><span class="logo"><Icon name={icons.cable_car}/></span>"Ski Lift Queue Maze"</h1>
     <input
@@ -19,7 +20,7 @@ pub view TopBar(on.sheet) {
       aria-label="Undo"
       data-tip="Undo"
       disabled={not desk.can_undo}
-      on.click={desk.undo()}
+      on.click={commands.run(:undo)}
     >
       <Icon name={icons.undo_2}/>
     </button>
@@ -28,9 +29,17 @@ pub view TopBar(on.sheet) {
       aria-label="Redo"
       data-tip="Redo"
       disabled={not desk.can_redo}
-      on.click={desk.redo()}
+      on.click={commands.run(:redo)}
     >
       <Icon name={icons.redo_2}/>
+    </button>
+    <button
+      class="ghost icon"
+      aria-label="Help"
+      data-tip="Help"
+      on.click={commands.run(:show_help)}
+    >
+      <Icon name={icons.circle_question_mark}/>
     </button>
     <menus.Menu class="ghost">
       view label() { "Examples" <Icon name={icons.chevron_down}/> }
@@ -40,6 +49,8 @@ pub view TopBar(on.sheet) {
         </menus.MenuItem>
       }
     </menus.Menu>
-    <button class="primary" on.click={on.sheet()}><Icon name={icons.printer}/>"Setup plan"</button>
+    <button class="primary" on.click={commands.run(:show_sheet)}>
+      <Icon name={icons.printer}/>"Setup plan"
+    </button>
   </header>
 }

@@ -1,0 +1,39 @@
+import widgets/dialog
+import widgets/shortcuts
+import ./commands
+
+pub view Help(on.close) {
+  <dialog.Dialog class="help" aria-label="Help" on.close={on.close()}>
+    <header><h2>"How it works"</h2><button on.click={on.close()}>"Close"</button></header>
+    <div class="columns">
+      <ul>
+        <li>
+          <strong>"You set the fences, and the skiers find the lanes. "</strong>
+          "From each entrance they take the easiest way to a gate. Where two ways join, there's a "
+          "yellow merge, which you can drag."
+        </li>
+        <li>
+          <strong>"The number on a lane is how many it holds. "</strong>
+          "A person on skis takes 1.8 m by 75 cm, between two fences. A lane that's under 1 m wide "
+          "anywhere, or never reaches a gate, holds nobody."
+        </li>
+        <li>
+          <strong>"Lanes take turns at every merge, "</strong>
+          "and gates take turns at the lift. So a lane behind two merges gets one seat in four, "
+          "however wide it is, unless the others run empty."
+        </li>
+        <li>
+          <strong>"A wait runs from joining the line to getting a seat. "</strong>
+          "People come at an even pace for the whole rush, and don't change lanes. Those who don't "
+          "fit stand on the slope, and are counted in red. Time spent walking is left out."
+        </li>
+        <li>
+          <strong>"Without a mouse, "</strong>
+          "select something with N and move it with the arrows. With a tool in hand, Enter on the "
+          "plan adds a piece in the middle."
+        </li>
+      </ul>
+      <shortcuts.Sheet commands={commands.all.filter(command => command.keys != "backspace")}/>
+    </div>
+  </dialog.Dialog>
+}
