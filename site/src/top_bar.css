@@ -14,3 +14,4 @@ input { flex: 1; width: 6rem; min-width: 6rem; max-width: 20rem; margin-right: a
 input:not(:hover, :focus) { border-color: var(--border); box-shadow: none }
 .example { display: grid }
 .example small { color: var(--muted-foreground) }
+.buttons { display: flex; gap: 2px }

@@ -1,9 +1,11 @@
 import icons { Icon }
+import uploads
 import widgets/menus
 import ./commands
 import ./desk
 import ./examples { Example }
 import ./plan { Plan }
+import ./plan_files
 
 pub view TopBar() {
   <header class="top-bar">
@@ -15,32 +17,15 @@ pub view TopBar() {
       value={desk.plan.title}
       on.change={desk.save(Plan { ..desk.saved, title: value })}
     />
-    <button
-      class="ghost icon"
-      aria-label="Undo"
-      data-tip="Undo"
-      disabled={not desk.can_undo}
-      on.click={commands.run(:undo)}
-    >
-      <Icon name={icons.undo_2}/>
-    </button>
-    <button
-      class="ghost icon"
-      aria-label="Redo"
-      data-tip="Redo"
-      disabled={not desk.can_redo}
-      on.click={commands.run(:redo)}
-    >
-      <Icon name={icons.redo_2}/>
-    </button>
-    <button
-      class="ghost icon"
-      aria-label="Help"
-      data-tip="Help"
-      on.click={commands.run(:show_help)}
-    >
-      <Icon name={icons.circle_question_mark}/>
-    </button>
+    <div class="buttons">
+      <IconButton label="Undo" disabled={not desk.can_undo} on.click={commands.run(:undo)}><Icon name={icons.undo_2}/></IconButton>
+      <IconButton label="Redo" disabled={not desk.can_redo} on.click={commands.run(:redo)}><Icon name={icons.redo_2}/></IconButton>
+      <uploads.FileButton class="ghost icon" aria-label="Open a plan" data-tip="Open a plan" accept=".json" multiple={false} on.files={for file in value { plan_files.open(file) }}>
+        <Icon name={icons.folder_open}/>
+      </uploads.FileButton>
+      <IconButton label="Download the plan" on.click={plan_files.download()}><Icon name={icons.download}/></IconButton>
+      <IconButton label="Help" on.click={commands.run(:show_help)}><Icon name={icons.circle_question_mark}/></IconButton>
+    </div>
     <menus.Menu class="ghost">
       view label() { "Examples" <Icon name={icons.chevron_down}/> }
       for example in Example.all {
@@ -53,4 +38,8 @@ pub view TopBar() {
       <Icon name={icons.printer}/>"Setup plan"
     </button>
   </header>
+}
+
+view IconButton(label: Str, children: view(), ...button) {
+  <button class="ghost icon" aria-label={label} data-tip={label} ...>children()</button>
 }
