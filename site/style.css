@@ -30,6 +30,7 @@
   .planner { display: grid; grid-template: auto minmax(0, 1fr) / minmax(0, 1fr) 24rem; height: 100dvh }
   .top-bar { grid-column: 1 / -1 }
   .board { flex: 1; height: auto; min-height: 0; max-height: none }
+  .zoomable-buttons { flex-direction: column; margin-bottom: 1.75rem }
   .panel { overflow-y: auto; border-left: 1px solid var(--border) }
 }
 

@@ -29,3 +29,14 @@ test "the plan outlasts a reload, and Undo can't erase another tab's work" {
   first.reload()
   expect first.value("Name of entrance B") == "Hotel"
 }
+
+test "nothing is cut off, on a phone or a laptop" {
+  tab = open_tab("/")
+  tab.resize(each(360, 1024), 700)
+  tab.click("Examples")
+  tab.click("Three faults")
+  for section in ["Waits", "Lanes", "Lift and site"] {
+    tab.click(section)
+    expect not tab.overflows_horizontally(css("html, .panel"))
+  }
+}

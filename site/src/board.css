@@ -1,4 +1,5 @@
 .plan { touch-action: none; outline-offset: -3px; cursor: crosshair }
+.plan:focus:not(:focus-visible) { outline: none }
 .tool-move, .tool-erase { cursor: default }
 .tool-move.can-grab { cursor: grab }
 .tool-move.is-dragging { cursor: grabbing }

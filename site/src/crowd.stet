@@ -9,8 +9,8 @@ import ./vector { Vector }
 // People who can't get in bunch up in arcs round the entrance. The angle is in radians, to each
 // side.
 const first_arc = 200
-const arc_count = 7
-const widest_angle = 1.25
+const arc_count = 5
+const widest_angle = 1.15
 
 pub data Figure { key id: Int, sign: Sign, spot: Spot }
 
@@ -42,6 +42,7 @@ pub fn slopes(layout: Layout, spills: [Bool]) -> List<List<Spot>> {
     for index, entrance in layout.entrances {
       if not spills[index] { continue }
       for spot in along_arc(entrance.line, F64(first_arc + arc * row_length)) {
+        if nearest_spill(layout, spills, spot) != index { continue }
         if is_on_slope(layout, entrance.line, spot) and taken.all(it => spot.is_apart_from(it)) {
           taken.push(spot)
           found[index].push(spot)
@@ -51,6 +52,12 @@ pub fn slopes(layout: Layout, spills: [Bool]) -> List<List<Spot>> {
   }
 
   found
+}
+
+// Neighbors that both spill split the slope between them.
+fn nearest_spill(layout: Layout, spills: [Bool], spot: Spot) -> Int? {
+  spilling = List.filled_by(spills.size, index => index).filter(index => spills[index])
+  spilling.min_by(index => layout.entrances[index].line.middle().distance_to(spot.line.middle()))
 }
 
 // From the middle of the arc outward, to the left and the right in turn.

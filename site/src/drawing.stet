@@ -110,22 +110,31 @@ pub view Merges(maze: Maze) {
 // Shows where a lane pinches or leads nowhere, and how skiers could get round the line.
 pub view Faults(layout: Layout, maze: Maze) {
   if maze.shortcut is some(way) and not maze.routes.is_empty() {
-    shortcut = CenterLine(way)
+    shortcut = CenterLine(through_gap(maze, way))
     <polyline class="fault" points={polyline(shortcut.points)}/>
-    <Tag class="alarm" at={shortcut.point_at(200.0)} text="Shortcut"/>
+    <Tag class="alarm" at={shortcut.point_at(0.0)} text="Shortcut"/>
   }
   for index, route in maze.routes key index {
     line = layout.entrances[index].line
     match route {
       :open(_) => {}
       :too_narrow(way, pinch) => {
-        <polyline class="fault" points={polyline(CenterLine(way).points)}/>
+        <polyline
+          class="fault"
+          points={polyline(CenterLine(way[..(way.find(pinch) else 0) + 1]).points)}
+        />
         <circle class="pinch" cx={pinch.x} cy={pinch.y} r="70"/>
         <Tag class="alarm" at={outside(line)} text="Too narrow"/>
       }
       :no_gate => <Tag class="alarm" at={outside(line)} text="No way to a gate"/>
     }
   }
+}
+
+// The last few meters of a shortcut, before it joins a lane or reaches a gate.
+fn through_gap(maze: Maze, way: [Point]) -> List<Point> {
+  joins_at = way.find_where(point => maze.lanes.any(lane => lane.path.has(point))) else way.size - 1
+  way[max(joins_at - 24, 0)..joins_at + 1]
 }
 
 // A place for a tag, on the slope in front of an entrance.

@@ -1,5 +1,6 @@
 .panel { display: flex; flex-direction: column; gap: 12px; padding: 14px 16px; background: var(--card) }
-.panel > * { flex: none }
+.section :global(tr) { --row-background: var(--card) }
+.panel > :global(*) { flex: none }
 .section { display: grid; grid-template-columns: minmax(0, 1fr); gap: 12px; margin: 0; padding: 0 }
 
 .totals { display: flex; justify-content: space-between; gap: 12px; margin: 0 }

@@ -63,12 +63,12 @@ view Lanes() {
     data_table.column("flow", "An hour"),
   ]
   live rows = report.lane_rows(desk.plan, desk.maze)
-  live table = data_table.table(@rows, row => row.name, @columns, is_paged: false)
+  live table = data_table.table(@rows, row => row.name, @columns)
 
   <data_table.Table table={@table} label="Lanes" empty="There are no lanes yet." cards={false}>
     view cell(row, field) {
       match field {
-        "length" => "{meters(F64(row.length))}"
+        "length" => "{row.length.map(length => meters(F64(length))) else "–"}"
         "flow" => "{row.flow.with_commas()}"
         else => "{@table.cell_text(row, field)}"
       }

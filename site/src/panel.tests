@@ -30,7 +30,7 @@ test "each entrance shows its merges, its turns and its flow" {
   ]
   expect tab.count(css(".spill")) == 1 and tab.count(css(".sign-b .spill")) == 1
   tab.click("Lanes")
-  expect tab.texts(css("tbody tr[aria-rowindex]")) == [
+  expect tab.texts(css("tbody tr")) == [
     "A+B+C 3.8 m 2 2,400",
     "A 6.1 m 3 900",
     "B+C 4.0 m 1 1,500",

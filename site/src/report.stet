@@ -35,8 +35,15 @@ pub fn readings(plan: Plan, maze: Maze, forecast: Forecast) -> List<Reading> {
 
 fn Reading.wait(self) -> Int { @outlook.longest_wait() else 0 }
 
-// Who waits longest, and why.
+// A closed entrance makes the other waits look better than they'd be, so that's said too.
 pub fn verdict(readings: [Reading]) -> Text {
+  closed = readings.filter(reading => reading.route is not :open(_))
+  if closed.is_empty() { return who_waits(readings) }
+  letters = closed.map(reading => reading.entrance.sign.letter).join(" or ")
+  "{who_waits(readings)} That leaves out everyone who can't get in at {letters}."
+}
+
+fn who_waits(readings: [Reading]) -> Text {
   busy = readings.filter(reading => reading.outlook.longest_wait() is not none)
   worst = busy.max_by(reading => reading.wait()) else return "Nobody reaches the lift yet."
   best = busy.min_by(reading => reading.wait()) else worst
@@ -88,7 +95,7 @@ pub fn problems(plan: Plan, maze: Maze) -> List<Text> {
 }
 
 // `length` is in centimeters, and `flow` is in people an hour.
-pub data LaneRow { name: Text, length: Int, holds: Int, flow: Int }
+pub data LaneRow { name: Text, length: Int?, holds: Int, flow: Int }
 pub LaneRow is Fields
 
 // The lanes of the maze, and then one that holds nobody for each entrance that's closed.
@@ -104,7 +111,7 @@ pub fn lane_rows(plan: Plan, maze: Maze) -> List<LaneRow> {
   for index, route in maze.routes {
     if route is :open(_) { continue }
     name = "{plan.layout.entrances[index].sign.letter} (closed)"
-    rows.push(LaneRow { name, length: 0, holds: 0, flow: 0 })
+    rows.push(LaneRow { name, length: none, holds: 0, flow: 0 })
   }
 
   rows

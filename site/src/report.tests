@@ -35,3 +35,8 @@ test "a shared lane carries the flows of the lanes behind it, and a closed one h
   expect rows.map(row => "{row.name} {row.flow}") == ["A+B 2400", "A 900", "B 1500", "C (closed) 0"]
   expect rows[3].holds == 0
 }
+
+test "the verdict owns up to the people at a closed entrance" {
+  expect verdict_on(with_fences(comb(500, 500, 4000), [line(7, 12, 8, 12)]))
+    == "The lift keeps up, and nobody has to wait for long. That leaves out everyone who can't get in at C."
+}

@@ -18,11 +18,11 @@ pub type Target = piece(Piece) | post(Point) | merge(posts: List<Point>)
 // What's at a point, give or take `slack`.
 pub fn pick(layout: Layout, maze: Maze, at: Vector, slack: F64) -> Target? {
   for index, entrance in layout.entrances {
-    if is_on_marker(at, entrance.line.middle()) { return :piece(:entrance(index)) }
+    if is_on_marker(at, entrance.line.middle(), slack) { return :piece(:entrance(index)) }
   }
 
   for lane in maze.lanes {
-    if lane.starts_at_merge() and is_on_marker(at, lane.back()) {
+    if lane.starts_at_merge() and is_on_marker(at, lane.back(), slack) {
       return merge_at(layout, lane.back())
     }
   }
@@ -38,7 +38,10 @@ pub fn pick(layout: Layout, maze: Maze, at: Vector, slack: F64) -> Target? {
   :piece(piece)
 }
 
-fn is_on_marker(at: Vector, middle: Point) -> Bool { at.distance_to(middle) <= F64(marker_radius) }
+// On a small screen, a marker is easier to hit than its size would make it.
+fn is_on_marker(at: Vector, middle: Point, slack: F64) -> Bool {
+  at.distance_to(middle) <= max(F64(marker_radius), slack * 0.7)
+}
 
 pub fn pick_piece(layout: Layout, at: Vector, slack: F64) -> Piece? {
   nearest = try layout.pieces().min_by(piece => distance_to(layout, piece, at))

@@ -3,7 +3,7 @@
   flex-wrap: wrap;
   align-items: center;
   gap: 4px 12px;
-  padding: 8px 16px;
+  padding: 6px 16px;
   border-top: 1px solid var(--border);
   background: var(--card);
 }
@@ -13,10 +13,10 @@ select { width: auto }
 .moment { display: grid; width: 11.5rem; margin: 0; font-variant-numeric: tabular-nums; line-height: 1.3 }
 .moment span { color: var(--muted-foreground); font-size: 0.8125rem }
 
-.track { position: relative; flex: 1 1 16rem; display: grid }
-.track small { position: absolute; top: -2px; left: 8px; color: var(--muted-foreground); font-size: 0.75rem }
+.track { flex: 1 1 16rem; display: grid }
+.track small { margin-left: 8px; line-height: 1.2; color: var(--muted-foreground); font-size: 0.75rem }
 .track input { width: 100%; height: 18px; min-height: 0; margin: 0 }
-.chart { width: calc(100% - 16px); height: 42px; margin: 0 8px; overflow: visible }
+.chart { width: calc(100% - 16px); height: 34px; margin: 3px 8px 0; overflow: visible }
 .chart rect { fill: var(--muted) }
 .chart polyline { fill: none; stroke: var(--sign); stroke-width: 3; vector-effect: non-scaling-stroke }
 

@@ -41,7 +41,7 @@ pub view Timeline() {
 
 // It's drawn in seconds both ways. The shaded part is after people have stopped coming.
 view WaitChart() {
-  top = max((desk.forecast.longest_wait() else 0) / 1000, 60)
+  top = max((desk.forecast.longest_wait() else 0) + 500, 60_000) / 1000
 
   <small>"Wait by time of arrival, 0 to {duration(top * 1000)}"</small>
   <svg

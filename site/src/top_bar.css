@@ -15,3 +15,10 @@ input:not(:hover, :focus) { border-color: var(--border); box-shadow: none }
 .example { display: grid }
 .example small { color: var(--muted-foreground) }
 .buttons { display: flex; gap: 2px }
+
+@media (max-width: 40rem) {
+  .top-bar { padding-inline: 10px }
+  h1 { margin-right: 4px; font-size: 1rem }
+  .buttons { gap: 0; margin-right: auto }
+  .primary span { display: none }
+}

@@ -18,13 +18,28 @@ pub view TopBar() {
       on.change={desk.save(Plan { ..desk.saved, title: value })}
     />
     <div class="buttons">
-      <IconButton label="Undo" disabled={not desk.can_undo} on.click={commands.run(:undo)}><Icon name={icons.undo_2}/></IconButton>
-      <IconButton label="Redo" disabled={not desk.can_redo} on.click={commands.run(:redo)}><Icon name={icons.redo_2}/></IconButton>
-      <uploads.FileButton class="ghost icon" aria-label="Open a plan" data-tip="Open a plan" accept=".json" multiple={false} on.files={for file in value { plan_files.open(file) }}>
+      <IconButton label="Undo" disabled={not desk.can_undo} on.click={commands.run(:undo)}>
+        <Icon name={icons.undo_2}/>
+      </IconButton>
+      <IconButton label="Redo" disabled={not desk.can_redo} on.click={commands.run(:redo)}>
+        <Icon name={icons.redo_2}/>
+      </IconButton>
+      <uploads.FileButton
+        class="ghost icon"
+        aria-label="Open a plan"
+        data-tip="Open a plan"
+        accept=".json"
+        multiple={false}
+        on.files={for file in value { plan_files.open(file) }}
+      >
         <Icon name={icons.folder_open}/>
       </uploads.FileButton>
-      <IconButton label="Download the plan" on.click={plan_files.download()}><Icon name={icons.download}/></IconButton>
-      <IconButton label="Help" on.click={commands.run(:show_help)}><Icon name={icons.circle_question_mark}/></IconButton>
+      <IconButton label="Download the plan" on.click={plan_files.download()}>
+        <Icon name={icons.download}/>
+      </IconButton>
+      <IconButton label="Help" on.click={commands.run(:show_help)}>
+        <Icon name={icons.circle_question_mark}/>
+      </IconButton>
     </div>
     <menus.Menu class="ghost">
       view label() { "Examples" <Icon name={icons.chevron_down}/> }
@@ -34,8 +49,8 @@ pub view TopBar() {
         </menus.MenuItem>
       }
     </menus.Menu>
-    <button class="primary" on.click={commands.run(:show_sheet)}>
-      <Icon name={icons.printer}/>"Setup plan"
+    <button class="primary" aria-label="Setup plan" on.click={commands.run(:show_sheet)}>
+      <Icon name={icons.printer}/><span>"Setup plan"</span>
     </button>
   </header>
 }

@@ -1,8 +1,9 @@
 .verdict { margin: 0; font-weight: 500; line-height: 1.4 }
-.readings { display: grid; gap: 10px; margin: 0; padding: 0; list-style: none }
+.readings { display: grid; grid-template-columns: minmax(0, 1fr); gap: 10px; margin: 0; padding: 0; list-style: none }
 
 .reading {
   display: grid;
+  grid-template-columns: minmax(0, 1fr);
   gap: 6px;
   margin: 0;
   padding: 10px 12px;
@@ -35,4 +36,4 @@
 
 .crowd-field { display: flex; align-items: center; gap: 8px; color: var(--muted-foreground); font-size: 0.8125rem }
 .crowd-field input { width: 4rem; text-align: right }
-.crowd-field [type="range"] { flex: 1; --primary: var(--sign); accent-color: var(--sign) }
+.crowd-field [type="range"] { flex: 1; min-width: 0 }
