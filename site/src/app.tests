@@ -1,5 +1,9 @@
 import test_tabs { css, open_tab }
-import ./pages { enter, totals }
+import ./geometry { Segment }
+import ./helpers { line }
+import ./layout { Entrance, Layout }
+import ./pages { enter, open_plan, totals }
+import ./plan { Plan }
 
 with test_tabs
 
@@ -39,4 +43,22 @@ test "nothing is cut off, on a phone or a laptop" {
     tab.click(section)
     expect not tab.overflows_horizontally(css("html, .panel"))
   }
+}
+
+test "the largest site, filled with one winding lane, opens and adds up" {
+  set_time_limit(120s)
+  var fences: List<Segment> = [
+    line(0, 0, 0, 48), line(48, 0, 48, 48), line(0, 48, 46.5, 48), line(1.5, 0, 48, 0),
+  ]
+  for row in 1..32 {
+    y = F64(row) * 1.5
+    fences.push(if row % 2 == 1 { line(0, y, 46.5, y) } else { line(1.5, y, 48, y) })
+  }
+
+  entrances = [Entrance { sign: :a, line: line(46.5, 48, 48, 48), arrivals: 4000 }]
+  layout = Layout { width: 48, depth: 48, fences, gates: [line(0, 0, 1.5, 0)], entrances }
+  tab = open_plan(Plan { layout, lift_rate: 300, rush_minutes: 90 })
+
+  // The last of 6,000 people gets a seat after 20 hours, and came after an hour and a half.
+  expect tab.texts(css(".wait")) == ["18 h 30 min"]
 }

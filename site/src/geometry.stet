@@ -69,11 +69,18 @@ pub fn Segment.is_clear_of(self, point: Point, room: Int) -> Bool {
 
 // Whether two segments stay at least `room` apart.
 pub fn Segment.keeps_from(self, other: Segment, room: Int) -> Bool {
+  if @is_wholly_before(other, room) or other.is_wholly_before(self, room) { return true }
   @is_clear_of(other.from, room)
     and @is_clear_of(other.to, room)
     and other.is_clear_of(@from, room)
     and other.is_clear_of(@to, room)
     and @crossing(other) is none
+}
+
+// Most pairs are far apart, and this settles those without multiplying.
+fn Segment.is_wholly_before(self, other: Segment, room: Int) -> Bool {
+  max(@from.x, @to.x) + room < min(other.from.x, other.to.x)
+    or max(@from.y, @to.y) + room < min(other.from.y, other.to.y)
 }
 
 // This holds `is_clear_of` to its meaning. The point that's `part / whole` of the way along a clear

@@ -1,4 +1,5 @@
 import ./helpers { Peg, Sketch, at, line }
+import ./vector { Vector }
 
 expect line(0, 0, 3, 4).length() == 500.0
 expect line(0, 0, 3, 4).middle() == at(1.5, 2)
@@ -44,4 +45,15 @@ test "segments that cross don't keep apart, however far off their ends are" {
   expect line(0, 0, 4, 0).keeps_from(line(2, 0.5, 2, 3), 50)
   expect not line(0, 0, 4, 0).keeps_from(line(2, 0.4, 2, 3), 50)
   expect not line(0, 0, 4, 0).keeps_from(line(2, -3, 2, 3), 50)
+}
+
+test "keeping apart agrees with a walk along one segment" (first: Sketch, second: Sketch) {
+  (a, b) = (first.segment(), second.segment())
+  var nearest = F64.infinity()
+  for step in 0..=600 {
+    nearest = min(nearest, Vector.of(a.point_at(step, 600)).way_to(b).length())
+  }
+
+  expect nearest < 3.0 or a.keeps_from(b, nearest.to_int_clamped() - 2)
+  expect not a.keeps_from(b, nearest.to_int_clamped() + 2)
 }
