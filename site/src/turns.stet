@@ -1,31 +1,58 @@
 // How lanes that take turns share what gets through a merge.
 
 // Each lane gets the same number of turns, but skips those that it has nobody for. `wanted` is how
-// many people each would send. What's left after the last whole round isn't given out.
+// many people each would send.
 pub fn share(supply: Size, wanted: [Size]) -> List<Size> {
-  claim result.size == wanted.size and result.sum() <= supply
+  claim result.size == wanted.size
+
+  // No place is made up, and none goes empty while someone wants it.
+  claim result.sum() == min(supply, wanted.sum())
   claim every lane in 0..wanted.size { result[lane] <= wanted[lane] }
 
-  // A lane that's held back gets as much as any other.
+  // A lane that's held back is never more than one turn behind another.
   claim every lane in 0..wanted.size {
-    result[lane] == wanted[lane] or result.all(other => other <= result[lane])
+    result[lane] == wanted[lane] or result.all(other => other <= result[lane] + 1)
   }
 
-  // Nobody is held back while there's room for another round.
-  claim every lane in 0..wanted.size {
-    result[lane] == wanted[lane] or result.sum() + wanted.size > supply
+  if wanted.sum() <= supply { return wanted }
+  rounds = whole_rounds(supply, wanted)
+  var sent = sent_in(rounds, wanted)
+  spec next = sent_in(rounds + 1, wanted)
+
+  // The last round stops partway.
+  var left = supply - sent.sum()
+  for lane in 0..wanted.size {
+    invariant sent.size == wanted.size and left >= 0 and sent.sum() + left == supply
+    invariant every i in 0..wanted.size { min(wanted[i], rounds) <= sent[i] <= next[i] }
+    invariant every i in lane..wanted.size { sent[i] == min(wanted[i], rounds) }
+    invariant left == 0 or every i in 0..lane { sent[i] == next[i] }
+
+    if left > 0 and wanted[lane] > rounds {
+      sent[lane] += 1
+      left -= 1
+    }
   }
 
-  var rounds: Size = 0, too_many = supply + 1
+  prove left == 0 or sent == next
+  sent
+}
+
+// The most rounds that there are places for.
+fn whole_rounds(supply: Size, wanted: [Size]) -> Size {
+  proved require wanted.sum() > supply
+  claim sent_in(result, wanted).sum() <= supply < sent_in(result + 1, wanted).sum()
+
+  var rounds: Size = 0, too_many = wanted.max() else 0
+  prove sent_in(too_many, wanted) == wanted
   while rounds + 1 < too_many {
-    invariant rounds < too_many and sent_in(rounds, wanted).sum() <= supply
-    invariant too_many == supply + 1 or sent_in(too_many, wanted).sum() > supply
+    invariant rounds < too_many
+    invariant sent_in(rounds, wanted).sum() <= supply < sent_in(too_many, wanted).sum()
 
     middle = (rounds + too_many) / 2
     if sent_in(middle, wanted).sum() <= supply { rounds = middle } else { too_many = middle }
   }
 
-  sent_in(rounds, wanted)
+  rounds
 }
 
 fn sent_in(rounds: Size, wanted: [Size]) -> List<Size> { wanted.map(people => min(people, rounds)) }

@@ -3,15 +3,18 @@ expect share(2400, [900, 900]) == [900, 900]
 expect share(2400, [2000, 5000]) == [1200, 1200]
 expect share(2400, [900, 1800]) == [900, 1500]
 expect share(2400, [0, 300, 2000, 2000]) == [0, 300, 1050, 1050]
-expect share(2000, [900, 900, 900]) == [666, 666, 666]
+expect share(2000, [900, 900, 900]) == [667, 667, 666]
 
-test "it matches dealing the places out a round at a time" (supply: u8, people: List<u8>) {
+test "it matches dealing the places out one at a time" (supply: u8, people: List<u8>) {
   wanted = people.map(count => Size(count))
   var sent = List.filled(wanted.size, Size(0))
-  loop {
-    waiting = List.filled_by(wanted.size, lane => lane).filter(lane => sent[lane] < wanted[lane])
-    if waiting.is_empty() or sent.sum() + waiting.size > supply { break }
-    for lane in waiting { sent[lane] += 1 }
+  var left = Int(supply)
+  for _ in 0..supply {
+    for lane in 0..wanted.size {
+      if left == 0 or sent[lane] == wanted[lane] { continue }
+      sent[lane] += 1
+      left -= 1
+    }
   }
 
   expect share(supply, wanted) == sent
