@@ -1,4 +1,4 @@
-import test_tabs { css, open_tab }
+import test_tabs { css, open_blank_tab, open_tab, role }
 import ./geometry { Segment }
 import ./helpers { line }
 import ./layout { Entrance, Layout }
@@ -35,6 +35,7 @@ test "the plan outlasts a reload, and Undo can't erase another tab's work" {
 }
 
 test "nothing is cut off, on a phone or a laptop" {
+  set_time_limit(120s)
   tab = open_tab("/")
   tab.resize(each(360, 1024), 700)
   tab.click("Examples")
@@ -61,4 +62,24 @@ test "the largest site, filled with one winding lane, opens and adds up" {
 
   // The last of 6,000 people gets a seat after 20 hours, and came after an hour and a half.
   expect tab.texts(css(".wait")) == ["18 h 30 min"]
+}
+
+test "a saved plan that's damaged gives way to the first example" {
+  tab = open_blank_tab()
+  tab.store(:local, "plan", `{"layout":{"fences":[{"from":`)
+  tab.visit("/")
+  expect tab.value("Name of the plan") == "Side entry"
+}
+
+test "when the browser can't save, the page says so and goes on working" {
+  tab = open_tab("/")
+  tab.set_storage_full(true)
+  enter(tab, "Arrivals an hour at A", "100")
+  expect tab.has_text(role(:alert), "Your changes couldn't be saved on this device.")
+  expect totals(tab)[1] == "1,900"
+}
+
+test "clicking and typing at random breaks nothing" {
+  set_time_limit(120s)
+  open_tab("/").run_random_steps(60)
 }

@@ -31,8 +31,8 @@ pub live all: List<Command<Order>> = Tool.all.map(tool => Command {
   + [
     Command { id: Order.step(1), label: "Select the next thing", keys: "n" },
     Command { id: Order.step(-1), label: "Select the one before", keys: "b" },
-    Command { id: Order.remove, label: "Remove it", keys: "delete" },
-    Command { id: Order.remove, label: "Remove it", keys: "backspace" },
+    Command { id: Order.remove, label: "Remove a fence, gate or entrance", keys: "delete" },
+    Command { id: Order.remove, label: "Remove a fence, gate or entrance", keys: "backspace" },
     Command { id: Order.let_go, label: "Give up a drag, or let go", keys: "escape" },
     Command { id: Order.undo, label: "Undo", keys: "mod+z" },
     Command { id: Order.redo, label: "Redo", keys: "mod+shift+z" },

@@ -19,7 +19,7 @@ pub view Help(on.close) {
         </li>
         <li>
           <strong>"Lanes take turns at every merge, "</strong>
-          "and gates take turns at the lift. So a lane behind two merges gets one seat in four, "
+          "and gates take turns at the lift. So a lane behind two merges of two gets one seat in four, "
           "however wide it is, unless the others run empty."
         </li>
         <li>
