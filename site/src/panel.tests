@@ -82,3 +82,11 @@ test "a slide of the crowd is one step to undo" {
   tab.click("Redo")
   expect tab.value("Arrivals an hour at A") == "2400" and tab.is_disabled("Redo")
 }
+
+test "each bar is its wait's share of the longest" {
+  // Only A gets more people than its turns let through.
+  tab = open_layout(comb(4000, 100, 0))
+  widths = ["a", "b", "c"].map(sign => tab.attribute(css(".sign-{sign} .bar div"), "style") else "")
+  expect widths == ["width: 100%;", "width: 0%;", "width: 0%;"]
+  expect tab.texts(css(".wait"))[2] == "Nobody"
+}

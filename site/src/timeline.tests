@@ -54,3 +54,20 @@ test "the rush plays from its start, pauses, and stops by itself" {
   wait(14s)
   expect tab.is_visible("Play the rush") and moment(tab)[0] == "10:00 in"
 }
+
+test "a skier stands on a spot, in the color of their entrance" {
+  // Two people come to C for each seat. After two seats, four have come and two are left.
+  tab = open_plan(Plan { layout: comb(0, 0, 2400), lift_rate: 1200 })
+  tab.type("Time into the rush", "6")
+  expect tab.count(css(".skier")) == 2 and tab.count(css(".skier.sign-c")) == 2
+  for y in [90, 270] { expect tab.count(css(".skier[style*='0, 750, {y})']")) == 1 }
+}
+
+test "the rush can be played more slowly" {
+  tab = open_one_lane()
+  tab.set_frame_rate(5)
+  tab.type("Speed", "10×")
+  tab.click("Play the rush")
+  wait(3s)
+  expect moment(tab)[0] == "0:30 in"
+}
