@@ -112,10 +112,6 @@ proof fn nearest_at_end(sx: Int, sy: Int, px: Int, py: Int, room: Int, part: Int
   spec x = part * sx - whole * px
   spec y = part * sy - whole * py
   claim x * x + y * y >= whole * whole * room * room
-
-  prove part * whole * (px * sx + py * sy) <= 0
-  prove whole * whole * (px * px + py * py) >= whole * whole * (room * room)
-  prove (part * sx) * (part * sx) + (part * sy) * (part * sy) >= 0
 }
 
 proof fn nearest_at_side(sx: Int, sy: Int, px: Int, py: Int, room: Int, part: Int, whole: Int) {

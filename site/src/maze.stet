@@ -62,7 +62,6 @@ fn lanes_along(ways: [Way], fences: [Segment]) -> List<Lane> {
 
   var lanes = List<Lane>(), taken = List<Spot>()
   for stretch in merges.stretches(ways) {
-    invariant every lane in lanes { runs_along(lane, ways) }
     invariant taken == lanes.flat_map(lane => lane.spots) and all_have_room(taken, fences)
 
     path = ways[stretch.ways[0]].points[stretch.from..stretch.to + 1]

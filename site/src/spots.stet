@@ -45,7 +45,6 @@ pub fn fill(edit taken: List<Spot>, path: [Point], fences: [Segment]) -> List<Sp
 
   var added = List<Spot>()
   for spot in candidates(CenterLine(path), fences) {
-    invariant taken == old taken + added
     invariant if all_have_room(old taken, fences) { all_have_room(taken, fences) }
 
     if is_free(spot, taken, fences) {

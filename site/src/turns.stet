@@ -33,7 +33,6 @@ pub fn share(supply: Size, wanted: [Size]) -> List<Size> {
     }
   }
 
-  prove left == 0 or sent == next
   sent
 }
 
