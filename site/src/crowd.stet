@@ -21,7 +21,11 @@ pub fn figures(layout: Layout, maze: Maze, slopes: [List<Spot>], queues: Queues)
     found.extend(stand(layout, queues.in_lanes[index], lane.spots))
   }
 
-  for index, slope in slopes { found.extend(stand(layout, queues.on_slope[index], slope)) }
+  for index, slope in slopes {
+    found.extend(
+      bunch(layout.entrances[index].sign, slope[..min(queues.on_slope[index].size, slope.size)])
+    )
+  }
 
   // In a steady order, each one keeps its element from frame to frame, and glides to its next spot.
   found.sorted_by(figure => figure.id)
@@ -31,9 +35,21 @@ fn stand(layout: Layout, line: Deque<Skier>, places: [Spot]) -> List<Figure> {
   List.filled_by(min(line.size, places.size), place => {
     skier = line.get(place) else panic("the place is in the line")
     sign = layout.entrances[skier.entrance].sign
-    Figure { id: skier.number * Sign.all.size + Int(sign), sign, spot: places[place] }
+    Figure { id: figure_id(skier.number, sign), sign, spot: places[place] }
   })
 }
+
+// On the slope a figure belongs to its spot. If it followed a person, it would dart from side to
+// side.
+fn bunch(sign: Sign, places: [Spot]) -> List<Figure> {
+  List.filled_by(places.size, place => Figure {
+    id: figure_id(-1 - place, sign),
+    sign,
+    spot: places[place],
+  })
+}
+
+fn figure_id(number: Int, sign: Sign) -> Int { number * Sign.all.size + Int(sign) }
 
 // The spots on the slope outside each entrance that spills, nearest first.
 pub fn slopes(layout: Layout, spills: [Bool]) -> List<List<Spot>> {

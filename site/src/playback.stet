@@ -9,6 +9,8 @@ pub table Speed | factor: F64 | title: Str {
   fast          | 60.0        | "60×"
 }
 
+const lapse = 15
+
 pub var is_playing = false
 pub var speed = Speed.fast
 
@@ -19,23 +21,28 @@ pub live rush_ends = desk.plan.rush_minutes * 60
 
 // A line that would take hours to clear is only followed for as long again as the rush.
 pub live ends = desk.forecast.clears_at.ceil_div(1000).clamp(@rush_ends, 2 * @rush_ends)
-pub live now = (@chosen else F64(@rush_ends)).floor().to_int_clamped(0, @ends)
+
+// At top speed, people who glided would cut through the fences, so it's shown as a time-lapse.
+pub live is_time_lapse = @is_playing and @speed is :fast
+live second = (@chosen else F64(@rush_ends)).floor().to_int_clamped()
+pub live now = min(if @is_time_lapse { @second.round_down(lapse) } else { @second }, @ends)
 pub live rush = Rush.at(desk.plan, desk.maze, Size(@now * 1000))
 
 live spills = desk.forecast.outlooks.map(outlook => outlook.spill is not none)
 live slopes = crowd.slopes(desk.layout, @spills)
 pub live figures = crowd.figures(desk.layout, desk.maze, @slopes, @rush.queues)
 
-pub fn go_to(second: Int) {
+pub fn go_to(moment: Int) {
   @is_playing = false
-  @chosen = F64(second)
+  @chosen = F64(moment)
 }
 
 pub fn set_speed(new_speed: Speed) { @speed = new_speed }
 
 pub fn play_or_pause() {
-  @is_playing = not @is_playing
-  if @is_playing and (@chosen is none or @now == @ends) { @chosen = 0.0 }
+  if @is_playing { return go_to(@now) }
+  if @chosen is none or @now == @ends { @chosen = 0.0 }
+  @is_playing = true
 }
 
 task play {

@@ -3,5 +3,5 @@
 .skier circle { fill: white; stroke: #1f2937; stroke-width: 3 }
 
 @media (prefers-reduced-motion: no-preference) {
-  .skier { transition: transform 0.18s ease-out }
+  .gliding .skier { transition: transform 0.14s ease-out }
 }

@@ -5,7 +5,7 @@ import ./playback
 import ./vector { Vector }
 
 pub view Skiers() {
-  <g class="skiers">
+  <g class="skiers" class.gliding={not playback.is_time_lapse}>
     for figure in playback.figures {
       (middle, heading) = (figure.spot.line.middle(), Vector.of(figure.spot.line.span()).unit())
 
