@@ -1,4 +1,5 @@
 import ./examples { Example }
+import ./helpers { is_in_wall, line, site }
 import ./maze { survey }
 import ./rush { Rush, minute }
 
@@ -16,4 +17,10 @@ test "everyone who's drawn has a place of their own, and the slope is outside th
       other => other.id != figure.id and other.spot.is_apart_from(figure.spot)
     )
   }
+}
+
+test "a crowd that spills along the station keeps its skis out of the wall" {
+  layout = site([], [line(24, each(2.0, 3.0, 4.0, 5.0, 6.0), 24, 0)])
+  outside = slopes(layout, [true])[0]
+  expect outside.size > 0 and outside.filter(spot => is_in_wall(layout, spot)) == []
 }

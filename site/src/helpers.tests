@@ -1,6 +1,8 @@
 // Tests give positions in meters, as the page shows them.
 import ./geometry { Point, Segment }
-import ./layout { Arrivals, Entrance, Layout }
+import ./layout { Arrivals, Entrance, Layout, Sign }
+import ./spots { Spot }
+import ./vector { Vector }
 
 pub fn at(x: F64, y: F64) -> Point {
   Point { x: (x * 100.0).round().to_int_clamped(), y: (y * 100.0).round().to_int_clamped() }
@@ -35,6 +37,39 @@ pub fn straight_lane(width: F64, length: F64, x: F64 = 4.0) -> Layout {
 
 pub fn with_fences(layout: Layout, fences: List<Segment>) -> Layout {
   Layout { ..layout, fences: layout.fences + fences }
+}
+
+// A fence from each corner to the next.
+pub fn run_of(corners: [(F64, F64)]) -> List<Segment> {
+  posts = corners.map(((x, y)) => at(x, y))
+  List.filled_by(posts.size - 1, index => Segment { from: posts[index], to: posts[index + 1] })
+}
+
+// A site of the usual size, whose entrances share 3,000 arrivals an hour.
+pub fn site(fences: [Segment], entrances: [Segment], gate: Segment = line(4, 0, 6, 0)) -> Layout {
+  Layout {
+    fences,
+    gates: [gate],
+    entrances: List.filled_by(entrances.size, index => Entrance {
+      sign: Sign.all[index],
+      line: entrances[index],
+      arrivals: 3000 / entrances.size,
+    }),
+  }
+}
+
+// Whether someone's middle is inside the station, or an end of a ski is, other than in a gate. The
+// skis are measured as skiers.stet draws them.
+pub fn is_in_wall(layout: Layout, spot: Spot) -> Bool {
+  (middle, heading) = (Vector.of(spot.line.middle()), Vector.of(spot.line.span()).unit())
+  ends = [(-76.0, -10.0), (-76.0, 10.0), (78.0, -10.0), (78.0, 10.0)].map(
+    ((along, across)) => middle.plus(heading.times(along)).plus(heading.left().times(across))
+  )
+
+  middle.y < 0.0
+    or ends.any(end => {
+      end.y < 0.0 and not layout.gates.any(gate => gate.has(Point { ..end.rounded(), y: 0 }))
+    })
 }
 
 // Fences scattered over a small site, between three entrances and two gates.

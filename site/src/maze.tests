@@ -1,4 +1,6 @@
-import ./helpers { Sketch, at, comb, line, scattered, straight_lane, with_fences }
+import ./helpers {
+  Sketch, at, comb, is_in_wall, line, run_of, scattered, site, straight_lane, with_fences,
+}
 import ./layout { Entrance }
 
 fn capacity(layout: Layout) -> Int { survey(layout).capacity() }
@@ -35,6 +37,17 @@ test "a dead end off a lane adds nothing" {
 test "open snow isn't a lane" {
   expect capacity(Layout { ..straight_lane(2, 9), fences: [] }) == 0
   expect capacity(straight_lane(2, 9).without(:fence(0))) == 0
+}
+
+test "nobody turns toward a narrow gate with their skis in the wall" {
+  bend = run_of([(4, 0), (4, 4.5), (20, 4.5)]) + run_of([(8, 0), (8, 1), (20, 1)])
+  for layout in [
+    site(bend, [line(20, 4.5, 20, 1)], gate: line(5, 0, 6, 0)),
+    Layout { ..straight_lane(2, 9), gates: [line(5, 0, 6, 0)] },
+  ] {
+    standing = survey(layout).lanes[0].spots
+    expect standing.size > 0 and standing.filter(spot => is_in_wall(layout, spot)) == []
+  }
 }
 
 test "lanes end where they merge" {
