@@ -66,10 +66,9 @@ pub fn is_in_wall(layout: Layout, spot: Spot) -> Bool {
     ((along, across)) => middle.plus(heading.times(along)).plus(heading.left().times(across))
   )
 
-  middle.y < 0.0
-    or ends.any(end => {
-      end.y < 0.0 and not layout.gates.any(gate => gate.has(Point { ..end.rounded(), y: 0 }))
-    })
+  middle.y < 0.0 or ends.any(end => {
+    end.y < 0.0 and not layout.gates.any(gate => gate.has(Point { ..end.rounded(), y: 0 }))
+  })
 }
 
 // Fences scattered over a small site, between three entrances and two gates.

@@ -29,6 +29,11 @@ pub fn survey(layout: Layout) -> Maze {
   // No patch of snow is counted for two people, even in different lanes.
   claim all_have_room(result.lanes.flat_map(lane => lane.spots), layout.fences)
 
+  // Nobody stands in the station's wall.
+  claim every lane in result.lanes {
+    every spot in lane.spots { spot.is_outside_station(layout.station_walls()) }
+  }
+
   terrain = Terrain(layout)
   found = layout.entrances.map(entrance => routes.route_from(layout, terrain, entrance.line))
   lanes = lanes_along(open_ways(found), layout.fences)

@@ -1,3 +1,4 @@
+import ./crowd
 import ./helpers {
   Sketch, at, comb, is_in_wall, line, run_of, scattered, site, straight_lane, with_fences,
 }
@@ -75,4 +76,14 @@ test "an entrance has lanes just when it's open, and their spots are by their pa
       expect lane.path.any(point => point.distance_to(spot.line.middle()) <= 300.0)
     }
   }
+}
+
+test "nobody is in the wall, in a lane or on the slope" (sketches: List<Sketch>, door: Sketch) {
+  set_time_limit(120s)
+  var layout = scattered(sketches)
+  layout.entrances[0].line = door.segment(scale: 100)
+  if not layout.is_sound() { return }
+  in_lanes = survey(layout).lanes.flat_map(lane => lane.spots)
+  on_slope = crowd.slopes(layout, [true, true, true]).flat_map(it => it)
+  expect (in_lanes + on_slope).filter(spot => is_in_wall(layout, spot)) == []
 }

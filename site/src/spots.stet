@@ -13,6 +13,7 @@ pub const file_width = 75
 const half_line = 65.0
 const gap_to_skier = 50
 const gap_to_fence = 20
+const gap_from_ski_to_wall = 2
 
 const shuffle = 10
 
@@ -29,6 +30,23 @@ pub fn Spot.new(middle: Vector, heading: Vector) -> Spot {
 pub fn Spot.is_clear_of(self, fence: Segment) -> Bool { @line.keeps_from(fence, gap_to_fence) }
 
 pub fn Spot.is_apart_from(self, other: Spot) -> Bool { @line.keeps_from(other.line, gap_to_skier) }
+
+// Whether someone stands on the snow, with no ski in a wall. Their tips may reach into a gate.
+pub fn Spot.is_outside_station(self, walls: [Segment]) -> Bool {
+  skis = [@ski(1), @ski(-1)]
+  @line.middle().y >= 0 and walls.all(wall => skis.all(ski => is_in_front(ski, wall)))
+}
+
+// A ski is 13 cm longer than the line at each end, and 10 cm to one side of it.
+fn Spot.ski(self, side: Int) -> Segment {
+  aside = Point { x: side * @line.left().x / 13, y: side * @line.left().y / 13 }
+  Segment { from: @line.point_at(-1, 10).plus(aside), to: @line.point_at(11, 10).plus(aside) }
+}
+
+fn is_in_front(ski: Segment, wall: Segment) -> Bool {
+  ski.keeps_from(wall, gap_from_ski_to_wall)
+    and [ski.from, ski.to].all(end => end.y > 0 or not wall.has(Point { ..end, y: 0 }))
+}
 
 // Everyone has their skis clear of the fences and of everyone else.
 pub spec fn all_have_room(spots: [Spot], fences: [Segment]) -> Bool {

@@ -1,0 +1,25 @@
+import ./helpers { is_in_wall, line }
+import ./layout { Layout }
+
+type Nudge = Int where -100 <= it <= 100
+type Degrees = Int where 0 <= it < 360
+
+// The gate runs from 4 to 6 m, and this tries the snow and the station round one of its posts.
+test "someone is outside the station unless they'd be drawn in its wall" (
+  x: Nudge,
+  y: Nudge,
+  degrees: Degrees,
+) {
+  layout = Layout { gates: [line(4, 0, 6, 0)] }
+  angle = F64(degrees).to_radians()
+  spot = Spot(Vector { x: 600.0 + F64(x), y: F64(y) }, Vector { x: angle.cos(), y: angle.sin() })
+  if is_in_wall(layout, spot) { expect not spot.is_outside_station(layout.station_walls()) }
+  if y > 80 { expect spot.is_outside_station(layout.station_walls()) }
+}
+
+test "tips may reach into a gate, but not into the wall beside it" {
+  walls = Layout { gates: [line(4, 0, 6, 0)] }.station_walls()
+  expect Spot { line: line(5, 1.2, 5, -0.1) }.is_outside_station(walls)
+  expect not Spot { line: line(7, 1.4, 7, 0.1) }.is_outside_station(walls)
+  expect Spot { line: line(7, 1.45, 7, 0.15) }.is_outside_station(walls)
+}
