@@ -36,7 +36,7 @@ pub fn survey(layout: Layout) -> Maze {
 
   terrain = Terrain(layout)
   found = layout.entrances.map(entrance => routes.route_from(layout, terrain, entrance.line))
-  lanes = lanes_along(open_ways(found), layout.fences)
+  lanes = lanes_along(open_ways(found), layout.fences, layout.station_walls())
   Maze { routes: found, lanes, shortcut: terrain.shortcut() }
 }
 
@@ -61,9 +61,12 @@ spec fn runs_along(lane: Lane, ways: [Way]) -> Bool {
   }
 }
 
-fn lanes_along(ways: [Way], fences: [Segment]) -> List<Lane> {
+fn lanes_along(ways: [Way], fences: [Segment], walls: [Segment]) -> List<Lane> {
   claim every lane in result { runs_along(lane, ways) }
   claim all_have_room(result.flat_map(lane => lane.spots), fences)
+  claim every lane in result {
+    every spot in lane.spots { spot.is_outside_station(walls) }
+  }
 
   var lanes = List<Lane>(), taken = List<Spot>()
   for stretch in merges.stretches(ways) {
@@ -71,7 +74,7 @@ fn lanes_along(ways: [Way], fences: [Segment]) -> List<Lane> {
 
     path = ways[stretch.ways[0]].points[stretch.from..stretch.to + 1]
     entrances = stretch.ways.map(way => ways[way].entrance)
-    own_spots = spots.fill(edit taken, path, fences)
+    own_spots = spots.fill(edit taken, path, fences, walls)
     lanes.push(Lane { entrances, into: stretch.into, path, spots: own_spots })
   }
 

@@ -57,15 +57,21 @@ pub spec fn all_have_room(spots: [Spot], fences: [Segment]) -> Bool {
 }
 
 // Adds to `taken` the spots along a path that no earlier lane has used, from the front backward.
-pub fn fill(edit taken: List<Spot>, path: [Point], fences: [Segment]) -> List<Spot> {
+pub fn fill(
+  edit taken: List<Spot>,
+  path: [Point],
+  fences: [Segment],
+  walls: [Segment],
+) -> List<Spot> {
   claim taken == old taken + result
+  claim every spot in result { spot.is_outside_station(walls) }
   claim if all_have_room(old taken, fences) { all_have_room(taken, fences) }
 
   var added = List<Spot>()
   for spot in candidates(CenterLine(path), fences) {
     invariant if all_have_room(old taken, fences) { all_have_room(taken, fences) }
 
-    if is_free(spot, taken, fences) {
+    if is_free(spot, taken, fences) and spot.is_outside_station(walls) {
       taken.push(spot)
       added.push(spot)
     }
