@@ -10,6 +10,10 @@ expect turns_in(:side_entry) == [2, 4, 4]
 expect turns_in(:three_abreast) == [3, 3, 3]
 expect turns_in(:ski_school) == [8, 8, 8, 8, 2]
 
+test "the examples hold what they always have" {
+  expect Example.all.map(example => survey(example.plan().layout).capacity()) == [69, 51, 75, 48, 0]
+}
+
 test "the finished examples are closed, and all their lanes are open" {
   for example in [Example.side_entry, :three_abreast, :ski_school] {
     maze = survey(example.plan().layout)
