@@ -66,3 +66,67 @@ test "the wall round a narrow gate isn't a side of a lane that's fenced on both"
   fences = [line(4, 0, 4, 9), line(7, 0, 7, 9)]
   expect holds(site(fences, [line(4, 9, 7, 9)], gate: line(5, 0, 6, 0))) == [20]
 }
+
+// These are in half meters.
+type Width = Int where 2 <= it <= 12
+type Stretch = Int where 0 <= it <= 8
+
+// A lane that runs along the wall to a gate, which is `pocket` from its closed end. It's `near`
+// wide at that end and `far` wide at its entrance. A second lane may join it from the slope.
+data WallLane {
+  near: Width,
+  far: Width,
+  gate: Stretch,
+  pocket: Stretch,
+  joins_at: Stretch?,
+  is_mirrored: Bool,
+}
+
+fn WallLane.line(self, x1: Int, y1: Int, x2: Int, y2: Int) -> Segment {
+  (from_x, to_x) = if @is_mirrored { (40 - x1, 40 - x2) } else { (x1, x2) }
+  line(F64(from_x) / 2.0, F64(y1) / 2.0, F64(to_x) / 2.0, F64(y2) / 2.0)
+}
+
+fn WallLane.gate_ends(self) -> Int { 4 + @pocket + @gate }
+
+fn WallLane.layout(self) -> Layout {
+  var fences: List<Segment> = [@line(2, 0, 2, @near)], entrances = List<Segment>()
+  entrances.push(if @is_mirrored { @line(38, 0, 38, @far) } else { @line(38, @far, 38, 0) })
+  if @joins_at is some(stretch) {
+    (left, right) = (4 + 2 * stretch, 8 + 2 * stretch)
+    fences.extend([@line(2, @near, left, @near), @line(left, @near, left, 18)])
+    fences.extend([@line(right, 18, right, @near), @line(right, @near, 38, @far)])
+    entrances.push(
+      if @is_mirrored { @line(right, 18, left, 18) } else { @line(left, 18, right, 18) }
+    )
+  } else {
+    fences.push(@line(2, @near, 38, @far))
+  }
+
+  gate = @line(2 + @pocket, 0, @gate_ends(), 0)
+  Layout { ..site(fences, entrances, gate: gate), width: 20, depth: 10 }
+}
+
+test "each lane holds what it would with a fence along the wall, give or take one" (
+  lane: WallLane,
+) {
+  set_time_limit(120s)
+  layout = lane.layout()
+  standing = survey(layout).lanes.map(it => it.spots)
+  fenced = holds(with_fences(layout, [lane.line(lane.gate_ends(), 0, 38, 0)]))
+  expect fenced.sum() > 0 and standing.size == fenced.size
+  for index, own in standing {
+    expect (own.size - fenced[index]).abs() <= 1
+    expect own.filter(spot => is_in_wall(layout, spot)) == []
+  }
+}
+
+test "open snow holds nobody, even by a gate with a fence at one post" (
+  lane: WallLane,
+  fence_length: Stretch,
+) {
+  set_time_limit(120s)
+  x = 2 + lane.pocket
+  fences = [lane.line(x, 0, x, 2 * fence_length)].filter(fence => fence.from != fence.to)
+  expect survey(Layout { ..lane.layout(), fences }).capacity() == 0
+}
