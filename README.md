@@ -16,7 +16,8 @@ has only been tried in Chromium.
 ## Using it
 
 - **Drag** a fence, a post, an entrance or a yellow merge. Every figure follows as you drag.
-- **Draw** fences, merges, entrances and gates with the tools. Erase cuts a gap in a fence.
+- **Draw** fences, merges, entrances and gates with the tools. Erase cuts a gap in a fence. A lane
+  along the station needs only one fence, since the wall can be its other side.
 - **Set** each entrance's crowd under Waits, and the lift and the site under Lift and site.
 - **Play** the rush, or slide to any moment of it.
 - **Setup plan** is the sheet to print.
@@ -61,8 +62,12 @@ The brief leaves these open, so they're this page's choices. None has been check
 
 - A person on skis takes 1.8 m by 75 cm, and a lane has to be 1 m wide. On a slant it may need about
   25 cm more, since ways are searched on a lattice.
-- People only count as in a lane where there's a fence within 3 m on each side. So open snow holds
-  nobody, and nor does a pen that's over 6 m wide.
+- People only count as in a lane where it has a side within 3 m to their left and their right. So
+  open snow holds nobody, and nor does a pen that's over 6 m wide.
+- A side is a fence, or the station's wall, which takes no posts or nets. The wall is a side where
+  skiers run along it, at up to 45°, with a fence across from it, and for 3 m beyond each end of
+  that stretch. It's never both sides, and isn't one for a lane that only comes up to it.
+- Nobody stands in the station or has a ski in its wall, though their tips may reach into a gate.
 - Skiers start from the middle of their entrance, and all take the one easiest way to a gate, which
   is short and roomy. Where a lane forks, the other branch holds nobody. They never cross another
   entrance.
@@ -86,7 +91,7 @@ It's all in site/src, with each file's tests beside it.
 |-|-|
 | The plan | geometry, vector, layout, plan, examples |
 | Posts and nets | materials |
-| Lanes and capacity | terrain, routes, merges, center_line, spots, maze |
+| Lanes and capacity | terrain, routes, merges, center_line, sides, spots, maze |
 | Flows and waits | turns, flows, queues, rush, forecast, crowd, report, wording |
 | Editing | targets, tools, frame |
 | State | desk, hand, playback, commands, plan_files |

@@ -14,8 +14,8 @@ pub view Help(on.close) {
         </li>
         <li>
           <strong>"The number on a lane is how many it holds. "</strong>
-          "A person on skis takes 1.8 m by 75 cm, between two fences. A lane that's under 1 m wide "
-          "anywhere, or never reaches a gate, holds nobody."
+          "A person on skis takes 1.8 m by 75 cm, between two fences, or between a fence and the "
+          "station's wall. A lane that's under 1 m wide anywhere, or never reaches a gate, holds nobody."
         </li>
         <li>
           <strong>"Lanes take turns at every merge, "</strong>

@@ -3,6 +3,7 @@ import ./geometry { Point, Segment }
 import ./layout { Layout }
 import ./merges { Stretch, Way }
 import ./routes { Route, is_skiable }
+import ./sides
 import ./spots { Spot, all_have_room }
 import ./terrain { Terrain }
 
@@ -68,13 +69,15 @@ fn lanes_along(ways: [Way], fences: [Segment], walls: [Segment]) -> List<Lane> {
     every spot in lane.spots { spot.is_outside_station(walls) }
   }
 
+  // A side of one lane also serves the next, which may be too short to have one of its own.
+  wall_sides = ways.flat_map(way => sides.walls_beside(way.points, fences, walls))
   var lanes = List<Lane>(), taken = List<Spot>()
   for stretch in merges.stretches(ways) {
     invariant taken == lanes.flat_map(lane => lane.spots) and all_have_room(taken, fences)
 
     path = ways[stretch.ways[0]].points[stretch.from..stretch.to + 1]
     entrances = stretch.ways.map(way => ways[way].entrance)
-    own_spots = spots.fill(edit taken, path, fences, walls)
+    own_spots = spots.fill(edit taken, path, fences, walls, wall_sides)
     lanes.push(Lane { entrances, into: stretch.into, path, spots: own_spots })
   }
 

@@ -1,7 +1,7 @@
 // Stands people on skis in a lane. A lane holds as many as there are spots.
 import ./center_line { CenterLine }
 import ./geometry { Point, Segment }
-import ./terrain { reach }
+import ./sides
 import ./vector { Vector }
 
 // A row takes a pair of skis and a hand's breadth, and each person in it takes a file this wide.
@@ -57,18 +57,20 @@ pub spec fn all_have_room(spots: [Spot], fences: [Segment]) -> Bool {
 }
 
 // Adds to `taken` the spots along a path that no earlier lane has used, from the front backward.
+// `wall_sides` are the stretches of the station's `walls` that are the side of a lane.
 pub fn fill(
   edit taken: List<Spot>,
   path: [Point],
   fences: [Segment],
   walls: [Segment],
+  wall_sides: [Segment],
 ) -> List<Spot> {
   claim taken == old taken + result
   claim every spot in result { spot.is_outside_station(walls) }
   claim if all_have_room(old taken, fences) { all_have_room(taken, fences) }
 
   var added = List<Spot>()
-  for spot in candidates(CenterLine(path), fences) {
+  for spot in candidates(CenterLine(path), fences, wall_sides) {
     invariant if all_have_room(old taken, fences) { all_have_room(taken, fences) }
 
     if is_free(spot, taken, fences) and spot.is_outside_station(walls) {
@@ -82,13 +84,14 @@ pub fn fill(
 
 // Rows that overlap, a shuffle apart. Each file takes the first place that's free, so the outside
 // of a bend holds more people than the inside does.
-fn candidates(center_line: CenterLine, fences: [Segment]) -> List<Spot> {
+fn candidates(center_line: CenterLine, fences: [Segment], wall_sides: [Segment]) -> List<Spot> {
   last = (center_line.length() + slack).to_int_clamped() - row_length / 2
   var spots = List<Spot>()
   for distance in row_length / 2..=last by shuffle {
-    spots.extend(row_at(center_line, F64(distance), fences))
+    spots.extend(row_at(center_line, F64(distance), fences, wall_sides))
   }
 
+  spots.retain(spot => wall_sides.all(wall => spot.is_clear_of(wall)))
   spots
 }
 
@@ -103,20 +106,15 @@ fn is_free(spot: Spot, taken: [Spot], fences: [Segment]) -> Bool {
     and fences.all(fence => spot.is_clear_of(fence))
 }
 
-// How far it is across a lane at its middle, or none if it hasn't a fence on each side there.
-pub fn width_at(middle: Vector, heading: Vector, fences: [Segment]) -> F64? {
-  near = fences.map(fence => middle.way_to(fence)).filter(way => way.length() <= F64(reach))
-  for side in [heading.left(), heading.left().times(-1.0)] {
-    if not near.any(way => way.unit().dot(side) > 0.3) { return none }
-  }
-
-  2.0 * try near.map(way => way.length()).min()
-}
-
 // As many as fit abreast, spread evenly across the lane.
-fn row_at(center_line: CenterLine, distance: F64, fences: [Segment]) -> List<Spot> {
+fn row_at(
+  center_line: CenterLine,
+  distance: F64,
+  fences: [Segment],
+  wall_sides: [Segment],
+) -> List<Spot> {
   (middle, heading) = (center_line.point_at(distance), center_line.heading_at(distance))
-  width = width_at(middle, heading, fences) else return []
+  width = sides.width_at(middle, heading, fences, wall_sides) else return []
   abreast = ((width + slack) / F64(file_width)).floor().to_int_clamped()
   List.filled_by(abreast, file => {
     offset = width * (0.5 - (F64(file) + 0.5) / F64(abreast))

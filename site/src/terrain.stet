@@ -11,7 +11,7 @@ pub const step = 25
 // A skier needs this much on either side, so a lane has to be a meter wide.
 pub const elbow_room = 50
 
-// A fence that's farther away than this makes no difference to a skier.
+// A fence or a wall that's farther away than this makes no difference to a skier.
 pub const reach = 300
 
 // Just over half of a diagonal step, so no step between points with this much room crosses a line.

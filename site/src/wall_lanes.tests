@@ -67,6 +67,17 @@ test "the wall round a narrow gate isn't a side of a lane that's fenced on both"
   expect holds(site(fences, [line(4, 9, 7, 9)], gate: line(5, 0, 6, 0))) == [20]
 }
 
+test "a lane along the wall changes nothing in a fenced one that ends at the same wall" {
+  fences = [line(4, 0, 4, 9), line(7, 0, 7, 9)] + run_of([(7, 2), (24, 2)])
+  layout = site(fences, [line(4, 9, 7, 9), line(24, 2, 24, 0)])
+  both = holds(Layout { ..layout, gates: [line(5, 0, 6, 0), line(7, 0, 9, 0)] })
+  expect both[0] == 20 and both[1] > 0
+}
+
+test "a pen along the wall holds nobody if it's over 6 m wide" {
+  expect holds(site(run_of([(4, 0), (4, 6.5), (24, 6.5)]), [line(24, 6.5, 24, 0)])) == [0]
+}
+
 // These are in half meters.
 type Width = Int where 2 <= it <= 12
 type Stretch = Int where 0 <= it <= 8
@@ -129,4 +140,12 @@ test "open snow holds nobody, even by a gate with a fence at one post" (
   x = 2 + lane.pocket
   fences = [lane.line(x, 0, x, 2 * fence_length)].filter(fence => fence.from != fence.to)
   expect survey(Layout { ..lane.layout(), fences }).capacity() == 0
+}
+
+test "the page's notes say that the wall can be a side" with test_tabs {
+  tab = open_layout(all_along())
+  tab.click("Lanes")
+  expect tab.has_text(css(".note"), "its wall can be one of the sides")
+  tab.click("Help")
+  expect tab.has_text(css(".help"), "between a fence and the station's wall")
 }

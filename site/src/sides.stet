@@ -1,0 +1,59 @@
+// Finds what's on each side of a lane: two fences, or a fence and the station's wall.
+import ./center_line { CenterLine }
+import ./geometry { Point, Segment }
+import ./layout { along_station }
+import ./terrain { reach, step }
+import ./vector { Vector }
+
+// How far it is across a lane at its middle, or none if it's open on a side there. The wall can
+// stand in for one missing fence, and makes no difference where there are two.
+pub fn width_at(middle: Vector, heading: Vector, fences: [Segment], wall_sides: [Segment]) -> F64? {
+  var near = in_reach(middle, fences)
+  if closed_sides(near, heading) == 1 { near.extend(in_reach(middle, wall_sides)) }
+  if closed_sides(near, heading) < 2 { return none }
+  2.0 * try near.map(way => way.length()).min()
+}
+
+// The shortest way to each barrier that's close enough to be a side.
+fn in_reach(middle: Vector, barriers: [Segment]) -> List<Vector> {
+  barriers.map(barrier => middle.way_to(barrier)).filter(way => way.length() <= F64(reach))
+}
+
+fn closed_sides(near: [Vector], heading: Vector) -> Int {
+  [heading.left(), heading.left().times(-1.0)].count(
+    side => near.any(way => way.unit().dot(side) > 0.3)
+  )
+}
+
+// The stretches of the walls that a path runs along, with a fence across from them. Each goes on a
+// little at both ends, to take in the turn toward a gate. A path that only comes up to the station
+// has none, or the wall beside a gate would make a lane of the open snow in front of it.
+pub fn walls_beside(path: [Point], fences: [Segment], walls: [Segment]) -> List<Segment> {
+  center_line = CenterLine(path)
+  var passed = List<Int>()
+  for distance in 0..=center_line.length().to_int_clamped() by step {
+    middle = center_line.point_at(F64(distance))
+    if middle.y > F64(reach) { continue }
+    heading = center_line.heading_at(F64(distance))
+    if heading.x.abs() >= heading.y.abs()
+        and closed_sides(in_reach(middle, fences), heading) < 2
+        and is_between_station_and_fence(middle.rounded(), fences) {
+      passed.push(middle.rounded().x)
+    }
+  }
+
+  walls.filter_map(wall => {
+    beside = passed.filter(x => wall.has(Point { x, y: 0 }))
+    (first, last) = (try beside.min(), try beside.max())
+    along_station(max(first - reach, wall.from.x), min(last + reach, wall.to.x))
+  })
+}
+
+// Whether the first fence straight out from the station is beyond this point, and within the widest
+// that a lane can be.
+fn is_between_station_and_fence(point: Point, fences: [Segment]) -> Bool {
+  inward = Segment { from: point, to: Point { ..point, y: 0 } }
+  outward = Segment { from: point, to: Point { ..point, y: 2 * reach + 1 } }
+  fences.all(fence => fence.keeps_from(inward, 1))
+    and fences.any(fence => fence.crossing(outward) is not none)
+}
