@@ -1,4 +1,4 @@
-import ./helpers { line, straight_lane }
+import ./helpers { line, run_of, site, straight_lane }
 import ./maze { survey }
 
 fn after(layout: Layout, tool: Tool, stroke: Segment, held: Piece? = none) -> Layout {
@@ -20,6 +20,13 @@ test "a click fits a gate or an entrance to its lane, once" {
   bare = Layout { ..lane, gates: [], entrances: [] }
   expect after(after(bare, :gate, click(4.5, 1)), :entrance, click(5, 9)) == lane
   expect after(after(lane, :gate, click(4.5, 1)), :entrance, click(5, 9)) == lane
+}
+
+test "a click fits an entrance between a fence and the station's wall" {
+  lane = site(run_of([(4, 0), (4, 2), (24, 2)]), [])
+  expect after(lane, :entrance, click(24, 1)).entrances.map(it => it.line) == [line(24, 2, 24, 0)]
+  expect after(Layout {}, :entrance, click(24, 1)).entrances.map(it => it.line)
+    == [line(23, 1, 25, 1)]
 }
 
 test "an entrance faces its gate, whichever way it's drawn" {
