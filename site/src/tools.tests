@@ -1,4 +1,4 @@
-import ./helpers { line, run_of, site, straight_lane }
+import ./helpers { line, run_of, site, straight_lane, with_fences }
 import ./maze { survey }
 
 fn after(layout: Layout, tool: Tool, stroke: Segment, held: Piece? = none) -> Layout {
@@ -27,6 +27,14 @@ test "a click fits an entrance between a fence and the station's wall" {
   expect after(lane, :entrance, click(24, 1)).entrances.map(it => it.line) == [line(24, 2, 24, 0)]
   expect after(Layout {}, :entrance, click(24, 1)).entrances.map(it => it.line)
     == [line(23, 1, 25, 1)]
+}
+
+test "a click in a lane along the wall does what it would with a fence there" {
+  (width, x) = (each(1.0, 1.5, 2.0, 3.0), each(7.0, 15.5, 24.0))
+  lane = site(run_of([(4, 0), (4, width), (24, width)]), [])
+  fenced = with_fences(lane, [line(6, 0, 24, 0)])
+  stroke = click(x, each(0.5, width - 0.5))
+  expect after(lane, :entrance, stroke).entrances == after(fenced, :entrance, stroke).entrances
 }
 
 test "an entrance faces its gate, whichever way it's drawn" {
