@@ -77,7 +77,7 @@ fn add_gate(layout: Layout, stroke: Segment) -> Edit? {
   gate = if stroke.from != stroke.to {
     stroke
   } else {
-    between_fences(layout, stroke.from, Point { x: grid, y: 0 }) else around(layout, stroke.from)
+    between(layout.fences, stroke.from, Point { x: grid, y: 0 }) else around(layout, stroke.from)
   }
 
   if layout.gates.any(it => it.has(gate.from) and it.has(gate.to)) { return none }
@@ -110,23 +110,27 @@ fn facing_in(layout: Layout, line: Segment) -> Segment {
   best else line
 }
 
-// The shortest line from fence to fence that runs square through a point.
+// The shortest line from side to side that runs square through a point. The station's wall can
+// only be the side of a lane that runs along it.
 fn across_lane(layout: Layout, point: Point) -> Segment {
-  strides = [Point { x: grid, y: 0 }, Point { x: 0, y: grid }]
-  lines = strides.filter_map(stride => between_fences(layout, point, stride))
-  lines.min_by(line => line.length()) else around(layout, point)
+  lines = [
+    between(layout.fences, point, Point { x: grid, y: 0 }),
+    between(layout.fences + layout.station_walls(), point, Point { x: 0, y: grid }),
+  ]
+
+  lines.filter_map(line => line).min_by(line => line.length()) else around(layout, point)
 }
 
-fn between_fences(layout: Layout, point: Point, stride: Point) -> Segment? {
+fn between(sides: [Segment], point: Point, stride: Point) -> Segment? {
   back = Point { x: -stride.x, y: -stride.y }
-  Segment { from: try next_fence(layout, point, back), to: try next_fence(layout, point, stride) }
+  Segment { from: try next_side(sides, point, back), to: try next_side(sides, point, stride) }
 }
 
-fn next_fence(layout: Layout, start: Point, stride: Point) -> Point? {
+fn next_side(sides: [Segment], start: Point, stride: Point) -> Point? {
   var point = start
   for _ in 0..reach / grid {
     point = point.plus(stride)
-    if layout.fences.any(fence => fence.has(point)) { return point }
+    if sides.any(side => side.has(point)) { return point }
   }
 
   none
