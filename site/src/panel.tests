@@ -1,6 +1,6 @@
 import test_tabs { BrowserTab, css, open_tab, role }
 import ./helpers { comb, line, straight_lane, with_fences }
-import ./pages { enter, open_layout, open_plan, totals }
+import ./pages { enter, open_layout, open_plan, saved_plan, totals }
 
 with test_tabs
 
@@ -63,12 +63,30 @@ test "a number that's out of range is turned down" {
   }
 }
 
+test "a field that turns down an entry says which numbers it takes" {
+  (section, field, text, numbers) = each(
+    ("Waits", "Arrivals an hour at A", "4500", "0 to 4000"),
+    ("Waits", "Arrivals an hour at A", "abc", "0 to 4000"),
+    ("Lift and site", "People the lift carries in an hour", "6001", "300 to 6000"),
+    ("Lift and site", "Minutes that the rush lasts", "4", "5 to 90"),
+    ("Lift and site", "Site width in m", "49", "10 to 48"),
+    ("Lift and site", "Site depth in m", "49", "10 to 48"),
+  )
+  tab = open_layout(comb(0, 0, 0))
+  before = saved_plan(tab)
+  tab.click(section)
+  enter(tab, field, text)
+  expect tab.is_visible("{field}: Give a whole number from {numbers}.")
+  expect saved_plan(tab) == before and tab.is_disabled("Undo")
+}
+
 test "the site can't be shrunk past a fence" {
   tab = open_layout(comb(0, 0, 0))
   tab.click("Lift and site")
   enter(tab, "Site depth in m", "13")
   expect tab.value("Site depth in m") == "16"
   expect tab.is_visible("Something stands beyond that edge. Move or remove it first.")
+  expect tab.is_visible("Site depth in m: Give a whole number from 14 to 48.")
   enter(tab, "Site depth in m", "14")
   expect tab.value("Site depth in m") == "14"
 }
