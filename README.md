@@ -18,7 +18,8 @@ has only been tried in Chromium.
 - **Drag** a fence, a post, an entrance or a yellow merge. Every figure follows as you drag.
 - **Draw** fences, merges, entrances and gates with the tools. Erase cuts a gap in a fence. A lane
   along the station needs only one fence, since the wall can be its other side.
-- **Set** each entrance's crowd under Waits, and the lift and the site under Lift and site.
+- **Set** each entrance's crowd under Waits, and the lift and the site under Lift and site. A
+  field that refuses a number says which ones it takes, and the plan stays as it was.
 - **Play** the rush, or slide to any moment of it.
 - **Setup plan** is the sheet to print.
 
@@ -93,9 +94,9 @@ It's all in site/src, with each file's tests beside it.
 | Posts and nets | materials |
 | Lanes and capacity | terrain, routes, merges, center_line, sides, spots, maze |
 | Flows and waits | turns, flows, queues, rush, forecast, crowd, report, wording |
-| Editing | targets, tools, frame |
+| Editing | targets, tools, frame, limits |
 | State | desk, hand, playback, commands, plan_files |
-| Views | app, top_bar, tool_bar, board, drawing, skiers, timeline, panel, waits_panel, sheet, help |
+| Views | app, top_bar, tool_bar, board, drawing, skiers, timeline, panel, waits_panel, number_field, sheet, help |
 
 The first five rows have no vars or views. The page uses Stet's look, data_table, zoomable, undo,
 uploads, icons, dialog, menus, tabs, toasts, tooltips and shortcuts. It leaves out extra/panes,

@@ -1,4 +1,4 @@
-import test_tabs { css }
+import test_tabs { css, wait }
 import ./layout { Entrance, Layout }
 import ./helpers { line }
 import ./pages { enter, open_layout, saved_plan }
@@ -37,10 +37,13 @@ test "every field takes both of its limits, and names them when it refuses anyth
   }
 
   before = saved_plan(tab)
-  text = each("{field.low - 1}", "{field.high + 1}", "", "many", "12.5", "1,2", "9".repeat(30))
-  enter(tab, field.label, text)
-  expect tab.is_visible("{field.label}: Give a whole number from {field.low} to {field.high}.")
-  expect saved_plan(tab) == before and tab.value(field.label) == "{field.high}"
+  for text in ["{field.low - 1}", "{field.high + 1}", "", "many", "12.5", "1,2", "9".repeat(30)] {
+    enter(tab, field.label, text)
+    expect tab.is_visible("{field.label}: Give a whole number from {field.low} to {field.high}.")
+    expect saved_plan(tab) == before and tab.value(field.label) == "{field.high}"
+    wait(6s)
+    expect tab.count(css(".toast")) == 0
+  }
 }
 
 test "a number can be typed as the page writes it, with spaces round it or in other digits" {

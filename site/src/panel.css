@@ -21,4 +21,4 @@
 .problem :global(svg) { margin-top: 3px; color: var(--alarm) }
 .note { margin: 0; color: var(--muted-foreground); font-size: 0.8125rem }
 .pair { display: grid; grid-template-columns: 1fr 1fr; gap: 12px }
-.pair input { min-width: 0 }
+.pair :global(input) { min-width: 0 }

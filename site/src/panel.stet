@@ -4,7 +4,10 @@ import extra/data_table
 import widgets/tabs
 import widgets/toasts
 import ./desk
+import ./geometry { Point }
 import ./layout { Layout }
+import ./limits { Limits }
+import ./number_field { NumberField }
 import ./plan { Plan }
 import ./report
 import ./waits_panel { WaitsPanel }
@@ -82,46 +85,50 @@ view Lanes() {
   </p>
 }
 
-fn resize(layout: Layout) {
-  if not desk.save_layout(layout) {
-    toasts.show("Something stands beyond that edge. Move or remove it first.", kind: :warning)
-  }
+view Setting(label: Str, number: Int, limits: Limits, on.enter: Int) {
+  <label>
+    {label}
+    <NumberField label={label} number={number} limits={limits} on.enter={on.enter(value)}/>
+  </label>
+}
+
+const width_label = "Site width in m"
+const depth_label = "Site depth in m"
+
+// `how_far` measures a point in the direction that has changed.
+fn resize(layout: Layout, label: Str, how_far: fn(Point) -> Int) {
+  if desk.save_layout(layout) { return }
+  farthest = layout.ends().map(how_far).max() else panic("an empty site can be any size")
+  toasts.show("Something stands beyond that edge. Move or remove it first.", kind: :warning)
+  number_field.refuse(label, Limits { ..limits.site_size, low: farthest.ceil_div(100) })
 }
 
 view Settings() {
-  <label>
-    "People the lift carries in an hour"
-    <input
-      inputmode="numeric"
-      value={desk.plan.lift_rate}
-      on.change={desk.save(Plan { ..desk.saved, lift_rate: value })}
-    />
-  </label>
-  <label>
-    "Minutes that the rush lasts"
-    <input
-      inputmode="numeric"
-      value={desk.plan.rush_minutes}
-      on.change={desk.save(Plan { ..desk.saved, rush_minutes: value })}
-    />
-  </label>
+  <Setting
+    label="People the lift carries in an hour"
+    number={desk.plan.lift_rate}
+    limits={limits.lift_rate}
+    on.enter={desk.save(Plan { ..desk.saved, lift_rate: value })}
+  />
+  <Setting
+    label="Minutes that the rush lasts"
+    number={desk.plan.rush_minutes}
+    limits={limits.rush_minutes}
+    on.enter={desk.save(Plan { ..desk.saved, rush_minutes: value })}
+  />
   <div class="pair">
-    <label>
-      "Site width in m"
-      <input
-        inputmode="numeric"
-        value={desk.layout.width}
-        on.change={resize(Layout { ..desk.saved.layout, width: value })}
-      />
-    </label>
-    <label>
-      "Site depth in m"
-      <input
-        inputmode="numeric"
-        value={desk.layout.depth}
-        on.change={resize(Layout { ..desk.saved.layout, depth: value })}
-      />
-    </label>
+    <Setting
+      label={width_label}
+      number={desk.layout.width}
+      limits={limits.site_size}
+      on.enter={resize(Layout { ..desk.saved.layout, width: value }, width_label, end => end.x)}
+    />
+    <Setting
+      label={depth_label}
+      number={desk.layout.depth}
+      limits={limits.site_size}
+      on.enter={resize(Layout { ..desk.saved.layout, depth: value }, depth_label, end => end.y)}
+    />
   </div>
   <label>
     "Length of a net"

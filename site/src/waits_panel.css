@@ -14,7 +14,7 @@
 .reading header { display: flex; align-items: center; gap: 4px }
 .reading header input { flex: 1; min-width: 0; font-weight: 600 }
 .reading header input:not(:hover, :focus) { border-color: transparent; background: none; box-shadow: none }
-.reading input:not([type="range"]) { min-height: 28px; padding: 2px 6px }
+.reading :global(input:not([type="range"])) { min-height: 28px; padding: 2px 6px }
 .reading p { display: flex; align-items: center; gap: 5px; margin: 0; font-size: 0.8125rem }
 .turns { color: var(--muted-foreground) }
 .wait { font-size: 1.05rem; font-variant-numeric: tabular-nums; white-space: nowrap }
@@ -35,5 +35,5 @@
 .bar div { min-width: 8px; height: 100%; border-radius: 4px; background: var(--sign); transition: width 0.2s }
 
 .crowd-field { display: flex; align-items: center; gap: 8px; color: var(--muted-foreground); font-size: 0.8125rem }
-.crowd-field input { width: 4rem; text-align: right }
+.crowd-field :global(input) { width: 4rem; text-align: right }
 .crowd-field [type="range"] { flex: 1; min-width: 0 }

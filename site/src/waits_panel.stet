@@ -2,6 +2,8 @@
 import icons { Icon }
 import ./desk
 import ./layout { Arrivals, Entrance }
+import ./limits
+import ./number_field { NumberField }
 import ./plan { Plan }
 import ./report { Reading }
 import ./wording { duration }
@@ -76,11 +78,11 @@ view CrowdField(entrance: Entrance) {
       on.input={desk.preview(with_arrivals(value))}
       on.change={desk.save(with_arrivals(value))}
     />
-    <input
-      inputmode="numeric"
-      aria-label="Arrivals an hour at {entrance.sign.letter}"
-      value={entrance.arrivals}
-      on.change={desk.save(with_arrivals(value))}
+    <NumberField
+      label="Arrivals an hour at {entrance.sign.letter}"
+      number={entrance.arrivals}
+      limits={limits.arrivals}
+      on.enter={desk.save(with_arrivals(value))}
     />
     "arrive an hour"
   </div>
