@@ -90,6 +90,6 @@ fn along_arc(entrance: Segment, radius: F64) -> List<Spot> {
 fn is_on_slope(layout: Layout, entrance: Segment, spot: Spot) -> Bool {
   sight = Segment { from: entrance.middle(), to: spot.line.from }
   layout.nearest_on_site(spot.line.from) == spot.line.from
-    and spot.is_outside_station(layout.station_walls())
+    and layout.station_walls().all(wall => spot.is_clear_of(wall))
     and layout.lines().all(line => spot.is_clear_of(line) and line.crossing(sight) is none)
 }
