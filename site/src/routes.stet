@@ -11,7 +11,7 @@ pub fn Route.open_way(self) -> List<Point>? {
 }
 
 // The way starts at the entrance, ends in a gate, never jumps, and has half a meter of room from
-// every fence at every point.
+// every fence and from the station's wall at every point.
 pub spec fn is_skiable(layout: Layout, entrance: Segment, way: [Point]) -> Bool {
   way.size > 0
     and way[0] == entrance.middle()
@@ -19,7 +19,8 @@ pub spec fn is_skiable(layout: Layout, entrance: Segment, way: [Point]) -> Bool 
     and (every i in 1..way.size { -25 <= way[i].x - way[i - 1].x <= 25 })
     and (every i in 1..way.size { -25 <= way[i].y - way[i - 1].y <= 25 })
     and every point in way {
-      every fence in layout.fences { fence.is_clear_of(point, 50) }
+      (every fence in layout.fences { fence.is_clear_of(point, 50) })
+        and every wall in layout.station_walls() { wall.is_clear_of(point, 50) }
     }
 }
 

@@ -33,6 +33,7 @@ pub fn Spot.is_apart_from(self, other: Spot) -> Bool { @line.keeps_from(other.li
 
 // Whether someone stands on the snow, with no ski in a wall. Their tips may reach into a gate.
 pub fn Spot.is_outside_station(self, walls: [Segment]) -> Bool {
+  if min(@line.from.y, @line.to.y) >= gap_to_fence { return true }
   skis = [@ski(1), @ski(-1)]
   @line.middle().y >= 0 and walls.all(wall => skis.all(ski => is_in_front(ski, wall)))
 }
@@ -70,10 +71,10 @@ pub fn fill(
   claim if all_have_room(old taken, fences) { all_have_room(taken, fences) }
 
   var added = List<Spot>()
-  for spot in candidates(CenterLine(path), fences, wall_sides) {
+  for spot in candidates(CenterLine(path), fences, walls, wall_sides) {
     invariant if all_have_room(old taken, fences) { all_have_room(taken, fences) }
 
-    if is_free(spot, taken, fences) and spot.is_outside_station(walls) {
+    if is_free(spot, taken, fences) {
       taken.push(spot)
       added.push(spot)
     }
@@ -84,15 +85,23 @@ pub fn fill(
 
 // Rows that overlap, a shuffle apart. Each file takes the first place that's free, so the outside
 // of a bend holds more people than the inside does.
-fn candidates(center_line: CenterLine, fences: [Segment], wall_sides: [Segment]) -> List<Spot> {
+fn candidates(
+  center_line: CenterLine,
+  fences: [Segment],
+  walls: [Segment],
+  wall_sides: [Segment],
+) -> List<Spot> {
+  claim every spot in result { spot.is_outside_station(walls) }
+
   last = (center_line.length() + slack).to_int_clamped() - row_length / 2
   var spots = List<Spot>()
   for distance in row_length / 2..=last by shuffle {
     spots.extend(row_at(center_line, F64(distance), fences, wall_sides))
   }
 
-  spots.retain(spot => wall_sides.all(wall => spot.is_clear_of(wall)))
-  spots
+  spots.filter(
+    spot => spot.is_outside_station(walls) and wall_sides.all(wall => spot.is_clear_of(wall))
+  )
 }
 
 fn is_free(spot: Spot, taken: [Spot], fences: [Segment]) -> Bool {
