@@ -9,8 +9,15 @@ import ./vector { Vector }
 // stand in for one missing fence, and makes no difference where there are two.
 pub fn width_at(middle: Vector, heading: Vector, fences: [Segment], wall_sides: [Segment]) -> F64? {
   var near = in_reach(middle, fences)
-  if closed_sides(near, heading) == 1 { near.extend(in_reach(middle, wall_sides)) }
-  if closed_sides(near, heading) < 2 { return none }
+  match closed_sides(near, heading) {
+    0 => return none
+    1 => {
+      near.extend(in_reach(middle, wall_sides))
+      if closed_sides(near, heading) < 2 { return none }
+    }
+    else => {}
+  }
+
   2.0 * try near.map(way => way.length()).min()
 }
 
@@ -50,7 +57,7 @@ pub fn walls_beside(path: [Point], fences: [Segment], walls: [Segment]) -> List<
 }
 
 // Whether the first fence straight out from the station is beyond this point, and within the widest
-// that a lane can be.
+// that a lane can be. The line outward goes just past that, since a touch isn't a crossing.
 fn is_between_station_and_fence(point: Point, fences: [Segment]) -> Bool {
   inward = Segment { from: point, to: Point { ..point, y: 0 } }
   outward = Segment { from: point, to: Point { ..point, y: 2 * reach + 1 } }

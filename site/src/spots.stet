@@ -33,10 +33,13 @@ pub fn Spot.is_apart_from(self, other: Spot) -> Bool { @line.keeps_from(other.li
 
 // Whether someone stands on the snow, with no ski in a wall. Their tips may reach into a gate.
 pub fn Spot.is_outside_station(self, walls: [Segment]) -> Bool {
-  if min(@line.from.y, @line.to.y) >= gap_to_fence { return true }
+  if @is_far_from_station() { return true }
   skis = [@ski(1), @ski(-1)]
   @line.middle().y >= 0 and walls.all(wall => skis.all(ski => is_in_front(ski, wall)))
 }
+
+// Most spots are, and needn't be compared with any wall.
+fn Spot.is_far_from_station(self) -> Bool { min(@line.from.y, @line.to.y) >= gap_to_fence }
 
 // A ski is 13 cm longer than the line at each end, and 10 cm to one side of it.
 fn Spot.ski(self, side: Int) -> Segment {
@@ -100,7 +103,8 @@ fn candidates(
   }
 
   spots.filter(
-    spot => spot.is_outside_station(walls) and wall_sides.all(wall => spot.is_clear_of(wall))
+    spot => spot.is_far_from_station()
+      or (spot.is_outside_station(walls) and wall_sides.all(wall => spot.is_clear_of(wall)))
   )
 }
 
