@@ -41,16 +41,23 @@ right share.
 
 **A lane that's too narrow for skis, or never reaches a gate, adds no capacity.** It's proved that
 every lane that's counted lies along an unbroken way from an entrance to a gate, whose points are at
-most 25 cm apart across and down, and each at least 50 cm from every fence. A search proposes the
-ways, and the proved check refuses any that fail. It's also proved that every spot for a skier has
-been checked against every fence and every other spot, even in other lanes, so that no snow is
-counted twice. The geometry of that check is only tested. So is that a good lane is found, that its
-spots lie in it, and that there are as many as there should be.
+most 25 cm apart across and down, and each at least 50 cm from every fence and from the station's
+wall. A search proposes the ways, and the proved check refuses any that fail.
+
+**Nobody is counted with their skis through a fence, through the wall, or on someone else's.** It's
+proved that every spot in a lane has been checked against every fence, the wall and every other
+spot, even in other lanes. The geometry of those checks is only tested, and so is finding the wall
+between the gates. So is that a good lane is found, that its spots lie in it, and that there are as
+many as there should be. For a lane along the wall, tests compare that with the same lane fenced on
+both sides, and allow one person either way.
 
 **A post that two fences share is counted once.** It's proved that no post or net is listed twice,
 that both ends of every fence have a post, and that the list of fences adds up to the totals. It's
 only tested that fences which cross, overlap or meet in a T get a post in the same place, and that
 no net has to stretch too far.
+
+It's proved that the limits which the number fields name are those of a plan. That each field names
+its own is only tested.
 
 The waits, the spills, the editing and all that the page draws and prints are only tested. The tests
 compare them with answers worked out by hand, check on generated layouts that nobody is lost or
@@ -60,6 +67,7 @@ that return, and don't rule out a panic.
 ## What it assumes
 
 The brief leaves these open, so they're this page's choices. None has been checked at a real lift.
+The owner has accepted the skier's size, the 1 m lane, gates that take turns, and one net to a bay.
 
 - A person on skis takes 1.8 m by 75 cm, and a lane has to be 1 m wide. On a slant it may need about
   25 cm more, since ways are searched on a lattice.
