@@ -118,18 +118,40 @@ fn WallLane.layout(self) -> Layout {
   Layout { ..site(fences, entrances, gate: gate), width: 20, depth: 10 }
 }
 
+// A second lane that comes in behind the gate never passes the wall that the first one runs along.
+fn WallLane.is_joined_behind_gate(self) -> Bool {
+  @joins_at is some(stretch) and 4 + 2 * stretch < 2 + @pocket
+}
+
+fn expect_like_fenced_twin(lane: WallLane) {
+  layout = lane.layout()
+  found = survey(layout).lanes
+  fenced = holds(with_fences(layout, [lane.line(lane.gate_ends(), 0, 38, 0)]))
+  expect fenced.sum() > 0 and found.size == fenced.size
+  for index, own in found {
+    expect own.spots.filter(spot => is_in_wall(layout, spot)) == []
+    if own.entrances == [1] and lane.is_joined_behind_gate() { continue }
+    expect (own.spots.size - fenced[index]).abs() <= 1
+  }
+}
+
 test "each lane holds what it would with a fence along the wall, give or take one" (
   lane: WallLane,
 ) {
   set_time_limit(120s)
-  layout = lane.layout()
-  standing = survey(layout).lanes.map(it => it.spots)
-  fenced = holds(with_fences(layout, [lane.line(lane.gate_ends(), 0, 38, 0)]))
-  expect fenced.sum() > 0 and standing.size == fenced.size
-  for index, own in standing {
-    expect (own.size - fenced[index]).abs() <= 1
-    expect own.filter(spot => is_in_wall(layout, spot)) == []
-  }
+  expect_like_fenced_twin(lane)
+}
+
+test "a lane that comes in behind the gate has the wall on its own side of it, or none" {
+  beside = WallLane { near: 6, far: 11, gate: 0, pocket: 7, joins_at: 0, is_mirrored: false }
+  expect_like_fenced_twin(beside)
+  both_walls = [line(1, 0, 4.5, 0), line(5.5, 0, 19, 0)]
+  expect holds(beside.layout()) == holds(with_fences(beside.layout(), both_walls))
+
+  // This one comes up to the gate between fences, so the wall doesn't narrow it.
+  fenced = WallLane { ..beside, near: 9, far: 7, pocket: 5 }
+  expect_like_fenced_twin(fenced)
+  expect holds(fenced.layout()) == [0, 36, 11]
 }
 
 test "open snow holds nobody, even by a gate with a fence at one post" (
