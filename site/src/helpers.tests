@@ -66,7 +66,7 @@ pub fn is_in_wall(layout: Layout, spot: Spot) -> Bool {
     ((along, across)) => middle.plus(heading.times(along)).plus(heading.left().times(across))
   )
 
-  middle.y < 0.0 or ends.any(end => {
+  middle.y < 0.0 or ends.filter(end => 0.0 <= end.x <= F64(layout.far_corner().x)).any(end => {
     end.y < 0.0 and not layout.gates.any(gate => gate.has(Point { ..end.rounded(), y: 0 }))
   })
 }

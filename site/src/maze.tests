@@ -87,3 +87,11 @@ test "nobody is in the wall, in a lane or on the slope" (sketches: List<Sketch>,
   on_slope = crowd.slopes(layout, [true, true, true]).flat_map(it => it)
   expect (in_lanes + on_slope).filter(spot => is_in_wall(layout, spot)) == []
 }
+
+test "a lane that rounds the corner of the station keeps out of its wall" {
+  layout =
+    site([line(1.5, 3, 3, 1.5), line(0, 4.5, 0, 3)], [line(3, 1, 1, 1)], gate: line(1.5, 0, 3, 0))
+  standing = survey(layout).lanes[0].spots
+  expect standing.any(spot => spot.line.to.x < 0)
+  expect standing.filter(spot => is_in_wall(layout, spot)) == []
+}
