@@ -58,17 +58,26 @@ pub fn site(fences: [Segment], entrances: [Segment], gate: Segment = line(4, 0, 
   }
 }
 
-// Whether someone's middle is inside the station, or an end of a ski is, other than in a gate. The
-// skis are measured as skiers.stet draws them.
-pub fn is_in_wall(layout: Layout, spot: Spot) -> Bool {
+// The tails and tips of someone's skis, as skiers.stet draws them.
+fn ski_ends(spot: Spot) -> List<Vector> {
   (middle, heading) = (Vector.of(spot.line.middle()), Vector.of(spot.line.span()).unit())
-  ends = [(-76.0, -10.0), (-76.0, 10.0), (78.0, -10.0), (78.0, 10.0)].map(
+  [(-76.0, -10.0), (-76.0, 10.0), (78.0, -10.0), (78.0, 10.0)].map(
     ((along, across)) => middle.plus(heading.times(along)).plus(heading.left().times(across))
   )
+}
 
-  middle.y < 0.0 or ends.filter(end => 0.0 <= end.x <= F64(layout.far_corner().x)).any(end => {
+// Whether someone's middle is inside the station, or an end of a ski is, other than in a gate.
+pub fn is_in_wall(layout: Layout, spot: Spot) -> Bool {
+  ends = ski_ends(spot).filter(end => 0.0 <= end.x <= F64(layout.far_corner().x))
+  spot.line.middle().y < 0 or ends.any(end => {
     end.y < 0.0 and not layout.gates.any(gate => gate.has(Point { ..end.rounded(), y: 0 }))
   })
+}
+
+// Whether a ski reaches past the left, right or bottom edge of the site.
+pub fn is_off_site(layout: Layout, spot: Spot) -> Bool {
+  (width, depth) = (F64(layout.width * 100), F64(layout.depth * 100))
+  ski_ends(spot).any(end => end.x < 0.0 or end.x > width or end.y > depth)
 }
 
 // Fences scattered over a small site, between three entrances and two gates.

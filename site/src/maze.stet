@@ -35,9 +35,18 @@ pub fn survey(layout: Layout) -> Maze {
     every spot in lane.spots { spot.is_outside_station(layout.station_walls()) }
   }
 
+  // Nobody who's counted stands off the site, or has a ski over its edge.
+  claim every lane in result.lanes {
+    every spot in lane.spots {
+      0 <= spot.line.middle().x <= layout.width * 100
+        and 0 <= spot.line.middle().y <= layout.depth * 100
+        and spot.is_on_site(layout.far_corner())
+    }
+  }
+
   terrain = Terrain(layout)
   found = layout.entrances.map(entrance => routes.route_from(layout, terrain, entrance.line))
-  lanes = lanes_along(open_ways(found), layout.fences, layout.station_walls())
+  lanes = lanes_along(open_ways(found), layout.fences, layout.station_walls(), layout.far_corner())
   Maze { routes: found, lanes, shortcut: terrain.shortcut() }
 }
 
@@ -62,22 +71,24 @@ spec fn runs_along(lane: Lane, ways: [Way]) -> Bool {
   }
 }
 
-fn lanes_along(ways: [Way], fences: [Segment], walls: [Segment]) -> List<Lane> {
+fn lanes_along(ways: [Way], fences: [Segment], walls: [Segment], far_corner: Point) -> List<Lane> {
   claim every lane in result { runs_along(lane, ways) }
   claim all_have_room(result.flat_map(lane => lane.spots), fences)
   claim every lane in result {
-    every spot in lane.spots { spot.is_outside_station(walls) }
+    every spot in lane.spots {
+      spot.is_outside_station(walls) and spot.is_on_site(far_corner)
+    }
   }
 
   // A side of one lane also serves the next, which may be too short to have one of its own.
   wall_sides = ways.flat_map(way => sides.walls_beside(way.points, fences, walls))
   var lanes = List<Lane>(), taken = List<Spot>()
   for stretch in merges.stretches(ways) {
-    invariant taken == lanes.flat_map(lane => lane.spots) and all_have_room(taken, fences)
+    invariant identical(taken, lanes.flat_map(lane => lane.spots)) and all_have_room(taken, fences)
 
     path = ways[stretch.ways[0]].points[stretch.from..stretch.to + 1]
     entrances = stretch.ways.map(way => ways[way].entrance)
-    own_spots = spots.fill(edit taken, path, fences, walls, wall_sides)
+    own_spots = spots.fill(edit taken, path, fences, walls, wall_sides, far_corner)
     lanes.push(Lane { entrances, into: stretch.into, path, spots: own_spots })
   }
 

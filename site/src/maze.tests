@@ -1,6 +1,7 @@
 import ./crowd
 import ./helpers {
-  Sketch, at, comb, is_in_wall, line, run_of, scattered, site, straight_lane, with_fences,
+  Sketch, at, comb, is_in_wall, is_off_site, line, run_of, scattered, site, straight_lane,
+  with_fences,
 }
 import ./layout { Entrance }
 
@@ -88,10 +89,33 @@ test "nobody is in the wall, in a lane or on the slope" (sketches: List<Sketch>,
   expect (in_lanes + on_slope).filter(spot => is_in_wall(layout, spot)) == []
 }
 
-test "a lane that rounds the corner of the station keeps out of its wall" {
+test "a lane that rounds the corner of the station keeps out of its wall, and on the site" {
   layout =
     site([line(1.5, 3, 3, 1.5), line(0, 4.5, 0, 3)], [line(3, 1, 1, 1)], gate: line(1.5, 0, 3, 0))
   standing = survey(layout).lanes[0].spots
-  expect standing.any(spot => spot.line.to.x < 0)
-  expect standing.filter(spot => is_in_wall(layout, spot)) == []
+  expect standing.size == 3
+  expect standing.filter(spot => is_in_wall(layout, spot) or is_off_site(layout, spot)) == []
+}
+
+test "a row stops at the edge of the site, where no fence closes it" {
+  // Of the 13 who'd fit without an edge, two would be beyond it.
+  left = site([line(2.5, 3, 32, 3)], [line(14, 9, 16, 9)])
+  right = site([line(0, 3, 29.5, 3)], [line(16, 9, 18, 9)], gate: line(26, 0, 28, 0))
+  for layout in [left, right] {
+    standing = survey(layout).lanes[0].spots
+    expect standing.size == 11 and standing.filter(spot => is_off_site(layout, spot)) == []
+  }
+}
+
+test "a lane that's fenced along the edges of the site loses nobody to them" {
+  expect capacity(Layout { ..straight_lane(1.5, 11, x: each(0.0, 10.5)), depth: 11 }) == 12
+}
+
+test "nobody who's counted is off the site" (sketches: List<Sketch>, door: Sketch) {
+  set_time_limit(120s)
+  var layout = scattered(sketches)
+  layout.entrances[0].line = door.segment(scale: 150)
+  if not layout.is_sound() { return }
+  standing = survey(layout).lanes.flat_map(lane => lane.spots)
+  expect standing.filter(spot => is_off_site(layout, spot)) == []
 }

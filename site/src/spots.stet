@@ -14,6 +14,7 @@ const half_line = 65.0
 const gap_to_skier = 50
 const gap_to_fence = 20
 const gap_from_ski_to_wall = 2
+const gap_from_ski_to_edge = 2
 
 const shuffle = 10
 
@@ -38,6 +39,20 @@ pub fn Spot.is_outside_station(self, walls: [Segment]) -> Bool {
   @line.middle().y >= 0 and walls.all(wall => skis.all(ski => is_in_front(ski, wall)))
 }
 
+// Whether someone has both skis within the left, right and bottom edges. The top is the station's.
+pub fn Spot.is_on_site(self, far_corner: Point) -> Bool {
+  @line.middle().y >= 0
+    and is_within_edges(@line, far_corner)
+    and is_within_edges(@ski(1), far_corner)
+    and is_within_edges(@ski(-1), far_corner)
+}
+
+fn is_within_edges(line: Segment, far_corner: Point) -> Bool {
+  min(line.from.x, line.to.x) >= gap_from_ski_to_edge
+    and max(line.from.x, line.to.x) <= far_corner.x - gap_from_ski_to_edge
+    and max(line.from.y, line.to.y) <= far_corner.y - gap_from_ski_to_edge
+}
+
 // Most spots are, and needn't be compared with any wall.
 fn Spot.is_far_from_station(self) -> Bool { min(@line.from.y, @line.to.y) >= gap_to_fence }
 
@@ -55,9 +70,24 @@ fn is_in_front(ski: Segment, wall: Segment) -> Bool {
 // Everyone has their skis clear of the fences and of everyone else.
 pub spec fn all_have_room(spots: [Spot], fences: [Segment]) -> Bool {
   every later in 0..spots.size {
-    (every fence in fences { spots[later].is_clear_of(fence) })
-      and every earlier in 0..later { spots[later].is_apart_from(spots[earlier]) }
+    is_clear_of_all(spots[later], fences)
+      and every earlier in 0..later { are_apart(spots[later], spots[earlier]) }
   }
+}
+
+// These two keep the geometry out of the proofs that only pass it on.
+spec fn is_clear_of_all(spot: Spot, fences: [Segment]) -> Bool {
+  opaque
+
+  every fence in fences {
+    spot.is_clear_of(fence) returns _ and spot.is_clear_of(fence)
+  }
+}
+
+spec fn are_apart(spot: Spot, other: Spot) -> Bool {
+  opaque
+
+  spot.is_apart_from(other) returns _ and spot.is_apart_from(other)
 }
 
 // Adds to `taken` the spots along a path that no earlier lane has used, from the front backward.
@@ -68,16 +98,20 @@ pub fn fill(
   fences: [Segment],
   walls: [Segment],
   wall_sides: [Segment],
+  far_corner: Point,
 ) -> List<Spot> {
-  claim taken == old taken + result
-  claim every spot in result { spot.is_outside_station(walls) }
+  claim identical(taken, old taken + result)
+  claim every spot in result {
+    spot.is_outside_station(walls) and spot.is_on_site(far_corner)
+  }
+
   claim if all_have_room(old taken, fences) { all_have_room(taken, fences) }
 
   var added = List<Spot>()
   for spot in candidates(CenterLine(path), fences, walls, wall_sides) {
     invariant if all_have_room(old taken, fences) { all_have_room(taken, fences) }
 
-    if is_free(spot, taken, fences) {
+    if is_free(spot, taken, fences) and spot.is_on_site(far_corner) {
       taken.push(spot)
       added.push(spot)
     }
@@ -110,8 +144,7 @@ fn candidates(
 
 fn is_free(spot: Spot, taken: [Spot], fences: [Segment]) -> Bool {
   claim if result {
-    (every fence in fences { spot.is_clear_of(fence) })
-      and every other in taken { spot.is_apart_from(other) }
+    is_clear_of_all(spot, fences) and every other in taken { are_apart(spot, other) }
   }
 
   // Whoever is in the way was most likely the last to be placed.

@@ -1,4 +1,4 @@
-import ./helpers { is_in_wall, line }
+import ./helpers { is_in_wall, is_off_site, line }
 import ./layout { Layout }
 
 type Nudge = Int where -100 <= it <= 100
@@ -22,4 +22,20 @@ test "tips may reach into a gate, but not into the wall beside it" {
   expect Spot { line: line(5, 1.2, 5, -0.1) }.is_outside_station(walls)
   expect not Spot { line: line(7, 1.4, 7, 0.1) }.is_outside_station(walls)
   expect Spot { line: line(7, 1.45, 7, 0.15) }.is_outside_station(walls)
+}
+
+test "someone is on the site unless they'd be drawn over an edge" (
+  x: Nudge,
+  y: Nudge,
+  degrees: Degrees,
+) {
+  (layout, angle) = (Layout { width: 10, depth: 12 }, F64(degrees).to_radians())
+  for left in [0.0, 1000.0] {
+    middle = Vector { x: left + F64(x), y: 1100.0 + F64(y) }
+    spot = Spot(middle, Vector { x: angle.cos(), y: angle.sin() })
+    if is_off_site(layout, spot) { expect not spot.is_on_site(layout.far_corner()) }
+    if 85.0 <= middle.x <= 915.0 and middle.y <= 1115.0 {
+      expect spot.is_on_site(layout.far_corner())
+    }
+  }
 }
