@@ -77,10 +77,66 @@ pub fn Segment.keeps_from(self, other: Segment, room: Int) -> Bool {
     and @crossing(other) is none
 }
 
+// Whether two segments have no point in common, not even an end.
+pub fn Segment.misses(self, other: Segment) -> Bool {
+  @is_wholly_before(other, 0)
+    or other.is_wholly_before(self, 0)
+    or @has_on_one_side(other)
+    or other.has_on_one_side(self)
+}
+
+fn Segment.has_on_one_side(self, other: Segment) -> Bool {
+  (start_side, end_side) = (@side_of(other.from), @side_of(other.to))
+  min(start_side, end_side) > 0 or max(start_side, end_side) < 0
+}
+
 // Most pairs are far apart, and this settles those without multiplying.
 fn Segment.is_wholly_before(self, other: Segment, room: Int) -> Bool {
   max(@from.x, @to.x) + room < min(other.from.x, other.to.x)
     or max(@from.y, @to.y) + room < min(other.from.y, other.to.y)
+}
+
+// This holds `misses` to its meaning. However far along each of the two you go, in parts of a
+// `whole`, you aren't in the same place.
+pub proof fn never_meet(a: Segment, b: Segment, along_a: Int, along_b: Int, whole: Int) {
+  require a.misses(b) and whole > 0 and 0 <= along_a <= whole and 0 <= along_b <= whole
+  claim between(a.from.x, a.to.x, along_a, whole) != between(b.from.x, b.to.x, along_b, whole)
+    or between(a.from.y, a.to.y, along_a, whole) != between(b.from.y, b.to.y, along_b, whole)
+
+  stays_between(a.from.x, a.to.x, along_a, whole)
+  stays_between(a.from.y, a.to.y, along_a, whole)
+  stays_between(b.from.x, b.to.x, along_b, whole)
+  stays_between(b.from.y, b.to.y, along_b, whole)
+  if a.has_on_one_side(b) { stays_on_one_side(a, b, along_a, along_b, whole) }
+  if b.has_on_one_side(a) { stays_on_one_side(b, a, along_b, along_a, whole) }
+}
+
+// The number that's `part / whole` of the way from one to the other, times `whole`.
+spec fn between(from: Int, to: Int, part: Int, whole: Int) -> Int {
+  from * whole + (to - from) * part
+}
+
+proof fn stays_between(from: Int, to: Int, part: Int, whole: Int) {
+  require 0 <= part <= whole
+  claim min(from, to) * whole <= between(from, to, part, whole) <= max(from, to) * whole
+}
+
+spec fn side(line: Segment, point: Point) -> Int {
+  (line.to.x - line.from.x) * (point.y - line.from.y)
+    - (line.to.y - line.from.y) * (point.x - line.from.x)
+}
+
+proof fn stays_on_one_side(a: Segment, b: Segment, along_a: Int, along_b: Int, whole: Int) {
+  require min(side(a, b.from), side(a, b.to)) > 0 or max(side(a, b.from), side(a, b.to)) < 0
+  require whole > 0 and 0 <= along_b <= whole
+
+  spec x = between(b.from.x, b.to.x, along_b, whole) - between(a.from.x, a.to.x, along_a, whole)
+  spec y = between(b.from.y, b.to.y, along_b, whole) - between(a.from.y, a.to.y, along_a, whole)
+  claim x != 0 or y != 0
+
+  stays_between(side(a, b.from), side(a, b.to), along_b, whole)
+  prove between(side(a, b.from), side(a, b.to), along_b, whole)
+    == (a.to.x - a.from.x) * y - (a.to.y - a.from.y) * x
 }
 
 // This holds `is_clear_of` to its meaning. The point that's `part / whole` of the way along a clear

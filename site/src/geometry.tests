@@ -57,3 +57,9 @@ test "keeping apart agrees with a walk along one segment" (first: Sketch, second
   expect nearest < 3.0 or a.keeps_from(b, nearest.to_int_clamped() - 2)
   expect not a.keeps_from(b, nearest.to_int_clamped() + 2)
 }
+
+test "segments miss each other unless they cross or touch" (first: Sketch, second: Sketch) {
+  (a, b) = (first.segment(), second.segment())
+  is_touching = a.has(b.from) or a.has(b.to) or b.has(a.from) or b.has(a.to)
+  expect a.misses(b) == (a.crossing(b) is none and not is_touching)
+}

@@ -4,7 +4,7 @@ import ./layout { Layout }
 import ./merges { Stretch, Way }
 import ./routes { Route, is_skiable }
 import ./sides
-import ./spots { Spot, all_have_room }
+import ./spots { Spot, all_have_room, stands_by }
 import ./terrain { Terrain }
 
 // A lane runs from an entrance or a merge to the next merge or a gate. `path` and `spots` are in
@@ -44,6 +44,11 @@ pub fn survey(layout: Layout) -> Maze {
     }
   }
 
+  // No fence stands between anyone and the lane that they're counted in.
+  claim every lane in result.lanes {
+    every spot in lane.spots { stands_by(spot, lane.path, layout.fences) }
+  }
+
   terrain = Terrain(layout)
   found = layout.entrances.map(entrance => routes.route_from(layout, terrain, entrance.line))
   lanes = lanes_along(open_ways(found), layout.fences, layout.station_walls(), layout.far_corner())
@@ -78,6 +83,10 @@ fn lanes_along(ways: [Way], fences: [Segment], walls: [Segment], far_corner: Poi
     every spot in lane.spots {
       spot.is_outside_station(walls) and spot.is_on_site(far_corner)
     }
+  }
+
+  claim every lane in result {
+    every spot in lane.spots { stands_by(spot, lane.path, fences) }
   }
 
   // A side of one lane also serves the next, which may be too short to have one of its own.

@@ -63,18 +63,22 @@ test "lanes end where they merge" {
   expect maze.lanes_from(1) == [0, 2, 3]
 }
 
-test "an entrance has lanes just when it's open, and their spots are by their paths" (
+test "an entrance has lanes just when it's open, and no fence parts a spot from its path" (
   sketches: List<Sketch>,
 ) {
   set_time_limit(120s)
-  maze = survey(scattered(sketches))
+  layout = scattered(sketches)
+  maze = survey(layout)
   for entrance, route in maze.routes {
     expect maze.lanes_from(entrance).is_empty() == (route is not :open(_))
   }
 
   for lane in maze.lanes {
     for spot in lane.spots {
-      expect lane.path.any(point => point.distance_to(spot.line.middle()) <= 300.0)
+      sights = lane.path.map(point => Segment { from: point, to: spot.line.middle() })
+      expect sights.any(
+        sight => sight.length() <= 300.0 and layout.fences.all(fence => fence.keeps_from(sight, 1))
+      )
     }
   }
 }
@@ -118,4 +122,9 @@ test "nobody who's counted is off the site" (sketches: List<Sketch>, door: Sketc
   if not layout.is_sound() { return }
   standing = survey(layout).lanes.flat_map(lane => lane.spots)
   expect standing.filter(spot => is_off_site(layout, spot)) == []
+}
+
+test "a wide lane stands nobody in the empty one beside it" {
+  standing = survey(with_fences(straight_lane(3, 9), [line(8, 0, 8, 9)])).lanes[0].spots
+  expect standing.size == 20 and standing.all(spot => 400 < spot.line.middle().x < 700)
 }

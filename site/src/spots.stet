@@ -2,6 +2,7 @@
 import ./center_line { CenterLine }
 import ./geometry { Point, Segment }
 import ./sides
+import ./terrain { reach }
 import ./vector { Vector }
 
 // A row takes a pair of skis and a hand's breadth, and each person in it takes a file this wide.
@@ -90,6 +91,21 @@ spec fn are_apart(spot: Spot, other: Spot) -> Bool {
   spot.is_apart_from(other) returns _ and spot.is_apart_from(other)
 }
 
+// Someone is on a lane's own side of every fence if a straight line of up to 3 m joins them to its
+// path, and touches no fence.
+pub spec fn stands_by(spot: Spot, path: [Point], fences: [Segment]) -> Bool {
+  opaque
+
+  any point in path {
+    is_in_sight(Segment { from: point, to: spot.line.middle() }, fences)
+  }
+}
+
+spec fn is_in_sight(sight: Segment, fences: [Segment]) -> Bool {
+  (x, y) = (sight.to.x - sight.from.x, sight.to.y - sight.from.y)
+  x * x + y * y <= 300 * 300 and every fence in fences { fence.misses(sight) }
+}
+
 // Adds to `taken` the spots along a path that no earlier lane has used, from the front backward.
 // `wall_sides` are the stretches of the station's `walls` that are the side of a lane.
 pub fn fill(
@@ -105,13 +121,14 @@ pub fn fill(
     spot.is_outside_station(walls) and spot.is_on_site(far_corner)
   }
 
+  claim every spot in result { stands_by(spot, path, fences) }
   claim if all_have_room(old taken, fences) { all_have_room(taken, fences) }
 
   var added = List<Spot>()
   for spot in candidates(CenterLine(path), fences, walls, wall_sides) {
     invariant if all_have_room(old taken, fences) { all_have_room(taken, fences) }
 
-    if is_free(spot, taken, fences) and spot.is_on_site(far_corner) {
+    if is_free(spot, taken, fences) and spot.is_on_site(far_corner) and is_by(spot, path, fences) {
       taken.push(spot)
       added.push(spot)
     }
@@ -150,6 +167,16 @@ fn is_free(spot: Spot, taken: [Spot], fences: [Segment]) -> Bool {
   // Whoever is in the way was most likely the last to be placed.
   taken.find_last_where(other => not spot.is_apart_from(other)) is none
     and fences.all(fence => spot.is_clear_of(fence))
+}
+
+fn is_by(spot: Spot, path: [Point], fences: [Segment]) -> Bool {
+  claim if result { stands_by(spot, path, fences) }
+
+  middle = spot.line.middle()
+  path.any(point => {
+    sight = Segment { from: point, to: middle }
+    sight.span().dot(sight.span()) <= reach * reach and fences.all(fence => fence.misses(sight))
+  })
 }
 
 // As many as fit abreast, spread evenly across the lane.

@@ -1,4 +1,4 @@
-import ./helpers { is_in_wall, is_off_site, line }
+import ./helpers { at, is_in_wall, is_off_site, line }
 import ./layout { Layout }
 
 type Nudge = Int where -100 <= it <= 100
@@ -38,4 +38,12 @@ test "someone is on the site unless they'd be drawn over an edge" (
       expect spot.is_on_site(layout.far_corner())
     }
   }
+}
+
+test "someone is by a path only if it's within 3 m, with no fence in between" {
+  (path, spot) = ([at(2, 4), at(2, 5)], Spot { line: line(5, 5.65, 5, 4.35) })
+  expect is_by(spot, path, []) and not is_by(spot, [at(1.99, 5)], [])
+  expect not is_by(spot, path, [line(3, 0, 3, 9)])
+  expect not is_by(spot, path, [line(3, 0, 3, 5), line(3, 5, 3, 9)])
+  expect is_by(spot, path, [line(3, 0, 3, 4.5), line(6, 0, 6, 9)])
 }
