@@ -13,18 +13,41 @@ import ./terrain { Terrain }
 pub data Lane { entrances: List<Size>, into: Size?, path: List<Point>, spots: List<Spot> }
 
 // There's a route for each of the layout's entrances.
-pub data Maze { routes: List<Route>, lanes: List<Lane>, shortcut: List<Point>? }
+pub type Maze {
+  pub readonly routes: List<Route>,
+  pub readonly lanes: List<Lane>,
+  pub readonly shortcut: List<Point>?,
+}
+  claim forms_tree(@lanes, @routes.size)
+
+  // Each open entrance is fed to the lift once, and a closed one never is.
+  claim every entrance, route in @routes {
+    fed_into(@lanes, none).count_of(Size(entrance)) == if route is :open(_) { 1 } else { 0 }
+  }
+
+// The entrances of all the lanes that feed a lane, or that end at a gate if `into` is none.
+pub spec fn fed_into(lanes: [Lane], into: Size?) -> [Size] {
+  lanes.flat_map(lane => if lane.into == into { lane.entrances } else { [] })
+}
+
+// Each lane feeds an earlier one, and the lanes behind a merge divide its entrances among them.
+pub spec fn forms_tree(lanes: [Lane], entrance_count: Size) -> Bool {
+  every index, lane in lanes {
+    lane.entrances.size > 0
+      and (every entrance in lane.entrances { entrance < entrance_count })
+      and (if lane.into is some(into) { into < index and lanes[into].entrances.size > 1 })
+      and (lane.entrances.size == 1 or is_permutation(fed_into(lanes, Size(index)), lane.entrances))
+  }
+}
 
 pub fn survey(layout: Layout) -> Maze {
   claim result.routes.size == layout.entrances.size
 
   // Every lane is part of a way that's wide enough for skis from an entrance right up to a gate.
   claim every lane in result.lanes {
-    any entrance in 0..layout.entrances.size {
-      result.routes[entrance] is :open(way)
-        and is_skiable(layout, layout.entrances[entrance].line, way)
-        and every point in lane.path { way.has(point) }
-    }
+    result.routes[lane.entrances[0]] is :open(way)
+      and is_skiable(layout, layout.entrances[lane.entrances[0]].line, way)
+      and every point in lane.path { way.has(point) }
   }
 
   // No patch of snow is counted for two people, even in different lanes.
@@ -56,27 +79,26 @@ pub fn survey(layout: Layout) -> Maze {
 }
 
 fn open_ways(found: [Route]) -> List<Way> {
-  claim every way in result {
-    way.entrance < found.size
-      and found[way.entrance] is :open(points)
-      and way.points == points.reversed()
+  claim result.size == found.size
+  claim every entrance, route in found {
+    result[entrance].points == if route is :open(points) { points.reversed() } else { [] }
   }
 
-  var ways = List<Way>()
-  for entrance, route in found {
-    if route is :open(way) { ways.push(Way { entrance, points: way.reversed() }) }
-  }
-
-  ways
+  found.map(route => Way { points: if route is :open(way) { way.reversed() } else { [] } })
 }
 
 spec fn runs_along(lane: Lane, ways: [Way]) -> Bool {
-  any way in ways {
-    every point in lane.path { way.points.has(point) }
-  }
+  lane.entrances.size > 0
+    and merges.are_open(lane.entrances, ways)
+    and every point in lane.path { ways[lane.entrances[0]].points.has(point) }
 }
 
 fn lanes_along(ways: [Way], fences: [Segment], walls: [Segment], far_corner: Point) -> List<Lane> {
+  claim forms_tree(result, ways.size)
+  claim every entrance, way in ways {
+    fed_into(result, none).count_of(Size(entrance)) == if way.points.is_empty() { 0 } else { 1 }
+  }
+
   claim every lane in result { runs_along(lane, ways) }
   claim all_have_room(result.flat_map(lane => lane.spots), fences)
   claim every lane in result {
@@ -90,15 +112,26 @@ fn lanes_along(ways: [Way], fences: [Segment], walls: [Segment], far_corner: Poi
   }
 
   // A side of one lane also serves the next, which may be too short to have one of its own.
-  wall_sides = ways.flat_map(way => sides.walls_beside(way.points, fences, walls))
+  wall_sides = ways
+    .filter(way => not way.points.is_empty())
+    .flat_map(way => sides.walls_beside(way.points, fences, walls))
   var lanes = List<Lane>(), taken = List<Spot>()
-  for stretch in merges.stretches(ways) {
+  stretches = merges.stretches(ways)
+  for done, stretch in stretches {
+    invariant lanes.size == done
+    invariant every index, lane in lanes {
+      lane.entrances == stretches[index].ways and lane.into == stretches[index].into
+    }
+
+    invariant every into: Size? {
+      fed_into(lanes, into) == merges.ways_into(stretches[..done], into)
+    }
+
     invariant identical(taken, lanes.flat_map(lane => lane.spots)) and all_have_room(taken, fences)
 
     path = ways[stretch.ways[0]].points[stretch.from..stretch.to + 1]
-    entrances = stretch.ways.map(way => ways[way].entrance)
     own_spots = spots.fill(edit taken, path, fences, walls, wall_sides, far_corner)
-    lanes.push(Lane { entrances, into: stretch.into, path, spots: own_spots })
+    lanes.push(Lane { entrances: stretch.ways, into: stretch.into, path, spots: own_spots })
   }
 
   lanes

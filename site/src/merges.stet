@@ -4,17 +4,72 @@ import ./geometry { Point }
 // Joins that are fewer steps apart than this, about a pair of skis, are one merge.
 const least_steps_between = 8
 
-// The way from one entrance, with its points in order from the gate backward.
-pub data Way { entrance: Size, points: List<Point> }
+// The way from one entrance, with its points in order from the gate backward. It has none if the
+// entrance is closed.
+pub data Way { points: List<Point> }
 
 // `ways` all run together from their point `from` to their point `to`. `into` is the stretch that
 // this one feeds, which comes earlier in the list, and is none at a gate.
 pub data Stretch { ways: List<Size>, from: Size, to: Size, into: Size? }
 
+// The ways of all the stretches that feed a stretch, or that end at a gate if `into` is none.
+pub spec fn ways_into(found: [Stretch], into: Size?) -> [Size] {
+  found.flat_map(stretch => if stretch.into == into { stretch.ways } else { [] })
+}
+
+pub spec fn are_in_order(found: [Stretch], ways: [Way]) -> Bool {
+  every index, stretch in found {
+    stretch.ways.size > 0
+      and are_open(stretch.ways, ways)
+      and if stretch.into is some(into) { into < index and found[into].ways.size > 1 }
+  }
+}
+
+pub spec fn are_open(group: [Size], ways: [Way]) -> Bool {
+  every way in group { way < ways.size and not ways[way].points.is_empty() }
+}
+
 pub fn stretches(ways: [Way]) -> List<Stretch> {
-  var found = List<Stretch>()
-  add_branches(edit found, ways, List.filled_by(ways.size, way => way), 0, 0, none)
+  claim are_in_order(result, ways)
+
+  // Each way that's open ends at a gate once, and no other does.
+  claim every index, way in ways {
+    ways_into(result, none).count_of(Size(index)) == if way.points.is_empty() { 0 } else { 1 }
+  }
+
+  // The stretches behind a shared one divide its ways among them.
+  claim every index, stretch in result {
+    stretch.ways.size == 1 or is_permutation(ways_into(result, Size(index)), stretch.ways)
+  }
+
+  var open = List<Size>(), found = List<Stretch>()
+  for index, way in ways {
+    invariant are_open(open, ways) and every other in open { other < index }
+    invariant every done in 0..index {
+      open.count_of(Size(done)) == if ways[done].points.is_empty() { 0 } else { 1 }
+    }
+
+    if not way.points.is_empty() { open.push(index) }
+  }
+
+  add_branches(edit found, ways, open, 0, 0, none)
+  prove every way: Size { missing(found, none, way) == -open.count_of(way) }
+  prove every index in 0..found.size {
+    every way: Size { missing(found, Size(index), way) == 0 }
+  }
+
   found
+}
+
+// How many more times a way has to be fed into a stretch.
+spec fn missing(found: [Stretch], into: Size?, way: Size) -> Int {
+  shared = if into is some(index) and index < found.size and found[index].ways.size > 1 {
+    found[index].ways.count_of(way)
+  } else {
+    0
+  }
+
+  shared - ways_into(found, into).count_of(way)
 }
 
 // Adds what lies behind the point `from`, for a group of ways that first differ at the point
@@ -27,7 +82,29 @@ fn add_branches(
   fork: Size,
   into: Size?,
 ) {
-  for branch in split(ways, group, fork) {
+  proved require are_in_order(found, ways) and are_open(group, ways)
+  proved require if into is some(index) { index < found.size and found[index].ways.size > 1 }
+  claim are_in_order(found, ways) and found.size >= old found.size
+  claim every index, stretch in old found { found[index] == stretch }
+  claim every other: Size? {
+    every way: Size {
+      missing(found, other, way)
+        == missing(old found, other, way) - if other == into { group.count_of(way) } else { 0 }
+    }
+  }
+
+  branches = split(ways, group, fork)
+  for done, branch in branches {
+    invariant are_in_order(found, ways) and found.size >= old found.size
+    invariant every index, stretch in old found { found[index] == stretch }
+    invariant every other: Size? {
+      every way: Size {
+        missing(found, other, way)
+          == missing(old found, other, way)
+            - if other == into { times_in(branches[..done], way) } else { 0 }
+      }
+    }
+
     to = last_shared(ways, branch, fork)
     if branch.size > 1 and into is not none and to - from < least_steps_between {
       add_branches(edit found, ways, branch, from, to + 1, into)
@@ -41,9 +118,25 @@ fn add_branches(
   }
 }
 
+spec fn times_in(branches: [List<Size>], way: Size) -> Int {
+  branches.sum(branch => branch.count_of(way))
+}
+
 fn split(ways: [Way], group: [Size], at: Size) -> List<List<Size>> {
+  claim every branch in result {
+    branch.size > 0 and every way in branch { group.has(way) }
+  }
+
+  claim every way: Size { times_in(result, way) == group.count_of(way) }
+
   var branches = List<List<Size>>()
-  for way in group {
+  for done, way in group {
+    invariant every branch in branches {
+      branch.size > 0 and every other in branch { group.has(other) }
+    }
+
+    invariant every other: Size { times_in(branches, other) == group[..done].count_of(other) }
+
     if branches.find_where(branch => meet_at(ways[branch[0]], ways[way], at)) is some(index) {
       branches[index].push(way)
     } else {

@@ -2,7 +2,7 @@
 fn way(straight: Int, turns: [(Int, Int)]) -> Way {
   var points = List.filled_by(straight + 1, y => Point { x: 0, y })
   for (x, y) in turns { points.push(points[points.size - 1].plus(Point { x, y })) }
-  Way { entrance: 0, points }
+  Way { points }
 }
 
 fn shape(ways: [Way]) -> List<(List<Size>, Size?)> {

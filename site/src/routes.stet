@@ -13,6 +13,8 @@ pub fn Route.open_way(self) -> List<Point>? {
 // The way starts at the entrance, ends in a gate, never jumps, and has half a meter of room from
 // every fence and from the station's wall at every point.
 pub spec fn is_skiable(layout: Layout, entrance: Segment, way: [Point]) -> Bool {
+  opaque
+
   way.size > 0
     and way[0] == entrance.middle()
     and (any gate in layout.gates { gate.has(way[way.size - 1]) })
@@ -25,7 +27,7 @@ pub spec fn is_skiable(layout: Layout, entrance: Segment, way: [Point]) -> Bool 
 }
 
 pub fn route_from(layout: Layout, terrain: Terrain, entrance: Segment) -> Route {
-  claim if result is :open(way) { is_skiable(layout, entrance, way) }
+  claim if result is :open(way) { way.size > 0 and is_skiable(layout, entrance, way) }
 
   judge(layout, entrance, terrain.way_in(entrance) else return :no_gate)
 }
