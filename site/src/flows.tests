@@ -1,5 +1,6 @@
-import ./helpers { comb, line, with_fences }
+import ./helpers { Sketch, comb, line, scattered, with_fences }
 import ./layout { Entrance, Layout }
+import ./plan { LiftRate }
 import ./maze { survey }
 
 fn flows_of(layout: Layout) -> List<Size> {
@@ -27,4 +28,19 @@ test "gates take turns at the lift, so another gate doesn't carry more people" {
   layout.gates.push(line(8, 0, 9, 0))
   layout.entrances.push(Entrance { sign: :d, line: line(8, 14, 9, 14), arrivals: 4000 })
   expect flows_of(layout) == [600, 300, 300, 1200]
+}
+
+test "the flows fill the lift, or carry all who come to an open entrance" (
+  sketches: List<Sketch>,
+  lift_rate: LiftRate,
+) {
+  set_time_limit(120s)
+  plan = Plan { layout: scattered(sketches), lift_rate }
+  maze = survey(plan.layout)
+  var coming = 0
+  for index, entrance in plan.layout.entrances {
+    if maze.routes[index] is :open(_) { coming += entrance.arrivals }
+  }
+
+  expect hourly(plan, maze).sum() == min(lift_rate, coming)
 }

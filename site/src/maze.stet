@@ -140,17 +140,31 @@ fn lanes_along(ways: [Way], fences: [Segment], walls: [Segment], far_corner: Poi
 pub fn Maze.capacity(self) -> Int { @lanes.sum(lane => lane.spots.size) }
 
 // The lanes that take turns at the back of a lane, or at the lift if `lane` is none.
-pub fn Maze.feeders(self, lane: Size?) -> List<Size> { @lanes_where(it => it.into == lane) }
+pub fn Maze.feeders(self, lane: Size?) -> List<Size> {
+  claim every feeder in result { feeder < @lanes.size and @lanes[feeder].into == lane }
+  claim every index, other in @lanes { other.into != lane or result.has(index) }
+  claim entrances_of(self, result) == fed_into(@lanes, lane)
+
+  var found = List<Size>()
+  for index, other in @lanes {
+    invariant every feeder in found { feeder < @lanes.size and @lanes[feeder].into == lane }
+    invariant entrances_of(self, found) == fed_into(@lanes[..index], lane)
+
+    if other.into == lane { found.push(index) }
+  }
+
+  found
+}
+
+pub spec fn entrances_of(maze: Maze, lanes: [Size]) -> [Size] {
+  lanes.flat_map(lane => if lane < maze.lanes.size { maze.lanes[lane].entrances } else { [] })
+}
 
 // The lanes that someone passes through, from the gate back to their entrance.
 pub fn Maze.lanes_from(self, entrance: Size) -> List<Size> {
-  @lanes_where(it => it.entrances.has(entrance))
-}
-
-fn Maze.lanes_where(self, is_wanted: fn(Lane) -> Bool) -> List<Size> {
   var found = List<Size>()
   for index, lane in @lanes {
-    if is_wanted(lane) { found.push(index) }
+    if lane.entrances.has(entrance) { found.push(index) }
   }
 
   found
