@@ -1,5 +1,5 @@
 // How many people an hour each entrance sends to the lift, once the lanes have filled.
-import ./maze { Maze, entrances_of, fed_into }
+import ./maze { Lane, Maze, entrances_of, fed_into, feeds_own_entrances }
 import ./plan { Plan }
 import ./turns
 
@@ -33,20 +33,49 @@ pub fn hourly(plan: Plan, maze: Maze) -> List<Size> {
     result[index] <= entrance.arrivals and (maze.routes[index] is :open(_) or result[index] == 0)
   }
 
+  // Lanes take turns at every merge, and gates take turns at the lift.
+  claim take_turns(maze, none, result, demand(plan, maze))
+
   wanted = demand(plan, maze)
   var flows = List.filled(wanted.size, Size(0))
   proof has_everyone(fed_into(maze.lanes, none), wanted)
   serve(edit flows, maze, wanted, none, plan.lift_rate)
+  proof has_everyone(fed_into(maze.lanes, none), flows)
   flows
+}
+
+// At a merge and at each one behind it, a lane that's held back is never more than one turn behind
+// another. The lift is the merge that's none.
+spec fn take_turns(maze: Maze, merge: Size?, flows: [Size], wanted: [Size]) -> Bool {
+  decreases if merge is some(lane) { max(maze.lanes.size - lane, 0) } else { maze.lanes.size + 1 }
+
+  every index, lane in maze.lanes {
+    if lane.into == merge {
+      gets_its_turns(maze, lane, flows, wanted)
+        and (lane.entrances.size == 1 or take_turns(maze, Size(index), flows, wanted))
+    }
+  }
+}
+
+spec fn gets_its_turns(maze: Maze, lane: Lane, flows: [Size], wanted: [Size]) -> Bool {
+  flow = total_for(lane.entrances, flows)
+  flow == total_for(lane.entrances, wanted) or every other in maze.lanes {
+    if other.into == lane.into { total_for(other.entrances, flows) <= flow + 1 }
+  }
+}
+
+spec fn total_for(entrances: [Size], people: [Size]) -> Int {
+  entrances.sum(entrance => people.get(entrance) else 0)
 }
 
 // Shares `supply` among the lanes that feed a merge, and then among the lanes that feed those.
 fn serve(edit flows: List<Size>, maze: Maze, wanted: [Size], merge: Size?, supply: Size) {
-  proved require flows.size == wanted.size and wanted.size == maze.routes.size
-
   spec behind = fed_into(maze.lanes, merge)
-  claim flows.sum() == old flows.sum() + min(supply, total_for(behind, wanted))
-  claim grew_within(old flows, flows, behind, wanted)
+  proved require flows.size == wanted.size and wanted.size == maze.routes.size
+  proved require are_different(behind)
+  claim sets_only(behind, old flows, flows, wanted)
+  claim total_for(behind, flows) == min(supply, total_for(behind, wanted))
+  claim take_turns(maze, merge, flows, wanted)
 
   feeders = maze.feeders(merge)
   asked = feeders.map(lane => Size(maze.lanes[lane].entrances.sum(entrance => wanted[entrance])))
@@ -54,39 +83,42 @@ fn serve(edit flows: List<Size>, maze: Maze, wanted: [Size], merge: Size?, suppl
   proof totals_add_up(maze, feeders, asked, wanted)
   shares = turns.share(supply, asked)
   for turn, lane in feeders {
-    invariant flows.sum() == old flows.sum() + shares[..turn].sum()
-    invariant grew_within(old flows, flows, entrances_of(maze, feeders[..turn]), wanted)
+    invariant sets_only(entrances_of(maze, feeders[..turn]), old flows, flows, wanted)
+    invariant every done in 0..turn { is_served(maze, feeders[done], shares[done], flows, wanted) }
 
     spec before = flows
+    proof share_no_entrance(maze, feeders, turn)
     if maze.lanes[lane].entrances is [entrance] {
-      flows[entrance] += shares[turn]
+      flows[entrance] = shares[turn]
     } else {
       proof same_entrances(fed_into(maze.lanes, lane), maze.lanes[lane].entrances, wanted)
       serve(edit flows, maze, wanted, lane, shares[turn])
+      proof same_entrances(fed_into(maze.lanes, lane), maze.lanes[lane].entrances, flows)
     }
 
-    prove grew_within(before, flows, maze.lanes[lane].entrances, wanted)
-    proof grew_twice(
-      old flows,
-      before,
-      flows,
-      entrances_of(maze, feeders[..turn]),
-      maze.lanes[lane].entrances,
-      wanted,
-    )
-    prove entrances_of(maze, feeders[..turn + 1])
-      == entrances_of(maze, feeders[..turn]) + maze.lanes[lane].entrances
+    prove sets_only(maze.lanes[lane].entrances, before, flows, wanted)
+    prove is_served(maze, lane, shares[turn], flows, wanted)
+    prove every done in 0..turn { is_served(maze, feeders[done], shares[done], flows, wanted) } by {
+      undisturbed(maze, feeders[done], before, flows, wanted)
+    }
   }
+
+  proof totals_add_up(maze, feeders, shares, flows)
+  proof all_are_served(maze, merge, feeders, shares, flows, wanted)
 }
 
-spec fn total_for(entrances: [Size], wanted: [Size]) -> Int {
-  entrances.sum(entrance => wanted.get(entrance) else 0)
+spec fn are_different(entrances: [Size]) -> Bool {
+  every entrance: Size { entrances.count_of(entrance) <= 1 }
 }
 
-// Only these entrances have got more, and by no more than they want each time that they're listed.
-spec fn grew_within(before: [Size], after: [Size], entrances: [Size], wanted: [Size]) -> Bool {
+// These entrances have no more than they want, and the others have what they had.
+spec fn sets_only(entrances: [Size], before: [Size], after: [Size], wanted: [Size]) -> Bool {
   before.size == wanted.size and after.size == wanted.size and every index in 0..wanted.size {
-    after[index] <= before[index] + wanted[index] * entrances.count_of(Size(index))
+    if entrances.count_of(Size(index)) > 0 {
+      after[index] <= wanted[index]
+    } else {
+      after[index] == before[index]
+    }
   }
 }
 

@@ -40,6 +40,15 @@ pub spec fn forms_tree(lanes: [Lane], entrance_count: Size) -> Bool {
   }
 }
 
+// Whoever is in a lane goes on to use the one that it feeds.
+pub proof fn feeds_own_entrances(maze: Maze, feeder: Size, lane: Size) {
+  require feeder < maze.lanes.size and maze.lanes[feeder].into == lane
+  claim lane < feeder and maze.lanes[lane].entrances.size > 1
+  claim every entrance in maze.lanes[feeder].entrances { maze.lanes[lane].entrances.has(entrance) }
+
+  prove every entrance in maze.lanes[feeder].entrances { fed_into(maze.lanes, lane).has(entrance) }
+}
+
 pub fn survey(layout: Layout) -> Maze {
   claim result.routes.size == layout.entrances.size
 
