@@ -17,10 +17,29 @@ pub type Rush {
   demand: List<Size>,
   lift_rate: Int,
   minutes: Int,
+  pub readonly riders: ProofOnly<List<Skier>> = proof_only([]),
 }
-  claim 0 <= @boarded <= @seats
+  claim 0 <= @boarded <= @seats and @boarded == @riders.size
+  claim @arrived.size == @demand.size
+  claim every entrance, rate in @demand { 0 <= @arrived[entrance] <= rate * @minutes / 60 }
+
+  // Nobody is lost or boards twice. Whoever has come is in one line or has had one seat.
+  claim @arrived.sum() == @boarded + @queues.size()
+  claim every skier: Skier {
+    @queues.count_of(skier) + @riders.count_of(skier)
+      == if has_come(skier, @arrived, @demand) { 1 } else { 0 }
+  }
+
+spec fn has_come(skier: Skier, arrived: [Int], demand: [Size]) -> Bool {
+  rate = demand.get(skier.entrance) else 0
+  1 <= skier.number <= (arrived.get(skier.entrance) else 0)
+    and rate > 0
+    and skier.arrived_at == skier.number * hour / rate
+}
 
 pub fn Rush.new(plan: Plan, maze: Maze) -> Rush {
+  claim identical(result.queues.maze, maze) and result.seats == 0
+
   demand = flows.demand(plan, maze)
   Rush {
     queues: Queues(maze),
@@ -34,6 +53,7 @@ pub fn Rush.new(plan: Plan, maze: Maze) -> Rush {
 // How things stand after the last seat that has left by this time.
 pub fn Rush.at(plan: Plan, maze: Maze, time: Size) -> Rush {
   claim result.boarded * hour <= plan.lift_rate * time
+  claim every index, lane in maze.lanes { result.queues.in_lanes[index].size <= lane.spots.size }
 
   var rush = Rush(plan, maze)
   while (rush.seats + 1) * hour <= plan.lift_rate * time { _ = rush.fill_seat(maze) }
@@ -42,11 +62,20 @@ pub fn Rush.at(plan: Plan, maze: Maze, time: Size) -> Rush {
 
 pub fn Rush.now(self) -> Int { (@seats * hour).ceil_div(@lift_rate) }
 
-pub fn Rush.is_over(self) -> Bool { @boarded == @demand.sum(rate => rate * @minutes / 60) }
+pub fn Rush.is_over(self) -> Bool {
+  // It's over just when everyone has come, and nobody is left waiting.
+  claim result
+    == (@queues.size() == 0
+      and every entrance, rate in @demand { @arrived[entrance] == rate * @minutes / 60 })
+
+  @boarded == @demand.sum(rate => rate * @minutes / 60)
+}
 
 // Lets in whoever has come by the time of the next seat, and returns the person who takes it.
 pub fn Rush.fill_seat(edit self, maze: Maze) -> Skier? {
-  claim @seats == old @seats + 1
+  proved require identical(@queues.maze, maze)
+  claim @seats == old @seats + 1 and identical(@queues.maze, maze)
+  claim @riders == old @riders + if result is some(rider) { [rider] } else { [] }
 
   @seats += 1
   while @next_newcomer() is some(newcomer) and newcomer.arrived_at <= @now() {
@@ -56,10 +85,21 @@ pub fn Rush.fill_seat(edit self, maze: Maze) -> Skier? {
 
   rider = try @queues.next_for_lift(maze)
   @boarded += 1
+  @riders = proof_only(@riders + [rider])
   rider
 }
 
+spec fn Rush.is_next(self, skier: Skier) -> Bool {
+  rate = @demand.get(skier.entrance) else return false
+  skier.number == @arrived[skier.entrance] + 1
+    and skier.number <= rate * @minutes / 60
+    and rate > 0
+    and skier.arrived_at == skier.number * hour / rate
+}
+
 fn Rush.next_newcomer(self) -> Skier? {
+  claim if result is some(skier) { @is_next(skier) }
+
   var first: Skier? = none
   for entrance, rate in @demand {
     number = @arrived[entrance] + 1
