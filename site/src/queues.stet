@@ -1,5 +1,7 @@
 // Who stands where. People move up at once when there's room, and lanes take turns at each merge.
-import ./maze { Maze }
+import ./maze { Maze, fed_into }
+
+part proofs/queues
 
 // `number` counts the people who came to that entrance. Times are milliseconds into the rush.
 pub data Skier { entrance: Size, number: Int, arrived_at: Int }
@@ -17,6 +19,22 @@ pub type Queues {
 
   // A lane never has more people in it than it holds.
   claim every index, lane in @maze.lanes { @in_lanes[index].size <= lane.spots.size }
+
+  // A line spills onto the slope only when every lane from there to the gate is full.
+  claim every index, lane in @maze.lanes {
+    @in_lanes[index].size == lane.spots.size or have_no_spill(@on_slope, lane.entrances)
+  }
+
+  // Nobody lines up at a closed entrance.
+  claim every entrance, route in @maze.routes { route is :open(_) or @on_slope[entrance].size == 0 }
+
+  claim @merges.size == @maze.lanes.size + 1
+  claim every index, merge in @merges { lists_feeders(@maze, lane_at(@maze, index), merge.feeders) }
+  claim every merge in @merges { merge.next_turn < max(merge.feeders.size, 1) }
+
+spec fn have_no_spill(on_slope: [Deque<Skier>], entrances: [Size]) -> Bool {
+  every entrance in entrances { entrance < on_slope.size and on_slope[entrance].size == 0 }
+}
 
 // How many people are waiting, in the lanes and on the slope.
 pub spec fn Queues.size(self) -> Int {
@@ -61,6 +79,7 @@ pub fn Queues.new(maze: Maze) -> Queues {
 // with room that's nearest the gate.
 pub fn Queues.join(edit self, maze: Maze, skier: Skier) {
   proved require identical(@maze, maze)
+  proved require maze.routes.get(skier.entrance) is some(:open(_))
   claim only_lost(self, old self, skier)
 
   for index, lane in maze.lanes {
@@ -77,22 +96,40 @@ pub fn Queues.next_for_lift(edit self, maze: Maze) -> Skier? {
   proved require identical(@maze, maze)
   claim only_lost(old self, self, result)
 
-  @next_through(maze, maze.lanes.size)
+  // No seat goes empty while someone is waiting, so nobody is stranded in the maze.
+  claim (result is none) == ((old self).size() == 0)
+
+  rider = @next_through(maze, maze.lanes.size)
+  proof if rider is none { nobody_waits(self) }
+  rider
 }
 
 fn Queues.next_through(edit self, maze: Maze, merge: Size) -> Skier? {
   proved require identical(@maze, maze)
-  claim only_lost(old self, self, result)
+  claim only_lost(old self, self, result) and no_line_grew(old self, self)
+  claim if result is none { is_empty_behind(self, lane_at(maze, merge)) }
+  claim keeps_turns(old self, self, lane_at(maze, merge))
 
   count = @merges[merge].feeders.size
-  for _ in 0..count {
-    invariant only_lost(old self, self, none)
+  spec first = @merges[merge].next_turn
+  spec feeders = @merges[merge].feeders
+  for asked in 0..count {
+    invariant only_lost(old self, self, none) and no_line_grew(old self, self)
+    invariant keeps_turns(old self, self, lane_at(maze, merge))
+    invariant @merges[merge].next_turn
+      == if first + asked < count { first + asked } else { first + asked - count }
+    invariant every place, lane in feeders {
+      if first <= place < first + asked or place < first + asked - count {
+        is_empty_from(self, lane)
+      }
+    }
 
     turn = @merges[merge].next_turn
     @merges[merge].next_turn = (turn + 1) % count
     if @next_out_of(maze, @merges[merge].feeders[turn]) is some(skier) { return skier }
   }
 
+  proof feeders_are_empty(self, lane_at(maze, merge), feeders)
   none
 }
 
@@ -100,7 +137,9 @@ fn Queues.next_through(edit self, maze: Maze, merge: Size) -> Skier? {
 // passes people on.
 fn Queues.next_out_of(edit self, maze: Maze, lane: Size) -> Skier? {
   proved require identical(@maze, maze)
-  claim only_lost(old self, self, result)
+  claim only_lost(old self, self, result) and no_line_grew(old self, self)
+  claim if result is none { is_empty_from(self, lane) }
+  claim keeps_turns(old self, self, lane)
 
   behind = if maze.lanes[lane].entrances is [entrance] {
     @on_slope[entrance].pop_front()

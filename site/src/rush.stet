@@ -21,6 +21,9 @@ pub type Rush {
 }
   claim 0 <= @boarded <= @seats and @boarded == @riders.size
   claim @arrived.size == @demand.size
+  claim every entrance, rate in @demand {
+    rate == 0 or @queues.maze.routes.get(entrance) is some(:open(_))
+  }
   claim every entrance, rate in @demand { 0 <= @arrived[entrance] <= rate * @minutes / 60 }
 
   // Nobody is lost or boards twice. Whoever has come is in one line or has had one seat.
@@ -76,6 +79,9 @@ pub fn Rush.fill_seat(edit self, maze: Maze) -> Skier? {
   proved require identical(@queues.maze, maze)
   claim @seats == old @seats + 1 and identical(@queues.maze, maze)
   claim @riders == old @riders + if result is some(rider) { [rider] } else { [] }
+
+  // A seat only goes empty if nobody is waiting.
+  claim result is not none or @queues.size() == 0
 
   @seats += 1
   while @next_newcomer() is some(newcomer) and newcomer.arrived_at <= @now() {
