@@ -1,6 +1,7 @@
 import ./helpers { comb, straight_lane }
 import ./layout { Arrivals, Layout }
 import ./maze { survey }
+import ./plan { LiftRate, RushMinutes }
 
 fn forecast_for(layout: Layout) -> Forecast {
   Forecast(Plan { layout, lift_rate: 1200, rush_minutes: 10 }, survey(layout))
@@ -41,4 +42,40 @@ test "with equal crowds, the lanes behind two merges wait and the one behind one
     expect ((outlook.longest_wait() else 0) - 5 * minute).abs() <= 10_000
     expect outlook.spill is not none
   }
+}
+
+// With one lane there are no turns, so each person takes the first free seat after they come.
+fn one_line(arrivals: Int, lift_rate: Int, minutes: Int, holds: Int) -> Forecast {
+  came = List.filled_by(arrivals * minutes / 60, index => (index + 1) * 3_600_000 / arrivals)
+  var outlook = Outlook { waits: List.filled(minutes, none) }
+  var seat = 0, now = 0, boarded = 0, joined = 0
+  while boarded < came.size {
+    seat += 1
+    now = (seat * 3_600_000).ceil_div(lift_rate)
+    while joined < came.size and came[joined] <= now { joined += 1 }
+    if boarded < joined {
+      edit longest = outlook.waits[came[boarded].ceil_div(60_000) - 1]
+      longest = max(longest else 0, now - came[boarded])
+      boarded += 1
+    }
+
+    left_over = joined - boarded - holds
+    if left_over > (outlook.spill?.most_people else 0) {
+      outlook.spill = Spill { starts_at: outlook.spill?.starts_at else now, most_people: left_over }
+    }
+  }
+
+  Forecast { outlooks: [outlook], clears_at: now }
+}
+
+test "one lane's waits and spill are those of a plain line" (
+  arrivals: Arrivals,
+  lift_rate: LiftRate,
+  rush_minutes: RushMinutes,
+) {
+  set_time_limit(120s)
+  var layout = straight_lane(1.5, 9)
+  layout.entrances[0].arrivals = arrivals
+  expect Forecast(Plan { layout, lift_rate, rush_minutes }, survey(layout))
+    == one_line(arrivals, lift_rate, rush_minutes, 10)
 }

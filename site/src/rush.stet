@@ -2,7 +2,7 @@
 // is over, and the lift runs until the last of them is on it. Times are in milliseconds.
 import ./flows
 import ./maze { Maze }
-import ./plan { Plan }
+import ./plan { LiftRate, Plan, RushMinutes }
 import ./queues { Queues, Skier }
 
 pub const minute = 60_000
@@ -15,8 +15,8 @@ pub type Rush {
   pub readonly boarded: Int = 0,
   pub readonly seats: Int = 0,
   demand: List<Size>,
-  lift_rate: Int,
-  minutes: Int,
+  lift_rate: LiftRate,
+  minutes: RushMinutes,
   pub readonly riders: ProofOnly<List<Skier>> = proof_only([]),
 }
   claim 0 <= @boarded <= @seats and @boarded == @riders.size
@@ -42,6 +42,7 @@ spec fn has_come(skier: Skier, arrived: [Int], demand: [Size]) -> Bool {
 
 pub fn Rush.new(plan: Plan, maze: Maze) -> Rush {
   claim identical(result.queues.maze, maze) and result.seats == 0
+  claim result.demand == flows.demand(plan, maze) and result.minutes == plan.rush_minutes
 
   demand = flows.demand(plan, maze)
   Rush {
@@ -68,8 +69,7 @@ pub fn Rush.now(self) -> Int { (@seats * hour).ceil_div(@lift_rate) }
 pub fn Rush.is_over(self) -> Bool {
   // It's over just when everyone has come, and nobody is left waiting.
   claim result
-    == (@queues.size() == 0
-      and every entrance, rate in @demand { @arrived[entrance] == rate * @minutes / 60 })
+    == (@queues.size() == 0 and every entrance in 0..@demand.size { @have_all_come(entrance) })
 
   @boarded == @demand.sum(rate => rate * @minutes / 60)
 }
@@ -79,6 +79,9 @@ pub fn Rush.fill_seat(edit self, maze: Maze) -> Skier? {
   proved require identical(@queues.maze, maze)
   claim @seats == old @seats + 1 and identical(@queues.maze, maze)
   claim @riders == old @riders + if result is some(rider) { [rider] } else { [] }
+
+  // Everyone who's due by now has come.
+  claim every entrance in 0..@demand.size { @is_due_later(entrance, @now()) }
 
   // A seat only goes empty if nobody is waiting.
   claim result is not none or @queues.size() == 0
@@ -95,6 +98,19 @@ pub fn Rush.fill_seat(edit self, maze: Maze) -> Skier? {
   rider
 }
 
+spec fn Rush.have_all_come(self, entrance: Int) -> Bool {
+  require 0 <= entrance < @demand.size
+
+  @arrived[entrance] == @demand[entrance] * @minutes / 60
+}
+
+// Whoever is still to come to an entrance is due after this time.
+spec fn Rush.is_due_later(self, entrance: Int, time: Int) -> Bool {
+  require 0 <= entrance < @demand.size
+
+  @have_all_come(entrance) or (@arrived[entrance] + 1) * hour / @demand[entrance] > time
+}
+
 spec fn Rush.is_next(self, skier: Skier) -> Bool {
   rate = @demand.get(skier.entrance) else return false
   skier.number == @arrived[skier.entrance] + 1
@@ -105,9 +121,24 @@ spec fn Rush.is_next(self, skier: Skier) -> Bool {
 
 fn Rush.next_newcomer(self) -> Skier? {
   claim if result is some(skier) { @is_next(skier) }
+  claim every entrance in 0..@demand.size {
+    if result is some(skier) {
+      @is_due_later(entrance, skier.arrived_at - 1)
+    } else {
+      @have_all_come(entrance)
+    }
+  }
 
   var first: Skier? = none
   for entrance, rate in @demand {
+    invariant every done in 0..entrance {
+      if first is some(skier) {
+        @is_due_later(done, skier.arrived_at - 1)
+      } else {
+        @have_all_come(done)
+      }
+    }
+
     number = @arrived[entrance] + 1
     if number > rate * @minutes / 60 { continue }
     arrived_at = number * hour / rate

@@ -1,5 +1,6 @@
+import ./examples { Example }
 import ./helpers { Sketch, comb, scattered }
-import ./layout { Arrivals }
+import ./layout { Arrivals, Layout }
 import ./maze { survey }
 
 fn standing(rush: Rush) -> Int {
@@ -14,11 +15,43 @@ test "in a full maze, A gets every second seat, and B and C share the others" {
   expect "{riders.map(entrance => "{entrance}").join("")}".repeat(2).contains("01020102")
 }
 
+// How many of the next 24 seats each entrance gets, when they all have a crowd.
+fn seats_when_full(example: Example) -> List<Int> {
+  var plan = example.plan()
+  for edit entrance in plan.layout.entrances { entrance.arrivals = 4000 }
+  maze = survey(plan.layout)
+  var rush = Rush.at(plan, maze, 10 * minute), seats = List.filled(maze.routes.size, 0)
+  for _ in 0..24 {
+    seats[rush.fill_seat(maze)?.entrance else panic("an empty seat")] += 1
+  }
+
+  seats
+}
+
+test seats_when_full {
+  :three_abreast => [8, 8, 8]
+  :ski_school    => [3, 3, 3, 3, 12]
+  :three_faults  => [0, 24, 0]
+}
+
 test "a long rush settles to the hourly flows" (a: Arrivals, b: Arrivals, c: Arrivals) {
   set_time_limit(120s)
-  plan = Plan { layout: comb(a, b, c), lift_rate: 600, rush_minutes: 90 }
+  expect_to_settle(comb(a, b, c))
+}
+
+test "it settles with two gates, and with three lanes at one merge" (crowds: [Arrivals; 5]) {
+  set_time_limit(120s)
+  for example in [Example.ski_school, :three_abreast] {
+    var layout = example.plan().layout
+    for index in 0..layout.entrances.size { layout.entrances[index].arrivals = crowds[index] }
+    expect_to_settle(layout)
+  }
+}
+
+fn expect_to_settle(layout: Layout) {
+  plan = Plan { layout, lift_rate: 600, rush_minutes: 90 }
   maze = survey(plan.layout)
-  var rush = Rush.at(plan, maze, 30 * minute), carried = [0, 0, 0]
+  var rush = Rush.at(plan, maze, 30 * minute), carried = List.filled(maze.routes.size, 0)
   for _ in 0..600 {
     if rush.fill_seat(maze) is some(rider) { carried[rider.entrance] += 1 }
   }
