@@ -1,6 +1,8 @@
 // Exact geometry, in whole centimeters. x runs across the site, and y runs from the lift station
 // down the slope.
 
+part proofs/geometry
+
 pub data Point { x: Int, y: Int }
 pub Point is Ordered
 
@@ -30,9 +32,32 @@ pub fn Segment.reversed(self) -> Segment { Segment { from: @to, to: @from } }
 // The direction that's square to the segment, on the left of someone who walks along it.
 pub fn Segment.left(self) -> Point { Point { x: @span().y, y: -@span().x } }
 
+// A place that needn't be on a whole centimeter. It's at `x / scale` and `y / scale`.
+pub spec data Place { x: Int, y: Int, scale: Int }
+
+pub spec fn along(line: Segment, part: Int, whole: Int) -> Place {
+  Place {
+    x: between(line.from.x, line.to.x, part, whole),
+    y: between(line.from.y, line.to.y, part, whole),
+    scale: whole,
+  }
+}
+
+pub spec fn rounds_to(place: Place, point: Point) -> Bool {
+  place.scale > 0
+    and is_nearest(point.x, place.x, place.scale)
+    and is_nearest(point.y, place.y, place.scale)
+}
+
+// A half rounds up.
+spec fn is_nearest(whole: Int, number: Int, scale: Int) -> Bool {
+  -scale <= 2 * (number - whole * scale) < scale
+}
+
 // The point that's `part / whole` of the way along, to the nearest centimeter.
 pub fn Segment.point_at(self, part: Int, whole: Int) -> Point {
   require whole > 0
+  claim rounds_to(along(self, part, whole), result)
 
   Point {
     x: @from.x + (2 * @span().x * part + whole).floor_div(2 * whole),
@@ -40,13 +65,56 @@ pub fn Segment.point_at(self, part: Int, whole: Int) -> Point {
   }
 }
 
+// This is zero on the segment's line, and has one sign on each side of it.
+pub spec fn side(line: Segment, point: Point) -> Int {
+  (line.to.x - line.from.x) * (point.y - line.from.y)
+    - (line.to.y - line.from.y) * (point.x - line.from.x)
+}
+
+// Whether a point is in the smallest upright rectangle round the segment.
+pub spec fn is_in_box(line: Segment, point: Point) -> Bool {
+  min(line.from.x, line.to.x) <= point.x <= max(line.from.x, line.to.x)
+    and min(line.from.y, line.to.y) <= point.y <= max(line.from.y, line.to.y)
+}
+
+pub spec fn lies_on(line: Segment, point: Point) -> Bool {
+  side(line, point) == 0 and is_in_box(line, point)
+}
+
 pub fn Segment.has(self, point: Point) -> Bool {
+  claim result == lies_on(self, point)
+
+  proof ends_face_apart(@from.x - point.x, @from.y - point.y, @to.x - point.x, @to.y - point.y)
   (to_start, to_end) = (@from.minus(point), @to.minus(point))
   to_start.cross(to_end) == 0 and to_start.dot(to_end) <= 0
 }
 
+pub spec fn is_on_line(line: Segment, place: Place) -> Bool {
+  (line.to.x - line.from.x) * (place.y - line.from.y * place.scale)
+    == (line.to.y - line.from.y) * (place.x - line.from.x * place.scale)
+}
+
+// Whether a segment has one end on each side of a line.
+pub spec fn straddles(segment: Segment, line: Segment) -> Bool {
+  (start, end) = (side(line, segment.from), side(line, segment.to))
+  start < 0 < end or end < 0 < start
+}
+
+// Where the lines of two segments meet. Its scale is zero if they're parallel.
+pub spec fn meeting(a: Segment, b: Segment) -> Place {
+  (start, end) = (side(b, a.from), side(b, a.to))
+  if start >= end { along(a, start, start - end) } else { along(a, -start, end - start) }
+}
+
+pub spec fn cross_at(a: Segment, b: Segment, point: Point) -> Bool {
+  straddles(a, b) and straddles(b, a) and rounds_to(meeting(a, b), point)
+}
+
 // Where two segments cross like an X. It's none if they only touch, or lie along one line.
 pub fn Segment.crossing(self, other: Segment) -> Point? {
+  claim (result is none) == not (straddles(self, other) and straddles(other, self))
+  claim if result is some(point) { cross_at(self, other, point) }
+
   (start_side, end_side) = (other.side_of(@from), other.side_of(@to))
   if start_side.sign() * end_side.sign() >= 0 { return none }
   if @side_of(other.from).sign() * @side_of(other.to).sign() >= 0 { return none }
@@ -96,6 +164,11 @@ fn Segment.is_wholly_before(self, other: Segment, room: Int) -> Bool {
     or max(@from.y, @to.y) + room < min(other.from.y, other.to.y)
 }
 
+// The number that's `part / whole` of the way from one to the other, times `whole`.
+spec fn between(from: Int, to: Int, part: Int, whole: Int) -> Int {
+  from * whole + (to - from) * part
+}
+
 // This holds `misses` to its meaning. However far along each of the two you go, in parts of a
 // `whole`, you aren't in the same place.
 pub proof fn never_meet(a: Segment, b: Segment, along_a: Int, along_b: Int, whole: Int) {
@@ -109,34 +182,6 @@ pub proof fn never_meet(a: Segment, b: Segment, along_a: Int, along_b: Int, whol
   stays_between(b.from.y, b.to.y, along_b, whole)
   if a.has_on_one_side(b) { stays_on_one_side(a, b, along_a, along_b, whole) }
   if b.has_on_one_side(a) { stays_on_one_side(b, a, along_b, along_a, whole) }
-}
-
-// The number that's `part / whole` of the way from one to the other, times `whole`.
-spec fn between(from: Int, to: Int, part: Int, whole: Int) -> Int {
-  from * whole + (to - from) * part
-}
-
-proof fn stays_between(from: Int, to: Int, part: Int, whole: Int) {
-  require 0 <= part <= whole
-  claim min(from, to) * whole <= between(from, to, part, whole) <= max(from, to) * whole
-}
-
-spec fn side(line: Segment, point: Point) -> Int {
-  (line.to.x - line.from.x) * (point.y - line.from.y)
-    - (line.to.y - line.from.y) * (point.x - line.from.x)
-}
-
-proof fn stays_on_one_side(a: Segment, b: Segment, along_a: Int, along_b: Int, whole: Int) {
-  require min(side(a, b.from), side(a, b.to)) > 0 or max(side(a, b.from), side(a, b.to)) < 0
-  require whole > 0 and 0 <= along_b <= whole
-
-  spec x = between(b.from.x, b.to.x, along_b, whole) - between(a.from.x, a.to.x, along_a, whole)
-  spec y = between(b.from.y, b.to.y, along_b, whole) - between(a.from.y, a.to.y, along_a, whole)
-  claim x != 0 or y != 0
-
-  stays_between(side(a, b.from), side(a, b.to), along_b, whole)
-  prove between(side(a, b.from), side(a, b.to), along_b, whole)
-    == (a.to.x - a.from.x) * y - (a.to.y - a.from.y) * x
 }
 
 // This holds `is_clear_of` to its meaning. The point that's `part / whole` of the way along a clear
@@ -161,27 +206,37 @@ pub proof fn clear_all_along(segment: Segment, point: Point, room: Int, part: In
   }
 }
 
-// In these two, (sx, sy) is the segment's span, and (px, py) is the point as seen from its start.
-proof fn nearest_at_end(sx: Int, sy: Int, px: Int, py: Int, room: Int, part: Int, whole: Int) {
-  require px * sx + py * sy <= 0 and px * px + py * py >= room * room and 0 <= part <= whole
+// Two segments agree on where they cross, and there's only one such point.
+pub proof fn cross_at_one_point(a: Segment, b: Segment, point: Point, other: Point) {
+  require cross_at(a, b, point)
+  claim cross_at(b, a, point)
+  claim if cross_at(a, b, other) { other == point }
 
-  spec x = part * sx - whole * px
-  spec y = part * sy - whole * py
-  claim x * x + y * y >= whole * whole * room * room
+  meet_on_both(a, b)
+  prove meeting(a, b).scale == meeting(b, a).scale
+  prove meeting(a, b).x == meeting(b, a).x
+  prove meeting(a, b).y == meeting(b, a).y
+  if cross_at(a, b, other) {
+    rounds_in_order(
+      point.x,
+      meeting(a, b).x,
+      meeting(a, b).scale,
+      other.x,
+      meeting(a, b).x,
+      meeting(a, b).scale,
+    )
+    rounds_in_order(
+      point.y,
+      meeting(a, b).y,
+      meeting(a, b).scale,
+      other.y,
+      meeting(a, b).y,
+      meeting(a, b).scale,
+    )
+  }
 }
 
-proof fn nearest_at_side(sx: Int, sy: Int, px: Int, py: Int, room: Int, part: Int, whole: Int) {
-  spec size = sx * sx + sy * sy
-  spec side = sx * py - sy * px
-
-  require size > 0 and side * side >= room * room * size
-
-  spec x = part * sx - whole * px
-  spec y = part * sy - whole * py
-  claim x * x + y * y >= whole * whole * room * room
-
-  spec along = x * sx + y * sy
-  prove (x * x + y * y) * size == along * along + whole * whole * (side * side)
-  prove whole * whole * (side * side) >= whole * whole * (room * room * size)
-  prove (x * x + y * y) * size >= (whole * whole * room * room) * size
+// This holds `meeting` to its meaning.
+pub proof fn meet_on_both(a: Segment, b: Segment) {
+  claim is_on_line(a, meeting(a, b)) and is_on_line(b, meeting(a, b))
 }

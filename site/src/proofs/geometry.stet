@@ -1,0 +1,75 @@
+// The algebra behind the lemmas in geometry.stet.
+part of geometry
+
+proof fn stays_between(from: Int, to: Int, part: Int, whole: Int) {
+  require 0 <= part <= whole
+  claim min(from, to) * whole <= between(from, to, part, whole) <= max(from, to) * whole
+}
+
+proof fn stays_on_one_side(a: Segment, b: Segment, along_a: Int, along_b: Int, whole: Int) {
+  require min(side(a, b.from), side(a, b.to)) > 0 or max(side(a, b.from), side(a, b.to)) < 0
+  require whole > 0 and 0 <= along_b <= whole
+
+  spec x = between(b.from.x, b.to.x, along_b, whole) - between(a.from.x, a.to.x, along_a, whole)
+  spec y = between(b.from.y, b.to.y, along_b, whole) - between(a.from.y, a.to.y, along_a, whole)
+  claim x != 0 or y != 0
+
+  stays_between(side(a, b.from), side(a, b.to), along_b, whole)
+  prove between(side(a, b.from), side(a, b.to), along_b, whole)
+    == (a.to.x - a.from.x) * y - (a.to.y - a.from.y) * x
+}
+
+// In these two, (sx, sy) is the segment's span, and (px, py) is the point as seen from its start.
+proof fn nearest_at_end(sx: Int, sy: Int, px: Int, py: Int, room: Int, part: Int, whole: Int) {
+  require px * sx + py * sy <= 0 and px * px + py * py >= room * room and 0 <= part <= whole
+
+  spec x = part * sx - whole * px
+  spec y = part * sy - whole * py
+  claim x * x + y * y >= whole * whole * room * room
+}
+
+proof fn nearest_at_side(sx: Int, sy: Int, px: Int, py: Int, room: Int, part: Int, whole: Int) {
+  spec size = sx * sx + sy * sy
+  spec side = sx * py - sy * px
+
+  require size > 0 and side * side >= room * room * size
+
+  spec x = part * sx - whole * px
+  spec y = part * sy - whole * py
+  claim x * x + y * y >= whole * whole * room * room
+
+  spec along = x * sx + y * sy
+  prove (x * x + y * y) * size == along * along + whole * whole * (side * side)
+  prove whole * whole * (side * side) >= whole * whole * (room * room * size)
+  prove (x * x + y * y) * size >= (whole * whole * room * room) * size
+}
+
+// (a_x, a_y) and (b_x, b_y) are a segment's ends, as seen from a point.
+proof fn ends_face_apart(a_x: Int, a_y: Int, b_x: Int, b_y: Int) {
+  claim if a_x * b_y == a_y * b_x {
+    (a_x * b_x + a_y * b_y <= 0)
+      == (min(a_x, b_x) <= 0 <= max(a_x, b_x) and min(a_y, b_y) <= 0 <= max(a_y, b_y))
+  }
+
+  if a_x * b_y == a_y * b_x {
+    prove (a_x * b_x) * (a_y * b_y) == (a_x * b_y) * (a_x * b_y)
+    prove (a_x * b_x) * (a_y * b_y) >= 0
+    prove (a_x * b_x + a_y * b_y <= 0) == (a_x * b_x <= 0 and a_y * b_y <= 0)
+    prove (a_x * b_x <= 0) == (min(a_x, b_x) <= 0 <= max(a_x, b_x))
+    prove (a_y * b_y <= 0) == (min(a_y, b_y) <= 0 <= max(a_y, b_y))
+  }
+}
+
+// Rounding keeps two fractions in their order.
+proof fn rounds_in_order(p: Int, a: Int, a_scale: Int, q: Int, b: Int, b_scale: Int) {
+  require a_scale > 0 and b_scale > 0 and is_nearest(p, a, a_scale) and is_nearest(q, b, b_scale)
+  claim if a * b_scale <= b * a_scale { p <= q }
+  claim if a * b_scale >= b * a_scale { p >= q }
+
+  mul_monotonic((2 * p - 1) * a_scale, 2 * a, b_scale)
+  mul_monotonic(2 * a + 1, (2 * p + 1) * a_scale, b_scale)
+  mul_monotonic((2 * q - 1) * b_scale, 2 * b, a_scale)
+  mul_monotonic(2 * b + 1, (2 * q + 1) * b_scale, a_scale)
+  if p > q { mul_monotonic(2 * q + 1, 2 * p - 1, a_scale * b_scale) }
+  if q > p { mul_monotonic(2 * p + 1, 2 * q - 1, a_scale * b_scale) }
+}
