@@ -1,5 +1,9 @@
 // Works out the posts and nets that a set of fences takes.
-import ./geometry { Point, Segment }
+import ./geometry {
+  Place, Point, Segment, cross_at, is_in_box, is_on_line, lies_on, meeting, rounds_to, side,
+}
+
+part proofs/materials
 
 // The longest stretch that one net can close, in centimeters.
 pub type NetLength = Int where 100 <= it <= 1000
@@ -14,13 +18,24 @@ pub fn needed_for(fences: [Segment], net_length: NetLength) -> Materials {
   claim has_no_repeats(result.posts) and has_no_repeats(result.nets)
   claim every fence in fences { result.posts.has(fence.from) and result.posts.has(fence.to) }
 
+  // The posts are those that the fences need, and no others. `share_a_post` and `share_their_posts`
+  // show that fences which meet need the same ones.
+  claim every post: Point {
+    result.posts.has(post) == any fence in fences { needs_post(fence, fences, net_length, post) }
+  }
+
   // The crew's list of fences adds up to the totals.
   claim result.runs.map(run => run.fence) == fences
   claim result.runs.sum(run => run.posts) == result.posts.size
   claim result.runs.sum(run => run.nets) == result.nets.size
 
   var posts = List<Point>(), nets = List<Segment>(), runs = List<Run>()
-  for fence in fences {
+  for done, fence in fences {
+    invariant every post: Point {
+      posts.has(post)
+        == any earlier in fences[..done] { needs_post(earlier, fences, net_length, post) }
+    }
+
     own_posts = posts_along(fence, fences, net_length)
     new_posts = add_new(edit posts, own_posts)
     new_nets = add_new(edit nets, nets_between(own_posts))
@@ -28,6 +43,65 @@ pub fn needed_for(fences: [Segment], net_length: NetLength) -> Materials {
   }
 
   Materials { posts, nets, runs }
+}
+
+// A fence needs a post at each of its joints, and some more between each joint and the next.
+spec fn needs_post(fence: Segment, fences: [Segment], net_length: NetLength, post: Point) -> Bool {
+  opaque
+
+  is_joint(fence, fences, post) or any stretch: Segment {
+    is_stretch(fence, fences, stretch) and stands_within(stretch, net_length, post)
+  }
+}
+
+spec fn is_joint(fence: Segment, fences: [Segment], point: Point) -> Bool {
+  opaque
+
+  is_end(fence, point) or any other in fences { meets_at(fence, other, point) }
+}
+
+spec fn is_end(fence: Segment, point: Point) -> Bool { point == fence.from or point == fence.to }
+
+// The other fence ends on this one there, or crosses it.
+spec fn meets_at(fence: Segment, other: Segment, point: Point) -> Bool {
+  (is_end(other, point) and lies_on(fence, point)) or cross_at(fence, other, point)
+}
+
+// A stretch runs from one joint to the next.
+spec fn is_stretch(fence: Segment, fences: [Segment], stretch: Segment) -> Bool {
+  (start, end) = (rank(fence, stretch.from), rank(fence, stretch.to))
+  is_joint(fence, fences, stretch.from)
+    and is_joint(fence, fences, stretch.to)
+    and start < end
+    and every point: Point {
+      not (is_joint(fence, fences, point) and start < rank(fence, point) < end)
+    }
+}
+
+// This puts the points of a fence in order, from left to right or else from the top down.
+spec fn rank(fence: Segment, point: Point) -> Int {
+  if climbs(fence) { point.x - point.y } else { point.x + point.y }
+}
+
+spec fn stands_within(stretch: Segment, net_length: NetLength, post: Point) -> Bool {
+  opaque
+
+  posts_between(stretch, net_length) returns _ and posts_between(stretch, net_length).has(post)
+}
+
+// Fences that cross, or that meet at a corner or in a T, both need their post at that one point.
+pub proof fn share_a_post(
+  a: Segment,
+  b: Segment,
+  fences: [Segment],
+  net_length: NetLength,
+  post: Point,
+) {
+  require fences.has(a) and fences.has(b) and meets_at(a, b, post)
+  claim needs_post(a, fences, net_length, post) and needs_post(b, fences, net_length, post)
+
+  if cross_at(a, b, post) { geometry.cross_at_one_point(a, b, post, post) }
+  prove is_joint(a, fences, post) and is_joint(b, fences, post)
 }
 
 spec fn has_no_repeats<T: Equal>(items: [T]) -> Bool {
@@ -39,9 +113,16 @@ spec fn has_no_repeats<T: Equal>(items: [T]) -> Bool {
 // Returns how many of the items weren't in the list yet.
 fn add_new<T: Equal + Copy + Owned>(edit list: List<T>, items: [T]) -> Int {
   from items
+  claim result == list.size - old list.size
+  claim if has_no_repeats(old list) { has_no_repeats(list) }
+  claim every item: T { list.has(item) == ((old list).has(item) or items.has(item)) }
 
   before = list.size
-  for item in items {
+  for done, item in items {
+    invariant every other: T {
+      list.has(other) == ((old list).has(other) or items[..done].has(other))
+    }
+
     if not list.has(item) { list.push(item) }
   }
 
@@ -52,24 +133,34 @@ fn add_new<T: Equal + Copy + Owned>(edit list: List<T>, items: [T]) -> Int {
 // the same order whichever way the fence was drawn, so fences that overlap get the same posts.
 fn posts_along(fence: Segment, fences: [Segment], net_length: NetLength) -> List<Point> {
   claim result.has(fence.from) and result.has(fence.to)
+  claim every post: Point {
+    result.has(post) == needs_post(fence, fences, net_length, post)
+  }
 
   joints = joints_of(fence, fences)
   var posts = List<Point>()
   for index, joint in joints {
-    invariant every done in joints[..index] { posts.has(done) }
+    invariant every post: Point {
+      posts.has(post) == is_among(joints[..index], net_length, post)
+    }
 
     if index > 0 {
-      posts.extend(posts_between(joints[index - 1], joint, net_length))
+      posts.extend(posts_between(Segment { from: joints[index - 1], to: joint }, net_length))
     }
 
     posts.push(joint)
   }
 
+  prove every post: Point {
+    is_among(joints, net_length, post) == needs_post(fence, fences, net_length, post)
+  } by {
+    stretches_are_neighbors(fence, fences, joints, net_length, post)
+  }
+
   posts
 }
 
-fn posts_between(from: Point, to: Point, net_length: NetLength) -> List<Point> {
-  stretch = Segment { from, to }
+fn posts_between(stretch: Segment, net_length: NetLength) -> List<Point> {
   bays = (stretch.length() / F64(net_length)).ceil().to_int_clamped()
   var posts = List<Point>()
   for bay in 1..bays { posts.push(stretch.point_at(bay, bays)) }
@@ -78,15 +169,56 @@ fn posts_between(from: Point, to: Point, net_length: NetLength) -> List<Point> {
 
 // A fence's ends, and each place where another fence ends on it or crosses it.
 fn joints_of(fence: Segment, fences: [Segment]) -> List<Point> {
-  claim result.has(fence.from) and result.has(fence.to)
+  claim lists_joints(fence, fences, result)
 
-  ends = fences.flat_map(other => [other.from, other.to]).filter(end => fence.has(end))
+  var met: List<Point> = [fence.from, fence.to]
+  for done, other in fences {
+    invariant every point: Point {
+      met.has(point)
+        == (is_end(fence, point)
+          or any earlier in fences[..done] { meets_at(fence, earlier, point) })
+    }
+
+    met.extend(meetings(fence, other))
+  }
+
   var joints = List<Point>()
-  _ = add_new(edit joints, ends + fences.filter_map(other => fence.crossing(other)))
-  _ = add_new(edit joints, [fence.from, fence.to])
+  _ = add_new(edit joints, met)
+  prove every point: Point { joints.has(point) == is_joint(fence, fences, point) }
+  sorted =
+    joints.sorted_by(joint => if climbs(fence) { joint.x - joint.y } else { joint.x + joint.y })
+  prove has_no_repeats(sorted)
+  prove every point: Point { sorted.has(point) == is_joint(fence, fences, point) }
+  prove every later in 0..sorted.size {
+    every earlier in 0..later { rank(fence, sorted[earlier]) < rank(fence, sorted[later]) }
+  } by {
+    joints_line_up(fence, fences, sorted[earlier], sorted[later])
+  }
 
-  direction = if fence.from < fence.to { fence.span() } else { fence.reversed().span() }
-  joints.sorted_by(joint => joint.dot(direction))
+  sorted
+}
+
+fn meetings(fence: Segment, other: Segment) -> List<Point> {
+  claim every point: Point { result.has(point) == meets_at(fence, other, point) }
+
+  if fence.crossing(other) is some(crossing) {
+    prove every point: Point { meets_at(fence, other, point) == (point == crossing) } by {
+      geometry.cross_at_one_point(fence, other, crossing, point)
+    }
+
+    return [crossing]
+  }
+
+  var ends = List<Point>()
+  if fence.has(other.from) { ends.push(other.from) }
+  if fence.has(other.to) { ends.push(other.to) }
+  ends
+}
+
+// Whether a fence gets nearer to the station as it goes to the right.
+fn climbs(fence: Segment) -> Bool {
+  (fence.from.x < fence.to.x and fence.from.y > fence.to.y)
+    or (fence.from.x > fence.to.x and fence.from.y < fence.to.y)
 }
 
 fn nets_between(posts: [Point]) -> List<Segment> {

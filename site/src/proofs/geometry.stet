@@ -73,3 +73,43 @@ proof fn rounds_in_order(p: Int, a: Int, a_scale: Int, q: Int, b: Int, b_scale: 
   if p > q { mul_monotonic(2 * q + 1, 2 * p - 1, a_scale * b_scale) }
   if q > p { mul_monotonic(2 * p + 1, 2 * q - 1, a_scale * b_scale) }
 }
+
+// Two places are still in the same order, across and down, once they're rounded.
+pub proof fn keep_their_order(first: Place, second: Place, a: Point, b: Point) {
+  require rounds_to(first, a) and rounds_to(second, b)
+
+  spec x = second.x * first.scale - first.x * second.scale
+  spec y = second.y * first.scale - first.y * second.scale
+  claim (x < 0 or a.x <= b.x) and (x > 0 or a.x >= b.x)
+  claim (y < 0 or a.y <= b.y) and (y > 0 or a.y >= b.y)
+
+  rounds_in_order(a.x, first.x, first.scale, b.x, second.x, second.scale)
+  rounds_in_order(a.y, first.y, first.scale, b.y, second.y, second.scale)
+}
+
+pub proof fn along_is_in_box(line: Segment, part: Int, whole: Int, point: Point) {
+  require 0 <= part <= whole and rounds_to(along(line, part, whole), point)
+  claim is_in_box(line, point)
+
+  stays_between(line.from.x, line.to.x, part, whole)
+  stays_between(line.from.y, line.to.y, part, whole)
+  keep_their_order(
+    Place { x: line.from.x, y: line.from.y, scale: 1 },
+    along(line, part, whole),
+    line.from,
+    point,
+  )
+  keep_their_order(
+    Place { x: line.to.x, y: line.to.y, scale: 1 },
+    along(line, part, whole),
+    line.to,
+    point,
+  )
+}
+
+pub proof fn crossing_is_in_box(a: Segment, b: Segment, point: Point) {
+  require cross_at(a, b, point)
+  claim is_in_box(a, point)
+
+  along_is_in_box(a, side(b, a.from).abs(), side(b, a.from).abs() + side(b, a.to).abs(), point)
+}
