@@ -1,9 +1,11 @@
 // Works out the posts and nets that a set of fences takes.
 import ./geometry {
   Place, Point, Segment, cross_at, is_in_box, is_on_line, lies_on, meeting, rounds_to, side,
+  straddles,
 }
 
 part proofs/materials
+part proofs/overlaps
 
 // The longest stretch that one net can close, in centimeters.
 pub type NetLength = Int where 100 <= it <= 1000
@@ -104,6 +106,35 @@ pub proof fn share_a_post(
   prove is_joint(a, fences, post) and is_joint(b, fences, post)
 }
 
+// Fences that lie along one line need the same posts wherever they overlap.
+pub proof fn share_their_posts(
+  a: Segment,
+  b: Segment,
+  fences: [Segment],
+  net_length: NetLength,
+  post: Point,
+) {
+  require fences.has(a) and fences.has(b) and are_in_line(a, b)
+  require needs_post(a, fences, net_length, post) and is_in_box(b, post)
+  claim needs_post(b, fences, net_length, post)
+
+  unfold needs_post(a, fences, net_length, post)
+  unfold needs_post(b, fences, net_length, post)
+  if is_joint(a, fences, post) { share_a_joint(a, b, fences, post) }
+  prove every stretch: Segment {
+    if is_stretch(a, fences, stretch) and stands_within(stretch, net_length, post) {
+      is_joint(b, fences, post) or is_stretch(b, fences, stretch)
+    }
+  } by {
+    stands_in_box(stretch, net_length, post)
+    share_a_stretch(a, b, fences, stretch, post)
+  }
+}
+
+spec fn are_in_line(a: Segment, b: Segment) -> Bool {
+  a.from != a.to and b.from != b.to and side(a, b.from) == 0 and side(a, b.to) == 0
+}
+
 spec fn has_no_repeats<T: Equal>(items: [T]) -> Bool {
   every later in 0..items.size {
     every earlier in 0..later { items[earlier] != items[later] }
@@ -161,9 +192,16 @@ fn posts_along(fence: Segment, fences: [Segment], net_length: NetLength) -> List
 }
 
 fn posts_between(stretch: Segment, net_length: NetLength) -> List<Point> {
+  claim every post in result { is_in_box(stretch, post) }
+
   bays = (stretch.length() / F64(net_length)).ceil().to_int_clamped()
   var posts = List<Point>()
-  for bay in 1..bays { posts.push(stretch.point_at(bay, bays)) }
+  for bay in 1..bays {
+    post = stretch.point_at(bay, bays)
+    proof geometry.along_is_in_box(stretch, bay, bays, post)
+    posts.push(post)
+  }
+
   posts
 }
 

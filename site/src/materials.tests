@@ -53,3 +53,38 @@ test "drawing every fence again, backward, takes nothing more" (sketches: List<S
   fences = fences_of(sketches)
   expect counts(fences.map(fence => fence.reversed()).reversed() + fences) == counts(fences)
 }
+
+// The length of all the fences, with each piece that they share counted once.
+fn covered(fences: [Segment]) -> F64 {
+  var pieces = Set<(Point, Point)>()
+  for fence in fences {
+    var pegs = List<Point>()
+    for x in 0..=6 {
+      for y in 0..=6 {
+        if fence.has(at(F64(x), F64(y))) { pegs.push(at(F64(x), F64(y))) }
+      }
+    }
+
+    for index in 1..pegs.size { pieces.add((pegs[index - 1], pegs[index])) }
+  }
+
+  var total = 0.0
+  for (from, to) in pieces { total += from.distance_to(to) }
+  total
+}
+
+test "the nets cover the fences just once" (sketches: List<Sketch>, net_length: NetLength) {
+  fences = fences_of(sketches[..min(sketches.size, 12)])
+  var total = 0.0
+  for net in needed_for(fences, net_length).nets { total += net.length() }
+
+  // Rounding bends a fence a little at each post.
+  expect (total - covered(fences)).abs() < 20.0
+}
+
+test "slanting fences that overlap share the post where a third crosses between pegs" {
+  fences = [line(0, 0, 4, 2), line(6, 3, 2, 1), line(3, 0, 3.5, 3)]
+  expect needed_for(fences, 1000).posts.sorted()
+    == [at(0, 0), at(2, 1), at(3, 0), at(3.27, 1.64), at(3.5, 3), at(4, 2), at(6, 3)]
+  expect needed_for(fences, 1000).nets.size == 6
+}

@@ -113,3 +113,68 @@ pub proof fn crossing_is_in_box(a: Segment, b: Segment, point: Point) {
 
   along_is_in_box(a, side(b, a.from).abs(), side(b, a.from).abs() + side(b, a.to).abs(), point)
 }
+
+pub proof fn rounds_alike(first: Place, second: Place, point: Point) {
+  require rounds_to(first, point) and second.scale > 0
+  require first.x * second.scale == second.x * first.scale
+  require first.y * second.scale == second.y * first.scale
+  claim rounds_to(second, point)
+
+  same_fraction(point.x, first.x, first.scale, second.x, second.scale)
+  same_fraction(point.y, first.y, first.scale, second.y, second.scale)
+}
+
+proof fn same_fraction(p: Int, a: Int, a_scale: Int, b: Int, b_scale: Int) {
+  require a_scale > 0 and b_scale > 0 and is_nearest(p, a, a_scale) and a * b_scale == b * a_scale
+  claim is_nearest(p, b, b_scale)
+
+  spec nearest = (2 * b + b_scale).floor_div(2 * b_scale)
+  prove is_nearest(nearest, b, b_scale)
+  rounds_in_order(p, a, a_scale, nearest, b, b_scale)
+}
+
+// A place that's past an end of a segment can only round onto the segment at that end.
+pub proof fn beyond_rounds_to_end(line: Segment, part: Int, whole: Int, point: Point) {
+  require (part <= 0 or part >= whole)
+    and rounds_to(along(line, part, whole), point)
+    and is_in_box(line, point)
+  claim point == if part <= 0 { line.from } else { line.to }
+
+  if part <= 0 {
+    before_rounds_to_start(line.from.x, line.to.x, part, whole, point.x)
+    before_rounds_to_start(line.from.y, line.to.y, part, whole, point.y)
+  } else {
+    before_rounds_to_start(line.to.x, line.from.x, whole - part, whole, point.x)
+    before_rounds_to_start(line.to.y, line.from.y, whole - part, whole, point.y)
+  }
+}
+
+proof fn before_rounds_to_start(from: Int, to: Int, part: Int, whole: Int, nearest: Int) {
+  require part <= 0 and whole > 0 and is_nearest(nearest, between(from, to, part, whole), whole)
+  require min(from, to) <= nearest <= max(from, to)
+  claim nearest == from
+}
+
+pub proof fn stays_on_line(line: Segment, segment: Segment, part: Int, whole: Int) {
+  require side(line, segment.from) == 0 and side(line, segment.to) == 0
+  claim is_on_line(line, along(segment, part, whole))
+
+  multiply_both_sides(side(line, segment.from), 0, whole - part)
+  multiply_both_sides(side(line, segment.to), 0, part)
+}
+
+pub proof fn meet_only_there(a: Segment, b: Segment, place: Place) {
+  require is_on_line(a, place) and is_on_line(b, place)
+  claim meeting(a, b).x * place.scale == place.x * meeting(a, b).scale
+  claim meeting(a, b).y * place.scale == place.y * meeting(a, b).scale
+
+  multiply_both_sides(side_of_place(a, place), 0, b.to.x - b.from.x)
+  multiply_both_sides(side_of_place(a, place), 0, b.to.y - b.from.y)
+  multiply_both_sides(side_of_place(b, place), 0, a.to.x - a.from.x)
+  multiply_both_sides(side_of_place(b, place), 0, a.to.y - a.from.y)
+}
+
+spec fn side_of_place(line: Segment, place: Place) -> Int {
+  (line.to.x - line.from.x) * (place.y - line.from.y * place.scale)
+    - (line.to.y - line.from.y) * (place.x - line.from.x * place.scale)
+}
