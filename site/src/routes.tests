@@ -1,4 +1,5 @@
 import ./helpers { Sketch, at, line, scattered, straight_lane, with_fences }
+import ./layout { Entrance }
 
 fn route(layout: Layout) -> Route {
   route_from(layout, Terrain(layout), layout.entrances[0].line)
@@ -58,5 +59,74 @@ test "no open route crosses a fence" (sketches: List<Sketch>) {
   for index in 1..way.size {
     stride = Segment { from: way[index - 1], to: way[index] }
     expect layout.fences.all(fence => fence.crossing(stride) is none and not fence.has(stride.to))
+  }
+}
+
+// A plain flood from an entrance, over the points that are at least `room` from every barrier.
+fn floods_to_gate(layout: Layout, entrance: Segment, room: Int) -> Bool {
+  barriers = layout.fences + layout.station_walls()
+  var reached = Set<Point>(), waiting: List<Point> = [entrance.middle()]
+  while waiting.pop() is some(point) {
+    for x in [-25, 0, 25] {
+      for y in [-25, 0, 25] {
+        next = point.plus(Point { x, y })
+        if point == entrance.middle() and entrance.left().dot(Point { x, y }) <= 0 { continue }
+        if reached.has(next) or layout.nearest_on_site(next) != next { continue }
+        reached.add(next)
+        if barriers.any(barrier => not barrier.is_clear_of(next, room)) { continue }
+        if layout.entrances.any(other => not other.line.is_clear_of(next, 18)) { continue }
+        if next.y == 0 { return true }
+        waiting.push(next)
+      }
+    }
+  }
+
+  false
+}
+
+// These are in half meters, so that gaps are often just wide enough, or just too narrow.
+type Mark = Int where 0 <= it <= 20
+data Stroke { x1: Mark, y1: Mark, x2: Mark, y2: Mark }
+
+fn Stroke.segment(self) -> Segment {
+  Segment { from: Point { x: @x1 * 50, y: @y1 * 50 }, to: Point { x: @x2 * 50, y: @y2 * 50 } }
+}
+
+test "a lane is open, too narrow or shut just as a plain flood finds it" (
+  strokes: List<Stroke>,
+  gate: Stroke,
+  door: Stroke,
+) {
+  set_time_limit(120s)
+  fences = strokes[..min(strokes.size, 10)].map(stroke => stroke.segment())
+  var layout = with_fences(scattered([]), fences.filter(fence => fence.from != fence.to))
+  if gate.x1 != gate.x2 { layout.gates[0] = Stroke { ..gate, y1: 0, y2: 0 }.segment() }
+  if door.segment().length() > 0.0 { layout.entrances[0].line = door.segment() }
+  terrain = Terrain(layout)
+  barriers = layout.fences + layout.station_walls()
+  for entrance in layout.entrances {
+    found = route_from(layout, terrain, entrance.line)
+    can_start = barriers.all(barrier => barrier.is_clear_of(entrance.line.middle(), 50))
+    expect (found is :open(_)) == (can_start and floods_to_gate(layout, entrance.line, 50))
+    expect (found is not :no_gate) == floods_to_gate(layout, entrance.line, 18)
+  }
+}
+
+test "a straight lane of 1.25 m is open at any slant, and one under 1 m never is" {
+  for across in 0..=16 {
+    for gap in 1..=6 {
+      (left, right, slant) = (1.0, 1.0 + F64(gap) / 2.0, F64(across) / 2.0)
+      fences = [left, right].flat_map(x => [
+        line(x, 0, x, 1),
+        line(x, 1, x + slant, 5),
+        line(x + slant, 5, x + slant, 7),
+      ])
+      entrances = [Entrance { sign: :a, line: line(left + slant, 7, right + slant, 7) }]
+      found =
+        route(Layout { width: 12, depth: 10, fences, gates: [line(left, 0, right, 0)], entrances })
+      width = (right - left) * 4.0 / (slant * slant + 16.0).sqrt()
+      if width >= 1.25 { expect found is :open(_) }
+      if width < 1.0 { expect found is not :open(_) }
+    }
   }
 }
