@@ -123,8 +123,27 @@ pub fn Segment.crossing(self, other: Segment) -> Point? {
 
 fn Segment.side_of(self, point: Point) -> Int { @span().cross(point.minus(@from)) }
 
+// This is `is_clear_of` for claims, whose numbers can't overflow. `clear_all_along` has its
+// meaning.
+pub spec fn is_away(line: Segment, point: Point, room: Int) -> Bool {
+  opaque
+
+  (span_x, span_y) = (line.to.x - line.from.x, line.to.y - line.from.y)
+  (x, y) = (point.x - line.from.x, point.y - line.from.y)
+  (ahead, size) = (x * span_x + y * span_y, span_x * span_x + span_y * span_y)
+  if ahead <= 0 { return x * x + y * y >= room * room }
+  if ahead >= size {
+    return (x - span_x) * (x - span_x) + (y - span_y) * (y - span_y) >= room * room
+  }
+
+  side(line, point) * side(line, point) >= room * room * size
+}
+
 // Whether all of the segment is at least `room` away from the point.
 pub fn Segment.is_clear_of(self, point: Point, room: Int) -> Bool {
+  claim result == is_away(self, point, room)
+
+  proof unfold is_away(self, point, room)
   (span, offset) = (@span(), point.minus(@from))
   if offset.dot(span) <= 0 { return offset.dot(offset) >= room * room }
   if offset.dot(span) >= span.dot(span) {
@@ -187,12 +206,13 @@ pub proof fn never_meet(a: Segment, b: Segment, along_a: Int, along_b: Int, whol
 // This holds `is_clear_of` to its meaning. The point that's `part / whole` of the way along a clear
 // segment is at least `room` away. Both sides are scaled by `whole`, so nothing is rounded.
 pub proof fn clear_all_along(segment: Segment, point: Point, room: Int, part: Int, whole: Int) {
-  require segment.is_clear_of(point, room) and 0 <= part <= whole
+  require is_away(segment, point, room) and 0 <= part <= whole
 
   spec x = part * (segment.to.x - segment.from.x) - whole * (point.x - segment.from.x)
   spec y = part * (segment.to.y - segment.from.y) - whole * (point.y - segment.from.y)
   claim x * x + y * y >= whole * whole * room * room
 
+  unfold is_away(segment, point, room)
   spec sx = segment.to.x - segment.from.x
   spec sy = segment.to.y - segment.from.y
   spec px = point.x - segment.from.x
@@ -239,4 +259,25 @@ pub proof fn cross_at_one_point(a: Segment, b: Segment, point: Point, other: Poi
 // This holds `meeting` to its meaning.
 pub proof fn meet_on_both(a: Segment, b: Segment) {
   claim is_on_line(a, meeting(a, b)) and is_on_line(b, meeting(a, b))
+}
+
+// A point that's at least `room` outside the box round a segment is clear of it.
+pub proof fn away_from_box(line: Segment, point: Point, room: Int) {
+  require room >= 0 and is_outside_box(line, point, room)
+  claim is_away(line, point, room)
+
+  unfold is_away(line, point, room)
+  spec (span_x, span_y) = (line.to.x - line.from.x, line.to.y - line.from.y)
+  spec (x, y) = (point.x - line.from.x, point.y - line.from.y)
+  if x >= max(span_x, 0) + room { past_the_box(span_x, span_y, x, y, room) }
+  if x <= min(span_x, 0) - room { past_the_box(-span_x, span_y, -x, y, room) }
+  if y >= max(span_y, 0) + room { past_the_box(span_y, span_x, y, x, room) }
+  if y <= min(span_y, 0) - room { past_the_box(-span_y, span_x, -y, x, room) }
+}
+
+pub spec fn is_outside_box(line: Segment, point: Point, room: Int) -> Bool {
+  point.x <= min(line.from.x, line.to.x) - room
+    or point.x >= max(line.from.x, line.to.x) + room
+    or point.y <= min(line.from.y, line.to.y) - room
+    or point.y >= max(line.from.y, line.to.y) + room
 }

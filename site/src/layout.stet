@@ -115,8 +115,36 @@ pub fn Layout.ends(self) -> List<Point> {
 
 // The stretches of the station's front that have no gate. Nobody can ski through them.
 pub fn Layout.station_walls(self) -> List<Segment> {
+  claim every wall in result {
+    wall.from.y == 0 and wall.to.y == 0 and wall.from.x < wall.to.x
+  }
+
+  // The front is all gate or wall, and no wall reaches into a gate.
+  claim every x in 0..=@width * 100 { is_within_one(@gates, x) or is_within_one(result, x) }
+  claim every wall in result {
+    every gate in @gates {
+      wall.to.x <= min(gate.from.x, gate.to.x) or wall.from.x >= max(gate.from.x, gate.to.x)
+    }
+  }
+
+  gates = @gates.sorted_by(gate => min(gate.from.x, gate.to.x))
   var walls = List<Segment>(), x = 0
-  for gate in @gates.sorted_by(gate => min(gate.from.x, gate.to.x)) {
+  for done, gate in gates {
+    invariant x >= 0 and every passed in gates[..done] { max(passed.from.x, passed.to.x) <= x }
+    invariant every wall in walls {
+      wall.from.y == 0 and wall.to.y == 0 and wall.from.x < wall.to.x
+    }
+
+    invariant x == 0 or every passed in 0..=x {
+      is_within_one(@gates, passed) or is_within_one(walls, passed)
+    }
+
+    invariant every wall in walls {
+      every other in gates {
+        wall.to.x <= min(other.from.x, other.to.x) or wall.from.x >= max(other.from.x, other.to.x)
+      }
+    }
+
     opens_at = min(gate.from.x, gate.to.x)
     if x < opens_at { walls.push(along_station(x, opens_at)) }
     x = max(x, max(gate.from.x, gate.to.x))
@@ -124,6 +152,12 @@ pub fn Layout.station_walls(self) -> List<Segment> {
 
   if x < @far_corner().x { walls.push(along_station(x, @far_corner().x)) }
   walls
+}
+
+pub spec fn is_within_one(lines: [Segment], x: Int) -> Bool {
+  any line in lines {
+    min(line.from.x, line.to.x) <= x <= max(line.from.x, line.to.x)
+  }
 }
 
 pub fn along_station(from_x: Int, to_x: Int) -> Segment {

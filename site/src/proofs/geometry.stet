@@ -178,3 +178,23 @@ spec fn side_of_place(line: Segment, place: Place) -> Int {
   (line.to.x - line.from.x) * (place.y - line.from.y * place.scale)
     - (line.to.y - line.from.y) * (place.x - line.from.x * place.scale)
 }
+
+proof fn past_the_box(sx: Int, sy: Int, px: Int, py: Int, room: Int) {
+  require room >= 0 and px >= max(sx, 0) + room
+
+  spec (ahead, size, across) = (px * sx + py * sy, sx * sx + sy * sy, sx * py - sy * px)
+  claim px * px + py * py >= room * room
+  claim (px - sx) * (px - sx) + (py - sy) * (py - sy) >= room * room
+  claim if 0 < ahead < size { across * across >= room * room * size }
+
+  product_grows(room, room, px, px)
+  product_grows(room, room, px - sx, px - sx)
+  if 0 < ahead < size {
+    stays_between(0, sx, ahead, size)
+    mul_monotonic(max(sx, 0) + room, px, size)
+    prove -across * sy == px * size - sx * ahead
+    product_grows(room * size, room * size, -across * sy, -across * sy)
+    mul_monotonic(sy * sy, size, across * across)
+    prove (across * across) * size >= (room * room * size) * size
+  }
+}
