@@ -154,6 +154,17 @@ pub fn Segment.is_clear_of(self, point: Point, room: Int) -> Bool {
   span.cross(offset) * span.cross(offset) >= room * room * span.dot(span)
 }
 
+// Whether even the segment's line stays well over `room` from the point. It's a quick way to settle
+// `is_clear_of` for most points.
+pub fn Segment.passes_by(self, point: Point, room: Size) -> Bool {
+  claim if result { is_away(self, point, room) }
+
+  (span_x, span_y) = (@to.x - @from.x, @to.y - @from.y)
+  across = span_x * (point.y - @from.y) - span_y * (point.x - @from.x)
+  proof away_from_line(self, point, room)
+  across.abs() > room * (span_x.abs() + span_y.abs())
+}
+
 // Whether two segments stay at least `room` apart.
 pub fn Segment.keeps_from(self, other: Segment, room: Int) -> Bool {
   if @is_wholly_before(other, room) or other.is_wholly_before(self, room) { return true }

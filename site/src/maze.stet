@@ -2,7 +2,7 @@
 import ./geometry { Point, Segment }
 import ./layout { Layout }
 import ./merges { Stretch, Way }
-import ./routes { Route, is_skiable }
+import ./routes { Route, has_skiable_way, is_skiable }
 import ./sides
 import ./spots { Spot, all_have_room, stands_by }
 import ./terrain { Terrain }
@@ -51,6 +51,13 @@ pub proof fn feeds_own_entrances(maze: Maze, feeder: Size, lane: Size) {
 
 pub fn survey(layout: Layout) -> Maze {
   claim result.routes.size == layout.entrances.size
+
+  // An entrance is open whenever there's a way from it to a gate that's wide enough for skis.
+  claim every index, entrance in layout.entrances {
+    if layout.is_sound() and has_skiable_way(layout, entrance.line) {
+      result.routes[index] is :open(_)
+    }
+  }
 
   // Every lane is part of a way that's wide enough for skis from an entrance right up to a gate.
   claim every lane in result.lanes {

@@ -1,7 +1,10 @@
 // Decides whether the lane behind an entrance can be used.
-import ./geometry { Point, Segment }
-import ./layout { Layout }
-import ./terrain { Terrain, elbow_room, step }
+import ./geometry { Point, Segment, is_away, lies_on }
+import ./layout { Layout, is_within_one }
+import ./terrain {
+  Terrain, elbow_room, has_room, is_away_from_all, is_off_entrances, is_on_lattice, is_step,
+  is_step_in, is_way_in, least_room, step,
+}
 
 // A way's points run from the entrance to the gate.
 pub type Route = open(way: List<Point>) | too_narrow(way: List<Point>, pinch: Point) | no_gate
@@ -10,31 +13,57 @@ pub fn Route.open_way(self) -> List<Point>? {
   if self is :open(way) { way } else { none }
 }
 
-// The way starts at the entrance, ends in a gate, never jumps, and has half a meter of room from
-// every fence and from the station's wall at every point.
+// The way goes in at the entrance and ends in a gate. It keeps to the site's lattice, never jumps
+// or crosses an entrance, and has half a meter of room from every fence and from the station's wall
+// at every point.
 pub spec fn is_skiable(layout: Layout, entrance: Segment, way: [Point]) -> Bool {
   opaque
 
-  way.size > 0
-    and way[0] == entrance.middle()
-    and (any gate in layout.gates { gate.has(way[way.size - 1]) })
-    and (every i in 1..way.size { -25 <= way[i].x - way[i - 1].x <= 25 })
-    and (every i in 1..way.size { -25 <= way[i].y - way[i - 1].y <= 25 })
-    and every point in way {
-      (every fence in layout.fences { fence.is_clear_of(point, 50) })
-        and every wall in layout.station_walls() { wall.is_clear_of(point, 50) }
+  way.size > 1
+    and is_step_in(entrance, way[0], way[1])
+    and (any gate in layout.gates { lies_on(gate, way[way.size - 1]) })
+    and (every point in way { is_on_lattice(layout, point) and has_room(layout, point) })
+    and every i in 1..way.size {
+      is_step(way[i - 1], way[i]) and is_off_entrances(layout, way[i])
     }
 }
 
+pub spec fn has_skiable_way(layout: Layout, entrance: Segment) -> Bool {
+  opaque
+
+  any way: List<Point> { is_skiable(layout, entrance, way) }
+}
+
+pub spec fn has_gates_at_station(layout: Layout) -> Bool {
+  every gate in layout.gates { gate.from.y == 0 and gate.to.y == 0 }
+}
+
 pub fn route_from(layout: Layout, terrain: Terrain, entrance: Segment) -> Route {
+  proved require terrain.maps(layout)
   claim if result is :open(way) { way.size > 0 and is_skiable(layout, entrance, way) }
 
-  judge(layout, entrance, terrain.way_in(entrance) else return :no_gate)
+  // No lane is called closed if there's a way through it.
+  claim if has_gates_at_station(layout) and has_skiable_way(layout, entrance) { result is :open(_) }
+
+  found = terrain.way_in(entrance)
+  proof unfold has_skiable_way(layout, entrance)
+  prove every other: List<Point> {
+    if has_gates_at_station(layout) and is_skiable(layout, entrance, other) {
+      found is some(way) and is_skiable(layout, entrance, way)
+    }
+  } by {
+    skiable_is_way_in(layout, entrance, other)
+    if found is some(way) { way_in_is_skiable(layout, entrance, way, other[0]) }
+  }
+
+  judge(layout, entrance, found else return :no_gate)
 }
 
 fn judge(layout: Layout, entrance: Segment, way: [Point]) -> Route {
-  claim if result is :open(accepted) { accepted == way and is_skiable(layout, entrance, way) }
+  claim (result is :open(_)) == is_skiable(layout, entrance, way)
+  claim if result is :open(accepted) { accepted == way and way.size > 0 }
 
+  proof unfold is_skiable(layout, entrance, way)
   if not leads_to_gate(layout, entrance, way) { return :no_gate }
   if first_pinch(layout.fences, way) is some(pinch) { return :too_narrow(way, pinch) }
   if first_pinch(layout.station_walls(), way) is some(pinch) { return :too_narrow(way, pinch) }
@@ -42,15 +71,55 @@ fn judge(layout: Layout, entrance: Segment, way: [Point]) -> Route {
 }
 
 fn leads_to_gate(layout: Layout, entrance: Segment, way: [Point]) -> Bool {
-  end = way.last() else return false
+  [start, first, ..] = way else return false
   for index in 1..way.size {
     stride = way[index].minus(way[index - 1])
     if stride.x.abs() > step or stride.y.abs() > step { return false }
+    if layout.entrances.any(it => not it.line.is_clear_of(way[index], least_room)) { return false }
   }
 
-  way[0] == entrance.middle() and layout.gates.any(gate => gate.has(end))
+  start == entrance.middle()
+    and entrance.left().dot(first.minus(start)) > 0
+    and way.all(
+      point => layout.nearest_on_site(point) == point
+        and point.x % step == 0
+        and point.y % step == 0
+    )
+    and layout.gates.any(gate => gate.has(way[way.size - 1]))
 }
 
 fn first_pinch(barriers: [Segment], way: [Point]) -> Point? {
+  claim (result is none) == every point in way { is_away_from_all(barriers, point, 50) }
+
   way.first_where(point => barriers.any(barrier => not barrier.is_clear_of(point, elbow_room)))
+}
+
+proof fn skiable_is_way_in(layout: Layout, entrance: Segment, way: [Point]) {
+  require has_gates_at_station(layout) and is_skiable(layout, entrance, way)
+  claim is_way_in(layout, entrance, way)
+  claim way.size > 1 and has_room(layout, way[0]) and is_step_in(entrance, way[0], way[1])
+
+  unfold is_skiable(layout, entrance, way)
+  unfold is_way_in(layout, entrance, way)
+}
+
+// A point of the station's front that has room from its wall is in a gate.
+proof fn way_in_is_skiable(layout: Layout, entrance: Segment, way: [Point], start: Point) {
+  require has_gates_at_station(layout)
+    and is_way_in(layout, entrance, way)
+    and has_room(layout, start)
+  require start.x == (entrance.from.x + entrance.to.x + 1).floor_div(2)
+    and start.y == (entrance.from.y + entrance.to.y + 1).floor_div(2)
+  claim is_skiable(layout, entrance, way)
+
+  unfold is_skiable(layout, entrance, way)
+  unfold is_way_in(layout, entrance, way)
+  prove way[0] == start
+  spec end = way[way.size - 1]
+  prove has_room(layout, end)
+  prove every wall in layout.station_walls() { not (wall.from.x <= end.x <= wall.to.x) } by {
+    unfold is_away(wall, end, 50)
+  }
+
+  prove is_within_one(layout.gates, end.x)
 }

@@ -1,8 +1,11 @@
-// Finds the easiest way to a gate from everywhere on the site. Nothing here is trusted: routes.stet
-// checks each way against the fences before anyone is counted on it.
-import ./geometry { Point, Segment }
+// Finds the easiest way to a gate from everywhere on the site. It's proved to find a way that's
+// wide enough if there is one. routes.stet checks each way before anyone is counted on it.
+import ./frontier { Frontier }
+import ./geometry { Point, Segment, is_away, is_outside_box }
 import ./layout { Layout }
 import ./vector { Vector }
+
+part proofs/terrain
 
 // The site is searched on a lattice of points this many centimeters apart. That's half of the
 // layout's grid, so the middle of any straight lane is on it.
@@ -15,45 +18,202 @@ pub const elbow_room = 50
 pub const reach = 300
 
 // Just over half of a diagonal step, so no step between points with this much room crosses a line.
-const least_room = 18.0
+pub const least_room = 18
 
 // A step that's too tight costs more than any way round. It's taken only to show where it pinches.
 const squeeze_cost = 1e9
 
 const directions = [(0, -1), (-1, 0), (1, 0), (0, 1), (-1, -1), (1, -1), (-1, 1), (1, 1)]
 
-// Each list has an item for each point of the lattice, row by row.
-pub type Terrain { columns: Int, rows: Int, room: List<F64>, cost: List<F64>, next: List<Int?> }
+// Each list has an item for each point of the lattice, row by row. Floats only choose among the
+// ways. Whether a point has room for a skier, and whether its way has all along, are exact.
+pub type Terrain {
+  columns: Int,
+  rows: Int,
+  room: List<F64>,
+  is_wide: List<Bool>,
+  cost: List<F64>,
+  is_open: List<Bool>,
+  next: List<Int?>,
+}
+
+pub spec fn is_on_lattice(layout: Layout, point: Point) -> Bool {
+  0 <= point.x <= layout.width * 100
+    and 0 <= point.y <= layout.depth * 100
+    and point.x % 25 == 0
+    and point.y % 25 == 0
+}
+
+pub spec fn has_room(layout: Layout, point: Point) -> Bool {
+  is_away_from_all(layout.fences, point, 50) and is_away_from_all(layout.station_walls(), point, 50)
+}
+
+pub spec fn is_away_from_all(lines: [Segment], point: Point, room: Int) -> Bool {
+  every line in lines { is_away(line, point, room) }
+}
+
+pub spec fn is_off_entrances(layout: Layout, point: Point) -> Bool {
+  every entrance in layout.entrances { is_away(entrance.line, point, 18) }
+}
+
+pub spec fn is_step(from: Point, to: Point) -> Bool {
+  -25 <= to.x - from.x <= 25 and -25 <= to.y - from.y <= 25
+}
+
+// The step leaves the middle of an entrance's line toward its left.
+pub spec fn is_step_in(line: Segment, from: Point, to: Point) -> Bool {
+  from.x == (line.from.x + line.to.x + 1).floor_div(2)
+    and from.y == (line.from.y + line.to.y + 1).floor_div(2)
+    and heads_left(line, from, to)
+}
+
+spec fn heads_left(line: Segment, from: Point, to: Point) -> Bool {
+  (line.to.y - line.from.y) * (to.x - from.x) > (line.to.x - line.from.x) * (to.y - from.y)
+}
+
+// The way goes in at an entrance, and then has room all the way to the station.
+pub spec fn is_way_in(layout: Layout, line: Segment, way: [Point]) -> Bool {
+  opaque
+
+  way.size > 1
+    and is_step_in(line, way[0], way[1])
+    and way[way.size - 1].y == 0
+    and (every point in way { is_on_lattice(layout, point) })
+    and every i in 1..way.size {
+      is_step(way[i - 1], way[i]) and has_room(layout, way[i]) and is_off_entrances(layout, way[i])
+    }
+}
+
+// The terrain is this layout's, and has been searched.
+pub spec fn Terrain.maps(self, layout: Layout) -> Bool {
+  opaque
+
+  @has_size_of(layout) and @knows_widths(layout) and @ways_are_open() and @is_searched()
+}
 
 pub fn Terrain.new(layout: Layout) -> Terrain {
+  claim result.maps(layout)
+
   (columns, rows) = (layout.far_corner().x / step + 1, layout.far_corner().y / step + 1)
   var terrain = Terrain {
     columns,
     rows,
     room: List.filled(columns * rows, F64(reach)),
+    is_wide: List.filled(columns * rows, true),
     cost: List.filled(columns * rows, F64.infinity()),
+    is_open: List.filled(columns * rows, false),
     next: List.filled(columns * rows, none),
   }
 
-  for barrier in layout.fences + layout.station_walls() { terrain.add_barrier(barrier) }
-  for entrance in layout.entrances { terrain.close_line(entrance.line) }
+  spec blank = terrain
+  barriers = layout.fences + layout.station_walls()
+  for done, barrier in barriers {
+    invariant only_narrowed(blank, terrain)
+    invariant every node, is_wide in terrain.is_wide {
+      is_wide == is_away_from_all(barriers[..done], blank.place_of(node), 50)
+    }
+
+    terrain.add_barrier(barrier)
+  }
+
+  spec fenced = terrain
+  for done, entrance in layout.entrances {
+    invariant only_narrowed(blank, terrain)
+    invariant every node, is_wide in terrain.is_wide {
+      is_wide
+        == (fenced.is_wide[node] and every other in layout.entrances[..done] {
+          is_away(other.line, blank.place_of(node), 18)
+        })
+    }
+
+    terrain.close_line(entrance.line)
+  }
+
+  prove terrain.knows_widths(layout)
   terrain.spread_from_gates()
+  proof unfold terrain.maps(layout)
   terrain
 }
 
 // The easiest way from the middle of an entrance's line to a gate, which may be too narrow.
 pub fn Terrain.way_in(self, line: Segment) -> List<Point>? {
+  claim every layout: Layout {
+    if @maps(layout) and (any other: List<Point> { is_way_in(layout, line, other) }) {
+      result is some(way) and is_way_in(layout, line, way)
+    }
+  }
+
   start = line.middle()
-  var best: (F64, Int)? = none
-  for (dx, dy) in directions {
+  first = @first_step(line, start)
+  prove every layout: Layout {
+    every other: List<Point> {
+      if @maps(layout) and is_way_in(layout, line, other) {
+        is_on_lattice(layout, start)
+          and first is some(node)
+          and @is_open_step(line, start, node)
+          and @ways_are_open()
+      }
+    }
+  } by {
+    unfold @maps(layout)
+    unfold is_way_in(layout, line, other)
+    way_is_open(self, layout, line, other, 1)
+    has_a_node(self, layout, other[1])
+    prove other[0] == start
+    prove @is_open_step(line, start, @node_of(other[1]))
+  }
+
+  node = try first
+  rest = @way_from(node)
+  prove every layout: Layout {
+    if @maps(layout)
+        and is_on_lattice(layout, start)
+        and @is_open_step(line, start, node)
+        and @is_open_way(rest) {
+      is_way_in(layout, line, [start] + rest)
+    }
+  } by {
+    open_way_leads_in(self, layout, line, start, rest)
+  }
+
+  [start] + rest
+}
+
+// The best point to step to from the middle of an entrance's line.
+fn Terrain.first_step(self, line: Segment, start: Point) -> Int? {
+  claim if @is_sized()
+      and start.x % 25 == 0
+      and start.y % 25 == 0
+      and (any node in 0..@is_open.size { @is_open_step(line, start, node) }) {
+    result is some(node) and @is_open_step(line, start, node)
+  }
+
+  spec is_sound = @is_sized() and start.x % 25 == 0 and start.y % 25 == 0
+  var best: Int? = none, best_cost = F64.infinity(), is_best_open = false
+  for done, (dx, dy) in directions {
+    invariant if is_sound and is_best_open {
+      best is some(node) and @is_open_step(line, start, node)
+    }
+
+    invariant if is_sound and not is_best_open {
+      every i in 0..done {
+        every node in 0..@is_open.size {
+          not (node % @columns == start.x / 25 + directions[i].0
+            and node / @columns == start.y / 25 + directions[i].1
+            and @is_open_step(line, start, node))
+        }
+      }
+    }
+
     if line.left().dot(Point { x: dx, y: dy }) <= 0 { continue }
     node = @node_at(start.x / step + dx, start.y / step + dy) else continue
     cost = @cost[node] + @step_cost(node, dx, dy)
-    if cost < (best?.0 else F64.infinity()) { best = (cost, node) }
+    if is_better(@is_open[node], cost, is_best_open, best_cost) {
+      (best, best_cost, is_best_open) = (node, cost, @is_open[node])
+    }
   }
 
-  (_, first) = try best
-  [start] + @way_from(first)
+  best
 }
 
 // The easiest way that someone can ski from the edge of the site to a gate, past no entrance.
@@ -62,12 +222,24 @@ pub fn Terrain.shortcut(self) -> List<Point>? {
   for row in 0..@rows { edge.extend([row * @columns, (row + 1) * @columns - 1]) }
   for column in 0..@columns { edge.push((@rows - 1) * @columns + column) }
   start = try edge.min_by(node => @cost[node])
-  if @cost[start] < squeeze_cost { @way_from(start) } else { none }
+  if @is_open[start] { @way_from(start) } else { none }
 }
 
 fn Terrain.way_from(self, start: Int) -> List<Point> {
+  spec is_open = @ways_are_open() and 0 <= start < @is_open.size and @is_open[start]
+  claim if is_open { @is_open_way(result) and result[0] == @place_of(start) }
+
   var way: List<Point> = [@point_of(start)], node = start
   while @next[node] is some(next) {
+    invariant way.size > 0
+    invariant if is_open {
+      0 <= node < @is_open.size
+        and @is_open[node]
+        and way[0] == @place_of(start)
+        and way[way.size - 1] == @place_of(node)
+        and @are_open_steps(way)
+    }
+
     way.push(@point_of(next))
     node = next
   }
@@ -76,52 +248,118 @@ fn Terrain.way_from(self, start: Int) -> List<Point> {
 }
 
 fn Terrain.add_barrier(edit self, barrier: Segment) {
-  for node in @nodes_round(barrier, reach) {
-    @room[node] = min(@room[node], @distance(node, barrier))
+  proved require @is_sized()
+  claim keeps_off(old self, self, barrier, elbow_room)
+
+  near = @nodes_round(barrier, reach)
+  proof others_are_away(self, near, barrier, reach, elbow_room)
+  for done, node in near {
+    invariant keeps_off_at(old self, self, barrier, elbow_room, near[..done])
+
+    point = @point_of(node)
+    proof geometry.away_by_less(barrier, point, reach, elbow_room)
+    if barrier.passes_by(point, reach) { continue }
+    @room[node] = min(@room[node], Vector.of(point).way_to(barrier).length())
+    if barrier.passes_by(point, elbow_room) { continue }
+    if not barrier.is_clear_of(point, elbow_room) { @is_wide[node] = false }
   }
 }
 
 // Nobody skis back out through an entrance, but its line doesn't make the lane any narrower.
 fn Terrain.close_line(edit self, line: Segment) {
-  for node in @nodes_round(line, step) {
-    if @distance(node, line) < least_room { @room[node] = 0.0 }
+  proved require @is_sized()
+  claim keeps_off(old self, self, line, least_room)
+
+  near = @nodes_round(line, step)
+  proof others_are_away(self, near, line, step, least_room)
+  for done, node in near {
+    invariant keeps_off_at(old self, self, line, least_room, near[..done])
+
+    if not line.is_clear_of(@point_of(node), least_room) {
+      (@room[node], @is_wide[node]) = (0.0, false)
+    }
   }
 }
 
 // This is Dijkstra's search. The top row is the station, whose only room is in its gates.
 fn Terrain.spread_from_gates(edit self) {
-  var frontier = Heap<(F64, Int)>()
+  proved require @is_sized()
+    and (every is_open in @is_open { not is_open })
+    and every next in @next { next is none }
+  claim only_searched(old self, self) and @ways_are_open() and @is_searched()
+
+  var frontier = Frontier(@is_open.size)
   for node in 0..@columns {
-    if @room[node] < least_room { continue }
-    @cost[node] = @step_cost(node, 0, 1)
-    frontier.push((@cost[node], node), is_cheaper)
+    invariant only_searched(old self, self)
+      and @ways_are_open()
+      and frontier.is_waiting.size == @is_open.size
+    invariant (every next in @next { next is none }) and @has_started(node)
+    invariant every other, is_open in @is_open { not is_open or frontier.is_waiting[other] }
+
+    cost = @step_cost(node, 0, 1)
+    if not is_better(@is_wide[node], cost, false, F64.infinity()) { continue }
+    (@cost[node], @is_open[node]) = (cost, @is_wide[node])
+    frontier.add(node, cost)
   }
 
-  while frontier.pop(is_cheaper) is some((cost, node)) {
-    if cost > @cost[node] { continue }
-    for (dx, dy) in directions {
-      neighbor = @node_at(node % @columns + dx, node / @columns + dy) else continue
-      total = cost + @step_cost(neighbor, dx, dy)
-      if total >= @cost[neighbor] { continue }
-      @cost[neighbor] = total
-      @next[neighbor] = node
-      frontier.push((total, neighbor), is_cheaper)
-    }
+  loop {
+    invariant only_searched(old self, self) and @ways_are_open() and @has_started(@columns)
+    invariant @has_spread_but_for(frontier.is_waiting, -1)
+
+    node = frontier.take_cheapest() else return
+    @spread_from(node, edit frontier)
   }
 }
 
-fn is_cheaper(a: (F64, Int), b: (F64, Int)) -> Bool { a.0 < b.0 }
+fn Terrain.spread_from(edit self, node: Int, edit frontier: Frontier) {
+  proved require @is_sized() and @ways_are_open() and @has_started(@columns)
+  proved require 0 <= node < @is_open.size and @has_spread_but_for(frontier.is_waiting, node)
+  claim only_searched(old self, self) and @ways_are_open() and @has_started(@columns)
+  claim @has_spread_but_for(frontier.is_waiting, -1)
+
+  (column, row, cost, is_node_open) =
+    (node % @columns, node / @columns, @cost[node], @is_open[node])
+  for done, (dx, dy) in directions {
+    invariant only_searched(old self, self) and @ways_are_open() and @has_started(@columns)
+    invariant @has_spread_but_for(frontier.is_waiting, node) and @is_open[node] == is_node_open
+    invariant not is_node_open or every i in 0..done {
+      @is_open_if_wide(column + directions[i].0, row + directions[i].1)
+    }
+
+    neighbor = @node_at(column + dx, row + dy) else continue
+    (total, is_open) = (cost + @step_cost(neighbor, dx, dy), is_node_open and @is_wide[neighbor])
+    if not is_better(is_open, total, @is_open[neighbor], @cost[neighbor]) { continue }
+    (@cost[neighbor], @is_open[neighbor], @next[neighbor]) = (total, is_open, node)
+    frontier.add(neighbor, total)
+  }
+}
+
+// A way with room all along beats any that has a squeeze.
+fn is_better(is_open: Bool, cost: F64, is_other_open: Bool, other_cost: F64) -> Bool {
+  if is_open == is_other_open { cost < other_cost } else { is_open }
+}
 
 // Skiers like a short way, and they like room, which keeps them to the middle of a lane.
 fn Terrain.step_cost(self, node: Int, dx: Int, dy: Int) -> F64 {
   room = @room[node]
-  if room < least_room { return F64.infinity() }
-  if room < F64(elbow_room) - 1e-6 { return squeeze_cost }
+  if room < F64(least_room) { return F64.infinity() }
+  if not @is_wide[node] { return squeeze_cost }
   length = if dx == 0 or dy == 0 { 1.0 } else { 2.0.sqrt() }
   length * (1.0 + F64(reach * reach) / (room * room))
 }
 
 fn Terrain.node_at(self, column: Int, row: Int) -> Int? {
+  claim result
+    == if 0 <= column < @columns and 0 <= row < @rows {
+      some(row * @columns + column)
+    } else {
+      none
+    }
+
+  claim if result is some(node) {
+    0 <= node < @columns * @rows and node % @columns == column and node / @columns == row
+  }
+
   if 0 <= column < @columns and 0 <= row < @rows { row * @columns + column } else { none }
 }
 
@@ -129,16 +367,29 @@ fn Terrain.point_of(self, node: Int) -> Point {
   Point { x: node % @columns * step, y: node / @columns * step }
 }
 
-fn Terrain.distance(self, node: Int, segment: Segment) -> F64 {
-  Vector.of(@point_of(node)).way_to(segment).length()
-}
-
 // The points of the lattice in a box that's `margin` wider than the segment on each side.
 fn Terrain.nodes_round(self, segment: Segment, margin: Int) -> List<Int> {
+  proved require @is_sized()
+  claim every node in 0..@is_wide.size {
+    result.has(node) or is_outside_box(segment, @place_of(node), margin)
+  }
+
   (from, to) = (segment.from, segment.to)
+  (left, right) = ((min(from.x, to.x) - margin) / step, (max(from.x, to.x) + margin) / step + 1)
+  (top, bottom) = ((min(from.y, to.y) - margin) / step, (max(from.y, to.y) + margin) / step + 1)
   var nodes = List<Int>()
-  for row in (min(from.y, to.y) - margin) / step..=(max(from.y, to.y) + margin) / step {
-    for column in (min(from.x, to.x) - margin) / step..=(max(from.x, to.x) + margin) / step {
+  for row in top..bottom {
+    invariant every node in 0..@is_wide.size {
+      nodes.has(node) or not (left <= node % @columns < right and top <= node / @columns < row)
+    }
+
+    spec before = nodes
+    for column in left..right {
+      invariant every node in before { nodes.has(node) }
+      invariant every node in 0..@is_wide.size {
+        nodes.has(node) or not (left <= node % @columns < column and node / @columns == row)
+      }
+
       nodes.push(@node_at(column, row) else continue)
     }
   }

@@ -198,3 +198,33 @@ proof fn past_the_box(sx: Int, sy: Int, px: Int, py: Int, room: Int) {
     prove (across * across) * size >= (room * room * size) * size
   }
 }
+
+pub proof fn away_by_less(line: Segment, point: Point, room: Int, less: Int) {
+  require 0 <= less <= room
+  claim if is_away(line, point, room) { is_away(line, point, less) }
+
+  unfold is_away(line, point, room)
+  unfold is_away(line, point, less)
+  spec (x, y) = (line.to.x - line.from.x, line.to.y - line.from.y)
+  product_grows(less, less, room, room)
+  mul_monotonic(less * less, room * room, x * x + y * y)
+}
+
+proof fn away_from_line(line: Segment, point: Point, room: Int) {
+  require room >= 0
+
+  spec (sx, sy) = (line.to.x - line.from.x, line.to.y - line.from.y)
+  spec (across, most) = (side(line, point).abs(), room * (sx.abs() + sy.abs()))
+  claim if across > most { is_away(line, point, room) }
+
+  if across > most {
+    spec (px, py, size) = (point.x - line.from.x, point.y - line.from.y, sx * sx + sy * sy)
+    product_grows(most, most, across, across)
+    mul_monotonic(size, (sx.abs() + sy.abs()) * (sx.abs() + sy.abs()), room * room)
+    prove side(line, point) * side(line, point) >= room * room * size
+    prove size > 0
+    nearest_at_side(sx, sy, px, py, room, 0, 1)
+    nearest_at_side(sx, sy, px, py, room, 1, 1)
+    unfold is_away(line, point, room)
+  }
+}

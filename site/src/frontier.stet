@@ -1,0 +1,38 @@
+// The points of the lattice that a search has yet to spread from.
+
+// A point is in the heap once for each time that it was added, and only its cheapest entry counts.
+pub type Frontier { heap: Heap<(F64, Int)>, pub readonly is_waiting: List<Bool> }
+  claim every node, is_waiting in @is_waiting {
+    not is_waiting or @heap.items().count(entry => entry.1 == node) > 0
+  }
+
+pub fn Frontier.new(size: Int) -> Frontier {
+  claim result.is_waiting.size == size
+
+  Frontier { heap: Heap(), is_waiting: List.filled(size, false) }
+}
+
+pub fn Frontier.add(edit self, node: Int, cost: F64) {
+  claim 0 <= node < @is_waiting.size and @is_waiting == (old @is_waiting).with_item_at(node, true)
+
+  @heap.push((cost, node), is_cheaper)
+  @is_waiting[node] = true
+}
+
+pub fn Frontier.take_cheapest(edit self) -> Int? {
+  claim if result is some(node) {
+    0 <= node < @is_waiting.size and @is_waiting == (old @is_waiting).with_item_at(node, false)
+  } else {
+    every is_waiting in old @is_waiting { not is_waiting }
+  }
+
+  while @heap.pop(is_cheaper) is some((_, node)) {
+    if not @is_waiting[node] { continue }
+    @is_waiting[node] = false
+    return node
+  }
+
+  none
+}
+
+fn is_cheaper(a: (F64, Int), b: (F64, Int)) -> Bool { a.0 < b.0 }

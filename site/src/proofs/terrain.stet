@@ -1,0 +1,189 @@
+// Words and lemmas for the proof that the search misses no way that's wide enough.
+part of terrain
+
+spec fn Terrain.is_sized(self) -> Bool {
+  1 <= @columns <= 193
+    and 1 <= @rows <= 193
+    and @is_wide.size == @columns * @rows
+    and @is_open.size == @is_wide.size
+    and @next.size == @is_wide.size
+}
+
+spec fn Terrain.has_size_of(self, layout: Layout) -> Bool {
+  @is_sized() and @columns == layout.width * 4 + 1 and @rows == layout.depth * 4 + 1
+}
+
+spec fn Terrain.place_of(self, node: Int) -> Point {
+  if @columns < 1 or @columns > 193 or node < 0 or node > 193 * 193 { return Point { x: 0, y: 0 } }
+  Point { x: node % @columns * 25, y: node / @columns * 25 }
+}
+
+spec fn Terrain.knows_widths(self, layout: Layout) -> Bool {
+  every node, is_wide in @is_wide {
+    is_wide == (has_room(layout, @place_of(node)) and is_off_entrances(layout, @place_of(node)))
+  }
+}
+
+spec fn only_narrowed(before: Terrain, after: Terrain) -> Bool {
+  after.columns == before.columns
+    and after.rows == before.rows
+    and after.is_wide.size == before.is_wide.size
+    and identical(after.is_open, before.is_open)
+    and identical(after.next, before.next)
+}
+
+spec fn keeps_off(before: Terrain, after: Terrain, line: Segment, room: Int) -> Bool {
+  only_narrowed(before, after) and every node, is_wide in after.is_wide {
+    is_wide == (before.is_wide[node] and is_away(line, before.place_of(node), room))
+  }
+}
+
+spec fn keeps_off_at(
+  before: Terrain,
+  after: Terrain,
+  line: Segment,
+  room: Int,
+  nodes: [Int],
+) -> Bool {
+  only_narrowed(before, after) and every node, is_wide in after.is_wide {
+    is_wide
+      == (before.is_wide[node]
+        and (not nodes.has(node) or is_away(line, before.place_of(node), room)))
+  }
+}
+
+proof fn others_are_away(terrain: Terrain, near: [Int], line: Segment, margin: Int, room: Int) {
+  require 0 <= room <= margin
+  require every node in 0..terrain.is_wide.size {
+    near.has(node) or is_outside_box(line, terrain.place_of(node), margin)
+  }
+
+  claim every node in 0..terrain.is_wide.size {
+    near.has(node) or is_away(line, terrain.place_of(node), room)
+  } by {
+    geometry.away_from_box(line, terrain.place_of(node), room)
+  }
+}
+
+spec fn only_searched(before: Terrain, after: Terrain) -> Bool {
+  after.is_sized()
+    and after.columns == before.columns
+    and after.rows == before.rows
+    and identical(after.is_wide, before.is_wide)
+}
+
+// An open point is wide, and is in the top row or leads on to an open point that's next to it.
+spec fn Terrain.ways_are_open(self) -> Bool {
+  @is_sized() and every node, is_open in @is_open {
+    if is_open {
+      @is_wide[node]
+        and if @next[node] is some(next) {
+          0 <= next < @is_open.size and @is_open[next] and @are_neighbors(node, next)
+        } else {
+          node < @columns
+        }
+    }
+  }
+}
+
+spec fn Terrain.are_neighbors(self, a: Int, b: Int) -> Bool {
+  @columns > 0 and -1 <= a % @columns - b % @columns <= 1 and -1 <= a / @columns - b / @columns <= 1
+}
+
+spec fn Terrain.has_started(self, count: Int) -> Bool {
+  @is_sized() and every node, is_wide in @is_wide { node >= count or not is_wide or @is_open[node] }
+}
+
+spec fn Terrain.is_open_if_wide(self, column: Int, row: Int) -> Bool {
+  @is_sized() and every node, is_wide in @is_wide {
+    if is_wide and node % @columns == column and node / @columns == row { @is_open[node] }
+  }
+}
+
+// Each wide point that's next to this one is open.
+spec fn Terrain.has_spread_from(self, node: Int) -> Bool {
+  @is_sized() and every other, is_wide in @is_wide {
+    if is_wide and @are_neighbors(node, other) { @is_open[other] }
+  }
+}
+
+spec fn Terrain.has_spread_but_for(self, is_waiting: [Bool], current: Int) -> Bool {
+  is_waiting.size == @is_open.size and every node, is_open in @is_open {
+    not is_open or is_waiting[node] or node == current or @has_spread_from(node)
+  }
+}
+
+spec fn Terrain.is_searched(self) -> Bool {
+  @has_started(@columns)
+    and every node, is_open in @is_open { not is_open or @has_spread_from(node) }
+}
+
+spec fn Terrain.node_of(self, point: Point) -> Int { point.y / 25 * @columns + point.x / 25 }
+
+spec fn Terrain.is_open_at(self, point: Point) -> Bool {
+  any node, is_open in @is_open { is_open and @place_of(node) == point }
+}
+
+spec fn Terrain.is_open_step(self, line: Segment, start: Point, node: Int) -> Bool {
+  0 <= node < @is_open.size
+    and @is_open[node]
+    and is_step(start, @place_of(node))
+    and heads_left(line, start, @place_of(node))
+}
+
+spec fn Terrain.are_open_steps(self, way: [Point]) -> Bool {
+  (every point in way { @is_open_at(point) })
+    and every i in 1..way.size { is_step(way[i - 1], way[i]) }
+}
+
+spec fn Terrain.is_open_way(self, way: [Point]) -> Bool {
+  way.size > 0 and way[way.size - 1].y == 0 and @are_open_steps(way)
+}
+
+proof fn has_a_node(terrain: Terrain, layout: Layout, point: Point) {
+  require terrain.has_size_of(layout) and is_on_lattice(layout, point)
+
+  spec node = terrain.node_of(point)
+  claim 0 <= node < terrain.is_open.size and terrain.place_of(node) == point
+  claim node % terrain.columns == point.x / 25 and node / terrain.columns == point.y / 25
+}
+
+// The search has reached every point of a way that has room, going back from the station.
+proof fn way_is_open(terrain: Terrain, layout: Layout, line: Segment, way: [Point], index: Int) {
+  require terrain.maps(layout) and is_way_in(layout, line, way) and 1 <= index < way.size
+  decreases way.size - index
+
+  spec node = terrain.node_of(way[index])
+  claim 0 <= node < terrain.is_open.size and terrain.is_open[node]
+
+  unfold terrain.maps(layout)
+  unfold is_way_in(layout, line, way)
+  has_a_node(terrain, layout, way[index])
+  prove terrain.is_wide[node]
+  if index + 1 < way.size {
+    way_is_open(terrain, layout, line, way, index + 1)
+    has_a_node(terrain, layout, way[index + 1])
+    prove is_step(way[index], way[index + 1])
+    prove terrain.has_spread_from(terrain.node_of(way[index + 1]))
+    prove terrain.are_neighbors(terrain.node_of(way[index + 1]), node)
+  }
+}
+
+proof fn open_way_leads_in(
+  terrain: Terrain,
+  layout: Layout,
+  line: Segment,
+  start: Point,
+  rest: [Point],
+) {
+  require terrain.maps(layout) and terrain.is_open_way(rest) and is_on_lattice(layout, start)
+  require is_step(start, rest[0]) and is_step_in(line, start, rest[0])
+  claim is_way_in(layout, line, [start] + rest)
+
+  unfold terrain.maps(layout)
+  unfold is_way_in(layout, line, [start] + rest)
+  prove every node in 0..terrain.is_open.size { is_on_lattice(layout, terrain.place_of(node)) }
+  prove every point in rest {
+    is_on_lattice(layout, point) and has_room(layout, point) and is_off_entrances(layout, point)
+  }
+}
