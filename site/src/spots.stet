@@ -124,14 +124,14 @@ pub fn fill(
   claim every spot in result { stands_by(spot, path, fences) }
   claim if all_have_room(old taken, fences) { all_have_room(taken, fences) }
 
-  var added = List<Spot>()
+  var added = List<Spot>(), last_seen_from: Size = 0
   for spot in candidates(CenterLine(path), fences, walls, wall_sides) {
     invariant if all_have_room(old taken, fences) { all_have_room(taken, fences) }
 
-    if is_free(spot, taken, fences) and spot.is_on_site(far_corner) and is_by(spot, path, fences) {
-      taken.push(spot)
-      added.push(spot)
-    }
+    if not is_free(spot, taken, fences) or not spot.is_on_site(far_corner) { continue }
+    last_seen_from = seen_from(spot, path, fences, last_seen_from) else continue
+    taken.push(spot)
+    added.push(spot)
   }
 
   added
@@ -169,14 +169,20 @@ fn is_free(spot: Spot, taken: [Spot], fences: [Segment]) -> Bool {
     and fences.all(fence => spot.is_clear_of(fence))
 }
 
-fn is_by(spot: Spot, path: [Point], fences: [Segment]) -> Bool {
-  claim if result { stands_by(spot, path, fences) }
+// Which point of the path has someone in sight, if any does. It's usually at `likely` or just
+// after.
+fn seen_from(spot: Spot, path: [Point], fences: [Segment], likely: Size) -> Size? {
+  claim if result is not none { stands_by(spot, path, fences) }
 
   middle = spot.line.middle()
-  path.any(point => {
-    sight = Segment { from: point, to: middle }
-    sight.span().dot(sight.span()) <= reach * reach and fences.all(fence => fence.misses(sight))
-  })
+  for tried in 0..path.size {
+    index = (likely + tried) % path.size
+    sight = Segment { from: path[index], to: middle }
+    if sight.span().dot(sight.span()) > reach * reach { continue }
+    if fences.all(fence => fence.misses(sight)) { return index }
+  }
+
+  none
 }
 
 // As many as fit abreast, spread evenly across the lane.

@@ -40,10 +40,13 @@ test "someone is on the site unless they'd be drawn over an edge" (
   }
 }
 
-test "someone is by a path only if it's within 3 m, with no fence in between" {
+test "someone is seen from a path only within 3 m, and with no fence in between" {
   (path, spot) = ([at(2, 4), at(2, 5)], Spot { line: line(5, 5.65, 5, 4.35) })
-  expect is_by(spot, path, []) and not is_by(spot, [at(1.99, 5)], [])
-  expect not is_by(spot, path, [line(3, 0, 3, 9)])
-  expect not is_by(spot, path, [line(3, 0, 3, 5), line(3, 5, 3, 9)])
-  expect is_by(spot, path, [line(3, 0, 3, 4.5), line(6, 0, 6, 9)])
+  expect seen_from(spot, path, [], 0) == 1 and seen_from(spot, [at(1.99, 5)], [], 0) is none
+  expect seen_from(spot, path, [line(3, 0, 3, 9)], 0) is none
+  expect seen_from(spot, path, [line(3, 0, 3, 5), line(3, 5, 3, 9)], 0) is none
+  expect seen_from(spot, path, [line(3, 0, 3, 4.5), line(6, 0, 6, 9)], 0) == 1
+
+  // The search goes round to the points before the likely one.
+  expect seen_from(spot, path.reversed(), [], 1) == 0
 }
