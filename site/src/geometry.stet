@@ -144,6 +144,17 @@ pub fn Segment.is_clear_of(self, point: Point, room: Int) -> Bool {
   claim result == is_away(self, point, room)
 
   proof unfold is_away(self, point, room)
+
+  // Most points are far away, and this settles those without multiplying.
+  if room >= 0
+      and (point.y + room <= min(@from.y, @to.y)
+        or point.y - room >= max(@from.y, @to.y)
+        or point.x + room <= min(@from.x, @to.x)
+        or point.x - room >= max(@from.x, @to.x)) {
+    proof away_from_box(self, point, room)
+    return true
+  }
+
   (span, offset) = (@span(), point.minus(@from))
   if offset.dot(span) <= 0 { return offset.dot(offset) >= room * room }
   if offset.dot(span) >= span.dot(span) {
@@ -152,17 +163,6 @@ pub fn Segment.is_clear_of(self, point: Point, room: Int) -> Bool {
   }
 
   span.cross(offset) * span.cross(offset) >= room * room * span.dot(span)
-}
-
-// Whether even the segment's line stays well over `room` from the point. It's a quick way to settle
-// `is_clear_of` for most points.
-pub fn Segment.passes_by(self, point: Point, room: Size) -> Bool {
-  claim if result { is_away(self, point, room) }
-
-  (span_x, span_y) = (@to.x - @from.x, @to.y - @from.y)
-  across = span_x * (point.y - @from.y) - span_y * (point.x - @from.x)
-  proof away_from_line(self, point, room)
-  across.abs() > room * (span_x.abs() + span_y.abs())
 }
 
 // Whether two segments stay at least `room` apart.

@@ -251,17 +251,23 @@ fn Terrain.add_barrier(edit self, barrier: Segment) {
   proved require @is_sized()
   claim keeps_off(old self, self, barrier, elbow_room)
 
+  // Most points in the box are far from even the barrier's line, which is quick to tell.
+  span = barrier.span()
+  size = span.x.abs() + span.y.abs()
+  (out_of_reach, out_of_the_way) = (reach * size, elbow_room * size)
   near = @nodes_round(barrier, reach)
   proof others_are_away(self, near, barrier, reach, elbow_room)
   for done, node in near {
     invariant keeps_off_at(old self, self, barrier, elbow_room, near[..done])
 
     point = @point_of(node)
-    proof geometry.away_by_less(barrier, point, reach, elbow_room)
-    if barrier.passes_by(point, reach) { continue }
+    across = (span.x * (point.y - barrier.from.y) - span.y * (point.x - barrier.from.x)).abs()
+    proof geometry.away_from_line(barrier, point, elbow_room)
+    if across > out_of_reach { continue }
     @room[node] = min(@room[node], Vector.of(point).way_to(barrier).length())
-    if barrier.passes_by(point, elbow_room) { continue }
-    if not barrier.is_clear_of(point, elbow_room) { @is_wide[node] = false }
+    if across <= out_of_the_way and not barrier.is_clear_of(point, elbow_room) {
+      @is_wide[node] = false
+    }
   }
 }
 

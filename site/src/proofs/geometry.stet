@@ -199,18 +199,8 @@ proof fn past_the_box(sx: Int, sy: Int, px: Int, py: Int, room: Int) {
   }
 }
 
-pub proof fn away_by_less(line: Segment, point: Point, room: Int, less: Int) {
-  require 0 <= less <= room
-  claim if is_away(line, point, room) { is_away(line, point, less) }
-
-  unfold is_away(line, point, room)
-  unfold is_away(line, point, less)
-  spec (x, y) = (line.to.x - line.from.x, line.to.y - line.from.y)
-  product_grows(less, less, room, room)
-  mul_monotonic(less * less, room * room, x * x + y * y)
-}
-
-proof fn away_from_line(line: Segment, point: Point, room: Int) {
+// A point that's well clear of a segment's whole line is clear of the segment.
+pub proof fn away_from_line(line: Segment, point: Point, room: Int) {
   require room >= 0
 
   spec (sx, sy) = (line.to.x - line.from.x, line.to.y - line.from.y)
