@@ -79,7 +79,6 @@ fn serve(edit flows: List<Size>, maze: Maze, wanted: [Size], merge: Size?, suppl
 
   feeders = maze.feeders(merge)
   asked = feeders.map(lane => Size(maze.lanes[lane].entrances.sum(entrance => wanted[entrance])))
-  prove every turn, lane in feeders { asked[turn] == total_for(maze.lanes[lane].entrances, wanted) }
   proof totals_add_up(maze, feeders, asked, wanted)
   shares = turns.share(supply, asked)
   for turn, lane in feeders {

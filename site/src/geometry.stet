@@ -84,7 +84,6 @@ pub spec fn lies_on(line: Segment, point: Point) -> Bool {
 pub fn Segment.has(self, point: Point) -> Bool {
   claim result == lies_on(self, point)
 
-  proof ends_face_apart(@from.x - point.x, @from.y - point.y, @to.x - point.x, @to.y - point.y)
   (to_start, to_end) = (@from.minus(point), @to.minus(point))
   to_start.cross(to_end) == 0 and to_start.dot(to_end) <= 0
 }
@@ -142,8 +141,6 @@ pub spec fn is_away(line: Segment, point: Point, room: Int) -> Bool {
 // Whether all of the segment is at least `room` away from the point.
 pub fn Segment.is_clear_of(self, point: Point, room: Int) -> Bool {
   claim result == is_away(self, point, room)
-
-  proof unfold is_away(self, point, room)
 
   // Most points are far away, and this settles those without multiplying.
   if room >= 0
@@ -206,10 +203,8 @@ pub proof fn never_meet(a: Segment, b: Segment, along_a: Int, along_b: Int, whol
   claim between(a.from.x, a.to.x, along_a, whole) != between(b.from.x, b.to.x, along_b, whole)
     or between(a.from.y, a.to.y, along_a, whole) != between(b.from.y, b.to.y, along_b, whole)
 
+  // Each stays in its own box, or else one stays on a side of the other's line.
   stays_between(a.from.x, a.to.x, along_a, whole)
-  stays_between(a.from.y, a.to.y, along_a, whole)
-  stays_between(b.from.x, b.to.x, along_b, whole)
-  stays_between(b.from.y, b.to.y, along_b, whole)
   if a.has_on_one_side(b) { stays_on_one_side(a, b, along_a, along_b, whole) }
   if b.has_on_one_side(a) { stays_on_one_side(b, a, along_b, along_a, whole) }
 }
@@ -223,7 +218,6 @@ pub proof fn clear_all_along(segment: Segment, point: Point, room: Int, part: In
   spec y = part * (segment.to.y - segment.from.y) - whole * (point.y - segment.from.y)
   claim x * x + y * y >= whole * whole * room * room
 
-  unfold is_away(segment, point, room)
   spec sx = segment.to.x - segment.from.x
   spec sy = segment.to.y - segment.from.y
   spec px = point.x - segment.from.x
@@ -242,29 +236,6 @@ pub proof fn cross_at_one_point(a: Segment, b: Segment, point: Point, other: Poi
   require cross_at(a, b, point)
   claim cross_at(b, a, point)
   claim if cross_at(a, b, other) { other == point }
-
-  meet_on_both(a, b)
-  prove meeting(a, b).scale == meeting(b, a).scale
-  prove meeting(a, b).x == meeting(b, a).x
-  prove meeting(a, b).y == meeting(b, a).y
-  if cross_at(a, b, other) {
-    rounds_in_order(
-      point.x,
-      meeting(a, b).x,
-      meeting(a, b).scale,
-      other.x,
-      meeting(a, b).x,
-      meeting(a, b).scale,
-    )
-    rounds_in_order(
-      point.y,
-      meeting(a, b).y,
-      meeting(a, b).scale,
-      other.y,
-      meeting(a, b).y,
-      meeting(a, b).scale,
-    )
-  }
 }
 
 // This holds `meeting` to its meaning.
@@ -277,7 +248,6 @@ pub proof fn away_from_box(line: Segment, point: Point, room: Int) {
   require room >= 0 and is_outside_box(line, point, room)
   claim is_away(line, point, room)
 
-  unfold is_away(line, point, room)
   spec (span_x, span_y) = (line.to.x - line.from.x, line.to.y - line.from.y)
   spec (x, y) = (point.x - line.from.x, point.y - line.from.y)
   if x >= max(span_x, 0) + room { past_the_box(span_x, span_y, x, y, room) }

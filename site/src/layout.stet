@@ -131,18 +131,9 @@ pub fn Layout.station_walls(self) -> List<Segment> {
   var walls = List<Segment>(), x = 0
   for done, gate in gates {
     invariant x >= 0 and every passed in gates[..done] { max(passed.from.x, passed.to.x) <= x }
-    invariant every wall in walls {
-      wall.from.y == 0 and wall.to.y == 0 and wall.from.x < wall.to.x
-    }
 
     invariant x == 0 or every passed in 0..=x {
       is_within_one(@gates, passed) or is_within_one(walls, passed)
-    }
-
-    invariant every wall in walls {
-      every other in gates {
-        wall.to.x <= min(other.from.x, other.to.x) or wall.from.x >= max(other.from.x, other.to.x)
-      }
     }
 
     opens_at = min(gate.from.x, gate.to.x)

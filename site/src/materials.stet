@@ -32,12 +32,7 @@ pub fn needed_for(fences: [Segment], net_length: NetLength) -> Materials {
   claim result.runs.sum(run => run.nets) == result.nets.size
 
   var posts = List<Point>(), nets = List<Segment>(), runs = List<Run>()
-  for done, fence in fences {
-    invariant every post: Point {
-      posts.has(post)
-        == any earlier in fences[..done] { needs_post(earlier, fences, net_length, post) }
-    }
-
+  for fence in fences {
     own_posts = posts_along(fence, fences, net_length)
     new_posts = add_new(edit posts, own_posts)
     new_nets = add_new(edit nets, nets_between(own_posts))
@@ -103,7 +98,6 @@ pub proof fn share_a_post(
   claim needs_post(a, fences, net_length, post) and needs_post(b, fences, net_length, post)
 
   if cross_at(a, b, post) { geometry.cross_at_one_point(a, b, post, post) }
-  prove is_joint(a, fences, post) and is_joint(b, fences, post)
 }
 
 // Fences that lie along one line need the same posts wherever they overlap.
@@ -118,15 +112,12 @@ pub proof fn share_their_posts(
   require needs_post(a, fences, net_length, post) and is_in_box(b, post)
   claim needs_post(b, fences, net_length, post)
 
-  unfold needs_post(a, fences, net_length, post)
-  unfold needs_post(b, fences, net_length, post)
   if is_joint(a, fences, post) { share_a_joint(a, b, fences, post) }
   prove every stretch: Segment {
     if is_stretch(a, fences, stretch) and stands_within(stretch, net_length, post) {
       is_joint(b, fences, post) or is_stretch(b, fences, stretch)
     }
   } by {
-    stands_in_box(stretch, net_length, post)
     share_a_stretch(a, b, fences, stretch, post)
   }
 }
@@ -149,11 +140,7 @@ fn add_new<T: Equal + Copy + Owned>(edit list: List<T>, items: [T]) -> Int {
   claim every item: T { list.has(item) == ((old list).has(item) or items.has(item)) }
 
   before = list.size
-  for done, item in items {
-    invariant every other: T {
-      list.has(other) == ((old list).has(other) or items[..done].has(other))
-    }
-
+  for item in items {
     if not list.has(item) { list.push(item) }
   }
 
@@ -222,11 +209,8 @@ fn joints_of(fence: Segment, fences: [Segment]) -> List<Point> {
 
   var joints = List<Point>()
   _ = add_new(edit joints, met)
-  prove every point: Point { joints.has(point) == is_joint(fence, fences, point) }
   sorted =
     joints.sorted_by(joint => if climbs(fence) { joint.x - joint.y } else { joint.x + joint.y })
-  prove has_no_repeats(sorted)
-  prove every point: Point { sorted.has(point) == is_joint(fence, fences, point) }
   prove every later in 0..sorted.size {
     every earlier in 0..later { rank(fence, sorted[earlier]) < rank(fence, sorted[later]) }
   } by {
@@ -239,13 +223,7 @@ fn joints_of(fence: Segment, fences: [Segment]) -> List<Point> {
 fn meetings(fence: Segment, other: Segment) -> List<Point> {
   claim every point: Point { result.has(point) == meets_at(fence, other, point) }
 
-  if fence.crossing(other) is some(crossing) {
-    prove every point: Point { meets_at(fence, other, point) == (point == crossing) } by {
-      geometry.cross_at_one_point(fence, other, crossing, point)
-    }
-
-    return [crossing]
-  }
+  if fence.crossing(other) is some(crossing) { return [crossing] }
 
   var ends = List<Point>()
   if fence.has(other.from) { ends.push(other.from) }

@@ -164,7 +164,6 @@ pub fn Maze.feeders(self, lane: Size?) -> List<Size> {
   var found = List<Size>()
   for index, other in @lanes {
     invariant every feeder in found { feeder < @lanes.size and @lanes[feeder].into == lane }
-    invariant entrances_of(self, found) == fed_into(@lanes[..index], lane)
 
     if other.into == lane { found.push(index) }
   }

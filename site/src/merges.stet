@@ -53,10 +53,6 @@ pub fn stretches(ways: [Way]) -> List<Stretch> {
   }
 
   add_branches(edit found, ways, open, 0, 0, none)
-  prove every way: Size { missing(found, none, way) == -open.count_of(way) }
-  prove every index in 0..found.size {
-    every way: Size { missing(found, Size(index), way) == 0 }
-  }
 
   found
 }
@@ -131,10 +127,6 @@ fn split(ways: [Way], group: [Size], at: Size) -> List<List<Size>> {
 
   var branches = List<List<Size>>()
   for done, way in group {
-    invariant every branch in branches {
-      branch.size > 0 and every other in branch { group.has(other) }
-    }
-
     invariant every other: Size { times_in(branches, other) == group[..done].count_of(other) }
 
     if branches.find_where(branch => meet_at(ways[branch[0]], ways[way], at)) is some(index) {

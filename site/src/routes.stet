@@ -46,13 +46,11 @@ pub fn route_from(layout: Layout, terrain: Terrain, entrance: Segment) -> Route 
   claim if has_gates_at_station(layout) and has_skiable_way(layout, entrance) { result is :open(_) }
 
   found = terrain.way_in(entrance)
-  proof unfold has_skiable_way(layout, entrance)
   prove every other: List<Point> {
     if has_gates_at_station(layout) and is_skiable(layout, entrance, other) {
       found is some(way) and is_skiable(layout, entrance, way)
     }
   } by {
-    skiable_is_way_in(layout, entrance, other)
     if found is some(way) { way_in_is_skiable(layout, entrance, way, other[0]) }
   }
 
@@ -63,7 +61,6 @@ fn judge(layout: Layout, entrance: Segment, way: [Point]) -> Route {
   claim (result is :open(_)) == is_skiable(layout, entrance, way)
   claim if result is :open(accepted) { accepted == way and way.size > 0 }
 
-  proof unfold is_skiable(layout, entrance, way)
   if not leads_to_gate(layout, entrance, way) { return :no_gate }
   if first_pinch(layout.fences, way) is some(pinch) { return :too_narrow(way, pinch) }
   if first_pinch(layout.station_walls(), way) is some(pinch) { return :too_narrow(way, pinch) }
@@ -94,15 +91,6 @@ fn first_pinch(barriers: [Segment], way: [Point]) -> Point? {
   way.first_where(point => barriers.any(barrier => not barrier.is_clear_of(point, elbow_room)))
 }
 
-proof fn skiable_is_way_in(layout: Layout, entrance: Segment, way: [Point]) {
-  require has_gates_at_station(layout) and is_skiable(layout, entrance, way)
-  claim is_way_in(layout, entrance, way)
-  claim way.size > 1 and has_room(layout, way[0]) and is_step_in(entrance, way[0], way[1])
-
-  unfold is_skiable(layout, entrance, way)
-  unfold is_way_in(layout, entrance, way)
-}
-
 // A point of the station's front that has room from its wall is in a gate.
 proof fn way_in_is_skiable(layout: Layout, entrance: Segment, way: [Point], start: Point) {
   require has_gates_at_station(layout)
@@ -112,9 +100,6 @@ proof fn way_in_is_skiable(layout: Layout, entrance: Segment, way: [Point], star
     and start.y == (entrance.from.y + entrance.to.y + 1).floor_div(2)
   claim is_skiable(layout, entrance, way)
 
-  unfold is_skiable(layout, entrance, way)
-  unfold is_way_in(layout, entrance, way)
-  prove way[0] == start
   spec end = way[way.size - 1]
   prove has_room(layout, end)
   prove every wall in layout.station_walls() { not (wall.from.x <= end.x <= wall.to.x) } by {

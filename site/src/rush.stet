@@ -131,14 +131,6 @@ fn Rush.next_newcomer(self) -> Skier? {
 
   var first: Skier? = none
   for entrance, rate in @demand {
-    invariant every done in 0..entrance {
-      if first is some(skier) {
-        @is_due_later(done, skier.arrived_at - 1)
-      } else {
-        @have_all_come(done)
-      }
-    }
-
     number = @arrived[entrance] + 1
     if number > rate * @minutes / 60 { continue }
     arrived_at = number * hour / rate

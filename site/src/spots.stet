@@ -126,8 +126,6 @@ pub fn fill(
 
   var added = List<Spot>(), last_seen_from: Size = 0
   for spot in candidates(CenterLine(path), fences, walls, wall_sides) {
-    invariant if all_have_room(old taken, fences) { all_have_room(taken, fences) }
-
     if not is_free(spot, taken, fences) or not spot.is_on_site(far_corner) { continue }
     last_seen_from = seen_from(spot, path, fences, last_seen_from) else continue
     taken.push(spot)

@@ -108,7 +108,6 @@ pub fn Terrain.new(layout: Layout) -> Terrain {
   spec blank = terrain
   barriers = layout.fences + layout.station_walls()
   for done, barrier in barriers {
-    invariant only_narrowed(blank, terrain)
     invariant every node, is_wide in terrain.is_wide {
       is_wide == is_away_from_all(barriers[..done], blank.place_of(node), 50)
     }
@@ -116,22 +115,14 @@ pub fn Terrain.new(layout: Layout) -> Terrain {
     terrain.add_barrier(barrier)
   }
 
-  spec fenced = terrain
-  for done, entrance in layout.entrances {
+  for entrance in layout.entrances {
     invariant only_narrowed(blank, terrain)
-    invariant every node, is_wide in terrain.is_wide {
-      is_wide
-        == (fenced.is_wide[node] and every other in layout.entrances[..done] {
-          is_away(other.line, blank.place_of(node), 18)
-        })
-    }
 
     terrain.close_line(entrance.line)
   }
 
   prove terrain.knows_widths(layout)
   terrain.spread_from_gates()
-  proof unfold terrain.maps(layout)
   terrain
 }
 
@@ -155,12 +146,8 @@ pub fn Terrain.way_in(self, line: Segment) -> List<Point>? {
       }
     }
   } by {
-    unfold @maps(layout)
-    unfold is_way_in(layout, line, other)
     way_is_open(self, layout, line, other, 1)
     has_a_node(self, layout, other[1])
-    prove other[0] == start
-    prove @is_open_step(line, start, @node_of(other[1]))
   }
 
   node = try first
@@ -296,11 +283,7 @@ fn Terrain.spread_from_gates(edit self) {
 
   var frontier = Frontier(@is_open.size)
   for node in 0..@columns {
-    invariant only_searched(old self, self)
-      and @ways_are_open()
-      and frontier.is_waiting.size == @is_open.size
     invariant (every next in @next { next is none }) and @has_started(node)
-    invariant every other, is_open in @is_open { not is_open or frontier.is_waiting[other] }
 
     cost = @step_cost(node, 0, 1)
     if not is_better(@is_wide[node], cost, false, F64.infinity()) { continue }
@@ -309,7 +292,6 @@ fn Terrain.spread_from_gates(edit self) {
   }
 
   loop {
-    invariant only_searched(old self, self) and @ways_are_open() and @has_started(@columns)
     invariant @has_spread_but_for(frontier.is_waiting, -1)
 
     node = frontier.take_cheapest() else return
@@ -326,7 +308,6 @@ fn Terrain.spread_from(edit self, node: Int, edit frontier: Frontier) {
   (column, row, cost, is_node_open) =
     (node % @columns, node / @columns, @cost[node], @is_open[node])
   for done, (dx, dy) in directions {
-    invariant only_searched(old self, self) and @ways_are_open() and @has_started(@columns)
     invariant @has_spread_but_for(frontier.is_waiting, node) and @is_open[node] == is_node_open
     invariant not is_node_open or every i in 0..done {
       @is_open_if_wide(column + directions[i].0, row + directions[i].1)

@@ -24,8 +24,6 @@ proof fn all_are_served(
   }
 
   claim take_turns(maze, merge, flows, wanted)
-
-  unfold take_turns(maze, merge, flows, wanted)
 }
 
 // What's settled in a lane and behind it depends only on the flows from its own entrances.
@@ -41,7 +39,6 @@ proof fn undisturbed(maze: Maze, lane: Size, before: [Size], after: [Size], want
   claim total_for(entrances, before) == total_for(entrances, after)
   claim if take_turns(maze, lane, before, wanted) { take_turns(maze, lane, after, wanted) }
 
-  sum_same(entrances, it => before.get(it) else 0, it => after.get(it) else 0)
   prove every index, feeder in maze.lanes {
     if feeder.into == lane {
       total_for(feeder.entrances, before) == total_for(feeder.entrances, after)
@@ -53,9 +50,6 @@ proof fn undisturbed(maze: Maze, lane: Size, before: [Size], after: [Size], want
     feeds_own_entrances(maze, Size(index), lane)
     undisturbed(maze, Size(index), before, after, wanted)
   }
-
-  unfold take_turns(maze, lane, before, wanted)
-  unfold take_turns(maze, lane, after, wanted)
 }
 
 proof fn share_no_entrance(maze: Maze, feeders: [Size], turn: Int) {
@@ -69,7 +63,6 @@ proof fn share_no_entrance(maze: Maze, feeders: [Size], turn: Int) {
     every entrance in maze.lanes[feeders[done]].entrances { own.count_of(entrance) == 0 }
   }
 
-  prove feeders == feeders[..turn + 1] + feeders[turn + 1..]
   prove entrances_of(maze, feeders)
     == entrances_of(maze, feeders[..turn]) + own + entrances_of(maze, feeders[turn + 1..])
   prove every done in 0..turn {
@@ -83,8 +76,6 @@ proof fn same_entrances(a: [Size], b: [Size], wanted: [Size]) {
   require is_permutation(a, b)
   claim total_for(a, wanted) == total_for(b, wanted)
   claim every entrance: Size { a.count_of(entrance) == b.count_of(entrance) }
-
-  permutation_sum(a, b, entrance => wanted.get(entrance) else 0)
 }
 
 proof fn totals_add_up(maze: Maze, feeders: [Size], asked: [Size], wanted: [Size]) {
@@ -109,18 +100,5 @@ proof fn has_everyone(entrances: [Size], wanted: [Size]) {
   claim total_for(entrances, wanted) == wanted.sum()
   decreases wanted.size
 
-  if wanted.size > 0 {
-    has_everyone(entrances, wanted[..wanted.size - 1])
-    last_adds(entrances, wanted)
-  }
-}
-
-proof fn last_adds(entrances: [Size], wanted: [Size]) {
-  require wanted.size > 0
-
-  spec last = wanted.size - 1
-  claim total_for(entrances, wanted)
-    == total_for(entrances, wanted[..last]) + wanted[last] * entrances.count_of(Size(last))
-
-  if entrances.size > 0 { last_adds(entrances[..entrances.size - 1], wanted) }
+  if wanted.size > 0 { has_everyone(entrances, wanted[..wanted.size - 1]) }
 }

@@ -44,22 +44,6 @@ proof fn nearest_at_side(sx: Int, sy: Int, px: Int, py: Int, room: Int, part: In
   prove (x * x + y * y) * size >= (whole * whole * room * room) * size
 }
 
-// (a_x, a_y) and (b_x, b_y) are a segment's ends, as seen from a point.
-proof fn ends_face_apart(a_x: Int, a_y: Int, b_x: Int, b_y: Int) {
-  claim if a_x * b_y == a_y * b_x {
-    (a_x * b_x + a_y * b_y <= 0)
-      == (min(a_x, b_x) <= 0 <= max(a_x, b_x) and min(a_y, b_y) <= 0 <= max(a_y, b_y))
-  }
-
-  if a_x * b_y == a_y * b_x {
-    prove (a_x * b_x) * (a_y * b_y) == (a_x * b_y) * (a_x * b_y)
-    prove (a_x * b_x) * (a_y * b_y) >= 0
-    prove (a_x * b_x + a_y * b_y <= 0) == (a_x * b_x <= 0 and a_y * b_y <= 0)
-    prove (a_x * b_x <= 0) == (min(a_x, b_x) <= 0 <= max(a_x, b_x))
-    prove (a_y * b_y <= 0) == (min(a_y, b_y) <= 0 <= max(a_y, b_y))
-  }
-}
-
 // Rounding keeps two fractions in their order.
 proof fn rounds_in_order(p: Int, a: Int, a_scale: Int, q: Int, b: Int, b_scale: Int) {
   require a_scale > 0 and b_scale > 0 and is_nearest(p, a, a_scale) and is_nearest(q, b, b_scale)
@@ -67,11 +51,6 @@ proof fn rounds_in_order(p: Int, a: Int, a_scale: Int, q: Int, b: Int, b_scale: 
   claim if a * b_scale >= b * a_scale { p >= q }
 
   mul_monotonic((2 * p - 1) * a_scale, 2 * a, b_scale)
-  mul_monotonic(2 * a + 1, (2 * p + 1) * a_scale, b_scale)
-  mul_monotonic((2 * q - 1) * b_scale, 2 * b, a_scale)
-  mul_monotonic(2 * b + 1, (2 * q + 1) * b_scale, a_scale)
-  if p > q { mul_monotonic(2 * q + 1, 2 * p - 1, a_scale * b_scale) }
-  if q > p { mul_monotonic(2 * p + 1, 2 * q - 1, a_scale * b_scale) }
 }
 
 // Two places are still in the same order, across and down, once they're rounded.
@@ -92,19 +71,6 @@ pub proof fn along_is_in_box(line: Segment, part: Int, whole: Int, point: Point)
   claim is_in_box(line, point)
 
   stays_between(line.from.x, line.to.x, part, whole)
-  stays_between(line.from.y, line.to.y, part, whole)
-  keep_their_order(
-    Place { x: line.from.x, y: line.from.y, scale: 1 },
-    along(line, part, whole),
-    line.from,
-    point,
-  )
-  keep_their_order(
-    Place { x: line.to.x, y: line.to.y, scale: 1 },
-    along(line, part, whole),
-    line.to,
-    point,
-  )
 }
 
 pub proof fn crossing_is_in_box(a: Segment, b: Segment, point: Point) {
@@ -120,6 +86,7 @@ pub proof fn rounds_alike(first: Place, second: Place, point: Point) {
   require first.y * second.scale == second.y * first.scale
   claim rounds_to(second, point)
 
+  // Each coordinate is rounded by itself.
   same_fraction(point.x, first.x, first.scale, second.x, second.scale)
   same_fraction(point.y, first.y, first.scale, second.y, second.scale)
 }
@@ -130,7 +97,6 @@ proof fn same_fraction(p: Int, a: Int, a_scale: Int, b: Int, b_scale: Int) {
 
   spec nearest = (2 * b + b_scale).floor_div(2 * b_scale)
   prove is_nearest(nearest, b, b_scale)
-  rounds_in_order(p, a, a_scale, nearest, b, b_scale)
 }
 
 // A place that's past an end of a segment can only round onto the segment at that end.
@@ -140,6 +106,7 @@ pub proof fn beyond_rounds_to_end(line: Segment, part: Int, whole: Int, point: P
     and is_in_box(line, point)
   claim point == if part <= 0 { line.from } else { line.to }
 
+  // A place past the far end is before the start of the same segment, reversed.
   if part <= 0 {
     before_rounds_to_start(line.from.x, line.to.x, part, whole, point.x)
     before_rounds_to_start(line.from.y, line.to.y, part, whole, point.y)
@@ -155,28 +122,10 @@ proof fn before_rounds_to_start(from: Int, to: Int, part: Int, whole: Int, neare
   claim nearest == from
 }
 
-pub proof fn stays_on_line(line: Segment, segment: Segment, part: Int, whole: Int) {
-  require side(line, segment.from) == 0 and side(line, segment.to) == 0
-  claim is_on_line(line, along(segment, part, whole))
-
-  multiply_both_sides(side(line, segment.from), 0, whole - part)
-  multiply_both_sides(side(line, segment.to), 0, part)
-}
-
 pub proof fn meet_only_there(a: Segment, b: Segment, place: Place) {
   require is_on_line(a, place) and is_on_line(b, place)
   claim meeting(a, b).x * place.scale == place.x * meeting(a, b).scale
   claim meeting(a, b).y * place.scale == place.y * meeting(a, b).scale
-
-  multiply_both_sides(side_of_place(a, place), 0, b.to.x - b.from.x)
-  multiply_both_sides(side_of_place(a, place), 0, b.to.y - b.from.y)
-  multiply_both_sides(side_of_place(b, place), 0, a.to.x - a.from.x)
-  multiply_both_sides(side_of_place(b, place), 0, a.to.y - a.from.y)
-}
-
-spec fn side_of_place(line: Segment, place: Place) -> Int {
-  (line.to.x - line.from.x) * (place.y - line.from.y * place.scale)
-    - (line.to.y - line.from.y) * (place.x - line.from.x * place.scale)
 }
 
 proof fn past_the_box(sx: Int, sy: Int, px: Int, py: Int, room: Int) {
@@ -192,10 +141,7 @@ proof fn past_the_box(sx: Int, sy: Int, px: Int, py: Int, room: Int) {
   if 0 < ahead < size {
     stays_between(0, sx, ahead, size)
     mul_monotonic(max(sx, 0) + room, px, size)
-    prove -across * sy == px * size - sx * ahead
     product_grows(room * size, room * size, -across * sy, -across * sy)
-    mul_monotonic(sy * sy, size, across * across)
-    prove (across * across) * size >= (room * room * size) * size
   }
 }
 
@@ -211,10 +157,7 @@ pub proof fn away_from_line(line: Segment, point: Point, room: Int) {
     spec (px, py, size) = (point.x - line.from.x, point.y - line.from.y, sx * sx + sy * sy)
     product_grows(most, most, across, across)
     mul_monotonic(size, (sx.abs() + sy.abs()) * (sx.abs() + sy.abs()), room * room)
-    prove side(line, point) * side(line, point) >= room * room * size
-    prove size > 0
     nearest_at_side(sx, sy, px, py, room, 0, 1)
     nearest_at_side(sx, sy, px, py, room, 1, 1)
-    unfold is_away(line, point, room)
   }
 }

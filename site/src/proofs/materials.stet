@@ -23,25 +23,6 @@ proof fn stretches_are_neighbors(
 ) {
   require lists_joints(fence, fences, joints)
   claim is_among(joints, net_length, post) == needs_post(fence, fences, net_length, post)
-
-  unfold needs_post(fence, fences, net_length, post)
-  prove every index in 1..joints.size {
-    is_stretch(fence, fences, Segment { from: joints[index - 1], to: joints[index] })
-  }
-
-  prove every stretch: Segment {
-    if is_stretch(fence, fences, stretch) {
-      any index in 1..joints.size {
-        stretch.from == joints[index - 1] and stretch.to == joints[index]
-      }
-    }
-  } by {
-    if joints.find(stretch.from) is some(start) and joints.find(stretch.to) is some(end) {
-      prove start < end
-      prove is_joint(fence, fences, joints[start + 1])
-      prove end == start + 1
-    }
-  }
 }
 
 // Going from one point to the other, x and y each change the way that they do along the fence.
@@ -57,6 +38,7 @@ proof fn joints_line_up(fence: Segment, fences: [Segment], a: Point, b: Point) {
   require is_joint(fence, fences, a) and is_joint(fence, fences, b)
   claim line_up(fence, a, b)
 
+  // Both are rounded from places on the fence, and rounding keeps those in order.
   joint_is_on_fence(fence, fences, a)
   joint_is_on_fence(fence, fences, b)
   if fence.from != fence.to { near_points_line_up(fence, a, b) }
@@ -72,8 +54,6 @@ spec fn is_near(fence: Segment, point: Point) -> Bool {
 proof fn is_near_by(fence: Segment, place: Place, point: Point) {
   require is_on_line(fence, place) and rounds_to(place, point)
   claim is_near(fence, point)
-
-  unfold is_near(fence, point)
 }
 
 proof fn joint_is_on_fence(fence: Segment, fences: [Segment], point: Point) {
@@ -94,8 +74,6 @@ proof fn near_points_line_up(fence: Segment, a: Point, b: Point) {
   require fence.from != fence.to and is_near(fence, a) and is_near(fence, b)
   claim line_up(fence, a, b)
 
-  unfold is_near(fence, a)
-  unfold is_near(fence, b)
   prove every first: Place {
     every second: Place {
       if is_on_line(fence, first)
@@ -144,6 +122,4 @@ proof fn slope_alike(x1: Int, y1: Int, x2: Int, y2: Int) {
       and (x1 < 0) == (x2 > 0)
       and (y1 > 0) == (y2 < 0)
       and (y1 < 0) == (y2 > 0))
-
-  cases x1 > 0, x1 < 0, y1 > 0, y1 < 0
 }

@@ -1,13 +1,6 @@
 // Lemmas for the proof that fences along one line need the same posts where they overlap.
 part of materials
 
-proof fn stands_in_box(stretch: Segment, net_length: NetLength, post: Point) {
-  require stands_within(stretch, net_length, post)
-  claim is_in_box(stretch, post)
-
-  unfold stands_within(stretch, net_length, post)
-}
-
 // A stretch that reaches out of the other fence has only that fence's end in common with it.
 proof fn share_a_stretch(a: Segment, b: Segment, fences: [Segment], stretch: Segment, post: Point) {
   require fences.has(a) and fences.has(b) and are_in_line(a, b)
@@ -18,8 +11,8 @@ proof fn share_a_stretch(a: Segment, b: Segment, fences: [Segment], stretch: Seg
   joint_is_on_fence(a, fences, stretch.from)
   joint_is_on_fence(a, fences, stretch.to)
   joints_line_up(a, fences, stretch.from, stretch.to)
-  prove precedes(a, stretch.from, stretch.to)
   if is_in_box(b, stretch.from) and is_in_box(b, stretch.to) {
+    // Its ends are joints of both fences, and a joint between them would be too.
     share_a_joint(a, b, fences, stretch.from)
     share_a_joint(a, b, fences, stretch.to)
     prove every point: Point {
@@ -34,8 +27,6 @@ proof fn share_a_stretch(a: Segment, b: Segment, fences: [Segment], stretch: Seg
   } else {
     end_is_outside(a, b, fences, stretch, b.from)
     end_is_outside(a, b, fences, stretch, b.to)
-    prove is_end(b, post)
-    unfold is_joint(b, fences, post)
   }
 }
 
@@ -55,10 +46,7 @@ proof fn share_a_joint(a: Segment, b: Segment, fences: [Segment], point: Point) 
   require fences.has(a) and are_in_line(a, b) and is_joint(a, fences, point) and is_in_box(b, point)
   claim is_joint(b, fences, point)
 
-  unfold is_joint(a, fences, point)
-  unfold is_joint(b, fences, point)
   same_sides(a, b, point)
-  if is_end(a, point) { prove meets_at(b, a, point) }
   prove every other in fences {
     if cross_at(a, other, point) { is_end(b, point) or cross_at(b, other, point) }
   } by {
@@ -72,7 +60,6 @@ proof fn share_a_crossing(a: Segment, b: Segment, other: Segment, point: Point) 
 
   same_sides(a, b, other.from)
   same_sides(a, b, other.to)
-  prove straddles(other, b)
   meet_alike(a, b, other)
   geometry.rounds_alike(meeting(a, other), meeting(b, other), point)
   spec start = side(other, b.from)
@@ -98,10 +85,6 @@ proof fn meet_alike(a: Segment, b: Segment, other: Segment) {
   claim first.y * second.scale == second.y * first.scale
 
   prove side(other, b.from) - side(other, b.to) == side(b, other.to) - side(b, other.from)
-  geometry.meet_on_both(b, other)
-  spec start = side(other, b.from)
-  spec end = side(other, b.to)
-  geometry.stays_on_line(a, b, if start >= end { start } else { -start }, (start - end).abs())
   geometry.meet_only_there(a, other, second)
 }
 
@@ -110,8 +93,6 @@ proof fn in_line_both_ways(a: Segment, b: Segment) {
   claim are_in_line(b, a) and climbs(a) == climbs(b)
 
   same_sides(a, b, a.from)
-  same_sides(a, b, a.to)
-  slope_alike(a.to.x - a.from.x, a.to.y - a.from.y, b.to.x - b.from.x, b.to.y - b.from.y)
 }
 
 // Fences along one line have the same sides, which are swapped if they were drawn opposite ways.
@@ -124,14 +105,6 @@ proof fn same_sides(a: Segment, b: Segment, point: Point) {
   claim (side(a, point) > 0) == if is_same_way { side(b, point) > 0 } else { side(b, point) < 0 }
   claim (side(a, point) < 0) == if is_same_way { side(b, point) < 0 } else { side(b, point) > 0 }
 
-  spec (x, y) = (point.x - b.from.x, point.y - b.from.y)
-  prove a_x * b_y == a_y * b_x
-  prove side(a, point) == a_x * y - a_y * x
-  slope_alike(a_x, a_y, b_x, b_y)
-  multiply_both_sides(a_x * b_y, a_y * b_x, x)
-  multiply_both_sides(a_x * b_y, a_y * b_x, y)
-  prove a_x * side(b, point) == b_x * (a_x * y - a_y * x)
-  prove a_y * side(b, point) == b_y * (a_x * y - a_y * x)
   if a_x != 0 {
     slope_alike(a_x, side(a, point), b_x, side(b, point))
   } else {

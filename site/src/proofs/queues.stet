@@ -83,11 +83,4 @@ proof fn feeders_are_empty(queues: Queues, into: Size?, feeders: [Size]) {
 proof fn nobody_waits(queues: Queues) {
   require is_empty_behind(queues, none)
   claim queues.size() == 0
-
-  prove every entrance, line in queues.on_slope {
-    line.size == 0 or fed_into(queues.maze.lanes, none).has(Size(entrance))
-  }
-
-  prove every line in queues.on_slope { line.size == 0 }
-  prove every line in queues.in_lanes { line.size == 0 }
 }

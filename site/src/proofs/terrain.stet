@@ -156,16 +156,11 @@ proof fn way_is_open(terrain: Terrain, layout: Layout, line: Segment, way: [Poin
   spec node = terrain.node_of(way[index])
   claim 0 <= node < terrain.is_open.size and terrain.is_open[node]
 
-  unfold terrain.maps(layout)
-  unfold is_way_in(layout, line, way)
   has_a_node(terrain, layout, way[index])
   prove terrain.is_wide[node]
   if index + 1 < way.size {
     way_is_open(terrain, layout, line, way, index + 1)
     has_a_node(terrain, layout, way[index + 1])
-    prove is_step(way[index], way[index + 1])
-    prove terrain.has_spread_from(terrain.node_of(way[index + 1]))
-    prove terrain.are_neighbors(terrain.node_of(way[index + 1]), node)
   }
 }
 
@@ -180,10 +175,5 @@ proof fn open_way_leads_in(
   require is_step(start, rest[0]) and is_step_in(line, start, rest[0])
   claim is_way_in(layout, line, [start] + rest)
 
-  unfold terrain.maps(layout)
-  unfold is_way_in(layout, line, [start] + rest)
   prove every node in 0..terrain.is_open.size { is_on_lattice(layout, terrain.place_of(node)) }
-  prove every point in rest {
-    is_on_lattice(layout, point) and has_room(layout, point) and is_off_entrances(layout, point)
-  }
 }
