@@ -231,6 +231,21 @@ pub proof fn clear_all_along(segment: Segment, point: Point, room: Int, part: In
   }
 }
 
+// And a segment that isn't clear does come nearer than that, at an end or square to the point.
+pub proof fn near_somewhere(segment: Segment, point: Point, room: Int) {
+  require not is_away(segment, point, room)
+
+  spec (sx, sy) = (segment.to.x - segment.from.x, segment.to.y - segment.from.y)
+  spec (px, py) = (point.x - segment.from.x, point.y - segment.from.y)
+  spec whole = max(sx * sx + sy * sy, 1)
+  spec part = min(max(px * sx + py * sy, 0), whole)
+  spec (x, y) = (part * sx - whole * px, part * sy - whole * py)
+  claim x * x + y * y < whole * whole * room * room
+
+  unfold is_away(segment, point, room)
+  if 0 < part < whole { near_at_side(sx, sy, px, py, room, part, whole) }
+}
+
 // Two segments agree on where they cross, and there's only one such point.
 pub proof fn cross_at_one_point(a: Segment, b: Segment, point: Point, other: Point) {
   require cross_at(a, b, point)

@@ -2,10 +2,11 @@
 import ./geometry { Point, Segment }
 import ./layout { Layout }
 import ./merges { Stretch, Way }
-import ./routes { Route, has_skiable_way, is_skiable }
+import ./routes { Route }
 import ./sides
 import ./spots { Spot, all_have_room, stands_by }
 import ./terrain { Terrain }
+import ./ways { has_skiable_way, is_skiable }
 
 // A lane runs from an entrance or a merge to the next merge or a gate. `path` and `spots` are in
 // order from its front. `entrances` are those whose skiers use it. `into` is the lane that it

@@ -1,9 +1,9 @@
 // Decides whether the lane behind an entrance can be used.
-import ./geometry { Point, Segment, is_away, lies_on }
-import ./layout { Layout, is_within_one }
-import ./terrain {
-  Terrain, elbow_room, has_room, is_away_from_all, is_off_entrances, is_on_lattice, is_step,
-  is_step_in, is_way_in, least_room, step,
+import ./geometry { Point, Segment }
+import ./layout { Layout }
+import ./terrain { Terrain, elbow_room, least_room, step }
+import ./ways {
+  has_gates_at_station, has_skiable_way, is_away_from_all, is_skiable, way_in_is_skiable,
 }
 
 // A way's points run from the entrance to the gate.
@@ -11,31 +11,6 @@ pub type Route = open(way: List<Point>) | too_narrow(way: List<Point>, pinch: Po
 
 pub fn Route.open_way(self) -> List<Point>? {
   if self is :open(way) { way } else { none }
-}
-
-// The way goes in at the entrance and ends in a gate. It keeps to the site's lattice, never jumps
-// or crosses an entrance, and has half a meter of room from every fence and from the station's wall
-// at every point.
-pub spec fn is_skiable(layout: Layout, entrance: Segment, way: [Point]) -> Bool {
-  opaque
-
-  way.size > 1
-    and is_step_in(entrance, way[0], way[1])
-    and (any gate in layout.gates { lies_on(gate, way[way.size - 1]) })
-    and (every point in way { is_on_lattice(layout, point) and has_room(layout, point) })
-    and every i in 1..way.size {
-      is_step(way[i - 1], way[i]) and is_off_entrances(layout, way[i])
-    }
-}
-
-pub spec fn has_skiable_way(layout: Layout, entrance: Segment) -> Bool {
-  opaque
-
-  any way: List<Point> { is_skiable(layout, entrance, way) }
-}
-
-pub spec fn has_gates_at_station(layout: Layout) -> Bool {
-  every gate in layout.gates { gate.from.y == 0 and gate.to.y == 0 }
 }
 
 pub fn route_from(layout: Layout, terrain: Terrain, entrance: Segment) -> Route {
@@ -89,22 +64,4 @@ fn first_pinch(barriers: [Segment], way: [Point]) -> Point? {
   claim (result is none) == every point in way { is_away_from_all(barriers, point, 50) }
 
   way.first_where(point => barriers.any(barrier => not barrier.is_clear_of(point, elbow_room)))
-}
-
-// A point of the station's front that has room from its wall is in a gate.
-proof fn way_in_is_skiable(layout: Layout, entrance: Segment, way: [Point], start: Point) {
-  require has_gates_at_station(layout)
-    and is_way_in(layout, entrance, way)
-    and has_room(layout, start)
-  require start.x == (entrance.from.x + entrance.to.x + 1).floor_div(2)
-    and start.y == (entrance.from.y + entrance.to.y + 1).floor_div(2)
-  claim is_skiable(layout, entrance, way)
-
-  spec end = way[way.size - 1]
-  prove has_room(layout, end)
-  prove every wall in layout.station_walls() { not (wall.from.x <= end.x <= wall.to.x) } by {
-    unfold is_away(wall, end, 50)
-  }
-
-  prove is_within_one(layout.gates, end.x)
 }

@@ -62,23 +62,22 @@ test "no open route crosses a fence" (sketches: List<Sketch>) {
   }
 }
 
-// A plain flood from an entrance, over the points that are at least `room` from every barrier.
-fn floods_to_gate(layout: Layout, entrance: Segment, room: Int) -> Bool {
+fn steps_from(point: Point) -> List<Point> {
+  [-25, 0, 25].flat_map(x => [-25, 0, 25].map(y => point.plus(Point { x, y })))
+}
+
+// A plain flood, over the points that are at least `room` from every barrier.
+fn floods_to_gate(layout: Layout, starts: [Point], room: Int) -> Bool {
   barriers = layout.fences + layout.station_walls()
-  var reached = Set<Point>(), waiting: List<Point> = [entrance.middle()]
+  var tried = Set<Point>(), waiting = List<Point>()
+  waiting.extend(starts)
   while waiting.pop() is some(point) {
-    for x in [-25, 0, 25] {
-      for y in [-25, 0, 25] {
-        next = point.plus(Point { x, y })
-        if point == entrance.middle() and entrance.left().dot(Point { x, y }) <= 0 { continue }
-        if reached.has(next) or layout.nearest_on_site(next) != next { continue }
-        reached.add(next)
-        if barriers.any(barrier => not barrier.is_clear_of(next, room)) { continue }
-        if layout.entrances.any(other => not other.line.is_clear_of(next, 18)) { continue }
-        if next.y == 0 { return true }
-        waiting.push(next)
-      }
-    }
+    if tried.has(point) or layout.nearest_on_site(point) != point { continue }
+    tried.add(point)
+    if barriers.any(barrier => not barrier.is_clear_of(point, room)) { continue }
+    if layout.entrances.any(entrance => not entrance.line.is_clear_of(point, 18)) { continue }
+    if point.y == 0 { return true }
+    waiting.extend(steps_from(point))
   }
 
   false
@@ -92,7 +91,7 @@ fn Stroke.segment(self) -> Segment {
   Segment { from: Point { x: @x1 * 50, y: @y1 * 50 }, to: Point { x: @x2 * 50, y: @y2 * 50 } }
 }
 
-test "a lane is open, too narrow or shut just as a plain flood finds it" (
+test "which lanes are open, too narrow or shut, and any gap, are as a plain flood finds them" (
   strokes: List<Stroke>,
   gate: Stroke,
   door: Stroke,
@@ -106,10 +105,20 @@ test "a lane is open, too narrow or shut just as a plain flood finds it" (
   barriers = layout.fences + layout.station_walls()
   for entrance in layout.entrances {
     found = route_from(layout, terrain, entrance.line)
-    can_start = barriers.all(barrier => barrier.is_clear_of(entrance.line.middle(), 50))
-    expect (found is :open(_)) == (can_start and floods_to_gate(layout, entrance.line, 50))
-    expect (found is not :no_gate) == floods_to_gate(layout, entrance.line, 18)
+    middle = entrance.line.middle()
+    inside = steps_from(middle).filter(point => entrance.line.left().dot(point.minus(middle)) > 0)
+    can_start = barriers.all(barrier => barrier.is_clear_of(middle, 50))
+    expect (found is :open(_)) == (can_start and floods_to_gate(layout, inside, 50))
+    expect (found is not :no_gate) == floods_to_gate(layout, inside, 18)
   }
+
+  edges = List.filled_by(41, index => index * 25).flat_map(along => [
+    Point { x: 0, y: along },
+    Point { x: 1000, y: along },
+    Point { x: along, y: 1000 },
+  ])
+
+  expect (terrain.shortcut() is not none) == floods_to_gate(layout, edges, 50)
 }
 
 test "a straight lane of 1.25 m is open at any slant, and one under 1 m never is" {

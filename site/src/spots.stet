@@ -103,7 +103,8 @@ pub spec fn stands_by(spot: Spot, path: [Point], fences: [Segment]) -> Bool {
 
 spec fn is_in_sight(sight: Segment, fences: [Segment]) -> Bool {
   (x, y) = (sight.to.x - sight.from.x, sight.to.y - sight.from.y)
-  x * x + y * y <= 300 * 300 and every fence in fences { fence.misses(sight) }
+  x * x + y * y <= 300 * 300
+    and every fence in fences { fence.misses(sight) returns _ and fence.misses(sight) }
 }
 
 // Adds to `taken` the spots along a path that no earlier lane has used, from the front backward.

@@ -4,6 +4,10 @@ import ./frontier { Frontier }
 import ./geometry { Point, Segment, is_away, is_outside_box }
 import ./layout { Layout }
 import ./vector { Vector }
+import ./ways {
+  has_room, heads_left, is_away_from_all, is_off_entrances, is_on_lattice, is_step, is_step_in,
+  is_way_in,
+}
 
 part proofs/terrain
 
@@ -35,53 +39,6 @@ pub type Terrain {
   cost: List<F64>,
   is_open: List<Bool>,
   next: List<Int?>,
-}
-
-pub spec fn is_on_lattice(layout: Layout, point: Point) -> Bool {
-  0 <= point.x <= layout.width * 100
-    and 0 <= point.y <= layout.depth * 100
-    and point.x % 25 == 0
-    and point.y % 25 == 0
-}
-
-pub spec fn has_room(layout: Layout, point: Point) -> Bool {
-  is_away_from_all(layout.fences, point, 50) and is_away_from_all(layout.station_walls(), point, 50)
-}
-
-pub spec fn is_away_from_all(lines: [Segment], point: Point, room: Int) -> Bool {
-  every line in lines { is_away(line, point, room) }
-}
-
-pub spec fn is_off_entrances(layout: Layout, point: Point) -> Bool {
-  every entrance in layout.entrances { is_away(entrance.line, point, 18) }
-}
-
-pub spec fn is_step(from: Point, to: Point) -> Bool {
-  -25 <= to.x - from.x <= 25 and -25 <= to.y - from.y <= 25
-}
-
-// The step leaves the middle of an entrance's line toward its left.
-pub spec fn is_step_in(line: Segment, from: Point, to: Point) -> Bool {
-  from.x == (line.from.x + line.to.x + 1).floor_div(2)
-    and from.y == (line.from.y + line.to.y + 1).floor_div(2)
-    and heads_left(line, from, to)
-}
-
-spec fn heads_left(line: Segment, from: Point, to: Point) -> Bool {
-  (line.to.y - line.from.y) * (to.x - from.x) > (line.to.x - line.from.x) * (to.y - from.y)
-}
-
-// The way goes in at an entrance, and then has room all the way to the station.
-pub spec fn is_way_in(layout: Layout, line: Segment, way: [Point]) -> Bool {
-  opaque
-
-  way.size > 1
-    and is_step_in(line, way[0], way[1])
-    and way[way.size - 1].y == 0
-    and (every point in way { is_on_lattice(layout, point) })
-    and every i in 1..way.size {
-      is_step(way[i - 1], way[i]) and has_room(layout, way[i]) and is_off_entrances(layout, way[i])
-    }
 }
 
 // The terrain is this layout's, and has been searched.

@@ -44,6 +44,20 @@ proof fn nearest_at_side(sx: Int, sy: Int, px: Int, py: Int, room: Int, part: In
   prove (x * x + y * y) * size >= (whole * whole * room * room) * size
 }
 
+proof fn near_at_side(sx: Int, sy: Int, px: Int, py: Int, room: Int, part: Int, whole: Int) {
+  spec across = sx * py - sy * px
+
+  require part == px * sx + py * sy and whole == sx * sx + sy * sy and whole > 0
+  require across * across < room * room * whole
+
+  spec (x, y) = (part * sx - whole * px, part * sy - whole * py)
+  claim x * x + y * y < whole * whole * room * room
+
+  prove x == sy * across and y == -sx * across
+  prove x * x + y * y == whole * (across * across)
+  mul_monotonic(across * across + 1, room * room * whole, whole)
+}
+
 // Rounding keeps two fractions in their order.
 proof fn rounds_in_order(p: Int, a: Int, a_scale: Int, q: Int, b: Int, b_scale: Int) {
   require a_scale > 0 and b_scale > 0 and is_nearest(p, a, a_scale) and is_nearest(q, b, b_scale)

@@ -1,0 +1,94 @@
+// What the claims mean by a way that someone can ski. Its numbers are written out, so that a slip
+// in the search's constants can't change them too.
+import ./geometry { Point, Segment, is_away, lies_on }
+import ./layout { Layout, is_within_one }
+
+// The way goes in at the entrance and ends in a gate. It keeps to the site's lattice, never jumps
+// or crosses an entrance, and has half a meter of room from every fence and from the station's wall
+// at every point.
+pub spec fn is_skiable(layout: Layout, entrance: Segment, way: [Point]) -> Bool {
+  opaque
+
+  way.size > 1
+    and is_step_in(entrance, way[0], way[1])
+    and (any gate in layout.gates { lies_on(gate, way[way.size - 1]) })
+    and (every point in way { is_on_lattice(layout, point) and has_room(layout, point) })
+    and every i in 1..way.size {
+      is_step(way[i - 1], way[i]) and is_off_entrances(layout, way[i])
+    }
+}
+
+pub spec fn has_skiable_way(layout: Layout, entrance: Segment) -> Bool {
+  opaque
+
+  any way: List<Point> { is_skiable(layout, entrance, way) }
+}
+
+pub spec fn has_gates_at_station(layout: Layout) -> Bool {
+  every gate in layout.gates { gate.from.y == 0 and gate.to.y == 0 }
+}
+
+pub spec fn is_on_lattice(layout: Layout, point: Point) -> Bool {
+  0 <= point.x <= layout.width * 100
+    and 0 <= point.y <= layout.depth * 100
+    and point.x % 25 == 0
+    and point.y % 25 == 0
+}
+
+pub spec fn has_room(layout: Layout, point: Point) -> Bool {
+  is_away_from_all(layout.fences, point, 50) and is_away_from_all(layout.station_walls(), point, 50)
+}
+
+pub spec fn is_away_from_all(lines: [Segment], point: Point, room: Int) -> Bool {
+  every line in lines { is_away(line, point, room) }
+}
+
+pub spec fn is_off_entrances(layout: Layout, point: Point) -> Bool {
+  every entrance in layout.entrances { is_away(entrance.line, point, 18) }
+}
+
+pub spec fn is_step(from: Point, to: Point) -> Bool {
+  -25 <= to.x - from.x <= 25 and -25 <= to.y - from.y <= 25
+}
+
+// The step leaves the middle of an entrance's line toward its left.
+pub spec fn is_step_in(line: Segment, from: Point, to: Point) -> Bool {
+  from.x == (line.from.x + line.to.x + 1).floor_div(2)
+    and from.y == (line.from.y + line.to.y + 1).floor_div(2)
+    and heads_left(line, from, to)
+}
+
+pub spec fn heads_left(line: Segment, from: Point, to: Point) -> Bool {
+  (line.to.y - line.from.y) * (to.x - from.x) > (line.to.x - line.from.x) * (to.y - from.y)
+}
+
+// The way goes in at an entrance, and then has room all the way to the station.
+pub spec fn is_way_in(layout: Layout, line: Segment, way: [Point]) -> Bool {
+  opaque
+
+  way.size > 1
+    and is_step_in(line, way[0], way[1])
+    and way[way.size - 1].y == 0
+    and (every point in way { is_on_lattice(layout, point) })
+    and every i in 1..way.size {
+      is_step(way[i - 1], way[i]) and has_room(layout, way[i]) and is_off_entrances(layout, way[i])
+    }
+}
+
+// A point of the station's front that has room from its wall is in a gate.
+pub proof fn way_in_is_skiable(layout: Layout, entrance: Segment, way: [Point], start: Point) {
+  require has_gates_at_station(layout)
+    and is_way_in(layout, entrance, way)
+    and has_room(layout, start)
+  require start.x == (entrance.from.x + entrance.to.x + 1).floor_div(2)
+    and start.y == (entrance.from.y + entrance.to.y + 1).floor_div(2)
+  claim is_skiable(layout, entrance, way)
+
+  spec end = way[way.size - 1]
+  prove has_room(layout, end)
+  prove every wall in layout.station_walls() { not (wall.from.x <= end.x <= wall.to.x) } by {
+    unfold is_away(wall, end, 50)
+  }
+
+  prove is_within_one(layout.gates, end.x)
+}
