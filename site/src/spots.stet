@@ -63,9 +63,12 @@ fn Spot.ski(self, side: Int) -> Segment {
   Segment { from: @line.point_at(-1, 10).plus(aside), to: @line.point_at(11, 10).plus(aside) }
 }
 
+// An end that has gone into a gate needs its gap from the posts too, since ends are rounded.
 fn is_in_front(ski: Segment, wall: Segment) -> Bool {
   ski.keeps_from(wall, gap_from_ski_to_wall)
-    and [ski.from, ski.to].all(end => end.y > 0 or not wall.has(Point { ..end, y: 0 }))
+    and [ski.from, ski.to].all(
+      end => end.y > 0 or wall.is_clear_of(Point { ..end, y: 0 }, gap_from_ski_to_wall)
+    )
 }
 
 // Everyone has their skis clear of the fences and of everyone else.

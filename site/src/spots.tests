@@ -17,6 +17,13 @@ test "someone is outside the station unless they'd be drawn in its wall" (
   if y > 80 { expect spot.is_outside_station(layout.station_walls()) }
 }
 
+test "a tip in a gate doesn't get behind its post by rounding" {
+  layout = Layout { gates: [line(4, 0, 6, 0)] }
+  angle = 343.0.to_radians()
+  spot = Spot(Vector { x: 523.0, y: 0.0 }, Vector { x: angle.cos(), y: angle.sin() })
+  expect is_in_wall(layout, spot) and not spot.is_outside_station(layout.station_walls())
+}
+
 test "tips may reach into a gate, but not into the wall beside it" {
   walls = Layout { gates: [line(4, 0, 6, 0)] }.station_walls()
   expect Spot { line: line(5, 1.2, 5, -0.1) }.is_outside_station(walls)
