@@ -31,38 +31,67 @@ in your browser, and can be downloaded and opened again. `?` shows the help and 
 **The flows from all lanes add up to no more than the lift carries.** That's proved, and so are
 these:
 
+- They add up to exactly the lesser of what the lift carries and what comes to the open entrances.
 - No entrance sends more people than come to it, and a closed one sends nobody.
-- When one merge's places are shared out, none goes empty while a lane wants it, and a lane that's
-  held back is at most one turn behind another.
-- At any moment of the rush that's shown, no more people have boarded than the lift had seats for.
+- The lanes form a tree, by which each open entrance reaches the lift once.
+- At every merge, and at the lift, a lane that's held back is at most one turn behind another.
 
-It's only tested that the right lanes are fed to each merge, and so that each entrance gets its
-right share.
+It's only tested that the merges are where the ways join on the snow.
 
 **A lane that's too narrow for skis, or never reaches a gate, adds no capacity.** It's proved that
-every lane that's counted lies along an unbroken way from an entrance to a gate, whose points are at
-most 25 cm apart across and down, and each at least 50 cm from every fence and from the station's
-wall. A search proposes the ways, and the proved check refuses any that fail.
+every lane that's counted lies along a *way*, and that an entrance is open whenever it has one. A way
+goes in at the middle of an entrance and ends in a gate, in steps between neighboring points of a
+25 cm lattice on the site. Each point is at least 50 cm from every fence and from the station's
+wall, and each after the first is 18 cm from every entrance. The distances are proved to be measured
+exactly, and the wall to be just where the station has no gate.
+
+That says nothing of a gap that the lattice misses. Tests show that a straight lane of 1.25 m is
+open at a range of slants. It's also only tested, against a plain flood, whether a closed lane is
+called too narrow or shut, and whether a gap in the fences is reported. That the way which is chosen
+is the easiest has only a few examples.
+
+**Everyone who's counted stands on the site, on their own lane's side of every fence.** It's proved
+that their middle is on the site, and that a straight line of up to 3 m joins it to their lane's
+path without touching a fence. It's proved that their skis have been checked against the site's
+edges, and only tested that those are the skis which are drawn.
 
 **Nobody is counted with their skis through a fence, through the wall, or on someone else's.** It's
 proved that every spot in a lane has been checked against every fence, the wall and every other
-spot, even in other lanes. The geometry of those checks is only tested, and so is finding the wall
-between the gates. So is that a good lane is found, that its spots lie in it, and that there are as
-many as there should be. For a lane along the wall, tests compare that with the same lane fenced on
-both sides, and allow one person either way.
+spot, even in other lanes. That those checks measure the gap between two lines rightly is only
+tested.
 
-**A post that two fences share is counted once.** It's proved that no post or net is listed twice,
-that both ends of every fence have a post, and that the list of fences adds up to the totals. It's
-only tested that fences which cross, overlap or meet in a T get a post in the same place, and that
-no net has to stretch too far.
+Lanes that held nobody would keep both of those rules, so how many a lane holds is only tested. For
+a lane along the wall, tests compare that with the same lane fenced on both sides, and allow one
+person either way.
+
+**A post that two fences share is counted once.** These are proved:
+
+- The posts are just those that the fences need, at their joints and between one joint and the next.
+  No post or net is listed twice, and the list of fences adds up to the totals.
+- Fences that cross, or meet at a corner or in a T, both have their post at the same one point. A
+  crossing is rounded to the nearest centimeter.
+- Fences that overlap along one line have the same posts all through the overlap.
+
+It's only tested that there are enough posts between the joints, and no more, and that the nets
+cover each piece of fence once.
+
+**In the rush, nobody is lost or boards twice, and no lane has more people in it than it holds.**
+That's proved after every seat, for both the waits and the playback, and so are these:
+
+- Everyone who's due at an open entrance has come, and is in just one line or has had just one seat.
+- No seat goes empty while anyone waits, and the rush is over only when everyone has boarded.
+- A line spills onto the slope only when every lane from its entrance to the gate is full.
+- At any moment that's shown, no more people have boarded than the lift had seats for.
+
+It's only tested that nobody boards before they're due or jumps their line, that the rush's lanes
+take turns, and that a long rush settles to the hourly flows. So are the waits and spills that are
+read off it, against answers worked out by hand and, for one lane, against a plain line.
 
 It's proved that the limits which the number fields name are those of a plan. That each field names
-its own is only tested.
+its own is only tested, and so are the editing and all that the page draws and prints.
 
-The waits, the spills, the editing and all that the page draws and prints are only tested. The tests
-compare them with answers worked out by hand, check on generated layouts that nobody is lost or
-jumps their line, and check that a long rush settles to the hourly flows. The proofs are about calls
-that return, and don't rule out a panic.
+The proofs are about calls that return, and don't rule out a panic or a loop that never ends. That a
+plan's pieces are on its grid and its site is checked at run time, when a plan is made or opened.
 
 ## What it assumes
 
@@ -77,6 +106,8 @@ The owner has accepted the skier's size, the 1 m lane, gates that take turns, an
   skiers run along it, at up to 45°, with a fence across from it, and for 3 m beyond each end of
   that stretch. It's never both sides, and isn't one for a lane that only comes up to it.
 - Nobody stands in the station or has a ski in its wall, though their tips may reach into a gate.
+- Nobody is counted with a ski over the left, right or bottom edge of the site. An edge isn't a
+  fence, though: it's no side of a lane, and a way needs no room from it.
 - Skiers start from the middle of their entrance, and all take the one easiest way to a gate, which
   is short and roomy. Where a lane forks, the other branch holds nobody. They never cross another
   entrance.
@@ -94,13 +125,13 @@ The owner has accepted the skier's size, the 1 m lane, gates that take turns, an
 
 ## The code
 
-It's all in site/src, with each file's tests beside it.
+It's all in site/src, with each file's tests beside it, and the longer lemmas in site/src/proofs.
 
 | For | Files |
 |-|-|
 | The plan | geometry, vector, layout, plan, examples |
 | Posts and nets | materials |
-| Lanes and capacity | terrain, routes, merges, center_line, sides, spots, maze |
+| Lanes and capacity | ways, terrain, frontier, routes, merges, center_line, sides, spots, maze |
 | Flows and waits | turns, flows, queues, rush, forecast, crowd, report, wording |
 | Editing | targets, tools, frame, limits |
 | State | desk, hand, playback, commands, plan_files |
