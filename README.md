@@ -119,6 +119,7 @@ The owner has accepted the skier's size, the 1 m lane, gates that take turns, an
 - The wait that's shown is the longest of the rush, from joining the line to getting a seat. An
   hourly flow is the one that the lanes settle to once they've filled.
 - A net closes one bay between two posts, and bays are evenly spaced between a fence's joints.
+  Fences that run between the same two posts share that net, even if they aren't quite in line.
   Gates and entrances take no posts of their own.
 - Things stand on a 50 cm grid, on a site of up to 48 m each way, with up to 300 fences, 12 gates
   and 6 entrances. On the slope, only the nearest part of a large crowd is drawn, but all are counted.

@@ -73,10 +73,33 @@ fn covered(fences: [Segment]) -> F64 {
   total
 }
 
+// How many lines a net stands on. It's one, unless fences that part very slowly have the same
+// posts.
+fn lines_through(net: Segment, fences: [Segment], net_length: NetLength) -> Int {
+  var spans = List<Point>()
+  for fence in fences {
+    if spans.any(span => span.cross(fence.span()) == 0) { continue }
+    if nets_between(posts_along(fence, fences, net_length)).has(net) { spans.push(fence.span()) }
+  }
+
+  spans.size
+}
+
+test "fences that part very slowly share a net where they have the same two posts" {
+  fences = [line(4, 6, 1, 4), line(5, 1, 2, 5), line(2, 5, 6, 0)]
+  needed = needed_for(fences, 1000)
+  expect needed.posts.size == 6 and needed.nets.size == 5
+  expect needed.nets.filter(net => lines_through(net, fences, 1000) == 2)
+    == [line(2, 5, 2.17, 4.78)]
+}
+
 test "the nets cover the fences just once" (sketches: List<Sketch>, net_length: NetLength) {
+  set_time_limit(120s)
   fences = fences_of(sketches[..min(sketches.size, 12)])
   var total = 0.0
-  for net in needed_for(fences, net_length).nets { total += net.length() }
+  for net in needed_for(fences, net_length).nets {
+    total += net.length() * F64(lines_through(net, fences, net_length))
+  }
 
   // Rounding bends a fence a little at each post.
   expect (total - covered(fences)).abs() < 20.0
