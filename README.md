@@ -112,7 +112,8 @@ The owner has accepted the skier's size, the 1 m lane, gates that take turns, an
   is short and roomy. Where a lane forks, the other branch holds nobody. They never cross another
   entrance.
 - Lanes take turns one person at a time, however wide they are, and gates take turns at the lift.
-  Joins that are less than about 2 m apart are one merge.
+  Lanes that come to the same gate merge there at the latest, and share its turn. To give each a
+  turn of its own, give each a gate. Joins that are less than about 2 m apart are one merge.
 - People come at an even pace for the whole rush, and then stop coming. They don't change lanes or
   give up, every seat can be filled, and walking takes no time. Those who'd come to a closed
   entrance are left out, and the page says so.

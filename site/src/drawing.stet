@@ -97,10 +97,14 @@ pub view Merges(maze: Maze) {
   for index, lane in maze.lanes key index {
     if not lane.starts_at_merge() { continue }
     center_line = CenterLine(lane.path)
-    <g
-      class="merge"
-      transform={placed(Vector.of(lane.back()), center_line.heading_at(center_line.length()))}
-    >
+
+    // A merge that's right in a gate has no lane ahead of it to point along.
+    heading = if lane.path.size == 1 {
+      Vector { x: 0.0, y: -1.0 }
+    } else {
+      center_line.heading_at(center_line.length())
+    }
+    <g class="merge" transform={placed(Vector.of(lane.back()), heading)}>
       <circle r={marker_radius}/>
       <path d="M -22 -17 Q -8 0 4 0 H 22 M -22 17 Q -8 0 4 0 M 10 -12 L 22 0 L 10 12"/>
     </g>

@@ -23,6 +23,11 @@ test "two lanes that come to one gate share its turns" with test_tabs {
   ]
 }
 
+test "a merge that's right in a gate is drawn there, and points into it" with test_tabs {
+  tab = open_layout(shared_gate(0))
+  expect tab.attribute(css(".merge"), "transform") == "translate(500 0) rotate(-90)"
+}
+
 // These are in half meters.
 type Width = Int where 2 <= it <= 6
 type Tip = Int where 0 <= it <= 10

@@ -91,17 +91,21 @@ pub fn survey(layout: Layout) -> Maze {
 
   terrain = Terrain(layout)
   found = layout.entrances.map(entrance => routes.route_from(layout, terrain, entrance.line))
-  lanes = lanes_along(open_ways(found), layout.fences, layout.station_walls(), layout.far_corner())
+  ways = open_ways(found, layout.gates)
+  lanes = lanes_along(ways, layout.fences, layout.station_walls(), layout.far_corner())
   Maze { routes: found, lanes, shortcut: terrain.shortcut() }
 }
 
-fn open_ways(found: [Route]) -> List<Way> {
+fn open_ways(found: [Route], gates: [Segment]) -> List<Way> {
   claim result.size == found.size
   claim every entrance, route in found {
     result[entrance].points == if route is :open(points) { points.reversed() } else { [] }
   }
 
-  found.map(route => Way { points: if route is :open(way) { way.reversed() } else { [] } })
+  found.map(route => {
+    points: List<Point> = if route is :open(way) { way.reversed() } else { [] }
+    Way { gate: gates.find_where(gate => points.first() is some(end) and gate.has(end)), points }
+  })
 }
 
 spec fn runs_along(lane: Lane, ways: [Way]) -> Bool {

@@ -5,11 +5,12 @@ import ./geometry { Point }
 const least_steps_between = 8
 
 // The way from one entrance, with its points in order from the gate backward. It has none if the
-// entrance is closed.
-pub data Way { points: List<Point> }
+// entrance is closed. `gate` is which of the layout's gates it ends in.
+pub data Way { points: List<Point>, gate: Int? = none }
 
-// `ways` all run together from their point `from` to their point `to`. `into` is the stretch that
-// this one feeds, which comes earlier in the list, and is none at a gate.
+// `ways` all run together from their point `from` to their point `to`. A gate counts as one point,
+// so ways that come to it side by side merge there. `into` is the stretch that this one feeds,
+// which comes earlier in the list, and is none at a gate.
 pub data Stretch { ways: List<Size>, from: Size, to: Size, into: Size? }
 
 // The ways of all the stretches that feed a stretch, or that end at a gate if `into` is none.
@@ -148,5 +149,6 @@ fn last_shared(ways: [Way], branch: [Size], start: Size) -> Size {
 }
 
 fn meet_at(a: Way, b: Way, at: Size) -> Bool {
+  if at == 0 { return a.gate == b.gate }
   a.points.get(at) is some(point) and b.points.get(at) == point
 }
