@@ -100,8 +100,9 @@ The owner has accepted the skier's size, the 1 m lane, gates that take turns, an
 
 - A person on skis takes 1.8 m by 75 cm, and a lane has to be 1 m wide. On a slant it may need about
   25 cm more, since ways are searched on a lattice.
-- People only count as in a lane where it has a side within 3 m to their left and their right. So
-  open snow holds nobody, and nor does a pen that's over 6 m wide.
+- People only count as in a lane where it has a side within 3 m to their left and their right. A
+  side may have an opening in it, but a fence that's all ahead of their skis, or all behind, isn't
+  one. So open snow holds nobody, and nor does the middle of a pen that's over 6 m wide.
 - A side is a fence, or the station's wall, which takes no posts or nets. The wall is a side where
   skiers run along it, at up to 45°, with a fence across from it, and for 3 m beyond each end of
   that stretch. It's never both sides, and isn't one for a lane that only comes up to it.

@@ -94,10 +94,12 @@ test "nobody is in the wall, in a lane or on the slope" (sketches: List<Sketch>,
 }
 
 test "a lane that rounds the corner of the station keeps out of its wall, and on the site" {
-  layout =
-    site([line(1.5, 3, 3, 1.5), line(0, 4.5, 0, 3)], [line(3, 1, 1, 1)], gate: line(1.5, 0, 3, 0))
+  // If the fence on the left ends 3 m from the station, the corner is open snow.
+  (fence_ends, holds) = each((3.0, 0), (1.0, 2))
+  fences = [line(1.5, 3, 3, 1.5), line(0, 4.5, 0, fence_ends)]
+  layout = site(fences, [line(3, 1, 1, 1)], gate: line(1.5, 0, 3, 0))
   standing = survey(layout).lanes[0].spots
-  expect standing.size == 3
+  expect standing.size == holds
   expect standing.filter(spot => is_in_wall(layout, spot) or is_off_site(layout, spot)) == []
 }
 

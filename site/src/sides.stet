@@ -5,31 +5,39 @@ import ./layout { along_station }
 import ./terrain { reach, step }
 import ./vector { Vector }
 
+// A fence that comes this far along someone's skis, from their middle, is beside them.
+const alongside = 60.0
+
 // How far it is across a lane at its middle, or none if it's open on a side there. The wall can
 // stand in for one missing fence, and makes no difference where there are two.
 pub fn width_at(middle: Vector, heading: Vector, fences: [Segment], wall_sides: [Segment]) -> F64? {
   var near = in_reach(middle, fences)
-  match closed_sides(near, heading) {
+  match closed_sides(middle, heading, near) {
     0 => return none
     1 => {
       near.extend(in_reach(middle, wall_sides))
-      if closed_sides(near, heading) < 2 { return none }
+      if closed_sides(middle, heading, near) < 2 { return none }
     }
     else => {}
   }
 
-  2.0 * try near.map(way => way.length()).min()
+  2.0 * try near.map(barrier => middle.way_to(barrier).length()).min()
 }
 
-// The shortest way to each barrier that's close enough to be a side.
-fn in_reach(middle: Vector, barriers: [Segment]) -> List<Vector> {
-  barriers.map(barrier => middle.way_to(barrier)).filter(way => way.length() <= F64(reach))
+// The barriers that are close enough to be a side.
+fn in_reach(middle: Vector, barriers: [Segment]) -> List<Segment> {
+  barriers.filter(barrier => middle.way_to(barrier).length() <= F64(reach))
 }
 
-fn closed_sides(near: [Vector], heading: Vector) -> Int {
-  [heading.left(), heading.left().times(-1.0)].count(
-    side => near.any(way => way.unit().dot(side) > 0.3)
-  )
+// A side may have an opening in it, as where another lane joins. But if its barriers are all ahead
+// of someone, or all behind, that's the end of a lane, and they're on the open snow beyond it.
+fn closed_sides(middle: Vector, heading: Vector, near: [Segment]) -> Int {
+  [heading.left(), heading.left().times(-1.0)].count(side => {
+    on_side = near.filter(barrier => middle.way_to(barrier).unit().dot(side) > 0.3)
+    ends = on_side.flat_map(barrier => [barrier.from, barrier.to])
+    ahead = ends.map(end => Vector.of(end).minus(middle).dot(heading))
+    ahead.any(it => it <= alongside) and ahead.any(it => it >= -alongside)
+  })
 }
 
 // The stretches of the walls that a path runs along, with a fence across from them. Each goes on a
@@ -43,7 +51,7 @@ pub fn walls_beside(path: [Point], fences: [Segment], walls: [Segment]) -> List<
     if middle.y > F64(reach) { continue }
     heading = center_line.heading_at(F64(distance))
     if heading.x.abs() >= heading.y.abs()
-        and closed_sides(in_reach(middle, fences), heading) < 2
+        and closed_sides(middle, heading, in_reach(middle, fences)) < 2
         and is_between_station_and_fence(middle.rounded(), fences) {
       passed.push(middle.rounded().x)
     }

@@ -40,6 +40,7 @@ test "everyone who's counted has their skis between the fences of the lane" (lan
     expect spot.line.from.y >= at(0, front).y and spot.line.to.y <= at(0, back).y
   }
 
-  // And the lane itself is full, at 1.8 m by 75 cm each.
+  // And the lane itself is full, at 1.8 m by 75 cm each, unless skiers can go round it.
+  if not lane.has_wings and lane.ahead > 0 and lane.behind > 0 { return }
   expect standing.size >= (lane.length + 1) * 50 / 180 * (lane.width * 50 / 75)
 }
