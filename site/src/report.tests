@@ -20,6 +20,12 @@ test "the verdict blames the merges only when they're the cause" {
   expect verdict_on(comb(0, 0, 0)) == "Nobody reaches the lift yet."
 }
 
+test "the merges aren't blamed for a crowd that gets all the seats that the others leave" {
+  // C gets 2,200 of the 2,400 seats, as it would at any merge.
+  expect verdict_on(comb(100, 100, 4000))
+    == "C waits up to 22 min 30 s, and A only 3 s. More people come to C than its turns let through."
+}
+
 test "each fault is named" {
   expect problems_in(comb(0, 0, 0)) == []
   expect problems_in(straight_lane(0.5, 9))
