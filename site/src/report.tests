@@ -1,6 +1,8 @@
+import ./examples { Example }
 import ./helpers { comb, line, straight_lane, with_fences }
-import ./layout { Layout }
+import ./layout { Arrivals, Layout }
 import ./maze { survey }
+import ./plan { LiftRate }
 
 fn verdict_on(layout: Layout) -> Text {
   (plan, maze) = (Plan { layout }, survey(layout))
@@ -24,6 +26,35 @@ test "the merges aren't blamed for a crowd that gets all the seats that the othe
   // C gets 2,200 of the 2,400 seats, as it would at any merge.
   expect verdict_on(comb(100, 100, 4000))
     == "C waits up to 22 min 30 s, and A only 3 s. More people come to C than its turns let through."
+}
+
+fn readings_for(example: Example, crowds: [Arrivals], lift_rate: LiftRate) -> List<Reading> {
+  var plan = Plan { ..example.plan(), lift_rate }
+  for index, arrivals in crowds { plan.layout.entrances[index].arrivals = arrivals }
+  maze = survey(plan.layout)
+  readings(plan, maze, Forecast(plan, maze))
+}
+
+test "the reason that's given for a wait is true" (crowds: [Arrivals; 3], lift_rate: LiftRate) {
+  set_time_limit(120s)
+  found = readings_for(:side_entry, crowds, lift_rate)
+  at_one_merge = readings_for(:three_abreast, crowds, lift_rate)
+  said = verdict(found)
+  for index, reading in found {
+    letter = reading.entrance.sign.letter
+    if said.contains("Taking turns gives {letter}") {
+      expect reading.flow < at_one_merge[index].flow
+    }
+
+    if said.contains("More people come to {letter}") { expect reading.flow < crowds[index] }
+
+    // Where the merges do cost it seats, and favor A, they get the blame.
+    if said.starts_with("{letter} waits")
+        and said.contains("and A only")
+        and reading.flow + 1 < at_one_merge[index].flow {
+      expect said.contains("Taking turns gives {letter}")
+    }
+  }
 }
 
 test "each fault is named" {
