@@ -7,28 +7,33 @@ import ./layout { Entrance }
 import ./maze { Maze }
 import ./plan { Plan }
 import ./routes { Route }
+import ./turns
 import ./wording { duration, place }
 
 // A wait that's shorter than this isn't worth explaining, in milliseconds.
 const short_wait = 30_000
 
+// `fair_flow` is what the flow would be if all the entrances took turns at a single merge.
 pub data Reading {
   entrance: Entrance,
   route: Route,
   merges: Int,
   one_turn_in: Int,
   flow: Int,
+  fair_flow: Int,
   outlook: Outlook,
 }
 
 pub fn readings(plan: Plan, maze: Maze, forecast: Forecast) -> List<Reading> {
   hourly = flows.hourly(plan, maze)
+  fair = turns.share(plan.lift_rate, flows.demand(plan, maze))
   List.filled_by(maze.routes.size, index => Reading {
     entrance: plan.layout.entrances[index],
     route: maze.routes[index],
     merges: maze.lanes_from(index).count(lane => maze.lanes[lane].starts_at_merge()),
     one_turn_in: flows.one_turn_in(maze, index),
     flow: hourly[index],
+    fair_flow: fair[index],
     outlook: forecast.outlooks[index],
   })
 }
@@ -55,13 +60,19 @@ fn who_waits(readings: [Reading]) -> Text {
     return "The waits are about even, at up to {duration(worst.wait())}."
   }
 
-  reason = if worst.one_turn_in > best.one_turn_in {
+  waits = "{slow} waits up to {duration(worst.wait())}, and {fast} only {duration(best.wait())}."
+
+  // On a slow lift, people who come together may wait though there are seats for them all.
+  if worst.flow == worst.entrance.arrivals { return waits }
+
+  // One seat an hour can be lost just to rounding.
+  reason = if worst.one_turn_in > best.one_turn_in and worst.flow + 1 < worst.fair_flow {
     "Taking turns gives {slow} 1 seat in {worst.one_turn_in}, and {fast} 1 in {best.one_turn_in}."
   } else {
     "More people come to {slow} than its turns let through."
   }
 
-  "{slow} waits up to {duration(worst.wait())}, and {fast} only {duration(best.wait())}. {reason}"
+  "{waits} {reason}"
 }
 
 // What has to be mended before the plan works.

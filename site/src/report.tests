@@ -28,6 +28,11 @@ test "the merges aren't blamed for a crowd that gets all the seats that the othe
     == "C waits up to 22 min 30 s, and A only 3 s. More people come to C than its turns let through."
 }
 
+test "no reason is given where every crowd has seats enough" {
+  expect verdict(readings_for(:side_entry, [40, 40, 40], 300))
+    == "C waits up to 30 s, and A only 6 s."
+}
+
 fn readings_for(example: Example, crowds: [Arrivals], lift_rate: LiftRate) -> List<Reading> {
   var plan = Plan { ..example.plan(), lift_rate }
   for index, arrivals in crowds { plan.layout.entrances[index].arrivals = arrivals }
