@@ -26,6 +26,12 @@ test "a narrow gate closes a wide lane" {
   expect route(Layout { ..straight_lane(2, 9), gates: [line(4.5, 0, 5, 0)] }) is :too_narrow(_, _)
 }
 
+test "a gate of 50 cm is too narrow even in the station's corner" {
+  fences = [line(0, 2, 0, 9), line(2, 0, 2, 9)]
+  layout = Layout { ..straight_lane(2, 9, x: 0), fences, gates: [line(0, 0, 0.5, 0)] }
+  expect route(layout) is :too_narrow(_, _)
+}
+
 test "a lane that's fenced off, or has no gate, leads nowhere" {
   lane = straight_lane(2, 9)
   expect route(with_fences(lane, [line(4, 3, 6, 5)])) is :no_gate
