@@ -119,8 +119,10 @@ pub fn Layout.station_walls(self) -> List<Segment> {
     wall.from.y == 0 and wall.to.y == 0 and wall.from.x < wall.to.x
   }
 
-  // The front is all gate or wall, and no wall reaches into a gate.
-  claim every x in 0..=@width * 100 { is_within_one(@gates, x) or is_within_one(result, x) }
+  // The front is all gate or wall, to just past its corners, so a gate has a post at both ends.
+  claim every x in -1..=@width * 100 + 1 { is_within_one(@gates, x) or is_within_one(result, x) }
+
+  // No wall reaches into a gate.
   claim every wall in result {
     every gate in @gates {
       wall.to.x <= min(gate.from.x, gate.to.x) or wall.from.x >= max(gate.from.x, gate.to.x)

@@ -1,5 +1,5 @@
 import ./helpers { Sketch, at, line, scattered, straight_lane, with_fences }
-import ./layout { Entrance }
+import ./layout { Entrance, along_station }
 
 fn route(layout: Layout) -> Route {
   route_from(layout, Terrain(layout), layout.entrances[0].line)
@@ -30,6 +30,17 @@ test "a gate of 50 cm is too narrow even in the station's corner" {
   fences = [line(0, 2, 0, 9), line(2, 0, 2, 9)]
   layout = Layout { ..straight_lane(2, 9, x: 0), fences, gates: [line(0, 0, 0.5, 0)] }
   expect route(layout) is :too_narrow(_, _)
+}
+
+test "a gate can be used just when it's a meter wide, wherever it is" {
+  entrances = [Entrance { sign: :a, line: line(4, 5, 6, 5) }]
+  for left in 0..20 {
+    for right in left + 1..=min(left + 3, 20) {
+      gates = [along_station(left * 50, right * 50)]
+      found = route(Layout { width: 10, depth: 10, gates, entrances })
+      expect (found is :open(_)) == (right - left >= 2)
+    }
+  }
 }
 
 test "a lane that's fenced off, or has no gate, leads nowhere" {
