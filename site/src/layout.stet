@@ -113,7 +113,8 @@ pub fn Layout.ends(self) -> List<Point> {
   Set.of(@lines().flat_map(line => [line.from, line.to])).keys()
 }
 
-// The stretches of the station's front that have no gate. Nobody can ski through them.
+// The stretches of the station's front that have no gate. Nobody can ski through them. The front
+// goes on for one step of the grid past each edge of the site.
 pub fn Layout.station_walls(self) -> List<Segment> {
   claim every wall in result {
     wall.from.y == 0 and wall.to.y == 0 and wall.from.x < wall.to.x
@@ -130,11 +131,11 @@ pub fn Layout.station_walls(self) -> List<Segment> {
   }
 
   gates = @gates.sorted_by(gate => min(gate.from.x, gate.to.x))
-  var walls = List<Segment>(), x = 0
+  var walls = List<Segment>(), x = -grid
   for done, gate in gates {
-    invariant x >= 0 and every passed in gates[..done] { max(passed.from.x, passed.to.x) <= x }
+    invariant x >= -grid and every passed in gates[..done] { max(passed.from.x, passed.to.x) <= x }
 
-    invariant x == 0 or every passed in 0..=x {
+    invariant x == -grid or every passed in -grid..=x {
       is_within_one(@gates, passed) or is_within_one(walls, passed)
     }
 
@@ -143,7 +144,8 @@ pub fn Layout.station_walls(self) -> List<Segment> {
     x = max(x, max(gate.from.x, gate.to.x))
   }
 
-  if x < @far_corner().x { walls.push(along_station(x, @far_corner().x)) }
+  ends_at = @far_corner().x + grid
+  if x < ends_at { walls.push(along_station(x, ends_at)) }
   walls
 }
 

@@ -22,7 +22,7 @@ test "no two entrances have the same sign" {
 
 test "the station is a wall wherever it has no gate" {
   layout = Layout { width: 10, gates: [line(8, 0, 6, 0), line(0, 0, 2, 0), line(6.5, 0, 7, 0)] }
-  expect layout.station_walls() == [line(2, 0, 6, 0), line(8, 0, 10, 0)]
+  expect layout.station_walls() == [line(-0.5, 0, 0, 0), line(2, 0, 6, 0), line(8, 0, 10.5, 0)]
 }
 
 test "an end that two lines share is listed once" {
