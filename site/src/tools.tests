@@ -1,3 +1,4 @@
+import ./examples { Example }
 import ./helpers { line, run_of, site, straight_lane, with_fences }
 import ./maze { survey }
 
@@ -43,6 +44,12 @@ test "an entrance faces its gate, whichever way it's drawn" {
     expect after(Layout { ..lane, entrances: [] }, :entrance, stroke) == lane
     expect after(Layout {}, :entrance, stroke).entrances == lane.entrances
   }
+}
+
+test "an entrance faces into its lane, though a lane that's still open next door is shorter" {
+  whole = Example.side_entry.plan().layout
+  added = after(Layout { ..whole, entrances: [] }, :entrance, click(14.5, 14))
+  expect added.entrances[0].line == whole.entrances[1].line
 }
 
 test "a merge with a gate and two entrances is a working maze" {
