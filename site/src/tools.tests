@@ -52,6 +52,33 @@ test "an entrance faces into its lane, though a lane that's still open next door
   expect added.entrances[0].line == whole.entrances[1].line
 }
 
+// These are in half meters.
+type Width = Int where 2 <= it <= 6
+type Stretch = Int where 0 <= it <= 6
+
+// A short lane, and `apart` to its right a long one, which goes out to the right and back. The long
+// one's entrance is drawn `inside` its end.
+data Neighbors { width: Width, apart: Stretch, inside: Stretch, is_drawn_backward: Bool }
+
+test "an entrance faces into its lane, whatever is beside it" (lanes: Neighbors) {
+  set_time_limit(120s)
+  (left, y) = (4.0 + F64(lanes.apart) / 2.0, 14.0 - F64(lanes.inside) / 2.0)
+  (width, right) = (F64(lanes.width) / 2.0, left + F64(lanes.width) / 2.0)
+  fences = [line(2, 0, 2, 14), line(4, 0, 4, 14), line(left, 0, left, 14), line(left, 6, 20, 6)]
+    + run_of([
+      (right, 0),
+      (right, 4),
+      (22, 4),
+      (22, 6.0 + width),
+      (right, 6.0 + width),
+      (right, 14),
+    ])
+  layout = Layout { fences, gates: [line(2, 0, 4, 0), line(left, 0, right, 0)] }
+  inward = line(left, y, right, y)
+  stroke = if lanes.is_drawn_backward { inward.reversed() } else { inward }
+  expect after(layout, :entrance, stroke).entrances[0].line == inward
+}
+
 test "a merge with a gate and two entrances is a working maze" {
   var layout = after(Layout {}, :merge, click(10, 4))
   layout = after(layout, :gate, click(10, 0))
