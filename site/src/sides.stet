@@ -24,6 +24,17 @@ pub fn width_at(middle: Vector, heading: Vector, fences: [Segment], wall_sides: 
   2.0 * try near.map(barrier => middle.way_to(barrier).length()).min()
 }
 
+// Whether a way is anywhere without a side to its left or its right.
+pub fn crosses_open_snow(way: [Point], fences: [Segment], walls: [Segment]) -> Bool {
+  center_line = CenterLine(way)
+  for distance in 0..=center_line.length().to_int_clamped() by step {
+    (middle, heading) = (center_line.point_at(F64(distance)), center_line.heading_at(F64(distance)))
+    if width_at(middle, heading, fences, walls) is none { return true }
+  }
+
+  false
+}
+
 // The barriers that are close enough to be a side.
 fn in_reach(middle: Vector, barriers: [Segment]) -> List<Segment> {
   barriers.filter(barrier => middle.way_to(barrier).length() <= F64(reach))

@@ -2,6 +2,7 @@
 import ./geometry { Point, Segment }
 import ./layout { Entrance, Layout, Piece, along_station, grid }
 import ./routes
+import ./sides { crosses_open_snow }
 import ./targets { Edit, Target }
 import ./terrain { Terrain, reach }
 
@@ -98,13 +99,14 @@ fn add_entrance(layout: Layout, line: Segment) -> Edit? {
   Edit { layout: added.with_line(piece, facing_in(added, line)), selected: :piece(piece) }
 }
 
-// An entrance faces the shorter way to a gate, or the station if it has no way yet.
+// An entrance faces the shorter way to a gate, or the station if it has no way yet. But a way
+// that's fenced all along comes first, since the shorter one may go out and round to another lane.
 fn facing_in(layout: Layout, line: Segment) -> Segment {
-  terrain = Terrain(layout)
+  (terrain, walls) = (Terrain(layout), layout.station_walls())
   best = [line, line.reversed()].min_by(choice => match routes.route_from(layout, terrain, choice) {
-    :open(way) => (0, Int(way.size))
-    :too_narrow(way, _) => (1, Int(way.size))
-    :no_gate => (2, choice.left().y)
+    :open(way) => (crosses_open_snow(way, layout.fences, walls), 0, Int(way.size))
+    :too_narrow(way, _) => (crosses_open_snow(way, layout.fences, walls), 1, Int(way.size))
+    :no_gate => (true, 2, choice.left().y)
   })
 
   best else line

@@ -47,9 +47,21 @@ test "an entrance faces its gate, whichever way it's drawn" {
 }
 
 test "an entrance faces into its lane, though a lane that's still open next door is shorter" {
-  whole = Example.side_entry.plan().layout
-  added = after(Layout { ..whole, entrances: [] }, :entrance, click(14.5, 14))
-  expect added.entrances[0].line == whole.entrances[1].line
+  whole = each(Example.side_entry, Example.three_abreast, Example.ski_school).plan().layout
+  for entrance in whole.entrances {
+    added = after(
+      Layout { ..whole, entrances: [] },
+      :entrance,
+      click(F64(entrance.line.from.x) / 100.0 + 0.5, 14),
+    )
+    expect added.entrances[0].line == entrance.line
+  }
+}
+
+test "an entrance faces into a wide pen, though the lane next door is better fenced" {
+  fences = [line(2, 0, 2, 14), line(4, 0, 4, 14)] + run_of([(14, 0), (14, 14), (6, 14)])
+  layout = Layout { fences, gates: [line(2, 0, 4, 0), line(8, 0, 10, 0)] }
+  expect after(layout, :entrance, line(6, 14, 4, 14)).entrances[0].line == line(4, 14, 6, 14)
 }
 
 // These are in half meters.
