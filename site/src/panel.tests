@@ -101,18 +101,26 @@ test "a slide of the crowd is one step to undo" {
   expect tab.value("Arrivals an hour at A") == "2400" and tab.is_disabled("Redo")
 }
 
-test "the crowd that's shown is the one that's saved, after a slide that comes back" {
+test "the crowd that's shown is the one that's saved, wherever a slide ends" {
+  set_time_limit(120s)
+
   // The slider moves in fifties, so it starts at 950 for a crowd of 925.
-  tab = open_layout(comb(925, 0, 0))
+  (crowd, (across, down, shown)) =
+    (each(925, 950), each((0.0, 0.0, 950), (0.0, 80.0, 950), (-200.0, 0.0, 0)))
+  tab = open_layout(comb(crowd, 0, 0))
   box = tab.bounding_box("Crowd at A")
   (x, y) = (8.0 + (box.width - 16.0) * 950.0 / 4000.0, box.height / 2.0)
   tab.point_at("Crowd at A", x, y)
   tab.pointer_down()
   tab.point_at("Crowd at A", x + 30.0, y)
-  tab.point_at("Crowd at A", x, y)
+  tab.point_at("Crowd at A", x + across, y + down)
   tab.pointer_up()
-  expect tab.value("Arrivals an hour at A") == "950"
-  expect saved_plan(tab).layout.entrances[0].arrivals == 950
+  expect tab.value("Arrivals an hour at A") == "{shown}"
+  expect saved_plan(tab).layout.entrances[0].arrivals == shown
+
+  // It's one step to undo, or none if nothing changed.
+  if shown != crowd { tab.click("Undo") }
+  expect tab.value("Arrivals an hour at A") == "{crowd}" and tab.is_disabled("Undo")
 }
 
 test "each bar is its wait's share of the longest" {
