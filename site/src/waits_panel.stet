@@ -68,6 +68,7 @@ view CrowdField(entrance: Entrance) {
   }
 
   <div class="crowd-field">
+    // A slide that ends where it began sends no change, so letting go saves what's shown too.
     <input
       type="range"
       aria-label="Crowd at {entrance.sign.letter}"
@@ -77,6 +78,7 @@ view CrowdField(entrance: Entrance) {
       value={entrance.arrivals}
       on.input={desk.preview(with_arrivals(value))}
       on.change={desk.save(with_arrivals(value))}
+      on.pointerup={desk.save(desk.plan)}
     />
     <NumberField
       label="Arrivals an hour at {entrance.sign.letter}"
