@@ -37,7 +37,7 @@ pub view Board() {
         <Skiers/>
         <drawing.Fences fences={desk.layout.fences} posts={desk.needed.posts}/>
         <drawing.Faults layout={desk.layout} maze={desk.maze}/>
-        <drawing.LaneLabels maze={desk.maze}/>
+        <drawing.LaneLabels layout={desk.layout} maze={desk.maze}/>
         <drawing.Merges maze={desk.maze}/>
         <drawing.Entrances entrances={desk.layout.entrances}/>
         <SpillTags/>
@@ -68,6 +68,6 @@ view Guides() {
       and hand.selected is some(:piece(piece))
       and desk.layout.line_of(piece) is some(line) {
     beside = Vector.of(line.middle()).plus(Vector.of(line.left()).unit().times(110.0))
-    <Tag class="measure" at={beside} text={meters(line.length())}/>
+    <Tag class="measure" layout={desk.layout} at={beside} text={meters(line.length())}/>
   }
 }

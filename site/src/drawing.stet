@@ -1,7 +1,7 @@
 // The layers of the measured plan, which the board and the printed sheet share. They draw in
 // centimeters.
 import ./center_line { CenterLine }
-import ./frame { placed, polyline, station_depth }
+import ./frame { Frame, placed, polyline, station_depth }
 import ./geometry { Point, Segment }
 import ./layout { Entrance, Layout }
 import ./maze { Lane, Maze }
@@ -116,7 +116,7 @@ pub view Faults(layout: Layout, maze: Maze) {
   if maze.shortcut is some(way) and not maze.routes.is_empty() {
     shortcut = CenterLine(through_gap(maze, way))
     <polyline class="fault" points={polyline(shortcut.points)}/>
-    <Tag class="alarm" at={shortcut.point_at(0.0)} text="Shortcut"/>
+    <Tag class="alarm" layout={layout} at={shortcut.point_at(0.0)} text="Shortcut"/>
   }
   for index, route in maze.routes key index {
     line = layout.entrances[index].line
@@ -128,9 +128,14 @@ pub view Faults(layout: Layout, maze: Maze) {
           points={polyline(CenterLine(way[..(way.find(pinch) else 0) + 1]).points)}
         />
         <circle class="pinch" cx={pinch.x} cy={pinch.y} r="70"/>
-        <Tag class="alarm" at={outside(line)} text="Too narrow"/>
+        <Tag class="alarm" layout={layout} at={outside(layout, line)} text="Too narrow"/>
       }
-      :no_gate => <Tag class="alarm" at={outside(line)} text="No way to a gate"/>
+      :no_gate => <Tag
+        class="alarm"
+        layout={layout}
+        at={outside(layout, line)}
+        text="No way to a gate"
+      />
     }
   }
 }
@@ -141,27 +146,34 @@ fn through_gap(maze: Maze, way: [Point]) -> List<Point> {
   way[max(joins_at - 24, 0)..joins_at + 1]
 }
 
-// A place for a tag, on the slope in front of an entrance.
-pub fn outside(entrance: Segment) -> Vector {
-  back = Vector.of(entrance.left()).unit().times(-1.0)
-  Vector.of(entrance.middle()).plus(Vector { x: back.x * 250.0, y: back.y * 95.0 })
+// A place for a tag, on the slope in front of an entrance. If that's too near the side of the site,
+// it's just above or below the entrance's sign.
+pub fn outside(layout: Layout, entrance: Segment) -> Vector {
+  (middle, back) = (Vector.of(entrance.middle()), Vector.of(entrance.left()).unit().times(-1.0))
+  in_front = middle.plus(Vector { x: back.x * 250.0, y: back.y * 95.0 })
+  if 150.0 <= in_front.x <= F64(layout.far_corner().x - 150) { return in_front }
+  middle.plus(Vector { x: 0.0, y: if back.y < 0.0 { -95.0 } else { 95.0 } })
 }
 
-pub view LaneLabels(maze: Maze) {
+pub view LaneLabels(layout: Layout, maze: Maze) {
   for index, lane in maze.lanes key index {
     center_line = CenterLine(lane.path)
     <Tag
       class="lane-tag"
+      layout={layout}
       at={center_line.point_at(center_line.length() / 2.0)}
       text="{lane.spots.size}"
     />
   }
 }
 
-// A few words on a rounded plate.
-pub view Tag(at: Vector, text: Str, ...g) {
+// A few words on a rounded plate, which moves in from the side of the drawing to stay in view.
+pub view Tag(layout: Layout, at: Vector, text: Str, ...g) {
   width = text.char_count() * 22 + 44
-  <g class="tag" transform="translate({at.x.to_fixed(0)} {at.y.to_fixed(0)})" ...>
+  frame = Frame.of(layout)
+  x = at.x.clamp(F64(frame.left + width / 2), F64(frame.left + frame.width - width / 2))
+
+  <g class="tag" transform="translate({x.to_fixed(0)} {at.y.to_fixed(0)})" ...>
     <rect x={-width / 2} y="-32" width={width} height="64" rx="32"/>
     <text>{text}</text>
   </g>

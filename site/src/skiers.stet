@@ -28,7 +28,8 @@ pub view SpillTags() {
     if people > 0 {
       <Tag
         class="alarm spill-tag"
-        at={drawing.outside(entrance.line)}
+        layout={desk.layout}
+        at={drawing.outside(desk.layout, entrance.line)}
         text="+{people.with_commas()}"
       />
     }

@@ -33,7 +33,7 @@ test "every tag is in view and clear of the signs, whichever way the entrances f
   tab = open_layout(each(layout, Layout { ..layout, gates: [] }))
   expect tab.count(css(".alarm")) >= 5
   expect_tags_in_view(tab)
-  for tag in tab.bounding_boxes(css(".spill-tag")) {
+  for tag in tab.bounding_boxes(css(".alarm")) {
     for sign in tab.bounding_boxes(css(".entrance text")) {
       expect tag.x > sign.x + sign.width
         or sign.x > tag.x + tag.width
