@@ -13,11 +13,29 @@ has only been tried in Chromium.
     stet prove          # proves the claims
     stet release        # writes the site to site/dist
 
+## Questions for the owner
+
+The brief doesn't settle these. Each says what the page does today.
+
+- **Should both branches of a fork hold people?** Only the easier one does, so a lane of 3 m by 9 m
+  holds 20, and 11 with a 5 m divider in its middle. Rows also narrow toward a gate that's off to one
+  side: a lane of 6 m by 9 m holds 40, and 24 with a 1.5 m gate in its corner.
+- **Is the site's edge a barrier?** It's open snow, so skiers pass through 50 cm between a fence and
+  the edge. Gaps are looked for from the edge, so none is reported on a site that's fenced all round.
+- **Should a 1 m lane take a slanting entrance?** With one at 45°, it's called too narrow.
+- **May Erase bend a fence?** A cut ends where the fence meets the grid, which keeps it straight. A
+  slanting fence may meet it only at its ends, and a short stroke then takes all of it, or nothing.
+- **Should a run of arrow keys be one drag?** Each press is a move of its own, so a fence or a post
+  picks up any post that it lands on. Shift prevents that for a fence, but not for a post.
+- **Should a replaced plan be kept?** After an example or a file replaces it, Undo brings it back only
+  until the page is reloaded. A saved plan that can't be read gives way to Side entry with no message.
+
 ## Using it
 
 - **Drag** a fence, a post, an entrance or a yellow merge. Every figure follows as you drag.
 - **Draw** fences, merges, entrances and gates with the tools. Erase cuts a gap in a fence. A lane
-  along the station needs only one fence, since the wall can be its other side.
+  along the station needs only one fence, since the wall can be its other side. A new entrance faces
+  into its lane where the page can tell which way that is, and Turn round reverses it.
 - **Set** each entrance's crowd under Waits, and the lift and the site under Lift and site. A
   field that refuses a number says which ones it takes, and the plan stays as it was.
 - **Play** the rush, or slide to any moment of it.
@@ -36,7 +54,8 @@ these:
 - The lanes form a tree, by which each open entrance reaches the lift once.
 - At every merge, and at the lift, a lane that's held back is at most one turn behind another.
 
-It's only tested that the merges are where the ways join on the snow.
+It's only tested that the merges are where the ways join on the snow, that lanes which share a gate
+share its turn, and that the reason which is given for a long wait is true.
 
 **A lane that's too narrow for skis, or never reaches a gate, adds no capacity.** It's proved that
 every lane that's counted lies along a *way*, and that an entrance is open whenever it has one. A way
@@ -46,7 +65,7 @@ wall, and each after the first is 18 cm from every entrance. The distances are p
 exactly, and the wall to be just where the station has no gate.
 
 That says nothing of a gap that the lattice misses. Tests show that a straight lane of 1.25 m is
-open at a range of slants. It's also only tested, against a plain flood, whether a closed lane is
+open at a range of slants, and that a gate has to be 1 m wide wherever it is. It's also only tested, against a plain flood, whether a closed lane is
 called too narrow or shut, and whether a gap in the fences is reported. That the way which is chosen
 is the easiest has only a few examples.
 
@@ -60,9 +79,9 @@ proved that every spot in a lane has been checked against every fence, the wall 
 spot, even in other lanes. That those checks measure the gap between two lines rightly is only
 tested.
 
-Lanes that held nobody would keep both of those rules, so how many a lane holds is only tested. For
-a lane along the wall, tests compare that with the same lane fenced on both sides, and allow one
-person either way.
+Both of those rules would be kept by lanes that held nobody, or by people counted on open snow. So
+how many a lane holds, and that they stand between its sides, are only tested. For a lane along the
+wall, tests compare the count with the same lane fenced on both sides, and allow one either way.
 
 **A post that two fences share is counted once.** These are proved:
 
@@ -110,8 +129,8 @@ The owner has accepted the skier's size, the 1 m lane, gates that take turns, an
 - Nobody is counted with a ski over the left, right or bottom edge of the site. An edge isn't a
   fence, though: it's no side of a lane, and a way needs no room from it.
 - Skiers start from the middle of their entrance, and all take the one easiest way to a gate, which
-  is short and roomy. Where a lane forks, the other branch holds nobody. They never cross another
-  entrance.
+  is short and roomy. Where a lane forks, the other branch holds nobody, and nor does a lane that's
+  easier to go round. They never cross another entrance.
 - Lanes take turns one person at a time, however wide they are, and gates take turns at the lift.
   Lanes that come to the same gate merge there at the latest, and share its turn. To give each a
   turn of its own, give each a gate. Joins that are less than about 2 m apart are one merge.
