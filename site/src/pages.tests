@@ -1,6 +1,7 @@
 // Steps that the page tests share.
 import json
-import test_tabs { BrowserTab, css, open_blank_tab }
+import test_tabs { BrowserTab, css, open_blank_tab, role }
+import ./examples { Example }
 import ./layout { Layout }
 import ./plan { Plan }
 
@@ -45,4 +46,14 @@ pub fn begin_drag(tab: BrowserTab, x1: F64, y1: F64, x2: F64, y2: F64) {
 pub fn drag(tab: BrowserTab, x1: F64, y1: F64, x2: F64, y2: F64) {
   begin_drag(tab, x1, y1, x2, y2)
   tab.pointer_up()
+}
+
+pub fn choose_example(tab: BrowserTab, example: Example) {
+  tab.click("Examples")
+  tab.click(role(:menuitem, example.title))
+}
+
+pub fn open_file(tab: BrowserTab, plan: Plan) {
+  tab.add_file("plan.json", "application/json", json.encode(plan).bytes)
+  tab.type(css("input[type=file]"), "plan.json")
 }
