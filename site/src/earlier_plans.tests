@@ -1,4 +1,5 @@
 // A plan that's replaced is kept, and can be brought back.
+import json
 import test_tabs { BrowserTab, css, open_tab }
 import ./examples { Example }
 import ./helpers { straight_lane }
@@ -51,4 +52,64 @@ test "the last five plans are offered" {
   for number in 2..=7 { open_file(tab, named("{number}")) }
   tab.reload()
   expect offered(tab) == ["6", "5", "4", "3", "2"]
+}
+
+type Few = Int where 0 <= it <= 6
+type Step = rename(Few) | example | file(Few) | bring_back(Few) | undo | reload | other_tab
+
+// The last five different plans of one's own among those that were replaced, latest first.
+fn last_five(replaced: [Plan]) -> List<Plan> {
+  var found = List<Plan>()
+  for plan in replaced.reversed() {
+    is_own = plan != Example.empty.plan()
+    if is_own and not found.has(plan) and found.size < 5 { found.push(plan) }
+  }
+
+  found
+}
+
+test "whatever is done in two tabs, the last five plans that were replaced can be brought back" (
+  steps: [Step; 12],
+) {
+  set_time_limit(120s)
+  first = open_plan(named("Monday"))
+  tabs = [first, open_tab("/")]
+  var replaced = List<Plan>(), in_use = 0
+  for step in steps {
+    tab = tabs[in_use]
+    before = saved_plan(tab)
+    match step {
+      :rename(number) => enter(tab, "Name of the plan", "{number}")
+      :example => choose_example(tab, :empty)
+      :file(number) => open_file(tab, named("{number}"))
+      :bring_back(position) => if last_five(replaced).get(position) is some(wanted) {
+        bring_back(tab, position)
+        expect saved_plan(tab) == wanted
+      }
+      :undo => if tab.is_enabled("Undo") { tab.click("Undo") }
+      :reload => tab.reload()
+      :other_tab => in_use = 1 - in_use
+    }
+
+    if step is :example | :file(_) | :bring_back(_) and saved_plan(tab) != before {
+      replaced.push(before)
+    }
+  }
+
+  for tab in tabs {
+    expect offered(tab) == last_five(replaced).map(plan => plan.title)
+  }
+}
+
+test "a plan that the browser can't keep is replaced only once it's been downloaded" {
+  tab = open_plan(named("Monday"))
+  tab.set_storage_full(true)
+  for _ in 0..2 {
+    choose_example(tab, :empty)
+    expect tab.value("Name of the plan") == "Monday" and saved_plan(tab) == named("Monday")
+  }
+
+  tab.click("Download and replace")
+  expect tab.downloads().map(file => json.try_decode<Plan>(file.text())) == [some(named("Monday"))]
+  expect tab.value("Name of the plan") == "Empty site"
 }
