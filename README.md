@@ -27,8 +27,6 @@ The brief doesn't settle these. Each says what the page does today.
   slanting fence may meet it only at its ends, and a short stroke then takes all of it, or nothing.
 - **Should a run of arrow keys be one drag?** Each press is a move of its own, so a fence or a post
   picks up any post that it lands on. Shift prevents that for a fence, but not for a post.
-- **Should a replaced plan be kept?** After an example or a file replaces it, Undo brings it back only
-  until the page is reloaded. A saved plan that can't be read gives way to Side entry with no message.
 
 ## Using it
 
@@ -43,6 +41,11 @@ The brief doesn't settle these. Each says what the page does today.
 
 Under Examples, compare Side entry with Three abreast, which have the same crowds. The plan is kept
 in your browser, and can be downloaded and opened again. `?` shows the help and the keys.
+
+When an example or a file replaces your plan, it's kept under **Earlier plans**, unless it's an
+unchanged example. That menu offers the latest five, also after a reload. Bringing one back replaces
+the present plan in the same way, and can be undone. A plan that's kept already moves to the top. If
+the browser can't keep your plan, it's replaced only if you choose to download it first.
 
 ## The rules that it keeps
 

@@ -1,5 +1,6 @@
 // A plan that's replaced is kept, and can be brought back.
 import json
+import random
 import test_tabs { BrowserTab, css, open_tab }
 import ./examples { Example }
 import ./helpers { straight_lane }
@@ -54,8 +55,7 @@ test "the last five plans are offered" {
   expect offered(tab) == ["6", "5", "4", "3", "2"]
 }
 
-type Few = Int where 0 <= it <= 6
-type Step = rename(Few) | example | file(Few) | bring_back(Few) | undo | reload | other_tab
+type Step = rename | example | file | bring_back | undo | reload | other_tab
 
 // The last five different plans of one's own among those that were replaced, latest first.
 fn last_five(replaced: [Plan]) -> List<Plan> {
@@ -68,22 +68,21 @@ fn last_five(replaced: [Plan]) -> List<Plan> {
   found
 }
 
-test "whatever is done in two tabs, the last five plans that were replaced can be brought back" (
-  steps: [Step; 12],
-) {
+test "whatever is done in two tabs, the last five plans that were replaced can be brought back" {
   set_time_limit(120s)
+  var dice = random.new(each(1, 2, 3, 4))
   first = open_plan(named("Monday"))
   tabs = [first, open_tab("/")]
   var replaced = List<Plan>(), in_use = 0
-  for step in steps {
-    tab = tabs[in_use]
+  for _ in 0..60 {
+    (tab, step, number) = (tabs[in_use], Step.all[dice.below(Step.all.size)], dice.below(7))
     before = saved_plan(tab)
     match step {
-      :rename(number) => enter(tab, "Name of the plan", "{number}")
+      :rename => enter(tab, "Name of the plan", "{number}")
       :example => choose_example(tab, :empty)
-      :file(number) => open_file(tab, named("{number}"))
-      :bring_back(position) => if last_five(replaced).get(position) is some(wanted) {
-        bring_back(tab, position)
+      :file => open_file(tab, named("{number}"))
+      :bring_back => if last_five(replaced).get(number) is some(wanted) {
+        bring_back(tab, number)
         expect saved_plan(tab) == wanted
       }
       :undo => if tab.is_enabled("Undo") { tab.click("Undo") }
@@ -91,13 +90,11 @@ test "whatever is done in two tabs, the last five plans that were replaced can b
       :other_tab => in_use = 1 - in_use
     }
 
-    if step is :example | :file(_) | :bring_back(_) and saved_plan(tab) != before {
+    if step is :example | :file | :bring_back and saved_plan(tab) != before {
       replaced.push(before)
     }
-  }
 
-  for tab in tabs {
-    expect offered(tab) == last_five(replaced).map(plan => plan.title)
+    expect offered(tabs[in_use]) == last_five(replaced).map(plan => plan.title)
   }
 }
 

@@ -3,6 +3,7 @@ import browser
 import json
 import widgets/toasts
 import ./desk
+import ./earlier_plans
 import ./plan { Plan }
 
 pub fn download() {
@@ -16,7 +17,7 @@ pub action open(file: File) {
 
   text = await Files.read_text(file) else ""
   if json.try_decode<Plan>(text) is some(opened) {
-    desk.save(opened)
+    earlier_plans.replace_with(opened)
   } else {
     toasts.show("That file isn't a plan from this page, so nothing was changed.", kind: :error)
   }

@@ -12,8 +12,8 @@ h1 { display: flex; align-items: center; gap: 10px; margin: 0 12px 0 0; font-siz
 .logo { display: grid; place-items: center; width: 32px; height: 32px; border-radius: 7px; background: #d52b1e; color: white }
 input { flex: 1; width: 6rem; min-width: 6rem; max-width: 20rem; margin-right: auto }
 input:not(:hover, :focus) { border-color: var(--border); box-shadow: none }
-.example { display: grid }
-.example small { color: var(--muted-foreground) }
+.choice { display: grid }
+.choice small { color: var(--muted-foreground) }
 .buttons { display: flex; gap: 2px }
 
 @media (max-width: 40rem) {

@@ -3,6 +3,7 @@ import uploads
 import widgets/menus
 import ./commands
 import ./desk
+import ./earlier_plans
 import ./examples { Example }
 import ./plan { Plan }
 import ./plan_files
@@ -41,11 +42,12 @@ pub view TopBar() {
         <Icon name={icons.circle_question_mark}/>
       </IconButton>
     </div>
+    if not earlier_plans.all.is_empty() { <EarlierPlans/> }
     <menus.Menu class="ghost">
       view label() { "Examples" <Icon name={icons.chevron_down}/> }
       for example in Example.all {
-        <menus.MenuItem aria-label={example.title} on.click={desk.save(example.plan())}>
-          <span class="example">{example.title}<small>{example.hint}</small></span>
+        <menus.MenuItem aria-label={example.title} on.click={earlier_plans.replace_with(example.plan())}>
+          <span class="choice">{example.title}<small>{example.hint}</small></span>
         </menus.MenuItem>
       }
     </menus.Menu>
@@ -53,6 +55,24 @@ pub view TopBar() {
       <Icon name={icons.printer}/><span>"Setup plan"</span>
     </button>
   </header>
+}
+
+// Plans may share a name, so each also says what's in it.
+view EarlierPlans() {
+  <menus.Menu class="ghost">
+    view label() { "Earlier plans" <Icon name={icons.chevron_down}/> }
+    for index, plan in earlier_plans.all key index {
+      (fences, entrances) = (plan.layout.fences.size, plan.layout.entrances.size)
+      <menus.MenuItem class="earlier-plan" on.click={earlier_plans.replace_with(plan)}>
+        <span class="choice">
+          <span class="earlier-name">
+            if plan.title.is_blank() { "Unnamed plan" } else { {plan.title} }
+          </span>
+          <small>"{fences.with_noun("fence")}, {entrances.with_noun("entrance")}"</small>
+        </span>
+      </menus.MenuItem>
+    }
+  </menus.Menu>
 }
 
 view IconButton(label: Str, children: view(), ...button) {
