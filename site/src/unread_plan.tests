@@ -1,0 +1,41 @@
+// A saved plan that can't be read is owned up to, and its text can still be had.
+import json
+import test_tabs { BrowserTab, css, open_blank_tab, open_tab }
+import ./examples { Example }
+import ./helpers { straight_lane }
+import ./pages { drag, saved_plan }
+import ./plan { Plan }
+
+with test_tabs
+
+fn monday() -> Text {
+  json.encode(Plan { title: "Montag früh", layout: straight_lane(1.5, 9) })
+}
+
+fn open_with(text: Str) -> BrowserTab {
+  tab = open_blank_tab()
+  tab.store(:local, "plan", text)
+  tab.visit("/")
+  tab
+}
+
+fn expect_to_download(tab: BrowserTab, text: Str) {
+  expect tab.has_text(css("body"), "Your saved plan couldn't be read")
+  earlier = tab.downloads().size
+  tab.click("Download its text")
+  expect tab.downloads()[earlier..].map(file => file.text()) == [text]
+}
+
+test "a saved plan that's cut short is reported, and can be downloaded after an edit" {
+  text = monday().first_bytes(monday().size - 20)
+  tab = open_with(text)
+  expect tab.value("Name of the plan") == "Side entry"
+  drag(tab, 28, 10.5, 29, 10.5)
+  expect saved_plan(tab).layout != Example.side_entry.plan().layout
+  expect_to_download(tab, text)
+}
+
+test "nothing is reported on a first visit, or of a plan that can be read" {
+  tab = if each(true, false) { open_tab("/") } else { open_with(monday()) }
+  expect not tab.has_text(css("body"), "couldn't be read")
+}
