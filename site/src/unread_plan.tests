@@ -3,7 +3,7 @@ import json
 import test_tabs { BrowserTab, css, open_blank_tab, open_tab }
 import ./examples { Example }
 import ./helpers { straight_lane }
-import ./pages { drag, saved_plan }
+import ./pages { choose_example, drag, enter, saved_plan }
 import ./plan { Plan }
 
 with test_tabs
@@ -38,4 +38,41 @@ test "a saved plan that's cut short is reported, and can be downloaded after an 
 test "nothing is reported on a first visit, or of a plan that can be read" {
   tab = if each(true, false) { open_tab("/") } else { open_with(monday()) }
   expect not tab.has_text(css("body"), "couldn't be read")
+}
+
+test "however a plan is damaged, its text can be had until it's discarded" {
+  set_time_limit(120s)
+  text = each("", " skis\r\n", monday().replace("550", "551"), "{monday()}\{")
+  tab = open_with(text)
+  expect_to_download(tab, text)
+  tab.reload()
+  expect_to_download(tab, text)
+  choose_example(tab, :empty)
+  expect_to_download(tab, text)
+  tab.reload()
+  expect_to_download(tab, text)
+  expect_to_download(open_tab("/"), text)
+}
+
+test "the text outlasts an edit that the browser can't save" {
+  tab = open_with("skis")
+  tab.set_storage_full(true)
+  choose_example(tab, :empty)
+  expect_to_download(tab, "skis")
+}
+
+test "a plan that's damaged while the page is open is reported too" {
+  tab = open_with(monday())
+  tab.store(:local, "plan", "skis")
+  expect_to_download(tab, "skis")
+}
+
+test "a text that's discarded doesn't come back" {
+  tab = open_with("skis")
+  if each(true, false) { enter(tab, "Name of the plan", "Monday") }
+  tab.click("Discard it")
+  expect not tab.has_text(css("body"), "couldn't be read")
+  enter(tab, "Name of the plan", "Tuesday")
+  tab.reload()
+  expect not tab.has_text(css("body"), "couldn't be read") and saved_plan(tab).title == "Tuesday"
 }
