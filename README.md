@@ -47,6 +47,9 @@ unchanged example. That menu offers the latest five, also after a reload. Bringi
 the present plan in the same way, and can be undone. A plan that's kept already moves to the top. If
 the browser can't keep your plan, it's replaced only if you choose to download it first.
 
+If the saved plan can't be read, the page opens on Side entry and says so. It offers that text to
+download, through any edits and reloads, until you discard it.
+
 ## The rules that it keeps
 
 **The flows from all lanes add up to no more than the lift carries.** That's proved, and so are

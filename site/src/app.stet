@@ -10,6 +10,7 @@ import ./sheet { Sheet }
 import ./timeline { Timeline }
 import ./tool_bar { ToolBar }
 import ./top_bar { TopBar }
+import ./unread_plan { UnreadPlan }
 
 view Page() {
   var listener = shortcuts.Listener()
@@ -19,7 +20,7 @@ view Page() {
     on.keydown={if @listener.press(event, commands.all) is some(order) { commands.run(order) }}
   >
     <TopBar/>
-    <main class="workbench"><ToolBar/><Board/><Timeline/></main>
+    <main class="workbench"><UnreadPlan/><ToolBar/><Board/><Timeline/></main>
     <Panel/>
     match commands.overlay {
       some(:sheet) => <Sheet on.close={commands.show(none)}/>

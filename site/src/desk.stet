@@ -1,4 +1,5 @@
 // The plan that's being worked on, which is saved in the browser, and all that follows from it.
+import json
 import storage
 import extra/undo
 import ./examples { Example }
@@ -16,6 +17,9 @@ var history = undo.History<Plan>.new(max_steps: 200)
 // The plan as it would be if the drag that's under way ended now. It isn't saved.
 var draft: Plan? = none
 
+// The text of a saved plan that couldn't be read.
+pub var unread_text = find_unread_text()
+
 pub live saved = @store.value
 pub live plan = @draft else @saved
 pub live layout = @plan.layout
@@ -30,6 +34,19 @@ pub live can_redo = @history.can_redo()
 fn start_afresh() {
   @history.clear()
   @draft = none
+  @unread_text = find_unread_text()
+}
+
+// The slot leaves such a text where it is until the next save, and then moves it to a second key.
+fn find_unread_text() -> Text? {
+  Storage.get(:local, if @store.is_unreadable { "plan" } else { "plan.unread" })
+}
+
+pub fn discard_unread_text() {
+  // The slot itself would skip this save, since its value hasn't changed.
+  if @store.is_unreadable { _ = Storage.set(:local, "plan", json.encode(@saved)) }
+  _ = Storage.set(:local, "plan.unread", none)
+  @unread_text = none
 }
 
 // Saves a new version of the plan, as one step that can be undone.

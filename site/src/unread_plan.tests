@@ -61,9 +61,12 @@ test "the text outlasts an edit that the browser can't save" {
   expect_to_download(tab, "skis")
 }
 
-test "a plan that's damaged while the page is open is reported too" {
+test "damage that's done while the page is open leaves the plan on show, and is reported later" {
   tab = open_with(monday())
   tab.store(:local, "plan", "skis")
+  expect tab.value("Name of the plan") == "Montag früh"
+  if each(true, false) { enter(tab, "Name of the plan", "Monday") }
+  tab.reload()
   expect_to_download(tab, "skis")
 }
 
