@@ -14,6 +14,7 @@ input { flex: 1; width: 6rem; min-width: 6rem; max-width: 20rem; margin-right: a
 input:not(:hover, :focus) { border-color: var(--border); box-shadow: none }
 .choice { display: grid }
 .choice small { color: var(--muted-foreground) }
+.earlier-name { white-space: normal; overflow-wrap: anywhere }
 .buttons { display: flex; gap: 2px }
 
 @media (max-width: 40rem) {
