@@ -23,17 +23,18 @@ The brief doesn't settle these. Each says what the page does today.
 - **Is the site's edge a barrier?** It's open snow, so skiers pass through 50 cm between a fence and
   the edge. Gaps are looked for from the edge, so none is reported on a site that's fenced all round.
 - **Should a 1 m lane take a slanting entrance?** With one at 45°, it's called too narrow.
-- **May Erase bend a fence?** A cut ends where the fence meets the grid, which keeps it straight. A
-  slanting fence may meet it only at its ends, and a short stroke then takes all of it, or nothing.
 - **Should a run of arrow keys be one drag?** Each press is a move of its own, so a fence or a post
   picks up any post that it lands on. Shift prevents that for a fence, but not for a post.
 
 ## Using it
 
 - **Drag** a fence, a post, an entrance or a yellow merge. Every figure follows as you drag.
-- **Draw** fences, merges, entrances and gates with the tools. Erase cuts a gap in a fence. A lane
-  along the station needs only one fence, since the wall can be its other side. A new entrance faces
-  into its lane where the page can tell which way that is, and Turn round reverses it.
+- **Draw** fences, merges, entrances and gates with the tools. A lane along the station needs only
+  one fence, since the wall can be its other side. A new entrance faces into its lane where the page
+  can tell which way that is, and Turn round reverses it.
+- **Erase** cuts a gap between the grid points nearest to where the stroke starts and ends on a
+  fence. What's left of a slanting one may bend for that, but keeps its outer ends, and stays tied
+  to whatever ended on it.
 - **Set** each entrance's crowd under Waits, and the lift and the site under Lift and site. A
   field that refuses a number says which ones it takes, and the plan stays as it was.
 - **Play** the rush, or slide to any moment of it.

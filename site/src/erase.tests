@@ -84,7 +84,9 @@ test "a cut leaves a gap just where the stroke was, and keeps the rest tied" (cu
     far_end(left.map(it => it.reversed()), fence.to),
     fence.point_at(last, 100),
   )
-  if cut.x == 0 or cut.y == 0 { expect left.size <= 2 }
+  if cut.x == 0 or cut.y == 0 or cut.x.abs() == cut.y.abs() {
+    expect left.size <= 2 and left.all(it => fence.has(it.from) and fence.has(it.to))
+  }
 
   posts = materials.needed_for(after.fences, 250).posts
   for index, post in tied {

@@ -3,9 +3,9 @@ import widgets/toasts
 import ./desk
 import ./frame { Frame }
 import ./geometry { Point, Segment }
-import ./layout { Layout, grid, max_fences, max_gates }
+import ./layout { Layout, max_fences, max_gates }
 import ./targets { Edit, Target }
-import ./tools { Stroke, Tool }
+import ./tools { Stroke, Tool, snapped }
 import ./vector { Vector }
 
 // `start` is the layout that the drag began on, and `outcome` is the latest edit that fitted.
@@ -86,7 +86,7 @@ pub fn move(event: PointerEvent) {
   if end == current.stroke.line.to { return }
 
   current.stroke.line.to = end
-  current.has_moved = true
+  if not current.stroke.is_click() { current.has_moved = true }
   proposed = if current.stroke.is_click() { none } else { current.stroke.applied_to(current.start) }
   fits = proposed?.layout.is_sound() else true
 
@@ -171,9 +171,6 @@ fn locate(event: PointerEvent) -> (Vector, F64) {
   (at, centimeters_a_pixel * if event.touch { 16.0 } else { 9.0 })
 }
 
-fn snapped(at: Vector) -> Point {
-  cells = at.times(1.0 / F64(grid)).rounded()
-  Point { x: cells.x * grid, y: cells.y * grid }
+fn on_site(at: Vector) -> Point {
+  desk.layout.nearest_on_site(if @tool is :erase { at.rounded() } else { snapped(at) })
 }
-
-fn on_site(at: Vector) -> Point { desk.layout.nearest_on_site(snapped(at)) }

@@ -5,6 +5,7 @@ import ./routes
 import ./sides { crosses_open_snow }
 import ./targets { Edit, Target }
 import ./terrain { Terrain, reach }
+import ./vector { Vector }
 
 pub table Tool | shortcut: Str | title: Str | hint: Str {
   move         | "v"           | "Move"     | "Drag a fence, a post, a merge or an entrance. Hold Shift to untie a fence."
@@ -15,10 +16,18 @@ pub table Tool | shortcut: Str | title: Str | hint: Str {
   erase        | "x"           | "Erase"    | "Click something to remove it, or drag along a fence to cut a gap."
 }
 
-// `held` is what was under the pointer when it was pressed. The stroke's ends are on the grid.
+// `held` is what was under the pointer when it was pressed. The stroke's ends are on the grid, but
+// Erase's are just where the pointer was, since they have yet to be found on a fence.
 pub data Stroke { tool: Tool, line: Segment, held: Target? = none, is_untied: Bool = false }
 
-pub fn Stroke.is_click(self) -> Bool { @line.from == @line.to }
+pub fn Stroke.is_click(self) -> Bool {
+  snapped(Vector.of(@line.from)) == snapped(Vector.of(@line.to))
+}
+
+pub fn snapped(at: Vector) -> Point {
+  cells = at.times(1.0 / F64(grid)).rounded()
+  Point { x: cells.x * grid, y: cells.y * grid }
+}
 
 // It's none if the stroke does nothing. The layout that it gives may not fit the site.
 pub fn Stroke.applied_to(self, layout: Layout) -> Edit? {
@@ -31,7 +40,7 @@ pub fn Stroke.applied_to(self, layout: Layout) -> Edit? {
     :gate => add_gate(layout, along_station(@line.from.x, @line.to.x))
     :erase => {
       :piece(piece) = try @held else return none
-      Edit { layout: erased(layout, piece, @line) }
+      Edit { layout: erased(layout, piece, self) }
     }
   }
 }
@@ -145,24 +154,36 @@ fn around(layout: Layout, point: Point) -> Segment {
   }
 }
 
-// A stroke along a fence cuts out just that part. The cut ends on the grid, so that what's left
-// stays in line.
-fn erased(layout: Layout, piece: Piece, stroke: Segment) -> Layout {
+// A stroke along a fence cuts out just that part, and a click takes a whole piece.
+fn erased(layout: Layout, piece: Piece, stroke: Stroke) -> Layout {
   :fence(index) = piece else return layout.without(piece)
-  if stroke.from == stroke.to { return layout.without(piece) }
+  if stroke.is_click() { return layout.without(piece) }
   fence = layout.fences[index]
-  steps = fence.span().x.gcd(fence.span().y) / grid
-  (start, end) = (nearest_step(fence, steps, stroke.from), nearest_step(fence, steps, stroke.to))
+  cut = if stroke.line.span().dot(fence.span()) < 0 { stroke.line.reversed() } else { stroke.line }
+  (start, end) = (nearest_post(fence, cut.from), nearest_post(fence, cut.to))
   if start == end { return layout }
 
   var rest = layout.without(piece)
-  before = Segment { ..fence, to: fence.point_at(min(start, end), steps) }
-  after = Segment { ..fence, from: fence.point_at(max(start, end), steps) }
-  rest.fences.extend([before, after].filter(part => part.from != part.to))
+  tied = layout.ends().filter(post => fence.has(post))
+  before = left_up_to(fence, start, tied)
+  after = left_up_to(fence.reversed(), end, tied).reversed().map(part => part.reversed())
+  rest.fences.extend(before + after)
   rest
 }
 
-fn nearest_step(fence: Segment, steps: Int, point: Point) -> Int {
-  share = F64(point.minus(fence.from).dot(fence.span())) / F64(fence.span().dot(fence.span()))
-  (share * F64(steps)).round().to_int_clamped(0, steps)
+// The grid point that's nearest to where a point is on a fence. It may be a little off the fence.
+fn nearest_post(fence: Segment, point: Point) -> Point {
+  on_fence = Vector.of(point).plus(Vector.of(point).way_to(fence))
+
+  // A tie goes along the fence, so that one at 45° needn't bend.
+  snapped(on_fence.plus(Vector.of(fence.span()).unit().times(0.001)))
+}
+
+// What's left from the start of a fence to a cut. If it has to bend, it does so at the last of the
+// `tied` posts on the way, so that they all stay on it.
+fn left_up_to(fence: Segment, cut: Point, tied: [Point]) -> List<Segment> {
+  passed = tied.filter(post => cut.minus(post).dot(fence.span()) > 0)
+  last = passed.max_by(post => post.dot(fence.span())) else return []
+  if fence.has(cut) or last == fence.from { return [Segment { ..fence, to: cut }] }
+  [Segment { ..fence, to: last }, Segment { from: last, to: cut }]
 }
