@@ -1,6 +1,7 @@
 // Lanes that come up to the station's wall, and step aside along it to their gate.
 import test_tabs
-import ./helpers { line, run_of, site, with_fences }
+import ./geometry { Segment }
+import ./helpers { is_in_wall, line, run_of, site, with_fences }
 import ./layout { Layout }
 import ./maze { survey }
 import ./pages { open_layout, totals }
@@ -23,4 +24,65 @@ test "a lane that steps aside is filled up to its gate" {
 
 test "the wall along a step takes no posts or nets" with test_tabs {
   expect totals(open_layout(square_step(2.5))) == ["24", "2,400", "15", "13"]
+}
+
+// These are in half meters.
+type Width = Int where 2 <= it <= 6
+type Aside = Int where 1 <= it <= 8
+type Little = Int where 0 <= it <= 3
+
+// A lane of `width` steps `aside` to a gate, and is `depth` wide along the wall. Its inner fence
+// may `slant` across the step, and its outer one may stop 50 cm short of the wall.
+data Step {
+  width: Width,
+  aside: Aside,
+  depth: Width,
+  gate: Width,
+  slant: Little,
+  longer: Little,
+  stops_short: Bool,
+  is_mirrored: Bool,
+}
+
+fn Step.line(self, x1: Int, y1: Int, x2: Int, y2: Int) -> Segment {
+  (from_x, to_x) = if @is_mirrored { (20 - x1, 20 - x2) } else { (2 + x1, 2 + x2) }
+  line(F64(from_x) / 2.0, F64(y1) / 2.0, F64(to_x) / 2.0, F64(y2) / 2.0)
+}
+
+test "a lane that steps aside holds what it would with a fence on the wall, give or take one" (
+  step: Step,
+) {
+  set_time_limit(120s)
+  (inner, outer, back) = (step.aside, step.aside + step.width, 14 + step.longer)
+  if step.gate >= outer { return }
+  near = max(step.depth - step.slant, 2)
+  fences = [
+    step.line(0, 0, 0, near),
+    step.line(0, near, inner, step.depth),
+    step.line(inner, step.depth, inner, back),
+    step.line(outer, if step.stops_short { 1 } else { 0 }, outer, back),
+  ]
+
+  across = step.line(inner, back, outer, back)
+  entrance = if step.is_mirrored { across.reversed() } else { across }
+  layout = Layout {
+    ..site(fences, [entrance], gate: step.line(0, 0, step.gate, 0)),
+    width: 11,
+    depth: 10,
+  }
+
+  standing = survey(layout).lanes.flat_map(lane => lane.spots)
+  fenced = survey(with_fences(layout, [step.line(step.gate, 0, outer, 0)])).capacity()
+  expect fenced > 0 and (standing.size - fenced).abs() <= 1
+  expect standing.filter(spot => is_in_wall(layout, spot)) == []
+}
+
+test "a short fence across from a gate makes no lane of the open snow round it" {
+  for depth in 2..=12 {
+    for (left, right) in [(11.0, 12.5), (10.0, 13.0), (11.5, 12.5)] {
+      screen = line(left, F64(depth) / 2.0, right, F64(depth) / 2.0)
+      layout = site([screen], [line(15, 9, 17, 9)], gate: line(11, 0, 13, 0))
+      expect survey(Layout { ..layout, width: 20, depth: 10 }).capacity() == 0
+    }
+  }
 }
