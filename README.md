@@ -132,6 +132,8 @@ The owner has accepted the skier's size, the 1 m lane, gates that take turns, an
 - A side is a fence, or the station's wall, which takes no posts or nets. The wall is a side where
   skiers run along it, at up to 45°, with a fence across from it, and for 3 m beyond each end of
   that stretch. It's never both sides, and isn't one for a lane that only comes up to it.
+- Where a lane steps aside to its gate, round a fence that's within 3 m in front of that gate, up to
+  3 m of wall between the gate and the lane's outer fence counts just as a fence there would.
 - Nobody stands in the station or has a ski in its wall, though their tips may reach into a gate.
 - Nobody is counted with a ski over the left, right or bottom edge of the site. An edge isn't a
   fence, though: it's no side of a lane, and a way needs no room from it.

@@ -3,7 +3,7 @@ import ./geometry { Point, Segment }
 import ./layout { Layout }
 import ./merges { Stretch, Way }
 import ./routes { Route }
-import ./sides
+import ./sides { Sides }
 import ./spots { Spot, all_have_room, stands_by }
 import ./terrain { Terrain }
 import ./ways { has_skiable_way, is_skiable }
@@ -133,9 +133,7 @@ fn lanes_along(ways: [Way], fences: [Segment], walls: [Segment], far_corner: Poi
   }
 
   // A side of one lane also serves the next, which may be too short to have one of its own.
-  wall_sides = ways
-    .filter(way => not way.points.is_empty())
-    .flat_map(way => sides.walls_beside(way.points, fences, walls))
+  beside = Sides(ways.map(way => way.points).filter(points => not points.is_empty()), fences, walls)
   var lanes = List<Lane>(), taken = List<Spot>()
   stretches = merges.stretches(ways)
   for done, stretch in stretches {
@@ -151,7 +149,7 @@ fn lanes_along(ways: [Way], fences: [Segment], walls: [Segment], far_corner: Poi
     invariant identical(taken, lanes.flat_map(lane => lane.spots)) and all_have_room(taken, fences)
 
     path = ways[stretch.ways[0]].points[stretch.from..stretch.to + 1]
-    own_spots = spots.fill(edit taken, path, fences, walls, wall_sides, far_corner)
+    own_spots = spots.fill(edit taken, path, fences, walls, beside, far_corner)
     lanes.push(Lane { entrances: stretch.ways, into: stretch.into, path, spots: own_spots })
   }
 

@@ -1,12 +1,23 @@
 // Finds what's on each side of a lane: two fences, or a fence and the station's wall.
 import ./center_line { CenterLine }
 import ./geometry { Point, Segment }
-import ./layout { along_station }
+import ./layout { along_station, grid }
 import ./terrain { reach, step }
 import ./vector { Vector }
 
 // A fence that comes this far along someone's skis, from their middle, is beside them.
 const alongside = 60.0
+
+// What closes in the lanes. `firm` has the fences, and the bits of the station's wall that count as
+// one. `walls` has all of that wall that's a side.
+pub data Sides { firm: List<Segment>, walls: List<Segment> }
+
+// Each way starts in its gate.
+pub fn Sides.new(ways: [List<Point>], fences: [Segment], walls: [Segment]) -> Sides {
+  steps = ways.flat_map(way => walls_at_step(way, fences, walls))
+  firm = fences + steps
+  Sides { firm, walls: steps + ways.flat_map(way => walls_beside(way, firm, walls)) }
+}
 
 // How far it is across a lane at its middle, or none if it's open on a side there. The wall can
 // stand in for one missing fence, and makes no difference where there are two.
@@ -54,7 +65,7 @@ fn closed_sides(middle: Vector, heading: Vector, near: [Segment]) -> Int {
 // The stretches of the walls that a path runs along, with a fence across from them. Each goes on a
 // little at both ends, to take in the turn toward a gate. A path that only comes up to the station
 // has none, or the wall beside a gate would make a lane of the open snow in front of it.
-pub fn walls_beside(path: [Point], fences: [Segment], walls: [Segment]) -> List<Segment> {
+fn walls_beside(path: [Point], fences: [Segment], walls: [Segment]) -> List<Segment> {
   center_line = CenterLine(path)
   var passed = List<Int>()
   for distance in 0..=center_line.length().to_int_clamped() by step {
@@ -82,4 +93,44 @@ fn is_between_station_and_fence(point: Point, fences: [Segment]) -> Bool {
   outward = Segment { from: point, to: Point { ..point, y: 2 * reach + 1 } }
   fences.all(fence => fence.keeps_from(inward, 1))
     and fences.any(fence => fence.crossing(outward) is not none)
+}
+
+// Where a lane steps aside to its gate, the wall between that gate and the lane's outer fence. The
+// turn may be too short for the path to run along it, but it closes the lane as a fence would. In
+// a step, the path from the gate has to round a fence that faces the gate's far end.
+fn walls_at_step(path: [Point], fences: [Segment], walls: [Segment]) -> List<Segment> {
+  ends = (fences + walls).flat_map(barrier => [barrier.from, barrier.to])
+  posts = ends.filter(end => end.y <= grid).map(end => end.x)
+  left = posts.filter(x => x < path[0].x).max() else return []
+  right = posts.filter(x => x > path[0].x).min() else return []
+  walls.filter_map(wall => {
+    if wall.from.x == right and rounds_a_fence(path, left + step, 1, fences) {
+      up_to_fence(wall, fences)
+    } else if wall.to.x == left and rounds_a_fence(path, right - step, -1, fences) {
+      up_to_fence(wall.reversed(), fences)
+    } else {
+      none
+    }
+  })
+}
+
+// Whether a fence is within reach straight out from the station at `x`, and a path from the station
+// gets past it on the right if `aside` is 1, or on the left if it's -1.
+fn rounds_a_fence(path: [Point], x: Int, aside: Int, fences: [Segment]) -> Bool {
+  outward = Segment { from: Point { x, y: 0 }, to: Point { x, y: reach + 1 } }
+  depth = fences.filter_map(fence => fence.crossing(outward)?.y).min() else return false
+  beyond = path.first_where(point => point.y > depth) else path[path.size - 1]
+  (beyond.x - x).sign() == aside
+}
+
+// A wall from its start to a fence within reach that stands on it, or too near for skis to pass.
+fn up_to_fence(wall: Segment, fences: [Segment]) -> Segment? {
+  for distance in 0..=min(reach, wall.span().x.abs()) by grid {
+    end = Point { x: wall.from.x + wall.span().x.sign() * distance, y: 0 }
+    if fences.any(fence => fence.has(end) or fence.has(Point { ..end, y: grid })) {
+      return if distance == 0 { none } else { Segment { ..wall, to: end } }
+    }
+  }
+
+  none
 }

@@ -1,7 +1,7 @@
 // Stands people on skis in a lane. A lane holds as many as there are spots.
 import ./center_line { CenterLine }
 import ./geometry { Point, Segment }
-import ./sides
+import ./sides { Sides }
 import ./terrain { reach }
 import ./vector { Vector }
 
@@ -111,13 +111,12 @@ spec fn is_in_sight(sight: Segment, fences: [Segment]) -> Bool {
 }
 
 // Adds to `taken` the spots along a path that no earlier lane has used, from the front backward.
-// `wall_sides` are the stretches of the station's `walls` that are the side of a lane.
 pub fn fill(
   edit taken: List<Spot>,
   path: [Point],
   fences: [Segment],
   walls: [Segment],
-  wall_sides: [Segment],
+  beside: Sides,
   far_corner: Point,
 ) -> List<Spot> {
   claim identical(taken, old taken + result)
@@ -129,7 +128,7 @@ pub fn fill(
   claim if all_have_room(old taken, fences) { all_have_room(taken, fences) }
 
   var added = List<Spot>(), last_seen_from: Size = 0
-  for spot in candidates(CenterLine(path), fences, walls, wall_sides) {
+  for spot in candidates(CenterLine(path), walls, beside) {
     if not is_free(spot, taken, fences) or not spot.is_on_site(far_corner) { continue }
     last_seen_from = seen_from(spot, path, fences, last_seen_from) else continue
     taken.push(spot)
@@ -141,23 +140,18 @@ pub fn fill(
 
 // Rows that overlap, a shuffle apart. Each file takes the first place that's free, so the outside
 // of a bend holds more people than the inside does.
-fn candidates(
-  center_line: CenterLine,
-  fences: [Segment],
-  walls: [Segment],
-  wall_sides: [Segment],
-) -> List<Spot> {
+fn candidates(center_line: CenterLine, walls: [Segment], beside: Sides) -> List<Spot> {
   claim every spot in result { spot.is_outside_station(walls) }
 
   last = (center_line.length() + slack).to_int_clamped() - row_length / 2
   var spots = List<Spot>()
   for distance in row_length / 2..=last by shuffle {
-    spots.extend(row_at(center_line, F64(distance), fences, wall_sides))
+    spots.extend(row_at(center_line, F64(distance), beside))
   }
 
   spots.filter(
     spot => spot.is_far_from_station()
-      or (spot.is_outside_station(walls) and wall_sides.all(wall => spot.is_clear_of(wall)))
+      or (spot.is_outside_station(walls) and beside.walls.all(wall => spot.is_clear_of(wall)))
   )
 }
 
@@ -188,14 +182,9 @@ fn seen_from(spot: Spot, path: [Point], fences: [Segment], likely: Size) -> Size
 }
 
 // As many as fit abreast, spread evenly across the lane.
-fn row_at(
-  center_line: CenterLine,
-  distance: F64,
-  fences: [Segment],
-  wall_sides: [Segment],
-) -> List<Spot> {
+fn row_at(center_line: CenterLine, distance: F64, beside: Sides) -> List<Spot> {
   (middle, heading) = (center_line.point_at(distance), center_line.heading_at(distance))
-  width = sides.width_at(middle, heading, fences, wall_sides) else return []
+  width = sides.width_at(middle, heading, beside.firm, beside.walls) else return []
   abreast = ((width + slack) / F64(file_width)).floor().to_int_clamped()
   List.filled_by(abreast, file => {
     offset = width * (0.5 - (F64(file) + 0.5) / F64(abreast))

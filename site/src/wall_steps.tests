@@ -22,6 +22,11 @@ test "a lane that steps aside is filled up to its gate" {
   expect standing.size == holds and standing.any(spot => spot.line.middle().y <= 100)
 }
 
+test "a gate beyond the inner fence makes no difference to a step" {
+  gates = [line(4, 0, 6, 0), line(2, 0, 4, 0)]
+  expect survey(Layout { ..square_step(2), gates }).capacity() == 16
+}
+
 test "the wall along a step takes no posts or nets" with test_tabs {
   expect totals(open_layout(square_step(2.5))) == ["24", "2,400", "15", "13"]
 }
@@ -32,7 +37,8 @@ type Aside = Int where 1 <= it <= 8
 type Little = Int where 0 <= it <= 3
 
 // A lane of `width` steps `aside` to a gate, and is `depth` wide along the wall. Its inner fence
-// may `slant` across the step, and its outer one may stop 50 cm short of the wall.
+// may `slant` across the step, and its outer one may stop 50 cm short of the wall. There may be
+// another gate just beyond the inner fence.
 data Step {
   width: Width,
   aside: Aside,
@@ -41,6 +47,7 @@ data Step {
   slant: Little,
   longer: Little,
   stops_short: Bool,
+  has_next_gate: Bool,
   is_mirrored: Bool,
 }
 
@@ -65,12 +72,13 @@ test "a lane that steps aside holds what it would with a fence on the wall, give
 
   across = step.line(inner, back, outer, back)
   entrance = if step.is_mirrored { across.reversed() } else { across }
-  layout = Layout {
+  var layout = Layout {
     ..site(fences, [entrance], gate: step.line(0, 0, step.gate, 0)),
     width: 11,
     depth: 10,
   }
 
+  if step.has_next_gate { layout.gates.push(step.line(-2, 0, 0, 0)) }
   standing = survey(layout).lanes.flat_map(lane => lane.spots)
   fenced = survey(with_fences(layout, [step.line(step.gate, 0, outer, 0)])).capacity()
   expect fenced > 0 and (standing.size - fenced).abs() <= 1
