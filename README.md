@@ -23,12 +23,14 @@ The brief doesn't settle these. Each says what the page does today.
 - **Is the site's edge a barrier?** It's open snow, so skiers pass through 50 cm between a fence and
   the edge. Gaps are looked for from the edge, so none is reported on a site that's fenced all round.
 - **Should a 1 m lane take a slanting entrance?** With one at 45°, it's called too narrow.
-- **Should a run of arrow keys be one drag?** Each press is a move of its own, so a fence or a post
-  picks up any post that it lands on. Shift prevents that for a fence, but not for a post.
 
 ## Using it
 
 - **Drag** a fence, a post, an entrance or a yellow merge. Every figure follows as you drag.
+- **Nudge** what's selected with the arrow keys. A run of them leaves things where one drag of that
+  distance would, and each press can be undone. The run ends when you select or change anything, and
+  posts that are together then are tied. Shift unties a fence from that press to the end of the run.
+  A press that the site's edge stops doesn't count.
 - **Draw** fences, merges, entrances and gates with the tools. A lane along the station needs only
   one fence, since the wall can be its other side. A new entrance faces into its lane where the page
   can tell which way that is, and Turn round reverses it.

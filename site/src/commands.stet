@@ -83,9 +83,9 @@ pub fn press_on_plan(event: KeyEvent) {
     else => return
   }
 
-  target = hand.selected else return
+  if hand.selected is none { return }
   event.prevent_default()
-  hand.apply(target.moved(desk.layout, offset, is_untied: event.shift))
+  hand.nudge(offset, event.shift)
 }
 
 fn draw_in_middle() {

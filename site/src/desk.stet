@@ -17,6 +17,9 @@ var history = undo.History<Plan>.new(max_steps: 200)
 // The plan as it would be if the drag that's under way ended now. It isn't saved.
 var draft: Plan? = none
 
+// This goes up with every change to the saved plan, even one that takes another back.
+pub var revision = 0
+
 // The text of a saved plan that couldn't be read.
 pub var unread_text = find_unread_text()
 
@@ -34,6 +37,7 @@ pub live can_redo = @history.can_redo()
 fn start_afresh() {
   @history.clear()
   @draft = none
+  @revision += 1
   @unread_text = find_unread_text()
 }
 
@@ -54,6 +58,11 @@ pub fn save(changed: Plan) {
   @draft = none
   if changed == @saved { return }
   @history.record(@saved)
+  put(changed)
+}
+
+fn put(changed: Plan) {
+  @revision += 1
   @store.set(changed)
 }
 
@@ -70,11 +79,11 @@ pub fn drop_preview() { @draft = none }
 pub fn undo() {
   var earlier = copy @saved
   @draft = none
-  if @history.undo(edit earlier) { @store.set(earlier) }
+  if @history.undo(edit earlier) { put(earlier) }
 }
 
 pub fn redo() {
   var later = copy @saved
   @draft = none
-  if @history.redo(edit later) { @store.set(later) }
+  if @history.redo(edit later) { put(later) }
 }

@@ -18,9 +18,15 @@ type Drag {
   outcome: Edit? = none,
 }
 
+// A run of arrow keys is one drag, which began on `start`. It lasts while the plan is at `revision`.
+type Run { start: Layout, held: Target, offset: Point, is_untied: Bool, revision: Int }
+
+fn Run.outcome(self) -> Edit { @held.moved(@start, @offset, is_untied: @is_untied) }
+
 pub var tool = Tool.move
 
 var drag: Drag? = none
+var run: Run? = none
 var pointer_at: (Vector, F64)? = none
 
 // A selection is kept with its layout, so that after an Undo it can't mean some other piece.
@@ -53,7 +59,29 @@ pub fn choose(chosen: Tool) {
   @tool = chosen
 }
 
-pub fn select(take target: Target?) { @latest = Edit { layout: desk.layout, selected: target } }
+pub fn select(take target: Target?) {
+  @run = none
+  @latest = Edit { layout: desk.layout, selected: target }
+}
+
+// Moves what's selected a little farther, from where it was when the run of keys began.
+pub fn nudge(by: Point, has_shift: Bool) {
+  held = @selected else return
+  is_untied = has_shift and held is :piece(_)
+
+  // Shift unties a piece from where it is now, and it stays untied for the rest of the run.
+  so_far = if @run is some(it) and it.revision == desk.revision and (it.is_untied or not is_untied) {
+    it
+  } else {
+    Run { start: desk.layout, held, offset: Point { x: 0, y: 0 }, is_untied, revision: desk.revision }
+  }
+
+  // A press that the edge stops isn't counted. One that doesn't fit is, so the next can get past.
+  farther = Run { ..so_far, offset: so_far.offset.plus(by) }
+  if farther.outcome() == so_far.outcome() { return }
+  apply(farther.outcome())
+  @run = Run { ..farther, revision: desk.revision }
+}
 
 // Returns false if the press was on open snow, where it's free to pan the plan.
 pub fn press(event: PointerEvent) -> Bool {
