@@ -1,0 +1,24 @@
+// A gap is where skiers can reach a gate without crossing an entrance.
+import test_tabs { css }
+import ./helpers { line, run_of, site, with_fences }
+import ./layout { Layout }
+import ./maze { survey }
+import ./pages { open_layout, totals }
+
+// A fence runs round the whole forecourt, and the lane has a hole of 2 m in its right side.
+fn holed() -> Layout {
+  fences = run_of([(2, 0), (2, 18), (30, 18), (30, 0)])
+    + [line(10, 0, 10, 12), line(12, 0, 12, 4), line(12, 6, 12, 12)]
+  site(fences, [line(10, 12, 12, 12)], gate: line(10, 0, 12, 0))
+}
+
+test "a hole in a lane is reported and marked, though the forecourt is fenced" with test_tabs {
+  tab = open_layout(holed())
+  expect tab.texts(css(".problem"))
+    == ["There's a gap in the fences, where skiers can reach a gate without lining up."]
+  expect tab.texts(css(".alarm")) == ["Shortcut"] and totals(tab)[0] == "12"
+  expect (tab.attribute(css("polyline.fault"), "points") else "").contains("1200,")
+
+  mended = open_layout(with_fences(holed(), [line(12, 4, 12, 6)]))
+  expect mended.count(css(".problem, .alarm, .fault")) == 0 and totals(mended)[0] == "12"
+}
