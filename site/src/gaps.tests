@@ -22,3 +22,24 @@ test "a hole in a lane is reported and marked, though the forecourt is fenced" w
   mended = open_layout(with_fences(holed(), [line(12, 4, 12, 6)]))
   expect mended.count(css(".problem, .alarm, .fault")) == 0 and totals(mended)[0] == "12"
 }
+
+test "a hole is reported when a fence outside the entrance ends just behind its middle" {
+  expect survey(with_fences(holed(), [line(11, 12.5, 11, 15)])).shortcut is not none
+}
+
+test "a hole is reported from a slanting entrance, whichever way it leans" {
+  across = each(line(10, 9, 12, 11), line(10, 11, 12, 9), line(10, 7, 12, 12))
+  layout = holed().with_line(:entrance(0), across)
+  expect survey(layout).shortcut is not none
+  expect survey(with_fences(layout, [line(12, 4, 12, 6)])).shortcut is none
+}
+
+test "a hole isn't reported from outside an entrance that's closed" {
+  expect survey(with_fences(holed(), [line(10, 9, 12, 9)])).shortcut is none
+}
+
+test "an entrance that's drawn past its fence has nobody waiting in the next lane" {
+  fences = [line(10, 0, 10, 12), line(12, 0, 12, 12), line(14, 0, 14, 12)]
+  layout = site(fences, [line(10, 9, 12.5, 9), line(12, 12, 14, 12)], gate: line(10, 0, 14, 0))
+  expect survey(layout).routes is [:open(_), :open(_)] and survey(layout).shortcut is none
+}

@@ -1,5 +1,6 @@
-import ./helpers { Sketch, at, line, scattered, straight_lane, with_fences }
+import ./helpers { Sketch, at, line, run_of, scattered, straight_lane, with_fences }
 import ./layout { Entrance, along_station }
+import ./maze { survey }
 
 fn route(layout: Layout) -> Route {
   route_from(layout, Terrain(layout), layout.entrances[0].line)
@@ -64,9 +65,9 @@ test "skiers go the long way round before they squeeze" {
 
 test "a gap in the fences is a shortcut only if skis fit through it" {
   lane = straight_lane(2, 9)
-  expect Terrain(lane).shortcut() is none
-  expect Terrain(with_fences(lane.without(:fence(0)), [line(4, 0, 4, 8.5)])).shortcut() is none
-  expect Terrain(with_fences(lane.without(:fence(0)), [line(4, 0, 4, 7)])).shortcut() is not none
+  expect survey(lane).shortcut is none
+  expect survey(with_fences(lane.without(:fence(0)), [line(4, 0, 4, 8.5)])).shortcut is none
+  expect survey(with_fences(lane.without(:fence(0)), [line(4, 0, 4, 7)])).shortcut is not none
 }
 
 test "no open route crosses a fence" (sketches: List<Sketch>) {
@@ -112,30 +113,53 @@ test "which lanes are open, too narrow or shut, and any gap, are as a plain floo
   strokes: List<Stroke>,
   gate: Stroke,
   door: Stroke,
+  is_fenced_round: Bool,
 ) {
   set_time_limit(120s)
   fences = strokes[..min(strokes.size, 10)].map(stroke => stroke.segment())
   var layout = with_fences(scattered([]), fences.filter(fence => fence.from != fence.to))
   if gate.x1 != gate.x2 { layout.gates[0] = Stroke { ..gate, y1: 0, y2: 0 }.segment() }
   if door.segment().length() > 0.0 { layout.entrances[0].line = door.segment() }
-  terrain = Terrain(layout)
+  if is_fenced_round {
+    layout.fences.extend(run_of([(0, 0), (0, 10), (10, 10), (10, 0)]))
+  }
+
+  maze = survey(layout)
   barriers = layout.fences + layout.station_walls()
-  for entrance in layout.entrances {
-    found = route_from(layout, terrain, entrance.line)
-    middle = entrance.line.middle()
+  for index, entrance in layout.entrances {
+    (found, middle) = (maze.routes[index], entrance.line.middle())
     inside = steps_from(middle).filter(point => entrance.line.left().dot(point.minus(middle)) > 0)
     can_start = barriers.all(barrier => barrier.is_clear_of(middle, 50))
     expect (found is :open(_)) == (can_start and floods_to_gate(layout, inside, 50))
     expect (found is not :no_gate) == floods_to_gate(layout, inside, 18)
   }
 
-  edges = List.filled_by(41, index => index * 25).flat_map(along => [
+  marks = List.filled_by(41, index => index * 25)
+  edges = marks.flat_map(along => [
     Point { x: 0, y: along },
     Point { x: 1000, y: along },
     Point { x: along, y: 1000 },
   ])
 
-  expect (terrain.shortcut() is not none) == floods_to_gate(layout, edges, 50)
+  // Someone is surely just outside an entrance a step behind its middle, and may be all along it.
+  var surely = copy edges, maybe = copy edges
+  for index, entrance in layout.entrances {
+    if maze.routes[index] is not :open(_) { continue }
+    (across, middle) = (entrance.line, entrance.line.middle())
+    outside = marks
+      .flat_map(x => marks.map(y => Point { x, y }))
+      .filter(
+        point => across.left().dot(point.minus(middle)) < 0 and not across.is_clear_of(point, 36)
+      )
+    surely.extend(steps_from(middle).filter(point => outside.has(point)))
+    maybe.extend(outside)
+  }
+
+  if maze.shortcut is none {
+    expect not floods_to_gate(layout, surely, 50)
+  } else {
+    expect floods_to_gate(layout, maybe, 50)
+  }
 }
 
 test "a straight lane of 1.25 m is open at any slant, and one under 1 m never is" {
