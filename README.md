@@ -20,8 +20,6 @@ The brief doesn't settle these. Each says what the page does today.
 - **Should both branches of a fork hold people?** Only the easier one does, so a lane of 3 m by 9 m
   holds 20, and 11 with a 5 m divider in its middle. Rows also narrow toward a gate that's off to one
   side: a lane of 6 m by 9 m holds 40, and 24 with a 1.5 m gate in its corner.
-- **Is the site's edge a barrier?** It's open snow, so skiers pass through 50 cm between a fence and
-  the edge. Gaps are looked for from the edge, so none is reported on a site that's fenced all round.
 - **Should a 1 m lane take a slanting entrance?** With one at 45°, it's called too narrow.
 
 ## Using it
@@ -142,6 +140,8 @@ The owner has accepted the skier's size, the 1 m lane, gates that take turns, an
 - Skiers start from the middle of their entrance, and all take the one easiest way to a gate, which
   is short and roomy. Where a lane forks, the other branch holds nobody, and nor does a lane that's
   easier to go round. They never cross another entrance.
+- A gap is reported when someone can ski to a gate without crossing any entrance, from the edge of
+  the site or from just outside an open entrance.
 - Lanes take turns one person at a time, however wide they are, and gates take turns at the lift.
   Lanes that come to the same gate merge there at the latest, and share its turn. To give each a
   turn of its own, give each a gate. Joins that are less than about 2 m apart are one merge.

@@ -16,11 +16,11 @@ test "a hole in a lane is reported and marked, though the forecourt is fenced" w
   tab = open_layout(holed())
   expect tab.texts(css(".problem"))
     == ["There's a gap in the fences, where skiers can reach a gate without lining up."]
-  expect tab.texts(css(".alarm")) == ["Shortcut"] and totals(tab)[0] == "12"
+  expect tab.texts(css(".alarm")) == ["Shortcut", "+288"] and totals(tab)[0] == "12"
   expect (tab.attribute(css("polyline.fault"), "points") else "").contains("1200,")
 
   mended = open_layout(with_fences(holed(), [line(12, 4, 12, 6)]))
-  expect mended.count(css(".problem, .alarm, .fault")) == 0 and totals(mended)[0] == "12"
+  expect mended.texts(css(".problem, .alarm, .fault")) == ["+288"] and totals(mended)[0] == "12"
 }
 
 test "a hole is reported when a fence outside the entrance ends just behind its middle" {

@@ -93,7 +93,16 @@ pub fn survey(layout: Layout) -> Maze {
   found = layout.entrances.map(entrance => routes.route_from(layout, terrain, entrance.line))
   ways = open_ways(found, layout.gates)
   lanes = lanes_along(ways, layout.fences, layout.station_walls(), layout.far_corner())
-  Maze { routes: found, lanes, shortcut: terrain.shortcut() }
+  Maze { routes: found, lanes, shortcut: terrain.shortcut(layout, open_lines(layout, found)) }
+}
+
+fn open_lines(layout: Layout, found: [Route]) -> List<Segment> {
+  var lines = List<Segment>()
+  for index, route in found {
+    if route is :open(_) { lines.push(layout.entrances[index].line) }
+  }
+
+  lines
 }
 
 fn open_ways(found: [Route], gates: [Segment]) -> List<Way> {

@@ -160,13 +160,35 @@ fn Terrain.first_step(self, line: Segment, start: Point) -> Int? {
   best
 }
 
-// The easiest way that someone can ski from the edge of the site to a gate, past no entrance.
-pub fn Terrain.shortcut(self) -> List<Point>? {
+// The easiest way that someone can ski to a gate past no entrance. It's from the edge of the site,
+// or else from just outside one of the `open` entrances, since the site may be fenced all round.
+pub fn Terrain.shortcut(self, layout: Layout, open: [Segment]) -> List<Point>? {
+  proved require @maps(layout)
+
   var edge = List<Int>()
   for row in 0..@rows { edge.extend([row * @columns, (row + 1) * @columns - 1]) }
   for column in 0..@columns { edge.push((@rows - 1) * @columns + column) }
-  start = try edge.min_by(node => @cost[node])
-  if @is_open[start] { @way_from(start) } else { none }
+  var starts = edge.filter(node => @is_open[node])
+  if starts.is_empty() {
+    for line in open { starts.extend(@open_outside(layout, line)) }
+  }
+
+  @way_from(try starts.min_by(node => @cost[node]))
+}
+
+// The open points within a step of an entrance's outer side. Any that a fence or another entrance
+// parts from its middle are in some other lane.
+fn Terrain.open_outside(self, layout: Layout, line: Segment) -> List<Int> {
+  proved require @is_sized()
+
+  @nodes_round(line, 2 * least_room).filter(node => {
+    sight = Segment { from: line.middle(), to: @point_of(node) }
+    @is_open[node]
+      and line.left().dot(sight.span()) < 0
+      and not line.is_clear_of(sight.to, 2 * least_room)
+      and layout.fences.all(fence => fence.misses(sight))
+      and layout.entrances.all(other => other.line.crossing(sight) is none)
+  })
 }
 
 fn Terrain.way_from(self, start: Int) -> List<Point> {
