@@ -18,7 +18,8 @@ type Drag {
   outcome: Edit? = none,
 }
 
-// A run of arrow keys is one drag, which began on `start`. It lasts while the plan is at `revision`.
+// A run of arrow keys is one drag, which began on `start`. It lasts while the plan is at
+// `revision`.
 type Run { start: Layout, held: Target, offset: Point, is_untied: Bool, revision: Int }
 
 fn Run.outcome(self) -> Edit { @held.moved(@start, @offset, is_untied: @is_untied) }
@@ -70,10 +71,18 @@ pub fn nudge(by: Point, has_shift: Bool) {
   is_untied = has_shift and held is :piece(_)
 
   // Shift unties a piece from where it is now, and it stays untied for the rest of the run.
-  so_far = if @run is some(it) and it.revision == desk.revision and (it.is_untied or not is_untied) {
+  so_far = if @run is some(it)
+      and it.revision == desk.revision
+      and (it.is_untied or not is_untied) {
     it
   } else {
-    Run { start: desk.layout, held, offset: Point { x: 0, y: 0 }, is_untied, revision: desk.revision }
+    Run {
+      start: desk.layout,
+      held,
+      offset: Point { x: 0, y: 0 },
+      is_untied,
+      revision: desk.revision,
+    }
   }
 
   // A press that the edge stops isn't counted. One that doesn't fit is, so the next can get past.

@@ -46,7 +46,10 @@ pub view TopBar() {
     <menus.Menu class="ghost">
       view label() { "Examples" <Icon name={icons.chevron_down}/> }
       for example in Example.all {
-        <menus.MenuItem aria-label={example.title} on.click={earlier_plans.replace_with(example.plan())}>
+        <menus.MenuItem
+          aria-label={example.title}
+          on.click={earlier_plans.replace_with(example.plan())}
+        >
           <span class="choice">{example.title}<small>{example.hint}</small></span>
         </menus.MenuItem>
       }
