@@ -20,7 +20,6 @@ The brief doesn't settle these. Each says what the page does today.
 - **Should both branches of a fork hold people?** Only the easier one does, so a lane of 3 m by 9 m
   holds 20, and 11 with a 5 m divider in its middle. Rows also narrow toward a gate that's off to one
   side: a lane of 6 m by 9 m holds 40, and 24 with a 1.5 m gate in its corner.
-- **Should a 1 m lane take a slanting entrance?** With one at 45°, it's called too narrow.
 
 ## Using it
 
@@ -68,8 +67,9 @@ share its turn, and that the reason which is given for a long wait is true.
 every lane that's counted lies along a *way*, and that an entrance is open whenever it has one. A way
 goes in at the middle of an entrance and ends in a gate, in steps between neighboring points of a
 25 cm lattice on the site. Each point is at least 50 cm from every fence and from the station's
-wall, and each after the first is 18 cm from every entrance. The distances are proved to be measured
-exactly, and the wall to be just where the station has no gate.
+wall. It goes straight in until it's 18 cm from its own entrance, and then stays that far from it.
+Each point after the first is 18 cm from every other entrance. The distances are proved to be
+measured exactly, and the wall to be just where the station has no gate.
 
 That says nothing of a gap that the lattice misses. Tests show that a straight lane of 1.25 m is
 open at a range of slants, and that a gate has to be 1 m wide wherever it is. It's also only tested, against a plain flood, whether a closed lane is
@@ -125,7 +125,8 @@ The brief leaves these open, so they're this page's choices. None has been check
 The owner has accepted the skier's size, the 1 m lane, gates that take turns, and one net to a bay.
 
 - A person on skis takes 1.8 m by 75 cm, and a lane has to be 1 m wide. On a slant it may need about
-  25 cm more, since ways are searched on a lattice.
+  25 cm more, since ways are searched on a lattice. A straight lane that runs across or down is as
+  open with a slanting entrance as with a square one, so there's no limit to that slant.
 - People only count as in a lane where it has a side within 3 m to their left and their right. A
   side may have an opening in it, but a fence that's all ahead of their skis, or all behind, isn't
   one. So open snow holds nobody, and nor does the middle of a pen that's over 6 m wide.

@@ -101,6 +101,24 @@ fn floods_to_gate(layout: Layout, starts: [Point], room: Int) -> Bool {
   false
 }
 
+// Where someone can get to by going straight in from an entrance's middle, until they're clear of
+// it.
+fn first_points(layout: Layout, own: Segment, room: Int) -> List<Point> {
+  barriers = layout.fences + layout.station_walls()
+  others = layout.entrances.map(it => it.line).filter(it => it != own and it != own.reversed())
+  steps_from(at(0, 0)).filter(stride => own.left().dot(stride) > 0).filter_map(stride => {
+    var point = own.middle().plus(stride)
+    while not own.is_clear_of(point, 18) {
+      if layout.nearest_on_site(point) != point { return none }
+      if barriers.any(barrier => not barrier.is_clear_of(point, room)) { return none }
+      if others.any(other => not other.is_clear_of(point, 18)) { return none }
+      point = point.plus(stride)
+    }
+
+    point
+  })
+}
+
 // These are in half meters, so that gaps are often just wide enough, or just too narrow.
 type Mark = Int where 0 <= it <= 20
 data Stroke { x1: Mark, y1: Mark, x2: Mark, y2: Mark }
@@ -128,10 +146,11 @@ test "which lanes are open, too narrow or shut, and any gap, are as a plain floo
   barriers = layout.fences + layout.station_walls()
   for index, entrance in layout.entrances {
     (found, middle) = (maze.routes[index], entrance.line.middle())
-    inside = steps_from(middle).filter(point => entrance.line.left().dot(point.minus(middle)) > 0)
     can_start = barriers.all(barrier => barrier.is_clear_of(middle, 50))
-    expect (found is :open(_)) == (can_start and floods_to_gate(layout, inside, 50))
-    expect (found is not :no_gate) == floods_to_gate(layout, inside, 18)
+    expect (found is :open(_))
+      == (can_start and floods_to_gate(layout, first_points(layout, entrance.line, 50), 50))
+    expect (found is not :no_gate)
+      == floods_to_gate(layout, first_points(layout, entrance.line, 18), 18)
   }
 
   marks = List.filled_by(41, index => index * 25)

@@ -4,10 +4,7 @@ import ./frontier { Frontier }
 import ./geometry { Point, Segment, is_away, is_outside_box }
 import ./layout { Layout }
 import ./vector { Vector }
-import ./ways {
-  has_room, heads_left, is_away_from_all, is_off_entrances, is_on_lattice, is_step, is_step_in,
-  is_way_in,
-}
+import ./ways { has_room, is_away_from_all, is_off_entrances, is_on_lattice, is_step, is_way_on }
 
 part proofs/terrain
 
@@ -27,7 +24,7 @@ pub const least_room = 18
 // A step that's too tight costs more than any way round. It's taken only to show where it pinches.
 const squeeze_cost = 1e9
 
-const directions = [(0, -1), (-1, 0), (1, 0), (0, 1), (-1, -1), (1, -1), (-1, 1), (1, 1)]
+pub const directions = [(0, -1), (-1, 0), (1, 0), (0, 1), (-1, -1), (1, -1), (-1, 1), (1, 1)]
 
 // Each list has an item for each point of the lattice, row by row. Floats only choose among the
 // ways. Whether a point has room for a skier, and whether its way has all along, are exact.
@@ -83,81 +80,45 @@ pub fn Terrain.new(layout: Layout) -> Terrain {
   terrain
 }
 
-// The easiest way from the middle of an entrance's line to a gate, which may be too narrow.
-pub fn Terrain.way_in(self, line: Segment) -> List<Point>? {
+// The easiest way on from a point of the lattice. It may be too narrow if it `may_squeeze`.
+pub fn Terrain.way_on(self, start: Point, may_squeeze: Bool) -> List<Point>? {
   claim every layout: Layout {
-    if @maps(layout) and (any other: List<Point> { is_way_in(layout, line, other) }) {
-      result is some(way) and is_way_in(layout, line, way)
+    if @maps(layout) and (any other: List<Point> { is_way_on(layout, start, other) }) {
+      result is some(way) and is_way_on(layout, start, way)
     }
   }
 
-  start = line.middle()
-  first = @first_step(line, start)
+  found = @node_at(start.x / step, start.y / step)
   prove every layout: Layout {
     every other: List<Point> {
-      if @maps(layout) and is_way_in(layout, line, other) {
-        is_on_lattice(layout, start)
-          and first is some(node)
-          and @is_open_step(line, start, node)
-          and @ways_are_open()
+      if @maps(layout) and is_way_on(layout, start, other) {
+        found is some(node) and @ways_are_open() and @is_open[node] and @place_of(node) == start
       }
     }
   } by {
-    way_is_open(self, layout, line, other, 1)
-    has_a_node(self, layout, other[1])
+    way_is_open(self, layout, start, other, 0)
+    has_a_node(self, layout, start)
   }
 
-  node = try first
-  rest = @way_from(node)
+  first = try found
+  if not may_squeeze and not @is_open[first] { return none }
+  way = @way_from(first)
   prove every layout: Layout {
-    if @maps(layout)
-        and is_on_lattice(layout, start)
-        and @is_open_step(line, start, node)
-        and @is_open_way(rest) {
-      is_way_in(layout, line, [start] + rest)
-    }
+    if @maps(layout) and @is_open_way(way) and way[0] == start { is_way_on(layout, start, way) }
   } by {
-    open_way_leads_in(self, layout, line, start, rest)
+    open_way_leads_on(self, layout, way)
   }
 
-  [start] + rest
+  way
 }
 
-// The best point to step to from the middle of an entrance's line.
-fn Terrain.first_step(self, line: Segment, start: Point) -> Int? {
-  claim if @is_sized()
-      and start.x % 25 == 0
-      and start.y % 25 == 0
-      and (any node in 0..@is_open.size { @is_open_step(line, start, node) }) {
-    result is some(node) and @is_open_step(line, start, node)
-  }
-
-  spec is_sound = @is_sized() and start.x % 25 == 0 and start.y % 25 == 0
-  var best: Int? = none, best_cost = F64.infinity(), is_best_open = false
-  for done, (dx, dy) in directions {
-    invariant if is_sound and is_best_open {
-      best is some(node) and @is_open_step(line, start, node)
-    }
-
-    invariant if is_sound and not is_best_open {
-      every i in 0..done {
-        every node in 0..@is_open.size {
-          not (node % @columns == start.x / 25 + directions[i].0
-            and node / @columns == start.y / 25 + directions[i].1
-            and @is_open_step(line, start, node))
-        }
-      }
-    }
-
-    if line.left().dot(Point { x: dx, y: dy }) <= 0 { continue }
-    node = @node_at(start.x / step + dx, start.y / step + dy) else continue
-    cost = @cost[node] + @step_cost(node, dx, dy)
-    if is_better(@is_open[node], cost, is_best_open, best_cost) {
-      (best, best_cost, is_best_open) = (node, cost, @is_open[node])
-    }
-  }
-
-  best
+// What it costs to go in by a straight run, and then on to a gate. A single step is best if there's
+// room for one, and a longer run is better than a squeeze.
+pub fn Terrain.cost_in(self, run: [Point]) -> F64 {
+  (end, stride) = (run[run.size - 1], run[1].minus(run[0]))
+  node = @node_at(end.x / step, end.y / step) else return F64.infinity()
+  extra = if run.size > 2 { squeeze_cost / 2.0 } else { 0.0 }
+  @cost[node] + @step_cost(node, stride.x, stride.y) + extra
 }
 
 // The easiest way that someone can ski to a gate past no entrance. It's from the edge of the site,

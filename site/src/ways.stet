@@ -1,7 +1,7 @@
 // What the claims mean by a way that someone can ski. Its numbers are written out, so that a slip
 // in the search's constants can't change them too.
 import ./geometry { Point, Segment, is_away, lies_on }
-import ./layout { Layout, is_within_one }
+import ./layout { Layout }
 
 // The way goes in at the entrance and ends in a gate. It keeps to the site's lattice, never jumps
 // or crosses an entrance, and has half a meter of room from every fence and from the station's wall
@@ -14,8 +14,25 @@ pub spec fn is_skiable(layout: Layout, entrance: Segment, way: [Point]) -> Bool 
     and (any gate in layout.gates { lies_on(gate, way[way.size - 1]) })
     and (every point in way { is_on_lattice(layout, point) and has_room(layout, point) })
     and every i in 1..way.size {
-      is_step(way[i - 1], way[i]) and is_off_entrances(layout, way[i])
+      is_step(way[i - 1], way[i])
+        and (is_off_entrances(layout, way[i]) or is_leaving(layout, entrance, way, i))
     }
+}
+
+// It may take several steps to get clear of a slanting entrance. Those go straight on from the
+// first, so they can't cross it, and they keep off every other entrance.
+pub spec fn is_leaving(layout: Layout, entrance: Segment, way: [Point], i: Int) -> Bool {
+  1 <= i < way.size - 1
+    and (i == 1 or not is_off_entrances(layout, way[i - 1]))
+    and way[i + 1].x - way[i].x == way[i].x - way[i - 1].x
+    and way[i + 1].y - way[i].y == way[i].y - way[i - 1].y
+    and is_off_others(layout, entrance, way[i])
+}
+
+pub spec fn is_off_others(layout: Layout, own: Segment, point: Point) -> Bool {
+  every entrance in layout.entrances {
+    entrance.line == own or entrance.line == own.reversed() or is_away(entrance.line, point, 18)
+  }
 }
 
 pub spec fn has_skiable_way(layout: Layout, entrance: Segment) -> Bool {
@@ -62,33 +79,15 @@ pub spec fn heads_left(line: Segment, from: Point, to: Point) -> Bool {
   (line.to.y - line.from.y) * (to.x - from.x) > (line.to.x - line.from.x) * (to.y - from.y)
 }
 
-// The way goes in at an entrance, and then has room all the way to the station.
-pub spec fn is_way_in(layout: Layout, line: Segment, way: [Point]) -> Bool {
+// The way has room, and keeps off the entrances, from its start all the way to the station.
+pub spec fn is_way_on(layout: Layout, start: Point, way: [Point]) -> Bool {
   opaque
 
-  way.size > 1
-    and is_step_in(line, way[0], way[1])
+  way.size > 0
+    and way[0] == start
     and way[way.size - 1].y == 0
-    and (every point in way { is_on_lattice(layout, point) })
-    and every i in 1..way.size {
-      is_step(way[i - 1], way[i]) and has_room(layout, way[i]) and is_off_entrances(layout, way[i])
-    }
-}
-
-// A point of the station's front that has room from its wall is in a gate.
-pub proof fn way_in_is_skiable(layout: Layout, entrance: Segment, way: [Point], start: Point) {
-  require has_gates_at_station(layout)
-    and is_way_in(layout, entrance, way)
-    and has_room(layout, start)
-  require start.x == (entrance.from.x + entrance.to.x + 1).floor_div(2)
-    and start.y == (entrance.from.y + entrance.to.y + 1).floor_div(2)
-  claim is_skiable(layout, entrance, way)
-
-  spec end = way[way.size - 1]
-  prove has_room(layout, end)
-  prove every wall in layout.station_walls() { not (wall.from.x <= end.x <= wall.to.x) } by {
-    unfold is_away(wall, end, 50)
-  }
-
-  prove is_within_one(layout.gates, end.x)
+    and (every point in way {
+      is_on_lattice(layout, point) and has_room(layout, point) and is_off_entrances(layout, point)
+    })
+    and every i in 1..way.size { is_step(way[i - 1], way[i]) }
 }

@@ -124,13 +124,6 @@ spec fn Terrain.is_open_at(self, point: Point) -> Bool {
   any node, is_open in @is_open { is_open and @place_of(node) == point }
 }
 
-spec fn Terrain.is_open_step(self, line: Segment, start: Point, node: Int) -> Bool {
-  0 <= node < @is_open.size
-    and @is_open[node]
-    and is_step(start, @place_of(node))
-    and heads_left(line, start, @place_of(node))
-}
-
 spec fn Terrain.are_open_steps(self, way: [Point]) -> Bool {
   (every point in way { @is_open_at(point) })
     and every i in 1..way.size { is_step(way[i - 1], way[i]) }
@@ -149,8 +142,8 @@ proof fn has_a_node(terrain: Terrain, layout: Layout, point: Point) {
 }
 
 // The search has reached every point of a way that has room, going back from the station.
-proof fn way_is_open(terrain: Terrain, layout: Layout, line: Segment, way: [Point], index: Int) {
-  require terrain.maps(layout) and is_way_in(layout, line, way) and 1 <= index < way.size
+proof fn way_is_open(terrain: Terrain, layout: Layout, start: Point, way: [Point], index: Int) {
+  require terrain.maps(layout) and is_way_on(layout, start, way) and 0 <= index < way.size
   decreases way.size - index
 
   spec node = terrain.node_of(way[index])
@@ -159,21 +152,14 @@ proof fn way_is_open(terrain: Terrain, layout: Layout, line: Segment, way: [Poin
   has_a_node(terrain, layout, way[index])
   prove terrain.is_wide[node]
   if index + 1 < way.size {
-    way_is_open(terrain, layout, line, way, index + 1)
+    way_is_open(terrain, layout, start, way, index + 1)
     has_a_node(terrain, layout, way[index + 1])
   }
 }
 
-proof fn open_way_leads_in(
-  terrain: Terrain,
-  layout: Layout,
-  line: Segment,
-  start: Point,
-  rest: [Point],
-) {
-  require terrain.maps(layout) and terrain.is_open_way(rest) and is_on_lattice(layout, start)
-  require is_step(start, rest[0]) and is_step_in(line, start, rest[0])
-  claim is_way_in(layout, line, [start] + rest)
+proof fn open_way_leads_on(terrain: Terrain, layout: Layout, way: [Point]) {
+  require terrain.maps(layout) and terrain.is_open_way(way)
+  claim is_way_on(layout, way[0], way)
 
   prove every node in 0..terrain.is_open.size { is_on_lattice(layout, terrain.place_of(node)) }
 }
