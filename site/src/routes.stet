@@ -87,6 +87,7 @@ fn run_in(layout: Layout, start: Point, stride: Point) -> List<Point> {
 
   var run: List<Point> = [start, start.plus(stride)]
   while is_by_entrance(layout, run[run.size - 1]) {
+    // This is `runs_clear`, but for the last point.
     invariant run.size > 1 and run[0] == start and is_straight(run, stride)
     invariant every i in 1..run.size - 1 { not is_off_entrances(layout, run[i]) }
 

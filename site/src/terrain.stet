@@ -97,7 +97,6 @@ pub fn Terrain.way_on(self, start: Point, may_squeeze: Bool) -> List<Point>? {
     }
   } by {
     way_is_open(self, layout, start, other, 0)
-    has_a_node(self, layout, start)
   }
 
   first = try found
@@ -105,8 +104,6 @@ pub fn Terrain.way_on(self, start: Point, may_squeeze: Bool) -> List<Point>? {
   way = @way_from(first)
   prove every layout: Layout {
     if @maps(layout) and @is_open_way(way) and way[0] == start { is_way_on(layout, start, way) }
-  } by {
-    open_way_leads_on(self, layout, way)
   }
 
   way

@@ -54,16 +54,7 @@ proof fn follows_run(
   if last > 1 { follows_run(layout, entrance, stride, way, run, last - 1) }
 }
 
-// Once a way is off the entrances, it stays off them.
-proof fn stays_off(layout: Layout, entrance: Segment, way: [Point], first: Int) {
-  require is_skiable(layout, entrance, way) and 1 <= first < way.size
-  require is_off_entrances(layout, way[first])
-  decreases way.size - first
-  claim every i in first..way.size { is_off_entrances(layout, way[i]) }
-
-  if first + 1 < way.size { stays_off(layout, entrance, way, first + 1) }
-}
-
+// From the end of that run, it stays off the entrances, since only its first points may be by one.
 proof fn goes_on_from_run(
   layout: Layout,
   entrance: Segment,
@@ -76,7 +67,6 @@ proof fn goes_on_from_run(
   claim run.size <= way.size and is_way_on(layout, run[run.size - 1], way[run.size - 1..])
 
   follows_run(layout, entrance, stride, way, run, run.size - 1)
-  stays_off(layout, entrance, way, run.size - 1)
 }
 
 // Any other way on from the end of that run will do as well.
@@ -93,9 +83,6 @@ proof fn joins_run(
   claim is_skiable(layout, entrance, run[..run.size - 1] + rest)
 
   follows_run(layout, entrance, stride, way, run, run.size - 1)
-  spec joined = run[..run.size - 1] + rest
-  prove every i in 0..run.size { joined[i] == way[i] }
-  prove every i in 1..run.size - 1 { is_leaving(layout, entrance, joined, i) }
   ends_in_gate(layout, rest[rest.size - 1])
 }
 
@@ -104,10 +91,4 @@ proof fn ends_in_gate(layout: Layout, end: Point) {
   require has_gates_at_station(layout) and has_room(layout, end)
   require end.y == 0 and 0 <= end.x <= layout.width * 100
   claim any gate in layout.gates { geometry.lies_on(gate, end) }
-
-  prove every wall in layout.station_walls() { not (wall.from.x <= end.x <= wall.to.x) } by {
-    unfold is_away(wall, end, 50)
-  }
-
-  prove is_within_one(layout.gates, end.x)
 }

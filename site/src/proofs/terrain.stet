@@ -151,15 +151,5 @@ proof fn way_is_open(terrain: Terrain, layout: Layout, start: Point, way: [Point
 
   has_a_node(terrain, layout, way[index])
   prove terrain.is_wide[node]
-  if index + 1 < way.size {
-    way_is_open(terrain, layout, start, way, index + 1)
-    has_a_node(terrain, layout, way[index + 1])
-  }
-}
-
-proof fn open_way_leads_on(terrain: Terrain, layout: Layout, way: [Point]) {
-  require terrain.maps(layout) and terrain.is_open_way(way)
-  claim is_way_on(layout, way[0], way)
-
-  prove every node in 0..terrain.is_open.size { is_on_lattice(layout, terrain.place_of(node)) }
+  if index + 1 < way.size { way_is_open(terrain, layout, start, way, index + 1) }
 }
