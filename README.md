@@ -13,13 +13,17 @@ has only been tried in Chromium.
     stet prove          # proves the claims
     stet release        # writes the site to site/dist
 
-## Questions for the owner
+## Limits
 
-The brief doesn't settle these. Each says what the page does today.
+These shapes hold too few, so their spills look larger and earlier than they'd be.
 
-- **Should both branches of a fork hold people?** Only the easier one does, so a lane of 3 m by 9 m
-  holds 20, and 11 with a 5 m divider in its middle. Rows also narrow toward a gate that's off to one
-  side: a lane of 6 m by 9 m holds 40, and 24 with a 1.5 m gate in its corner.
+- **Forks.** Only the easier branch holds people, so a lane of 3 m by 9 m holds 20, and 11 with a
+  5 m divider in its middle.
+- **Pens over 6 m wide.** Their middle counts as open snow, so one of 7 m by 9 m holds nobody.
+- **Wide lanes that come to a narrow gate.** Rows narrow toward a gate that's off to one side, so a
+  lane of 6 m by 9 m holds 40, and 24 with a 1.5 m gate in its corner.
+- **Steps wider than 3 m.** A lane of 4 m that steps 4 m along the wall holds 33, and 43 with a
+  fence on that wall.
 
 ## Using it
 
@@ -72,9 +76,10 @@ Each point after the first is 18 cm from every other entrance. The distances are
 measured exactly, and the wall to be just where the station has no gate.
 
 That says nothing of a gap that the lattice misses. Tests show that a straight lane of 1.25 m is
-open at a range of slants, and that a gate has to be 1 m wide wherever it is. It's also only tested, against a plain flood, whether a closed lane is
-called too narrow or shut, and whether a gap in the fences is reported. That the way which is chosen
-is the easiest has only a few examples.
+open at a range of slants, that one of 1 m is open with its entrance at up to 76°, and that a gate
+has to be 1 m wide wherever it is. It's also only tested, against a plain flood, whether a closed
+lane is called too narrow or shut, and whether a gap in the fences is reported. That the way which
+is chosen is the easiest has only a few examples.
 
 **Everyone who's counted stands on the site, on their own lane's side of every fence.** It's proved
 that their middle is on the site, and that a straight line of up to 3 m joins it to their lane's
@@ -87,8 +92,9 @@ spot, even in other lanes. That those checks measure the gap between two lines r
 tested.
 
 Both of those rules would be kept by lanes that held nobody, or by people counted on open snow. So
-how many a lane holds, and that they stand between its sides, are only tested. For a lane along the
-wall, tests compare the count with the same lane fenced on both sides, and allow one either way.
+how many a lane holds, and that they stand between its sides, are only tested. For a lane that runs
+along the wall, or is up to 3 m wide and steps aside along it, tests compare the count with the same
+lane fenced on both sides, and allow one either way.
 
 **A post that two fences share is counted once.** These are proved:
 
@@ -99,7 +105,7 @@ wall, tests compare the count with the same lane fenced on both sides, and allow
 - Fences that overlap along one line have the same posts all through the overlap.
 
 It's only tested that there are enough posts between the joints, and no more, and that the nets
-cover each piece of fence once.
+cover each piece of fence once. So is that a cut leaves fences tied where they were.
 
 **In the rush, nobody is lost or boards twice, and no lane has more people in it than it holds.**
 That's proved after every seat, for both the waits and the playback, and so are these:
@@ -113,6 +119,11 @@ It's only tested that nobody boards before they're due or jumps their line, that
 take turns, and that a long rush settles to the hourly flows. So are the waits and spills that are
 read off it, against answers worked out by hand and, for one lane, against a plain line.
 
+**Choosing an example or opening a file never loses the plan that you were working on.** It's proved
+that a plan which is kept goes to the top of the list, is in it once, and pushes out at most the
+oldest of five. That every replacement keeps the plan first, and that the list outlasts a reload,
+are only tested.
+
 It's proved that the limits which the number fields name are those of a plan. That each field names
 its own is only tested, and so are the editing and all that the page draws and prints.
 
@@ -123,6 +134,9 @@ plan's pieces are on its grid and its site is checked at run time, when a plan i
 
 The brief leaves these open, so they're this page's choices. None has been checked at a real lift.
 The owner has accepted the skier's size, the 1 m lane, gates that take turns, and one net to a bay.
+They've also accepted the site's edge as open snow, both whole skis being on the site, a shared net
+for fences under 1 cm apart, and lanes that merge in their gate. Keeping skis out of the wall
+outranks keeping an old count.
 
 - A person on skis takes 1.8 m by 75 cm, and a lane has to be 1 m wide. On a slant it may need about
   25 cm more, since ways are searched on a lattice. A straight lane that runs across or down is as
@@ -163,13 +177,13 @@ It's all in site/src, with each file's tests beside it, and the longer lemmas in
 
 | For | Files |
 |-|-|
-| The plan | geometry, vector, layout, plan, examples |
+| The plan | geometry, vector, layout, plan, examples, kept |
 | Posts and nets | materials |
 | Lanes and capacity | ways, terrain, frontier, routes, merges, center_line, sides, spots, maze |
 | Flows and waits | turns, flows, queues, rush, forecast, crowd, report, wording |
 | Editing | targets, tools, frame, limits |
-| State | desk, hand, playback, commands, plan_files |
-| Views | app, top_bar, tool_bar, board, drawing, skiers, timeline, panel, waits_panel, number_field, sheet, help |
+| State | desk, hand, playback, commands, plan_files, earlier_plans |
+| Views | app, top_bar, unread_plan, tool_bar, board, drawing, skiers, timeline, panel, waits_panel, number_field, sheet, help |
 
 The first five rows have no vars or views. The page uses Stet's look, data_table, zoomable, undo,
 uploads, icons, dialog, menus, tabs, toasts, tooltips and shortcuts. It leaves out extra/panes,
