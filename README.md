@@ -54,6 +54,29 @@ the browser can't keep your plan, it's replaced only if you choose to download i
 If the saved plan can't be read, the page opens on Side entry and says so. It offers that text to
 download, through any edits and reloads, until you discard it.
 
+## Areas
+
+An *area* is the snow that skiers can reach from the middle of an open entrance, with 1 m of room,
+without crossing an entrance. Entrances whose snow joins share an area. It's *fenced in* if it has
+no gap. The station's wall helps to close it, and the site's edge doesn't. In one that's fenced in:
+
+- **Every branch fills** that's wide enough for skis and leads on to a gate, and so do pens, funnels
+  and steps of any width. People face the way that the line moves.
+- **A blind or pinched branch stays empty** beyond its first meter. *A dead end is blind if it's
+  deeper than the square of half its mouth:* 1 m behind a mouth of 2 m, 4 m behind one of 4 m, or
+  9 m behind one of 6 m. Anything shallower is a pen's corner. A mouth is a straight line from a
+  post to a side, which cuts the dead end off from every entrance and gate. One that's over 3 m wide
+  has to start at a post that juts into the snow, so a plain four-sided pen has none.
+- **Everyone is counted in just one lane.** A branch counts toward the lane that it forks from, and
+  the plan also shows what it holds. A fork that rejoins isn't a merge, and earns no extra turn.
+- **Each gate takes a turn at the lift,** if it's at least 1 m wide and skiers can get to it. An
+  area has the turns of all its gates, and always at least one. Its lanes merge where their ways
+  join, or at the gates at the latest, and share those turns. An unneeded turn passes on.
+- **The rush fills branches side by side,** from the front, and spills only once they're all full.
+
+In an area with a gap, people stand only along each entrance's easiest way, and only the gate at the
+end of that way takes a turn. If any entrance is open, a gate that's in no area is marked as unused.
+
 ## The rules that it keeps
 
 **The flows from all lanes add up to no more than the lift carries.** That's proved, and so are
