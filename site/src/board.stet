@@ -30,7 +30,11 @@ pub view Board() {
         on.keydown={commands.press_on_plan(event)}
       >
         <drawing.Ground layout={desk.layout}/>
-        <drawing.Station layout={desk.layout} lift_rate={desk.plan.lift_rate}/>
+        <drawing.Station
+          layout={desk.layout}
+          lift_rate={desk.plan.lift_rate}
+          unused_gates={desk.maze.unused_gates}
+        />
         <drawing.Tracks layout={desk.layout} maze={desk.maze}/>
         if hand.hovered is some(target) { <Halo class="hovered" target={target}/> }
         if hand.selected is some(target) { <Halo class="selected" target={target}/> }

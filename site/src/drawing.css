@@ -19,6 +19,8 @@ line, path, polyline { stroke-linecap: round; stroke-linejoin: round }
 .station text { fill: var(--station-text, #dbe5f2); text-anchor: end }
 .gate rect { fill: #2fbf71 }
 .gate path { fill: none; stroke: #06331b; stroke-width: 10 }
+.gate.unused rect { fill: var(--alarm) }
+.gate.unused path { stroke: white }
 
 .fences line { stroke: var(--net); stroke-width: 11 }
 .fences circle { fill: var(--post); stroke: var(--snow); stroke-width: 4 }

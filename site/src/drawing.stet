@@ -30,7 +30,7 @@ pub view Ground(layout: Layout) {
   </g>
 }
 
-pub view Station(layout: Layout, lift_rate: Int) {
+pub view Station(layout: Layout, lift_rate: Int, unused_gates: [Size]) {
   (width, cable) = (layout.far_corner().x, -170)
 
   <g class="station">
@@ -45,7 +45,8 @@ pub view Station(layout: Layout, lift_rate: Int) {
     <text x={width - 30} y="-55">"Lift · {lift_rate.with_commas()} an hour"</text>
     for index, gate in layout.gates key index {
       left = min(gate.from.x, gate.to.x)
-      <g class="gate">
+      is_unused = unused_gates.has(index)
+      <g class="gate" class.unused={is_unused}>
         <rect
           x={left + 6}
           y={-gate_depth}
@@ -53,7 +54,12 @@ pub view Station(layout: Layout, lift_rate: Int) {
           height={gate_depth}
           rx="10"
         />
-        <path d="M {gate.middle().x - 16} -38 l 16 -18 l 16 18"/>
+        if is_unused {
+          <title>"Unused gate"</title>
+          <path d="M {gate.middle().x - 14} -61 l 28 28 m 0 -28 l -28 28"/>
+        } else {
+          <path d="M {gate.middle().x - 16} -38 l 16 -18 l 16 18"/>
+        }
       </g>
     }
   </g>
@@ -111,8 +117,12 @@ pub view Merges(maze: Maze) {
   }
 }
 
-// Shows where a lane pinches or leads nowhere, and how skiers could get round the line.
+// Shows where a lane pinches or leads nowhere, how skiers could get round the line, and which gates
+// nobody reaches.
 pub view Faults(layout: Layout, maze: Maze) {
+  for x in unused_tags(layout, maze) {
+    <Tag class="alarm" layout={layout} at={Vector { x: F64(x), y: -135.0 }} text="Unused"/>
+  }
   if maze.shortcut is some(way) and not maze.routes.is_empty() {
     shortcut = CenterLine(through_gap(maze, way))
     <polyline class="fault" points={polyline(shortcut.points)}/>
@@ -138,6 +148,16 @@ pub view Faults(layout: Layout, maze: Maze) {
       />
     }
   }
+}
+
+// How far across each unused gate's tag is. Gates that are too close for a tag each share one.
+fn unused_tags(layout: Layout, maze: Maze) -> List<Int> {
+  var places = List<Int>()
+  for x in maze.unused_gates.map(index => layout.gates[index].middle().x).sorted() {
+    if places.all(other => x - other >= 200) { places.push(x) }
+  }
+
+  places
 }
 
 // The last few meters of a shortcut, before it joins a lane or reaches a gate.

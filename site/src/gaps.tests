@@ -14,8 +14,9 @@ fn holed() -> Layout {
 
 test "a hole in a lane is reported and marked, though the forecourt is fenced" with test_tabs {
   tab = open_layout(holed())
-  expect tab.texts(css(".problem"))
-    == ["There's a gap in the fences, where skiers can reach a gate without lining up."]
+  expect tab.texts(css(".problem")) == [
+    "There's a gap in the fences, where skiers can reach a gate without lining up. That area's pens and branches aren't counted until the gap is closed.",
+  ]
   expect tab.texts(css(".alarm")) == ["Shortcut", "+288"] and totals(tab)[0] == "12"
   expect (tab.attribute(css("polyline.fault"), "points") else "").contains("1200,")
 

@@ -120,3 +120,32 @@ pub fn comb(a: Arrivals, b: Arrivals, c: Arrivals) -> Layout {
     ],
   }
 }
+
+// A pen of 4 m by 5.5 m leads to four lanes of 1 m by 9 m, and each of those has a gate.
+pub fn turnstiles() -> Layout {
+  fences =
+    [10.0, 14.0].map(x => line(x, 0, x, 14.5)) + [11.0, 12.0, 13.0].map(x => line(x, 0, x, 9))
+  gates = [10.0, 11.0, 12.0, 13.0].map(x => line(x, 0, x + 1.0, 0))
+  Layout { ..site(fences, [line(10, 14.5, 14, 14.5)]), gates }
+}
+
+// Beside the turnstiles, B has a lane and a gate of its own.
+pub fn side_lane(arrivals: Arrivals) -> Layout {
+  var layout = with_fences(turnstiles(), [line(15.5, 0, 15.5, 14.5)])
+  layout.gates.push(line(14, 0, 15.5, 0))
+  layout.entrances.push(Entrance { sign: :b, line: line(14, 14.5, 15.5, 14.5), arrivals })
+  layout
+}
+
+// Each is 7 m by 9 m, and A's has a hole from 17/4 to 17/6.
+pub fn two_pens() -> Layout {
+  Layout {
+    fences: [10.0, 22.0, 29.0].map(x => line(x, 0, x, 9))
+      + [line(17, 0, 17, 4), line(17, 6, 17, 9)],
+    gates: [line(10, 0, 17, 0), line(22, 0, 29, 0)],
+    entrances: [
+      Entrance { sign: :a, line: line(10, 9, 17, 9), arrivals: 3000 },
+      Entrance { sign: :b, line: line(22, 9, 29, 9), arrivals: 3000 },
+    ],
+  }
+}

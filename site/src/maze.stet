@@ -1,4 +1,5 @@
 // Surveys a layout: which lanes it has, where they merge, and how many people each one holds.
+import ./areas
 import ./geometry { Point, Segment }
 import ./layout { Layout }
 import ./merges { Stretch, Way }
@@ -18,6 +19,7 @@ pub type Maze {
   pub readonly routes: List<Route>,
   pub readonly lanes: List<Lane>,
   pub readonly shortcut: List<Point>?,
+  pub readonly unused_gates: List<Size>,
 }
   claim forms_tree(@lanes, @routes.size)
 
@@ -91,9 +93,16 @@ pub fn survey(layout: Layout) -> Maze {
 
   terrain = Terrain(layout)
   found = layout.entrances.map(entrance => routes.route_from(layout, terrain, entrance.line))
+  open = open_lines(layout, found)
+  reached = areas.find(layout, terrain, found, open)
   ways = open_ways(found, layout.gates)
   lanes = lanes_along(ways, layout.fences, layout.station_walls(), layout.far_corner())
-  Maze { routes: found, lanes, shortcut: terrain.shortcut(layout, open_lines(layout, found)) }
+  Maze {
+    routes: found,
+    lanes,
+    shortcut: terrain.shortcut(layout, open),
+    unused_gates: areas.unused_gates(layout, reached),
+  }
 }
 
 fn open_lines(layout: Layout, found: [Route]) -> List<Segment> {

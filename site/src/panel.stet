@@ -24,7 +24,7 @@ pub view Panel() {
 
   <aside class="panel" aria-label="Results">
     <Totals/>
-    for problem in report.problems(desk.plan, desk.maze) {
+    for index, problem in report.problems(desk.plan, desk.maze) key index {
       <p class="problem"><Icon name={icons.triangle_alert}/>{problem}</p>
     }
     <tabs.Tabs

@@ -99,7 +99,15 @@ pub fn problems(plan: Plan, maze: Maze) -> List<Text> {
   }
 
   if maze.shortcut is not none {
-    found.push("There's a gap in the fences, where skiers can reach a gate without lining up.")
+    found.push(
+      "There's a gap in the fences, where skiers can reach a gate without lining up. "
+        + "That area's pens and branches aren't counted until the gap is closed."
+    )
+  }
+
+  for index in maze.unused_gates {
+    (from, to) = (place(plan.layout.gates[index].from), place(plan.layout.gates[index].to))
+    found.push("The gate from {from} to {to} is unused, since no open entrance can reach it.")
   }
 
   found

@@ -67,8 +67,9 @@ test "each fault is named" {
   expect problems_in(straight_lane(0.5, 9))
     == ["Lane A is too narrow for skis at 4.25 / 9. It needs 1 m."]
   expect problems_in(Layout {}).size == 2
-  expect problems_in(comb(0, 0, 0).without(:entrance(2)))
-    == ["There's a gap in the fences, where skiers can reach a gate without lining up."]
+  expect problems_in(comb(0, 0, 0).without(:entrance(2))) == [
+    "There's a gap in the fences, where skiers can reach a gate without lining up. That area's pens and branches aren't counted until the gap is closed.",
+  ]
 }
 
 test "a shared lane carries the flows of the lanes behind it, and a closed one has nothing" {

@@ -21,7 +21,7 @@ pub view Sheet(on.close) {
       <button on.click={on.close()}>"Close"</button>
     </header>
     <Counts/>
-    for problem in report.problems(desk.plan, desk.maze) {
+    for index, problem in report.problems(desk.plan, desk.maze) key index {
       <p class="fault">"Not ready: {problem}"</p>
     }
     <Drawing/>
@@ -58,7 +58,11 @@ view Drawing() {
     aria-label="The numbered fences and their posts"
   >
     <drawing.Ground layout={desk.layout}/>
-    <drawing.Station layout={desk.layout} lift_rate={desk.plan.lift_rate}/>
+    <drawing.Station
+      layout={desk.layout}
+      lift_rate={desk.plan.lift_rate}
+      unused_gates={desk.maze.unused_gates}
+    />
     <drawing.Faults layout={desk.layout} maze={desk.maze}/>
     <drawing.Fences fences={desk.layout.fences} posts={desk.needed.posts}/>
     <drawing.Merges maze={desk.maze}/>
@@ -81,7 +85,7 @@ fn opening_rows() -> List<OpeningRow> {
       name: "Gate {index + 1}",
       from: place(gate.from),
       to: place(gate.to),
-      outlook: "",
+      outlook: if desk.maze.unused_gates.has(index) { "Unused" } else { "" },
     })
   }
 

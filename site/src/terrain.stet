@@ -123,15 +123,33 @@ pub fn Terrain.cost_in(self, run: [Point]) -> F64 {
 pub fn Terrain.shortcut(self, layout: Layout, open: [Segment]) -> List<Point>? {
   proved require @maps(layout)
 
-  var edge = List<Int>()
-  for row in 0..@rows { edge.extend([row * @columns, (row + 1) * @columns - 1]) }
-  for column in 0..@columns { edge.push((@rows - 1) * @columns + column) }
-  var starts = edge.filter(node => @is_open[node])
+  var starts = @open_on_edge()
   if starts.is_empty() {
     for line in open { starts.extend(@open_outside(layout, line)) }
   }
 
   @way_from(try starts.min_by(node => @cost[node]))
+}
+
+// Every point that a shortcut could start from.
+pub fn Terrain.outside(self, layout: Layout, open: [Segment]) -> List<Point> {
+  proved require @maps(layout)
+
+  var starts = @open_on_edge()
+  for line in open { starts.extend(@open_outside(layout, line)) }
+  starts.map(node => @point_of(node))
+}
+
+// Whether a point of the lattice has room for a skier, and is off the entrances.
+pub fn Terrain.has_room_at(self, point: Point) -> Bool {
+  @node_at(point.x / step, point.y / step) is some(node) and @is_wide[node]
+}
+
+fn Terrain.open_on_edge(self) -> List<Int> {
+  var edge = List<Int>()
+  for row in 0..@rows { edge.extend([row * @columns, (row + 1) * @columns - 1]) }
+  for column in 0..@columns { edge.push((@rows - 1) * @columns + column) }
+  edge.filter(node => @is_open[node])
 }
 
 // The open points within a step of an entrance's outer side. Any that a fence or another entrance

@@ -1,0 +1,57 @@
+// Finds the snow that skiers can reach from the open entrances, and the gates that it comes to.
+import ./geometry { Point, Segment }
+import ./layout { Layout }
+import ./routes { Route }
+import ./snow { Snow }
+import ./terrain { Terrain, step }
+
+// `entrances` and `gates` are positions in the layout's lists. An area is fenced in if nobody can
+// get into it without crossing an entrance.
+pub data Area { snow: Snow, entrances: List<Size>, gates: List<Size>, is_fenced_in: Bool }
+
+// There's a route for each of the layout's entrances, and `open` has the lines of the open ones.
+pub fn find(layout: Layout, terrain: Terrain, routes: [Route], open: [Segment]) -> List<Area> {
+  proved require terrain.maps(layout)
+
+  outside = terrain.outside(layout, open)
+  var found = List<Area>()
+  for entrance, route in routes {
+    :open([.., end]) = route else continue
+    if found.find_where(area => area.snow.has(end)) is some(index) {
+      found[index].entrances.push(entrance)
+      continue
+    }
+
+    snow = Snow(terrain, layout.far_corner(), end)
+    var gates = List<Size>()
+    for index, gate in layout.gates {
+      if comes_to(snow, gate) { gates.push(index) }
+    }
+
+    is_fenced_in = not outside.any(point => snow.has(point))
+    found.push(Area { snow, entrances: [entrance], gates, is_fenced_in })
+  }
+
+  found
+}
+
+// Snow that only touches a gate's post is the next gate's, unless that's the one way through.
+fn comes_to(snow: Snow, gate: Segment) -> Bool {
+  (left, right) = (min(gate.from.x, gate.to.x), max(gate.from.x, gate.to.x))
+  for x in left..=right by step {
+    if not snow.has(Point { x, y: 0 }) { continue }
+    if left < x < right or not [x - step, x + step].any(it => snow.has(Point { x: it, y: 0 })) {
+      return true
+    }
+  }
+
+  false
+}
+
+// The gates that no open entrance can reach. There are none until some entrance is open.
+pub fn unused_gates(layout: Layout, found: [Area]) -> List<Size> {
+  if found.is_empty() { return [] }
+  List
+    .filled_by(layout.gates.size, gate => Size(gate))
+    .filter(gate => not found.any(area => area.gates.has(gate)))
+}
