@@ -1,14 +1,16 @@
-import ./flows
+import ./flows { Share }
 import ./maze { survey }
 
-fn turns_in(example: Example) -> List<Int> {
+fn turns_in(example: Example) -> List<Share> {
   maze = survey(example.plan().layout)
-  List.filled_by(maze.routes.size, entrance => flows.one_turn_in(maze, entrance))
+  List.filled_by(maze.routes.size, entrance => flows.share_of(maze, entrance))
 }
 
-expect turns_in(:side_entry) == [2, 4, 4]
-expect turns_in(:three_abreast) == [3, 3, 3]
-expect turns_in(:ski_school) == [8, 8, 8, 8, 2]
+fn one_seat_in(rounds: [Int]) -> List<Share> { rounds.map(out_of => Share { seats: 1, out_of }) }
+
+expect turns_in(:side_entry) == one_seat_in([2, 4, 4])
+expect turns_in(:three_abreast) == one_seat_in([3, 3, 3])
+expect turns_in(:ski_school) == one_seat_in([8, 8, 8, 8, 2])
 
 test "the examples hold what they always have" {
   expect Example.all.map(example => survey(example.plan().layout).capacity()) == [69, 51, 75, 48, 0]

@@ -80,7 +80,12 @@ fn serve(edit flows: List<Size>, maze: Maze, wanted: [Size], merge: Size?, suppl
   feeders = maze.feeders(merge)
   asked = feeders.map(lane => Size(maze.lanes[lane].entrances.sum(entrance => wanted[entrance])))
   proof totals_add_up(maze, feeders, asked, wanted)
-  shares = turns.share(supply, asked)
+  shares = if merge is none {
+    turns.deal(supply, asked, by_gate(maze, feeders)).to_lanes
+  } else {
+    turns.share(supply, asked)
+  }
+
   for turn, lane in feeders {
     invariant sets_only(entrances_of(maze, feeders[..turn]), old flows, flows, wanted)
     invariant every done in 0..turn { is_served(maze, feeders[done], shares[done], flows, wanted) }
@@ -106,6 +111,12 @@ fn serve(edit flows: List<Size>, maze: Maze, wanted: [Size], merge: Size?, suppl
   proof all_are_served(maze, merge, feeders, shares, flows, wanted)
 }
 
+// For each gate that takes a turn, the positions in `lanes` of those that come to it.
+fn by_gate(maze: Maze, lanes: [Size]) -> List<List<Size>> {
+  places = List.filled_by(lanes.size, place => Size(place))
+  maze.gates().map(gate => places.filter(place => maze.lanes[lanes[place]].gates.has(gate)))
+}
+
 spec fn are_different(entrances: [Size]) -> Bool {
   every entrance: Size { entrances.count_of(entrance) <= 1 }
 }
@@ -121,12 +132,29 @@ spec fn sets_only(entrances: [Size], before: [Size], after: [Size], wanted: [Siz
   }
 }
 
-// When every lane has someone waiting, an entrance gets one seat in this many.
-pub fn one_turn_in(maze: Maze, entrance: Size) -> Int {
-  var turns_in_round = 1
+// So many seats in so many, in lowest terms.
+pub data Share { seats: Int, out_of: Int }
+
+pub fn Share.is_less_than(self, other: Share) -> Bool {
+  @seats * other.out_of < other.seats * @out_of
+}
+
+// What an entrance gets when every lane has someone waiting.
+pub fn share_of(maze: Maze, entrance: Size) -> Share {
+  var seats = 0, out_of = 1
   for lane in maze.lanes_from(entrance) {
-    turns_in_round *= maze.feeders(maze.lanes[lane].into).size
+    if maze.lanes[lane].into is some(merge) {
+      out_of *= maze.feeders(merge).size
+      continue
+    }
+
+    for gate in maze.lanes[lane].gates {
+      sharing = maze.lanes_to(gate).size
+      (seats, out_of) = (seats * sharing + out_of, out_of * sharing)
+    }
+
+    out_of *= maze.gates().size
   }
 
-  turns_in_round
+  Share { seats: seats / seats.gcd(out_of), out_of: out_of / seats.gcd(out_of) }
 }

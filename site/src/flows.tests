@@ -9,7 +9,8 @@ fn flows_of(layout: Layout) -> List<Size> {
 
 test "each merge on the way halves a busy lane's share" {
   expect flows_of(comb(4000, 4000, 4000)) == [1200, 600, 600]
-  expect [0, 1, 2].map(entrance => one_turn_in(survey(comb(0, 0, 0)), entrance)) == [2, 4, 4]
+  expect [0, 1, 2].map(entrance => share_of(survey(comb(0, 0, 0)), entrance))
+    == [2, 4, 4].map(out_of => Share { seats: 1, out_of })
 }
 
 test "turns that one lane can't use go to the others" {

@@ -1,11 +1,13 @@
 // Gates take turns at the lift, however many lanes come to each.
 import test_tabs { css }
 import ./flows
-import ./helpers { at, line, site }
-import ./layout { Entrance, Layout, Sign }
+import ./forecast { Forecast }
+import ./helpers { at, line, shared_pen, side_lane, site, turnstiles, two_pens, with_fences }
+import ./layout { Arrivals, Entrance, Layout, Sign }
 import ./maze { survey }
 import ./pages { open_layout }
 import ./plan { Plan }
+import ./rush { Rush, minute }
 
 // A and B share one gate, and the fence between them ends `tip` short of it. C has its own.
 fn shared_gate(tip: F64) -> Layout {
@@ -66,4 +68,116 @@ test "every gate gets the same share of a full lift" (lanes: [Abreast; 5]) {
   }
 
   expect through == List.filled(layout.gates.size, 2400 / layout.gates.size)
+}
+
+fn flows_of(layout: Layout) -> List<Size> { flows.hourly(Plan { layout }, survey(layout)) }
+
+test "a row of turnstiles isn't a merge" with test_tabs {
+  tab = open_layout(turnstiles())
+  expect tab.texts(css(".turns")) == ["0 merges · every seat · 2,400 an hour get on"]
+  expect tab.texts(css(".wait")) == ["7 min 30 s"]
+}
+
+test "a side lane with one gate in five gets one seat in five" with test_tabs {
+  tab = open_layout(side_lane(900))
+  expect tab.texts(css(".turns")) == [
+    "0 merges · 4 seats in 5 · 1,920 an hour get on",
+    "0 merges · 1 seat in 5 · 480 an hour get on",
+  ]
+}
+
+test "the verdict gives both shares" with test_tabs {
+  tab = open_layout(side_lane(1500))
+  expect tab.has_text(css(".verdict"), "Taking turns gives B 1 seat in 5, and A 4 in 5.")
+}
+
+test "the waits follow the gates' turns" {
+  outlooks = Forecast(Plan { layout: side_lane(900) }, survey(side_lane(900))).outlooks
+  for entrance, seconds in [16 * 60 + 52, 21 * 60 + 52] {
+    expect ((outlooks[entrance].longest_wait() else 0) - seconds * 1000).abs() <= 10_000
+  }
+}
+
+test "a turn that isn't needed passes on" {
+  expect flows_of(side_lane(300)) == [2100, 300]
+  expect flows_of(shared_pen(300)) == [1620, 480, 300]
+}
+
+test "a gate that nobody can get to takes no turn" {
+  expect flows_of(with_fences(side_lane(900), [line(10, 2, each(11.0, 10.5), 2)])) == [1800, 600]
+}
+
+test "the lanes of a pen share the turns of all its gates" with test_tabs {
+  expect open_layout(shared_pen(3000)).texts(css(".turns")) == [
+    "1 merge · 2 seats in 5 · 960 an hour get on",
+    "0 merges · 1 seat in 5 · 480 an hour get on",
+    "1 merge · 2 seats in 5 · 960 an hour get on",
+  ]
+}
+
+test "a gate under 1 m wide takes no turn, but an area always has one" {
+  halves = [10.0, 10.5].map(x => line(x, 0, x + 0.5, 0))
+  layout = side_lane(3000)
+  expect flows_of(Layout { ..layout, gates: halves + layout.gates[1..] }) == [1800, 600]
+  expect flows_of(Layout { ..layout, gates: halves + layout.gates[4..] }) == [1200, 1200]
+
+  // It has only one, though its lanes come to different gates.
+  row = List.filled_by(8, index => line(10.0 + F64(index) / 2.0, 0, 10.5 + F64(index) / 2.0, 0))
+  expect flows_of(Layout { ..shared_pen(3000), gates: row + layout.gates[4..] }) == [750, 900, 750]
+}
+
+test "an area with a gap has just the turn of the gate that its way ends in" {
+  expect flows_of(side_lane(3000).with_line(:fence(0), line(10, 0, 10, 12))) == [1200, 1200]
+  expect flows_of(two_pens()) == [1200, 1200]
+  expect flows_of(with_fences(two_pens(), [line(17, 4, 17, 6)])) == [1200, 1200]
+}
+
+// A's last gate goes on across B's lane.
+fn with_split_gate(layout: Layout) -> Layout {
+  Layout { ..layout, gates: layout.gates[..3] + [line(13, 0, 15.5, 0)] }
+}
+
+fn riders(layout: Layout, seats: Int) -> Text {
+  maze = survey(layout)
+  var rush = Rush.at(Plan { layout }, maze, 5 * minute)
+  List
+    .filled_by(seats, _ => {
+      layout.entrances[rush.fill_seat(maze)?.entrance else panic("an empty seat")].sign.letter
+    })
+    .join("")
+}
+
+test "a gate that a fence splits between two areas takes one turn, which they share"
+    with test_tabs {
+  layout = with_split_gate(side_lane(3000))
+  expect open_layout(layout).texts(css(".turns")) == [
+    "0 merges · 7 seats in 8 · 2,100 an hour get on",
+    "0 merges · 1 seat in 8 · 300 an hour get on",
+  ]
+  expect riders(layout, 24).contains("BAAAAAAABAAAAAAAB")
+}
+
+test "in the rush, the gates go round, and a pen's lanes alternate" {
+  expect "ACACB".repeat(9).contains(riders(shared_pen(3000), 40))
+    or "CACAB".repeat(9).contains(riders(shared_pen(3000), 40))
+}
+
+test "while people wait for two gates, neither gets more than a turn ahead" (
+  crowds: [Arrivals; 3],
+) {
+  set_time_limit(120s)
+  var layout = shared_pen(0)
+  for index, crowd in crowds { layout.entrances[index].arrivals = crowd }
+  maze = survey(layout)
+  var rush = Rush(Plan { layout, rush_minutes: 5 }, maze), boarded = [0, 0, 0], run = ""
+  while not rush.is_over() {
+    rider = rush.fill_seat(maze) else continue
+    boarded[rider.entrance] += 1
+
+    // `run` has the seats since the pen or the side lane was last empty.
+    run.add(if rider.entrance == 1 { "s" } else { "p" })
+    expect "pppps".repeat(3).contains(run[max(run.size - 10, 0)..])
+    is_waiting = [0, 1, 2].map(entrance => rush.arrived[entrance] > boarded[entrance])
+    if not is_waiting[1] or not (is_waiting[0] or is_waiting[2]) { run.clear() }
+  }
 }

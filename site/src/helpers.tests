@@ -149,3 +149,11 @@ pub fn two_pens() -> Layout {
     ],
   }
 }
+
+// A and C share the pen in front of the turnstiles, and B has its side lane.
+pub fn shared_pen(at_c: Arrivals) -> Layout {
+  var layout = with_fences(side_lane(900), [line(12, 12.5, 12, 14.5)])
+  layout.entrances[0].line = line(10, 14.5, 12, 14.5)
+  layout.entrances.push(Entrance { sign: :c, line: line(12, 14.5, 14, 14.5), arrivals: at_c })
+  layout
+}

@@ -1,5 +1,5 @@
 // Surveys a layout: which lanes it has, where they merge, and how many people each one holds.
-import ./areas
+import ./areas { Area }
 import ./geometry { Point, Segment }
 import ./layout { Layout }
 import ./merges { Stretch, Way }
@@ -11,8 +11,15 @@ import ./ways { has_skiable_way, is_skiable }
 
 // A lane runs from an entrance or a merge to the next merge or a gate. `path` and `spots` are in
 // order from its front. `entrances` are those whose skiers use it. `into` is the lane that it
-// feeds, which comes earlier in the list, and is none at a gate.
-pub data Lane { entrances: List<Size>, into: Size?, path: List<Point>, spots: List<Spot> }
+// feeds, which comes earlier in the list, and is none at a gate. `gates` are those of the layout's
+// whose turns its skiers share.
+pub data Lane {
+  entrances: List<Size>,
+  into: Size?,
+  gates: List<Size>,
+  path: List<Point>,
+  spots: List<Spot>,
+}
 
 // There's a route for each of the layout's entrances.
 pub type Maze {
@@ -22,6 +29,7 @@ pub type Maze {
   pub readonly unused_gates: List<Size>,
 }
   claim forms_tree(@lanes, @routes.size)
+  claim every lane in @lanes { lane.gates.size > 0 }
 
   // Each open entrance is fed to the lift once, and a closed one never is.
   claim every entrance, route in @routes {
@@ -95,7 +103,7 @@ pub fn survey(layout: Layout) -> Maze {
   found = layout.entrances.map(entrance => routes.route_from(layout, terrain, entrance.line))
   open = open_lines(layout, found)
   reached = areas.find(layout, terrain, found, open)
-  ways = open_ways(found, layout.gates)
+  ways = open_ways(layout, found, reached)
   lanes = lanes_along(ways, layout.fences, layout.station_walls(), layout.far_corner())
   Maze {
     routes: found,
@@ -114,7 +122,8 @@ fn open_lines(layout: Layout, found: [Route]) -> List<Segment> {
   lines
 }
 
-fn open_ways(found: [Route], gates: [Segment]) -> List<Way> {
+fn open_ways(layout: Layout, found: [Route], reached: [Area]) -> List<Way> {
+  claim every way in result { way.points.is_empty() or way.gates.size > 0 }
   claim result.size == found.size
   claim every entrance, route in found {
     result[entrance].points == if route is :open(points) { points.reversed() } else { [] }
@@ -122,7 +131,8 @@ fn open_ways(found: [Route], gates: [Segment]) -> List<Way> {
 
   found.map(route => {
     points: List<Point> = if route is :open(way) { way.reversed() } else { [] }
-    Way { gate: gates.find_where(gate => points.first() is some(end) and gate.has(end)), points }
+    end = points.first() else return Way { points }
+    Way { points, gates: areas.gates_for(layout, reached, end) }
   })
 }
 
@@ -133,7 +143,8 @@ spec fn runs_along(lane: Lane, ways: [Way]) -> Bool {
 }
 
 fn lanes_along(ways: [Way], fences: [Segment], walls: [Segment], far_corner: Point) -> List<Lane> {
-  claim forms_tree(result, ways.size)
+  proved require every way in ways { way.points.is_empty() or way.gates.size > 0 }
+  claim forms_tree(result, ways.size) and every lane in result { lane.gates.size > 0 }
   claim every entrance, way in ways {
     fed_into(result, none).count_of(Size(entrance)) == if way.points.is_empty() { 0 } else { 1 }
   }
@@ -168,7 +179,13 @@ fn lanes_along(ways: [Way], fences: [Segment], walls: [Segment], far_corner: Poi
 
     path = ways[stretch.ways[0]].points[stretch.from..stretch.to + 1]
     own_spots = spots.fill(edit taken, path, fences, walls, beside, far_corner)
-    lanes.push(Lane { entrances: stretch.ways, into: stretch.into, path, spots: own_spots })
+    lanes.push(Lane {
+      entrances: stretch.ways,
+      into: stretch.into,
+      gates: ways[stretch.ways[0]].gates,
+      path,
+      spots: own_spots,
+    })
   }
 
   lanes
@@ -194,6 +211,21 @@ pub fn Maze.feeders(self, lane: Size?) -> List<Size> {
 
 pub spec fn entrances_of(maze: Maze, lanes: [Size]) -> [Size] {
   lanes.flat_map(lane => if lane < maze.lanes.size { maze.lanes[lane].entrances } else { [] })
+}
+
+// The gates that take turns at the lift, in the order that they do.
+pub fn Maze.gates(self) -> List<Size> {
+  claim every lane in @lanes {
+    every gate in lane.gates { result.has(gate) }
+  }
+
+  Set.of(@lanes.flat_map(lane => lane.gates)).keys()
+}
+
+// The lanes that end at a gate. There's just one, unless a fence splits the gate between areas that
+// have other gates too.
+pub fn Maze.lanes_to(self, gate: Size) -> List<Size> {
+  @feeders(none).filter(lane => @lanes[lane].gates.has(gate))
 }
 
 // The lanes that someone passes through, from the gate back to their entrance.

@@ -5,12 +5,12 @@ import ./geometry { Point }
 const least_steps_between = 8
 
 // The way from one entrance, with its points in order from the gate backward. It has none if the
-// entrance is closed. `gate` is which of the layout's gates it ends in.
-pub data Way { points: List<Point>, gate: Int? = none }
+// entrance is closed. `gates` are those of the layout's whose turns it shares.
+pub data Way { points: List<Point>, gates: List<Size> = [] }
 
-// `ways` all run together from their point `from` to their point `to`. A gate counts as one point,
-// so ways that come to it side by side merge there. `into` is the stretch that this one feeds,
-// which comes earlier in the list, and is none at a gate.
+// `ways` all run together from their point `from` to their point `to`. The gates that they share
+// count as one point, so ways that come to those side by side merge there. `into` is the stretch
+// that this one feeds, which comes earlier in the list, and is none at a gate.
 pub data Stretch { ways: List<Size>, from: Size, to: Size, into: Size? }
 
 // The ways of all the stretches that feed a stretch, or that end at a gate if `into` is none.
@@ -149,6 +149,6 @@ fn last_shared(ways: [Way], branch: [Size], start: Size) -> Size {
 }
 
 fn meet_at(a: Way, b: Way, at: Size) -> Bool {
-  if at == 0 { return a.gate == b.gate }
+  if at == 0 { return a.gates == b.gates }
   a.points.get(at) is some(point) and b.points.get(at) == point
 }

@@ -8,11 +8,13 @@ pub data Skier { entrance: Size, number: Int, arrived_at: Int }
 
 type Merge { feeders: List<Size>, next_turn: Size = 0 }
 
-// `merges` has the one at the back of each lane, and then the lift's, where the gates take turns.
+// `merges` has the one at the back of each lane, and then the one in each gate. `next_gate` counts
+// from the first of those.
 pub type Queues {
   pub readonly in_lanes: List<Deque<Skier>>,
   pub readonly on_slope: List<Deque<Skier>>,
   merges: List<Merge>,
+  next_gate: Size = 0,
   pub readonly maze: ProofOnly<Maze>,
 }
   claim @in_lanes.size == @maze.lanes.size and @on_slope.size == @maze.routes.size
@@ -66,7 +68,7 @@ pub fn Queues.new(maze: Maze) -> Queues {
   claim result.size() == 0 and every skier: Skier { result.count_of(skier) == 0 }
 
   var merges = List.filled_by(maze.lanes.size, lane => Merge { feeders: maze.feeders(lane) })
-  merges.push(Merge { feeders: maze.feeders(none) })
+  merges.append(maze.gates().map(gate => Merge { feeders: maze.lanes_to(gate) }))
   Queues {
     in_lanes: List.filled(maze.lanes.size, Deque<Skier>()),
     on_slope: List.filled(maze.routes.size, Deque<Skier>()),
@@ -99,9 +101,15 @@ pub fn Queues.next_for_lift(edit self, maze: Maze) -> Skier? {
   // No seat goes empty while someone is waiting, so nobody is stranded in the maze.
   claim (result is none) == ((old self).size() == 0)
 
-  rider = @next_through(maze, maze.lanes.size)
-  proof if rider is none { nobody_waits(self) }
-  rider
+  count = @merges.size - maze.lanes.size
+  for _ in 0..count {
+    gate = @next_gate
+    @next_gate = (gate + 1) % count
+    if @next_through(maze, maze.lanes.size + gate) is some(rider) { return rider }
+  }
+
+  proof nobody_waits(self)
+  none
 }
 
 fn Queues.next_through(edit self, maze: Maze, merge: Size) -> Skier? {

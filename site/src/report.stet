@@ -1,7 +1,7 @@
 // Puts the survey, the flows and the forecast together into what the supervisor reads.
 import fields { Fields }
 import ./center_line { CenterLine }
-import ./flows
+import ./flows { Share }
 import ./forecast { Forecast, Outlook }
 import ./layout { Entrance }
 import ./maze { Maze }
@@ -18,7 +18,7 @@ pub data Reading {
   entrance: Entrance,
   route: Route,
   merges: Int,
-  one_turn_in: Int,
+  share: Share,
   flow: Int,
   fair_flow: Int,
   outlook: Outlook,
@@ -31,7 +31,7 @@ pub fn readings(plan: Plan, maze: Maze, forecast: Forecast) -> List<Reading> {
     entrance: plan.layout.entrances[index],
     route: maze.routes[index],
     merges: maze.lanes_from(index).count(lane => maze.lanes[lane].starts_at_merge()),
-    one_turn_in: flows.one_turn_in(maze, index),
+    share: flows.share_of(maze, index),
     flow: hourly[index],
     fair_flow: fair[index],
     outlook: forecast.outlooks[index],
@@ -66,8 +66,9 @@ fn who_waits(readings: [Reading]) -> Text {
   if worst.flow == worst.entrance.arrivals { return waits }
 
   // One seat an hour can be lost just to rounding.
-  reason = if worst.one_turn_in > best.one_turn_in and worst.flow + 1 < worst.fair_flow {
-    "Taking turns gives {slow} 1 seat in {worst.one_turn_in}, and {fast} 1 in {best.one_turn_in}."
+  reason = if worst.share.is_less_than(best.share) and worst.flow + 1 < worst.fair_flow {
+    (less, more) = (wording.share(worst.share), "{best.share.seats} in {best.share.out_of}")
+    "Taking turns gives {slow} {less}, and {fast} {more}."
   } else {
     "More people come to {slow} than its turns let through."
   }

@@ -1,4 +1,4 @@
-// How lanes that take turns share what gets through a merge.
+// How lanes that take turns share what gets through a merge, and how the gates share the lift.
 
 // Each lane gets the same number of turns, but skips those that it has nobody for. `wanted` is how
 // many people each would send.
@@ -55,3 +55,26 @@ fn whole_rounds(supply: Size, wanted: [Size]) -> Size {
 }
 
 fn sent_in(rounds: Size, wanted: [Size]) -> List<Size> { wanted.map(people => min(people, rounds)) }
+
+// How many seats went to each lane, and how many went through each gate.
+pub data Dealt { to_lanes: List<Size>, through_gates: List<Size> }
+
+// Deals the lift's seats to the gates in turn, and skips a gate that has nobody left. `wanted` is
+// how many people each lane would send, and `gates` has the lanes that come to each gate.
+pub fn deal(supply: Size, wanted: [Size], gates: [List<Size>]) -> Dealt {
+  var sent = List.filled(wanted.size, Size(0)), through = List.filled(gates.size, Size(0))
+  var left = min(supply, wanted.sum()), round = 0
+  while left > 0 {
+    for gate, lanes in gates {
+      waiting = lanes.filter(lane => sent[lane] < wanted[lane])
+      if left == 0 or waiting.is_empty() { continue }
+      sent[waiting[round % waiting.size]] += 1
+      through[gate] += 1
+      left -= 1
+    }
+
+    round += 1
+  }
+
+  Dealt { to_lanes: sent, through_gates: through }
+}

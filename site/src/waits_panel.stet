@@ -48,7 +48,7 @@ view EntranceCard(reading: Reading, longest: Int) {
 
 view Outcome(reading: Reading, longest: Int) {
   percent = (reading.outlook.longest_wait() else 0) * 100 / max(longest, 1)
-  seats = if reading.one_turn_in == 1 { "every seat" } else { "1 seat in {reading.one_turn_in}" }
+  seats = wording.share(reading.share)
 
   <div class="bar"><div style.width="{percent}%"></div></div>
   <p class="turns">

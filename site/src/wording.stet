@@ -1,4 +1,5 @@
 // How figures are written on the page.
+import ./flows { Share }
 import ./geometry { Point }
 import ./layout { Layout }
 import ./maze { Lane }
@@ -23,6 +24,10 @@ pub fn place(point: Point) -> Text { "{in_meters(point.x)} / {in_meters(point.y)
 fn in_meters(centimeters: Int) -> Text {
   places = if centimeters % 100 == 0 { 0 } else if centimeters % 10 == 0 { 1 } else { 2 }
   (F64(centimeters) / 100.0).to_fixed(places)
+}
+
+pub fn share(part: Share) -> Text {
+  if part.seats == part.out_of { "every seat" } else { "{part.seats.with_noun("seat")} in {part.out_of}" }
 }
 
 // A lane is named after the entrances that use it, as in "B+C".
