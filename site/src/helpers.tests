@@ -1,7 +1,9 @@
 // Tests give positions in meters, as the page shows them.
 import ./geometry { Point, Segment }
 import ./layout { Arrivals, Entrance, Layout, Sign }
+import ./snow { Snow }
 import ./spots { Spot }
+import ./terrain { Terrain }
 import ./vector { Vector }
 
 pub fn at(x: F64, y: F64) -> Point {
@@ -156,4 +158,28 @@ pub fn shared_pen(at_c: Arrivals) -> Layout {
   layout.entrances[0].line = line(10, 14.5, 12, 14.5)
   layout.entrances.push(Entrance { sign: :c, line: line(12, 14.5, 14, 14.5), arrivals: at_c })
   layout
+}
+
+// Its left fence is 10 m across, and its entrance is all along its back.
+pub fn pen(width: F64, length: F64, gate: Segment) -> Layout {
+  right = 10.0 + width
+  site(
+    [line(10, 0, 10, length), line(right, 0, right, length)],
+    [line(10, length, right, length)],
+    gate: gate,
+  )
+}
+
+// A lane of 2 m forks at 11 down. One branch goes straight on, and the other rejoins it at 3 down,
+// after going 10 m to the right and back.
+pub fn detour() -> Layout {
+  fences = run_of([(10, 0), (10, 16)])
+    + run_of([(12, 0), (12, 2), (22, 2), (22, 12), (12, 12), (12, 16)])
+    + run_of([(12, 4), (20, 4), (20, 10), (12, 10), (12, 4)])
+  site(fences, [line(10, 16, 12, 16)], gate: line(10, 0, 12, 0))
+}
+
+// The snow in front of the last gate.
+pub fn snow_of(layout: Layout) -> Snow {
+  Snow(Terrain(layout), layout.far_corner(), layout.gates[layout.gates.size - 1].middle())
 }

@@ -1,6 +1,7 @@
 // A patch of snow: the points of the lattice that someone can ski to from one of them.
-import ./geometry { Point }
-import ./terrain { Terrain, directions, step }
+import ./geometry { Point, Segment }
+import ./terrain { Terrain, directions, elbow_room, least_room, step }
+import ./vector { Vector }
 
 // A node is a position in `points`, which are in order of their steps from the first. `nodes` has
 // a cell for each point of the lattice, with a border all round, and `cells` has each node's cell.
@@ -45,4 +46,41 @@ pub fn Snow.has(self, point: Point) -> Bool { @node_at(point) is not none }
 
 pub fn Snow.neighbor(self, node: Size, dx: Int, dy: Int) -> Size? {
   @nodes[@cells[node] + dy * @columns + dx]
+}
+
+// The node that's nearest to a place, if one is within about half a meter. That's too near for a
+// fence to be in between.
+pub fn Snow.node_near(self, place: Vector) -> Size? {
+  column = (place.x / F64(step)).round().to_int_clamped() + 1
+  row = (place.y / F64(step)).round().to_int_clamped() + 1
+  if not (0 < column < @columns - 1 and 0 < row < @nodes.size / @columns - 1) { return none }
+  cell = row * @columns + column
+  if @nodes[cell] is some(node) { return node }
+  var nearest: Size? = none, least = F64(elbow_room)
+  for (dx, dy) in directions {
+    node = @nodes[cell + dy * @columns + dx] else continue
+    distance = place.distance_to(@points[node])
+    if distance < least { (nearest, least) = (node, distance) }
+  }
+
+  nearest
+}
+
+pub fn Snow.nodes_where(self, is_wanted: fn(Point) -> Bool) -> List<Size> {
+  var found = List<Size>()
+  for node, point in @points {
+    if is_wanted(point) { found.push(node) }
+  }
+
+  found
+}
+
+pub fn Snow.nodes_in_gates(self) -> List<Size> { @nodes_where(point => point.y == 0) }
+
+// The nodes that are within a step of where the snow begins, along these lines.
+pub fn Snow.nodes_by(self, entrances: [Segment]) -> List<Size> {
+  @nodes_where(point => entrances.any(line => {
+    not line.is_clear_of(point, 3 * least_room)
+      and 0 <= point.minus(line.from).dot(line.span()) <= line.span().dot(line.span())
+  }))
 }

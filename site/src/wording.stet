@@ -27,7 +27,11 @@ fn in_meters(centimeters: Int) -> Text {
 }
 
 pub fn share(part: Share) -> Text {
-  if part.seats == part.out_of { "every seat" } else { "{part.seats.with_noun("seat")} in {part.out_of}" }
+  if part.seats == part.out_of {
+    "every seat"
+  } else {
+    "{part.seats.with_noun("seat")} in {part.out_of}"
+  }
 }
 
 // A lane is named after the entrances that use it, as in "B+C".
