@@ -45,7 +45,7 @@ pub view Station(layout: Layout, lift_rate: Int, unused_gates: [Size]) {
     <text x={width - 30} y="-55">"Lift · {lift_rate.with_commas()} an hour"</text>
     for index, gate in layout.gates key index {
       left = min(gate.from.x, gate.to.x)
-      is_unused = unused_gates.has(index)
+      is_unused = unused_gates.has(Size(index))
       <g class="gate" class.unused={is_unused}>
         <rect
           x={left + 6}

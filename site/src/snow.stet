@@ -84,3 +84,35 @@ pub fn Snow.nodes_by(self, entrances: [Segment]) -> List<Size> {
       and 0 <= point.minus(line.from).dot(line.span()) <= line.span().dot(line.span())
   }))
 }
+
+// How many steps each node is from the nearest of these.
+pub fn Snow.steps_from(self, take reached: List<Size>) -> List<Int> {
+  var steps = List.filled(@points.size, Int(@points.size)), done = 0
+  for node in reached { steps[node] = 0 }
+  while done < reached.size {
+    node = reached[done]
+    for (dx, dy) in directions {
+      next = @neighbor(node, dx, dy) else continue
+      if steps[next] <= steps[node] + 1 { continue }
+      steps[next] = steps[node] + 1
+      reached.push(next)
+    }
+
+    done += 1
+  }
+
+  steps
+}
+
+// Whether the snow comes about as close to a line as a skier can.
+pub fn Snow.borders(self, line: Segment) -> Bool {
+  pieces = (line.length() / F64(elbow_room)).ceil().to_int_clamped()
+  for piece in 0..=pieces {
+    post = Vector.of(line.point_at(piece, pieces))
+    for (dx, dy) in directions {
+      if @node_near(post.plus(Vector { x: F64(dx * step), y: F64(dy * step) })) is not none { return true }
+    }
+  }
+
+  false
+}
