@@ -12,7 +12,7 @@ pub const file_width = 75
 // A spot is a line from the tails toward the tips, with room round it. The line and the gap to the
 // next person make up a row's length.
 const half_line = 65.0
-const gap_to_skier = 50
+pub const gap_to_skier = 50
 const gap_to_fence = 20
 const gap_from_ski_to_wall = 2
 const gap_from_ski_to_edge = 2
