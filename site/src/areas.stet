@@ -3,7 +3,7 @@ import ./geometry { Point, Segment }
 import ./layout { Layout }
 import ./routes { Route }
 import ./snow { Snow }
-import ./terrain { Terrain, elbow_room, step }
+import ./terrain { Terrain, elbow_room, reach, step }
 
 // `entrances` and `gates` are positions in the layout's lists. An area is fenced in if nobody can
 // get into it without crossing an entrance.
@@ -66,4 +66,28 @@ pub fn gates_for(layout: Layout, found: [Area], end: Point) -> List<Size> {
   }
 
   [layout.gates.find_where(gate => gate.has(end)) else panic("an open way ends in a gate")]
+}
+
+// Whether it's just two parallel fences up to 6 m apart, with gates all across one end and an
+// entrance across the other.
+pub fn Area.is_plain_lane(self, layout: Layout) -> Bool {
+  if @entrances.size > 1 { return false }
+  bounds = (layout.fences + layout.station_walls()).filter(line => @snow.borders(line))
+  sides = bounds
+    .flat_map(line => [line, line.reversed()])
+    .filter(side => @snow.points.all(point => point.y == 0 or to_left(side, point) > F64(step)))
+  sides.any(one => sides.any(other => {
+    one.span().cross(other.span()) == 0
+      and one.span().dot(other.span()) < 0
+      and 0.0 < to_left(one, other.from) <= F64(2 * reach)
+      and bounds.all(line => is_behind(one, line) or is_behind(other, line))
+  }))
+}
+
+fn to_left(side: Segment, point: Point) -> F64 {
+  F64(side.left().dot(point.minus(side.from))) / side.length()
+}
+
+fn is_behind(side: Segment, line: Segment) -> Bool {
+  max(to_left(side, line.from), to_left(side, line.to)) <= 0.0
 }

@@ -187,6 +187,7 @@ pub fn snow_of(layout: Layout) -> Snow {
 // A lane from 10 to 12 across, with a dead end off its right side that begins 5 m down.
 pub fn side_pocket(width: F64, depth: F64) -> Layout {
   (end, side, back) = (12.0 + depth, 5.0 + width, 10.0 + width)
-  fences = [line(10, 0, 10, back)] + run_of([(12, 0), (12, 5), (end, 5), (end, side), (12, side), (12, back)])
+  fences = [line(10, 0, 10, back)]
+    + run_of([(12, 0), (12, 5), (end, 5), (end, side), (12, side), (12, back)])
   site(fences, [line(10, back, 12, back)], gate: line(10, 0, 12, 0))
 }

@@ -5,7 +5,8 @@ import ./layout { Layout }
 import ./merges { Stretch, Way }
 import ./routes { Route }
 import ./sides { Sides }
-import ./spots { Spot, all_have_room, stands_by }
+import ./spots { Spot, Stand, all_have_room, stands_by }
+import ./stands
 import ./terrain { Terrain }
 import ./ways { has_skiable_way, is_skiable }
 
@@ -103,8 +104,9 @@ pub fn survey(layout: Layout) -> Maze {
   found = layout.entrances.map(entrance => routes.route_from(layout, terrain, entrance.line))
   open = open_lines(layout, found)
   reached = areas.find(layout, terrain, found, open)
-  ways = open_ways(layout, found, reached)
-  lanes = lanes_along(ways, layout.fences, layout.station_walls(), layout.far_corner())
+  empty = lanes_along(open_ways(layout, found, reached))
+  proposed = stands.propose(layout, reached, rows_along_ways(layout, found), empty)
+  lanes = with_people(layout, terrain, empty, proposed)
   Maze {
     routes: found,
     lanes,
@@ -142,7 +144,8 @@ spec fn runs_along(lane: Lane, ways: [Way]) -> Bool {
     and every point in lane.path { ways[lane.entrances[0]].points.has(point) }
 }
 
-fn lanes_along(ways: [Way], fences: [Segment], walls: [Segment], far_corner: Point) -> List<Lane> {
+// The lanes, with nobody in them yet.
+fn lanes_along(ways: [Way]) -> List<Lane> {
   proved require every way in ways { way.points.is_empty() or way.gates.size > 0 }
   claim forms_tree(result, ways.size) and every lane in result { lane.gates.size > 0 }
   claim every entrance, way in ways {
@@ -150,20 +153,8 @@ fn lanes_along(ways: [Way], fences: [Segment], walls: [Segment], far_corner: Poi
   }
 
   claim every lane in result { runs_along(lane, ways) }
-  claim all_have_room(result.flat_map(lane => lane.spots), fences)
-  claim every lane in result {
-    every spot in lane.spots {
-      spot.is_outside_station(walls) and spot.is_on_site(far_corner)
-    }
-  }
 
-  claim every lane in result {
-    every spot in lane.spots { stands_by(spot, lane.path, fences) }
-  }
-
-  // A side of one lane also serves the next, which may be too short to have one of its own.
-  beside = Sides(ways.map(way => way.points).filter(points => not points.is_empty()), fences, walls)
-  var lanes = List<Lane>(), taken = List<Spot>()
+  var lanes = List<Lane>()
   stretches = merges.stretches(ways)
   for done, stretch in stretches {
     invariant lanes.size == done
@@ -175,16 +166,45 @@ fn lanes_along(ways: [Way], fences: [Segment], walls: [Segment], far_corner: Poi
       fed_into(lanes, into) == merges.ways_into(stretches[..done], into)
     }
 
-    invariant identical(taken, lanes.flat_map(lane => lane.spots)) and all_have_room(taken, fences)
-
-    path = ways[stretch.ways[0]].points[stretch.from..stretch.to + 1]
-    own_spots = spots.fill(edit taken, path, fences, walls, beside, far_corner)
+    way = ways[stretch.ways[0]]
+    path = way.points[stretch.from..stretch.to + 1]
     lanes.push(Lane {
       entrances: stretch.ways,
       into: stretch.into,
-      gates: ways[stretch.ways[0]].gates,
+      gates: way.gates,
       path,
-      spots: own_spots,
+      spots: [],
+    })
+  }
+
+  lanes
+}
+
+// The lanes as they'd be if no area were fenced in, with rows of people along just their paths.
+fn rows_along_ways(layout: Layout, found: [Route]) -> List<Lane> {
+  (ways, fences, walls) = (open_ways(layout, found, []), layout.fences, layout.station_walls())
+
+  // A side of one lane also serves the next, which may be too short to have one of its own.
+  beside = Sides(ways.map(way => way.points).filter(points => not points.is_empty()), fences, walls)
+  var lanes = lanes_along(ways), taken = List<Spot>()
+  for edit lane in lanes {
+    lane.spots = spots.fill(edit taken, lane.path, fences, walls, beside, layout.far_corner())
+  }
+
+  lanes
+}
+
+fn with_people(
+  layout: Layout,
+  terrain: Terrain,
+  empty: [Lane],
+  proposed: [List<Stand>],
+) -> List<Lane> {
+  var lanes = List<Lane>(), taken = List<Spot>()
+  for done, lane in empty {
+    lanes.push(Lane {
+      ..lane,
+      spots: spots.admit(edit taken, layout, terrain, lane.path, proposed[done]),
     })
   }
 

@@ -4,6 +4,7 @@ import ./helpers {
   with_fences,
 }
 import ./layout { Entrance }
+import ./snow { Snow }
 
 fn capacity(layout: Layout) -> Int { survey(layout).capacity() }
 
@@ -75,12 +76,21 @@ test "an entrance has lanes just when it's open, and no fence parts a spot from 
 
   for lane in maze.lanes {
     for spot in lane.spots {
-      sights = lane.path.map(point => Segment { from: point, to: spot.line.middle() })
-      expect sights.any(
-        sight => sight.length() <= 300.0 and layout.fences.all(fence => fence.keeps_from(sight, 1))
-      )
+      if is_seen(spot, lane.path, 300, layout) { continue }
+
+      // Only snow that's fenced in has people who are farther off.
+      joined = Snow(Terrain(layout), layout.far_corner(), lane.path[0]).points
+      expect is_seen(spot, joined, 51, layout)
+      expect joined.all(point => 0 < point.x < 1000 and point.y < 1000)
     }
   }
+}
+
+fn is_seen(spot: Spot, points: [Point], within: F64, layout: Layout) -> Bool {
+  sights = points.map(point => Segment { from: point, to: spot.line.middle() })
+  sights.any(
+    sight => sight.length() <= within and layout.fences.all(fence => fence.keeps_from(sight, 1))
+  )
 }
 
 test "nobody is in the wall, in a lane or on the slope" (sketches: List<Sketch>, door: Sketch) {

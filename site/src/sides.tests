@@ -2,8 +2,8 @@
 import ./helpers { at, line, run_of, site }
 import ./maze { survey }
 
-test "a pen that's 10 m wide holds nobody behind its opening" {
-  fences = run_of([(11, 0), (11, 12), (15, 12)]) + run_of([(21, 0), (21, 12), (17, 12)])
+test "a pen that's 10 m wide holds nobody behind its opening while it has a gap" {
+  fences = run_of([(11, 2), (11, 12), (15, 12)]) + run_of([(21, 0), (21, 12), (17, 12)])
   expect survey(site(fences, [line(15, 12, 17, 12)], gate: line(15, 0, 17, 0))).capacity() == 0
 }
 

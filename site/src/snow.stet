@@ -110,7 +110,9 @@ pub fn Snow.borders(self, line: Segment) -> Bool {
   for piece in 0..=pieces {
     post = Vector.of(line.point_at(piece, pieces))
     for (dx, dy) in directions {
-      if @node_near(post.plus(Vector { x: F64(dx * step), y: F64(dy * step) })) is not none { return true }
+      if @node_near(post.plus(Vector { x: F64(dx * step), y: F64(dy * step) })) is not none {
+        return true
+      }
     }
   }
 

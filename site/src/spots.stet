@@ -1,8 +1,9 @@
 // Stands people on skis in a lane. A lane holds as many as there are spots.
 import ./center_line { CenterLine }
 import ./geometry { Point, Segment }
+import ./layout { Layout }
 import ./sides { Sides }
-import ./terrain { reach }
+import ./terrain { Terrain, reach, step }
 import ./vector { Vector }
 
 // A row takes a pair of skis and a hand's breadth, and each person in it takes a file this wide.
@@ -136,6 +137,46 @@ pub fn fill(
   }
 
   added
+}
+
+// Someone who's proposed for a lane. If they aren't beside its path, `trail` leads to them from it.
+pub data Stand { spot: Spot, trail: List<Point> = [] }
+
+// Adds to `taken` those of a lane's people who have room, and can get to its path.
+pub fn admit(
+  edit taken: List<Spot>,
+  layout: Layout,
+  terrain: Terrain,
+  path: [Point],
+  proposed: [Stand],
+) -> List<Spot> {
+  (fences, walls) = (layout.fences, layout.station_walls())
+  var added = List<Spot>()
+  for stand in proposed {
+    spot = stand.spot
+    if not spot.is_outside_station(walls) or not spot.is_on_site(layout.far_corner()) { continue }
+    if not is_free(spot, taken, fences) or not is_joined(stand, path, layout, terrain) { continue }
+    taken.push(spot)
+    added.push(spot)
+  }
+
+  added
+}
+
+fn is_joined(stand: Stand, path: [Point], layout: Layout, terrain: Terrain) -> Bool {
+  trail = stand.trail
+  if trail.is_empty() {
+    return seen_from(stand.spot, path, layout.fences, 0) is not none
+  }
+
+  for index in 1..trail.size {
+    stride = trail[index].minus(trail[index - 1])
+    if stride.x.abs() > step or stride.y.abs() > step { return false }
+  }
+
+  path.has(trail[0])
+    and trail.all(point => terrain.has_room_at(point))
+    and seen_from(stand.spot, trail, layout.fences, trail.size - 1) is not none
 }
 
 // Rows that overlap, a shuffle apart. Each file takes the first place that's free, so the outside

@@ -74,8 +74,11 @@ test "a lane along the wall changes nothing in a fenced one that ends at the sam
   expect both[0] == 20 and both[1] > 0
 }
 
-test "a pen along the wall holds nobody if it's over 6 m wide" {
-  expect holds(site(run_of([(4, 0), (4, 6.5), (24, 6.5)]), [line(24, 6.5, 24, 0)])) == [0]
+test "a pen along the wall that's over 6 m wide fills only if it's fenced in" {
+  // Straight rows would be eleven of eight.
+  fenced_in = site(run_of([(4, 0), (4, 6.5), (24, 6.5)]), [line(24, 6.5, 24, 0)])
+  expect holds(fenced_in) is [80..=96]
+  expect holds(fenced_in.without(:fence(0))) == [0]
 }
 
 // These are in half meters.
@@ -148,10 +151,12 @@ test "a lane that comes in behind the gate has the wall on its own side of it, o
   both_walls = [line(1, 0, 4.5, 0), line(5.5, 0, 19, 0)]
   expect holds(beside.layout()) == holds(with_fences(beside.layout(), both_walls))
 
-  // This one comes up to the gate between fences, so the wall doesn't narrow it.
+  // This one comes up to the gate between fences, so the wall doesn't narrow its rows. Those
+  // are all that it holds if there's a gap, as there is beside a short entrance.
   fenced = WallLane { ..beside, near: 9, far: 7, pocket: 5 }
   expect_like_fenced_twin(fenced)
-  expect holds(fenced.layout()) == [0, 36, 11]
+  expect holds(fenced.layout()) == [2, 38, 12]
+  expect holds(fenced.layout().with_line(:entrance(0), line(19, 2, 19, 1.5)))[2] == 11
 }
 
 test "open snow holds nobody, even by a gate with a fence at one post" (
