@@ -140,3 +140,37 @@ test "a wide lane stands nobody in the empty one beside it" {
   standing = survey(with_fences(straight_lane(3, 9), [line(8, 0, 8, 9)])).lanes[0].spots
   expect standing.size == 20 and standing.all(spot => 400 < spot.line.middle().x < 700)
 }
+
+fn along_ways(layout: Layout) -> List<Spot> {
+  rows_along_ways(layout, survey(layout).routes).flat_map(lane => lane.spots)
+}
+
+// These are in half meters.
+type Width = Int where 2 <= it <= 12
+type Slant = Int where -8 <= it <= 4
+
+test "a plain straight lane has just the rows along its way, at any slant" (
+  width: Width,
+  slant: Slant,
+) {
+  set_time_limit(120s)
+  (wide, left) = (F64(width) / 2.0, 4.0 + F64(slant) / 2.0)
+  fences = [line(4, 0, left, 11), line(4.0 + wide, 0, left + wide, 11)]
+  layout = Layout { ..straight_lane(wide, 11), fences }.with_line(
+    :entrance(0),
+    line(left, 11, left + wide, 11),
+  )
+  expect survey(layout).lanes.flat_map(lane => lane.spots) == along_ways(layout)
+}
+
+test "a pen with any fences in it holds at least the rows along its ways, and isn't overfull" (
+  sketches: List<Sketch>,
+) {
+  set_time_limit(120s)
+  layout =
+    with_fences(scattered(sketches), [line(0, 0, 0, 9), line(4.5, 9, 7.5, 9), line(9, 7.5, 9, 0)])
+  expect survey(layout).shortcut is none
+
+  // It has just under 80 m² of snow.
+  expect along_ways(layout).size <= capacity(layout) <= 59
+}

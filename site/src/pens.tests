@@ -2,7 +2,7 @@ import test_tabs { css }
 import ./examples { Example }
 import ./forecast { Forecast }
 import ./helpers {
-  line, pen, run_of, side_lane, side_pocket, site, turnstiles, two_pens, with_fences,
+  detour, line, pen, run_of, side_lane, side_pocket, site, turnstiles, two_pens, with_fences,
 }
 import ./maze { survey }
 import ./pages { open_layout, totals }
@@ -71,4 +71,89 @@ test "with the gap in Three faults fenced, its closed lanes stay empty" {
   found = middles(layout)
   expect found.size >= 48
   expect not found.any(it => (it.x < 700 and it.y > 900) or (it.x > 1900 and it.y > 800))
+}
+
+// These are in half meters.
+type Width = Int where 2 <= it <= 20
+type Length = Int where 4 <= it <= 20
+type Little = Int where 0 <= it <= 8
+
+fn halves(count: Int) -> F64 { F64(count) / 2.0 }
+
+fn straight_rows(width: F64, length: F64) -> Int {
+  ((width / 0.75 + 1e-9).floor() * (length / 1.8 + 1e-9).floor()).to_int_clamped()
+}
+
+// It holds nine tenths of `in_rows`, has 1.35 m² for everyone, and nobody faces down the slope.
+fn expect_full(layout: Layout, in_rows: Int, square_meters: F64) {
+  found = standing(Layout { ..layout, width: 25, depth: 15 })
+  expect found.size * 10 >= in_rows * 9
+  expect F64(found.size) * 1.35 <= square_meters + 1e-9
+  expect found.all(spot => spot.line.span().y <= 25)
+}
+
+test "a pen is full, wherever its gate is" (
+  width: Width,
+  length: Length,
+  gate: Width,
+  aside: Width,
+) {
+  set_time_limit(120s)
+  (wide, long, opening) = (halves(width), halves(length), halves(min(gate, width)))
+  left = 10.0 + min(halves(aside - 2), wide - opening)
+  expect_full(
+    pen(wide, long, line(left, 0, left + opening, 0)),
+    straight_rows(wide, long),
+    wide * long,
+  )
+}
+
+test "a funnel is full" (gate: Width, length: Length, to_left: Little, to_right: Little) {
+  set_time_limit(120s)
+  (neck, long, flare) = (halves(gate), halves(length), halves(to_left + to_right))
+  (left, right) = (10.0 - halves(to_left), 10.0 + neck + halves(to_right))
+  fences = [line(10, 0, left, long), line(10.0 + neck, 0, right, long)]
+  abreast = List.filled_by(
+    length * 50 / 180,
+    row => straight_rows(neck + flare * 1.8 * F64(row) / long, 1.8),
+  )
+  layout = site(fences, [line(left, long, right, long)], gate: line(10, 0, 10.0 + neck, 0))
+  expect_full(layout, abreast.sum(), (neck + flare / 2.0) * long)
+}
+
+test "a step is full" (width: Width, longer: Little) {
+  set_time_limit(120s)
+  (wide, long) = (halves(width), 11.0 + halves(longer))
+  (inner, outer) = (4.0 + wide, 4.0 + 2.0 * wide)
+  fences = run_of([(4, 0), (4, wide), (inner, wide), (inner, long)]) + [line(outer, 0, outer, long)]
+  layout = site(fences, [line(inner, long, outer, long)], gate: line(4, 0, inner, 0))
+  expect_full(layout, straight_rows(wide, long) + straight_rows(wide, wide), wide * (long + wide))
+}
+
+test "people turn toward a narrow gate" {
+  for spot in standing(pen(14, 12, line(10, 0, 12, 0))) {
+    to_gate = Vector.of(spot.line.middle()).way_to(line(10, 0, 12, 0)).unit()
+    expect Vector.of(spot.line.span()).unit().dot(to_gate) > 0.4
+  }
+}
+
+test "people face forward all round a long branch" {
+  // The legs run right, up and left, and these are their parts away from the corners.
+  found = standing(detour())
+  for (leg, x, y) in [
+    (line(13, 11, 19, 11), 130, 0), (line(21, 5, 21, 9), 0, -130), (line(14, 3, 19, 3), -130, 0),
+  ] {
+    in_leg = found.filter(spot => not leg.is_clear_of(spot.line.middle(), 70))
+    expect in_leg.size >= 4 and in_leg.all(spot => spot.line.span() == Point { x, y })
+  }
+}
+
+test "a branch on a slant fills" {
+  // Each is 1.4 m wide and 11 m long.
+  fences = [10.0, 12.0, 14.0].flat_map(x => run_of([(x, 0), (x, 2), (x + 8.0, 10)]))
+    + [line(18, 10, 18, 14), line(22, 10, 22, 14)]
+  found = middles(site(fences, [line(18, 14, 22, 14)], gate: line(10, 0, 14, 0)))
+  slanting = found.filter(middle => 200 < middle.y < 1000)
+  expect slanting.count(it => it.x - it.y < 1000) >= 5
+    and slanting.count(it => it.x - it.y > 1000) >= 5
 }
