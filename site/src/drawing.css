@@ -36,6 +36,7 @@ line, path, polyline { stroke-linecap: round; stroke-linejoin: round }
 
 .tag rect { fill: var(--tag, var(--card)); stroke: var(--tag, var(--grid-major)); stroke-width: 3 }
 .tag text { fill: var(--tag-text, var(--foreground)) }
+.tag.branch-tag { --tag: var(--station); --tag-text: white }
 .tag.alarm { --tag: var(--alarm); --tag-text: white }
 
 .merge circle { fill: #ffd23f; stroke: #1f2937; stroke-width: 5 }

@@ -176,15 +176,28 @@ pub fn outside(layout: Layout, entrance: Segment) -> Vector {
 }
 
 pub view LaneLabels(layout: Layout, maze: Maze) {
-  for index, lane in maze.lanes key index {
-    center_line = CenterLine(lane.path)
+  for index, branch in maze.branches key index {
     <Tag
-      class="lane-tag"
+      class="branch-tag"
       layout={layout}
-      at={center_line.point_at(center_line.length() / 2.0)}
-      text="{lane.spots.size}"
+      at={Vector.of(branch.middle)}
+      text="{branch.spots.size}"
     />
   }
+  for index, lane in maze.lanes key index {
+    <Tag class="lane-tag" layout={layout} at={label_place(maze, lane)} text="{lane.spots.size}"/>
+  }
+}
+
+// Halfway along a lane, or along the part of it that's in no branch.
+fn label_place(maze: Maze, lane: Lane) -> Vector {
+  center_line = CenterLine(lane.path)
+  unforked = lane.spots.filter(spot => not maze.branches.any(branch => branch.spots.has(spot)))
+  if unforked.size == lane.spots.size { return center_line.point_at(center_line.length() / 2.0) }
+  spot =
+    unforked.get(unforked.size / 2) else return center_line.point_at(center_line.length() - 110.0)
+  center_line.points.min_by(point => point.distance_to(spot.line.middle()))
+    else panic("a lane has a path")
 }
 
 // A few words on a rounded plate, which moves in from the side of the drawing to stay in view.

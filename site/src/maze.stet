@@ -1,12 +1,13 @@
 // Surveys a layout: which lanes it has, where they merge, and how many people each one holds.
 import ./areas { Area }
+import ./branches { Branch }
 import ./geometry { Point, Segment }
 import ./layout { Layout }
 import ./merges { Stretch, Way }
 import ./routes { Route }
 import ./sides { Sides }
 import ./spots { Spot, Stand, all_have_room, stands_by }
-import ./stands
+import ./stands { Proposal }
 import ./terrain { Terrain }
 import ./ways { has_skiable_way, is_skiable }
 
@@ -26,6 +27,7 @@ pub data Lane {
 pub type Maze {
   pub readonly routes: List<Route>,
   pub readonly lanes: List<Lane>,
+  pub readonly branches: List<Branch>,
   pub readonly shortcut: List<Point>?,
   pub readonly unused_gates: List<Size>,
 }
@@ -105,10 +107,11 @@ pub fn survey(layout: Layout) -> Maze {
   open = open_lines(layout, found)
   reached = areas.find(layout, terrain, found, open)
   empty = lanes_along(open_ways(layout, found, reached))
-  proposed = stands.propose(layout, reached, rows_along_ways(layout, found), empty)
-  lanes = with_people(layout, terrain, empty, proposed)
+  proposal = Proposal(layout, reached, rows_along_ways(layout, found), empty)
+  lanes = with_people(layout, terrain, empty, proposal.by_lane)
   Maze {
     routes: found,
+    branches: with_just_those_in(lanes, proposal.branches),
     lanes,
     shortcut: terrain.shortcut(layout, open),
     unused_gates: areas.unused_gates(layout, reached),
@@ -209,6 +212,11 @@ fn with_people(
   }
 
   lanes
+}
+
+fn with_just_those_in(lanes: [Lane], proposed: [Branch]) -> List<Branch> {
+  counted = Set.of(lanes.flat_map(lane => lane.spots))
+  proposed.map(branch => Branch { ..branch, spots: branch.spots.filter(spot => counted.has(spot)) })
 }
 
 pub fn Maze.capacity(self) -> Int { @lanes.sum(lane => lane.spots.size) }

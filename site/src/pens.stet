@@ -19,31 +19,31 @@ const up = Vector { x: 0.0, y: -1.0 }
 // `most_off` degrees from the way that the line moves. Lanes that slant may come before them all.
 data Pattern { first: Vector, most_off: F64 = most_off, has_lanes_first: Bool = false }
 
-// `barriers` is all that nobody can stand on, and `fences` are those that this snow borders on.
-// `inward` is the way that its first entrance faces.
+// `barriers` is all that nobody can stand on, and `sides` is the part of that which this snow
+// borders on, other than its gates and entrances.
 pub type Pen {
   pub readonly snow: Snow,
   pub readonly current: Current,
   blind_depths: List<F64?>,
   barriers: List<Segment>,
-  pub readonly fences: List<Segment>,
+  pub readonly sides: List<Segment>,
+  pub readonly entrances: List<Segment>,
   slants: List<Vector>,
-  inward: Vector,
 }
 
 pub fn Pen.new(layout: Layout, area: Area) -> Pen {
   entrances = area.entrances.map(entrance => layout.entrances[entrance].line)
   barriers = layout.lines() + layout.station_walls()
   bounds = barriers.filter(line => area.snow.borders(line))
-  fences = bounds.filter(line => layout.fences.has(line))
+  sides = bounds.filter(line => not layout.gates.has(line) and not entrances.has(line))
   Pen {
     snow: area.snow,
     current: Current(area.snow, entrances),
     blind_depths: dead_ends.blind_depths(area.snow, bounds, entrances),
-    slants: slants_of(fences),
-    inward: Vector.of(entrances[0].left()).unit(),
+    slants: slants_of(sides),
     barriers,
-    fences,
+    sides,
+    entrances,
   }
 }
 
@@ -60,6 +60,15 @@ fn slants_of(fences: [Segment]) -> List<Vector> {
 
   found.keys().map(slant => Vector.of(slant).unit())
 }
+
+pub fn Pen.node_of(self, spot: Spot) -> Size {
+  middle = spot.line.middle()
+  if @snow.node_near(Vector.of(middle)) is some(node) { return node }
+  @snow.nodes_where(_ => true).min_by(node => @snow.points[node].distance_to(middle))
+    else panic("an area has some snow")
+}
+
+pub fn Pen.level_of(self, spot: Spot) -> F64 { @current.levels[@node_of(spot)] }
 
 // Everyone that the area holds, who are never fewer than the rows along its ways have `in_lanes`.
 // `others` stand in other areas. No one pattern suits every shape, so this tries a few.
@@ -84,7 +93,8 @@ pub fn Pen.fill(self, in_lanes: [Spot], others: [Spot]) -> List<Spot> {
   best = if added.is_empty() { fuller(topped_up, best) } else { fuller(best, topped_up) }
 
   // People turn less toward a narrow gate if that would cost over a tenth of straight rows.
-  for first in if @inward == up { [up][..] } else { [up, @inward][..] } {
+  inward = Vector.of(@entrances[0].left()).unit()
+  for first in if inward == up { [up][..] } else { [up, inward][..] } {
     straight = @filled([], others, Pattern { first, most_off: 89.9 })
     if is_nine_tenths(best, straight) { continue }
     between = @filled([], others, Pattern { first, most_off: 78.0 })
@@ -105,8 +115,7 @@ fn square_to(first: Vector) -> List<Vector> {
 }
 
 fn Pen.is_in_blind_branch(self, spot: Spot) -> Bool {
-  node = @snow.node_near(Vector.of(spot.line.middle())) else return false
-  @blind_depths[node] is some(depth) and depth >= first_meter
+  @blind_depths[@node_of(spot)] is some(depth) and depth >= first_meter
 }
 
 // The people who are `kept`, and then as many more as the pattern fits round them.
@@ -151,5 +160,5 @@ fn Pen.is_across_lane(self, middle: Vector, heading: Vector) -> Bool {
     to: middle.minus(heading.times(1.5 * F64(row_length))).rounded(),
   }
 
-  @fences.any(fence => not fence.misses(behind))
+  @sides.any(side => not side.misses(behind))
 }

@@ -1,77 +1,68 @@
 // Proposes where everyone stands, and which lane they're counted in. spots.stet has the last word.
 import ./areas { Area }
+import ./branches { Branch }
 import ./geometry { Point }
 import ./layout { Layout }
 import ./maze { Lane }
 import ./pens { Pen }
 import ./spots { Spot, Stand, row_length }
 import ./terrain { directions, elbow_room, step }
-import ./vector { Vector }
 
+// Rows that follow the ways fill lanes up to this wide, but for a row or so at a gate or a step.
 const narrow = 300
 
-// Each lane's people, from its front. `along_ways` has the lanes with just the rows along each
-// entrance's way, which is all that an area with a gap holds.
-pub fn propose(
-  layout: Layout,
-  areas: [Area],
-  along_ways: [Lane],
-  lanes: [Lane],
-) -> List<List<Stand>> {
-  var proposed = List.filled(lanes.size, List<Stand>())
+// `by_lane` has each lane's people, from its front.
+pub data Proposal { by_lane: List<List<Stand>>, branches: List<Branch> = [] }
+
+// `along_ways` has the lanes with just the rows along each entrance's way, which is all that an
+// area with a gap holds.
+pub fn Proposal.new(layout: Layout, areas: [Area], along_ways: [Lane], lanes: [Lane]) -> Proposal {
+  var proposal = Proposal { by_lane: List.filled(lanes.size, List<Stand>()) }
   for plain in along_ways {
     // It's the same lane, unless that has become part of a merge at the gates.
     own = lanes.find_where(lane => lane.entrances.all(entrance => plain.entrances.has(entrance)))
       else panic("each open entrance has a lane to itself")
-    proposed[own].append(plain.spots.map(spot => Stand { spot }))
+    proposal.by_lane[own].append(plain.spots.map(spot => Stand { spot }))
   }
 
   for area in areas {
-    if area.is_fenced_in and not area.is_plain_lane(layout) {
-      fill(edit proposed, layout, area, lanes)
-    }
+    if area.is_fenced_in and not area.is_plain_lane(layout) { proposal.fill(layout, area, lanes) }
   }
 
-  proposed
+  proposal
 }
 
-fn fill(edit proposed: List<List<Stand>>, layout: Layout, area: Area, lanes: [Lane]) {
-  // Rows that follow the ways fill lanes of up to 3 m, but for a row or so at a gate or a step.
+fn Proposal.fill(edit self, layout: Layout, area: Area, lanes: [Lane]) {
+  // Narrow lanes keep their rows if they have ten or more, or would gain next to nothing.
   on_paths = lanes.flat_map(lane => lane.path).filter_map(point => area.snow.node_at(point))
   is_narrow = area.snow.steps_from(on_paths).all(steps => 2 * (steps * step + elbow_room) <= narrow)
   if is_narrow and on_paths.size * step >= 10 * row_length { return }
 
-  is_inside = lanes.map(lane => area.entrances.has(lane.entrances[0]))
   var in_lanes = List<Spot>(), others = List<Spot>()
-  for lane, stands in proposed {
-    edit group = if is_inside[lane] { in_lanes } else { others }
-    group.append(stands.map(stand => stand.spot))
+  for index, lane in lanes {
+    edit group = if area.entrances.has(lane.entrances[0]) { in_lanes } else { others }
+    group.append(@by_lane[index].map(stand => stand.spot))
   }
 
   pen = Pen(layout, area)
   everyone = pen.fill(in_lanes, others)
-  if everyone == in_lanes or (is_narrow and in_lanes.size * 20 >= everyone.size * 19) { return }
+  if is_narrow and in_lanes.size * 20 >= everyone.size * 19 { return }
+  @branches.append(branches.find(pen, everyone))
+  if everyone == in_lanes { return }
 
   sources = sources_in(pen, lanes)
   for spot in everyone {
     if in_lanes.has(spot) { continue }
-    (lane, trail) = trail_to(pen, sources, node_of(pen, spot))
-    proposed[lane].push(Stand { spot, trail })
+    (lane, trail) = trail_to(pen, sources, pen.node_of(spot))
+    @by_lane[lane].push(Stand { spot, trail })
   }
 
   // Each branch falls from its fork's level to its end's, so this order fills them side by side.
-  for lane, edit stands in proposed {
-    if not is_inside[lane] { continue }
+  for lane, edit stands in @by_lane {
+    if not area.entrances.has(lanes[lane].entrances[0]) { continue }
     stands.retain(stand => not stand.trail.is_empty() or everyone.has(stand.spot))
-    stands.sort_by(stand => pen.current.levels[node_of(pen, stand.spot)])
+    stands.sort_by(stand => pen.level_of(stand.spot))
   }
-}
-
-fn node_of(pen: Pen, spot: Spot) -> Size {
-  middle = spot.line.middle()
-  if pen.snow.node_near(Vector.of(middle)) is some(node) { return node }
-  pen.snow.nodes_where(_ => true).min_by(node => pen.snow.points[node].distance_to(middle))
-    else panic("an area has some snow")
 }
 
 // Where people come from to get to a node.
