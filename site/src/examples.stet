@@ -8,6 +8,7 @@ pub table Example | title: Str        | hint: Str {
   side_entry      | "Side entry"      | "Equal crowds, unequal waits"
   three_abreast   | "Three abreast"   | "The same crowds at one fair merge"
   ski_school      | "Ski school gate" | "Two gates, and four lanes in pairs"
+  four_turnstiles | "Four turnstiles" | "A funnel to a row of gates, and a side lane"
   three_faults    | "Three faults"    | "A pinch, a dead end and a gap to mend"
   empty           | "Empty site"      | "Just a gate"
 }
@@ -17,6 +18,7 @@ pub fn Example.plan(self) -> Plan {
     :side_entry => side_entry()
     :three_abreast => three_abreast()
     :ski_school => ski_school()
+    :four_turnstiles => four_turnstiles()
     :three_faults => three_faults()
     :empty => Layout { gates: [gate(15, 17)] }
   }
@@ -84,6 +86,18 @@ fn ski_school() -> Layout {
       entrance(:d, "Valley run", 23, 24.5, 600),
       entrance(:e, "Ski school", 29, 30.5, 250),
     ],
+  }
+}
+
+fn four_turnstiles() -> Layout {
+  left_half = chain([(14, 0), (14, 7), (10, 12.5), (10, 14)]) + chain([(15, 0), (15, 5.5)])
+  Layout {
+    fences: left_half
+      + chain([(16, 0), (16, 5.5)])
+      + mirrored(left_half)
+      + chain([(19.5, 0), (19.5, 6.5), (23.5, 12), (23.5, 14)]),
+    gates: [gate(14, 15), gate(15, 16), gate(16, 17), gate(17, 18), gate(18, 19.5)],
+    entrances: [entrance(:a, "Main line", 10, 22, 2500), entrance(:b, "Ski school", 22, 23.5, 500)],
   }
 }
 

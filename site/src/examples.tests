@@ -13,14 +13,22 @@ expect turns_in(:three_abreast) == one_seat_in([3, 3, 3])
 expect turns_in(:ski_school) == one_seat_in([8, 8, 8, 8, 2])
 
 test "the examples hold what they always have" {
-  expect Example.all.map(example => survey(example.plan().layout).capacity()) == [69, 51, 75, 48, 0]
+  older = Example.all.filter(example => example is not :four_turnstiles)
+  expect older.map(example => survey(example.plan().layout).capacity()) == [69, 51, 75, 48, 0]
 }
 
 test "the finished examples are closed, and all their lanes are open" {
-  for example in [Example.side_entry, :three_abreast, :ski_school] {
+  for example in [Example.side_entry, :three_abreast, :ski_school, :four_turnstiles] {
     maze = survey(example.plan().layout)
     expect maze.shortcut is none and maze.routes.all(route => route is :open(_))
+    expect maze.unused_gates == []
   }
+}
+
+test "Four turnstiles has four full branches, and gives the ski school one seat in five" {
+  maze = survey(Example.four_turnstiles.plan().layout)
+  expect maze.branches.map(branch => branch.spots.size) == [3, 3, 3, 3]
+  expect turns_in(:four_turnstiles) == [4, 1].map(seats => Share { seats, out_of: 5 })
 }
 
 test "Three faults has one of each" {

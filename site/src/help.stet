@@ -9,7 +9,7 @@ pub view Help(on.close) {
       <ul>
         <li>
           <strong>"You set the fences, and the skiers find the lanes. "</strong>
-          "From each entrance they take the easiest way to a gate. Where two ways join, there's a "
+          "Each lane follows the easiest way from its entrance to a gate. Where two ways join, there's a "
           "yellow merge, which you can drag."
         </li>
         <li>
@@ -18,9 +18,16 @@ pub view Help(on.close) {
           "station's wall. A lane that's under 1 m wide anywhere, or never reaches a gate, holds nobody."
         </li>
         <li>
+          <strong>"Snow that's fenced in fills up, "</strong>
+          "with its pens, its funnels and every branch that leads on to a gate. A branch's dark number "
+          "is part of its lane's. Blind branches stay empty, and so do pens and branches with a gap in "
+          "their fences."
+        </li>
+        <li>
           <strong>"Lanes take turns at every merge, "</strong>
-          "and gates take turns at the lift. So a lane behind two merges of two gets one seat in four, "
-          "however wide it is, unless the others run empty."
+          "and each gate of 1 m or more takes a turn at the lift. So a lane behind two merges of two "
+          "gets one seat in four, however wide it is, and a pen with four of five gates gets four in "
+          "five, unless the others run empty. A gate that nobody can reach is marked as unused."
         </li>
         <li>
           <strong>"A wait runs from joining the line to getting a seat. "</strong>

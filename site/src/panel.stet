@@ -79,9 +79,10 @@ view Lanes() {
   </data_table.Table>
   <p class="note">
     "A lane is named after the entrances that use it. A person on skis takes 1.8 m of its length and "
-    "75 cm of its width, with a fence within 3 m on each side. Along the station, its wall can be "
-    "one of the sides. A lane that's under 1 m wide is closed, and one on a slant may need a "
-    "little more."
+    "75 cm of its width. Its pens and branches count toward it if they're fenced in. Where there's a "
+    "gap, people only count along its way, with a fence within 3 m on each side. Along the station, "
+    "its wall can be one of the sides. A lane that's under 1 m wide is closed, and one on a slant "
+    "may need a little more."
   </p>
 }
 
