@@ -95,9 +95,10 @@ fn four_turnstiles() -> Layout {
     fences: left_half
       + chain([(16, 0), (16, 5.5)])
       + mirrored(left_half)
-      + chain([(19.5, 0), (19.5, 6.5), (23.5, 12), (23.5, 14)]),
+      + chain([(19.5, 0), (19.5, 4), (27.5, 4), (27.5, 14)])
+      + chain([(18, 5.5), (26, 5.5), (26, 14)]),
     gates: [gate(14, 15), gate(15, 16), gate(16, 17), gate(17, 18), gate(18, 19.5)],
-    entrances: [entrance(:a, "Main line", 10, 22, 2500), entrance(:b, "Ski school", 22, 23.5, 500)],
+    entrances: [entrance(:a, "Main line", 10, 22, 2500), entrance(:b, "Ski school", 26, 27.5, 500)],
   }
 }
 

@@ -64,22 +64,26 @@ test "lanes end where they merge" {
   expect maze.lanes_from(1) == [0, 2, 3]
 }
 
+fn fenced_in(layout: Layout) -> Layout {
+  with_fences(layout, [line(0, 0, 0, 9), line(4.5, 9, 7.5, 9), line(9, 7.5, 9, 0)])
+}
+
 test "an entrance has lanes just when it's open, and no fence parts a spot from its path" (
   sketches: List<Sketch>,
 ) {
   set_time_limit(120s)
-  layout = scattered(sketches)
+  layout = each(scattered(sketches), fenced_in(scattered(sketches)))
   maze = survey(layout)
   for entrance, route in maze.routes {
     expect maze.lanes_from(entrance).is_empty() == (route is not :open(_))
   }
 
   for lane in maze.lanes {
+    joined = Snow(Terrain(layout), layout.far_corner(), lane.path[0]).points
     for spot in lane.spots {
       if is_seen(spot, lane.path, 300, layout) { continue }
 
       // Only snow that's fenced in has people who are farther off.
-      joined = Snow(Terrain(layout), layout.far_corner(), lane.path[0]).points
       expect is_seen(spot, joined, 51, layout)
       expect joined.all(point => 0 < point.x < 1000 and point.y < 1000)
     }
@@ -167,8 +171,7 @@ test "a pen with any fences in it holds at least the rows along its ways, and is
   sketches: List<Sketch>,
 ) {
   set_time_limit(120s)
-  layout =
-    with_fences(scattered(sketches), [line(0, 0, 0, 9), line(4.5, 9, 7.5, 9), line(9, 7.5, 9, 0)])
+  layout = fenced_in(scattered(sketches))
   expect survey(layout).shortcut is none
 
   // It has just under 80 m² of snow.

@@ -4,20 +4,31 @@ import ./current { Current }
 import ./dead_ends { first_meter }
 import ./geometry { Point, Segment }
 import ./layout { Layout }
-import ./rows { Plot }
+import ./rows { Place, Plot, Style }
 import ./snow { Snow }
 import ./spots { Spot, row_length }
-import ./terrain { reach }
+import ./terrain { elbow_room, reach, step }
 import ./vector { Vector }
 
-// People face within this many degrees of the way that the line moves.
-const most_off = 60.0
+// How well people face the way that the line moves. These are the cosines of 35°, 46°, 60°, 78° and
+// 90°.
+const along_lane = 0.82
+const fairly = 0.69
+const loosely = 0.5
+const barely = 0.2
+const not_away = -0.001
 
 const up = Vector { x: 0.0, y: -1.0 }
 
-// An order to set rows out in. Those that face `first` come before the others, and may be
-// `most_off` degrees from the way that the line moves. Lanes that slant may come before them all.
-data Pattern { first: Vector, most_off: F64 = most_off, has_lanes_first: Bool = false }
+// Rows that all face one way, wherever that's at `least` so well aligned with the line.
+data Pass { heading: Vector, least: F64, style: Style = :staggered }
+
+// An order to set rows out in. The lanes that slant may come even before the first pass.
+data Pattern { first: Pass, has_lanes_first: Bool = false }
+
+fn Pattern.facing(heading: Vector, least: F64) -> Pattern {
+  Pattern { first: Pass { heading, least } }
+}
 
 // `barriers` is all that nobody can stand on, and `sides` is the part of that which this snow
 // borders on, other than its gates and entrances.
@@ -75,13 +86,16 @@ pub fn Pen.level_of(self, spot: Spot) -> F64 { @current.levels[@node_of(spot)] }
 pub fn Pen.fill(self, in_lanes: [Spot], others: [Spot]) -> List<Spot> {
   claim result.size >= in_lanes.size
 
-  var best = List<Spot>()
-  for first in square_to(up)[..3] + @slants[..min(@slants.size, 1)] {
-    best = fuller(best, @filled([], others, Pattern { first }))
+  var best = @filled([], others, Pattern.facing(up, loosely))
+  for heading in @main_headings() {
+    best = fuller(best, @filled([], others, Pattern.facing(heading, fairly)))
   }
 
-  follows_lanes = Pattern { first: up, has_lanes_first: true }
-  if not @slants.is_empty() { best = fuller(best, @filled([], others, follows_lanes)) }
+  follows_lanes = Pattern { ..Pattern.facing(up, loosely), has_lanes_first: true }
+  if @lane_slants().first() is some(heading) {
+    best = fuller(best, @filled([], others, Pattern.facing(heading, fairly)))
+    best = fuller(best, @filled([], others, follows_lanes))
+  }
 
   // The rows along the ways are best in a lane that bends, but may be in the way where it opens
   // out.
@@ -95,13 +109,40 @@ pub fn Pen.fill(self, in_lanes: [Spot], others: [Spot]) -> List<Spot> {
   // People turn less toward a narrow gate if that would cost over a tenth of straight rows.
   inward = Vector.of(@entrances[0].left()).unit()
   for first in if inward == up { [up][..] } else { [up, inward][..] } {
-    straight = @filled([], others, Pattern { first, most_off: 89.9 })
+    straight = @filled([], others, Pattern {
+      first: Pass { heading: first, least: not_away, style: :in_line },
+    })
+
     if is_nine_tenths(best, straight) { continue }
-    between = @filled([], others, Pattern { first, most_off: 78.0 })
+    between = @filled([], others, Pattern.facing(first, barely))
     best = if is_nine_tenths(between, straight) { between } else { straight }
   }
 
   fuller(best, in_lanes)
+}
+
+// The ways, other than up, that are closest to the line's on a quarter of the snow.
+fn Pen.main_headings(self) -> List<Vector> {
+  choices = square_to(up) + @slants[..min(@slants.size, 8)]
+  var votes = List.filled(choices.size, 0)
+  for heading in @current.headings {
+    var closest = 0
+    for index, choice in choices {
+      if choice.dot(heading) > choices[closest].dot(heading) { closest = index }
+    }
+
+    votes[closest] += 1
+  }
+
+  List
+    .filled_by(choices.size, index => index)
+    .filter(index => index > 0 and votes[index] * 4 >= @snow.points.size)
+    .map(index => choices[index])
+}
+
+// The slants that two sides have, or nearly.
+fn Pen.lane_slants(self) -> List<Vector> {
+  @slants.filter(slant => @sides.count(side => rows.runs_along(Vector.of(side.span()), slant)) > 1)
 }
 
 fn is_nine_tenths(part: [Spot], whole: [Spot]) -> Bool { part.size * 10 >= whole.size * 9 }
@@ -121,44 +162,72 @@ fn Pen.is_in_blind_branch(self, spot: Spot) -> Bool {
 // The people who are `kept`, and then as many more as the pattern fits round them.
 fn Pen.filled(self, kept: [Spot], others: [Spot], pattern: Pattern) -> List<Spot> {
   var plots = (kept + others).map(spot => Plot.under(spot))
-  if pattern.has_lanes_first {
-    for heading in @slants { @sweep(edit plots, heading, most_off, needs_sides: true) }
-  }
+  var is_free = @blind_depths.map(depth => depth is none), covered = 0
+  for pass in @passes(pattern) {
+    for plot in plots[covered..] { @cover(edit is_free, plot) }
+    covered = plots.size
 
-  @sweep(edit plots, pattern.first, pattern.most_off)
-  for heading in square_to(up) + @slants {
-    if heading != pattern.first { @sweep(edit plots, heading, most_off) }
+    // Most passes would add nobody, and this is a quicker way to tell.
+    if not @may_have_room(is_free, pass) { continue }
+    rows.sweep(edit plots, @barriers, pass.heading, pass.style, middle => @place_at(middle, pass))
   }
 
   kept + plots[kept.size + others.size..].map(plot => plot.spot())
 }
 
-fn Pen.sweep(
-  self,
-  edit plots: List<Plot>,
-  heading: Vector,
-  degrees_off: F64,
-  needs_sides: Bool = false,
-) {
-  (least, usual) = (degrees_off.to_radians().cos(), most_off.to_radians().cos())
-  rows.sweep(edit plots, @barriers, heading, needs_sides, middle => {
-    node = @snow.node_near(middle) else return :for_nobody
-    if @blind_depths[node] is not none { return :for_nobody }
-    alignment = @current.headings[node].dot(heading)
-    if alignment >= usual or (alignment >= least and not @is_across_lane(middle, heading)) {
-      :for_these_rows
-    } else {
-      :for_other_rows
-    }
-  })
+fn Pen.passes(self, pattern: Pattern) -> List<Pass> {
+  in_lanes =
+    @lane_slants().map(heading => Pass { heading, least: along_lane, style: :between_sides })
+  rest = (square_to(up) + @slants).filter(heading => heading != pattern.first.heading)
+  (if pattern.has_lanes_first { in_lanes } else { [] })
+    + [pattern.first]
+    + rest.map(heading => Pass { heading, least: if heading == up { loosely } else { fairly } })
 }
 
-// Whether a fence leaves no room for another row behind someone.
-fn Pen.is_across_lane(self, middle: Vector, heading: Vector) -> Bool {
-  behind = Segment {
-    from: middle.rounded(),
-    to: middle.minus(heading.times(1.5 * F64(row_length))).rounded(),
+fn Pen.cover(self, edit is_free: List<Bool>, plot: Plot) {
+  (middle, reach_in_steps) = (plot.middle.rounded(), row_length / 2 / step + 1)
+  for row in middle.y / step - reach_in_steps..=middle.y / step + reach_in_steps {
+    for column in middle.x / step - reach_in_steps..=middle.x / step + reach_in_steps {
+      point = Point { x: column * step, y: row * step }
+      if plot.has(point) and @snow.node_at(point) is some(node) { is_free[node] = false }
+    }
+  }
+}
+
+fn Pen.may_have_room(self, is_free: [Bool], pass: Pass) -> Bool {
+  for node, point in @snow.points {
+    if not is_free[node] or @current.headings[node].dot(pass.heading) < pass.least { continue }
+    (ahead, behind) = @nodes_under_skis(Vector.of(point), pass.heading) else continue
+    if is_free[ahead] and is_free[behind] { return true }
   }
 
-  @sides.any(side => not side.misses(behind))
+  false
+}
+
+fn Pen.nodes_under_skis(self, middle: Vector, heading: Vector) -> (Size, Size)? {
+  ahead = heading.times(F64(elbow_room))
+  (try @snow.node_near(middle.plus(ahead)), try @snow.node_near(middle.minus(ahead)))
+}
+
+// The line swerves round each post, so it has to go someone's way along their skis too.
+fn Pen.place_at(self, middle: Vector, pass: Pass) -> Place {
+  node = @snow.node_near(middle) else return :for_nobody
+  if @blind_depths[node] is not none { return :for_nobody }
+  (ahead, behind) = @nodes_under_skis(middle, pass.heading) else return :for_nobody
+  headings = @current.headings
+  along_skis = headings[ahead].plus(headings[node]).plus(headings[behind]).unit()
+  alignment = min(headings[node].dot(pass.heading), along_skis.dot(pass.heading))
+  if alignment < pass.least or (alignment < loosely and @is_across_lane(middle, pass.heading)) {
+    :for_other_rows
+  } else {
+    :for_these_rows
+  }
+}
+
+// Whether the sides leave no room for another row, either ahead of someone or behind.
+fn Pen.is_across_lane(self, middle: Vector, heading: Vector) -> Bool {
+  [-1.49, 1.49].all(rows_ahead => {
+    end = middle.plus(heading.times(rows_ahead * F64(row_length)))
+    @sides.any(side => not side.misses(Segment { from: middle.rounded(), to: end.rounded() }))
+  })
 }

@@ -26,7 +26,7 @@ test "every turnstile lane fills, and so does the pen behind them" with test_tab
 
 test "a blind or pinched branch stays empty" {
   found = middles(with_fences(side_lane(900), [line(10, 2, each(11.0, 10.5), 2)]))
-  expect found.size == 46 and not found.any(middle => middle.x < 1100 and middle.y < 800)
+  expect found.size == 45 and not found.any(middle => middle.x < 1100 and middle.y < 800)
 }
 
 test "a side pocket stays empty" {
@@ -156,4 +156,21 @@ test "a branch on a slant fills" {
   slanting = found.filter(middle => 200 < middle.y < 1000)
   expect slanting.count(it => it.x - it.y < 1000) >= 5
     and slanting.count(it => it.x - it.y > 1000) >= 5
+}
+
+test "a funnel that whole rows just fit is full" {
+  // They're rows of 1, 1, 2, 5 and 8, where staggered files would hold 15.
+  fences = run_of([(14, 0), (14, 3), (9.5, 9)]) + run_of([(15, 0), (15, 3), (18, 9)])
+  expect_full(site(fences, [line(9.5, 9, 18, 9)], gate: line(14, 0, 15, 0)), 17, 31.5)
+}
+
+test "a shallow pen with a narrow entrance is full" {
+  fences = run_of([(10, 0), (10, 4), (10.5, 4)]) + run_of([(22, 0), (22, 4), (12.5, 4)])
+  expect_full(site(fences, [line(10.5, 4, 12.5, 4)], gate: line(16, 0, 20, 0)), 32, 48)
+}
+
+test "nobody stands sideways across the mouths of the turnstiles" {
+  in_funnel =
+    standing(Example.four_turnstiles.plan().layout).filter(spot => spot.line.middle().x < 1800)
+  expect in_funnel.size > 30 and in_funnel.all(spot => spot.line.span().y < -100)
 }

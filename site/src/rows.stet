@@ -1,6 +1,6 @@
 // Sets out straight rows of people on snow of any shape. Each of them gets a whole plot of 1.8 m by
 // 75 cm, which no fence crosses and nobody else has a part of.
-import ./geometry { Segment }
+import ./geometry { Point, Segment }
 import ./spots { Spot, file_width, row_length }
 import ./vector { Vector }
 
@@ -13,8 +13,13 @@ const slack = 1.01
 // Anything that's less than this far into a row only touches it.
 const touch = 0.01
 
-// A side is a fence that runs the way that the rows face, to within about 15°.
+// A side is a fence that runs the way that the rows face.
 type Kind = side | barrier | person
+
+// This allows about 15°.
+pub fn runs_along(span: Vector, heading: Vector) -> Bool {
+  span.dot(heading.left()).abs() < 0.27 * span.dot(heading).abs()
+}
 
 // `length` is a little over a row's on a slant, where rounding might bring two people too close.
 pub data Plot { middle: Vector, heading: Vector, length: F64 }
@@ -26,6 +31,12 @@ pub fn Plot.under(spot: Spot) -> Plot {
 }
 
 pub fn Plot.spot(self) -> Spot { Spot(@middle, @heading) }
+
+pub fn Plot.has(self, point: Point) -> Bool {
+  offset = Vector.of(point).minus(@middle)
+  offset.dot(@heading).abs() <= @length / 2.0
+    and offset.dot(@heading.left()).abs() <= F64(file_width) / 2.0
+}
 
 fn Plot.corners(self) -> List<Vector> {
   (ahead, left) = (@heading.times(@length / 2.0), @heading.left().times(F64(file_width) / 2.0))
@@ -44,7 +55,7 @@ fn Outline.new(on_site: [Vector], heading: Vector) -> Outline {
   edge = corners[1].minus(corners[0])
   kind: Kind = if corners.size > 2 {
     :person
-  } else if edge.x.abs() < 0.27 * edge.y.abs() {
+  } else if runs_along(on_site[1].minus(on_site[0]), heading) {
     :side
   } else {
     :barrier
@@ -53,8 +64,8 @@ fn Outline.new(on_site: [Vector], heading: Vector) -> Outline {
   Outline { corners, front, back, is_square: min(edge.x.abs(), edge.y.abs()) < touch, kind }
 }
 
-// The part of a row's width that an outline takes.
-data Block { left: F64, right: F64, kind: Kind }
+// The part of a row's width that's taken, and what's at each end of it.
+data Block { left: F64, right: F64, on_left: Kind, on_right: Kind }
 
 fn Outline.block(self, front: F64, back: F64) -> Block {
   var left = F64.infinity(), right = -F64.infinity(), from = @corners[@corners.size - 1]
@@ -69,20 +80,41 @@ fn Outline.block(self, front: F64, back: F64) -> Block {
     from = to
   }
 
-  Block { left, right, kind: @kind }
+  Block { left, right, on_left: @kind, on_right: @kind }
+}
+
+// Blocks with no room for a file between them become one, which leaves few to sort.
+fn add_block(edit blocks: List<Block>, take block: Block) {
+  for index in reverse 0..blocks.size {
+    between = max(block.left - blocks[index].right, blocks[index].left - block.right)
+    if between + slack >= F64(file_width) { continue }
+    other = blocks.swap_remove(index)
+    if other.left < block.left or (other.left == block.left and other.on_left is :side) {
+      (block.left, block.on_left) = (other.left, other.on_left)
+    }
+
+    if other.right > block.right or (other.right == block.right and other.on_right is :side) {
+      (block.right, block.on_right) = (other.right, other.on_right)
+    }
+  }
+
+  blocks.push(block)
 }
 
 // What a place is to the rows. A plot that's for people who face another way is left whole, so that
 // the rows behind it stay in line.
 pub type Place = for_these_rows | for_other_rows | for_nobody
 
+// Staggered files each start as far forward as they can. Rows between sides reach right across.
+pub type Style = staggered | in_line | between_sides
+
 // Adds the plots that face one way, from the front backward, wherever there's room and their middle
-// is a place for them. If it `needs_sides`, each row has to reach from one side to another.
+// is a place for them.
 pub fn sweep(
   edit plots: List<Plot>,
   bounds: [Segment],
   heading: Vector,
-  needs_sides: Bool,
+  style: Style,
   place_at: fn(Vector) -> Place,
 ) {
   var coming = bounds.map(line => Outline([Vector.of(line.from), Vector.of(line.to)], heading))
@@ -96,8 +128,12 @@ pub fn sweep(
     }
 
     in_row.retain(outline => outline.back > front + touch)
-    blocks = in_row.map(outline => outline.block(front + touch, front + length - touch))
-    for x in files_between(blocks, needs_sides) {
+    var blocks = List<Block>()
+    for outline in in_row {
+      add_block(edit blocks, outline.block(front + touch, front + length - touch))
+    }
+
+    for x in files_between(blocks, style is :between_sides) {
       middle = heading.left().times(-x).minus(heading.times(front + length / 2.0))
       plot = Plot { middle, heading, length }
       match place_at(middle) {
@@ -109,38 +145,43 @@ pub fn sweep(
       in_row.push(Outline(plot.corners(), heading))
     }
 
-    // The next row that could have more room is just behind something.
-    var next = coming.last()?.front else F64.infinity()
-    for outline in in_row {
-      next =
-        min(next, if outline.is_square { outline.back } else { min(outline.back, front + shuffle) })
-    }
-
-    if not next.is_finite() { return }
-    front = next
+    front = next_front(in_row, coming, front, style) else return
   }
+}
+
+// The next row that could have more room is where something begins or ends, or a shuffle along a
+// slant.
+fn next_front(in_row: [Outline], coming: [Outline], front: F64, style: Style) -> F64? {
+  keeps_line = style is :in_line and in_row.any(it => it.kind is :person and it.is_square)
+  var next = if keeps_line { none } else { coming.last()?.front }
+  for outline in in_row {
+    if keeps_line and not outline.is_square { continue }
+    behind = if outline.is_square { outline.back } else { min(outline.back, front + shuffle) }
+    next = min(next else behind, behind)
+  }
+
+  next
 }
 
 // The middles of as many files as fit. They spread out between fences, but close up to other
 // people, which leaves the spare room in one piece.
 fn files_between(take blocks: List<Block>, needs_sides: Bool) -> List<F64> {
   blocks.sort_by(block => block.left)
-  var found = List<F64>(), before = blocks.first() else return []
-  for after in blocks {
+  var found = List<F64>()
+  for index in 1..blocks.size {
+    (before, after) = (blocks[index - 1], blocks[index])
     width = after.left - before.right
     count = ((width + slack) / F64(file_width)).floor()
-    if count >= 1.0 and (not needs_sides or (before.kind is :side and after.kind is :side)) {
-      pitch = if before.kind is :person or after.kind is :person {
+    if not needs_sides or (before.on_right is :side and after.on_left is :side) {
+      pitch = if before.on_right is :person or after.on_left is :person {
         F64(file_width)
       } else {
         width / count
       }
 
-      start = if before.kind is :person { before.right } else { after.left - count * pitch }
+      start = if before.on_right is :person { before.right } else { after.left - count * pitch }
       for file in 0..count.to_int_clamped() { found.push(start + (F64(file) + 0.5) * pitch) }
     }
-
-    if after.right > before.right { before = after }
   }
 
   found

@@ -2,9 +2,9 @@ import ./helpers { Sketch, line, run_of }
 
 const up = Vector { x: 0.0, y: -1.0 }
 
-fn rows_in(bounds: [Segment], heading: Vector = up, needs_sides: Bool = false) -> List<Plot> {
+fn rows_in(bounds: [Segment], heading: Vector = up, style: Style = :staggered) -> List<Plot> {
   var plots = List<Plot>()
-  sweep(edit plots, bounds, heading, needs_sides, _ => :for_these_rows)
+  sweep(edit plots, bounds, heading, style, _ => :for_these_rows)
   plots
 }
 
@@ -20,22 +20,24 @@ test "a box holds its whole rows times the people abreast" (width: Length, lengt
     == (width * 50 / 75) * (length * 50 / 180)
 }
 
-test "a funnel holds more than its rows would if they were all in line" {
+test "a funnel holds its whole rows, and as many in staggered files" {
   // Those are rows of 5, 5, 7, 9, 11, 13 and 15, and there's snow for 85.
   funnel = run_of([(14, 0), (14, 2), (9, 14), (23, 14), (18, 2), (18, 0), (14, 0)])
-  expect 65 <= rows_in(funnel).size <= 85
-  expect rows_in(funnel, needs_sides: true).size == 5
+  expect rows_in(funnel, style: :in_line).size == 65 and 65 <= rows_in(funnel).size <= 85
+
+  // The first two rows reach into its neck.
+  expect rows_in(funnel, style: :between_sides).size == 10
 }
 
 test "rows follow a lane that slants" {
   // It's 2.5 m by 10 m.
   lane = run_of([(0, 1.5), (2, 0), (8, 8), (6, 9.5), (0, 1.5)])
-  expect rows_in(lane, heading: Vector { x: -0.6, y: -0.8 }, needs_sides: true).size == 15
+  expect rows_in(lane, heading: Vector { x: -0.6, y: -0.8 }, style: :between_sides).size == 15
 }
 
 test "the rows stay in line behind a place that's left for others" {
   var plots = List<Plot>()
-  sweep(edit plots, box(3, 9), up, false, middle => {
+  sweep(edit plots, box(3, 9), up, :staggered, middle => {
     if middle.x > 150.0 and middle.y < 100.0 { :for_other_rows } else { :for_these_rows }
   })
 
@@ -53,7 +55,7 @@ test "whichever ways they face, people keep clear of the fences and of each othe
   slant = Vector { x: F64(degrees).to_radians().cos(), y: F64(degrees).to_radians().sin() }
   var plots = List<Plot>()
   for heading in [slant, up, up.left()] {
-    sweep(edit plots, bounds, heading, false, middle => {
+    sweep(edit plots, bounds, heading, :staggered, middle => {
       if heading == slant and middle.y > 400.0 { :for_nobody } else { :for_these_rows }
     })
   }

@@ -39,8 +39,10 @@ fn Snow.add(edit self, point: Point) {
 
 fn Snow.cell_of(self, point: Point) -> Int { (point.y / step + 1) * @columns + point.x / step + 1 }
 
-// The point has to be on the lattice, and within a step of the site.
-pub fn Snow.node_at(self, point: Point) -> Size? { @nodes[@cell_of(point)] }
+// The point has to be on the lattice, but may be off the site.
+pub fn Snow.node_at(self, point: Point) -> Size? {
+  if 0 <= point.x / step < @columns - 1 { try @nodes.get(@cell_of(point)) } else { none }
+}
 
 pub fn Snow.has(self, point: Point) -> Bool { @node_at(point) is not none }
 

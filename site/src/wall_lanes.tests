@@ -155,7 +155,7 @@ test "a lane that comes in behind the gate has the wall on its own side of it, o
   // are all that it holds if there's a gap, as there is beside a short entrance.
   fenced = WallLane { ..beside, near: 9, far: 7, pocket: 5 }
   expect_like_fenced_twin(fenced)
-  expect holds(fenced.layout()) == [2, 38, 12]
+  expect holds(fenced.layout()) == [2, 37, 12]
   expect holds(fenced.layout().with_line(:entrance(0), line(19, 2, 19, 1.5)))[2] == 11
 }
 

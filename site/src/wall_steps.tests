@@ -14,7 +14,7 @@ fn square_step(width: F64) -> Layout {
 }
 
 test "a lane that steps aside is filled up to its gate" {
-  (width, holds) = each((2.0, 17), (2.5, 24), (3.0, 33))
+  (width, holds) = each((2.0, 16), (2.5, 24), (3.0, 30))
   layout = square_step(width)
   expect survey(with_fences(layout, [line(4.0 + width, 0, 4.0 + 2.0 * width, 0)])).capacity()
     == holds
@@ -24,7 +24,7 @@ test "a lane that steps aside is filled up to its gate" {
 
 test "a gate beyond the inner fence makes no difference to a step" {
   gates = [line(4, 0, 6, 0), line(2, 0, 4, 0)]
-  expect survey(Layout { ..square_step(2), gates }).capacity() == 17
+  expect survey(Layout { ..square_step(2), gates }).capacity() == 16
 }
 
 test "the wall along a step takes no posts or nets" with test_tabs {
