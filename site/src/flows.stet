@@ -1,7 +1,7 @@
 // How many people an hour each entrance sends to the lift, once the lanes have filled.
 import ./maze { Lane, Maze, entrances_of, fed_into, feeds_own_entrances }
 import ./plan { Plan }
-import ./turns
+import ./turns { Seat, are_dealt_in_turn }
 
 part proofs/flows
 
@@ -35,6 +35,7 @@ pub fn hourly(plan: Plan, maze: Maze) -> List<Size> {
 
   // Lanes take turns at every merge, and gates take turns at the lift.
   claim take_turns(maze, none, result, demand(plan, maze))
+  claim gates_take_turns(maze, result, demand(plan, maze))
 
   wanted = demand(plan, maze)
   var flows = List.filled(wanted.size, Size(0))
@@ -45,13 +46,13 @@ pub fn hourly(plan: Plan, maze: Maze) -> List<Size> {
 }
 
 // At a merge and at each one behind it, a lane that's held back is never more than one turn behind
-// another. The lift is the merge that's none.
+// another. If `merge` is none, that's every merge in the maze.
 spec fn take_turns(maze: Maze, merge: Size?, flows: [Size], wanted: [Size]) -> Bool {
   decreases if merge is some(lane) { max(maze.lanes.size - lane, 0) } else { maze.lanes.size + 1 }
 
   every index, lane in maze.lanes {
     if lane.into == merge {
-      gets_its_turns(maze, lane, flows, wanted)
+      (merge is none or gets_its_turns(maze, lane, flows, wanted))
         and (lane.entrances.size == 1 or take_turns(maze, Size(index), flows, wanted))
     }
   }
@@ -61,6 +62,23 @@ spec fn gets_its_turns(maze: Maze, lane: Lane, flows: [Size], wanted: [Size]) ->
   flow = total_for(lane.entrances, flows)
   flow == total_for(lane.entrances, wanted) or every other in maze.lanes {
     if other.into == lane.into { total_for(other.entrances, flows) <= flow + 1 }
+  }
+}
+
+spec fn gates_take_turns(maze: Maze, flows: [Size], wanted: [Size]) -> Bool {
+  lanes = maze.feeders(none)
+  any sent: List<Size> {
+    any asked: List<Size> {
+      are_totals(maze, lanes, sent, flows)
+        and are_totals(maze, lanes, asked, wanted)
+        and any seats: List<Seat> { are_dealt_in_turn(seats, sent, asked, by_gate(maze, lanes)) }
+    }
+  }
+}
+
+spec fn are_totals(maze: Maze, lanes: [Size], totals: [Size], people: [Size]) -> Bool {
+  totals.size == lanes.size and every place, lane in lanes {
+    lane < maze.lanes.size and totals[place] == total_for(maze.lanes[lane].entrances, people)
   }
 }
 
@@ -76,12 +94,13 @@ fn serve(edit flows: List<Size>, maze: Maze, wanted: [Size], merge: Size?, suppl
   claim sets_only(behind, old flows, flows, wanted)
   claim total_for(behind, flows) == min(supply, total_for(behind, wanted))
   claim take_turns(maze, merge, flows, wanted)
+  claim merge is not none or gates_take_turns(maze, flows, wanted)
 
   feeders = maze.feeders(merge)
   asked = feeders.map(lane => Size(maze.lanes[lane].entrances.sum(entrance => wanted[entrance])))
   proof totals_add_up(maze, feeders, asked, wanted)
   shares = if merge is none {
-    turns.deal(supply, asked, by_gate(maze, feeders)).to_lanes
+    turns.deal(supply, asked, by_gate(maze, feeders))
   } else {
     turns.share(supply, asked)
   }
@@ -108,6 +127,7 @@ fn serve(edit flows: List<Size>, maze: Maze, wanted: [Size], merge: Size?, suppl
   }
 
   proof totals_add_up(maze, feeders, shares, flows)
+  prove are_totals(maze, feeders, shares, flows) and are_totals(maze, feeders, asked, wanted)
   proof all_are_served(maze, merge, feeders, shares, flows, wanted)
 }
 

@@ -6,7 +6,7 @@ import ./layout { Layout }
 import ./merges { Stretch, Way }
 import ./routes { Route }
 import ./sides { Sides }
-import ./spots { Spot, Stand, all_have_room, stands_by }
+import ./spots { Spot, Stand, all_have_room, can_get_to }
 import ./stands { Proposal }
 import ./terrain { Terrain }
 import ./ways { has_skiable_way, is_skiable }
@@ -97,9 +97,9 @@ pub fn survey(layout: Layout) -> Maze {
     }
   }
 
-  // No fence stands between anyone and the lane that they're counted in.
+  // Everyone can ski to the path of the lane that they're counted in, and so on to a gate.
   claim every lane in result.lanes {
-    every spot in lane.spots { stands_by(spot, lane.path, layout.fences) }
+    every spot in lane.spots { can_get_to(spot, lane.path, layout) }
   }
 
   terrain = Terrain(layout)
@@ -197,14 +197,39 @@ fn rows_along_ways(layout: Layout, found: [Route]) -> List<Lane> {
   lanes
 }
 
+spec fn is_same_lane(a: Lane, b: Lane) -> Bool {
+  a.entrances == b.entrances and a.into == b.into and a.gates == b.gates and a.path == b.path
+}
+
 fn with_people(
   layout: Layout,
   terrain: Terrain,
   empty: [Lane],
   proposed: [List<Stand>],
 ) -> List<Lane> {
+  proved require terrain.maps(layout)
+  claim result.size == empty.size
+    and every index, lane in result { is_same_lane(lane, empty[index]) }
+  claim every into: Size? { fed_into(result, into) == fed_into(empty, into) }
+  claim all_have_room(result.flat_map(lane => lane.spots), layout.fences)
+  claim every lane in result {
+    every spot in lane.spots {
+      spot.is_outside_station(layout.station_walls()) and spot.is_on_site(layout.far_corner())
+    }
+  }
+
+  claim every lane in result {
+    every spot in lane.spots { can_get_to(spot, lane.path, layout) }
+  }
+
   var lanes = List<Lane>(), taken = List<Spot>()
   for done, lane in empty {
+    invariant lanes.size == done
+      and every index, other in lanes { is_same_lane(other, empty[index]) }
+    invariant every into: Size? { fed_into(lanes, into) == fed_into(empty[..done], into) }
+    invariant identical(taken, lanes.flat_map(it => it.spots))
+      and all_have_room(taken, layout.fences)
+
     lanes.push(Lane {
       ..lane,
       spots: spots.admit(edit taken, layout, terrain, lane.path, proposed[done]),
@@ -253,6 +278,11 @@ pub fn Maze.gates(self) -> List<Size> {
 // The lanes that end at a gate. There's just one, unless a fence splits the gate between areas that
 // have other gates too.
 pub fn Maze.lanes_to(self, gate: Size) -> List<Size> {
+  claim every lane in result { lane < @lanes.size and @lanes[lane].into is none }
+  claim every index, lane in @lanes {
+    result.has(Size(index)) == (lane.into is none and lane.gates.has(gate))
+  }
+
   @feeders(none).filter(lane => @lanes[lane].gates.has(gate))
 }
 

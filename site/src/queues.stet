@@ -30,8 +30,9 @@ pub type Queues {
   // Nobody lines up at a closed entrance.
   claim every entrance, route in @maze.routes { route is :open(_) or @on_slope[entrance].size == 0 }
 
-  claim @merges.size == @maze.lanes.size + 1
-  claim every index, merge in @merges { lists_feeders(@maze, lane_at(@maze, index), merge.feeders) }
+  claim @merges.size >= @maze.lanes.size and @next_gate < max(@merges.size - @maze.lanes.size, 1)
+  claim lists_only_feeders(@maze, @merges)
+  claim every lane in 0..@maze.lanes.size { is_listed(@maze, @merges, lane) }
   claim every merge in @merges { merge.next_turn < max(merge.feeders.size, 1) }
 
 spec fn have_no_spill(on_slope: [Deque<Skier>], entrances: [Size]) -> Bool {
@@ -68,7 +69,17 @@ pub fn Queues.new(maze: Maze) -> Queues {
   claim result.size() == 0 and every skier: Skier { result.count_of(skier) == 0 }
 
   var merges = List.filled_by(maze.lanes.size, lane => Merge { feeders: maze.feeders(lane) })
-  merges.append(maze.gates().map(gate => Merge { feeders: maze.lanes_to(gate) }))
+  gates = maze.gates()
+  for done, gate in gates {
+    invariant merges.size >= maze.lanes.size and lists_only_feeders(maze, merges)
+    invariant every feeder, lane in maze.lanes {
+      (lane.into is none and not gates[..done].has(lane.gates[0]))
+        or is_listed(maze, merges, feeder)
+    }
+
+    merges.push(Merge { feeders: maze.lanes_to(gate) })
+  }
+
   Queues {
     in_lanes: List.filled(maze.lanes.size, Deque<Skier>()),
     on_slope: List.filled(maze.routes.size, Deque<Skier>()),
@@ -93,6 +104,18 @@ pub fn Queues.join(edit self, maze: Maze, skier: Skier) {
   @on_slope[skier.entrance].push_back(skier)
 }
 
+spec fn Queues.gate_count(self) -> Int { @merges.size - @maze.lanes.size }
+
+// The gate whose turn it was last.
+spec fn Queues.last_gate(self) -> Int {
+  if @next_gate == 0 { @gate_count() - 1 } else { @next_gate - 1 }
+}
+
+// Whether the turn passes a gate, on its way round from `first` up to just before `last`.
+spec fn is_passed(gate: Int, first: Int, last: Int) -> Bool {
+  if first <= last { first <= gate < last } else { gate >= first or gate < last }
+}
+
 // Takes the person whose turn it is for the lift, and moves up everyone behind them.
 pub fn Queues.next_for_lift(edit self, maze: Maze) -> Skier? {
   proved require identical(@maze, maze)
@@ -101,13 +124,32 @@ pub fn Queues.next_for_lift(edit self, maze: Maze) -> Skier? {
   // No seat goes empty while someone is waiting, so nobody is stranded in the maze.
   claim (result is none) == ((old self).size() == 0)
 
+  // The turn goes round the gates in order, and only passes one that nobody is waiting for.
+  claim if result is not none {
+    every gate in 0..@gate_count() {
+      not is_passed(gate, old @next_gate, @last_gate())
+        or nobody_waits_at(self, maze.lanes.size + gate)
+    }
+  }
+
   count = @merges.size - maze.lanes.size
-  for _ in 0..count {
+  spec first = @next_gate
+  for asked in 0..count {
+    invariant only_lost(old self, self, none) and @merges.size == maze.lanes.size + count
+    invariant @next_gate
+      == if first + asked < count { first + asked } else { first + asked - count }
+    invariant every other in 0..count {
+      if first <= other < first + asked or other < first + asked - count {
+        nobody_waits_at(self, maze.lanes.size + other)
+      }
+    }
+
     gate = @next_gate
     @next_gate = (gate + 1) % count
     if @next_through(maze, maze.lanes.size + gate) is some(rider) { return rider }
   }
 
+  proof feeders_are_empty(self, none)
   proof nobody_waits(self)
   none
 }
@@ -115,7 +157,7 @@ pub fn Queues.next_for_lift(edit self, maze: Maze) -> Skier? {
 fn Queues.next_through(edit self, maze: Maze, merge: Size) -> Skier? {
   proved require identical(@maze, maze)
   claim only_lost(old self, self, result) and no_line_grew(old self, self)
-  claim if result is none { is_empty_behind(self, lane_at(maze, merge)) }
+  claim if result is none { nobody_waits_at(self, merge) }
   claim keeps_turns(old self, self, lane_at(maze, merge))
 
   count = @merges[merge].feeders.size
@@ -137,7 +179,6 @@ fn Queues.next_through(edit self, maze: Maze, merge: Size) -> Skier? {
     if @next_out_of(maze, @merges[merge].feeders[turn]) is some(skier) { return skier }
   }
 
-  proof feeders_are_empty(self, lane_at(maze, merge), feeders)
   none
 }
 
@@ -155,6 +196,7 @@ fn Queues.next_out_of(edit self, maze: Maze, lane: Size) -> Skier? {
     @next_through(maze, lane)
   }
 
+  proof if behind is none and maze.lanes[lane].entrances.size > 1 { feeders_are_empty(self, lane) }
   if behind is some(skier) { @in_lanes[lane].push_back(skier) }
   @in_lanes[lane].pop_front()
 }

@@ -5,6 +5,7 @@ import ./layout { Layout }
 import ./sides { Sides }
 import ./terrain { Terrain, reach, step }
 import ./vector { Vector }
+import ./ways { is_trail }
 
 // A row takes a pair of skis and a hand's breadth, and each person in it takes a file this wide.
 pub const row_length = 180
@@ -105,6 +106,15 @@ pub spec fn stands_by(spot: Spot, path: [Point], fences: [Segment]) -> Bool {
   }
 }
 
+// In a pen or a branch, they may stand by a trail that can be skied to the path instead.
+pub spec fn can_get_to(spot: Spot, path: [Point], layout: Layout) -> Bool {
+  opaque
+
+  stands_by(spot, path, layout.fences) or any trail: List<Point> {
+    is_trail(layout, path, trail) and stands_by(spot, trail, layout.fences)
+  }
+}
+
 spec fn is_in_sight(sight: Segment, fences: [Segment]) -> Bool {
   (x, y) = (sight.to.x - sight.from.x, sight.to.y - sight.from.y)
   x * x + y * y <= 300 * 300
@@ -150,6 +160,15 @@ pub fn admit(
   path: [Point],
   proposed: [Stand],
 ) -> List<Spot> {
+  proved require terrain.maps(layout)
+  claim identical(taken, old taken + result)
+  claim every spot in result {
+    spot.is_outside_station(layout.station_walls()) and spot.is_on_site(layout.far_corner())
+  }
+
+  claim every spot in result { can_get_to(spot, path, layout) }
+  claim if all_have_room(old taken, layout.fences) { all_have_room(taken, layout.fences) }
+
   (fences, walls) = (layout.fences, layout.station_walls())
   var added = List<Spot>()
   for stand in proposed {
@@ -164,6 +183,9 @@ pub fn admit(
 }
 
 fn is_joined(stand: Stand, path: [Point], layout: Layout, terrain: Terrain) -> Bool {
+  proved require terrain.maps(layout)
+  claim if result { can_get_to(stand.spot, path, layout) }
+
   trail = stand.trail
   if trail.is_empty() {
     return seen_from(stand.spot, path, layout.fences, 0) is not none

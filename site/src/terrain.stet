@@ -140,9 +140,16 @@ pub fn Terrain.outside(self, layout: Layout, open: [Segment]) -> List<Point> {
   starts.map(node => @point_of(node))
 }
 
-// Whether a point of the lattice has room for a skier, and is off the entrances.
+// Whether a point is on the lattice, has room for a skier, and is off the entrances.
 pub fn Terrain.has_room_at(self, point: Point) -> Bool {
-  @node_at(point.x / step, point.y / step) is some(node) and @is_wide[node]
+  claim every layout: Layout {
+    if result and @maps(layout) {
+      is_on_lattice(layout, point) and has_room(layout, point) and is_off_entrances(layout, point)
+    }
+  }
+
+  node = @node_at(point.x / step, point.y / step) else return false
+  @is_wide[node] and point.x % step == 0 and point.y % step == 0
 }
 
 fn Terrain.open_on_edge(self) -> List<Int> {

@@ -56,25 +56,78 @@ fn whole_rounds(supply: Size, wanted: [Size]) -> Size {
 
 fn sent_in(rounds: Size, wanted: [Size]) -> List<Size> { wanted.map(people => min(people, rounds)) }
 
-// How many seats went to each lane, and how many went through each gate.
-pub data Dealt { to_lanes: List<Size>, through_gates: List<Size> }
+// A seat of the lift, by the gate that its rider went through and the lane that they came from.
+pub data Seat { gate: Size, lane: Size }
+
+pub spec fn through(seats: [Seat], gate: Int) -> Int { seats.count(seat => seat.gate == gate) }
+
+// Each lane has `sent` its riders through gates that it comes to. A gate that anyone is still
+// waiting for is never more than one turn behind another.
+pub spec fn are_dealt_in_turn(
+  seats: [Seat],
+  sent: [Size],
+  wanted: [Size],
+  gates: [List<Size>],
+) -> Bool {
+  opaque
+
+  are_seats_of(seats, sent, gates) and every gate, lanes in gates {
+    have_all_gone(lanes, sent, wanted)
+      or every other in 0..gates.size { through(seats, other) <= through(seats, gate) + 1 }
+  }
+}
+
+spec fn are_seats_of(seats: [Seat], sent: [Size], gates: [List<Size>]) -> Bool {
+  (every seat in seats { seat.gate < gates.size and gates[seat.gate].has(seat.lane) })
+    and every lane, people in sent { people == seats.count(seat => seat.lane == lane) }
+}
+
+spec fn have_all_gone(lanes: [Size], sent: [Size], wanted: [Size]) -> Bool {
+  every lane in lanes { sent.get(lane) == wanted.get(lane) }
+}
 
 // Deals the lift's seats to the gates in turn, and skips a gate that has nobody left. `wanted` is
 // how many people each lane would send, and `gates` has the lanes that come to each gate.
-pub fn deal(supply: Size, wanted: [Size], gates: [List<Size>]) -> Dealt {
-  var sent = List.filled(wanted.size, Size(0)), through = List.filled(gates.size, Size(0))
-  var left = min(supply, wanted.sum()), round = 0
-  while left > 0 {
+pub fn deal(supply: Size, wanted: [Size], gates: [List<Size>]) -> List<Size> {
+  claim result.size == wanted.size
+
+  // However many gates there are, no seat is made up, and none goes empty while someone wants it.
+  claim result.sum() == min(supply, wanted.sum())
+  claim every lane in 0..wanted.size { result[lane] <= wanted[lane] }
+  claim any seats: List<Seat> { are_dealt_in_turn(seats, result, wanted, gates) }
+
+  var sent = List.filled(wanted.size, Size(0)), seats = List<Seat>(), round = 0
+  total = min(supply, wanted.sum())
+  while seats.size < total {
+    invariant sent.size == wanted.size and sent.sum() == seats.size and seats.size <= total
+    invariant are_seats_of(seats, sent, gates)
+      and every i in 0..wanted.size { sent[i] <= wanted[i] }
+    invariant every other, its_lanes in gates {
+      through(seats, other) <= round
+        and (have_all_gone(its_lanes, sent, wanted)
+          or through(seats, other) >= if seats.size < total { round } else { round - 1 })
+    }
+
     for gate, lanes in gates {
+      invariant sent.size == wanted.size and sent.sum() == seats.size and seats.size <= total
+      invariant are_seats_of(seats, sent, gates)
+        and every i in 0..wanted.size { sent[i] <= wanted[i] }
+      invariant every other, its_lanes in gates {
+        through(seats, other) <= (if other < gate { round + 1 } else { round })
+          and (have_all_gone(its_lanes, sent, wanted)
+            or through(seats, other)
+              >= if other < gate and seats.size < total { round + 1 } else { round })
+      }
+
       waiting = lanes.filter(lane => sent[lane] < wanted[lane])
-      if left == 0 or waiting.is_empty() { continue }
-      sent[waiting[round % waiting.size]] += 1
-      through[gate] += 1
-      left -= 1
+      if seats.size == total or waiting.is_empty() { continue }
+      lane = waiting[round % waiting.size]
+      sent[lane] += 1
+      seats.push(Seat { gate, lane })
     }
 
     round += 1
   }
 
-  Dealt { to_lanes: sent, through_gates: through }
+  sent
 }

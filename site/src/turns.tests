@@ -19,3 +19,13 @@ test "it matches dealing the places out one at a time" (supply: u8, people: List
 
   expect share(supply, wanted) == sent
 }
+
+expect deal(2400, [], []) == []
+expect deal(2400, [3000, 900], [[0], [0], [0], [0], [1]]) == [1920, 480]
+expect deal(2400, [0, 4000, 4000], [[0], [0, 1], [2]]) == [0, 1200, 1200]
+
+test "with a gate for each lane, the lift is like a merge" (supply: u8, people: List<u8>) {
+  wanted = people.map(count => Size(count))
+  gates: List<List<Size>> = List.filled_by(wanted.size, lane => List.filled(1, Size(lane)))
+  expect deal(supply, wanted, gates) == share(supply, wanted)
+}

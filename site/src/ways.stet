@@ -79,6 +79,16 @@ pub spec fn heads_left(line: Segment, from: Point, to: Point) -> Bool {
   (line.to.y - line.from.y) * (to.x - from.x) > (line.to.x - line.from.x) * (to.y - from.y)
 }
 
+// The trail sets off from a lane's path, and has room all along, without crossing an entrance.
+pub spec fn is_trail(layout: Layout, path: [Point], trail: [Point]) -> Bool {
+  trail.size > 0
+    and path.has(trail[0])
+    and (every point in trail {
+      is_on_lattice(layout, point) and has_room(layout, point) and is_off_entrances(layout, point)
+    })
+    and every i in 1..trail.size { is_step(trail[i - 1], trail[i]) }
+}
+
 // The way has room, and keeps off the entrances, from its start all the way to the station.
 pub spec fn is_way_on(layout: Layout, start: Point, way: [Point]) -> Bool {
   opaque

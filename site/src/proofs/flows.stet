@@ -19,7 +19,8 @@ proof fn all_are_served(
   require every index, lane in maze.lanes { lane.into != merge or feeders.has(Size(index)) }
   require every turn, lane in feeders {
     is_served(maze, lane, shares[turn], flows, wanted)
-      and (shares[turn] == total_for(maze.lanes[lane].entrances, wanted)
+      and (merge is none
+        or shares[turn] == total_for(maze.lanes[lane].entrances, wanted)
         or every other in shares { other <= shares[turn] + 1 })
   }
 

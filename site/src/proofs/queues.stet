@@ -1,14 +1,27 @@
 // Words and lemmas for the proof that the lift finds everyone who's waiting.
 part of queues
 
-// The lane that a merge is at the back of, or none for the lift's.
+// The lane that a merge is at the back of, or none for a gate's.
 spec fn lane_at(maze: Maze, merge: Int) -> Size? {
   if 0 <= merge < maze.lanes.size { Size(merge) } else { none }
 }
 
-spec fn lists_feeders(maze: Maze, into: Size?, feeders: [Size]) -> Bool {
-  (every feeder in feeders { feeder < maze.lanes.size and maze.lanes[feeder].into == into })
-    and every index, lane in maze.lanes { lane.into != into or feeders.has(Size(index)) }
+spec fn lists_only_feeders(maze: Maze, merges: [Merge]) -> Bool {
+  every index, merge in merges {
+    every lane in merge.feeders {
+      lane < maze.lanes.size and maze.lanes[lane].into == lane_at(maze, index)
+    }
+  }
+}
+
+// A lane is at the merge that it feeds, or else at some gate's.
+spec fn is_listed(maze: Maze, merges: [Merge], lane: Int) -> Bool {
+  0 <= lane < maze.lanes.size
+    and if maze.lanes[lane].into is some(into) {
+      into < merges.size and merges[into].feeders.has(Size(lane))
+    } else {
+      any index in maze.lanes.size..merges.size { merges[index].feeders.has(Size(lane)) }
+    }
 }
 
 spec fn no_line_grew(before: Queues, after: Queues) -> Bool {
@@ -19,12 +32,14 @@ spec fn no_line_grew(before: Queues, after: Queues) -> Bool {
 
 // Every merge has the feeders that it had, and those in front of a lane have the same turn too.
 spec fn keeps_turns(before: Queues, after: Queues, lane: Size?) -> Bool {
-  after.merges.size == before.merges.size and every index, merge in after.merges {
-    merge.feeders == before.merges[index].feeders
-      and if lane is some(own) and (index < own or index == after.merges.size - 1) {
-        merge.next_turn == before.merges[index].next_turn
-      }
-  }
+  after.next_gate == before.next_gate
+    and after.merges.size == before.merges.size
+    and every index, merge in after.merges {
+      merge.feeders == before.merges[index].feeders
+        and if lane is some(own) and (index < own or index >= after.maze.lanes.size) {
+          merge.next_turn == before.merges[index].next_turn
+        }
+    }
 }
 
 // The feeder of `into` that people in a lane come through, or none if they never get there.
@@ -68,9 +83,16 @@ spec fn is_empty_from(queues: Queues, lane: Size) -> Bool {
     and have_no_spill(queues.on_slope, queues.maze.lanes[lane].entrances)
 }
 
-proof fn feeders_are_empty(queues: Queues, into: Size?, feeders: [Size]) {
-  require lists_feeders(queues.maze, into, feeders)
-  require every lane in feeders { is_empty_from(queues, lane) }
+spec fn nobody_waits_at(queues: Queues, merge: Int) -> Bool {
+  0 <= merge < queues.merges.size
+    and every lane in queues.merges[merge].feeders { is_empty_from(queues, lane) }
+}
+
+proof fn feeders_are_empty(queues: Queues, into: Size?) {
+  require every index, lane in queues.maze.lanes {
+    lane.into != into or is_empty_from(queues, Size(index))
+  }
+
   claim is_empty_behind(queues, into)
 
   prove every index, line in queues.in_lanes {
