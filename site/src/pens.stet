@@ -19,6 +19,7 @@ const barely = 0.2
 const not_away = -0.001
 
 const up = Vector { x: 0.0, y: -1.0 }
+const square: List<Vector> = [up, up.left(), up.left().times(-1.0), up.times(-1.0)]
 
 // Rows that all face one way, wherever that's at `least` so well aligned with the line.
 data Pass { heading: Vector, least: F64, style: Style = :staggered }
@@ -97,8 +98,7 @@ pub fn Pen.fill(self, in_lanes: [Spot], others: [Spot]) -> List<Spot> {
     best = fuller(best, @filled([], others, follows_lanes))
   }
 
-  // The rows along the ways are best in a lane that bends, but may be in the way where it opens
-  // out.
+  // The rows along the ways are best in a lane that bends, but waste snow where it opens out.
   kept = in_lanes.filter(spot => not @is_in_blind_branch(spot))
   topped_up = @filled(kept, others, follows_lanes)
   added = topped_up[kept.size..]
@@ -118,12 +118,14 @@ pub fn Pen.fill(self, in_lanes: [Spot], others: [Spot]) -> List<Spot> {
     best = if is_nine_tenths(between, straight) { between } else { straight }
   }
 
-  fuller(best, in_lanes)
+  // A way may swing into the wide mouth of a blind branch. Its rows stay if there's no making up
+  // for them, since a plan mustn't hold fewer for being fenced in.
+  if best.size < in_lanes.size { @filled(in_lanes, others, follows_lanes) } else { best }
 }
 
 // The ways, other than up, that are closest to the line's on a quarter of the snow.
 fn Pen.main_headings(self) -> List<Vector> {
-  choices = square_to(up) + @slants[..min(@slants.size, 8)]
+  choices = square + @slants
   var votes = List.filled(choices.size, 0)
   for heading in @current.headings {
     var closest = 0
@@ -151,16 +153,14 @@ fn fuller(take preferred: List<Spot>, take other: List<Spot>) -> List<Spot> {
   if other.size > preferred.size { other } else { preferred }
 }
 
-fn square_to(first: Vector) -> List<Vector> {
-  [first, first.left(), first.left().times(-1.0), first.times(-1.0)]
-}
-
 fn Pen.is_in_blind_branch(self, spot: Spot) -> Bool {
   @blind_depths[@node_of(spot)] is some(depth) and depth >= first_meter
 }
 
 // The people who are `kept`, and then as many more as the pattern fits round them.
 fn Pen.filled(self, kept: [Spot], others: [Spot], pattern: Pattern) -> List<Spot> {
+  claim result.size >= kept.size
+
   var plots = (kept + others).map(spot => Plot.under(spot))
   var is_free = @blind_depths.map(depth => depth is none), covered = 0
   for pass in @passes(pattern) {
@@ -178,7 +178,7 @@ fn Pen.filled(self, kept: [Spot], others: [Spot], pattern: Pattern) -> List<Spot
 fn Pen.passes(self, pattern: Pattern) -> List<Pass> {
   in_lanes =
     @lane_slants().map(heading => Pass { heading, least: along_lane, style: :between_sides })
-  rest = (square_to(up) + @slants).filter(heading => heading != pattern.first.heading)
+  rest = (square + @slants).filter(heading => heading != pattern.first.heading)
   (if pattern.has_lanes_first { in_lanes } else { [] })
     + [pattern.first]
     + rest.map(heading => Pass { heading, least: if heading == up { loosely } else { fairly } })

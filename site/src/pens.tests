@@ -34,6 +34,13 @@ test "a side pocket stays empty" {
   expect found.size == 12 and found.all(middle => middle.x <= 1300)
 }
 
+test "a lane keeps the rows that swing into a wide blind branch, and gains nobody from it" {
+  layout = side_pocket(5, 12)
+  with_gap = layout.without(:fence(3))
+  expect survey(with_gap).shortcut is not none and standing(layout) == standing(with_gap)
+  expect middles(layout).count(middle => middle.x > 1300) == 2
+}
+
 test "forks, pens, funnels and steps fill" {
   expect holds(with_fences(pen(3, 9, line(10, 0, 13, 0)), [line(11.5, 2, 11.5, 7)])) is [18..=20]
   expect holds(pen(6, 9, line(10, 0, 11.5, 0))) is [36..=40]

@@ -150,18 +150,25 @@ pub fn sweep(
 }
 
 // The next row that could have more room is where something begins or ends, or a shuffle along a
-// slant.
+// slant. A crowd has too many corners to stop at each.
 fn next_front(in_row: [Outline], coming: [Outline], front: F64, style: Style) -> F64? {
   keeps_line = style is :in_line and in_row.any(it => it.kind is :person and it.is_square)
-  var next = if keeps_line { none } else { coming.last()?.front }
+  var next = if keeps_line {
+    none
+  } else {
+    (coming.last()?.front).map(it => max(it, front + shuffle))
+  }
+
   for outline in in_row {
     if keeps_line and not outline.is_square { continue }
-    behind = if outline.is_square { outline.back } else { min(outline.back, front + shuffle) }
-    next = min(next else behind, behind)
+    if not outline.is_square { next = earlier(next, front + shuffle) }
+    if outline.is_square or outline.kind is not :person { next = earlier(next, outline.back) }
   }
 
   next
 }
+
+fn earlier(so_far: F64?, other: F64) -> F64 { min(so_far else other, other) }
 
 // The middles of as many files as fit. They spread out between fences, but close up to other
 // people, which leaves the spare room in one piece.
