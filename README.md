@@ -15,15 +15,20 @@ has only been tried in Chromium.
 
 ## Limits
 
-These shapes hold too few, so their spills look larger and earlier than they'd be.
-
-- **Forks.** Only the easier branch holds people, so a lane of 3 m by 9 m holds 20, and 11 with a
-  5 m divider in its middle.
-- **Pens over 6 m wide.** Their middle counts as open snow, so one of 7 m by 9 m holds nobody.
-- **Wide lanes that come to a narrow gate.** Rows narrow toward a gate that's off to one side, so a
-  lane of 6 m by 9 m holds 40, and 24 with a 1.5 m gate in its corner.
-- **Steps wider than 3 m.** A lane of 4 m that steps 4 m along the wall holds 33, and 43 with a
-  fence on that wall.
+- **An area with a gap holds too few,** so its spills look larger and earlier than they'd be. Only
+  the easier branch of a fork holds people there, the middle of a pen over 6 m wide holds nobody, and
+  rows narrow toward a narrow gate or in a step of over 3 m. Close the gap, and it fills.
+- **The largest pen is slow.** One of 46 m by 45 m takes about a second for each step of a drag, and
+  up to 8 s with 300 short fences scattered in it. A frame of a drag takes about 35 ms in Side entry,
+  and 50 ms in Four turnstiles.
+- **A blind branch that's 4 m wide or more may have a few people past its first meter.** A way swings
+  into so wide a mouth, and its rows were always counted. They stay if the plan would otherwise hold
+  fewer than it did. For example, two stand in a branch of 5 m off a lane of 2 m.
+- **A narrow wing of a pen can count as blind,** and a wide, shallow dead end as a corner. Areas has
+  the rule.
+- **A gate that a fence splits** between two areas takes one turn, which they share. If one of them
+  has other gates and seats to spare, and there's a third area, the hourly flows can differ from
+  those of the rush.
 
 ## Using it
 
@@ -61,14 +66,20 @@ without crossing an entrance. Entrances whose snow joins share an area. It's *fe
 no gap. The station's wall helps to close it, and the site's edge doesn't. In one that's fenced in:
 
 - **Every branch fills** that's wide enough for skis and leads on to a gate, and so do pens, funnels
-  and steps of any width. People face the way that the line moves.
+  and steps of any width. Those hold at least nine tenths of what straight rows would, and no area
+  holds more than one person to 1.35 m². A plain straight lane of up to 6 m keeps the rows along its
+  way. So do lanes that are nowhere over 3 m wide, if they add up to 18 m or would gain very little.
+- **People face the way that the line moves,** to within 60°, and it moves forward round even a long
+  branch. Where turning toward a narrow gate would cost over a tenth, they may be up to 90° off.
 - **A blind or pinched branch stays empty** beyond its first meter. *A dead end is blind if it's
   deeper than the square of half its mouth:* 1 m behind a mouth of 2 m, 4 m behind one of 4 m, or
   9 m behind one of 6 m. Anything shallower is a pen's corner. A mouth is a straight line from a
   post to a side, which cuts the dead end off from every entrance and gate. One that's over 3 m wide
-  has to start at a post that juts into the snow, so a plain four-sided pen has none.
+  has to start at a post that juts into the snow, so a four-sided pen that's larger than that fills
+  to its corners. A blind branch adds nothing to the depth of a wider dead end that it's off.
 - **Everyone is counted in just one lane.** A branch counts toward the lane that it forks from, and
-  the plan also shows what it holds. A fork that rejoins isn't a merge, and earns no extra turn.
+  the plan also shows what it holds, on a dark tag. Lanes that share a pen each get the part that's
+  nearest to them. A fork that rejoins isn't a merge, and earns no extra turn.
 - **Each gate takes a turn at the lift,** if it's at least 1 m wide and skiers can get to it. An
   area has the turns of all its gates, and always at least one. Its lanes merge where their ways
   join, or at the gates at the latest, and share those turns. An unneeded turn passes on.
@@ -85,10 +96,12 @@ these:
 - They add up to exactly the lesser of what the lift carries and what comes to the open entrances.
 - No entrance sends more people than come to it, and a closed one sends nobody.
 - The lanes form a tree, by which each open entrance reaches the lift once.
-- At every merge, and at the lift, a lane that's held back is at most one turn behind another.
+- At every merge, a lane that's held back is at most one turn behind another.
+- At the lift, a gate that anyone is held back for is at most one turn behind another.
 
-It's only tested that the merges are where the ways join on the snow, that lanes which share a gate
-share its turn, and that the reason which is given for a long wait is true.
+It's only tested that the merges are where the ways join on the snow, which gates take a turn for
+each lane, which are unused, that the shares are right, and that the reason which is given for a
+long wait is true.
 
 **A lane that's too narrow for skis, or never reaches a gate, adds no capacity.** It's proved that
 every lane that's counted lies along a *way*, and that an entrance is open whenever it has one. A way
@@ -104,10 +117,12 @@ has to be 1 m wide wherever it is. It's also only tested, against a plain flood,
 lane is called too narrow or shut, and whether a gap in the fences is reported. That the way which
 is chosen is the easiest has only a few examples.
 
-**Everyone who's counted stands on the site, on their own lane's side of every fence.** It's proved
-that their middle is on the site, and that a straight line of up to 3 m joins it to their lane's
-path without touching a fence. It's proved that their skis have been checked against the site's
-edges, and only tested that those are the skis which are drawn.
+**Everyone who's counted stands on the site, and can ski on from there to a gate.** It's proved that
+their middle is on the site, and that a straight line of up to 3 m, which touches no fence, joins it
+to their lane's path or to a trail from that path. A trail has the room that a way does, and crosses
+no entrance. That the line to a trail is only about half a meter long is tested. It's proved that
+their skis have been checked against the site's edges, and only tested that those are the skis which
+are drawn.
 
 **Nobody is counted with their skis through a fence, through the wall, or on someone else's.** It's
 proved that every spot in a lane has been checked against every fence, the wall and every other
@@ -115,9 +130,11 @@ spot, even in other lanes. That those checks measure the gap between two lines r
 tested.
 
 Both of those rules would be kept by lanes that held nobody, or by people counted on open snow. So
-how many a lane holds, and that they stand between its sides, are only tested. For a lane that runs
-along the wall, or is up to 3 m wide and steps aside along it, tests compare the count with the same
-lane fenced on both sides, and allow one either way.
+how many a lane or a branch holds, and that they stand between its sides, are only tested. So are
+which areas are fenced in, that filling one never leaves it with fewer, which way people face, and
+that blind branches stay empty. For a lane that runs along the wall, or is up to 3 m wide and steps
+aside along it, tests compare the count with the same lane fenced on both sides, and allow one
+either way.
 
 **A post that two fences share is counted once.** These are proved:
 
@@ -137,10 +154,12 @@ That's proved after every seat, for both the waits and the playback, and so are 
 - No seat goes empty while anyone waits, and the rush is over only when everyone has boarded.
 - A line spills onto the slope only when every lane from its entrance to the gate is full.
 - At any moment that's shown, no more people have boarded than the lift had seats for.
+- The turn goes round the gates in order, and leaves nobody waiting at a gate that it skips.
 
-It's only tested that nobody boards before they're due or jumps their line, that the rush's lanes
-take turns, and that a long rush settles to the hourly flows. So are the waits and spills that are
-read off it, against answers worked out by hand and, for one lane, against a plain line.
+It's only tested that nobody boards before they're due or jumps their line, that a seat goes to the
+gate and the lane whose turn it is, that branches fill side by side, and that a long rush settles to
+the hourly flows. So are the waits and spills that are read off it, against answers worked out by
+hand and, for one lane, against a plain line.
 
 **Choosing an example or opening a file never loses the plan that you were working on.** It's proved
 that a plan which is kept goes to the top of the list, is in it once, and pushes out at most the
@@ -158,15 +177,16 @@ plan's pieces are on its grid and its site is checked at run time, when a plan i
 The brief leaves these open, so they're this page's choices. None has been checked at a real lift.
 The owner has accepted the skier's size, the 1 m lane, gates that take turns, and one net to a bay.
 They've also accepted the site's edge as open snow, both whole skis being on the site, a shared net
-for fences under 1 cm apart, and lanes that merge in their gate. Keeping skis out of the wall
-outranks keeping an old count.
+for fences under 1 cm apart, and lanes that merge in their gate. And they've accepted what Using
+it says of a plan that the browser can't keep, one that's kept already, and a run of arrow keys.
+Keeping skis out of the wall outranks keeping an old count.
 
 - A person on skis takes 1.8 m by 75 cm, and a lane has to be 1 m wide. On a slant it may need about
   25 cm more, since ways are searched on a lattice. A straight lane that runs across or down is as
   open with a slanting entrance as with a square one, so there's no limit to that slant.
-- People only count as in a lane where it has a side within 3 m to their left and their right. A
-  side may have an opening in it, but a fence that's all ahead of their skis, or all behind, isn't
-  one. So open snow holds nobody, and nor does the middle of a pen that's over 6 m wide.
+- The rows along a way, which are all that an area with a gap holds, need a side within 3 m to their
+  left and their right. A side may have an opening in it, but a fence that's all ahead of their skis,
+  or all behind, isn't one. So open snow holds nobody.
 - A side is a fence, or the station's wall, which takes no posts or nets. The wall is a side where
   skiers run along it, at up to 45°, with a fence across from it, and for 3 m beyond each end of
   that stretch. It's never both sides, and isn't one for a lane that only comes up to it.
@@ -175,14 +195,14 @@ outranks keeping an old count.
 - Nobody stands in the station or has a ski in its wall, though their tips may reach into a gate.
 - Nobody is counted with a ski over the left, right or bottom edge of the site. An edge isn't a
   fence, though: it's no side of a lane, and a way needs no room from it.
-- Skiers start from the middle of their entrance, and all take the one easiest way to a gate, which
-  is short and roomy. Where a lane forks, the other branch holds nobody, and nor does a lane that's
-  easier to go round. They never cross another entrance.
+- Skiers start from the middle of their entrance, and their lane follows the easiest way to a gate,
+  which is short and roomy. They never cross another entrance. So a divider that comes right up to
+  an entrance shuts off the lane on its far side.
 - A gap is reported when someone can ski to a gate without crossing any entrance, from the edge of
   the site or from just outside an open entrance.
 - Lanes take turns one person at a time, however wide they are, and gates take turns at the lift.
-  Lanes that come to the same gate merge there at the latest, and share its turn. To give each a
-  turn of its own, give each a gate. Joins that are less than about 2 m apart are one merge.
+  Lanes that come to the same gates merge there at the latest, and share their turns. To give a lane
+  a turn of its own, fence it off with its own gate. Joins under about 2 m apart are one merge.
 - People come at an even pace for the whole rush, and then stop coming. They don't change lanes or
   give up, every seat can be filled, and walking takes no time. Those who'd come to a closed
   entrance are left out, and the page says so.
@@ -203,12 +223,13 @@ It's all in site/src, with each file's tests beside it, and the longer lemmas in
 | The plan | geometry, vector, layout, plan, examples, kept |
 | Posts and nets | materials |
 | Lanes and capacity | ways, terrain, frontier, routes, merges, center_line, sides, spots, maze |
+| Filling an area | snow, areas, current, dead_ends, rows, pens, stands, branches |
 | Flows and waits | turns, flows, queues, rush, forecast, crowd, report, wording |
 | Editing | targets, tools, frame, limits |
 | State | desk, hand, playback, commands, plan_files, earlier_plans |
 | Views | app, top_bar, unread_plan, tool_bar, board, drawing, skiers, timeline, panel, waits_panel, number_field, sheet, help |
 
-The first five rows have no vars or views. The page uses Stet's look, data_table, zoomable, undo,
+The first six rows have no vars or views. The page uses Stet's look, data_table, zoomable, undo,
 uploads, icons, dialog, menus, tabs, toasts, tooltips and shortcuts. It leaves out extra/panes,
 because the side panel needs only one width and goes below the plan on a phone, and it uses
 extra/gestures only through zoomable, because the plan has edges.
