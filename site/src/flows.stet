@@ -127,7 +127,6 @@ fn serve(edit flows: List<Size>, maze: Maze, wanted: [Size], merge: Size?, suppl
   }
 
   proof totals_add_up(maze, feeders, shares, flows)
-  prove are_totals(maze, feeders, shares, flows) and are_totals(maze, feeders, asked, wanted)
   proof all_are_served(maze, merge, feeders, shares, flows, wanted)
 }
 

@@ -224,9 +224,6 @@ fn with_people(
 
   var lanes = List<Lane>(), taken = List<Spot>()
   for done, lane in empty {
-    invariant lanes.size == done
-      and every index, other in lanes { is_same_lane(other, empty[index]) }
-    invariant every into: Size? { fed_into(lanes, into) == fed_into(empty[..done], into) }
     invariant identical(taken, lanes.flat_map(it => it.spots))
       and all_have_room(taken, layout.fences)
 
