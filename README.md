@@ -24,6 +24,8 @@ has only been tried in Chromium.
 - **A blind branch that's 4 m wide or more may have a few people past its first meter.** A way swings
   into so wide a mouth, and its rows were always counted. They stay if the plan would otherwise hold
   fewer than it did. For example, two stand in a branch of 5 m off a lane of 2 m.
+- **In a pen that slants,** the straight rows that it's held to face the station or the entrance.
+  Files along its slant may fit one more person each, if they only just fit.
 - **A narrow wing of a pen can count as blind,** and a wide, shallow dead end as a corner. Areas has
   the rule.
 - **A gate that a fence splits** between two areas takes one turn, which they share. If one of them
