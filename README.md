@@ -61,6 +61,15 @@ the browser can't keep your plan, it's replaced only if you choose to download i
 If the saved plan can't be read, the page opens on Side entry and says so. It offers that text to
 download, through any edits and reloads, until you discard it.
 
+## Posts
+
+Each end of a fence has an *anchor post,* which is drawn as a square. Every other post is a *light
+post,* and is a dot. Gates, entrances and the station's wall take neither.
+
+A post that fences share is still one post. It's an anchor if any of them ends there, as at a corner
+or in a T, and it's light where they only cross. The Fences table lists it with the first fence that
+needs it, so a row can have more or fewer than two anchors, and each column adds up to its total.
+
 ## Areas
 
 An *area* is the snow that skiers can reach from the middle of an open entrance, with 1 m of room,
@@ -181,7 +190,10 @@ The owner has accepted the skier's size, the 1 m lane, gates that take turns, an
 They've also accepted the site's edge as open snow, both whole skis being on the site, a shared net
 for fences under 1 cm apart, and lanes that merge in their gate. And they've accepted what Using
 it says of a plan that the browser can't keep, one that's kept already, and a run of arrow keys.
-Keeping skis out of the wall outranks keeping an old count.
+Keeping skis out of the wall outranks keeping an old count. They've also accepted the few people in
+the wide mouth of a blind branch, since a real line bulges there too, and five more choices: which
+dead ends are blind, how far people may face from the line, one turn for a gate that a fence splits,
+starting from an entrance's middle, and how lanes divide a pen that they share.
 
 - A person on skis takes 1.8 m by 75 cm, and a lane has to be 1 m wide. On a slant it may need about
   25 cm more, since ways are searched on a lattice. A straight lane that runs across or down is as
