@@ -88,7 +88,7 @@ test "a cut leaves a gap just where the stroke was, and keeps the rest tied" (cu
     expect left.size <= 2 and left.all(it => fence.has(it.from) and fence.has(it.to))
   }
 
-  posts = materials.needed_for(after.fences, 250).posts
+  posts = materials.needed_for(after.fences, 250).posts()
   for index, post in tied {
     expect posts.count(it => it == post) == 1
     if not (first * cut.count <= (index + 1) * 100 <= last * cut.count) {

@@ -11,35 +11,56 @@ part proofs/overlaps
 pub type NetLength = Int where 100 <= it <= 1000
 
 // What one fence adds to the fences before it.
-pub data Run { fence: Segment, posts: Int, nets: Int }
+pub data Run { fence: Segment, anchor_posts: Int, light_posts: Int, nets: Int }
 
-pub data Materials { posts: List<Point>, nets: List<Segment>, runs: List<Run> }
+// A net pulls on the ends of its fence, so those get heavy anchor posts.
+pub data Materials {
+  anchor_posts: List<Point>,
+  light_posts: List<Point>,
+  nets: List<Segment>,
+  runs: List<Run>,
+}
+
+pub fn Materials.posts(self) -> List<Point> { @anchor_posts + @light_posts }
 
 pub fn needed_for(fences: [Segment], net_length: NetLength) -> Materials {
-  // A post that fences share is counted once, and so is a net.
-  claim has_no_repeats(result.posts) and has_no_repeats(result.nets)
-  claim every fence in fences { result.posts.has(fence.from) and result.posts.has(fence.to) }
+  // A post that fences share is counted once, as one kind, and so is a net.
+  claim has_no_repeats(result.posts()) and has_no_repeats(result.nets)
+
+  // Both ends of every fence have an anchor post, and nothing else does.
+  claim every post: Point {
+    result.anchor_posts.has(post) == any fence in fences { is_end(fence, post) }
+  }
+
+  // No fence is left to pull on a light post, even where it ends on another fence.
+  claim every fence in fences {
+    not result.light_posts.has(fence.from) and not result.light_posts.has(fence.to)
+  }
 
   // The posts are those that the fences need, and no others. `share_a_post` and `share_their_posts`
   // show that fences which meet need the same ones.
   claim every post: Point {
-    result.posts.has(post) == any fence in fences { needs_post(fence, fences, net_length, post) }
+    result.posts().has(post) == any fence in fences { needs_post(fence, fences, net_length, post) }
   }
 
   // The crew's list of fences adds up to the totals.
   claim result.runs.map(run => run.fence) == fences
-  claim result.runs.sum(run => run.posts) == result.posts.size
+  claim result.runs.sum(run => run.anchor_posts) == result.anchor_posts.size
+  claim result.runs.sum(run => run.light_posts) == result.light_posts.size
   claim result.runs.sum(run => run.nets) == result.nets.size
 
-  var posts = List<Point>(), nets = List<Segment>(), runs = List<Run>()
+  ends = Set.of(fences.flat_map(fence => [fence.from, fence.to]))
+  var anchor_posts = List<Point>(), light_posts = List<Point>()
+  var nets = List<Segment>(), runs = List<Run>()
   for fence in fences {
     own_posts = posts_along(fence, fences, net_length)
-    new_posts = add_new(edit posts, own_posts)
+    new_anchors = add_new(edit anchor_posts, own_posts.filter(post => ends.has(post)))
+    new_lights = add_new(edit light_posts, own_posts.filter(post => not ends.has(post)))
     new_nets = add_new(edit nets, nets_between(own_posts))
-    runs.push(Run { fence, posts: new_posts, nets: new_nets })
+    runs.push(Run { fence, anchor_posts: new_anchors, light_posts: new_lights, nets: new_nets })
   }
 
-  Materials { posts, nets, runs }
+  Materials { anchor_posts, light_posts, nets, runs }
 }
 
 // A fence needs a post at each of its joints, and some more between each joint and the next.

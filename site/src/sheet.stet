@@ -40,7 +40,7 @@ pub view Sheet(on.close) {
 
 view Counts() {
   <dl class="counts">
-    <div><dt>"Posts"</dt><dd>{desk.needed.posts.size}</dd></div>
+    <div><dt>"Posts"</dt><dd>{desk.needed.posts().size}</dd></div>
     <div>
       <dt>"Nets of {meters(F64(desk.plan.net_length))}"</dt><dd>{desk.needed.nets.size}</dd>
     </div>
@@ -64,7 +64,7 @@ view Drawing() {
       unused_gates={desk.maze.unused_gates}
     />
     <drawing.Faults layout={desk.layout} maze={desk.maze}/>
-    <drawing.Fences fences={desk.layout.fences} posts={desk.needed.posts}/>
+    <drawing.Fences fences={desk.layout.fences} posts={desk.needed.posts()}/>
     <drawing.Merges maze={desk.maze}/>
     <drawing.Entrances entrances={desk.layout.entrances}/>
     for index, fence in desk.layout.fences key index {
@@ -136,7 +136,14 @@ fn fence_rows() -> List<FenceRow> {
   List.filled_by(desk.needed.runs.size, index => {
     run = desk.needed.runs[index]
     (from, to, length) = (place(run.fence.from), place(run.fence.to), meters(run.fence.length()))
-    FenceRow { number: index + 1, from, to, length, posts: run.posts, nets: run.nets }
+    FenceRow {
+      number: index + 1,
+      from,
+      to,
+      length,
+      posts: run.anchor_posts + run.light_posts,
+      nets: run.nets,
+    }
   })
 }
 
