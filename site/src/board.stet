@@ -39,7 +39,8 @@ pub view Board() {
         if hand.hovered is some(target) { <Halo class="hovered" target={target}/> }
         if hand.selected is some(target) { <Halo class="selected" target={target}/> }
         <Skiers/>
-        <drawing.Fences fences={desk.layout.fences} posts={desk.needed.posts()}/>
+        <drawing.Fences fences={desk.layout.fences}/>
+        <drawing.Posts needed={desk.needed}/>
         <drawing.Faults layout={desk.layout} maze={desk.maze}/>
         <drawing.LaneLabels layout={desk.layout} maze={desk.maze}/>
         <drawing.Merges maze={desk.maze}/>

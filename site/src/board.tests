@@ -2,7 +2,9 @@ import json
 import test_tabs { css, open_tab, wait }
 import ./helpers { line, straight_lane }
 import ./layout { Layout }
-import ./pages { begin_drag, click_at, drag, open_layout, point_at, saved_plan, totals }
+import ./pages {
+  begin_drag, click_at, drag, drawn_posts, open_layout, point_at, saved_plan, totals,
+}
 import ./plan { Plan }
 
 with test_tabs
@@ -20,7 +22,7 @@ test "a lane is built from nothing" {
   expect totals(tab) == ["10", "600", "10", "8"] and tab.count(css(".problem")) == 0
   expect saved_plan(tab).layout == straight_lane(1.5, 9)
   expect tab.count(css(".spot")) == 10 and tab.texts(css(".lane-tag")) == ["10"]
-  expect tab.count(css(".fences circle")) == 10
+  expect drawn_posts(tab, "#plan") == (4, 6)
   expect tab.count(css(`.fences line[x1="550"][y1="0"][x2="550"][y2="900"]`)) == 1
 }
 

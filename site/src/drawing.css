@@ -23,7 +23,7 @@ line, path, polyline { stroke-linecap: round; stroke-linejoin: round }
 .gate.unused path { stroke: white }
 
 .fences line { stroke: var(--net); stroke-width: 11 }
-.fences circle { fill: var(--post); stroke: var(--snow); stroke-width: 4 }
+.posts circle, .posts rect { fill: var(--post); stroke: var(--snow); stroke-width: 4 }
 
 .entrance line { stroke: var(--sign); stroke-width: 9; stroke-dasharray: 2 18 }
 .entrance circle { fill: var(--sign); stroke: var(--snow); stroke-width: 7 }

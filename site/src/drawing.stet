@@ -4,6 +4,7 @@ import ./center_line { CenterLine }
 import ./frame { Frame, placed, polyline, station_depth }
 import ./geometry { Point, Segment }
 import ./layout { Entrance, Layout }
+import ./materials { Materials }
 import ./maze { Lane, Maze }
 import ./targets { gate_depth, marker_radius }
 import ./vector { Vector }
@@ -65,10 +66,23 @@ pub view Station(layout: Layout, lift_rate: Int, unused_gates: [Size]) {
   </g>
 }
 
-pub view Fences(fences: [Segment], posts: [Point]) {
+pub view Fences(fences: [Segment]) {
   <g class="fences">
     for index, fence in fences key index { <Line along={fence}/> }
-    for index, post in posts key index { <circle cx={post.x} cy={post.y} r="11"/> }
+  </g>
+}
+
+// A square is much larger than a dot, so the two differ even where the print blurs their shapes.
+const anchor_size = 36
+
+// The dots come last, since a square could hide one that's near it.
+pub view Posts(needed: Materials) {
+  <g class="posts">
+    for index, post in needed.anchor_posts key index {
+      (left, top) = (post.x - anchor_size / 2, post.y - anchor_size / 2)
+      <rect x={left} y={top} width={anchor_size} height={anchor_size}/>
+    }
+    for index, post in needed.light_posts key index { <circle cx={post.x} cy={post.y} r="11"/> }
   </g>
 }
 

@@ -1,6 +1,7 @@
 import test_tabs { BrowserTab, css }
+import ./geometry { Point }
 import ./helpers { comb, straight_lane }
-import ./pages { open_layout }
+import ./pages { has_square, open_layout }
 
 with test_tabs
 
@@ -9,7 +10,8 @@ fn has_one(tab: BrowserTab, selector: Str) -> Bool { tab.count(css(selector)) ==
 test "posts, spots, the gate and the entrance are drawn where they stand" {
   tab = open_layout(straight_lane(1.5, 9))
   for x in [400, 550] {
-    for y in [0, 225, 450, 675, 900] { expect has_one(tab, ".fences circle[cx='{x}'][cy='{y}']") }
+    for y in [0, 900] { expect has_square(tab, "#plan", Point { x, y }) }
+    for y in [225, 450, 675] { expect has_one(tab, ".posts circle[cx='{x}'][cy='{y}']") }
   }
 
   // The files are 37.5 cm from the fences, and the rows are 180 cm apart.

@@ -2,6 +2,7 @@
 import json
 import test_tabs { BrowserTab, css, open_blank_tab, role }
 import ./examples { Example }
+import ./geometry { Point }
 import ./layout { Layout }
 import ./plan { Plan }
 
@@ -25,6 +26,17 @@ pub fn enter(tab: BrowserTab, field: Str, text: Str) {
 
 // What the lanes hold, the flow, the posts and the nets.
 pub fn totals(tab: BrowserTab) -> List<Text> { tab.texts(css(".totals dd")) }
+
+// How many squares and dots a drawing has. The board's is "#plan", and the sheet's is ".sheet".
+pub fn drawn_posts(tab: BrowserTab, drawing: Str) -> (Int, Int) {
+  (tab.count(css("{drawing} .posts rect")), tab.count(css("{drawing} .posts circle")))
+}
+
+// Whether a square has its middle at that point.
+pub fn has_square(tab: BrowserTab, drawing: Str, at: Point) -> Bool {
+  square = "rect[x='{at.x - 18}'][y='{at.y - 18}'][width='36'][height='36']"
+  tab.count(css("{drawing} .posts {square}")) == 1
+}
 
 pub fn point_at(tab: BrowserTab, x: F64, y: F64) {
   tab.point_at(css("#plan"), x * 100.0, y * 100.0)

@@ -25,5 +25,5 @@ h3 + .note { break-after: avoid }
 
 @media print {
   button { display: none }
-  .plan { --station: #e5eaf1; --station-text: black; --snow: white; max-height: 17cm }
+  .plan { --station: #e5eaf1; --station-text: black; --snow: white; --post: black; max-height: 17cm }
 }

@@ -26,7 +26,8 @@ pub view Sheet(on.close) {
     }
     <Drawing/>
     <p class="note">
-      "Each dot is a post, and each square is 1 m. Positions are meters across / down from the top left."
+      "A square is an anchor post, and a dot is a light post. The grid's lines are 1 m apart. "
+      "Positions are meters across / down from the top left."
     </p>
     <h3>"Gates and entrances"</h3>
     <OpeningTable/>
@@ -64,9 +65,11 @@ view Drawing() {
       unused_gates={desk.maze.unused_gates}
     />
     <drawing.Faults layout={desk.layout} maze={desk.maze}/>
-    <drawing.Fences fences={desk.layout.fences} posts={desk.needed.posts()}/>
+    <drawing.Fences fences={desk.layout.fences}/>
     <drawing.Merges maze={desk.maze}/>
     <drawing.Entrances entrances={desk.layout.entrances}/>
+    // The crew counts posts off the paper, so no sign or tag may cover one.
+    <drawing.Posts needed={desk.needed}/>
     for index, fence in desk.layout.fences key index {
       // The number stands beside its fence, where it can't hide a post.
       at = Vector.of(fence.middle()).plus(Vector.of(fence.left()).unit().times(38.0))

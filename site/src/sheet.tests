@@ -2,7 +2,7 @@ import test_tabs { css }
 import ./geometry { Point, Segment }
 import ./helpers { line, straight_lane, with_fences }
 import ./layout { Layout }
-import ./pages { open_layout, open_plan }
+import ./pages { drawn_posts, open_layout, open_plan }
 import ./plan { Plan }
 
 with test_tabs
@@ -14,7 +14,7 @@ test "the sheet counts a shared post once, and its rows add up" {
   tab.click("Setup plan")
   expect tab.texts(css(".sheet h2")) == ["Setup plan: Monday"]
   expect tab.texts(css(".counts dd")) == ["12", "10", "21.0 m", "1", "10"]
-  expect tab.count(css(".sheet .fences circle")) == 12
+  expect drawn_posts(tab, ".sheet") == (5, 7)
   expect tab.texts(css(".fence-number")) == ["1", "2", "3"]
   expect tab.texts(css(".fence-list tbody tr"))
     == ["1 4 / 0 4 / 9 9.0 m 5 4", "2 5.5 / 0 5.5 / 9 9.0 m 5 4", "3 5.5 / 9 8.5 / 9 3.0 m 2 2"]
@@ -22,6 +22,15 @@ test "the sheet counts a shared post once, and its rows add up" {
     == ["Gate 1 4 / 0 5.5 / 0", "A 4 / 9 5.5 / 9 Waits up to 10 min 00 s, with 40 on the slope"]
   tab.click("Close")
   expect tab.count(css(".sheet")) == 0
+}
+
+test "the note under the drawing says which post is which" {
+  tab = open_layout(straight_lane(1.5, 9))
+  tab.click("Setup plan")
+  expect tab.has_text(
+    css(".sheet .plan + .note"),
+    "A square is an anchor post, and a dot is a light post.",
+  )
 }
 
 test "a plan with a fault says so on paper" {
