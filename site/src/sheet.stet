@@ -33,7 +33,8 @@ pub view Sheet(on.close) {
     <OpeningTable/>
     <h3>"Fences"</h3>
     <p class="note">
-      "Set them out in this order. A post or a net that two fences share is listed with the first."
+      "Set them out in this order. A post or a net that two fences share is listed with the first. "
+      "A shared post is an anchor if either fence ends there."
     </p>
     <FenceTable/>
   </dialog.Dialog>
@@ -42,6 +43,8 @@ pub view Sheet(on.close) {
 view Counts() {
   <dl class="counts">
     <div><dt>"Posts"</dt><dd>{desk.needed.posts().size}</dd></div>
+    <div><dt>"Anchor posts"</dt><dd>{desk.needed.anchor_posts.size}</dd></div>
+    <div><dt>"Light posts"</dt><dd>{desk.needed.light_posts.size}</dd></div>
     <div>
       <dt>"Nets of {meters(F64(desk.plan.net_length))}"</dt><dd>{desk.needed.nets.size}</dd>
     </div>
@@ -132,7 +135,16 @@ view OpeningTable() {
   />
 }
 
-data FenceRow { number: Int, from: Text, to: Text, length: Text, posts: Int, nets: Int }
+data FenceRow {
+  number: Int,
+  from: Text,
+  to: Text,
+  length: Text,
+  anchor_posts: Int,
+  light_posts: Int,
+  nets: Int,
+}
+
 FenceRow is Fields
 
 fn fence_rows() -> List<FenceRow> {
@@ -144,7 +156,8 @@ fn fence_rows() -> List<FenceRow> {
       from,
       to,
       length,
-      posts: run.anchor_posts + run.light_posts,
+      anchor_posts: run.anchor_posts,
+      light_posts: run.light_posts,
       nets: run.nets,
     }
   })
@@ -156,7 +169,8 @@ view FenceTable() {
     data_table.column("from", "From", sortable: false),
     data_table.column("to", "To", sortable: false),
     data_table.column("length", "Length", sortable: false, numeric: true),
-    data_table.column("posts", "New posts", sortable: false),
+    data_table.column("anchor_posts", "New anchor posts", sortable: false),
+    data_table.column("light_posts", "New light posts", sortable: false),
     data_table.column("nets", "New nets", sortable: false),
   ]
   live rows = fence_rows()

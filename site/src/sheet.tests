@@ -13,11 +13,18 @@ test "the sheet counts a shared post once, and its rows add up" {
   tab = open_plan(Plan { title: "Monday", layout, lift_rate: 300, rush_minutes: 10 })
   tab.click("Setup plan")
   expect tab.texts(css(".sheet h2")) == ["Setup plan: Monday"]
-  expect tab.texts(css(".counts dd")) == ["12", "10", "21.0 m", "1", "10"]
+  expect tab.texts(css(".counts dt"))[..4]
+    == ["Posts", "Anchor posts", "Light posts", "Nets of 2.5 m"]
+  expect tab.texts(css(".counts dd")) == ["12", "5", "7", "10", "21.0 m", "1", "10"]
   expect drawn_posts(tab, ".sheet") == (5, 7)
   expect tab.texts(css(".fence-number")) == ["1", "2", "3"]
-  expect tab.texts(css(".fence-list tbody tr"))
-    == ["1 4 / 0 4 / 9 9.0 m 5 4", "2 5.5 / 0 5.5 / 9 9.0 m 5 4", "3 5.5 / 9 8.5 / 9 3.0 m 2 2"]
+  expect tab.texts(css(".fence-list th"))[4..]
+    == ["New anchor posts", "New light posts", "New nets"]
+  expect tab.texts(css(".fence-list tbody tr")) == [
+    "1 4 / 0 4 / 9 9.0 m 2 3 4",
+    "2 5.5 / 0 5.5 / 9 9.0 m 2 3 4",
+    "3 5.5 / 9 8.5 / 9 3.0 m 1 1 2",
+  ]
   expect tab.texts(css(".openings tbody tr"))
     == ["Gate 1 4 / 0 5.5 / 0", "A 4 / 9 5.5 / 9 Waits up to 10 min 00 s, with 40 on the slope"]
   tab.click("Close")
@@ -50,5 +57,5 @@ test "the longest list of fences is printed whole" {
   tab = open_layout(Layout { fences })
   tab.click("Setup plan")
   expect tab.count(css(".fence-list tbody tr")) == 300
-  expect tab.texts(css(".counts dd"))[..2] == ["600", "300"]
+  expect tab.texts(css(".counts dd"))[..4] == ["600", "600", "0", "300"]
 }

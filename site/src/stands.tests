@@ -54,5 +54,5 @@ test "the lanes of a shared pen add up, in the table and on the setup plan" with
   expect tab.texts(css("tbody td:nth-child(3)")) == ["0", "17", "16", "16"]
     and totals(tab)[0] == "49"
   tab.click("Setup plan")
-  expect tab.texts(css(".counts dd"))[4] == "49"
+  expect tab.texts(css(".counts dd"))[6] == "49"
 }

@@ -32,7 +32,7 @@ test "a lane that turns along the wall is filled, and the wall takes no posts or
   }
 
   tab.click("Setup plan")
-  expect tab.texts(css(".counts dd")) == ["19", "17", "38.0 m", "1", "28"]
+  expect tab.texts(css(".counts dd")) == ["19", "6", "13", "17", "38.0 m", "1", "28"]
   expect tab.texts(css(".openings tbody tr"))[1].ends_with("7 min 30 s, with 272 on the slope")
 }
 
