@@ -25,7 +25,7 @@ pub fn enter(tab: BrowserTab, field: Str, text: Str) {
 }
 
 // What the lanes hold, the flow, the posts and the nets.
-pub fn totals(tab: BrowserTab) -> List<Text> { tab.texts(css(".totals dd")) }
+pub fn totals(tab: BrowserTab) -> List<Text> { tab.texts(css(".totals dt + dd")) }
 
 // How many squares and dots a drawing has. The board's is "#plan", and the sheet's is ".sheet".
 pub fn drawn_posts(tab: BrowserTab, drawing: Str) -> (Int, Int) {

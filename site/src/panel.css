@@ -4,8 +4,9 @@
 .section { display: grid; grid-template-columns: minmax(0, 1fr); gap: 12px; margin: 0; padding: 0 }
 
 .totals { display: flex; justify-content: space-between; gap: 12px; margin: 0 }
-.totals dt { color: var(--muted-foreground); font-size: 0.8125rem; font-weight: 400 }
+.totals dt { color: var(--muted-foreground); font-size: 0.8125rem; font-weight: 400; white-space: nowrap }
 .totals dd { margin: 0; font-size: 1.6rem; font-weight: 700; font-variant-numeric: tabular-nums; line-height: 1.2 }
+.totals .post-kinds { color: var(--muted-foreground); font-size: 0.75rem; font-weight: 400 }
 
 .problem {
   display: grid;

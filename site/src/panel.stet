@@ -53,7 +53,14 @@ view Totals() {
       <dt>"Flow an hour"</dt>
       <dd>{desk.readings.sum(reading => reading.flow).with_commas()}</dd>
     </div>
-    <div><dt>"Posts"</dt><dd>{desk.needed.posts().size.with_commas()}</dd></div>
+    <div>
+      <dt>"Posts"</dt>
+      <dd>{desk.needed.posts().size.with_commas()}</dd>
+      <dd class="post-kinds">
+        "{desk.needed.anchor_posts.size.with_commas()} anchor, "
+        "{desk.needed.light_posts.size.with_commas()} light"
+      </dd>
+    </div>
     <div><dt>"Nets"</dt><dd>{desk.needed.nets.size.with_commas()}</dd></div>
   </dl>
 }

@@ -9,7 +9,7 @@ h3 { margin: 16px 0 6px; break-after: avoid }
 h3 + .note { break-after: avoid }
 .fault { margin: 4px 0; color: var(--alarm); font-weight: 600 }
 
-.counts { display: flex; flex-wrap: wrap; justify-content: space-between; gap: 8px 24px; margin: 14px 0 }
+.counts { display: flex; flex-wrap: wrap; justify-content: space-between; gap: 8px 14px; margin: 14px 0 }
 .counts dt { color: var(--muted-foreground); font-size: 0.8125rem; font-weight: 400 }
 .counts dd { margin: 0; font-size: 1.75rem; font-weight: 700; line-height: 1.2 }
 
