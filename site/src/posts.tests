@@ -53,11 +53,11 @@ fn expect_to_fit_a4(tab: BrowserTab) {
   tab.click("Setup plan")
   tab.set_printing(true)
 
-  // This is A4, less margins of 2 cm.
-  tab.resize(642, 970)
+  // This is A4 less margins of 3 cm, which leaves room for a wider font than the one here.
+  tab.resize(567, 970)
   expect not tab.overflows_horizontally(css("html, .sheet, .counts, .fence-list, .fence-list *"))
   for box in tab.bounding_boxes(css(".counts > div, .fence-list th")) {
-    expect box.x >= 0.0 and box.x + box.width <= 642.0
+    expect box.x >= 0.0 and box.x + box.width <= 567.0
   }
 }
 

@@ -15,6 +15,7 @@ h3 + .note { break-after: avoid }
 
 .plan { break-inside: avoid; print-color-adjust: exact }
 .sheet :global(td), .sheet :global(th) { height: auto; padding-block: 4px }
+.fence-list :global(th) { white-space: normal }
 
 .fence-number {
   fill: var(--foreground);
