@@ -3,7 +3,7 @@
 A planner for the fences in front of a ski lift. You set out fences on a measured plan, and the
 page finds the lanes between them, stands people on skis in each one, and plays a rush through. It
 shows who waits longest and why, and where the line spills onto the slope. Then it prints a setup
-plan with the posts and nets that the crew needs.
+plan with the anchor posts, light posts and nets that the crew needs.
 
 It's one web page with no server, written in Stet. **Stet's pages are experimental,** and this one
 has only been tried in Chromium.
@@ -69,6 +69,9 @@ post,* and is a dot. Gates, entrances and the station's wall take neither.
 A post that fences share is still one post. It's an anchor if any of them ends there, as at a corner
 or in a T, and it's light where they only cross. The Fences table lists it with the first fence that
 needs it, so a row can have more or fewer than two anchors, and each column adds up to its total.
+
+The panel has both counts under Posts. On the sheet, posts are drawn over signs and tags, so that
+they can all be counted, and they print in black.
 
 ## Areas
 

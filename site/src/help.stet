@@ -35,6 +35,11 @@ pub view Help(on.close) {
           "fit stand on the slope, and are counted in red. Time spent walking is left out."
         </li>
         <li>
+          <strong>"A square is an anchor post, and a dot is a light post. "</strong>
+          "Each end of a fence has an anchor, and the other posts are light. A post that fences share "
+          "is counted once, and is an anchor if any of them ends there."
+        </li>
+        <li>
           <strong>"Without a mouse, "</strong>
           "select something with N and move it with the arrows. With a tool in hand, Enter on the "
           "plan adds a piece in the middle."

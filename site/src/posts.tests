@@ -142,3 +142,9 @@ test "every place agrees, however the fences meet" (sketches: List<Sketch>) {
   _ = expect_everywhere(tab, ends.size, needed.posts().size - ends.size, needed.nets.size)
   expect ends.all(end => has_square(tab, "#plan", end))
 }
+
+test "the help says which post is which" {
+  tab = open_layout(plain_lane())
+  tab.click("Help")
+  expect tab.has_text(css(".help"), "A square is an anchor post, and a dot is a light post.")
+}
