@@ -161,6 +161,11 @@ either way.
 It's only tested that there are enough posts between the joints, and no more, and that the nets
 cover each piece of fence once. So is that a cut leaves fences tied where they were.
 
+**Both ends of every fence have an anchor post.** It's proved that the anchors are just the fences'
+ends, that no post is of both kinds, and that the list of fences adds up to the total of each kind.
+It's only tested that a shared post is listed with its first fence, and that the sheet, its table,
+the panel and both drawings show those counts.
+
 **In the rush, nobody is lost or boards twice, and no lane has more people in it than it holds.**
 That's proved after every seat, for both the waits and the playback, and so are these:
 

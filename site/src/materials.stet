@@ -50,9 +50,25 @@ pub fn needed_for(fences: [Segment], net_length: NetLength) -> Materials {
   claim result.runs.sum(run => run.nets) == result.nets.size
 
   ends = Set.of(fences.flat_map(fence => [fence.from, fence.to]))
+  prove every post: Point {
+    ends.has(post) == any fence in fences { is_end(fence, post) }
+  }
+
   var anchor_posts = List<Point>(), light_posts = List<Point>()
   var nets = List<Segment>(), runs = List<Run>()
-  for fence in fences {
+  for done, fence in fences {
+    invariant has_no_repeats(anchor_posts) and has_no_repeats(light_posts)
+    invariant every post in anchor_posts { ends.has(post) }
+    invariant every post in light_posts { not ends.has(post) }
+    invariant every earlier in fences[..done] {
+      anchor_posts.has(earlier.from) and anchor_posts.has(earlier.to)
+    }
+
+    invariant every post: Point {
+      (anchor_posts.has(post) or light_posts.has(post))
+        == any earlier in fences[..done] { needs_post(earlier, fences, net_length, post) }
+    }
+
     own_posts = posts_along(fence, fences, net_length)
     new_anchors = add_new(edit anchor_posts, own_posts.filter(post => ends.has(post)))
     new_lights = add_new(edit light_posts, own_posts.filter(post => not ends.has(post)))
