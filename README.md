@@ -104,92 +104,89 @@ end of that way takes a turn. If any entrance is open, a gate that's in no area 
 
 ## The rules that it keeps
 
-**The flows from all lanes add up to no more than the lift carries.** That's proved, and so are
-these:
+Each rule says which part of it is proved, and which is only tested. These gaps apply to them all:
 
-- They add up to exactly the lesser of what the lift carries and what comes to the open entrances.
+- **How many people a lane holds is only tested.** Lanes that held nobody would meet every proof.
+  It's also only tested which areas are fenced in, that filling one never leaves it with fewer, which
+  way people face, and that they stand between their lane's sides.
+- **Where lanes merge, and which gates they take turns at, is only tested.** The proofs about turns
+  take both as given. They don't rule out a merge in the wrong place, or two gates in one opening.
+- **Editing, and all that the page draws and prints, are only tested.**
+- No proof rules out a crash, or a calculation that never ends.
+
+REVIEWS.md has plans where the first two go wrong.
+
+**The flows from all lanes add up to no more than the lift carries.** That's proved of the hourly
+flows, and so are these:
+
+- They add up to what the lift carries, or to what comes to the open entrances if that's less.
 - No entrance sends more people than come to it, and a closed one sends nobody.
-- The lanes form a tree, by which each open entrance reaches the lift once.
-- At every merge, a lane that's held back is at most one turn behind another.
-- At the lift, a gate that anyone is held back for is at most one turn behind another.
+- Each open entrance has just one chain of lanes to the lift.
+- At a merge, a lane with people waiting is at most one turn behind another. The same holds for
+  gates at the lift.
 
-It's only tested that the merges are where the ways join on the snow, which gates take a turn for
-each lane, which are unused, that the shares are right, and that the reason which is given for a
-long wait is true.
+The waits come from the rush, below, and not from these flows. Shares such as "1 seat in 4", the
+reason that's given for a long wait, and which gates are unused are only tested.
 
 **A lane that's too narrow for skis, or never reaches a gate, adds no capacity.** It's proved that
 every lane that's counted lies along a *way*, and that an entrance is open whenever it has one. A way
-goes in at the middle of an entrance and ends in a gate, in steps between neighboring points of a
-25 cm lattice on the site. Each point is at least 50 cm from every fence and from the station's
-wall. It goes straight in until it's 18 cm from its own entrance, and then stays that far from it.
-Each point after the first is 18 cm from every other entrance. The distances are proved to be
-measured exactly, and the wall to be just where the station has no gate.
+runs from the middle of an entrance to a gate, over a lattice of points 25 cm apart. Each of its
+points is at least 50 cm from every fence and from the station's wall. It goes straight in until it's
+18 cm from its own entrance, and after its first point it stays that far from every other.
 
-That says nothing of a gap that the lattice misses. Tests show that a straight lane of 1.25 m is
-open at a range of slants, that one of 1 m is open with its entrance at up to 76°, and that a gate
-has to be 1 m wide wherever it is. It's also only tested, against a plain flood, whether a closed
-lane is called too narrow or shut, and whether a gap in the fences is reported. That the way which
-is chosen is the easiest has only a few examples.
+That blind or pinched branches off an open lane stay empty is only tested. So are whether a closed
+lane is called too narrow or shut, whether a gap in the fences is reported, and that the easiest way
+is chosen. The lattice can miss a tight opening on a slant. Tests show that a straight lane of 1.25 m
+is open at a range of slants, that one of 1 m is open with its entrance at up to 76°, and that a gate
+has to be 1 m wide.
 
 **Everyone who's counted stands on the site, and can ski on from there to a gate.** It's proved that
-their middle is on the site, and that a straight line of up to 3 m, which touches no fence, joins it
-to their lane's path or to a trail from that path. A trail has the room that a way does, and crosses
-no entrance. That the line to a trail is only about half a meter long is tested. It's proved that
-their skis have been checked against the site's edges, and only tested that those are the skis which
-are drawn.
+their middle is on the site. It's also proved that a straight line of up to 3 m, which touches no
+fence, takes them to their lane's way or to a skiable trail that joins it. That line isn't proved to
+be wide enough for skis, or to cross no entrance.
 
-**Nobody is counted with their skis through a fence, through the wall, or on someone else's.** It's
-proved that every spot in a lane has been checked against every fence, the wall and every other
-spot, even in other lanes. That those checks measure the gap between two lines rightly is only
-tested.
-
-Both of those rules would be kept by lanes that held nobody, or by people counted on open snow. So
-how many a lane or a branch holds, and that they stand between its sides, are only tested. So are
-which areas are fenced in, that filling one never leaves it with fewer, which way people face, and
-that blind branches stay empty. For a lane that runs along the wall, or is up to 3 m wide and steps
-aside along it, tests compare the count with the same lane fenced on both sides, and allow one
-either way.
+**Nobody is counted with their skis through a fence, through the wall, over the site's edge, or on
+someone else's.** It's proved that everyone has passed a check against each of those, and against
+people in other lanes too. That the checks measure rightly, and leave room for the skis that are
+drawn, is only tested.
 
 **A post that two fences share is counted once.** These are proved:
 
-- The posts are just those that the fences need, at their joints and between one joint and the next.
-  No post or net is listed twice, and the list of fences adds up to the totals.
-- Fences that cross, or meet at a corner or in a T, both have their post at the same one point. A
-  crossing is rounded to the nearest centimeter.
+- No post is listed twice, and the list of fences adds up to the totals of posts and nets.
+- Fences that cross, or meet at a corner or in a T, share one post there. A crossing is rounded to
+  the nearest centimeter.
 - Fences that overlap along one line have the same posts all through the overlap.
 
-It's only tested that there are enough posts between the joints, and no more, and that the nets
-cover each piece of fence once. So is that a cut leaves fences tied where they were.
+It's only tested that there are just enough posts between one joint and the next, and that each piece
+of fence gets just one net.
 
 **Both ends of every fence have an anchor post.** It's proved that the anchors are just the fences'
 ends, that no post is of both kinds, and that the list of fences adds up to the total of each kind.
-It's only tested that a shared post is listed with its first fence, and that the sheet, its table,
-the panel and both drawings show those counts.
+That a shared post is listed with its first fence is only tested.
 
 **In the rush, nobody is lost or boards twice, and no lane has more people in it than it holds.**
 That's proved after every seat, for both the waits and the playback, and so are these:
 
 - Everyone who's due at an open entrance has come, and is in just one line or has had just one seat.
 - No seat goes empty while anyone waits, and the rush is over only when everyone has boarded.
-- A line spills onto the slope only when every lane from its entrance to the gate is full.
+- A line spills onto the slope only when every lane from its entrance to the gate is full. Another
+  lane's part of the same pen may still be empty.
 - At any moment that's shown, no more people have boarded than the lift had seats for.
-- The turn goes round the gates in order, and leaves nobody waiting at a gate that it skips.
+- The turn passes over a gate only if nobody is left waiting for it.
 
-It's only tested that nobody boards before they're due or jumps their line, that a seat goes to the
-gate and the lane whose turn it is, that branches fill side by side, and that a long rush settles to
-the hourly flows. So are the waits and spills that are read off it, against answers worked out by
-hand and, for one lane, against a plain line.
+**The waits and spills themselves are only tested,** against answers worked out by hand and a simple
+model of one lane. It's also only tested that each seat goes to the gate and the lane whose turn it
+is, that nobody boards early or jumps their line, that branches fill side by side, and that a long
+rush settles to the hourly flows.
 
 **Choosing an example or opening a file never loses the plan that you were working on.** It's proved
-that a plan which is kept goes to the top of the list, is in it once, and pushes out at most the
+that a plan which is kept goes to the top of Earlier plans, is there once, and pushes out at most the
 oldest of five. That every replacement keeps the plan first, and that the list outlasts a reload,
 are only tested.
 
-It's proved that the limits which the number fields name are those of a plan. That each field names
-its own is only tested, and so are the editing and all that the page draws and prints.
-
-The proofs are about calls that return, and don't rule out a panic or a loop that never ends. That a
-plan's pieces are on its grid and its site is checked at run time, when a plan is made or opened.
+**The number fields take just the numbers that a plan can hold.** The limits are proved to match.
+That each field uses and names its own is only tested. That a plan's pieces are on its grid and its
+site is checked whenever a plan is made or opened.
 
 ## What it assumes
 
