@@ -73,3 +73,81 @@ These are named in README.md, or follow from its rules, but could mislead someon
   between them.
 - **Someone just outside an entrance can be counted.** With fences 9/0 to 11/4.5 and 13.5/0 to 17/4.5,
   and a gate and A across their ends, one of the 12 has their middle 21 cm outside A.
+
+## 2027-01-09, second review, at e5ae481
+
+I looked where the review above didn't: at fences that nearly touch the station, dead ends with
+something in them, one plan drawn in different ways, touch, and the printed pages themselves. Its four
+bugs are still open, since no code has changed.
+
+I ran 1,200 generated mazes shifted, mirrored, in another order and with their fences joined up, and
+2,016 pens with their entrances in both orders. A separate model of the rush gave the same waits and
+spills on all 1,200, from the page's own lanes. Exact arithmetic gave the same posts and nets on those,
+and on 2,984 of 3,000 sets of scattered fences. The other 16 were within 1.5 cm of needing another
+post. All 752 slanting pinches of 80 to 99 cm were closed, and nothing panicked. In Chromium I also
+tried dragging the merges of three examples, keys while the sheet is open, going Back after another
+tab had saved, and A4 prints with long names and of the largest site.
+
+Positions and settings are as above. Each bug was seen in Chromium, and none brings a warning.
+
+### Bugs, worst first
+
+**5. Skiers get through a slot of 50 cm in front of the gates, which changes who waits.**
+- Input: fences from 0 to 14.5 down at 10, 14 and 15.5 across. Four gates of 1 m lie from 10 to 14, and
+  a fifth from 14 to 15.5. A is from 10/14.5 to 14/14.5, with 3,000 an hour, and B from 14/14.5 to
+  15.5/14.5, with 900. A gets 4 seats in 5, and B waits 21 min 53 s, with 194 on the slope. Now start
+  the middle fence at 14/0.5.
+- Right: the same shares and waits. Skiers need 1 m, so the lanes are still two areas.
+- Seen: the lanes merge, and each gets 1 seat in 2. B waits 1 s and never spills, and A's spill goes
+  from 500 to 710. In Four turnstiles, erasing from 18/0.5 to 18/0 also gives each 1 seat in 2.
+- It goes wrong the other way too. In the first plan, shut three of A's gates with a fence from 11/0.5
+  to 14/0.5. They should be unused, as they are with that fence from 11/0 to 14/0, where A gets 1 seat
+  in 2 and B waits 1 s. But they keep their turns, so A has 4 in 5, and B waits 21 min 53 s.
+
+**6. Two lanes that never reach a gate add 29 people, if they join at their dead end.**
+- Input: fences 10/0 to 10/18, 12/0 to 12/12, and 16/0 to 16/18, a gate from 10 to 12, and A from 10/18
+  to 16/18, with 3,000 an hour. It holds 34, and the dead end on the right is empty. Now divide that
+  dead end with a fence from 14/2 to 14/12.
+- Right: no more than about 34. The brief says that a lane which never reaches a gate adds no
+  capacity. The dead end is still 12 m deep behind a mouth of 4 m, so it's blind by README.md's rule.
+- Seen: 63. People go up one lane, turn at the wall, and come back down the other, facing away from
+  the lift. The spill starts after 6 min 24 s, in place of 3 min 30 s. If the divider ends at 14/11.5,
+  it holds 31, and if at 14/14, 61. A fence of just 1 m, from 14/11.5 to 14/12.5, gives 64.
+
+**7. A pen holds 19 or 27, depending on which entrance was drawn first.**
+- Input: fences 10/0 to 10/7, 15.5/0 to 15.5/1, and 15.5/3 to 15.5/7, and a gate from 10 to 12. Draw
+  one entrance from 10/7 to 15.5/7, and one from 15.5/3 to 15.5/1, which faces left into the pen.
+- Right: the same number in either order, since the crew sets out the same things.
+- Seen: 19 in that order, and 27 in the other. Of the 2,016 pens, 281 changed with the order, and none
+  by more than this one's three tenths.
+
+**8. A crowd's slider shows a number that isn't saved, if the touch is interrupted.**
+- Input: case 1 of TICKET.md, with 900 an hour, on a phone's screen. Slide A's crowd to the right, and
+  cancel the touch, as a phone does when a call comes in. I sent the cancel through DevTools.
+- Right: it goes back to 900, as an interrupted drag on the plan does, or else the new number is saved.
+- Seen: the field stays at 3,150, and the setup plan says "Waits up to 9 min 23 s, with 365 on the
+  slope". After a reload it's 900 again, and "Waits up to 1 s".
+
+**9. The sheet's fence numbers can run together, or stand on the wrong fence.**
+- Input: draw fences from 10/0 to 10/9, 11/9 to 11/0, 18/2 to 24/8, and 18/8 to 24/2, in that order, and
+  open the setup plan.
+- Right: each number can be read, and is by its own fence, since the Fences table goes by them.
+- Seen: the first two read as a single "12" in the middle of their lane. The 3 is on fence 4, and the
+  4 on fence 3. If the lane's fences are numbers 11 and 12, their digits overlap.
+
+### For the owner to decide
+
+- **Widening a lane can swap who waits.** A lane from 10 across is 19 m long, with a gate all across
+  its front, and C across its back. Side lanes of 1.5 m join it from the left, A's at 4 down and B's at
+  10.5, and each entrance has 1,000 an hour. At 6 m wide, A waits 21 s and C 9 min. At 8 m, A waits
+  9 min and C 2 s, since C's way passes the others without touching them.
+- **A gap takes an area's turns away, and the warning doesn't say so.** In bug 5's first plan, erase
+  from 10/10 to 10/11.5. B's wait falls from 21 min 53 s to 1 s. The warning only says that pens and
+  branches aren't counted, and all four of A's gates stay green.
+- **A lane along the wall fills past its gate, once it's over 3 m wide.** Fences run 2/0 to 2/3 to
+  28/3, with a gate from 18 to 20, and A from 28/3 to 28/0. It holds 20. At 3.5 m wide it holds 53, with
+  31 of them in the 16 m beyond the gate. That follows from the rule for mouths that you accepted.
+- **An entrance that's fenced off from the slope is still open.** Shut the back of a lane with a fence,
+  50 cm behind its entrance. Nobody could get in, but 2,400 an hour board, with no warning.
+- **Pinching to zoom can edit the plan.** With Fence, Merge, Gate or Entrance in hand, the first finger
+  draws one. With Move or Erase, it moves or cuts a fence that it lands on. Undo takes that back.
