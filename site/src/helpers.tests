@@ -139,6 +139,13 @@ pub fn side_lane(arrivals: Arrivals) -> Layout {
   layout
 }
 
+// A has a pen with four gates, and B a lane with one. The fence between them starts `short` of the
+// station.
+pub fn with_divider(short: F64) -> Layout {
+  fences = [line(10, 0, 10, 14.5), line(14, short, 14, 14.5), line(15.5, 0, 15.5, 14.5)]
+  Layout { ..side_lane(900), fences }
+}
+
 // Each is 7 m by 9 m, and A's has a hole from 17/4 to 17/6.
 pub fn two_pens() -> Layout {
   Layout {

@@ -5,6 +5,7 @@ import ./examples { Example }
 import ./geometry { Point }
 import ./layout { Layout }
 import ./plan { Plan }
+import ./wording { duration }
 
 pub fn open_plan(plan: Plan) -> BrowserTab {
   tab = open_blank_tab()
@@ -26,6 +27,15 @@ pub fn enter(tab: BrowserTab, field: Str, text: Str) {
 
 // What the lanes hold, the flow, the posts and the nets.
 pub fn totals(tab: BrowserTab) -> List<Text> { tab.texts(css(".totals dt + dd")) }
+
+// Each entrance's wait is shown as this many seconds, give or take ten.
+pub fn expect_waits(tab: BrowserTab, seconds: [Int]) {
+  shown = tab.texts(css(".wait"))
+  expect shown.size == seconds.size
+  for index, wait in seconds {
+    expect List.filled_by(21, by => duration(max(wait - 10 + by, 0) * 1000)).has(shown[index])
+  }
+}
 
 // How many squares and dots a drawing has. The board's is "#plan", and the sheet's is ".sheet".
 pub fn drawn_posts(tab: BrowserTab, drawing: Str) -> (Int, Int) {
