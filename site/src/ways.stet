@@ -56,6 +56,13 @@ pub spec fn has_room(layout: Layout, point: Point) -> Bool {
   is_away_from_all(layout.fences, point, 50) and is_away_from_all(layout.station_walls(), point, 50)
 }
 
+// Nobody has room between the station's front and a fence that ends 50 cm from it, even at a gate.
+// No step skips a column of the lattice, so no way or trail gets past there.
+pub proof fn keeps_out_of_slots(layout: Layout, fence: Segment, point: Point) {
+  require layout.fences.has(fence) and is_on_lattice(layout, point) and has_room(layout, point)
+  claim every end in [fence.from, fence.to] { not (point.x == end.x and point.y <= end.y <= 50) }
+}
+
 pub spec fn is_away_from_all(lines: [Segment], point: Point, room: Int) -> Bool {
   every line in lines { is_away(line, point, room) }
 }
