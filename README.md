@@ -77,7 +77,9 @@ they can all be counted, and they print in black.
 
 An *area* is the snow that skiers can reach from the middle of an open entrance, with 1 m of room,
 without crossing an entrance. Entrances whose snow joins share an area. It's *fenced in* if it has
-no gap. The station's wall helps to close it, and the site's edge doesn't. In one that's fenced in:
+no gap. The station's wall helps to close it, and the site's edge doesn't. Skiers need 1 m between a
+fence and the station's front, at a gate just as at the wall, so a narrower slot joins no areas and
+leads to no gate. In an area that's fenced in:
 
 - **Every branch fills** that's wide enough for skis and leads on to a gate, and so do pens, funnels
   and steps of any width. Those hold at least nine tenths of what straight rows would, and no area
@@ -132,7 +134,11 @@ reason that's given for a long wait, and which gates are unused are only tested.
 every lane that's counted lies along a *way*, and that an entrance is open whenever it has one. A way
 runs from the middle of an entrance to a gate, over a lattice of points 25 cm apart. Each of its
 points is at least 50 cm from every fence and from the station's wall. It goes straight in until it's
-18 cm from its own entrance, and after its first point it stays that far from every other.
+18 cm from its own entrance, and after its first point it stays that far from every other. It comes
+within 50 cm of a gate only where someone could be heading straight or slantwise into it.
+
+It's also proved that no way or trail gets between the station's front and a fence that ends 50 cm
+from it. That the gates behind such a fence are unused is only tested.
 
 That blind or pinched branches off an open lane stay empty is only tested. So are whether a closed
 lane is called too narrow or shut, whether a gap in the fences is reported, and that the easiest way

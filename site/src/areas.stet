@@ -23,9 +23,10 @@ pub fn find(layout: Layout, terrain: Terrain, routes: [Route], open: [Segment]) 
     }
 
     snow = Snow(terrain, layout.far_corner(), end)
+    front = ways_in(snow)
     var gates = List<Size>()
     for index, gate in layout.gates {
-      if comes_to(snow, gate) { gates.push(index) }
+      if comes_to(front, gate) { gates.push(index) }
     }
 
     is_fenced_in = not outside.any(point => snow.has(point))
@@ -35,17 +36,21 @@ pub fn find(layout: Layout, terrain: Terrain, routes: [Route], open: [Segment]) 
   found
 }
 
-// Snow that only touches a gate's post is the next gate's, unless that's the one way through.
-fn comes_to(snow: Snow, gate: Segment) -> Bool {
-  (left, right) = (min(gate.from.x, gate.to.x), max(gate.from.x, gate.to.x))
-  for x in left..=right by step {
-    if not snow.has(Point { x, y: 0 }) { continue }
-    if left < x < right or not [x - step, x + step].any(it => snow.has(Point { x: it, y: 0 })) {
-      return true
-    }
-  }
+// How far across each point is where skiers go through the station's front. Those that they only
+// get to slantwise are left out, since they may be behind the end of a fence. But there are no
+// others if an entrance lies just in front of the gates.
+fn ways_in(snow: Snow) -> List<Int> {
+  all = snow.nodes_in_gates().map(node => snow.points[node].x)
+  straight = all.filter(x => snow.has(Point { x, y: step }))
+  if straight.is_empty() { all } else { straight }
+}
 
-  false
+// Snow that only touches a gate's post is the next gate's, unless that's the one way through.
+fn comes_to(front: [Int], gate: Segment) -> Bool {
+  (left, right) = (min(gate.from.x, gate.to.x), max(gate.from.x, gate.to.x))
+  front.any(x => {
+    left < x < right or (left <= x <= right and not front.has(x - step) and not front.has(x + step))
+  })
 }
 
 // The gates that no open entrance can reach. There are none until some entrance is open.

@@ -1,7 +1,7 @@
 // Decides whether the lane behind an entrance can be used.
 import ./geometry { Point, Segment, is_away }
 import ./layout { Layout, is_within_one }
-import ./terrain { Terrain, directions, elbow_room, least_room, step }
+import ./terrain { Terrain, directions, elbow_room, is_in_slot, least_room, step }
 import ./ways {
   has_gates_at_station, has_room, has_skiable_way, is_away_from_all, is_leaving, is_off_entrances,
   is_skiable, is_way_on,
@@ -119,6 +119,10 @@ fn judge(layout: Layout, entrance: Segment, way: [Point]) -> Route {
   if not leads_to_gate(layout, entrance, way) { return :no_gate }
   if first_pinch(layout.fences, way) is some(pinch) { return :too_narrow(way, pinch) }
   if first_pinch(layout.station_walls(), way) is some(pinch) { return :too_narrow(way, pinch) }
+  if way.first_where(point => is_in_slot(layout.fences, point)) is some(pinch) {
+    return :too_narrow(way, pinch)
+  }
+
   :open(way)
 }
 

@@ -84,9 +84,21 @@ fn steps_from(point: Point) -> List<Point> {
   [-25, 0, 25].flat_map(x => [-25, 0, 25].map(y => point.plus(Point { x, y })))
 }
 
+// The points by the station that someone can get to from 50 cm out, going ever nearer to it.
+fn near_station(layout: Layout) -> Set<Point> {
+  var row = List.filled_by(45, index => Point { x: index * 25 - 50, y: 50 }), found = Set<Point>()
+  for y in [25, 0] {
+    clear = row.filter(point => layout.fences.all(fence => fence.is_clear_of(point, 50)))
+    row = clear.flat_map(steps_from).filter(point => point.y == y)
+    for point in row { found.add(point) }
+  }
+
+  found
+}
+
 // A plain flood, over the points that are at least `room` from every barrier.
 fn floods_to_gate(layout: Layout, starts: [Point], room: Int) -> Bool {
-  barriers = layout.fences + layout.station_walls()
+  (barriers, near) = (layout.fences + layout.station_walls(), near_station(layout))
   var tried = Set<Point>(), waiting = List<Point>()
   waiting.extend(starts)
   while waiting.pop() is some(point) {
@@ -94,6 +106,7 @@ fn floods_to_gate(layout: Layout, starts: [Point], room: Int) -> Bool {
     tried.add(point)
     if barriers.any(barrier => not barrier.is_clear_of(point, room)) { continue }
     if layout.entrances.any(entrance => not entrance.line.is_clear_of(point, 18)) { continue }
+    if room == 50 and point.y < 50 and not near.has(point) { continue }
     if point.y == 0 { return true }
     waiting.extend(steps_from(point))
   }

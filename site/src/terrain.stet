@@ -4,7 +4,10 @@ import ./frontier { Frontier }
 import ./geometry { Point, Segment, is_away, is_outside_box }
 import ./layout { Layout }
 import ./vector { Vector }
-import ./ways { has_room, is_away_from_all, is_off_entrances, is_on_lattice, is_step, is_way_on }
+import ./ways {
+  has_room, is_away_from_all, is_clear, is_headed_in, is_off_entrances, is_on_lattice, is_step,
+  is_way_on,
+}
 
 part proofs/terrain
 
@@ -75,6 +78,12 @@ pub fn Terrain.new(layout: Layout) -> Terrain {
     terrain.close_line(entrance.line)
   }
 
+  prove every node, is_wide in terrain.is_wide {
+    is_wide
+      == (is_clear(layout, blank.place_of(node)) and is_off_entrances(layout, blank.place_of(node)))
+  }
+
+  terrain.close_slots(layout.fences)
   prove terrain.knows_widths(layout)
   terrain.spread_from_gates()
   terrain
@@ -234,6 +243,34 @@ fn Terrain.close_line(edit self, line: Segment) {
       (@room[node], @is_wide[node]) = (0.0, false)
     }
   }
+}
+
+fn Terrain.close_slots(edit self, fences: [Segment]) {
+  proved require @is_sized()
+  claim keeps_out_of_slots_up_to(old self, self, fences, @is_wide.size)
+
+  for node in 0..min(elbow_room / step, @rows) * @columns {
+    invariant keeps_out_of_slots_up_to(old self, self, fences, node)
+
+    if @is_wide[node] and is_in_slot(fences, @point_of(node)) { @is_wide[node] = false }
+  }
+}
+
+// Whether the only way to a point is along the station's front, too near to it for skis. A gate
+// doesn't keep anyone off as the wall does, so there may be room to stand there.
+pub fn is_in_slot(fences: [Segment], point: Point) -> Bool {
+  claim result == not is_headed_in(fences, point)
+
+  if point.y >= elbow_room { return false }
+  for aside in [0, -step, step] {
+    before = Point { x: point.x + aside, y: point.y + step }
+    if fences.all(fence => fence.is_clear_of(before, elbow_room))
+        and not is_in_slot(fences, before) {
+      return false
+    }
+  }
+
+  true
 }
 
 // This is Dijkstra's search. The top row is the station, whose only room is in its gates.

@@ -1,11 +1,11 @@
 // What the claims mean by a way that someone can ski. Its numbers are written out, so that a slip
 // in the search's constants can't change them too.
-import ./geometry { Point, Segment, is_away, lies_on }
+import ./geometry { Point, Segment, clear_all_along, is_away, lies_on }
 import ./layout { Layout }
 
 // The way goes in at the entrance and ends in a gate. It keeps to the site's lattice, never jumps
 // or crosses an entrance, and has half a meter of room from every fence and from the station's wall
-// at every point.
+// at every point. It needs as much from a gate, until it goes in.
 pub spec fn is_skiable(layout: Layout, entrance: Segment, way: [Point]) -> Bool {
   opaque
 
@@ -53,7 +53,24 @@ pub spec fn is_on_lattice(layout: Layout, point: Point) -> Bool {
 }
 
 pub spec fn has_room(layout: Layout, point: Point) -> Bool {
+  is_clear(layout, point) and is_headed_in(layout.fences, point)
+}
+
+pub spec fn is_clear(layout: Layout, point: Point) -> Bool {
   is_away_from_all(layout.fences, point, 50) and is_away_from_all(layout.station_walls(), point, 50)
+}
+
+// Only someone who's going into a gate comes within 50 cm of the station's front. They've got
+// nearer to it at each step from there, so they haven't sidled along it behind a fence.
+pub spec fn is_headed_in(fences: [Segment], point: Point) -> Bool {
+  decreases max(50 - point.y, 0)
+
+  point.y >= 50 or any before: Point {
+    before.y == point.y + 25
+      and (before.x == point.x - 25 or before.x == point.x or before.x == point.x + 25)
+      and is_away_from_all(fences, before, 50)
+      and is_headed_in(fences, before)
+  }
 }
 
 // Nobody has room between the station's front and a fence that ends 50 cm from it, even at a gate.
@@ -61,6 +78,21 @@ pub spec fn has_room(layout: Layout, point: Point) -> Bool {
 pub proof fn keeps_out_of_slots(layout: Layout, fence: Segment, point: Point) {
   require layout.fences.has(fence) and is_on_lattice(layout, point) and has_room(layout, point)
   claim every end in [fence.from, fence.to] { not (point.x == end.x and point.y <= end.y <= 50) }
+
+  prove every other: Point {
+    if is_away(fence, other, 50) {
+      is_far_from(fence.from, other) and is_far_from(fence.to, other)
+    }
+  } by {
+    if is_away(fence, other, 50) {
+      clear_all_along(fence, other, 50, 0, 1)
+      clear_all_along(fence, other, 50, 1, 1)
+    }
+  }
+}
+
+spec fn is_far_from(end: Point, point: Point) -> Bool {
+  not (-25 <= end.x - point.x <= 25 and -25 <= end.y - point.y <= 25)
 }
 
 pub spec fn is_away_from_all(lines: [Segment], point: Point, room: Int) -> Bool {
