@@ -34,6 +34,30 @@ test "a side pocket stays empty" {
   expect found.size == 12 and found.all(middle => middle.x <= 1300)
 }
 
+// A lane of 2 m has a dead end of 4 m by 12 m beside it.
+fn beside_dead_end(more: [Segment]) -> Layout {
+  fences = [line(10, 0, 10, 18), line(12, 0, 12, 12), line(16, 0, 16, 18)] + more
+  site(fences, [line(10, 18, 16, 18)], gate: line(10, 0, 12, 0))
+}
+
+test "a dead end stays empty with a divider in it, even one that crosses its mouth" {
+  found = middles(beside_dead_end([
+    each(line(14, 2, 14, 12), line(14, 2, 14, 14), line(14, 11.5, 14, 12.5)),
+  ]))
+  expect 26 <= found.size <= 38 and not found.any(middle => middle.x > 1200 and middle.y < 1000)
+  expect holds(beside_dead_end([])) == [34]
+}
+
+test "the lanes round a divider fill if they lead on, and so does the long way round an island" {
+  divided = beside_dead_end([line(14, 2, 14, 12)])
+  expect holds(Layout { ..divided, gates: divided.gates + [line(12, 0, 16, 0)] }) == [67]
+
+  fences = run_of([(10, 0), (10, 14)])
+    + run_of([(12, 0), (12, 2), (22, 2), (22, 12), (12, 12), (12, 14)])
+    + run_of([(12, 4), (20, 4), (20, 10), (12, 10), (12, 4)])
+  expect holds(site(fences, [line(10, 14, 12, 14)], gate: line(10, 0, 12, 0))) == [42]
+}
+
 test "a lane keeps the rows that swing into a wide blind branch, and gains nobody from it" {
   layout = side_pocket(5, 12)
   with_gap = layout.without(:fence(3))
