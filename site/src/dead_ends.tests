@@ -3,8 +3,7 @@ import ./helpers {
 }
 import ./layout { Layout }
 
-// The top left and bottom right corners of all the snow that's blind.
-fn blind_part(layout: Layout) -> (Point, Point)? {
+fn blind_points(layout: Layout) -> List<Point> {
   snow = snow_of(layout)
   bounds = (layout.lines() + layout.station_walls()).filter(it => snow.borders(it))
   var blind = List<Point>()
@@ -12,6 +11,12 @@ fn blind_part(layout: Layout) -> (Point, Point)? {
     if depth is not none { blind.push(snow.points[node]) }
   }
 
+  blind
+}
+
+// The top left and bottom right corners of all the snow that's blind.
+fn blind_part(layout: Layout) -> (Point, Point)? {
+  blind = blind_points(layout)
   (xs, ys) = (blind.map(point => point.x), blind.map(point => point.y))
   (Point { x: try xs.min(), y: try ys.min() }, Point { x: try xs.max(), y: try ys.max() })
 }
@@ -62,4 +67,38 @@ test "a whole pen is blind if its one opening is narrow, even with a fence to go
     + [line(15, 6, 19, 6)]
   expect blind_part(site(fences, [line(10, 12, 12, 12)], gate: line(10, 0, 12, 0)))
     == (at(12.25, 0.5), at(21.5, 11.5))
+}
+
+// Each has a dead end whose mouth is 4 m wide, from 12 to 16 across at 12 down. A bay has posts
+// along its side, and a cup stands free in a pen, so that skiers can get round that too.
+type Pocket = bay | cup
+
+fn Pocket.layout(self) -> Layout {
+  fences = match self {
+    :bay => run_of([(12, 0), (12, 6), (12, 9), (12, 11), (12, 12)]) + [line(16, 0, 16, 16)]
+    :cup => run_of([(12, 12), (12, 3), (16, 3), (16, 12)]) + [line(18, 0, 18, 16)]
+  }
+
+  entrance = line(10, 16, if self is :bay { 16.0 } else { 18.0 }, 16)
+  layout = site(fences + [line(10, 0, 10, 16)], [entrance], gate: line(10, 0, 12, 0))
+  Layout { ..layout, width: 19, depth: 17 }
+}
+
+// These are in half meters, and keep 1 m from the sides of a pocket.
+type Across = Int where 26 <= it <= 30
+type Down = Int where 8 <= it <= 29
+data Loose { x1: Across, y1: Down, x2: Across, y2: Down }
+
+test "fences that skiers can get right round never make a dead end less blind" (
+  pocket: Pocket,
+  loose: List<Loose>,
+) {
+  set_time_limit(120s)
+  fences = loose[..min(loose.size, 4)]
+    .map(it => line(F64(it.x1) / 2.0, F64(it.y1) / 2.0, F64(it.x2) / 2.0, F64(it.y2) / 2.0))
+    .filter(fence => fence.from != fence.to)
+  (before, layout) = (blind_points(pocket.layout()), with_fences(pocket.layout(), fences))
+  (snow, after) = (snow_of(layout), Set.of(blind_points(layout)))
+  expect before.has(at(14, 11.75))
+  expect before.filter(point => snow.has(point) and not after.has(point)) == []
 }
