@@ -28,6 +28,10 @@ has only been tried in Chromium.
   Files along its slant may fit one more person each, if they only just fit.
 - **A narrow wing of a pen can count as blind,** and a wide, shallow dead end as a corner. Areas has
   the rule.
+- **A loop round a free-standing fence is judged by the bay that it's in,** as if that fence weren't
+  there. So a detour that's meant to fill stays empty if its bay is blind, as one 6 m wide and 10 m
+  deep is. A divider that skiers can't get right round, such as one that comes up to an entrance, can
+  still turn a dead end into one long lane, which fills.
 - **A gate that a fence splits** between two areas takes one turn, which they share. If one of them
   has other gates and seats to spare, and there's a third area, the hourly flows can differ from
   those of the rush.
@@ -93,6 +97,7 @@ leads to no gate. In an area that's fenced in:
   post to a side, which cuts the dead end off from every entrance and gate. One that's over 3 m wide
   has to start at a post that juts into the snow, so a four-sided pen that's larger than that fills
   to its corners. A blind branch adds nothing to the depth of a wider dead end that it's off.
+  *A fence that skiers can get right round never makes a dead end less blind,* even across its mouth.
 - **Everyone is counted in just one lane.** A branch counts toward the lane that it forks from, and
   the plan also shows what it holds, on a dark tag. Lanes that share a pen each get the part that's
   nearest to them. A fork that rejoins isn't a merge, and earns no extra turn.

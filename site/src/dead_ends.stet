@@ -26,10 +26,15 @@ pub fn blind_depths(snow: Snow, bounds: [Segment], entrances: [Segment]) -> List
 
   // The narrowest go first, so that a blind branch doesn't add to the depth of the pen that it's
   // off. Of those that are alike, the outermost does.
-  in_order = mouths(snow, bounds)
-    .sorted_by(((mouth, node)) => (mouth.span().dot(mouth.span()), steps.from_gates[node]))
+  in_order = mouths(snow, bounds).sorted_by(
+    mouth => (
+      mouth.span().dot(mouth.span()),
+      nodes_along(snow, mouth).map(node => steps.from_gates[node]).min() else 0,
+    )
+  )
+
   var depths: List<F64?> = List.filled(snow.points.size, none)
-  for (across, _) in in_order {
+  for across in in_order {
     for mouth in [across, across.reversed()] {
       behind = dead_end(snow, steps, mouth) else continue
       inside = behind
@@ -46,23 +51,31 @@ pub fn blind_depths(snow: Snow, bounds: [Segment], entrances: [Segment]) -> List
   depths
 }
 
-// The shortest lines over the snow from each post to each side, with the node at their middle.
-fn mouths(snow: Snow, bounds: [Segment]) -> List<(Segment, Size)> {
-  var found = List<(Segment, Size)>()
+// The shortest lines over the snow from each post to each side. A mouth may cross any island but
+// the one that it starts on. It has to end there too, or skiers could go round and cut nothing off.
+fn mouths(snow: Snow, bounds: [Segment]) -> List<Segment> {
+  islands = snow.islands()
+  sides = bounds.map(line => (line, islands.at(snow, Vector.of(line.from))))
+  var found = List<Segment>()
   for post in Set.of(bounds.flat_map(line => [line.from, line.to])) {
-    for side in bounds {
+    own = islands.at(snow, Vector.of(post))
+    for (side, island) in sides {
+      if island != own { continue }
       way = Vector.of(post).way_to(side)
       if not (F64(elbow_room) < way.length() <= widest_mouth) { continue }
-      node = snow.node_near(Vector.of(post).plus(way.times(0.5))) else continue
+      middle = Vector.of(post).plus(way.times(0.5))
+      if snow.node_near(middle) is none and not is_other(islands.at(snow, middle), own) { continue }
       mouth = Segment { from: post, to: post.plus(way.rounded()) }
       if way.length() > widest_plain_mouth and not juts(mouth, bounds) { continue }
       inner = Segment { from: mouth.point_at(1, 20), to: mouth.point_at(19, 20) }
-      if bounds.all(line => line.misses(inner)) { found.push((mouth, node)) }
+      if sides.all(((line, on)) => is_other(on, own) or line.misses(inner)) { found.push(mouth) }
     }
   }
 
   found
 }
+
+fn is_other(island: Int?, own: Int?) -> Bool { island is not none and island != own }
 
 // Whether the snow goes more than halfway round the post that a mouth starts at.
 fn juts(mouth: Segment, bounds: [Segment]) -> Bool {
@@ -107,11 +120,16 @@ fn dead_end(snow: Snow, steps: Steps, mouth: Segment) -> List<Size>? {
   reached
 }
 
-fn just_inside(snow: Snow, mouth: Segment) -> List<Size> {
+fn nodes_along(snow: Snow, mouth: Segment) -> List<Size> {
   pieces = (mouth.length() / F64(step)).ceil().to_int_clamped()
+  List
+    .filled_by(pieces - 1, piece => Vector.of(mouth.point_at(piece + 1, pieces)))
+    .filter_map(place => snow.node_near(place))
+}
+
+fn just_inside(snow: Snow, mouth: Segment) -> List<Size> {
   var near = Set<Size>()
-  for piece in 1..pieces {
-    node = snow.node_near(Vector.of(mouth.point_at(piece, pieces))) else continue
+  for node in nodes_along(snow, mouth) {
     near.add(node)
     for (dx, dy) in directions { near.add(snow.neighbor(node, dx, dy) else continue) }
   }

@@ -58,6 +58,12 @@ test "the lanes round a divider fill if they lead on, and so does the long way r
   expect holds(site(fences, [line(10, 14, 12, 14)], gate: line(10, 0, 12, 0))) == [42]
 }
 
+test "a loop is judged by its bay, unless skiers can't get right round its divider" {
+  island = run_of([(12, 7), (20, 7), (20, 9), (12, 9), (12, 7)])
+  expect middles(with_fences(side_pocket(6, 10), island)).all(middle => middle.x < 1300)
+  expect middles(beside_dead_end([line(14, 2, 14, 18)])).any(it => it.x > 1200 and it.y < 300)
+}
+
 test "a lane keeps the rows that swing into a wide blind branch, and gains nobody from it" {
   layout = side_pocket(5, 12)
   with_gap = layout.without(:fence(3))

@@ -53,10 +53,7 @@ pub fn Snow.neighbor(self, node: Size, dx: Int, dy: Int) -> Size? {
 // The node that's nearest to a place, if one is within about half a meter. That's too near for a
 // fence to be in between.
 pub fn Snow.node_near(self, place: Vector) -> Size? {
-  column = (place.x / F64(step)).round().to_int_clamped() + 1
-  row = (place.y / F64(step)).round().to_int_clamped() + 1
-  if not (0 < column < @columns - 1 and 0 < row < @nodes.size / @columns - 1) { return none }
-  cell = row * @columns + column
+  cell = try @cell_near(place)
   if @nodes[cell] is some(node) { return node }
   var nearest: Size? = none, least = F64(elbow_room)
   for (dx, dy) in directions {
@@ -66,6 +63,13 @@ pub fn Snow.node_near(self, place: Vector) -> Size? {
   }
 
   nearest
+}
+
+fn Snow.cell_near(self, place: Vector) -> Int? {
+  column = (place.x / F64(step)).round().to_int_clamped() + 1
+  row = (place.y / F64(step)).round().to_int_clamped() + 1
+  if not (0 < column < @columns - 1 and 0 < row < @nodes.size / @columns - 1) { return none }
+  row * @columns + column
 }
 
 pub fn Snow.nodes_where(self, is_wanted: fn(Point) -> Bool) -> List<Size> {
@@ -119,4 +123,34 @@ pub fn Snow.borders(self, line: Segment) -> Bool {
   }
 
   false
+}
+
+// An island is whatever skiers can get right round. Each cell has the first cell of its island, or
+// 0 if it's joined to the border, or none if it's snow.
+pub type Islands { firsts: List<Int?> }
+
+pub fn Snow.islands(self) -> Islands {
+  var firsts: List<Int?> = List.filled(@nodes.size, none), waiting = List<Int>()
+  for first in 0..@nodes.size {
+    if @nodes[first] is not none or firsts[first] is not none { continue }
+    firsts[first] = first
+    waiting.push(first)
+    while waiting.pop() is some(cell) {
+      // Cells that only touch at a corner aren't joined, since skiers can step between them.
+      for next in [cell - @columns, cell - 1, cell + 1, cell + @columns] {
+        if 0 <= next < @nodes.size and @nodes[next] is none and firsts[next] is none {
+          firsts[next] = first
+          waiting.push(next)
+        }
+      }
+    }
+  }
+
+  Islands { firsts }
+}
+
+// Which island a place is on, if any.
+pub fn Islands.at(self, snow: Snow, place: Vector) -> Int? {
+  first = try @firsts[try snow.cell_near(place)]
+  if first == 0 { none } else { first }
 }
