@@ -149,6 +149,13 @@ pub fn Layout.station_walls(self) -> List<Segment> {
   walls
 }
 
+// No centimeter of the station's front belongs to two gates.
+pub spec fn are_apart(gates: [Segment]) -> Bool {
+  every x: Int {
+    gates.count(gate => min(gate.from.x, gate.to.x) <= x < max(gate.from.x, gate.to.x)) <= 1
+  }
+}
+
 pub spec fn is_within_one(lines: [Segment], x: Int) -> Bool {
   any line in lines {
     min(line.from.x, line.to.x) <= x <= max(line.from.x, line.to.x)
