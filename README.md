@@ -46,6 +46,9 @@ has only been tried in Chromium.
 - **Draw** fences, merges, entrances and gates with the tools. A lane along the station needs only
   one fence, since the wall can be its other side. A new entrance faces into its lane where the page
   can tell which way that is, and Turn round reverses it.
+- **Gates that overlap** are one gate between their outer ends, whether you draw, drag or nudge them
+  there, or open a plan that was saved so. Gates that only touch stay separate, and one that passes
+  over another in a drag or a run of arrow keys leaves it as it was.
 - **Erase** cuts a gap between the grid points nearest to where the stroke starts and ends on a
   fence. What's left of a slanting one may bend for that, but keeps its outer ends, and stays tied
   to whatever ended on it.
@@ -117,7 +120,7 @@ Each rule says which part of it is proved, and which is only tested. These gaps 
   It's also only tested which areas are fenced in, that filling one never leaves it with fewer, which
   way people face, and that they stand between their lane's sides.
 - **Where lanes merge, and which gates they take turns at, is only tested.** The proofs about turns
-  take both as given. They don't rule out a merge in the wrong place, or two gates in one opening.
+  take both as given. They don't rule out a merge in the wrong place.
 - **Editing, and all that the page draws and prints, are only tested.**
 - No proof rules out a crash, or a calculation that never ends.
 
@@ -134,6 +137,11 @@ flows, and so are these:
 
 The waits come from the rush, below, and not from these flows. Shares such as "1 seat in 4", the
 reason that's given for a long wait, and which gates are unused are only tested.
+
+**No stretch of the station's front belongs to two gates that each take a turn.** It's proved that
+turns are only ever worked out for gates that don't overlap. It's also proved that joining gates
+opens just the same stretches, and keeps the post between two that only touch. That the plan and the
+sheet show those same gates is only tested.
 
 **A lane that's too narrow for skis, or never reaches a gate, adds no capacity.** It's proved that
 every lane that's counted lies along a *way*, and that an entrance is open whenever it has one. A way

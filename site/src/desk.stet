@@ -23,10 +23,12 @@ pub var revision = 0
 // The text of a saved plan that couldn't be read.
 pub var unread_text = find_unread_text()
 
-pub live saved = @store.value
+pub live saved = @store.value.with_gates_joined()
 pub live plan = @draft else @saved
 pub live layout = @plan.layout
-pub live maze = survey(@layout)
+
+// Its gates are joined already, but a proof can't see through a live value.
+pub live maze = survey(@layout.with_gates_joined())
 pub live forecast = Forecast(@plan, @maze)
 pub live readings = report.readings(@plan, @maze, @forecast)
 pub live needed = materials.needed_for(@layout.fences, @plan.net_length)

@@ -30,10 +30,11 @@ var drag: Drag? = none
 var run: Run? = none
 var pointer_at: (Vector, F64)? = none
 
-// A selection is kept with its layout, so that after an Undo it can't mean some other piece.
+// A selection is kept with its layout, so that after an Undo it can't mean some other piece. Its
+// gates aren't joined, since one of them may only be passing over another.
 var latest: Edit? = none
 
-pub live selected = if @latest is some(it) and it.layout == desk.layout {
+pub live selected = if @latest?.with_gates_joined() is some(it) and it.layout == desk.layout {
   it.selected
 } else {
   none
@@ -67,22 +68,17 @@ pub fn select(take target: Target?) {
 
 // Moves what's selected a little farther, from where it was when the run of keys began.
 pub fn nudge(by: Point, has_shift: Bool) {
-  held = @selected else return
+  if @selected is none { return }
+  going = if @run is some(it) and it.revision == desk.revision { @run } else { none }
+  if going is none { select(@selected) }
+  some(Edit { layout: start, selected: some(held) }) = copy @latest else return
   is_untied = has_shift and held is :piece(_)
 
   // Shift unties a piece from where it is now, and it stays untied for the rest of the run.
-  so_far = if @run is some(it)
-      and it.revision == desk.revision
-      and (it.is_untied or not is_untied) {
+  so_far = if going is some(it) and (it.is_untied or not is_untied) {
     it
   } else {
-    Run {
-      start: desk.layout,
-      held,
-      offset: Point { x: 0, y: 0 },
-      is_untied,
-      revision: desk.revision,
-    }
+    Run { start, held, offset: Point { x: 0, y: 0 }, is_untied, revision: desk.revision }
   }
 
   // A press that the edge stops isn't counted. One that doesn't fit is, so the next can get past.
@@ -125,7 +121,7 @@ pub fn move(event: PointerEvent) {
   current.stroke.line.to = end
   if not current.stroke.is_click() { current.has_moved = true }
   proposed = if current.stroke.is_click() { none } else { current.stroke.applied_to(current.start) }
-  fits = proposed?.layout.is_sound() else true
+  fits = proposed?.layout.with_gates_joined().is_sound() else true
 
   // A move that doesn't fit stays where it last did, and anything else that doesn't isn't drawn.
   if fits { current.outcome = proposed } else if @tool is not :move { current.outcome = none }

@@ -113,6 +113,79 @@ pub fn Layout.ends(self) -> List<Point> {
   Set.of(@lines().flat_map(line => [line.from, line.to])).keys()
 }
 
+// No centimeter of the station's front belongs to two gates.
+pub spec fn are_apart(gates: [Segment]) -> Bool {
+  every x: Int { gates_at(gates, x) <= 1 }
+}
+
+spec fn gates_at(gates: [Segment], x: Int) -> Int { gates.count(gate => spans(gate, x)) }
+
+spec fn spans(gate: Segment, x: Int) -> Bool { left_end(gate) <= x < right_end(gate) }
+
+spec fn is_inside_one(gates: [Segment], x: Int) -> Bool {
+  any gate in gates { left_end(gate) < x < right_end(gate) }
+}
+
+// Gates that overlap become one between their outer ends, which is listed where the first was.
+pub fn Layout.with_gates_joined(self) -> Layout {
+  claim are_apart(result.gates) and identical(result, Layout { ..self, gates: result.gates })
+
+  // No gate is lost or made up, and a post stays between two that only touch.
+  claim every x: Int { is_inside_one(result.gates, x) == is_inside_one(@gates, x) }
+
+  var gates = List<Segment>()
+  for done, gate in @gates {
+    invariant are_apart(gates)
+    invariant every x: Int { is_inside_one(gates, x) == is_inside_one(@gates[..done], x) }
+
+    gates = with_gate(gates, gate)
+  }
+
+  Layout { ..self, gates }
+}
+
+fn with_gate(gates: [Segment], gate: Segment) -> List<Segment> {
+  proved require are_apart(gates)
+  claim are_apart(result)
+  claim every x: Int {
+    is_inside_one(result, x) == (is_inside_one(gates, x) or left_end(gate) < x < right_end(gate))
+  }
+
+  var whole = gate, others = List<Segment>(), place: Size? = none
+  for done, other in gates {
+    invariant left_end(whole) <= left_end(gate) and right_end(gate) <= right_end(whole)
+    invariant every x: Int {
+      gates_at(others, x) + (if spans(whole, x) { 1 } else { 0 })
+        == if spans(gate, x) { 1 } else { gates_at(gates[..done], x) }
+    }
+
+    invariant every x: Int {
+      (is_inside_one(others, x) or left_end(whole) < x < right_end(whole))
+        == (is_inside_one(gates[..done], x) or left_end(gate) < x < right_end(gate))
+    }
+
+    if not overlap(other, gate) {
+      others.push(other)
+      continue
+    }
+
+    left = min(left_end(whole), left_end(other))
+    whole = along_station(left, max(right_end(whole), right_end(other)))
+    place = place else others.size
+  }
+
+  others.insert(place else others.size, whole)
+  others
+}
+
+fn overlap(a: Segment, b: Segment) -> Bool {
+  max(left_end(a), left_end(b)) < min(right_end(a), right_end(b))
+}
+
+fn left_end(gate: Segment) -> Int { min(gate.from.x, gate.to.x) }
+
+fn right_end(gate: Segment) -> Int { max(gate.from.x, gate.to.x) }
+
 // The stretches of the station's front that have no gate. Nobody can ski through them. The front
 // goes on for one step of the grid past each edge of the site.
 pub fn Layout.station_walls(self) -> List<Segment> {
@@ -147,13 +220,6 @@ pub fn Layout.station_walls(self) -> List<Segment> {
   ends_at = @far_corner().x + grid
   if x < ends_at { walls.push(along_station(x, ends_at)) }
   walls
-}
-
-// No centimeter of the station's front belongs to two gates.
-pub spec fn are_apart(gates: [Segment]) -> Bool {
-  every x: Int {
-    gates.count(gate => min(gate.from.x, gate.to.x) <= x < max(gate.from.x, gate.to.x)) <= 1
-  }
 }
 
 pub spec fn is_within_one(lines: [Segment], x: Int) -> Bool {

@@ -25,6 +25,14 @@ test "the station is a wall wherever it has no gate" {
   expect layout.station_walls() == [line(-0.5, 0, 0, 0), line(2, 0, 6, 0), line(8, 0, 10.5, 0)]
 }
 
+test "gates that overlap join in the first one's place, and others stay as they were drawn" {
+  gates = [(9.0, 8.0), (4.0, 3.0), (6.0, 8.0), (0.0, 2.0), (1.5, 3.5)].map(
+    ((from, to)) => line(from, 0, to, 0)
+  )
+  expect Layout { gates }.with_gates_joined().gates
+    == [line(9, 0, 8, 0), line(0, 0, 4, 0), line(6, 0, 8, 0)]
+}
+
 test "an end that two lines share is listed once" {
   layout = Layout { fences: [line(2, 0, 2, 5)], gates: [line(2, 0, 4, 0)] }
   expect layout.ends() == [at(2, 0), at(2, 5), at(4, 0)]

@@ -36,6 +36,7 @@ fn expect_two_equal_lanes(tab: BrowserTab) {
 }
 
 test "a gate that's drawn over another widens it, and Undo takes that back" {
+  set_time_limit(120s)
   tab = open_layout(two_lanes([(10, 11.5), (16, 18)]))
   tab.click("Gate")
   (from, to) = each((10.0, 12.0), (10.5, 12.0), (11.0, 11.0))

@@ -17,8 +17,12 @@ pub data Plan {
 
 pub Plan is Json
 
-// It's none if the layout couldn't be set out.
-pub fn Plan.with_layout(self, layout: Layout) -> Plan? {
+// A plan that was saved may have gates that overlap, and still has to open.
+pub fn Plan.with_gates_joined(self) -> Plan { Plan { ..self, layout: @layout.with_gates_joined() } }
+
+// It's none if the layout couldn't be set out, even with its gates joined.
+pub fn Plan.with_layout(self, edited: Layout) -> Plan? {
+  layout = edited.with_gates_joined()
   if layout.is_sound() { Plan { ..self, layout } } else { none }
 }
 

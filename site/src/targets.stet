@@ -88,6 +88,19 @@ pub fn Target.posts(self, layout: Layout) -> List<Point> {
 // A layout after a change, and what's selected in it.
 pub data Edit { layout: Layout, selected: Target? = none }
 
+// A gate that's selected, or a post of one, gives way to the gate that it becomes part of.
+pub fn Edit.with_gates_joined(self) -> Edit {
+  layout = @layout.with_gates_joined()
+  inside = match @selected {
+    some(:piece(:gate(index))) => @layout.gates[index].middle()
+    some(:post(post)) if not layout.ends().has(post) => post
+    else => return Edit { ..self, layout }
+  }
+
+  index = layout.gates.find_where(gate => gate.has(inside))
+  Edit { layout, selected: index.map(it => Target.piece(:gate(it))) }
+}
+
 // Whatever is tied to the target stretches to follow it, unless it's a piece that `is_untied`. An
 // entrance always is. The move stops at the edge of the site, and a gate stays at the station.
 pub fn Target.moved(self, layout: Layout, wanted: Point, is_untied: Bool = false) -> Edit {
