@@ -167,6 +167,21 @@ test "a step is full" (width: Width, longer: Little) {
   expect_full(layout, straight_rows(wide, long) + straight_rows(wide, wide), wide * (long + wide))
 }
 
+// Its gate is all across its front, from 10 across, and its back is `aside` to the right of that.
+fn plain_lane(width: F64, length: F64, aside: F64) -> Layout {
+  (left, right) = (10.0 + aside, 10.0 + aside + width)
+  fences = [line(10, 0, left, length), line(10.0 + width, 0, right, length)]
+  site(fences, [line(left, length, right, length)], gate: line(10, 0, 10.0 + width, 0))
+}
+
+test "a plain lane that slants fills" {
+  expect holds(plain_lane(6, 9, each(0.5, -0.5))) is [32..=40]
+  expect holds(plain_lane(6.5, 14, 6)) is [45..=67]
+  expect holds(plain_lane(4.5, 9, 0.5)) is [23..=30]
+  expect holds(plain_lane(3, 9, 0.5)) is [14..=20]
+  expect [6.0, 4.5, 3.0].map(width => holds(plain_lane(width, 9, 0))) == [[40], [30], [20]]
+}
+
 test "people turn toward a narrow gate" {
   for spot in standing(pen(14, 12, line(10, 0, 12, 0))) {
     to_gate = Vector.of(spot.line.middle()).way_to(line(10, 0, 12, 0)).unit()
