@@ -182,6 +182,29 @@ test "a plain lane that slants fills" {
   expect [6.0, 4.5, 3.0].map(width => holds(plain_lane(width, 9, 0))) == [[40], [30], [20]]
 }
 
+// These are in half meters.
+type Long = Int where 4 <= it <= 44
+type Aside = Int where -16 <= it <= 16
+
+test "a plain lane is full at any slant, however long and narrow it is" (
+  width: Width,
+  length: Long,
+  aside: Aside,
+) {
+  set_time_limit(120s)
+  (wide, long, lean) = (halves(width), halves(length), halves(aside))
+  square_width = wide * long / long.hypot(lean)
+  if square_width < 1.25 { return }
+
+  // Rows may face the station, or stand in files along the slant, which each lose a place to it.
+  facing_station = straight_rows(max(wide - 1.8 * lean.abs() / long, 0.0), long)
+  in_files =
+    straight_rows(square_width, max(long.hypot(lean) - 0.75 * lean.abs() / long - 1.8, 0.0))
+  found = survey(Layout { ..plain_lane(wide, long, lean), width: 28, depth: 23 }).capacity()
+  expect (found + 1) * 10 >= max(facing_station, in_files) * 9
+  expect F64(found) * 1.35 <= wide * long + 1e-9
+}
+
 test "people turn toward a narrow gate" {
   for spot in standing(pen(14, 12, line(10, 0, 12, 0))) {
     to_gate = Vector.of(spot.line.middle()).way_to(line(10, 0, 12, 0)).unit()
