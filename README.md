@@ -24,7 +24,7 @@ has only been tried in Chromium.
 - **A blind branch that's 4 m wide or more may have a few people past its first meter.** A way swings
   into so wide a mouth, and its rows were always counted. They stay if the plan would otherwise hold
   fewer than it did. For example, two stand in a branch of 5 m off a lane of 2 m.
-- **In a pen that slants,** the straight rows that it's held to face the station or the entrance.
+- **In a pen or a lane that slants,** the straight rows that it's held to face the station or the entrance.
   Files along its slant may fit one more person each, if they only just fit.
 - **A narrow wing of a pen can count as blind,** and a wide, shallow dead end as a corner. Areas has
   the rule.
@@ -89,9 +89,11 @@ fence and the station's front, at a gate just as at the wall, so a narrower slot
 leads to no gate. In an area that's fenced in:
 
 - **Every branch fills** that's wide enough for skis and leads on to a gate, and so do pens, funnels
-  and steps of any width. Those hold at least nine tenths of what straight rows would, and no area
-  holds more than one person to 1.35 m². A plain straight lane of up to 6 m keeps the rows along its
-  way. So do lanes that are nowhere over 3 m wide, if they add up to 18 m or would gain very little.
+  and steps of any width, and plain lanes that slant. Those hold at least nine tenths of what straight
+  rows would, or one person fewer, and no area holds more than one person to 1.35 m². A *plain lane*
+  is two parallel fences up to 6 m apart, with gates all across its front. One that doesn't slant
+  keeps the rows along its way. So do other lanes that are nowhere over 3 m wide, if they add up to
+  18 m or would gain very little.
 - **People face the way that the line moves,** to within 60°, and it moves forward round even a long
   branch. Where turning toward a narrow gate would cost over a tenth, they may be up to 90° off.
 - **A blind or pinched branch stays empty** beyond its first meter. *A dead end is blind if it's

@@ -73,20 +73,22 @@ pub fn gates_for(layout: Layout, found: [Area], end: Point) -> List<Size> {
   [layout.gates.find_where(gate => gate.has(end)) else panic("an open way ends in a gate")]
 }
 
-// Whether it's just two parallel fences up to 6 m apart, with gates all across one end and an
-// entrance across the other.
-pub fn Area.is_plain_lane(self, layout: Layout) -> Bool {
-  if @entrances.size > 1 { return false }
+// Which way it runs, if it's just two parallel fences up to 6 m apart, with gates all across one end
+// and an entrance across the other.
+pub fn Area.plain_course(self, layout: Layout) -> Point? {
+  if @entrances.size > 1 { return none }
   bounds = (layout.fences + layout.station_walls()).filter(line => @snow.borders(line))
   sides = bounds
     .flat_map(line => [line, line.reversed()])
     .filter(side => @snow.points.all(point => point.y == 0 or to_left(side, point) > F64(step)))
-  sides.any(one => sides.any(other => {
+  found = sides.first_where(one => sides.any(other => {
     one.span().cross(other.span()) == 0
       and one.span().dot(other.span()) < 0
       and 0.0 < to_left(one, other.from) <= F64(2 * reach)
       and bounds.all(line => is_behind(one, line) or is_behind(other, line))
   }))
+
+  found?.span()
 }
 
 fn to_left(side: Segment, point: Point) -> F64 {

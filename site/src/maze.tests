@@ -153,7 +153,7 @@ fn along_ways(layout: Layout) -> List<Spot> {
 type Width = Int where 2 <= it <= 12
 type Slant = Int where -8 <= it <= 4
 
-test "a plain straight lane has just the rows along its way, at any slant" (
+test "a plain lane has just the rows along its way, or no fewer people if it slants" (
   width: Width,
   slant: Slant,
 ) {
@@ -164,7 +164,10 @@ test "a plain straight lane has just the rows along its way, at any slant" (
     :entrance(0),
     line(left, 11, left + wide, 11),
   )
-  expect survey(layout).lanes.flat_map(lane => lane.spots) == along_ways(layout)
+  expect capacity(layout) >= along_ways(layout).size
+
+  straight = straight_lane(wide, 11)
+  expect survey(straight).lanes.flat_map(lane => lane.spots) == along_ways(straight)
 }
 
 test "a pen with any fences in it holds at least the rows along its ways, and isn't overfull" (

@@ -26,16 +26,21 @@ pub fn Proposal.new(layout: Layout, areas: [Area], along_ways: [Lane], lanes: [L
   }
 
   for area in areas {
-    if area.is_fenced_in and not area.is_plain_lane(layout) { proposal.fill(layout, area, lanes) }
+    if area.is_fenced_in { proposal.fill(layout, area, lanes) }
   }
 
   proposal
 }
 
 fn Proposal.fill(edit self, layout: Layout, area: Area, lanes: [Lane]) {
-  // Narrow lanes keep their rows if they have ten or more, or would gain next to nothing.
+  // The rows along a plain lane's way fill it, unless it slants. Then the way is off its middle.
+  course = area.plain_course(layout)
+  if course is some(span) and (span.x == 0 or span.y == 0) { return }
+
+  // Other narrow lanes keep their rows if they have ten or more, or would gain next to nothing.
   on_paths = lanes.flat_map(lane => lane.path).filter_map(point => area.snow.node_at(point))
-  is_narrow = area.snow.steps_from(on_paths).all(steps => 2 * (steps * step + elbow_room) <= narrow)
+  is_narrow = course is none
+    and area.snow.steps_from(on_paths).all(steps => 2 * (steps * step + elbow_room) <= narrow)
   if is_narrow and on_paths.size * step >= 10 * row_length { return }
 
   var in_lanes = List<Spot>(), others = List<Spot>()
