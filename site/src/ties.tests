@@ -2,6 +2,7 @@
 import random
 import test_tabs { css }
 import ./flows { Share }
+import ./geometry { Point, Segment }
 import ./helpers { line, site, with_fences }
 import ./layout { Layout }
 import ./maze { survey }
@@ -52,4 +53,48 @@ test "a way that's only slightly easier still decides" {
   // A stub that's over 2 m from B's way takes a little of the room on one side.
   expect shares(with_fences(three_to_two(), [line(10, 9, 10.5, 9)])) == one_seat_in([2, 4, 4])
   expect shares(with_fences(three_to_two(), [line(16, 9, 15.5, 9)])) == one_seat_in([4, 4, 2])
+}
+
+// These are in half meters, out from the middle of a pen and down from the station.
+type Out = Int where 0 <= it <= 10
+type Down = Int where 0 <= it <= 18
+
+// Half of a pen. Its entrances meet at `doors`, and its gates at `posts`. Each divider runs
+// straight down between two depths, and each loose fence runs any way.
+data Half {
+  doors: [Out; 2],
+  posts: [Out; 2],
+  dividers: [(Out, Down, Down); 3],
+  loose: (Out, Down, Out, Down)?,
+  has_gap: Bool,
+}
+
+// Lines across the pen from end to end, between these marks on each side of its middle.
+fn spans(marks: [Out], down: Down) -> List<Segment> {
+  outs = Set.of([-1, 1].flat_map(side => (marks + [10]).map(out => side * out))).keys().sorted()
+  ends = outs.map(out => Point { x: 600 + out * 50, y: down * 50 })
+  List.filled_by(ends.size - 1, index => Segment { from: ends[index], to: ends[index + 1] })
+}
+
+fn Half.layout(self) -> Layout {
+  var lines: List<(Out, Down, Out, Down)> = [(10, 0, 10, if @has_gap { 14 } else { 18 })]
+  lines.extend(@dividers.map(((out, from, to)) => (out, from, out, to)))
+  if @loose is some(fence) { lines.push(fence) }
+  fences = lines.flat_map(((x1, y1, x2, y2)) => [-1, 1].map(side => Segment {
+    from: Point { x: 600 + side * x1 * 50, y: y1 * 50 },
+    to: Point { x: 600 + side * x2 * 50, y: y2 * 50 },
+  }))
+
+  fenced = site(fences.filter(fence => fence.from != fence.to), spans(@doors, 18))
+  Layout { ..fenced, width: 12, depth: 10, gates: spans(@posts, 0) }
+}
+
+test "entrances that mirror each other get the same share, however the plan was drawn" (
+  half: Half,
+  seed: u8,
+) {
+  set_time_limit(120s)
+  found = shares(half.layout())
+  expect found == found.reversed()
+  expect shares(redrawn(half.layout(), seed)) == found
 }
