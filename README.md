@@ -32,6 +32,11 @@ has only been tried in Chromium.
   there. So a detour that's meant to fill stays empty if its bay is blind, as one 6 m wide and 10 m
   deep is. A divider that skiers can't get right round, such as one that comes up to an entrance, can
   still turn a dead end into one long lane, which fills.
+- **Only an exact tie gives equal turns.** A stub that's 2 m from a lane's way can tip it, and change a
+  wait by minutes. In a pen over 6 m wide, ties are common even if it's lopsided. Any merge that the
+  undecided lane may or may not go through becomes part of its one merge, so more than three lanes
+  can end up with equal turns. That lane is drawn along just one of its ways, so lanes that mirror
+  each other get the same share, but may not hold the same number.
 - **A gate that a fence splits** between two areas takes one turn, which they share. If one of them
   has other gates and seats to spare, and there's a third area, the hourly flows can differ from
   those of the rush.
@@ -109,10 +114,13 @@ leads to no gate. In an area that's fenced in:
 - **Each gate takes a turn at the lift,** if it's at least 1 m wide and skiers can get to it. An
   area has the turns of all its gates, and always at least one. Its lanes merge where their ways
   join, or at the gates at the latest, and share those turns. An unneeded turn passes on.
+- **Where a lane could join either of two others equally well,** all three take equal turns at one
+  merge. Where one way is easier, however slightly, it decides. This holds in an area with a gap too.
 - **The rush fills branches side by side,** from the front, and spills only once they're all full.
 
 In an area with a gap, people stand only along each entrance's easiest way, and only the gate at the
-end of that way takes a turn. If any entrance is open, a gate that's in no area is marked as unused.
+end of that way takes a turn. Lanes whose easiest ways could end in the same gate share their turns,
+at the gates that one of them is sure to use, or at just one if there are none. If any entrance is open, a gate that's in no area is marked as unused.
 
 ## The rules that it keeps
 
@@ -144,6 +152,9 @@ reason that's given for a long wait, and which gates are unused are only tested.
 turns are only ever worked out for gates that don't overlap. It's also proved that joining gates
 opens just the same stretches, and keeps the post between two that only touch. That the plan and the
 sheet show those same gates is only tested.
+
+**In a plan that's its own mirror image, entrances that mirror each other get the same share.** That's
+only tested, on pens with dividers, loose fences and gaps, drawn in any order.
 
 **A lane that's too narrow for skis, or never reaches a gate, adds no capacity.** It's proved that
 every lane that's counted lies along a *way*, and that an entrance is open whenever it has one. A way

@@ -73,8 +73,8 @@ pub fn gates_for(layout: Layout, found: [Area], end: Point) -> List<Size> {
   [layout.gates.find_where(gate => gate.has(end)) else panic("an open way ends in a gate")]
 }
 
-// Which way it runs, if it's just two parallel fences up to 6 m apart, with gates all across one end
-// and an entrance across the other.
+// Which way it runs, if it's just two parallel fences up to 6 m apart, with gates all across one
+// end and an entrance across the other.
 pub fn Area.plain_course(self, layout: Layout) -> Point? {
   if @entrances.size > 1 { return none }
   bounds = (layout.fences + layout.station_walls()).filter(line => @snow.borders(line))

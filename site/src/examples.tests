@@ -12,6 +12,11 @@ expect turns_in(:side_entry) == one_seat_in([2, 4, 4])
 expect turns_in(:three_abreast) == one_seat_in([3, 3, 3])
 expect turns_in(:ski_school) == one_seat_in([8, 8, 8, 8, 2])
 
+test "Ski school gate merges its four lanes in pairs" {
+  merged = survey(Example.ski_school.plan().layout).lanes.filter(lane => lane.starts_at_merge())
+  expect merged.map(lane => lane.entrances) == [[0, 1, 2, 3], [0, 1], [2, 3]]
+}
+
 test "the examples hold what they always have" {
   older = Example.all.filter(example => example is not :four_turnstiles)
   expect older.map(example => survey(example.plan().layout).capacity()) == [69, 51, 75, 48, 0]

@@ -9,6 +9,7 @@ import ./sides { Sides }
 import ./spots { Spot, Stand, all_have_room, can_get_to }
 import ./stands { Proposal }
 import ./terrain { Terrain }
+import ./ties
 import ./ways { has_skiable_way, is_skiable }
 
 // A lane runs from an entrance or a merge to the next merge or a gate. `path` and `spots` are in
@@ -108,7 +109,7 @@ pub fn survey(layout: Layout) -> Maze {
   found = layout.entrances.map(entrance => routes.route_from(layout, terrain, entrance.line))
   open = open_lines(layout, found)
   reached = areas.find(layout, terrain, found, open)
-  empty = lanes_along(open_ways(layout, found, reached))
+  empty = lanes_along(ties.weigh(layout, terrain, reached, open_ways(layout, found, reached)))
   proposal = Proposal(layout, reached, rows_along_ways(layout, found), empty)
   lanes = with_people(layout, terrain, empty, proposal.by_lane)
   Maze {

@@ -5,8 +5,9 @@ import ./geometry { Point }
 const least_steps_between = 8
 
 // The way from one entrance, with its points in order from the gate backward. It has none if the
-// entrance is closed. `gates` are those of the layout's whose turns it shares.
-pub data Way { points: List<Point>, gates: List<Size> = [] }
+// entrance is closed. `gates` are those of the layout's whose turns it shares. If other ways from
+// there are just as easy, `optional` has the points that only some of them pass.
+pub data Way { points: List<Point>, gates: List<Size> = [], optional: Set<Point> = Set() }
 
 // `ways` all run together from their point `from` to their point `to`. The gates that they share
 // count as one point, so ways that come to those side by side merge there. `into` is the stretch
@@ -53,7 +54,7 @@ pub fn stretches(ways: [Way]) -> List<Stretch> {
     if not way.points.is_empty() { open.push(index) }
   }
 
-  add_branches(edit found, ways, open, 0, 0, none)
+  add_branches(edit found, ways, open, 0, none, 0, none)
 
   found
 }
@@ -70,12 +71,13 @@ spec fn missing(found: [Stretch], into: Size?, way: Size) -> Int {
 }
 
 // Adds what lies behind the point `from`, for a group of ways that first differ at the point
-// `fork`.
+// `fork`. `first_join` is where their merge begins, if it has taken in a join already.
 fn add_branches(
   edit found: List<Stretch>,
   ways: [Way],
   group: [Size],
   from: Size,
+  first_join: Int?,
   fork: Size,
   into: Size?,
 ) {
@@ -102,17 +104,35 @@ fn add_branches(
       }
     }
 
-    to = last_shared(ways, branch, fork)
-    if branch.size > 1 and into is not none and to - from < least_steps_between {
-      add_branches(edit found, ways, branch, from, to + 1, into)
+    // A join that only some of the easiest ways would make is no merge of its own. The lanes that
+    // could go elsewhere come last, so that the snow which they run along together isn't theirs.
+    // Only the part that these ways are sure to have to themselves can keep two joins apart.
+    (points, to) = (ways[branch[0]].points, last_shared(ways, branch, fork))
+    sure = sure_points(ways, points, fork, to)
+    start = if first_join is none { sure.first().map(index => index - 1) } else { first_join }
+    has_room = start is some(join) and sure.any(index => index - join >= least_steps_between)
+    if branch.size > 1 and into is not none and not has_room {
+      // Those that could go elsewhere come last, so the snow that they share counts for the others.
+      in_order = branch.sorted_by(way => ways[way].optional.has(points[to]))
+      add_branches(edit found, ways, in_order, from, start, to + 1, into)
       continue
     }
 
     found.push(Stretch { ways: branch, from, to, into })
     if branch.size > 1 {
-      add_branches(edit found, ways, branch, to, to + 1, found.size - 1)
+      add_branches(edit found, ways, branch, to, none, to + 1, found.size - 1)
     }
   }
+}
+
+// Those of the points from `first` to `last` that each way is sure either to pass or to miss.
+fn sure_points(ways: [Way], points: [Point], first: Size, last: Size) -> List<Int> {
+  var sure = List<Int>()
+  for index in first..=last {
+    if not ways.any(way => way.optional.has(points[index])) { sure.push(index) }
+  }
+
+  sure
 }
 
 spec fn times_in(branches: [List<Size>], way: Size) -> Int {

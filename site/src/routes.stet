@@ -1,7 +1,7 @@
 // Decides whether the lane behind an entrance can be used.
 import ./geometry { Point, Segment, is_away }
 import ./layout { Layout, is_within_one }
-import ./terrain { Terrain, directions, elbow_room, is_in_slot, least_room, step }
+import ./terrain { Terrain, are_as_easy, directions, elbow_room, is_in_slot, least_room, step }
 import ./ways {
   has_gates_at_station, has_room, has_skiable_way, is_away_from_all, is_leaving, is_off_entrances,
   is_skiable, is_way_on,
@@ -23,10 +23,7 @@ pub fn route_from(layout: Layout, terrain: Terrain, entrance: Segment) -> Route 
   // No lane is called closed if there's a way through it.
   claim if has_gates_at_station(layout) and has_skiable_way(layout, entrance) { result is :open(_) }
 
-  inward = directions
-    .map(((dx, dy)) => Point { x: dx * step, y: dy * step })
-    .filter(stride => entrance.left().dot(stride) > 0)
-  strides = inward.sorted_by(stride => cost_in(layout, terrain, entrance, stride))
+  strides = inward(entrance).sorted_by(stride => cost_in(layout, terrain, entrance, stride))
   var closed = Route.no_gate
   for done, stride in strides {
     invariant closed is not :open(_)
@@ -50,6 +47,34 @@ pub fn route_from(layout: Layout, terrain: Terrain, entrance: Segment) -> Route 
   }
 
   closed
+}
+
+// An open way may be just one of several that are equally easy. These are the points that some of
+// them pass, and others don't.
+pub fn optional_points(
+  layout: Layout,
+  terrain: Terrain,
+  entrance: Segment,
+  way: [Point],
+) -> Set<Point> {
+  proved require terrain.maps(layout)
+
+  least = cost_in(layout, terrain, entrance, way[1].minus(way[0]))
+  var starts = List<Point>()
+  for stride in inward(entrance) {
+    if not are_as_easy(cost_in(layout, terrain, entrance, stride), least) { continue }
+    if route_along(layout, terrain, entrance, stride, false) is not :open(_) { continue }
+    run = run_in(layout, entrance.middle(), stride)
+    starts.push(run[run.size - 1])
+  }
+
+  terrain.optional_from(starts)
+}
+
+fn inward(entrance: Segment) -> List<Point> {
+  directions
+    .map(((dx, dy)) => Point { x: dx * step, y: dy * step })
+    .filter(stride => entrance.left().dot(stride) > 0)
 }
 
 // The route that sets off by this stride.

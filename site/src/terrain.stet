@@ -27,6 +27,9 @@ pub const least_room = 18
 // A step that's too tight costs more than any way round. It's taken only to show where it pinches.
 const squeeze_cost = 1e9
 
+// Costs that are this close are the same sum, with its terms in another order.
+const rounding = 1e-6
+
 pub const directions = [(0, -1), (-1, 0), (1, 0), (0, 1), (-1, -1), (1, -1), (-1, 1), (1, 1)]
 
 // Each list has an item for each point of the lattice, row by row. Floats only choose among the
@@ -126,6 +129,31 @@ pub fn Terrain.cost_in(self, run: [Point]) -> F64 {
   extra = if run.size > 2 { squeeze_cost / 2.0 } else { 0.0 }
   @cost[node] + @step_cost(node, stride.x, stride.y) + extra
 }
+
+// The points that some of the easiest ways on from these open points pass, and others don't.
+pub fn Terrain.optional_from(self, starts: [Point]) -> Set<Point> {
+  var waiting = starts.filter_map(start => @node_at(start.x / step, start.y / step))
+  var optional = Set<Point>(), has_one_ended = false
+
+  // Costs fall along every way, so one that has left the dearest point behind can't pass it.
+  while waiting.max_by(node => @cost[node]) is some(node) {
+    waiting.retain(other => other != node)
+    if has_one_ended or not waiting.is_empty() { optional.add(@point_of(node)) }
+    if @next[node] is none { has_one_ended = true }
+    for (dx, dy) in directions {
+      next = @node_at(node % @columns + dx, node / @columns + dy) else continue
+      if @is_open[next]
+          and are_as_easy(@cost[next] + @step_cost(node, dx, dy), @cost[node])
+          and not waiting.has(next) {
+        waiting.push(next)
+      }
+    }
+  }
+
+  optional
+}
+
+pub fn are_as_easy(cost: F64, other_cost: F64) -> Bool { (cost - other_cost).abs() < rounding }
 
 // The easiest way that someone can ski to a gate past no entrance. It's from the edge of the site,
 // or else from just outside one of the `open` entrances, since the site may be fenced all round.

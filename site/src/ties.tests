@@ -3,8 +3,8 @@ import random
 import test_tabs { css }
 import ./flows { Share }
 import ./geometry { Point, Segment }
-import ./helpers { line, site, with_fences }
-import ./layout { Layout }
+import ./helpers { line, run_of, site, with_fences }
+import ./layout { Entrance, Layout }
 import ./maze { survey }
 import ./pages { expect_waits, open_layout }
 
@@ -53,6 +53,47 @@ test "a way that's only slightly easier still decides" {
   // A stub that's over 2 m from B's way takes a little of the room on one side.
   expect shares(with_fences(three_to_two(), [line(10, 9, 10.5, 9)])) == one_seat_in([2, 4, 4])
   expect shares(with_fences(three_to_two(), [line(16, 9, 15.5, 9)])) == one_seat_in([4, 4, 2])
+}
+
+test "in an area with a gap, the three share the turns of both gates" {
+  gapped = with_fences(three_to_two(), [line(20, 0, 20, 14), line(22, 0, 22, 14)])
+    .with_line(:fence(0), line(10, 0, 10, 12))
+    .with_line(:fence(1), line(16, 0, 16, 12))
+  layout = Layout {
+    ..gapped,
+    gates: gapped.gates + [line(20, 0, 22, 0)],
+    entrances: gapped.entrances + [Entrance { sign: :d, line: line(20, 14, 22, 14) }],
+  }
+
+  expect survey(layout).shortcut is not none
+  expect shares(layout) == List.filled(3, Share { seats: 2, out_of: 9 }) + one_seat_in([3])
+}
+
+test "the lane that could go either way doesn't take the snow of the one that it runs along" (
+  seed: u8,
+) {
+  set_time_limit(120s)
+  layout = redrawn(three_to_two(), seed)
+  lanes = survey(layout).lanes[1..].sorted_by(lane => lane.back().x)
+  expect lanes.map(lane => lane.spots.size) is [22..=25, 5..=7, 22..=25]
+}
+
+test "a choice of ways round an island leaves the merges as they are" {
+  // A and B have joined before they come to it, and C joins them from the side after it.
+  fences = [line(13, 0, 13, 18), line(11.5, 15, 11.5, 18), line(11.5, 8, 11.5, 10)]
+    + run_of([(10, 0), (10, 3), (5, 3)])
+    + run_of([(5, 4.5), (10, 4.5), (10, 18)])
+  entrances = [line(10, 18, 11.5, 18), line(11.5, 18, 13, 18), line(5, 3, 5, 4.5)]
+  expect shares(site(fences, entrances, gate: line(10, 0, 13, 0))) == one_seat_in([4, 4, 2])
+}
+
+test "a merge that the undecided lane may or may not go through becomes part of its one merge" {
+  var layout = three_to_two()
+  layout.fences =
+    layout.fences[2..] + [10.0, 16.0].flat_map(x => [line(x, 0, x, 2), line(x, 3.5, x, 14)])
+  layout.entrances.push(Entrance { sign: :d, line: line(10, 2, 10, 3.5) })
+  layout.entrances.push(Entrance { sign: :e, line: line(16, 3.5, 16, 2) })
+  expect shares(layout) == one_seat_in([5, 5, 5, 5, 5])
 }
 
 // These are in half meters, out from the middle of a pen and down from the station.
