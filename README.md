@@ -40,6 +40,22 @@ has only been tried in Chromium.
 - **A gate that a fence splits** between two areas takes one turn, which they share. If one of them
   has other gates and seats to spare, and there's a third area, the hourly flows can differ from
   those of the rush.
+- **A gate of 1 m is unused** if the fence at its post leans over it by more than about 30°.
+- **A pen can hold up to three tenths fewer** if its entrances are drawn in another order.
+- **A lane that only just fits its files loses one on a slant.** One of 1.5 m by 14 m holds 14, and 7
+  once its far end is 2 m across.
+- **Someone just outside an entrance can be counted** in a lane that slants.
+- **A lane along the wall fills past its gate** once it's over 3 m wide.
+- **Widening a lane can swap who waits,** since its way may then pass the side lanes without joining.
+- **A gap leaves an area only the gates that its ways end in.** The warning doesn't say so, and the
+  other gates stay green.
+- **An entrance that's fenced off from the slope is still open,** with no warning.
+- **A T on a slanting fence can take an extra post and net,** if it overshoots by a few centimeters.
+- **The sheet's fence numbers can run together,** or stand on the wrong fence at a crossing.
+- **An earlier plan can go by being looked at.** With five kept, bringing back the oldest over a new
+  plan pushes it off the list, and Undo doesn't put it back there.
+- **A crowd's slider can show a number that isn't saved,** if a touch on it is interrupted.
+- **Pinching to zoom can edit the plan,** since the first finger uses the tool. Undo takes that back.
 
 ## Using it
 
@@ -134,7 +150,7 @@ Each rule says which part of it is proved, and which is only tested. These gaps 
 - **Editing, and all that the page draws and prints, are only tested.**
 - No proof rules out a crash, or a calculation that never ends.
 
-REVIEWS.md has plans where the first two go wrong.
+Limits, above, has cases where the first two go wrong, and REVIEWS.md has their plans.
 
 **The flows from all lanes add up to no more than the lift carries.** That's proved of the hourly
 flows, and so are these:
@@ -230,7 +246,9 @@ it says of a plan that the browser can't keep, one that's kept already, and a ru
 Keeping skis out of the wall outranks keeping an old count. They've also accepted the few people in
 the wide mouth of a blind branch, since a real line bulges there too, and five more choices: which
 dead ends are blind, how far people may face from the line, one turn for a gate that a fence splits,
-starting from an entrance's middle, and how lanes divide a pen that they share.
+starting from an entrance's middle, and how lanes divide a pen that they share. They've accepted three
+choices on anchor posts: a shared post is an anchor if any fence ends there, it's listed with its
+first fence, and a bend or a joint in a straight line gets one.
 
 - A person on skis takes 1.8 m by 75 cm, and a lane has to be 1 m wide. On a slant it may need about
   25 cm more, since ways are searched on a lattice. A straight lane that runs across or down is as
@@ -273,7 +291,7 @@ It's all in site/src, with each file's tests beside it, and the longer lemmas in
 |-|-|
 | The plan | geometry, vector, layout, plan, examples, kept |
 | Posts and nets | materials |
-| Lanes and capacity | ways, terrain, frontier, routes, merges, center_line, sides, spots, maze |
+| Lanes and capacity | ways, terrain, frontier, routes, ties, merges, center_line, sides, spots, maze |
 | Filling an area | snow, areas, current, dead_ends, rows, pens, stands, branches |
 | Flows and waits | turns, flows, queues, rush, forecast, crowd, report, wording |
 | Editing | targets, tools, frame, limits |

@@ -1,5 +1,7 @@
 # Reviews
 
+Bugs 1, 2, 3, 5 and 6 have since been fixed. README.md's limits have what still happens.
+
 ## 2027-01-09, at 313af6f
 
 I ran about 15,000 generated plans through the rules (pens, funnels, mazes, mirror images and
