@@ -24,19 +24,19 @@ has only been tried in Chromium.
 - **A blind branch that's 4 m wide or more may have a few people past its first meter.** A way swings
   into so wide a mouth, and its rows were always counted. They stay if the plan would otherwise hold
   fewer than it did. For example, two stand in a branch of 5 m off a lane of 2 m.
-- **In a pen or a lane that slants,** the straight rows that it's held to face the station or the entrance.
-  Files along its slant may fit one more person each, if they only just fit.
+- **In a pen or a lane that slants,** the straight rows that it's held to face the station or the
+  entrance. Files along its slant may fit one more person each, if they only just fit.
 - **A narrow wing of a pen can count as blind,** and a wide, shallow dead end as a corner. Areas has
   the rule.
 - **A loop round a free-standing fence is judged by the bay that it's in,** as if that fence weren't
   there. So a detour that's meant to fill stays empty if its bay is blind, as one 6 m wide and 10 m
-  deep is. A divider that skiers can't get right round, such as one that comes up to an entrance, can
-  still turn a dead end into one long lane, which fills.
-- **Only an exact tie gives equal turns.** A stub that's 2 m from a lane's way can tip it, and change a
-  wait by minutes. In a pen over 6 m wide, ties are common even if it's lopsided. Any merge that the
-  undecided lane may or may not go through becomes part of its one merge, so more than three lanes
-  can end up with equal turns. That lane is drawn along just one of its ways, so lanes that mirror
-  each other get the same share, but may not hold the same number.
+  deep is. A divider that skiers can't get right round, such as one that comes up to an entrance,
+  can still turn a dead end into one long lane, which fills.
+- **Only an exact tie gives equal turns.** A stub that's 2 m from a lane's way can tip it, and
+  change a wait by minutes. In a pen over 6 m wide, ties are common even if it's lopsided. Any merge
+  that the undecided lane may or may not go through becomes part of its one merge, so more than
+  three lanes can end up with equal turns. That lane is drawn along just one of its ways, so lanes
+  that mirror each other get the same share, but may not hold the same number.
 - **A gate that a fence splits** between two areas takes one turn, which they share. If one of them
   has other gates and seats to spare, and there's a third area, the hourly flows can differ from
   those of the rush.
@@ -110,11 +110,11 @@ fence and the station's front, at a gate just as at the wall, so a narrower slot
 leads to no gate. In an area that's fenced in:
 
 - **Every branch fills** that's wide enough for skis and leads on to a gate, and so do pens, funnels
-  and steps of any width, and plain lanes that slant. Those hold at least nine tenths of what straight
-  rows would, or one person fewer, and no area holds more than one person to 1.35 m². A *plain lane*
-  is two parallel fences up to 6 m apart, with gates all across its front. One that doesn't slant
-  keeps the rows along its way. So do other lanes that are nowhere over 3 m wide, if they add up to
-  18 m or would gain very little.
+  and steps of any width, and plain lanes that slant. Those hold at least nine tenths of what
+  straight rows would, or one person fewer, and no area holds more than one person to 1.35 m². A
+  *plain lane* is two parallel fences up to 6 m apart, with gates all across its front. One that
+  doesn't slant keeps the rows along its way. So do other lanes that are nowhere over 3 m wide, if
+  they add up to 18 m or would gain very little.
 - **People face the way that the line moves,** to within 60°, and it moves forward round even a long
   branch. Where turning toward a narrow gate would cost over a tenth, they may be up to 90° off.
 - **A blind or pinched branch stays empty** beyond its first meter. *A dead end is blind if it's
@@ -136,7 +136,8 @@ leads to no gate. In an area that's fenced in:
 
 In an area with a gap, people stand only along each entrance's easiest way, and only the gate at the
 end of that way takes a turn. Lanes whose easiest ways could end in the same gate share their turns,
-at the gates that one of them is sure to use, or at just one if there are none. If any entrance is open, a gate that's in no area is marked as unused.
+at the gates that one of them is sure to use, or at just one if there are none. If any entrance is
+open, a gate that's in no area is marked as unused.
 
 ## The rules that it keeps
 
@@ -169,8 +170,8 @@ turns are only ever worked out for gates that don't overlap. It's also proved th
 opens just the same stretches, and keeps the post between two that only touch. That the plan and the
 sheet show those same gates is only tested.
 
-**In a plan that's its own mirror image, entrances that mirror each other get the same share.** That's
-only tested, on pens with dividers, loose fences and gaps, drawn in any order.
+**In a plan that's its own mirror image, entrances that mirror each other get the same share.**
+That's only tested, on pens with dividers, loose fences and gaps, drawn in any order.
 
 **A lane that's too narrow for skis, or never reaches a gate, adds no capacity.** It's proved that
 every lane that's counted lies along a *way*, and that an entrance is open whenever it has one. A way
@@ -246,9 +247,9 @@ it says of a plan that the browser can't keep, one that's kept already, and a ru
 Keeping skis out of the wall outranks keeping an old count. They've also accepted the few people in
 the wide mouth of a blind branch, since a real line bulges there too, and five more choices: which
 dead ends are blind, how far people may face from the line, one turn for a gate that a fence splits,
-starting from an entrance's middle, and how lanes divide a pen that they share. They've accepted three
-choices on anchor posts: a shared post is an anchor if any fence ends there, it's listed with its
-first fence, and a bend or a joint in a straight line gets one.
+starting from an entrance's middle, and how lanes divide a pen that they share. They've accepted
+three choices on anchor posts: a shared post is an anchor if any fence ends there, it's listed with
+its first fence, and a bend or a joint in a straight line gets one.
 
 - A person on skis takes 1.8 m by 75 cm, and a lane has to be 1 m wide. On a slant it may need about
   25 cm more, since ways are searched on a lattice. A straight lane that runs across or down is as

@@ -134,12 +134,7 @@ pub fn Layout.with_gates_joined(self) -> Layout {
   claim every x: Int { is_inside_one(result.gates, x) == is_inside_one(@gates, x) }
 
   var gates = List<Segment>()
-  for done, gate in @gates {
-    invariant are_apart(gates)
-    invariant every x: Int { is_inside_one(gates, x) == is_inside_one(@gates[..done], x) }
-
-    gates = with_gate(gates, gate)
-  }
+  for gate in @gates { gates = with_gate(gates, gate) }
 
   Layout { ..self, gates }
 }

@@ -104,9 +104,8 @@ fn add_branches(
       }
     }
 
-    // A join that only some of the easiest ways would make is no merge of its own. The lanes that
-    // could go elsewhere come last, so that the snow which they run along together isn't theirs.
-    // Only the part that these ways are sure to have to themselves can keep two joins apart.
+    // A join that only some of the easiest ways would make is no merge of its own. So only the part
+    // that these ways are sure to have to themselves can keep two joins apart.
     (points, to) = (ways[branch[0]].points, last_shared(ways, branch, fork))
     sure = sure_points(ways, points, fork, to)
     start = if first_join is none { sure.first().map(index => index - 1) } else { first_join }

@@ -275,11 +275,11 @@ fn Terrain.close_line(edit self, line: Segment) {
 
 fn Terrain.close_slots(edit self, fences: [Segment]) {
   proved require @is_sized()
-  claim keeps_out_of_slots_up_to(old self, self, fences, @is_wide.size)
+  claim only_narrowed(old self, self) and every node, is_wide in @is_wide {
+    is_wide == ((old @is_wide)[node] and is_headed_in(fences, (old self).place_of(node)))
+  }
 
   for node in 0..min(elbow_room / step, @rows) * @columns {
-    invariant keeps_out_of_slots_up_to(old self, self, fences, node)
-
     if @is_wide[node] and is_in_slot(fences, @point_of(node)) { @is_wide[node] = false }
   }
 }

@@ -52,18 +52,6 @@ spec fn keeps_off_at(
   }
 }
 
-spec fn keeps_out_of_slots_up_to(
-  before: Terrain,
-  after: Terrain,
-  fences: [Segment],
-  count: Int,
-) -> Bool {
-  only_narrowed(before, after) and every node, is_wide in after.is_wide {
-    is_wide
-      == (before.is_wide[node] and (node >= count or is_headed_in(fences, before.place_of(node))))
-  }
-}
-
 proof fn others_are_away(terrain: Terrain, near: [Int], line: Segment, margin: Int, room: Int) {
   require 0 <= room <= margin
   require every node in 0..terrain.is_wide.size {
