@@ -5,7 +5,7 @@ import ./forecast { Forecast }
 import ./helpers { at, line, shared_pen, side_lane, site, turnstiles, two_pens, with_fences }
 import ./layout { Arrivals, Entrance, Layout, Sign }
 import ./maze { survey }
-import ./pages { open_layout }
+import ./pages { open_layout, totals }
 import ./plan { Plan }
 import ./rush { Rush, minute }
 
@@ -84,6 +84,26 @@ test "a side lane with one gate in five gets one seat in five" with test_tabs {
     "0 merges · 4 seats in 5 · 1,920 an hour get on",
     "0 merges · 1 seat in 5 · 480 an hour get on",
   ]
+}
+
+test "areas with three, two and one gates get that many seats in six" with test_tabs {
+  tab = open_layout(Layout {
+    fences: [4.0, 7.0, 9.0, 11.0].map(x => line(x, 0, x, 9)),
+    gates: [4.0, 5.0, 6.0, 7.0, 8.0].map(x => line(x, 0, x + 1.0, 0)) + [line(9, 0, 11, 0)],
+    entrances: [
+      Entrance { sign: :a, line: line(4, 9, 7, 9), arrivals: 3000 },
+      Entrance { sign: :b, line: line(7, 9, 9, 9), arrivals: 300 },
+      Entrance { sign: :c, line: line(9, 9, 11, 9), arrivals: 3000 },
+    ],
+  })
+
+  expect totals(tab) == ["40", "2,400", "20", "16"]
+  expect tab.texts(css(".turns")) == [
+    "0 merges · 1 seat in 2 · 1,575 an hour get on",
+    "0 merges · 1 seat in 3 · 300 an hour get on",
+    "0 merges · 1 seat in 6 · 525 an hour get on",
+  ]
+  expect tab.texts(css(".wait")) == ["23 min 44 s", "5 s", "48 min 45 s"]
 }
 
 test "the verdict gives both shares" with test_tabs {

@@ -37,6 +37,15 @@ pub fn straight_lane(width: F64, length: F64, x: F64 = 4.0) -> Layout {
   }
 }
 
+// A lane of 2 m by 9 m, whose fences were drawn up the slope, and whose gate from right to left.
+pub fn backward_lane(arrivals: Arrivals) -> Layout {
+  Layout {
+    fences: [line(10, 9, 10, 0), line(12, 9, 12, 0)],
+    gates: [line(12, 0, 10, 0)],
+    entrances: [Entrance { sign: :a, line: line(10, 9, 12, 9), arrivals }],
+  }
+}
+
 pub fn with_fences(layout: Layout, fences: List<Segment>) -> Layout {
   Layout { ..layout, fences: layout.fences + fences }
 }

@@ -1,12 +1,13 @@
 // Gates that overlap are one gate between their outer ends.
 import json
 import test_tabs { BrowserTab, css, open_tab }
+import ./geometry { Segment }
 import ./helpers { line, site, with_divider }
 import ./kept { Kept }
-import ./layout { Layout }
+import ./layout { Entrance, Layout }
 import ./pages {
-  begin_drag, choose_example, click_at, drag, expect_waits, open_file, open_layout, point_at,
-  saved_plan,
+  begin_drag, choose_example, click_at, drag, enter, expect_waits, open_file, open_layout, point_at,
+  saved_plan, totals,
 }
 import ./plan { Plan }
 
@@ -83,8 +84,77 @@ test "one gate that's drawn over four takes one turn, and the gate that it touch
   ]
 }
 
+// A has a pen with three gates, and B a lane with one.
+fn three_and_one() -> Layout {
+  Layout {
+    fences: [10.0, 18.0, 20.0].map(x => line(x, 0, x, 9)),
+    gates: [10.0, 13.0, 16.0, 18.0].map(x => line(x, 0, x + 2.0, 0)),
+    entrances: [
+      Entrance { sign: :a, line: line(10, 9, 18, 9), arrivals: 3000 },
+      Entrance { sign: :b, line: line(18, 9, 20, 9), arrivals: 3000 },
+    ],
+  }
+}
+
+fn open_and_bridge_three() -> BrowserTab {
+  tab = open_layout(three_and_one())
+  expect tab.texts(css(".turns")) == [
+    "0 merges · 3 seats in 4 · 1,800 an hour get on",
+    "0 merges · 1 seat in 4 · 600 an hour get on",
+  ]
+  tab.click("Gate")
+  drag(tab, 17, 0, 11, 0)
+  tab
+}
+
+test "a gate that bridges three makes one of them" {
+  tab = open_and_bridge_three()
+  expect gates_on_sheet(tab) == ["10 / 0 to 18 / 0", "18 / 0 to 20 / 0"]
+  expect tab.texts(css(".turns")) == List.filled(2, "0 merges · 1 seat in 2 · 1,200 an hour get on")
+}
+
+test "Delete then removes the whole of it, and Undo brings the three back" {
+  tab = open_and_bridge_three()
+  tab.press("delete")
+  expect saved_plan(tab).layout.gates == [line(18, 0, 20, 0)]
+  expect tab.texts(css(".wait"))[0] == "No way to a gate" and totals(tab)[0] == "10"
+  expect tab.texts(css(".turns")) == ["0 merges · every seat · 2,400 an hour get on"]
+  for _ in 0..2 { tab.click("Undo") }
+  expect saved_plan(tab).layout == three_and_one()
+}
+
+test "an old plan is saved with its gates joined, and Undo doesn't part them" {
+  tab = open_layout(Layout {
+    ..three_and_one(),
+    gates: three_and_one().gates + [line(11, 0, 17, 0)],
+  })
+
+  enter(tab, "Name of the plan", "Monday")
+  joined = Layout { ..three_and_one(), gates: [line(10, 0, 18, 0), line(18, 0, 20, 0)] }
+  expect tab.stored(:local, "plan") == json.encode(Plan { title: "Monday", layout: joined })
+  tab.click("Undo")
+  expect gates_on_sheet(tab) == ["10 / 0 to 18 / 0", "18 / 0 to 20 / 0"]
+}
+
+fn twelve_gates() -> List<Segment> {
+  List.filled_by(12, index => line(F64(index) * 2.0, 0, F64(index) * 2.0 + 1.0, 0))
+}
+
+test "a thirteenth gate is refused until two have been joined" {
+  gates = twelve_gates()
+  tab = open_layout(Layout { gates })
+  tab.click("Gate")
+  drag(tab, 26, 0, 28, 0)
+  expect tab.is_visible("A plan can have 300 fences and 12 gates.")
+  expect saved_plan(tab).layout.gates == gates and tab.is_disabled("Undo")
+
+  drag(tab, 0.5, 0, 2.5, 0)
+  drag(tab, 26, 0, 28, 0)
+  expect saved_plan(tab).layout.gates == [line(0, 0, 3, 0)] + gates[2..] + [line(26, 0, 28, 0)]
+}
+
 test "a gate can be widened when there are twelve already" {
-  gates = List.filled_by(12, index => line(F64(index) * 2.0, 0, F64(index) * 2.0 + 1.0, 0))
+  gates = twelve_gates()
   tab = open_layout(Layout { gates })
   tab.click("Gate")
   drag(tab, 0.5, 0, 1.5, 0)

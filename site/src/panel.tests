@@ -1,5 +1,5 @@
 import test_tabs { BrowserTab, css, open_tab, role }
-import ./helpers { comb, line, straight_lane, with_fences }
+import ./helpers { backward_lane, comb, line, straight_lane, with_fences }
 import ./pages { enter, open_layout, open_plan, saved_plan, totals }
 
 with test_tabs
@@ -19,6 +19,14 @@ test "one lane's figures are those worked out by hand" {
     "0 merges · every seat · 1,200 an hour get on",
     "Up to 90 on the slope, starting after 1 min 06 s",
   ]
+}
+
+test "a lane that was saved with its pieces backward works, and they stay that way" {
+  tab = open_layout(backward_lane(3000))
+  expect totals(tab) == ["10", "2,400", "10", "8"] and tab.texts(css(".wait")) == ["7 min 30 s"]
+  expect tab.texts(css(".spill")) == ["Up to 290 on the slope, starting after 1 min 06 s"]
+  tab.click("Setup plan")
+  expect tab.texts(css(".openings tbody td"))[..3] == ["Gate 1", "12 / 0", "10 / 0"]
 }
 
 test "each entrance shows its merges, its turns and its flow" {

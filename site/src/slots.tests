@@ -2,10 +2,10 @@
 import test_tabs { css }
 import ./examples { Example }
 import ./geometry { Point, Segment }
-import ./helpers { line, site, with_divider, with_fences }
+import ./helpers { line, pen, site, with_divider, with_fences }
 import ./layout { Layout }
 import ./maze { survey }
-import ./pages { expect_waits, open_layout }
+import ./pages { expect_waits, open_layout, totals }
 import ./tools { Stroke }
 
 test "a divider that stops 50 cm short of the gates still parts its lanes" with test_tabs {
@@ -46,6 +46,13 @@ test "gates with a net 50 cm in front of them are unused" with test_tabs {
     "0 merges · 1 seat in 2 · 900 an hour get on",
   ]
   expect_waits(tab, [18 * 60 + 45, 1])
+}
+
+test "a net 50 cm in front of the only gate shuts its lane" with test_tabs {
+  tab = open_layout(with_fences(pen(2, 9, line(10, 0, 12, 0)), [line(10, 0.5, 12, 0.5)]))
+  expect totals(tab) == ["0", "0", "12", "11"]
+  expect tab.texts(css(".problem"))
+    == ["Lane A never reaches a gate. Clear its way, or turn its entrance round."]
 }
 
 test "gates with a net 1 m in front of them keep their turns" with test_tabs {

@@ -1,5 +1,5 @@
 import test_tabs { BrowserTab, css, wait }
-import ./helpers { comb, straight_lane }
+import ./helpers { backward_lane, comb, straight_lane }
 import ./pages { enter, open_layout, open_plan }
 import ./plan { Plan }
 
@@ -70,4 +70,11 @@ test "the rush can be played more slowly" {
   tab.click("Play the rush")
   wait(3s)
   expect moment(tab)[0] == "0:30 in"
+}
+
+test "a line that takes hours to clear is followed for as long again as the rush" {
+  tab = open_plan(Plan { layout: backward_lane(4000), lift_rate: 300, rush_minutes: 90 })
+  expect tab.texts(css(".wait")) == ["18 h 30 min"]
+  expect tab.texts(css(".spill")) == ["Up to 5,540 on the slope, starting after 12 s"]
+  expect tab.attribute("Time into the rush", "max") == "{180 * 60}"
 }
