@@ -1,5 +1,5 @@
 import test_tabs { css }
-import ./helpers { line, run_of, side_lane, site, straight_lane, two_pens, with_fences }
+import ./helpers { line, run_of, side_lane, site, small_lane, two_pens, with_fences }
 import ./maze { survey }
 import ./pages { open_layout }
 
@@ -24,7 +24,7 @@ test "a hole in one area leaves another fenced in" {
 test "the station's wall closes an area, and the site's edge doesn't" {
   along_wall = site(run_of([(4, 0), (4, 2), (24, 2)]), [line(24, 2, 24, 0)])
   expect areas_of(along_wall) == [([0], [0], true)]
-  expect areas_of(straight_lane(2, 9, x: 0).without(:fence(0))) == [([0], [0], false)]
+  expect areas_of(small_lane(2, 9, x: 0).without(:fence(0))) == [([0], [0], false)]
 }
 
 test "a fenced forecourt isn't a pen" {
@@ -52,13 +52,13 @@ test "a gate behind a blind or pinched branch is marked as unused" with test_tab
 }
 
 test "no gate is unused until an entrance is open" {
-  expect survey(with_fences(straight_lane(2, 9), [line(4, 3, 6, 3)])).unused_gates == []
+  expect survey(with_fences(small_lane(2, 9), [line(4, 3, 6, 3)])).unused_gates == []
 }
 
 test "a gate that's only touched at its post is unused, unless skiers have to go through there" {
   gates = [line(3, 0, 4.5, 0), line(4.5, 0, 6, 0)]
-  expect survey(Layout { ..straight_lane(2, 9), gates }).unused_gates == [0]
-  expect survey(Layout { ..straight_lane(1, 9), gates }).unused_gates == []
+  expect survey(Layout { ..small_lane(2, 9), gates }).unused_gates == [0]
+  expect survey(Layout { ..small_lane(1, 9), gates }).unused_gates == []
 }
 
 test "a gate that's reached through a gap isn't unused" {

@@ -1,6 +1,6 @@
 import json
 import test_tabs { css, open_tab, wait }
-import ./helpers { line, straight_lane }
+import ./helpers { line, small_lane }
 import ./layout { Layout }
 import ./pages {
   begin_drag, click_at, drag, drawn_posts, open_layout, point_at, saved_plan, totals,
@@ -20,31 +20,31 @@ test "a lane is built from nothing" {
   tab.click("Gate")
   click_at(tab, 4.75, 0.2)
   expect totals(tab) == ["10", "600", "10", "8"] and tab.count(css(".problem")) == 0
-  expect saved_plan(tab).layout == straight_lane(1.5, 9)
+  expect saved_plan(tab).layout == small_lane(1.5, 9)
   expect tab.count(css(".spot")) == 10 and tab.texts(css(".lane-tag")) == ["10"]
   expect drawn_posts(tab, "#plan") == (4, 6)
   expect tab.count(css(`.fences line[x1="550"][y1="0"][x2="550"][y2="900"]`)) == 1
 }
 
 test "the figures follow a fence while it's dragged, and the drag is one step" {
-  tab = open_layout(straight_lane(1.5, 9))
+  tab = open_layout(small_lane(1.5, 9))
   begin_drag(tab, 5.5, 5, 4.5, 5)
   expect tab.texts(css(".wait")) == ["Too narrow"] and tab.count(css(".pinch")) == 1
   point_at(tab, 7, 5)
-  expect totals(tab)[0] == "20" and saved_plan(tab).layout == straight_lane(1.5, 9)
+  expect totals(tab)[0] == "20" and saved_plan(tab).layout == small_lane(1.5, 9)
   tab.pointer_up()
-  expect saved_plan(tab).layout == straight_lane(3, 9)
+  expect saved_plan(tab).layout == small_lane(3, 9)
   expect tab.texts(css(".inspector p")) == ["Fence 2, 9.0 m, from 7 / 0 to 7 / 9"]
   tab.click("Undo")
   expect totals(tab)[0] == "10" and tab.is_disabled("Undo") and not tab.is_visible("Remove")
 }
 
 test "a fence that's dragged onto the other stays where it last fitted" {
-  tab = open_layout(straight_lane(1.5, 9))
+  tab = open_layout(small_lane(1.5, 9))
   begin_drag(tab, 5.5, 5, 5, 5)
   point_at(tab, 4, 5)
   tab.pointer_up()
-  expect saved_plan(tab).layout == straight_lane(1, 9)
+  expect saved_plan(tab).layout == small_lane(1, 9)
 }
 
 test "dragging a merge moves its funnel, and trades room between its lanes" {
@@ -56,7 +56,7 @@ test "dragging a merge moves its funnel, and trades room between its lanes" {
 }
 
 test "a click, or a drag that comes back, changes nothing" {
-  tab = open_layout(straight_lane(1.5, 9))
+  tab = open_layout(small_lane(1.5, 9))
   for tool in ["Move", "Fence", "Erase"] {
     tab.click(tool)
     begin_drag(tab, 5.5, 5, 5.5, 7)
@@ -70,7 +70,7 @@ test "a click, or a drag that comes back, changes nothing" {
 }
 
 test "a gap that's cut in a fence shows as a shortcut" {
-  tab = open_layout(straight_lane(1.5, 9))
+  tab = open_layout(small_lane(1.5, 9))
   tab.click("Erase")
   drag(tab, 5.5, 3, 5.5, 5)
   expect tab.texts(css(".alarm")) == ["Shortcut"] and tab.count(css(".fences line")) == 3
@@ -79,7 +79,7 @@ test "a gap that's cut in a fence shows as a shortcut" {
 }
 
 test "a selected entrance can be turned round and removed" {
-  tab = open_layout(straight_lane(1.5, 9))
+  tab = open_layout(small_lane(1.5, 9))
   click_at(tab, 4.75, 9)
   tab.click("Turn round")
   expect tab.texts(css(".alarm")) == ["No way to a gate"] and totals(tab)[0] == "0"
@@ -99,7 +99,7 @@ test "what can't be added says why" {
 }
 
 test "a finger drags too, a second one doesn't interfere, and an interrupted drag is dropped" {
-  tab = open_layout(straight_lane(1.5, 9))
+  tab = open_layout(small_lane(1.5, 9))
   tab.finger_down(css("#plan"), 550, 500)
   tab.finger_move(css("#plan"), 700, 500)
   tab.finger_down(css("#plan"), 400, 300, finger: 2)
@@ -111,17 +111,17 @@ test "a finger drags too, a second one doesn't interfere, and an interrupted dra
 }
 
 test "a drag doesn't overwrite what another tab saved meanwhile" {
-  tab = open_layout(straight_lane(1.5, 9))
+  tab = open_layout(small_lane(1.5, 9))
   begin_drag(tab, 5.5, 5, 7, 5)
-  tab.store(:local, "plan", json.encode(Plan { layout: straight_lane(1, 9) }))
+  tab.store(:local, "plan", json.encode(Plan { layout: small_lane(1, 9) }))
   tab.pointer_up()
-  expect saved_plan(tab).layout == straight_lane(1, 9) and totals(tab)[0] == "5"
+  expect saved_plan(tab).layout == small_lane(1, 9) and totals(tab)[0] == "5"
 }
 
 test "the pointer still finds a fence when the plan is zoomed in" {
-  tab = open_layout(straight_lane(1.5, 9))
+  tab = open_layout(small_lane(1.5, 9))
   tab.click("Zoom in")
   wait(1s)
   drag(tab, 5.5, 5, 7, 5)
-  expect saved_plan(tab).layout == straight_lane(3, 9)
+  expect saved_plan(tab).layout == small_lane(3, 9)
 }

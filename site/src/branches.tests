@@ -1,5 +1,7 @@
 import test_tabs { css }
-import ./helpers { at, comb, detour, line, pen, run_of, side_lane, site, turnstiles, with_fences }
+import ./helpers {
+  at, comb, detour, line, pen, plain_lane, run_of, side_lane, site, turnstiles, with_fences,
+}
 import ./layout { Layout }
 import ./maze { survey }
 import ./pages { open_layout }
@@ -21,7 +23,7 @@ test "the plan shows what each branch holds, and its lane's total away from them
 }
 
 test "a fork that rejoins has two branches, and no merge" {
-  layout = with_fences(pen(3, 9, line(10, 0, 13, 0)), [line(11.5, 2, 11.5, 7)])
+  layout = with_fences(plain_lane(3, 9), [line(11.5, 2, 11.5, 7)])
   expect in_branches(layout) == [6, 6] and survey(layout).lanes.size == 1
 }
 
@@ -58,7 +60,7 @@ test "each of a row of branches holds what a lane of its size does" (widths: [Wi
   set_time_limit(120s)
   if widths.count(width => width > 1) < 2 { return }
   whole = F64(widths.sum()) / 2.0
-  var layout = Layout { ..pen(whole, 13, line(10, 0, 10.0 + whole, 0)), width: 27, depth: 14 }
+  var layout = Layout { ..plain_lane(whole, 13), width: 27, depth: 14 }
   var x = 10.0
   for width in widths[..3] {
     x += F64(width) / 2.0

@@ -1,5 +1,5 @@
 import ./geometry { Point }
-import ./helpers { at, detour, line, pen, snow_of }
+import ./helpers { at, detour, line, pen, plain_lane, snow_of }
 import ./layout { Layout }
 
 // How far the line turns to the right of straight up, in degrees.
@@ -24,7 +24,7 @@ test "the line moves forward all along a branch, even where it's shorter to turn
 }
 
 test "the level falls evenly along a straight lane" {
-  layout = pen(2, 9, line(10, 0, 12, 0))
+  layout = plain_lane(2, 9)
   snow = snow_of(layout)
   for node, level in Current(snow, [layout.entrances[0].line]).levels {
     expect level.is_near(F64(snow.points[node].y + 60) / 950.0, 0.03)

@@ -1,6 +1,6 @@
 import test_tabs { BrowserTab, css }
 import ./geometry { Point }
-import ./helpers { comb, straight_lane }
+import ./helpers { comb, small_lane }
 import ./pages { has_square, open_layout }
 
 with test_tabs
@@ -8,7 +8,7 @@ with test_tabs
 fn has_one(tab: BrowserTab, selector: Str) -> Bool { tab.count(css(selector)) == 1 }
 
 test "posts, spots, the gate and the entrance are drawn where they stand" {
-  tab = open_layout(straight_lane(1.5, 9))
+  tab = open_layout(small_lane(1.5, 9))
   for x in [400, 550] {
     for y in [0, 900] { expect has_square(tab, "#plan", Point { x, y }) }
     for y in [225, 450, 675] { expect has_one(tab, ".posts circle[cx='{x}'][cy='{y}']") }

@@ -3,15 +3,13 @@ import json
 import random
 import test_tabs { BrowserTab, css, open_tab }
 import ./examples { Example }
-import ./helpers { straight_lane }
+import ./helpers { small_lane }
 import ./pages { choose_example, drag, enter, open_file, open_plan, saved_plan }
 import ./plan { Plan }
 
 with test_tabs
 
-fn named(title: Str) -> Plan {
-  Plan { title, layout: straight_lane(1.5, 4), rush_minutes: 5 }
-}
+fn named(title: Str) -> Plan { Plan { title, layout: small_lane(1.5, 4), rush_minutes: 5 } }
 
 fn offered(tab: BrowserTab) -> List<Text> {
   if not tab.is_visible("Earlier plans") { return [] }

@@ -1,12 +1,11 @@
 import ./flows { Share }
+import ./helpers { one_seat_in }
 import ./maze { survey }
 
 fn turns_in(example: Example) -> List<Share> {
   maze = survey(example.plan().layout)
   List.filled_by(maze.routes.size, entrance => flows.share_of(maze, entrance))
 }
-
-fn one_seat_in(rounds: [Int]) -> List<Share> { rounds.map(out_of => Share { seats: 1, out_of }) }
 
 expect turns_in(:side_entry) == one_seat_in([2, 4, 4])
 expect turns_in(:three_abreast) == one_seat_in([3, 3, 3])

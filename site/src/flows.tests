@@ -1,16 +1,12 @@
-import ./helpers { Sketch, comb, line, scattered, with_fences }
-import ./layout { Entrance, Layout }
+import ./helpers { Sketch, comb, flows_of, line, one_seat_in, scattered, with_fences }
+import ./layout { Entrance }
 import ./plan { LiftRate }
 import ./maze { survey }
-
-fn flows_of(layout: Layout) -> List<Size> {
-  hourly(Plan { layout, lift_rate: 2400 }, survey(layout))
-}
 
 test "each merge on the way halves a busy lane's share" {
   expect flows_of(comb(4000, 4000, 4000)) == [1200, 600, 600]
   expect [0, 1, 2].map(entrance => share_of(survey(comb(0, 0, 0)), entrance))
-    == [2, 4, 4].map(out_of => Share { seats: 1, out_of })
+    == one_seat_in([2, 4, 4])
 }
 
 test "turns that one lane can't use go to the others" {

@@ -1,4 +1,4 @@
-import ./helpers { comb, straight_lane }
+import ./helpers { comb, small_lane }
 import ./layout { Arrivals, Layout }
 import ./maze { survey }
 import ./plan { LiftRate, RushMinutes }
@@ -9,7 +9,7 @@ fn forecast_for(layout: Layout) -> Forecast {
 
 // This lane holds ten, and the lift takes one person every three seconds.
 fn one_lane(arrivals: Arrivals) -> Forecast {
-  var layout = straight_lane(1.5, 9)
+  var layout = small_lane(1.5, 9)
   layout.entrances[0].arrivals = arrivals
   forecast_for(layout)
 }
@@ -74,7 +74,7 @@ test "one lane's waits and spill are those of a plain line" (
   rush_minutes: RushMinutes,
 ) {
   set_time_limit(120s)
-  var layout = straight_lane(1.5, 9)
+  var layout = small_lane(1.5, 9)
   layout.entrances[0].arrivals = arrivals
   expect Forecast(Plan { layout, lift_rate, rush_minutes }, survey(layout))
     == one_line(arrivals, lift_rate, rush_minutes, 10)

@@ -2,7 +2,9 @@
 import test_tabs { css }
 import ./flows
 import ./forecast { Forecast }
-import ./helpers { at, line, shared_pen, side_lane, site, turnstiles, two_pens, with_fences }
+import ./helpers {
+  at, flows_of, line, shared_pen, side_lane, site, turnstiles, two_pens, with_fences,
+}
 import ./layout { Arrivals, Entrance, Layout, Sign }
 import ./maze { survey }
 import ./pages { open_layout, totals }
@@ -69,8 +71,6 @@ test "every gate gets the same share of a full lift" (lanes: [Abreast; 5]) {
 
   expect through == List.filled(layout.gates.size, 2400 / layout.gates.size)
 }
-
-fn flows_of(layout: Layout) -> List<Size> { flows.hourly(Plan { layout }, survey(layout)) }
 
 test "a row of turnstiles isn't a merge" with test_tabs {
   tab = open_layout(turnstiles())

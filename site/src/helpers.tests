@@ -1,6 +1,9 @@
 // Tests give positions in meters, as the page shows them.
+import ./flows { Share }
 import ./geometry { Point, Segment }
 import ./layout { Arrivals, Entrance, Layout, Sign }
+import ./maze { survey }
+import ./plan { Plan }
 import ./snow { Snow }
 import ./spots { Spot }
 import ./terrain { Terrain }
@@ -26,15 +29,24 @@ pub fn Sketch.segment(self, scale: Int = 100) -> Segment {
   }
 }
 
-// A lane that runs straight up to its own gate, with its left fence at `x`.
-pub fn straight_lane(width: F64, length: F64, x: F64 = 4.0) -> Layout {
-  Layout {
-    width: 12,
-    depth: 12,
-    fences: [line(x, 0, x, length), line(x + width, 0, x + width, length)],
-    gates: [line(x, 0, x + width, 0)],
-    entrances: [Entrance { sign: :a, line: line(x, length, x + width, length) }],
-  }
+// Two parallel fences, with a gate all across their front and an entrance across their back. The
+// left one starts at `x`, and ends `aside` to the right of that.
+pub fn plain_lane(width: F64, length: F64, x: F64 = 10.0, aside: F64 = 0.0) -> Layout {
+  (left, right) = (x + aside, x + aside + width)
+  fences = [line(x, 0, left, length), line(x + width, 0, right, length)]
+  site(fences, [line(left, length, right, length)], gate: line(x, 0, x + width, 0))
+}
+
+// A plain lane on a site of 12 m each way, which is quick to search, with 600 arrivals an hour.
+pub fn small_lane(width: F64, length: F64, x: F64 = 4.0) -> Layout {
+  var layout = Layout { ..plain_lane(width, length, x: x), width: 12, depth: 12 }
+  layout.entrances[0].arrivals = 600
+  layout
+}
+
+// A plain lane with some other gate.
+pub fn pen(width: F64, length: F64, gate: Segment) -> Layout {
+  Layout { ..plain_lane(width, length), gates: [gate] }
 }
 
 // A lane of 2 m by 9 m, whose fences were drawn up the slope, and whose gate from right to left.
@@ -67,6 +79,18 @@ pub fn site(fences: [Segment], entrances: [Segment], gate: Segment = line(4, 0, 
       arrivals: 3000 / entrances.size,
     }),
   }
+}
+
+// How many people each lane holds.
+pub fn holds(layout: Layout) -> List<Int> { survey(layout).lanes.map(lane => lane.spots.size) }
+
+// How many get on in an hour from each entrance, on a lift that carries 2,400.
+pub fn flows_of(layout: Layout) -> List<Size> {
+  flows.hourly(Plan { layout, lift_rate: 2400 }, survey(layout))
+}
+
+pub fn one_seat_in(rounds: [Int]) -> List<Share> {
+  rounds.map(out_of => Share { seats: 1, out_of })
 }
 
 // The tails and tips of someone's skis, as skiers.stet draws them.
@@ -174,16 +198,6 @@ pub fn shared_pen(at_c: Arrivals) -> Layout {
   layout.entrances[0].line = line(10, 14.5, 12, 14.5)
   layout.entrances.push(Entrance { sign: :c, line: line(12, 14.5, 14, 14.5), arrivals: at_c })
   layout
-}
-
-// Its left fence is 10 m across, and its entrance is all along its back.
-pub fn pen(width: F64, length: F64, gate: Segment) -> Layout {
-  right = 10.0 + width
-  site(
-    [line(10, 0, 10, length), line(right, 0, right, length)],
-    [line(10, length, right, length)],
-    gate: gate,
-  )
 }
 
 // A lane of 2 m forks at 11 down. One branch goes straight on, and the other rejoins it at 3 down,

@@ -1,6 +1,6 @@
 import ./crowd
 import ./helpers {
-  Sketch, at, comb, is_in_wall, is_off_site, line, run_of, scattered, site, straight_lane,
+  Sketch, at, comb, is_in_wall, is_off_site, line, plain_lane, run_of, scattered, site, small_lane,
   with_fences,
 }
 import ./layout { Entrance }
@@ -9,10 +9,10 @@ import ./snow { Snow }
 fn capacity(layout: Layout) -> Int { survey(layout).capacity() }
 
 test "a straight lane holds its whole rows times the people abreast" {
-  expect [0.5, 1.0, 1.5, 2.0, 2.5, 3.0].map(width => capacity(straight_lane(width, 9)))
+  expect [0.5, 1.0, 1.5, 2.0, 2.5, 3.0].map(width => capacity(small_lane(width, 9)))
     == [0, 5, 10, 10, 15, 20]
-  expect capacity(straight_lane(1.5, 8.5)) == 8
-  expect capacity(straight_lane(1.5, 1.5)) == 0
+  expect capacity(small_lane(1.5, 8.5)) == 8
+  expect capacity(small_lane(1.5, 1.5)) == 0
 }
 
 test "a slanting lane holds as many as a straight one of its size" {
@@ -27,9 +27,9 @@ test "a slanting lane holds as many as a straight one of its size" {
 }
 
 test "a lane that's pinched or fenced off holds nobody, even where it's wide" {
-  expect capacity(with_fences(straight_lane(2, 9), [line(4, 1, 5.5, 1)])) == 0
-  expect capacity(with_fences(straight_lane(2, 9), [line(4, 1, 6, 1)])) == 0
-  expect capacity(Layout { ..straight_lane(2, 9), gates: [] }) == 0
+  expect capacity(with_fences(small_lane(2, 9), [line(4, 1, 5.5, 1)])) == 0
+  expect capacity(with_fences(small_lane(2, 9), [line(4, 1, 6, 1)])) == 0
+  expect capacity(Layout { ..small_lane(2, 9), gates: [] }) == 0
 }
 
 test "a dead end off a lane adds nothing" {
@@ -38,15 +38,15 @@ test "a dead end off a lane adds nothing" {
 }
 
 test "open snow isn't a lane" {
-  expect capacity(Layout { ..straight_lane(2, 9), fences: [] }) == 0
-  expect capacity(straight_lane(2, 9).without(:fence(0))) == 0
+  expect capacity(Layout { ..small_lane(2, 9), fences: [] }) == 0
+  expect capacity(small_lane(2, 9).without(:fence(0))) == 0
 }
 
 test "nobody turns toward a narrow gate with their skis in the wall" {
   bend = run_of([(4, 0), (4, 4.5), (20, 4.5)]) + run_of([(8, 0), (8, 1), (20, 1)])
   for layout in [
     site(bend, [line(20, 4.5, 20, 1)], gate: line(5, 0, 6, 0)),
-    Layout { ..straight_lane(2, 9), gates: [line(5, 0, 6, 0)] },
+    Layout { ..small_lane(2, 9), gates: [line(5, 0, 6, 0)] },
   ] {
     standing = survey(layout).lanes[0].spots
     expect standing.size > 0 and standing.filter(spot => is_in_wall(layout, spot)) == []
@@ -128,7 +128,7 @@ test "a row stops at the edge of the site, where no fence closes it" {
 }
 
 test "a lane that's fenced along the edges of the site loses nobody to them" {
-  expect capacity(Layout { ..straight_lane(1.5, 11, x: each(0.0, 10.5)), depth: 11 }) == 12
+  expect capacity(Layout { ..small_lane(1.5, 11, x: each(0.0, 10.5)), depth: 11 }) == 12
 }
 
 test "nobody who's counted is off the site" (sketches: List<Sketch>, door: Sketch) {
@@ -141,7 +141,7 @@ test "nobody who's counted is off the site" (sketches: List<Sketch>, door: Sketc
 }
 
 test "a wide lane stands nobody in the empty one beside it" {
-  standing = survey(with_fences(straight_lane(3, 9), [line(8, 0, 8, 9)])).lanes[0].spots
+  standing = survey(with_fences(small_lane(3, 9), [line(8, 0, 8, 9)])).lanes[0].spots
   expect standing.size == 20 and standing.all(spot => 400 < spot.line.middle().x < 700)
 }
 
@@ -158,15 +158,11 @@ test "a plain lane has just the rows along its way, or no fewer people if it sla
   slant: Slant,
 ) {
   set_time_limit(120s)
-  (wide, left) = (F64(width) / 2.0, 4.0 + F64(slant) / 2.0)
-  fences = [line(4, 0, left, 11), line(4.0 + wide, 0, left + wide, 11)]
-  layout = Layout { ..straight_lane(wide, 11), fences }.with_line(
-    :entrance(0),
-    line(left, 11, left + wide, 11),
-  )
+  wide = F64(width) / 2.0
+  layout = Layout { ..plain_lane(wide, 11, x: 4, aside: F64(slant) / 2.0), width: 12, depth: 12 }
   expect capacity(layout) >= along_ways(layout).size
 
-  straight = straight_lane(wide, 11)
+  straight = small_lane(wide, 11)
   expect survey(straight).lanes.flat_map(lane => lane.spots) == along_ways(straight)
 }
 

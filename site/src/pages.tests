@@ -3,6 +3,7 @@ import json
 import test_tabs { BrowserTab, css, open_blank_tab, role }
 import ./examples { Example }
 import ./geometry { Point }
+import ./helpers { small_lane }
 import ./layout { Layout }
 import ./plan { Plan }
 import ./wording { duration }
@@ -15,6 +16,14 @@ pub fn open_plan(plan: Plan) -> BrowserTab {
 }
 
 pub fn open_layout(layout: Layout) -> BrowserTab { open_plan(Plan { layout }) }
+
+// The lane holds five rows of two, and each of its fences takes four nets and five posts. Its line
+// grows by ten people a minute for ten minutes.
+pub fn open_one_lane() -> BrowserTab {
+  tab = open_plan(Plan { layout: small_lane(1.5, 9), lift_rate: 1200, rush_minutes: 10 })
+  enter(tab, "Arrivals an hour at A", "1800")
+  tab
+}
 
 pub fn saved_plan(tab: BrowserTab) -> Plan {
   json.try_decode<Plan>(tab.stored(:local, "plan") else "") else panic("no plan is saved")

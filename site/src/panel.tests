@@ -1,15 +1,8 @@
-import test_tabs { BrowserTab, css, open_tab, role }
-import ./helpers { backward_lane, comb, line, straight_lane, with_fences }
-import ./pages { enter, open_layout, open_plan, saved_plan, totals }
+import test_tabs { css }
+import ./helpers { backward_lane, comb, small_lane }
+import ./pages { enter, open_layout, open_one_lane, saved_plan, totals }
 
 with test_tabs
-
-// The lane holds five rows of two, and each of its fences takes four nets and five posts.
-fn open_one_lane() -> BrowserTab {
-  tab = open_plan(Plan { layout: straight_lane(1.5, 9), lift_rate: 1200, rush_minutes: 10 })
-  enter(tab, "Arrivals an hour at A", "1800")
-  tab
-}
 
 test "one lane's figures are those worked out by hand" {
   tab = open_one_lane()
@@ -48,7 +41,7 @@ test "each entrance shows its merges, its turns and its flow" {
 }
 
 test "a closed lane says why, and adds nothing to the totals" {
-  tab = open_layout(straight_lane(0.5, 9))
+  tab = open_layout(small_lane(0.5, 9))
   expect tab.texts(css(".wait")) == ["Too narrow"] and totals(tab)[..2] == ["0", "0"]
   expect tab.texts(css(".problem")) == ["Lane A is too narrow for skis at 4.25 / 9. It needs 1 m."]
 }

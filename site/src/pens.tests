@@ -2,7 +2,8 @@ import test_tabs { css }
 import ./examples { Example }
 import ./forecast { Forecast }
 import ./helpers {
-  detour, line, pen, run_of, side_lane, side_pocket, site, turnstiles, two_pens, with_fences,
+  detour, holds, line, pen, plain_lane, run_of, side_lane, side_pocket, site, turnstiles, two_pens,
+  with_fences,
 }
 import ./maze { survey }
 import ./pages { open_layout, totals }
@@ -11,8 +12,6 @@ import ./plan { Plan }
 fn standing(layout: Layout) -> List<Spot> { survey(layout).lanes.flat_map(lane => lane.spots) }
 
 fn middles(layout: Layout) -> List<Point> { standing(layout).map(spot => spot.line.middle()) }
-
-fn holds(layout: Layout) -> List<Int> { survey(layout).lanes.map(lane => lane.spots.size) }
 
 test "every turnstile lane fills, and so does the pen behind them" with test_tabs {
   in_branches = middles(turnstiles()).filter(middle => middle.y < 900)
@@ -72,7 +71,7 @@ test "a lane keeps the rows that swing into a wide blind branch, and gains nobod
 }
 
 test "forks, pens, funnels and steps fill" {
-  expect holds(with_fences(pen(3, 9, line(10, 0, 13, 0)), [line(11.5, 2, 11.5, 7)])) is [18..=20]
+  expect holds(with_fences(plain_lane(3, 9), [line(11.5, 2, 11.5, 7)])) is [18..=20]
   expect holds(pen(6, 9, line(10, 0, 11.5, 0))) is [36..=40]
 
   funnel = run_of([(14, 0), (14, 2), (9, 14)]) + run_of([(18, 0), (18, 2), (23, 14)])
@@ -83,7 +82,7 @@ test "forks, pens, funnels and steps fill" {
 }
 
 test "a pen of 7 m by 9 m holds five rows of nine" {
-  found = middles(pen(7, 9, line(10, 0, 17, 0)))
+  found = middles(plain_lane(7, 9))
   expect found.map(middle => middle.y) == List.filled_by(45, place => 90 + place / 9 * 180)
 }
 
@@ -167,19 +166,12 @@ test "a step is full" (width: Width, longer: Little) {
   expect_full(layout, straight_rows(wide, long) + straight_rows(wide, wide), wide * (long + wide))
 }
 
-// Its gate is all across its front, from 10 across, and its back is `aside` to the right of that.
-fn plain_lane(width: F64, length: F64, aside: F64) -> Layout {
-  (left, right) = (10.0 + aside, 10.0 + aside + width)
-  fences = [line(10, 0, left, length), line(10.0 + width, 0, right, length)]
-  site(fences, [line(left, length, right, length)], gate: line(10, 0, 10.0 + width, 0))
-}
-
 test "a plain lane that slants fills" {
-  expect holds(plain_lane(6, 9, each(0.5, -0.5))) is [32..=40]
-  expect holds(plain_lane(6.5, 14, 6)) is [45..=67]
-  expect holds(plain_lane(4.5, 9, 0.5)) is [23..=30]
-  expect holds(plain_lane(3, 9, 0.5)) is [14..=20]
-  expect [6.0, 4.5, 3.0].map(width => holds(plain_lane(width, 9, 0))) == [[40], [30], [20]]
+  expect holds(plain_lane(6, 9, aside: each(0.5, -0.5))) is [32..=40]
+  expect holds(plain_lane(6.5, 14, aside: 6)) is [45..=67]
+  expect holds(plain_lane(4.5, 9, aside: 0.5)) is [23..=30]
+  expect holds(plain_lane(3, 9, aside: 0.5)) is [14..=20]
+  expect [6.0, 4.5, 3.0].map(width => holds(plain_lane(width, 9))) == [[40], [30], [20]]
 }
 
 // These are in half meters.
@@ -202,7 +194,7 @@ test "a plain lane is full at any slant, however long and narrow it is" (
   facing_station = straight_rows(max(wide - 1.8 * lean.abs() / long, 0.0), long)
   in_files =
     straight_rows(square_width, max(long.hypot(lean) - 0.75 * lean.abs() / long - 1.8, 0.0))
-  found = survey(Layout { ..plain_lane(wide, long, lean), width: 28, depth: 23 }).capacity()
+  found = survey(Layout { ..plain_lane(wide, long, aside: lean), width: 28, depth: 23 }).capacity()
   expect (found + 1) * 10 >= max(facing_station, in_files) * 9
   expect F64(found) * 1.35 <= wide * long + 1e-9
 }

@@ -1,11 +1,11 @@
 import test_tabs { css, open_tab }
-import ./helpers { straight_lane }
+import ./helpers { small_lane }
 import ./pages { open_plan, saved_plan, totals }
 
 with test_tabs
 
 test "a plan that's downloaded opens in another browser" {
-  plan = Plan { title: "Monday", layout: straight_lane(1.5, 9), lift_rate: 900 }
+  plan = Plan { title: "Monday", layout: small_lane(1.5, 9), lift_rate: 900 }
   first = open_plan(plan)
   first.click("Download the plan")
   [file] = first.downloads() else panic("one file")

@@ -1,7 +1,7 @@
 // Anchor posts and light posts, in every place that the page shows them.
 import test_tabs { BrowserTab, css, open_tab }
 import ./examples { Example }
-import ./helpers { Sketch, at, line, scattered, site, turnstiles }
+import ./helpers { Sketch, at, line, plain_lane, scattered, site, turnstiles }
 import ./layout { Layout }
 import ./materials
 import ./pages {
@@ -9,10 +9,6 @@ import ./pages {
 }
 
 with test_tabs
-
-fn plain_lane() -> Layout {
-  site([line(10, 0, 10, 9), line(12, 0, 12, 9)], [line(10, 9, 12, 9)], gate: line(10, 0, 12, 0))
-}
 
 fn expect_on_board(tab: BrowserTab, anchors: Int, lights: Int) {
   expect totals(tab)[2] == "{anchors + lights}"
@@ -62,7 +58,7 @@ fn expect_to_fit_a4(tab: BrowserTab) {
 }
 
 test "a plain lane has an anchor post at each corner" {
-  tab = open_layout(plain_lane())
+  tab = open_layout(plain_lane(2, 9))
   expect expect_everywhere(tab, 4, 6, 8) == [(2, 3, 4), (2, 3, 4)] and totals(tab)[0] == "10"
   corners = [at(10, 0), at(10, 9), at(12, 0), at(12, 9)]
   expect corners.all(corner => has_square(tab, "#plan", corner))
@@ -71,7 +67,7 @@ test "a plain lane has an anchor post at each corner" {
 }
 
 test "the length of a net changes only the light posts" {
-  tab = open_layout(plain_lane())
+  tab = open_layout(plain_lane(2, 9))
   tab.click("Lift and site")
   tab.type("Length of a net", "1.5 m")
   _ = expect_everywhere(tab, 4, 10, 12)
@@ -102,7 +98,7 @@ test "short and slanting fences have two anchors each" {
 }
 
 test "a cut makes two new ends, and Undo takes them back" {
-  tab = open_layout(plain_lane())
+  tab = open_layout(plain_lane(2, 9))
   tab.click("Erase")
   drag(tab, 12, 4, 12, 6)
   _ = expect_everywhere(tab, 6, 5, 8)
@@ -112,7 +108,7 @@ test "a cut makes two new ends, and Undo takes them back" {
 }
 
 test "the counts and the square follow a drag before it's let go" {
-  tab = open_layout(plain_lane())
+  tab = open_layout(plain_lane(2, 9))
   begin_drag(tab, 12, 9, 12, 12)
   expect_on_board(tab, 4, 7)
   expect has_square(tab, "#plan", at(12, 12)) and not has_square(tab, "#plan", at(12, 9))
@@ -144,7 +140,7 @@ test "every place agrees, however the fences meet" (sketches: List<Sketch>) {
 }
 
 test "the help says which post is which" {
-  tab = open_layout(plain_lane())
+  tab = open_layout(plain_lane(2, 9))
   tab.click("Help")
   expect tab.has_text(css(".help"), "A square is an anchor post, and a dot is a light post.")
 }

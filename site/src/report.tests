@@ -1,5 +1,5 @@
 import ./examples { Example }
-import ./helpers { comb, line, straight_lane, with_fences }
+import ./helpers { comb, line, small_lane, with_fences }
 import ./layout { Arrivals, Layout }
 import ./maze { survey }
 import ./plan { LiftRate }
@@ -64,7 +64,7 @@ test "the reason that's given for a wait is true" (crowds: [Arrivals; 3], lift_r
 
 test "each fault is named" {
   expect problems_in(comb(0, 0, 0)) == []
-  expect problems_in(straight_lane(0.5, 9))
+  expect problems_in(small_lane(0.5, 9))
     == ["Lane A is too narrow for skis at 4.25 / 9. It needs 1 m."]
   expect problems_in(Layout {}).size == 2
   expect problems_in(comb(0, 0, 0).without(:entrance(2))) == [

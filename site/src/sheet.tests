@@ -1,6 +1,6 @@
 import test_tabs { css }
 import ./geometry { Point, Segment }
-import ./helpers { line, straight_lane, with_fences }
+import ./helpers { line, small_lane, with_fences }
 import ./layout { Layout }
 import ./pages { drawn_posts, open_layout, open_plan }
 import ./plan { Plan }
@@ -9,7 +9,7 @@ with test_tabs
 
 test "the sheet counts a shared post once, and its rows add up" {
   // The third fence starts at the second one's last post.
-  layout = with_fences(straight_lane(1.5, 9), [line(5.5, 9, 8.5, 9)])
+  layout = with_fences(small_lane(1.5, 9), [line(5.5, 9, 8.5, 9)])
   tab = open_plan(Plan { title: "Monday", layout, lift_rate: 300, rush_minutes: 10 })
   tab.click("Setup plan")
   expect tab.texts(css(".sheet h2")) == ["Setup plan: Monday"]
@@ -32,7 +32,7 @@ test "the sheet counts a shared post once, and its rows add up" {
 }
 
 test "the note under the drawing says which post is which" {
-  tab = open_layout(straight_lane(1.5, 9))
+  tab = open_layout(small_lane(1.5, 9))
   tab.click("Setup plan")
   expect tab.has_text(
     css(".sheet .plan + .note"),
@@ -41,7 +41,7 @@ test "the note under the drawing says which post is which" {
 }
 
 test "a plan with a fault says so on paper" {
-  tab = open_layout(straight_lane(0.5, 9))
+  tab = open_layout(small_lane(0.5, 9))
   tab.click("Setup plan")
   tab.set_printing(true)
   expect tab.is_visible("Not ready: Lane A is too narrow for skis at 4.25 / 9. It needs 1 m.")

@@ -2,7 +2,7 @@
 import test_tabs { css }
 import ./examples { Example }
 import ./geometry { Point, Segment }
-import ./helpers { line, pen, site, with_divider, with_fences }
+import ./helpers { line, plain_lane, site, with_divider, with_fences }
 import ./layout { Layout }
 import ./maze { survey }
 import ./pages { expect_waits, open_layout, totals }
@@ -49,7 +49,7 @@ test "gates with a net 50 cm in front of them are unused" with test_tabs {
 }
 
 test "a net 50 cm in front of the only gate shuts its lane" with test_tabs {
-  tab = open_layout(with_fences(pen(2, 9, line(10, 0, 12, 0)), [line(10, 0.5, 12, 0.5)]))
+  tab = open_layout(with_fences(plain_lane(2, 9), [line(10, 0.5, 12, 0.5)]))
   expect totals(tab) == ["0", "0", "12", "11"]
   expect tab.texts(css(".problem"))
     == ["Lane A never reaches a gate. Clear its way, or turn its entrance round."]

@@ -1,5 +1,5 @@
 import ./examples { Example }
-import ./helpers { Peg, at, comb, line, straight_lane, with_fences }
+import ./helpers { Peg, at, comb, line, small_lane, with_fences }
 import ./maze { survey }
 
 fn picked(layout: Layout, x: F64, y: F64) -> Target? {
@@ -7,7 +7,7 @@ fn picked(layout: Layout, x: F64, y: F64) -> Target? {
 }
 
 test "a press picks the marker, the post or the piece that it's on" {
-  lane = straight_lane(2, 9)
+  lane = small_lane(2, 9)
   expect picked(lane, 6.2, 5) == Target.piece(:fence(1))
   expect picked(lane, 4.1, 8.9) == Target.post(at(4, 9))
   expect picked(lane, 5, 9.3) == Target.piece(:entrance(0))
@@ -24,13 +24,13 @@ test "a merge is its divider's tip and the corners of its funnel" {
 }
 
 test "moving a fence takes the gate, the entrance and the fences that meet it along" {
-  lane = with_fences(straight_lane(2, 9), [line(6, 4, 9, 4)])
+  lane = with_fences(small_lane(2, 9), [line(6, 4, 9, 4)])
   expect Target.piece(:fence(1)).moved(lane, at(1, 0)).layout
-    == with_fences(straight_lane(3, 9), [line(7, 4, 9, 4)])
+    == with_fences(small_lane(3, 9), [line(7, 4, 9, 4)])
 }
 
 test "an untied fence moves alone, and so does an entrance" {
-  lane = straight_lane(2, 9)
+  lane = small_lane(2, 9)
   expect Target.piece(:fence(1)).moved(lane, at(1, 1), is_untied: true).layout
     == lane.with_line(:fence(1), line(7, 1, 7, 10))
   expect Target.piece(:entrance(0)).moved(lane, at(0, -2)).layout
@@ -38,7 +38,7 @@ test "an untied fence moves alone, and so does an entrance" {
 }
 
 test "a move stops at the edge of the site, and keeps a gate at the station" {
-  expect Target.piece(:fence(1)).moved(straight_lane(2, 9), at(50, 2)).layout == straight_lane(8, 9)
+  expect Target.piece(:fence(1)).moved(small_lane(2, 9), at(50, 2)).layout == small_lane(8, 9)
 }
 
 test "no move takes anything off the site, or a gate from the station" (

@@ -3,7 +3,7 @@ import random
 import test_tabs { css }
 import ./flows { Share }
 import ./geometry { Point, Segment }
-import ./helpers { line, run_of, site, with_fences }
+import ./helpers { line, one_seat_in, run_of, site, with_fences }
 import ./layout { Entrance, Layout }
 import ./maze { survey }
 import ./pages { expect_waits, open_layout }
@@ -39,8 +39,6 @@ fn shares(layout: Layout) -> List<Share> {
     .sorted_by(index => Int(layout.entrances[index].sign))
     .map(index => flows.share_of(maze, index))
 }
-
-fn one_seat_in(rounds: [Int]) -> List<Share> { rounds.map(out_of => Share { seats: 1, out_of }) }
 
 test "a lane that's midway between two others shares one merge with both" with test_tabs {
   tab = open_layout(each(three_to_two(), redrawn(three_to_two(), each(1, 2, 3, 4))))

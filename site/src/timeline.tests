@@ -1,16 +1,9 @@
 import test_tabs { BrowserTab, css, wait }
-import ./helpers { backward_lane, comb, straight_lane }
-import ./pages { enter, open_layout, open_plan }
+import ./helpers { backward_lane, comb }
+import ./pages { open_layout, open_one_lane, open_plan }
 import ./plan { Plan }
 
 with test_tabs
-
-// The lane holds ten, and the line grows by ten people a minute for ten minutes.
-fn open_one_lane() -> BrowserTab {
-  tab = open_plan(Plan { layout: straight_lane(1.5, 9), lift_rate: 1200, rush_minutes: 10 })
-  enter(tab, "Arrivals an hour at A", "1800")
-  tab
-}
 
 fn moment(tab: BrowserTab) -> List<Text> { tab.texts(css(".moment > *")) }
 

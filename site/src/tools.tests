@@ -1,5 +1,5 @@
 import ./examples { Example }
-import ./helpers { line, run_of, site, straight_lane, with_fences }
+import ./helpers { line, run_of, site, small_lane, with_fences }
 import ./maze { survey }
 
 fn after(layout: Layout, tool: Tool, stroke: Segment, held: Piece? = none) -> Layout {
@@ -17,7 +17,7 @@ test "a fence needs a drag, and isn't added where there's one already" {
 }
 
 test "a click fits a gate or an entrance to its lane, once" {
-  lane = straight_lane(1.5, 9)
+  lane = small_lane(1.5, 9)
   bare = Layout { ..lane, gates: [], entrances: [] }
   expect after(after(bare, :gate, click(4.5, 1)), :entrance, click(5, 9)) == lane
   expect after(after(lane, :gate, click(4.5, 1)), :entrance, click(5, 9)) == lane
@@ -39,7 +39,7 @@ test "a click in a lane along the wall does what it would with a fence there" {
 }
 
 test "an entrance faces its gate, whichever way it's drawn" {
-  lane = straight_lane(2, 9)
+  lane = small_lane(2, 9)
   for stroke in [line(4, 9, 6, 9), line(6, 9, 4, 9)] {
     expect after(Layout { ..lane, entrances: [] }, :entrance, stroke) == lane
     expect after(Layout {}, :entrance, stroke).entrances == lane.entrances

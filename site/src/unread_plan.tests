@@ -2,14 +2,14 @@
 import json
 import test_tabs { BrowserTab, css, open_blank_tab, open_tab }
 import ./examples { Example }
-import ./helpers { straight_lane }
+import ./helpers { small_lane }
 import ./pages { choose_example, drag, enter, saved_plan }
 import ./plan { Plan }
 
 with test_tabs
 
 fn monday() -> Text {
-  json.encode(Plan { title: "Montag früh", layout: straight_lane(1.5, 9) })
+  json.encode(Plan { title: "Montag früh", layout: small_lane(1.5, 9) })
 }
 
 fn open_with(text: Str) -> BrowserTab {

@@ -1,12 +1,10 @@
 // Lanes that have a fence on one side and the station's wall on the other.
 import test_tabs { css }
 import ./geometry { Segment }
-import ./helpers { is_in_wall, line, run_of, site, with_fences }
+import ./helpers { holds, is_in_wall, line, run_of, site, with_fences }
 import ./layout { Layout }
 import ./maze { survey }
 import ./pages { open_layout, totals }
-
-fn holds(layout: Layout) -> List<Int> { survey(layout).lanes.map(lane => lane.spots.size) }
 
 // It comes up from the slope, turns at the station, and runs 16 m along the wall.
 fn round_the_corner(width: F64) -> Layout {
