@@ -1,6 +1,7 @@
 import test_tabs { css }
 import ./helpers {
-  at, comb, detour, line, pen, plain_lane, run_of, side_lane, site, turnstiles, with_fences,
+  at, comb, detour, halves, line, pen, plain_lane, run_of, side_lane, site, straight_rows,
+  turnstiles, with_fences,
 }
 import ./layout { Layout }
 import ./maze { survey }
@@ -59,14 +60,14 @@ type Width = Int where 1 <= it <= 8
 test "each of a row of branches holds what a lane of its size does" (widths: [Width; 4]) {
   set_time_limit(120s)
   if widths.count(width => width > 1) < 2 { return }
-  whole = F64(widths.sum()) / 2.0
+  whole = halves(widths.sum())
   var layout = Layout { ..plain_lane(whole, 13), width: 27, depth: 14 }
   var x = 10.0
   for width in widths[..3] {
-    x += F64(width) / 2.0
+    x += halves(width)
     layout.fences.push(line(x, 0, x, 9))
   }
 
   expect in_branches(layout)
-    == widths.filter(width => width > 1).map(width => 5 * (width * 50 / 75))
+    == widths.filter(width => width > 1).map(width => straight_rows(halves(width), 9))
 }

@@ -1,5 +1,6 @@
 import ./helpers {
-  at, detour, line, pen, run_of, side_pocket, site, snow_of, turnstiles, with_fences,
+  at, detour, halves, line, line_in_halves, pen, run_of, side_pocket, site, snow_of, turnstiles,
+  with_fences,
 }
 import ./layout { Layout }
 
@@ -39,7 +40,7 @@ test "a side pocket is blind just when it's deeper than the square of half its m
   depth: Depth,
 ) {
   set_time_limit(120s)
-  (wide, deep) = (F64(width) / 2.0, F64(depth) / 2.0)
+  (wide, deep) = (halves(width), halves(depth))
   expect blind_part(side_pocket(wide, deep))
     == if deep > (wide / 2.0) * (wide / 2.0) {
       some((at(12.25, 5.5), at(11.5 + deep, 4.5 + wide)))
@@ -95,7 +96,7 @@ test "fences that skiers can get right round never make a dead end less blind" (
 ) {
   set_time_limit(120s)
   fences = loose[..min(loose.size, 4)]
-    .map(it => line(F64(it.x1) / 2.0, F64(it.y1) / 2.0, F64(it.x2) / 2.0, F64(it.y2) / 2.0))
+    .map(it => line_in_halves(it.x1, it.y1, it.x2, it.y2))
     .filter(fence => fence.from != fence.to)
   (before, layout) = (blind_points(pocket.layout()), with_fences(pocket.layout(), fences))
   (snow, after) = (snow_of(layout), Set.of(blind_points(layout)))

@@ -1,7 +1,7 @@
 // Cutting a gap in a fence.
 import test_tabs
 import ./geometry { Point, Segment }
-import ./helpers { at, line, run_of }
+import ./helpers { at, halves, line, run_of }
 import ./layout { Layout }
 import ./materials
 import ./pages { drag, open_layout, saved_plan, totals }
@@ -57,12 +57,12 @@ fn is_nearest_on_grid(post: Point, point: Point) -> Bool {
 
 test "a cut leaves a gap just where the stroke was, and keeps the rest tied" (cut: Cut) {
   if cut.x == 0 and cut.y == 0 { return }
-  joints = List.filled_by(cut.count + 1, n => at(16, 16)
-    .plus(Point { x: cut.x * n * 50, y: cut.y * n * 50 }))
+  joints =
+    List.filled_by(cut.count + 1, n => at(16.0 + halves(cut.x * n), 16.0 + halves(cut.y * n)))
   fence = Segment { from: joints[0], to: joints[cut.count] }
   tied = if cut.has_branches { joints[1..cut.count] } else { [] }
   branches =
-    tied.map(post => Segment { from: post, to: post.plus(Point { x: cut.y * 50, y: -cut.x * 50 }) })
+    tied.map(post => Segment { from: post, to: post.plus(at(halves(cut.y), halves(-cut.x))) })
   layout = Layout { width: 34, depth: 34, fences: branches + [fence] }
 
   line = Segment { from: fence.point_at(cut.start, 100), to: fence.point_at(cut.end, 100) }

@@ -3,7 +3,7 @@ import test_tabs { css }
 import ./flows
 import ./forecast { Forecast }
 import ./helpers {
-  at, flows_of, line, shared_pen, side_lane, site, turnstiles, two_pens, with_fences,
+  at, flows_of, halves, line, shared_pen, side_lane, site, turnstiles, two_pens, with_fences,
 }
 import ./layout { Arrivals, Entrance, Layout, Sign }
 import ./maze { survey }
@@ -45,9 +45,9 @@ test "every gate gets the same share of a full lift" (lanes: [Abreast; 5]) {
   var layout = Layout { width: 18, depth: 10, fences: [line(1, 0, 1, 9)] }
   var left = 1.0, gate_of = List<Int>()
   for index, lane in lanes {
-    right = left + F64(lane.width) / 2.0
+    right = left + halves(lane.width)
     if index > 0 and lane.shares_gate {
-      layout.fences[index].from.y = lane.tip * 50
+      layout.fences[index].from = at(left, halves(lane.tip))
       layout.gates[layout.gates.size - 1].to = at(right, 0)
     } else {
       layout.gates.push(line(left, 0, right, 0))
@@ -136,13 +136,13 @@ test "the lanes of a pen share the turns of all its gates" with test_tabs {
 }
 
 test "a gate under 1 m wide takes no turn, but an area always has one" {
-  halves = [10.0, 10.5].map(x => line(x, 0, x + 0.5, 0))
+  narrow = [10.0, 10.5].map(x => line(x, 0, x + 0.5, 0))
   layout = side_lane(3000)
-  expect flows_of(Layout { ..layout, gates: halves + layout.gates[1..] }) == [1800, 600]
-  expect flows_of(Layout { ..layout, gates: halves + layout.gates[4..] }) == [1200, 1200]
+  expect flows_of(Layout { ..layout, gates: narrow + layout.gates[1..] }) == [1800, 600]
+  expect flows_of(Layout { ..layout, gates: narrow + layout.gates[4..] }) == [1200, 1200]
 
   // It has only one, though its lanes come to different gates.
-  row = List.filled_by(8, index => line(10.0 + F64(index) / 2.0, 0, 10.5 + F64(index) / 2.0, 0))
+  row = List.filled_by(8, index => line(10.0 + halves(index), 0, 10.5 + halves(index), 0))
   expect flows_of(Layout { ..shared_pen(3000), gates: row + layout.gates[4..] }) == [750, 900, 750]
 }
 

@@ -17,6 +17,18 @@ pub fn line(x1: F64, y1: F64, x2: F64, y2: F64) -> Segment {
   Segment { from: at(x1, y1), to: at(x2, y2) }
 }
 
+// Generated plans count in half meters, which is the grid's step. This gives meters.
+pub fn halves(count: Int) -> F64 { F64(count) / 2.0 }
+
+pub fn line_in_halves(x1: Int, y1: Int, x2: Int, y2: Int) -> Segment {
+  line(halves(x1), halves(y1), halves(x2), halves(y2))
+}
+
+// How many fit in a rectangle, in whole rows of 1.8 m and whole files of 75 cm.
+pub fn straight_rows(width: F64, length: F64) -> Int {
+  ((width / 0.75 + 1e-9).floor() * (length / 1.8 + 1e-9).floor()).to_int_clamped()
+}
+
 // Few enough places that generated fences often meet, cross and overlap.
 pub type Peg = Int where 0 <= it <= 6
 

@@ -1,7 +1,7 @@
 import ./crowd
 import ./helpers {
-  Sketch, at, comb, is_in_wall, is_off_site, line, plain_lane, run_of, scattered, site, small_lane,
-  with_fences,
+  Sketch, at, comb, halves, is_in_wall, is_off_site, line, plain_lane, run_of, scattered, site,
+  small_lane, with_fences,
 }
 import ./layout { Entrance }
 import ./snow { Snow }
@@ -158,8 +158,8 @@ test "a plain lane has just the rows along its way, or no fewer people if it sla
   slant: Slant,
 ) {
   set_time_limit(120s)
-  wide = F64(width) / 2.0
-  layout = Layout { ..plain_lane(wide, 11, x: 4, aside: F64(slant) / 2.0), width: 12, depth: 12 }
+  wide = halves(width)
+  layout = Layout { ..plain_lane(wide, 11, x: 4, aside: halves(slant)), width: 12, depth: 12 }
   expect capacity(layout) >= along_ways(layout).size
 
   straight = small_lane(wide, 11)

@@ -2,8 +2,8 @@ import test_tabs { css }
 import ./examples { Example }
 import ./forecast { Forecast }
 import ./helpers {
-  detour, holds, line, pen, plain_lane, run_of, side_lane, side_pocket, site, turnstiles, two_pens,
-  with_fences,
+  detour, halves, holds, line, pen, plain_lane, run_of, side_lane, side_pocket, site, straight_rows,
+  turnstiles, two_pens, with_fences,
 }
 import ./maze { survey }
 import ./pages { open_layout, totals }
@@ -114,12 +114,6 @@ type Width = Int where 2 <= it <= 20
 type Length = Int where 4 <= it <= 20
 type Little = Int where 0 <= it <= 8
 
-fn halves(count: Int) -> F64 { F64(count) / 2.0 }
-
-fn straight_rows(width: F64, length: F64) -> Int {
-  ((width / 0.75 + 1e-9).floor() * (length / 1.8 + 1e-9).floor()).to_int_clamped()
-}
-
 // It holds nine tenths of `in_rows`, has 1.35 m² for everyone, and nobody faces down the slope.
 fn expect_full(layout: Layout, in_rows: Int, square_meters: F64) {
   found = standing(Layout { ..layout, width: 25, depth: 15 })
@@ -150,7 +144,7 @@ test "a funnel is full" (gate: Width, length: Length, to_left: Little, to_right:
   (left, right) = (10.0 - halves(to_left), 10.0 + neck + halves(to_right))
   fences = [line(10, 0, left, long), line(10.0 + neck, 0, right, long)]
   abreast = List.filled_by(
-    length * 50 / 180,
+    straight_rows(0.75, long),
     row => straight_rows(neck + flare * 1.8 * F64(row) / long, 1.8),
   )
   layout = site(fences, [line(left, long, right, long)], gate: line(10, 0, 10.0 + neck, 0))

@@ -1,5 +1,7 @@
-import ./helpers { Sketch, at, line, run_of, scattered, small_lane, with_fences }
-import ./layout { Entrance, along_station }
+import ./helpers {
+  Sketch, at, halves, line, line_in_halves, run_of, scattered, small_lane, with_fences,
+}
+import ./layout { Entrance }
 import ./maze { survey }
 
 fn route(layout: Layout) -> Route {
@@ -37,7 +39,7 @@ test "a gate can be used just when it's a meter wide, wherever it is" {
   entrances = [Entrance { sign: :a, line: line(4, 5, 6, 5) }]
   for left in 0..20 {
     for right in left + 1..=min(left + 3, 20) {
-      gates = [along_station(left * 50, right * 50)]
+      gates = [line_in_halves(left, 0, right, 0)]
       found = route(Layout { width: 10, depth: 10, gates, entrances })
       expect (found is :open(_)) == (right - left >= 2)
     }
@@ -136,9 +138,7 @@ fn first_points(layout: Layout, own: Segment, room: Int) -> List<Point> {
 type Mark = Int where 0 <= it <= 20
 data Stroke { x1: Mark, y1: Mark, x2: Mark, y2: Mark }
 
-fn Stroke.segment(self) -> Segment {
-  Segment { from: Point { x: @x1 * 50, y: @y1 * 50 }, to: Point { x: @x2 * 50, y: @y2 * 50 } }
-}
+fn Stroke.segment(self) -> Segment { line_in_halves(@x1, @y1, @x2, @y2) }
 
 test "which lanes are open, too narrow or shut, and any gap, are as a plain flood finds them" (
   strokes: List<Stroke>,
@@ -197,7 +197,7 @@ test "which lanes are open, too narrow or shut, and any gap, are as a plain floo
 test "a straight lane of 1.25 m is open at any slant, and one under 1 m never is" {
   for across in 0..=16 {
     for gap in 1..=6 {
-      (left, right, slant) = (1.0, 1.0 + F64(gap) / 2.0, F64(across) / 2.0)
+      (left, right, slant) = (1.0, 1.0 + halves(gap), halves(across))
       fences = [left, right].flat_map(x => [
         line(x, 0, x, 1),
         line(x, 1, x + slant, 5),

@@ -1,4 +1,4 @@
-import ./helpers { Sketch, line, run_of }
+import ./helpers { Sketch, halves, line, run_of, straight_rows }
 
 const up = Vector { x: 0.0, y: -1.0 }
 
@@ -16,8 +16,8 @@ fn box(width: F64, length: F64) -> List<Segment> {
 type Length = Int where 1 <= it <= 40
 
 test "a box holds its whole rows times the people abreast" (width: Length, length: Length) {
-  expect rows_in(box(F64(width) / 2.0, F64(length) / 2.0)).size
-    == (width * 50 / 75) * (length * 50 / 180)
+  expect rows_in(box(halves(width), halves(length))).size
+    == straight_rows(halves(width), halves(length))
 }
 
 test "a funnel holds its whole rows, and as many in staggered files" {

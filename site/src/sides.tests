@@ -1,5 +1,5 @@
 // Open snow holds nobody, even where a lane or an opening is just ahead or just behind.
-import ./helpers { at, line, run_of, site }
+import ./helpers { at, halves, line, run_of, site, straight_rows }
 import ./maze { survey }
 
 test "a pen that's 10 m wide holds nobody behind its opening while it has a gap" {
@@ -24,10 +24,10 @@ data Detached { width: Width, length: Length, ahead: Length, behind: Length, has
 
 test "everyone who's counted has their skis between the fences of the lane" (lane: Detached) {
   set_time_limit(120s)
-  (left, right) = (12.0, 12.0 + F64(lane.width) / 2.0)
-  front = F64(lane.ahead) / 2.0
-  back = front + F64(lane.length + 1) / 2.0
-  entrance = back + F64(lane.behind) / 2.0
+  (left, right) = (12.0, 12.0 + halves(lane.width))
+  front = halves(lane.ahead)
+  back = front + halves(lane.length + 1)
+  entrance = back + halves(lane.behind)
   var fences: List<Segment> = [line(left, front, left, back), line(right, front, right, back)]
   if lane.has_wings {
     for y in [front, back] { fences.extend([line(0, y, left, y), line(right, y, 32, y)]) }
@@ -42,5 +42,5 @@ test "everyone who's counted has their skis between the fences of the lane" (lan
 
   // And the lane itself is full, at 1.8 m by 75 cm each, unless skiers can go round it.
   if not lane.has_wings and lane.ahead > 0 and lane.behind > 0 { return }
-  expect standing.size >= (lane.length + 1) * 50 / 180 * (lane.width * 50 / 75)
+  expect standing.size >= straight_rows(right - left, back - front)
 }

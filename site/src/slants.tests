@@ -1,7 +1,7 @@
 // An entrance that's on a slant doesn't make its lane any narrower.
 import test_tabs { css }
 import ./geometry { Segment }
-import ./helpers { line, site, with_fences }
+import ./helpers { halves, line, site, with_fences }
 import ./layout { Entrance, Layout }
 import ./maze { survey }
 import ./pages { open_layout, totals }
@@ -71,7 +71,7 @@ test "whether a straight lane is open, and why not, doesn't depend on its entran
   goes_on: Bool,
 ) {
   set_time_limit(120s)
-  (lean, beyond) = (F64(slant) / 2.0, if goes_on { 2.0 } else { 0.0 })
+  (lean, beyond) = (halves(slant), if goes_on { 2.0 } else { 0.0 })
   lane = course.lane(1, lean, beyond)
   expect route(lane) is :open(_) and survey(lane).shortcut is none
   expect route(course.lane(1.5, lean, beyond)) is :open(_)

@@ -2,7 +2,7 @@
 import test_tabs { css }
 import ./examples { Example }
 import ./geometry { Point, Segment }
-import ./helpers { line, plain_lane, site, with_divider, with_fences }
+import ./helpers { halves, line, plain_lane, site, with_divider, with_fences }
 import ./layout { Layout }
 import ./maze { survey }
 import ./pages { expect_waits, open_layout, totals }
@@ -72,7 +72,7 @@ type Down = Int where 0 <= it <= 6
 // back to the entrances.
 data Loose { near: Across, far: Across, down: Down, divides: Bool }
 
-fn across(mark: Int) -> F64 { 2.0 + F64(mark) / 2.0 }
+fn across(mark: Int) -> F64 { 2.0 + halves(mark) }
 
 // A pen of 6 m has three entrances, and gates all along its front that meet at `posts`.
 fn with_gates_between(posts: [Across]) -> Layout {
@@ -89,7 +89,7 @@ test "fencing off the slots of 50 cm changes no area's gates, and shuts no entra
   set_time_limit(120s)
   fences = loose.map(it => {
     if it.divides { return line(across(it.near), 0.5, across(it.near), 7) }
-    line(across(it.near), 0.5, across(it.far), F64(it.down) / 2.0)
+    line(across(it.near), 0.5, across(it.far), halves(it.down))
   })
 
   layout = with_fences(with_gates_between(posts), fences.filter(it => it.from != it.to))
@@ -116,7 +116,7 @@ test "the gates behind a net are used only if it's 1 m from them, however it sla
 ) {
   set_time_limit(120s)
   (from, to) = if is_mirrored { (6.0, 2.0) } else { (4.0, 8.0) }
-  net = line(from, F64(left) / 2.0, to, F64(right) / 2.0)
+  net = line(from, halves(left), to, halves(right))
   behind: List<Size> = if is_mirrored { [0, 1, 2, 3] } else { [2, 3, 4, 5] }
   expect survey(with_fences(with_gates_between([2, 4, 6, 8, 10]), [net])).unused_gates
     == if left == 2 and right == 2 { [] } else { behind }

@@ -2,8 +2,8 @@
 import random
 import test_tabs { css }
 import ./flows { Share }
-import ./geometry { Point, Segment }
-import ./helpers { line, one_seat_in, run_of, site, with_fences }
+import ./geometry { Segment }
+import ./helpers { line, line_in_halves, one_seat_in, run_of, site, with_fences }
 import ./layout { Entrance, Layout }
 import ./maze { survey }
 import ./pages { expect_waits, open_layout }
@@ -108,22 +108,24 @@ data Half {
   has_gap: Bool,
 }
 
+// The pen's middle is 6 m across.
+fn from_middle(x1: Int, y1: Int, x2: Int, y2: Int) -> Segment {
+  line_in_halves(12 + x1, y1, 12 + x2, y2)
+}
+
 // Lines across the pen from end to end, between these marks on each side of its middle.
 fn spans(marks: [Out], down: Down) -> List<Segment> {
   outs = Set.of([-1, 1].flat_map(side => (marks + [10]).map(out => side * out))).keys().sorted()
-  ends = outs.map(out => Point { x: 600 + out * 50, y: down * 50 })
-  List.filled_by(ends.size - 1, index => Segment { from: ends[index], to: ends[index + 1] })
+  List.filled_by(outs.size - 1, index => from_middle(outs[index], down, outs[index + 1], down))
 }
 
 fn Half.layout(self) -> Layout {
   var lines: List<(Out, Down, Out, Down)> = [(10, 0, 10, if @has_gap { 14 } else { 18 })]
   lines.extend(@dividers.map(((out, from, to)) => (out, from, out, to)))
   if @loose is some(fence) { lines.push(fence) }
-  fences = lines.flat_map(((x1, y1, x2, y2)) => [-1, 1].map(side => Segment {
-    from: Point { x: 600 + side * x1 * 50, y: y1 * 50 },
-    to: Point { x: 600 + side * x2 * 50, y: y2 * 50 },
-  }))
-
+  fences = lines.flat_map(
+    ((x1, y1, x2, y2)) => [-1, 1].map(side => from_middle(side * x1, y1, side * x2, y2))
+  )
   fenced = site(fences.filter(fence => fence.from != fence.to), spans(@doors, 18))
   Layout { ..fenced, width: 12, depth: 10, gates: spans(@posts, 0) }
 }

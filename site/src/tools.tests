@@ -1,5 +1,5 @@
 import ./examples { Example }
-import ./helpers { line, run_of, site, small_lane, with_fences }
+import ./helpers { halves, line, run_of, site, small_lane, with_fences }
 import ./maze { survey }
 
 fn after(layout: Layout, tool: Tool, stroke: Segment, held: Piece? = none) -> Layout {
@@ -74,8 +74,8 @@ data Neighbors { width: Width, apart: Stretch, inside: Stretch, is_drawn_backwar
 
 test "an entrance faces into its lane, whatever is beside it" (lanes: Neighbors) {
   set_time_limit(120s)
-  (left, y) = (4.0 + F64(lanes.apart) / 2.0, 14.0 - F64(lanes.inside) / 2.0)
-  (width, right) = (F64(lanes.width) / 2.0, left + F64(lanes.width) / 2.0)
+  (left, y) = (4.0 + halves(lanes.apart), 14.0 - halves(lanes.inside))
+  (width, right) = (halves(lanes.width), left + halves(lanes.width))
   fences = [line(2, 0, 2, 14), line(4, 0, 4, 14), line(left, 0, left, 14), line(left, 6, 20, 6)]
     + run_of([
       (right, 0),

@@ -1,7 +1,7 @@
 // Lanes that have a fence on one side and the station's wall on the other.
 import test_tabs { css }
 import ./geometry { Segment }
-import ./helpers { holds, is_in_wall, line, run_of, site, with_fences }
+import ./helpers { holds, is_in_wall, line, line_in_halves, run_of, site, with_fences }
 import ./layout { Layout }
 import ./maze { survey }
 import ./pages { open_layout, totals }
@@ -96,7 +96,7 @@ data WallLane {
 
 fn WallLane.line(self, x1: Int, y1: Int, x2: Int, y2: Int) -> Segment {
   (from_x, to_x) = if @is_mirrored { (40 - x1, 40 - x2) } else { (x1, x2) }
-  line(F64(from_x) / 2.0, F64(y1) / 2.0, F64(to_x) / 2.0, F64(y2) / 2.0)
+  line_in_halves(from_x, y1, to_x, y2)
 }
 
 fn WallLane.gate_ends(self) -> Int { 4 + @pocket + @gate }

@@ -1,7 +1,7 @@
 // Lanes that come up to the station's wall, and step aside along it to their gate.
 import test_tabs
 import ./geometry { Segment }
-import ./helpers { is_in_wall, line, run_of, site, with_fences }
+import ./helpers { halves, is_in_wall, line, line_in_halves, run_of, site, with_fences }
 import ./layout { Layout }
 import ./maze { survey }
 import ./pages { open_layout, totals }
@@ -53,7 +53,7 @@ data Step {
 
 fn Step.line(self, x1: Int, y1: Int, x2: Int, y2: Int) -> Segment {
   (from_x, to_x) = if @is_mirrored { (20 - x1, 20 - x2) } else { (2 + x1, 2 + x2) }
-  line(F64(from_x) / 2.0, F64(y1) / 2.0, F64(to_x) / 2.0, F64(y2) / 2.0)
+  line_in_halves(from_x, y1, to_x, y2)
 }
 
 test "a lane that steps aside holds what it would with a fence on the wall, give or take one" (
@@ -88,7 +88,7 @@ test "a lane that steps aside holds what it would with a fence on the wall, give
 test "a short fence across from a gate makes no lane of the open snow round it" {
   for depth in 2..=12 {
     for (left, right) in [(11.0, 12.5), (10.0, 13.0), (11.5, 12.5)] {
-      screen = line(left, F64(depth) / 2.0, right, F64(depth) / 2.0)
+      screen = line(left, halves(depth), right, halves(depth))
       layout = site([screen], [line(15, 9, 17, 9)], gate: line(11, 0, 13, 0))
       expect survey(Layout { ..layout, width: 20, depth: 10 }).capacity() == 0
     }
