@@ -16,9 +16,9 @@ test "Ski school gate merges its four lanes in pairs" {
   expect merged.map(lane => lane.entrances) == [[0, 1, 2, 3], [0, 1], [2, 3]]
 }
 
-test "the examples hold what they always have" {
-  older = Example.all.filter(example => example is not :four_turnstiles)
-  expect older.map(example => survey(example.plan().layout).capacity()) == [69, 51, 75, 48, 0]
+test "each example's lanes hold a known number of people" {
+  expect Example.all.map(example => survey(example.plan().layout).capacity())
+    == [69, 51, 75, 68, 48, 0]
 }
 
 test "the finished examples are closed, and all their lanes are open" {

@@ -98,17 +98,25 @@ fn near_station(layout: Layout) -> Set<Point> {
   found
 }
 
-// A plain flood, over the points that are at least `room` from every barrier.
-fn floods_to_gate(layout: Layout, starts: [Point], room: Int) -> Bool {
+// A lane is open if a skier gets through. It's too narrow, and not shut, if only a squeeze does.
+// That needs just enough room not to cross a fence, and may sidle along the station's front, where
+// a skier has to be going ever nearer to it.
+table Mover | room: Int | may_sidle: Bool {
+  skier     | 50        | false
+  squeeze   | 18        | true
+}
+
+// A plain flood, over the points that leave the mover room from every barrier.
+fn floods_to_gate(layout: Layout, starts: [Point], mover: Mover) -> Bool {
   (barriers, near) = (layout.fences + layout.station_walls(), near_station(layout))
   var tried = Set<Point>(), waiting = List<Point>()
   waiting.extend(starts)
   while waiting.pop() is some(point) {
     if tried.has(point) or layout.nearest_on_site(point) != point { continue }
     tried.add(point)
-    if barriers.any(barrier => not barrier.is_clear_of(point, room)) { continue }
+    if barriers.any(barrier => not barrier.is_clear_of(point, mover.room)) { continue }
     if layout.entrances.any(entrance => not entrance.line.is_clear_of(point, 18)) { continue }
-    if room == 50 and point.y < 50 and not near.has(point) { continue }
+    if not mover.may_sidle and point.y < 50 and not near.has(point) { continue }
     if point.y == 0 { return true }
     waiting.extend(steps_from(point))
   }
@@ -118,14 +126,14 @@ fn floods_to_gate(layout: Layout, starts: [Point], room: Int) -> Bool {
 
 // Where someone can get to by going straight in from an entrance's middle, until they're clear of
 // it.
-fn first_points(layout: Layout, own: Segment, room: Int) -> List<Point> {
+fn first_points(layout: Layout, own: Segment, mover: Mover) -> List<Point> {
   barriers = layout.fences + layout.station_walls()
   others = layout.entrances.map(it => it.line).filter(it => it != own and it != own.reversed())
   steps_from(at(0, 0)).filter(stride => own.left().dot(stride) > 0).filter_map(stride => {
     var point = own.middle().plus(stride)
     while not own.is_clear_of(point, 18) {
       if layout.nearest_on_site(point) != point { return none }
-      if barriers.any(barrier => not barrier.is_clear_of(point, room)) { return none }
+      if barriers.any(barrier => not barrier.is_clear_of(point, mover.room)) { return none }
       if others.any(other => not other.is_clear_of(point, 18)) { return none }
       point = point.plus(stride)
     }
@@ -161,9 +169,9 @@ test "which lanes are open, too narrow or shut, and any gap, are as a plain floo
     (found, middle) = (maze.routes[index], entrance.line.middle())
     can_start = barriers.all(barrier => barrier.is_clear_of(middle, 50))
     expect (found is :open(_))
-      == (can_start and floods_to_gate(layout, first_points(layout, entrance.line, 50), 50))
+      == (can_start and floods_to_gate(layout, first_points(layout, entrance.line, :skier), :skier))
     expect (found is not :no_gate)
-      == floods_to_gate(layout, first_points(layout, entrance.line, 18), 18)
+      == floods_to_gate(layout, first_points(layout, entrance.line, :squeeze), :squeeze)
   }
 
   marks = List.filled_by(41, index => index * 25)
@@ -188,9 +196,9 @@ test "which lanes are open, too narrow or shut, and any gap, are as a plain floo
   }
 
   if maze.shortcut is none {
-    expect not floods_to_gate(layout, surely, 50)
+    expect not floods_to_gate(layout, surely, :skier)
   } else {
-    expect floods_to_gate(layout, maybe, 50)
+    expect floods_to_gate(layout, maybe, :skier)
   }
 }
 
