@@ -97,27 +97,17 @@ fn juts(mouth: Segment, bounds: [Segment]) -> Bool {
 // The nodes that a mouth cuts off on its left. It's none if they have any other way to a gate or
 // an entrance, which shows as soon as one is nearer to those than all of the mouth is.
 fn dead_end(snow: Snow, steps: Steps, mouth: Segment) -> List<Size>? {
-  var reached = just_inside(snow, mouth)
-  least_to_gate = max(try reached.map(node => steps.from_gates[node]).min(), 1)
-  least_to_entrance = max(try reached.map(node => steps.from_entrances[node]).min(), 1)
-  var seen = Set.of(reached), done = 0
-  while done < reached.size {
-    node = reached[done]
-    if steps.from_gates[node] < least_to_gate or steps.from_entrances[node] < least_to_entrance {
-      return none
-    }
+  starts = just_inside(snow, mouth)
+  to_gate = try starts.map(node => steps.from_gates[node]).min()
+  to_entrance = try starts.map(node => steps.from_entrances[node]).min()
+  var has_way_out = to_gate == 0 or to_entrance == 0
+  behind = snow.spread(starts, (node, next) => {
+    if has_way_out or leaves(mouth, snow.points[node], snow.points[next]) { return false }
+    has_way_out = steps.from_gates[next] < to_gate or steps.from_entrances[next] < to_entrance
+    true
+  })
 
-    for (dx, dy) in directions {
-      next = snow.neighbor(node, dx, dy) else continue
-      if seen.has(next) or leaves(mouth, snow.points[node], snow.points[next]) { continue }
-      seen.add(next)
-      reached.push(next)
-    }
-
-    done += 1
-  }
-
-  reached
+  if has_way_out { none } else { behind }
 }
 
 fn nodes_along(snow: Snow, mouth: Segment) -> List<Size> {

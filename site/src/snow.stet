@@ -15,26 +15,34 @@ pub type Snow {
 pub fn Snow.new(terrain: Terrain, far_corner: Point, start: Point) -> Snow {
   (columns, rows) = (far_corner.x / step + 3, far_corner.y / step + 3)
   var snow = Snow { points: [], cells: [], nodes: List.filled(columns * rows, none), columns }
-  snow.add(start)
-  var node: Size = 0
-  while node < snow.points.size {
-    for (dx, dy) in directions {
-      if snow.neighbor(node, dx, dy) is not none { continue }
-      point = snow.points[node].plus(Point { x: dx * step, y: dy * step })
-      if terrain.has_room_at(point) { snow.add(point) }
-    }
-
-    node += 1
-  }
+  _ = flood([snow.add(start)], (node, dx, dy) => {
+    if snow.neighbor(node, dx, dy) is not none { return none }
+    point = snow.points[node].plus(Point { x: dx * step, y: dy * step })
+    if terrain.has_room_at(point) { snow.add(point) } else { none }
+  })
 
   snow
 }
 
-fn Snow.add(edit self, point: Point) {
-  cell = @cell_of(point)
-  @nodes[cell] = @points.size
+// Tries a step in each direction from each node, and goes on from any new node that `step_from`
+// gives. It returns all the nodes, in order of their steps from the first ones.
+fn flood(take reached: List<Size>, step_from: fn(Size, Int, Int) -> Size?) -> List<Size> {
+  var done = 0
+  while done < reached.size {
+    node = reached[done]
+    for (dx, dy) in directions { reached.push(step_from(node, dx, dy) else continue) }
+    done += 1
+  }
+
+  reached
+}
+
+fn Snow.add(edit self, point: Point) -> Size {
+  (node, cell) = (@points.size, @cell_of(point))
+  @nodes[cell] = node
   @cells.push(cell)
   @points.push(point)
+  node
 }
 
 fn Snow.cell_of(self, point: Point) -> Int { (point.y / step + 1) * @columns + point.x / step + 1 }
@@ -91,21 +99,31 @@ pub fn Snow.nodes_by(self, entrances: [Segment]) -> List<Size> {
   }))
 }
 
-// How many steps each node is from the nearest of these.
-pub fn Snow.steps_from(self, take reached: List<Size>) -> List<Int> {
-  var steps = List.filled(@points.size, Int(@points.size)), done = 0
-  for node in reached { steps[node] = 0 }
-  while done < reached.size {
-    node = reached[done]
-    for (dx, dy) in directions {
-      next = @neighbor(node, dx, dy) else continue
-      if steps[next] <= steps[node] + 1 { continue }
-      steps[next] = steps[node] + 1
-      reached.push(next)
-    }
+// The nodes that can be got to from `starts`, nearest first. `takes_step` is asked about each step
+// from a node that's been reached to one that hasn't, so it says yes just once for each new node.
+pub fn Snow.spread(
+  self,
+  take starts: List<Size>,
+  takes_step: fn(Size, Size) -> Bool,
+) -> List<Size> {
+  var is_reached = List.filled(@points.size, false)
+  for node in starts { is_reached[node] = true }
+  flood(starts, (node, dx, dy) => {
+    next = try @neighbor(node, dx, dy)
+    if is_reached[next] or not takes_step(node, next) { return none }
+    is_reached[next] = true
+    next
+  })
+}
 
-    done += 1
-  }
+// How many steps each node is from the nearest of these.
+pub fn Snow.steps_from(self, take starts: List<Size>) -> List<Int> {
+  var steps = List.filled(@points.size, Int(@points.size))
+  for node in starts { steps[node] = 0 }
+  _ = @spread(starts, (node, next) => {
+    steps[next] = steps[node] + 1
+    true
+  })
 
   steps
 }

@@ -6,7 +6,7 @@ import ./layout { Layout }
 import ./maze { Lane }
 import ./pens { Pen }
 import ./spots { Spot, Stand, row_length }
-import ./terrain { directions, elbow_room, step }
+import ./terrain { elbow_room, step }
 
 // Rows that follow the ways fill lanes up to this wide, but for a row or so at a gate or a step.
 const narrow = 300
@@ -87,18 +87,11 @@ fn sources_in(pen: Pen, lanes: [Lane]) -> List<Source?> {
   }
 
   for may_go_up in [false, true] {
-    var done = 0
-    while done < reached.size {
-      node = reached[done]
-      for (dx, dy) in directions {
-        next = pen.snow.neighbor(node, dx, dy) else continue
-        if sources[next] is not none or (levels[next] > levels[node] and not may_go_up) { continue }
-        sources[next] = :neighbor(node)
-        reached.push(next)
-      }
-
-      done += 1
-    }
+    reached = pen.snow.spread(reached, (node, next) => {
+      if levels[next] > levels[node] and not may_go_up { return false }
+      sources[next] = :neighbor(node)
+      true
+    })
   }
 
   sources
