@@ -1,9 +1,9 @@
-// The points of the lattice that a search has yet to spread from.
+// The tiles of the terrain that a search has yet to spread from.
 
-// A point is in the heap once for each time that it was added, and only its cheapest entry counts.
+// A tile is in the heap once for each time that it was added, and only its cheapest entry counts.
 pub type Frontier { heap: Heap<(F64, Int)>, pub readonly is_waiting: List<Bool> }
-  claim every node, is_waiting in @is_waiting {
-    not is_waiting or @heap.items().count(entry => entry.1 == node) > 0
+  claim every tile, is_waiting in @is_waiting {
+    not is_waiting or @heap.items().count(entry => entry.1 == tile) > 0
   }
 
 pub fn Frontier.new(size: Int) -> Frontier {
@@ -12,24 +12,24 @@ pub fn Frontier.new(size: Int) -> Frontier {
   Frontier { heap: Heap(), is_waiting: List.filled(size, false) }
 }
 
-pub fn Frontier.add(edit self, node: Int, cost: F64) {
-  claim 0 <= node < @is_waiting.size and @is_waiting == (old @is_waiting).with_item_at(node, true)
+pub fn Frontier.add(edit self, tile: Int, cost: F64) {
+  claim 0 <= tile < @is_waiting.size and @is_waiting == (old @is_waiting).with_item_at(tile, true)
 
-  @heap.push((cost, node), is_cheaper)
-  @is_waiting[node] = true
+  @heap.push((cost, tile), is_cheaper)
+  @is_waiting[tile] = true
 }
 
 pub fn Frontier.take_cheapest(edit self) -> Int? {
-  claim if result is some(node) {
-    0 <= node < @is_waiting.size and @is_waiting == (old @is_waiting).with_item_at(node, false)
+  claim if result is some(tile) {
+    0 <= tile < @is_waiting.size and @is_waiting == (old @is_waiting).with_item_at(tile, false)
   } else {
     every is_waiting in old @is_waiting { not is_waiting }
   }
 
-  while @heap.pop(is_cheaper) is some((_, node)) {
-    if not @is_waiting[node] { continue }
-    @is_waiting[node] = false
-    return node
+  while @heap.pop(is_cheaper) is some((_, tile)) {
+    if not @is_waiting[tile] { continue }
+    @is_waiting[tile] = false
+    return tile
   }
 
   none

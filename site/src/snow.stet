@@ -3,8 +3,9 @@ import ./geometry { Point, Segment }
 import ./terrain { Terrain, directions, elbow_room, least_room, step }
 import ./vector { Vector }
 
-// A node is a position in `points`, which are in order of their steps from the first. `nodes` has
-// a cell for each point of the lattice, with a border all round, and `cells` has each node's cell.
+// A node is a position in `points`, which are in order of their steps from the first. So only this
+// patch has nodes, while the terrain's tiles number the whole site. `nodes` has a cell for each
+// point of the lattice, with a border all round, and `cells` has each node's cell.
 pub type Snow {
   pub readonly points: List<Point>,
   cells: List<Int>,

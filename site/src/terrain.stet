@@ -32,8 +32,9 @@ const rounding = 1e-6
 
 pub const directions = [(0, -1), (-1, 0), (1, 0), (0, 1), (-1, -1), (1, -1), (-1, 1), (1, 1)]
 
-// Each list has an item for each point of the lattice, row by row. Floats only choose among the
-// ways. Whether a point has room for a skier, and whether its way has all along, are exact.
+// A tile is the number of a point of the lattice, counting row by row over the whole site. Each
+// list has an item for each tile. Floats only choose among the ways. Whether a point has room for a
+// skier, and whether its way has all along, are exact.
 pub type Terrain {
   columns: Int,
   rows: Int,
@@ -68,8 +69,8 @@ pub fn Terrain.new(layout: Layout) -> Terrain {
   spec blank = terrain
   barriers = layout.fences + layout.station_walls()
   for done, barrier in barriers {
-    invariant every node, is_wide in terrain.is_wide {
-      is_wide == is_away_from_all(barriers[..done], blank.place_of(node), 50)
+    invariant every tile, is_wide in terrain.is_wide {
+      is_wide == is_away_from_all(barriers[..done], blank.place_of(tile), 50)
     }
 
     terrain.add_barrier(barrier)
@@ -81,9 +82,9 @@ pub fn Terrain.new(layout: Layout) -> Terrain {
     terrain.close_line(entrance.line)
   }
 
-  prove every node, is_wide in terrain.is_wide {
+  prove every tile, is_wide in terrain.is_wide {
     is_wide
-      == (is_clear(layout, blank.place_of(node)) and is_off_entrances(layout, blank.place_of(node)))
+      == (is_clear(layout, blank.place_of(tile)) and is_off_entrances(layout, blank.place_of(tile)))
   }
 
   terrain.close_slots(layout.fences)
@@ -100,11 +101,11 @@ pub fn Terrain.way_on(self, start: Point, may_squeeze: Bool) -> List<Point>? {
     }
   }
 
-  found = @node_at(start.x / step, start.y / step)
+  found = @tile_at(start.x / step, start.y / step)
   prove every layout: Layout {
     every other: List<Point> {
       if @maps(layout) and is_way_on(layout, start, other) {
-        found is some(node) and @ways_are_open() and @is_open[node] and @place_of(node) == start
+        found is some(tile) and @ways_are_open() and @is_open[tile] and @place_of(tile) == start
       }
     }
   } by {
@@ -125,25 +126,25 @@ pub fn Terrain.way_on(self, start: Point, may_squeeze: Bool) -> List<Point>? {
 // room for one, and a longer run is better than a squeeze.
 pub fn Terrain.cost_in(self, run: [Point]) -> F64 {
   (end, stride) = (run[run.size - 1], run[1].minus(run[0]))
-  node = @node_at(end.x / step, end.y / step) else return F64.infinity()
+  tile = @tile_at(end.x / step, end.y / step) else return F64.infinity()
   extra = if run.size > 2 { squeeze_cost / 2.0 } else { 0.0 }
-  @cost[node] + @step_cost(node, stride.x, stride.y) + extra
+  @cost[tile] + @step_cost(tile, stride.x, stride.y) + extra
 }
 
 // The points that some of the easiest ways on from these open points pass, and others don't.
 pub fn Terrain.optional_from(self, starts: [Point]) -> Set<Point> {
-  var waiting = starts.filter_map(start => @node_at(start.x / step, start.y / step))
+  var waiting = starts.filter_map(start => @tile_at(start.x / step, start.y / step))
   var optional = Set<Point>(), has_one_ended = false
 
   // Costs fall along every way, so one that has left the dearest point behind can't pass it.
-  while waiting.max_by(node => @cost[node]) is some(node) {
-    waiting.retain(other => other != node)
-    if has_one_ended or not waiting.is_empty() { optional.add(@point_of(node)) }
-    if @next[node] is none { has_one_ended = true }
+  while waiting.max_by(tile => @cost[tile]) is some(tile) {
+    waiting.retain(other => other != tile)
+    if has_one_ended or not waiting.is_empty() { optional.add(@point_of(tile)) }
+    if @next[tile] is none { has_one_ended = true }
     for (dx, dy) in directions {
-      next = @node_at(node % @columns + dx, node / @columns + dy) else continue
+      next = @tile_at(tile % @columns + dx, tile / @columns + dy) else continue
       if @is_open[next]
-          and are_as_easy(@cost[next] + @step_cost(node, dx, dy), @cost[node])
+          and are_as_easy(@cost[next] + @step_cost(tile, dx, dy), @cost[tile])
           and not waiting.has(next) {
         waiting.push(next)
       }
@@ -165,7 +166,7 @@ pub fn Terrain.shortcut(self, layout: Layout, open: [Segment]) -> List<Point>? {
     for line in open { starts.extend(@open_outside(layout, line)) }
   }
 
-  @way_from(try starts.min_by(node => @cost[node]))
+  @way_from(try starts.min_by(tile => @cost[tile]))
 }
 
 // Every point that a shortcut could start from.
@@ -174,7 +175,7 @@ pub fn Terrain.outside(self, layout: Layout, open: [Segment]) -> List<Point> {
 
   var starts = @open_on_edge()
   for line in open { starts.extend(@open_outside(layout, line)) }
-  starts.map(node => @point_of(node))
+  starts.map(tile => @point_of(tile))
 }
 
 // Whether a point is on the lattice, has room for a skier, and is off the entrances.
@@ -185,15 +186,15 @@ pub fn Terrain.has_room_at(self, point: Point) -> Bool {
     }
   }
 
-  node = @node_at(point.x / step, point.y / step) else return false
-  @is_wide[node] and point.x % step == 0 and point.y % step == 0
+  tile = @tile_at(point.x / step, point.y / step) else return false
+  @is_wide[tile] and point.x % step == 0 and point.y % step == 0
 }
 
 fn Terrain.open_on_edge(self) -> List<Int> {
   var edge = List<Int>()
   for row in 0..@rows { edge.extend([row * @columns, (row + 1) * @columns - 1]) }
   for column in 0..@columns { edge.push((@rows - 1) * @columns + column) }
-  edge.filter(node => @is_open[node])
+  edge.filter(tile => @is_open[tile])
 }
 
 // The open points within a step of an entrance's outer side. Any that a fence or another entrance
@@ -201,9 +202,9 @@ fn Terrain.open_on_edge(self) -> List<Int> {
 fn Terrain.open_outside(self, layout: Layout, line: Segment) -> List<Int> {
   proved require @is_sized()
 
-  @nodes_round(line, 2 * least_room).filter(node => {
-    sight = Segment { from: line.middle(), to: @point_of(node) }
-    @is_open[node]
+  @tiles_round(line, 2 * least_room).filter(tile => {
+    sight = Segment { from: line.middle(), to: @point_of(tile) }
+    @is_open[tile]
       and line.left().dot(sight.span()) < 0
       and not line.is_clear_of(sight.to, 2 * least_room)
       and layout.fences.all(fence => fence.misses(sight))
@@ -215,19 +216,19 @@ fn Terrain.way_from(self, start: Int) -> List<Point> {
   spec is_open = @ways_are_open() and 0 <= start < @is_open.size and @is_open[start]
   claim if is_open { @is_open_way(result) and result[0] == @place_of(start) }
 
-  var way: List<Point> = [@point_of(start)], node = start
-  while @next[node] is some(next) {
+  var way: List<Point> = [@point_of(start)], tile = start
+  while @next[tile] is some(next) {
     invariant way.size > 0
     invariant if is_open {
-      0 <= node < @is_open.size
-        and @is_open[node]
+      0 <= tile < @is_open.size
+        and @is_open[tile]
         and way[0] == @place_of(start)
-        and way[way.size - 1] == @place_of(node)
+        and way[way.size - 1] == @place_of(tile)
         and @are_open_steps(way)
     }
 
     way.push(@point_of(next))
-    node = next
+    tile = next
   }
 
   way
@@ -241,18 +242,18 @@ fn Terrain.add_barrier(edit self, barrier: Segment) {
   span = barrier.span()
   size = span.x.abs() + span.y.abs()
   (out_of_reach, out_of_the_way) = (reach * size, elbow_room * size)
-  near = @nodes_round(barrier, reach)
+  near = @tiles_round(barrier, reach)
   proof others_are_away(self, near, barrier, reach, elbow_room)
-  for done, node in near {
+  for done, tile in near {
     invariant keeps_off_at(old self, self, barrier, elbow_room, near[..done])
 
-    point = @point_of(node)
+    point = @point_of(tile)
     across = (span.x * (point.y - barrier.from.y) - span.y * (point.x - barrier.from.x)).abs()
     proof geometry.away_from_line(barrier, point, elbow_room)
     if across > out_of_reach { continue }
-    @room[node] = min(@room[node], Vector.of(point).way_to(barrier).length())
+    @room[tile] = min(@room[tile], Vector.of(point).way_to(barrier).length())
     if across <= out_of_the_way and not barrier.is_clear_of(point, elbow_room) {
-      @is_wide[node] = false
+      @is_wide[tile] = false
     }
   }
 }
@@ -262,25 +263,25 @@ fn Terrain.close_line(edit self, line: Segment) {
   proved require @is_sized()
   claim keeps_off(old self, self, line, least_room)
 
-  near = @nodes_round(line, step)
+  near = @tiles_round(line, step)
   proof others_are_away(self, near, line, step, least_room)
-  for done, node in near {
+  for done, tile in near {
     invariant keeps_off_at(old self, self, line, least_room, near[..done])
 
-    if not line.is_clear_of(@point_of(node), least_room) {
-      (@room[node], @is_wide[node]) = (0.0, false)
+    if not line.is_clear_of(@point_of(tile), least_room) {
+      (@room[tile], @is_wide[tile]) = (0.0, false)
     }
   }
 }
 
 fn Terrain.close_slots(edit self, fences: [Segment]) {
   proved require @is_sized()
-  claim only_narrowed(old self, self) and every node, is_wide in @is_wide {
-    is_wide == ((old @is_wide)[node] and is_headed_in(fences, (old self).place_of(node)))
+  claim only_narrowed(old self, self) and every tile, is_wide in @is_wide {
+    is_wide == ((old @is_wide)[tile] and is_headed_in(fences, (old self).place_of(tile)))
   }
 
-  for node in 0..min(elbow_room / step, @rows) * @columns {
-    if @is_wide[node] and is_in_slot(fences, @point_of(node)) { @is_wide[node] = false }
+  for tile in 0..min(elbow_room / step, @rows) * @columns {
+    if @is_wide[tile] and is_in_slot(fences, @point_of(tile)) { @is_wide[tile] = false }
   }
 }
 
@@ -309,41 +310,41 @@ fn Terrain.spread_from_gates(edit self) {
   claim only_searched(old self, self) and @ways_are_open() and @is_searched()
 
   var frontier = Frontier(@is_open.size)
-  for node in 0..@columns {
-    invariant (every next in @next { next is none }) and @has_started(node)
+  for tile in 0..@columns {
+    invariant (every next in @next { next is none }) and @has_started(tile)
 
-    cost = @step_cost(node, 0, 1)
-    if not is_better(@is_wide[node], cost, false, F64.infinity()) { continue }
-    (@cost[node], @is_open[node]) = (cost, @is_wide[node])
-    frontier.add(node, cost)
+    cost = @step_cost(tile, 0, 1)
+    if not is_better(@is_wide[tile], cost, false, F64.infinity()) { continue }
+    (@cost[tile], @is_open[tile]) = (cost, @is_wide[tile])
+    frontier.add(tile, cost)
   }
 
   loop {
     invariant @has_spread_but_for(frontier.is_waiting, -1)
 
-    node = frontier.take_cheapest() else return
-    @spread_from(node, edit frontier)
+    tile = frontier.take_cheapest() else return
+    @spread_from(tile, edit frontier)
   }
 }
 
-fn Terrain.spread_from(edit self, node: Int, edit frontier: Frontier) {
+fn Terrain.spread_from(edit self, tile: Int, edit frontier: Frontier) {
   proved require @is_sized() and @ways_are_open() and @has_started(@columns)
-  proved require 0 <= node < @is_open.size and @has_spread_but_for(frontier.is_waiting, node)
+  proved require 0 <= tile < @is_open.size and @has_spread_but_for(frontier.is_waiting, tile)
   claim only_searched(old self, self) and @ways_are_open() and @has_started(@columns)
   claim @has_spread_but_for(frontier.is_waiting, -1)
 
-  (column, row, cost, is_node_open) =
-    (node % @columns, node / @columns, @cost[node], @is_open[node])
+  (column, row, cost, is_tile_open) =
+    (tile % @columns, tile / @columns, @cost[tile], @is_open[tile])
   for done, (dx, dy) in directions {
-    invariant @has_spread_but_for(frontier.is_waiting, node) and @is_open[node] == is_node_open
-    invariant not is_node_open or every i in 0..done {
+    invariant @has_spread_but_for(frontier.is_waiting, tile) and @is_open[tile] == is_tile_open
+    invariant not is_tile_open or every i in 0..done {
       @is_open_if_wide(column + directions[i].0, row + directions[i].1)
     }
 
-    neighbor = @node_at(column + dx, row + dy) else continue
-    (total, is_open) = (cost + @step_cost(neighbor, dx, dy), is_node_open and @is_wide[neighbor])
+    neighbor = @tile_at(column + dx, row + dy) else continue
+    (total, is_open) = (cost + @step_cost(neighbor, dx, dy), is_tile_open and @is_wide[neighbor])
     if not is_better(is_open, total, @is_open[neighbor], @cost[neighbor]) { continue }
-    (@cost[neighbor], @is_open[neighbor], @next[neighbor]) = (total, is_open, node)
+    (@cost[neighbor], @is_open[neighbor], @next[neighbor]) = (total, is_open, tile)
     frontier.add(neighbor, total)
   }
 }
@@ -354,15 +355,15 @@ fn is_better(is_open: Bool, cost: F64, is_other_open: Bool, other_cost: F64) -> 
 }
 
 // Skiers like a short way, and they like room, which keeps them to the middle of a lane.
-fn Terrain.step_cost(self, node: Int, dx: Int, dy: Int) -> F64 {
-  room = @room[node]
+fn Terrain.step_cost(self, tile: Int, dx: Int, dy: Int) -> F64 {
+  room = @room[tile]
   if room < F64(least_room) { return F64.infinity() }
-  if not @is_wide[node] { return squeeze_cost }
+  if not @is_wide[tile] { return squeeze_cost }
   length = if dx == 0 or dy == 0 { 1.0 } else { 2.0.sqrt() }
   length * (1.0 + F64(reach * reach) / (room * room))
 }
 
-fn Terrain.node_at(self, column: Int, row: Int) -> Int? {
+fn Terrain.tile_at(self, column: Int, row: Int) -> Int? {
   claim result
     == if 0 <= column < @columns and 0 <= row < @rows {
       some(row * @columns + column)
@@ -370,43 +371,43 @@ fn Terrain.node_at(self, column: Int, row: Int) -> Int? {
       none
     }
 
-  claim if result is some(node) {
-    0 <= node < @columns * @rows and node % @columns == column and node / @columns == row
+  claim if result is some(tile) {
+    0 <= tile < @columns * @rows and tile % @columns == column and tile / @columns == row
   }
 
   if 0 <= column < @columns and 0 <= row < @rows { row * @columns + column } else { none }
 }
 
-fn Terrain.point_of(self, node: Int) -> Point {
-  Point { x: node % @columns * step, y: node / @columns * step }
+fn Terrain.point_of(self, tile: Int) -> Point {
+  Point { x: tile % @columns * step, y: tile / @columns * step }
 }
 
 // The points of the lattice in a box that's `margin` wider than the segment on each side.
-fn Terrain.nodes_round(self, segment: Segment, margin: Int) -> List<Int> {
+fn Terrain.tiles_round(self, segment: Segment, margin: Int) -> List<Int> {
   proved require @is_sized()
-  claim every node in 0..@is_wide.size {
-    result.has(node) or is_outside_box(segment, @place_of(node), margin)
+  claim every tile in 0..@is_wide.size {
+    result.has(tile) or is_outside_box(segment, @place_of(tile), margin)
   }
 
   (from, to) = (segment.from, segment.to)
   (left, right) = ((min(from.x, to.x) - margin) / step, (max(from.x, to.x) + margin) / step + 1)
   (top, bottom) = ((min(from.y, to.y) - margin) / step, (max(from.y, to.y) + margin) / step + 1)
-  var nodes = List<Int>()
+  var tiles = List<Int>()
   for row in top..bottom {
-    invariant every node in 0..@is_wide.size {
-      nodes.has(node) or not (left <= node % @columns < right and top <= node / @columns < row)
+    invariant every tile in 0..@is_wide.size {
+      tiles.has(tile) or not (left <= tile % @columns < right and top <= tile / @columns < row)
     }
 
-    spec before = nodes
+    spec before = tiles
     for column in left..right {
-      invariant every node in before { nodes.has(node) }
-      invariant every node in 0..@is_wide.size {
-        nodes.has(node) or not (left <= node % @columns < column and node / @columns == row)
+      invariant every tile in before { tiles.has(tile) }
+      invariant every tile in 0..@is_wide.size {
+        tiles.has(tile) or not (left <= tile % @columns < column and tile / @columns == row)
       }
 
-      nodes.push(@node_at(column, row) else continue)
+      tiles.push(@tile_at(column, row) else continue)
     }
   }
 
-  nodes
+  tiles
 }
