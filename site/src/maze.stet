@@ -110,7 +110,7 @@ pub fn survey(layout: Layout) -> Maze {
   open = open_lines(layout, found)
   reached = areas.find(layout, terrain, found, open)
   empty = lanes_along(ties.weigh(layout, terrain, reached, open_ways(layout, found, reached)))
-  proposal = Proposal(layout, reached, rows_along_ways(layout, found), empty)
+  proposal = Proposal(layout, reached, rows_along_ways(layout, terrain, found), empty)
   lanes = with_people(layout, terrain, empty, proposal.by_lane)
   Maze {
     routes: found,
@@ -187,17 +187,15 @@ fn lanes_along(ways: [Way]) -> List<Lane> {
 }
 
 // The lanes as they'd be if no area were fenced in, with rows of people along just their paths.
-fn rows_along_ways(layout: Layout, found: [Route]) -> List<Lane> {
+fn rows_along_ways(layout: Layout, terrain: Terrain, found: [Route]) -> List<Lane> {
+  proved require terrain.maps(layout)
+
   (ways, fences, walls) = (open_ways(layout, found, []), layout.fences, layout.station_walls())
 
   // A side of one lane also serves the next, which may be too short to have one of its own.
   beside = Sides(ways.map(way => way.points).filter(points => not points.is_empty()), fences, walls)
-  var lanes = lanes_along(ways), taken = List<Spot>()
-  for edit lane in lanes {
-    lane.spots = spots.fill(edit taken, lane.path, fences, walls, beside, layout.far_corner())
-  }
-
-  lanes
+  empty = lanes_along(ways)
+  with_people(layout, terrain, empty, empty.map(lane => spots.rows_along(lane.path, beside)))
 }
 
 spec fn is_same_lane(a: Lane, b: Lane) -> Bool {

@@ -146,7 +146,7 @@ test "a wide lane stands nobody in the empty one beside it" {
 }
 
 fn along_ways(layout: Layout) -> List<Spot> {
-  rows_along_ways(layout, survey(layout).routes).flat_map(lane => lane.spots)
+  rows_along_ways(layout, Terrain(layout), survey(layout).routes).flat_map(lane => lane.spots)
 }
 
 // These are in half meters.

@@ -121,36 +121,25 @@ spec fn is_in_sight(sight: Segment, fences: [Segment]) -> Bool {
     and every fence in fences { fence.misses(sight) returns _ and fence.misses(sight) }
 }
 
-// Adds to `taken` the spots along a path that no earlier lane has used, from the front backward.
-pub fn fill(
-  edit taken: List<Spot>,
-  path: [Point],
-  fences: [Segment],
-  walls: [Segment],
-  beside: Sides,
-  far_corner: Point,
-) -> List<Spot> {
-  claim identical(taken, old taken + result)
-  claim every spot in result {
-    spot.is_outside_station(walls) and spot.is_on_site(far_corner)
-  }
-
-  claim every spot in result { stands_by(spot, path, fences) }
-  claim if all_have_room(old taken, fences) { all_have_room(taken, fences) }
-
-  var added = List<Spot>(), last_seen_from: Size = 0
-  for spot in candidates(CenterLine(path), walls, beside) {
-    if not is_free(spot, taken, fences) or not spot.is_on_site(far_corner) { continue }
-    last_seen_from = seen_from(spot, path, fences, last_seen_from) else continue
-    taken.push(spot)
-    added.push(spot)
-  }
-
-  added
-}
-
 // Someone who's proposed for a lane. If they aren't beside its path, `trail` leads to them from it.
 pub data Stand { spot: Spot, trail: List<Point> = [] }
+
+// Rows along a path, from its front, which overlap and are a shuffle apart. `admit` gives each file
+// the first place that's free, so the outside of a bend holds more people than the inside does.
+pub fn rows_along(path: [Point], beside: Sides) -> List<Stand> {
+  center_line = CenterLine(path)
+  last = (center_line.length() + slack).to_int_clamped() - row_length / 2
+  var stands = List<Stand>()
+  for distance in row_length / 2..=last by shuffle {
+    for spot in row_at(center_line, F64(distance), beside) {
+      if spot.is_far_from_station() or beside.walls.all(wall => spot.is_clear_of(wall)) {
+        stands.push(Stand { spot })
+      }
+    }
+  }
+
+  stands
+}
 
 // Adds to `taken` those of a lane's people who have room, and can get to its path.
 pub fn admit(
@@ -170,11 +159,17 @@ pub fn admit(
   claim if all_have_room(old taken, layout.fences) { all_have_room(taken, layout.fences) }
 
   (fences, walls) = (layout.fences, layout.station_walls())
-  var added = List<Spot>()
+  var added = List<Spot>(), last_seen_from: Size = 0
   for stand in proposed {
     spot = stand.spot
+    if not is_free(spot, taken, fences) { continue }
     if not spot.is_outside_station(walls) or not spot.is_on_site(layout.far_corner()) { continue }
-    if not is_free(spot, taken, fences) or not is_joined(stand, path, layout, terrain) { continue }
+    if stand.trail.is_empty() {
+      last_seen_from = seen_from(spot, path, fences, last_seen_from) else continue
+    } else if not is_joined_by_trail(stand, path, layout, terrain) {
+      continue
+    }
+
     taken.push(spot)
     added.push(spot)
   }
@@ -182,15 +177,11 @@ pub fn admit(
   added
 }
 
-fn is_joined(stand: Stand, path: [Point], layout: Layout, terrain: Terrain) -> Bool {
-  proved require terrain.maps(layout)
+fn is_joined_by_trail(stand: Stand, path: [Point], layout: Layout, terrain: Terrain) -> Bool {
+  proved require terrain.maps(layout) and not stand.trail.is_empty()
   claim if result { can_get_to(stand.spot, path, layout) }
 
   trail = stand.trail
-  if trail.is_empty() {
-    return seen_from(stand.spot, path, layout.fences, 0) is not none
-  }
-
   for index in 1..trail.size {
     stride = trail[index].minus(trail[index - 1])
     if stride.x.abs() > step or stride.y.abs() > step { return false }
@@ -199,23 +190,6 @@ fn is_joined(stand: Stand, path: [Point], layout: Layout, terrain: Terrain) -> B
   path.has(trail[0])
     and trail.all(point => terrain.has_room_at(point))
     and seen_from(stand.spot, trail, layout.fences, trail.size - 1) is not none
-}
-
-// Rows that overlap, a shuffle apart. Each file takes the first place that's free, so the outside
-// of a bend holds more people than the inside does.
-fn candidates(center_line: CenterLine, walls: [Segment], beside: Sides) -> List<Spot> {
-  claim every spot in result { spot.is_outside_station(walls) }
-
-  last = (center_line.length() + slack).to_int_clamped() - row_length / 2
-  var spots = List<Spot>()
-  for distance in row_length / 2..=last by shuffle {
-    spots.extend(row_at(center_line, F64(distance), beside))
-  }
-
-  spots.filter(
-    spot => spot.is_far_from_station()
-      or (spot.is_outside_station(walls) and beside.walls.all(wall => spot.is_clear_of(wall)))
-  )
 }
 
 fn is_free(spot: Spot, taken: [Spot], fences: [Segment]) -> Bool {
