@@ -31,6 +31,9 @@ fn Pattern.facing(heading: Vector, least: F64) -> Pattern {
   Pattern { first: Pass { heading, least } }
 }
 
+const faces_station = Pattern.facing(up, loosely)
+const follows_lanes = Pattern { ..faces_station, has_lanes_first: true }
+
 // `barriers` is all that nobody can stand on, and `sides` is the part of that which this snow
 // borders on, other than its gates and entrances.
 pub type Pen {
@@ -82,45 +85,66 @@ pub fn Pen.node_of(self, spot: Spot) -> Size {
 
 pub fn Pen.level_of(self, spot: Spot) -> F64 { @current.levels[@node_of(spot)] }
 
-// Everyone that the area holds, who are never fewer than the rows along its ways have `in_lanes`.
+// Everyone that the area holds, who are never fewer than the rows along its ways have `in_rows`.
 // `others` stand in other areas. No one pattern suits every shape, so this tries a few.
-pub fn Pen.fill(self, in_lanes: [Spot], others: [Spot]) -> List<Spot> {
-  claim result.size >= in_lanes.size
+pub fn Pen.pack(self, in_rows: [Spot], others: [Spot]) -> List<Spot> {
+  claim result.size >= in_rows.size
 
-  var best = @filled([], others, Pattern.facing(up, loosely))
-  for heading in @main_headings() {
-    best = fuller(best, @filled([], others, Pattern.facing(heading, fairly)))
-  }
-
-  follows_lanes = Pattern { ..Pattern.facing(up, loosely), has_lanes_first: true }
-  if @lane_slants().first() is some(heading) {
-    best = fuller(best, @filled([], others, Pattern.facing(heading, fairly)))
-    best = fuller(best, @filled([], others, follows_lanes))
-  }
-
-  // The rows along the ways are best in a lane that bends, but waste snow where it opens out.
-  kept = in_lanes.filter(spot => not @is_in_blind_branch(spot))
-  topped_up = @filled(kept, others, follows_lanes)
-  added = topped_up[kept.size..]
-  apart = kept.filter(spot => added.all(other => spot.line.keeps_from(other.line, reach)))
-  if 0 < apart.size < kept.size { best = fuller(best, @filled(apart, others, follows_lanes)) }
-  best = if added.is_empty() { fuller(topped_up, best) } else { fuller(best, topped_up) }
-
-  // People turn less toward a narrow gate if that would cost over a tenth of straight rows.
-  inward = Vector.of(@entrances[0].left()).unit()
-  for first in if inward == up { [up][..] } else { [up, inward][..] } {
-    straight = @filled([], others, Pattern {
-      first: Pass { heading: first, least: not_away, style: :in_line },
-    })
-
-    if is_nine_tenths(best, straight) { continue }
-    between = @filled([], others, Pattern.facing(first, barely))
-    best = if is_nine_tenths(between, straight) { between } else { straight }
-  }
+  fullest = @attempts(in_rows, others).max_by(people => people.size)
+    else panic("some patterns are always tried")
+  chosen = @or_straighter(fullest, others)
 
   // A way may swing into the wide mouth of a blind branch. Its rows stay if there's no making up
   // for them, since a plan mustn't hold fewer for being fenced in.
-  if best.size < in_lanes.size { @filled(in_lanes, others, follows_lanes) } else { best }
+  if chosen.size < in_rows.size { @set_out(in_rows, others, follows_lanes) } else { chosen }
+}
+
+// The people of each attempt that faces them along the line. Of two that are equally full, the
+// earlier one wins.
+fn Pen.attempts(self, in_rows: [Spot], others: [Spot]) -> List<List<Spot>> {
+  var tried = @patterns().map(pattern => @set_out([], others, pattern))
+
+  // The rows along the ways are best in a lane that bends, but waste snow where it opens out. So
+  // they're tried with more people round them, and again without the rows that are near those.
+  kept = in_rows.filter(spot => not @is_in_blind_branch(spot))
+  topped_up = @set_out(kept, others, follows_lanes)
+  added = topped_up[kept.size..]
+  apart = kept.filter(spot => added.all(other => spot.line.keeps_from(other.line, reach)))
+  if 0 < apart.size < kept.size { tried.push(@set_out(apart, others, follows_lanes)) }
+
+  // Rows that left no room for anyone else give way only to an attempt that's fuller.
+  tried.insert(if added.is_empty() { 0 } else { tried.size }, topped_up)
+  tried
+}
+
+// The patterns to try on empty snow.
+fn Pen.patterns(self) -> List<Pattern> {
+  along_line = @main_headings().map(heading => Pattern.facing(heading, fairly))
+  slant = @lane_slants().first() else return [faces_station] + along_line
+  [faces_station] + along_line + [Pattern.facing(slant, fairly), follows_lanes]
+}
+
+// People turn less toward a narrow gate if that would cost over a tenth of straight rows, which
+// face the station or straight in from the entrance.
+fn Pen.or_straighter(self, take people: List<Spot>, others: [Spot]) -> List<Spot> {
+  inward = Vector.of(@entrances[0].left()).unit()
+  so_far = @with_nine_tenths_of_rows(people, up, others)
+  if inward == up { so_far } else { @with_nine_tenths_of_rows(so_far, inward, others) }
+}
+
+// The first of these to hold nine tenths of the straight rows that face one way: the people as they
+// are, people who barely turn from that way, and those rows themselves.
+fn Pen.with_nine_tenths_of_rows(
+  self,
+  take people: List<Spot>,
+  heading: Vector,
+  others: [Spot],
+) -> List<Spot> {
+  in_line = Pattern { first: Pass { heading, least: not_away, style: :in_line } }
+  straight = @set_out([], others, in_line)
+  if is_nine_tenths(people, straight) { return people }
+  barely_turned = @set_out([], others, Pattern.facing(heading, barely))
+  if is_nine_tenths(barely_turned, straight) { barely_turned } else { straight }
 }
 
 // The ways, other than up, that are closest to the line's on a quarter of the snow.
@@ -149,16 +173,12 @@ fn Pen.lane_slants(self) -> List<Vector> {
 
 fn is_nine_tenths(part: [Spot], whole: [Spot]) -> Bool { part.size * 10 >= whole.size * 9 }
 
-fn fuller(take preferred: List<Spot>, take other: List<Spot>) -> List<Spot> {
-  if other.size > preferred.size { other } else { preferred }
-}
-
 fn Pen.is_in_blind_branch(self, spot: Spot) -> Bool {
   @blind_depths[@node_of(spot)] is some(depth) and depth >= first_meter
 }
 
 // The people who are `kept`, and then as many more as the pattern fits round them.
-fn Pen.filled(self, kept: [Spot], others: [Spot], pattern: Pattern) -> List<Spot> {
+fn Pen.set_out(self, kept: [Spot], others: [Spot], pattern: Pattern) -> List<Spot> {
   claim result.size >= kept.size
 
   var plots = (kept + others).map(spot => Plot.under(spot))
@@ -224,9 +244,13 @@ fn Pen.place_at(self, middle: Vector, pass: Pass) -> Place {
   }
 }
 
+// Another row would end a row and a half from someone's middle. This is just short of that, so a
+// side that the row would only touch doesn't count as being in its way.
+const rows_to_end_of_next = 1.49
+
 // Whether the sides leave no room for another row, either ahead of someone or behind.
 fn Pen.is_across_lane(self, middle: Vector, heading: Vector) -> Bool {
-  [-1.49, 1.49].all(rows_ahead => {
+  [-rows_to_end_of_next, rows_to_end_of_next].all(rows_ahead => {
     end = middle.plus(heading.times(rows_ahead * F64(row_length)))
     @sides.any(side => not side.misses(Segment { from: middle.rounded(), to: end.rounded() }))
   })

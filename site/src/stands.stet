@@ -50,7 +50,7 @@ fn Proposal.fill(edit self, layout: Layout, area: Area, lanes: [Lane]) {
   }
 
   pen = Pen(layout, area)
-  everyone = pen.fill(in_lanes, others)
+  everyone = pen.pack(in_lanes, others)
   if is_narrow and in_lanes.size * 20 >= everyone.size * 19 { return }
   @branches.append(branches.find(pen, everyone))
   if everyone == in_lanes { return }
