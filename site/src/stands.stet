@@ -9,62 +9,107 @@ import ./spots { Spot, Stand, row_length }
 import ./terrain { elbow_room, step }
 
 // Rows that follow the ways fill lanes up to this wide, but for a row or so at a gate or a step.
-const narrow = 300
+const widest_narrow_lane = 300
+
+// In lanes that add up to this length, that lost row is no more than the tenth that's allowed.
+const long_enough = 10 * row_length
+
+// Rows that hold this much of what a pen would are as good as full.
+const nearly_full_percent = 95
+
+// An area keeps just the rows along its ways, or is packed as a pen is.
+type Method = rows | rows_if_nearly_full | pen
+
+// The rows along a plain lane's way fill it, unless it slants. Then the way is off its middle.
+table Shape        | method: Method {
+  with_gap         | :rows
+  straight_lane    | :rows
+  slanting_lane    | :pen
+  long_and_narrow  | :rows
+  short_and_narrow | :rows_if_nearly_full
+  wide             | :pen
+}
+
+fn shape_of(layout: Layout, area: Area, lanes: [Lane]) -> Shape {
+  if not area.is_fenced_in { return :with_gap }
+  if area.plain_course(layout) is some(course) {
+    return if course.x == 0 or course.y == 0 { :straight_lane } else { :slanting_lane }
+  }
+
+  // A lane reaches as far from its path on both sides, and a skier's room beyond its last node.
+  on_paths = lanes.flat_map(lane => lane.path).filter_map(point => area.snow.node_at(point))
+  widths = area.snow.steps_from(on_paths).map(steps => 2 * (steps * step + elbow_room))
+  if widths.any(width => width > widest_narrow_lane) { return :wide }
+  if on_paths.size * step >= long_enough { :long_and_narrow } else { :short_and_narrow }
+}
 
 // `by_lane` has each lane's people, from its front.
 pub data Proposal { by_lane: List<List<Stand>>, branches: List<Branch> = [] }
 
-// `along_ways` has the lanes with just the rows along each entrance's way, which is all that an
-// area with a gap holds.
+// `along_ways` has the lanes with just the rows along each entrance's way.
 pub fn Proposal.new(layout: Layout, areas: [Area], along_ways: [Lane], lanes: [Lane]) -> Proposal {
-  var proposal = Proposal { by_lane: List.filled(lanes.size, List<Stand>()) }
-  for plain in along_ways {
-    // It's the same lane, unless that has become part of a merge at the gates.
-    own = lanes.find_where(lane => lane.entrances.all(entrance => plain.entrances.has(entrance)))
-      else panic("each open entrance has a lane to itself")
-    proposal.by_lane[own].append(plain.spots.map(spot => Stand { spot }))
-  }
-
+  var proposal = Proposal { by_lane: rows_by_lane(along_ways, lanes) }
   for area in areas {
-    if area.is_fenced_in { proposal.fill(layout, area, lanes) }
+    method = shape_of(layout, area, lanes).method
+    if method is :rows { continue }
+
+    (in_rows, others) = proposal.inside_and_outside(area, lanes)
+    pen = Pen(layout, area)
+    everyone = pen.pack(in_rows, others)
+    if method is :rows_if_nearly_full and is_nearly_full(in_rows, everyone) { continue }
+
+    proposal.branches.append(branches.find(pen, everyone))
+    if everyone == in_rows { continue }
+    proposal.add_to_lanes(pen, lanes, everyone.filter(spot => not in_rows.has(spot)))
+    proposal.line_up(pen, area, lanes, everyone)
   }
 
   proposal
 }
 
-fn Proposal.fill(edit self, layout: Layout, area: Area, lanes: [Lane]) {
-  // The rows along a plain lane's way fill it, unless it slants. Then the way is off its middle.
-  course = area.plain_course(layout)
-  if course is some(span) and (span.x == 0 or span.y == 0) { return }
+fn rows_by_lane(along_ways: [Lane], lanes: [Lane]) -> List<List<Stand>> {
+  var by_lane = List.filled(lanes.size, List<Stand>())
+  for with_rows in along_ways {
+    // It's the same lane, unless that has become part of a merge at the gates.
+    own = lanes.find_where(lane => lane.entrances.all(it => with_rows.entrances.has(it)))
+      else panic("each open entrance has a lane to itself")
+    by_lane[own].append(with_rows.spots.map(spot => Stand { spot }))
+  }
 
-  // Other narrow lanes keep their rows if they have ten or more, or would gain next to nothing.
-  on_paths = lanes.flat_map(lane => lane.path).filter_map(point => area.snow.node_at(point))
-  is_narrow = course is none
-    and area.snow.steps_from(on_paths).all(steps => 2 * (steps * step + elbow_room) <= narrow)
-  if is_narrow and on_paths.size * step >= 10 * row_length { return }
+  by_lane
+}
 
-  var in_lanes = List<Spot>(), others = List<Spot>()
+fn is_nearly_full(in_rows: [Spot], in_pen: [Spot]) -> Bool {
+  in_rows.size * 100 >= in_pen.size * nearly_full_percent
+}
+
+fn is_in(lane: Lane, area: Area) -> Bool { area.entrances.has(lane.entrances[0]) }
+
+// The people so far in an area's lanes, and those in all the others.
+fn Proposal.inside_and_outside(self, area: Area, lanes: [Lane]) -> (List<Spot>, List<Spot>) {
+  var inside = List<Spot>(), outside = List<Spot>()
   for index, lane in lanes {
-    edit group = if area.entrances.has(lane.entrances[0]) { in_lanes } else { others }
+    edit group = if is_in(lane, area) { inside } else { outside }
     group.append(@by_lane[index].map(stand => stand.spot))
   }
 
-  pen = Pen(layout, area)
-  everyone = pen.pack(in_lanes, others)
-  if is_narrow and in_lanes.size * 20 >= everyone.size * 19 { return }
-  @branches.append(branches.find(pen, everyone))
-  if everyone == in_lanes { return }
+  (inside, outside)
+}
 
+// Counts each of them in the lane that they'd have come from, with their trail from its path.
+fn Proposal.add_to_lanes(edit self, pen: Pen, lanes: [Lane], added: [Spot]) {
   sources = sources_in(pen, lanes)
-  for spot in everyone {
-    if in_lanes.has(spot) { continue }
+  for spot in added {
     (lane, trail) = trail_to(pen, sources, pen.node_of(spot))
     @by_lane[lane].push(Stand { spot, trail })
   }
+}
 
-  // Each branch falls from its fork's level to its end's, so this order fills them side by side.
-  for lane, edit stands in @by_lane {
-    if not area.entrances.has(lanes[lane].entrances[0]) { continue }
+// Drops the rows that the pen didn't keep, and puts the area's lanes in order from their front.
+// Each branch falls from its fork's level to its end's, so this order fills them side by side.
+fn Proposal.line_up(edit self, pen: Pen, area: Area, lanes: [Lane], everyone: [Spot]) {
+  for index, edit stands in @by_lane {
+    if not is_in(lanes[index], area) { continue }
     stands.retain(stand => not stand.trail.is_empty() or everyone.has(stand.spot))
     stands.sort_by(stand => pen.level_of(stand.spot))
   }
