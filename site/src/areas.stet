@@ -3,7 +3,7 @@ import ./geometry { Point, Segment }
 import ./layout { Layout }
 import ./routes { Route }
 import ./snow { Snow }
-import ./terrain { Terrain, elbow_room, reach, step }
+import ./terrain { Terrain, reach, step }
 
 // `entrances` and `gates` are positions in the layout's lists. An area is fenced in if nobody can
 // get into it without crossing an entrance.
@@ -59,18 +59,6 @@ pub fn unused_gates(layout: Layout, found: [Area]) -> List<Size> {
   List
     .filled_by(layout.gates.size, gate => Size(gate))
     .filter(gate => not found.any(area => area.gates.has(gate)))
-}
-
-// The gates whose turns are shared by a way that ends here.
-pub fn gates_for(layout: Layout, found: [Area], end: Point) -> List<Size> {
-  claim result.size > 0
-
-  if found.first_where(area => area.is_fenced_in and area.snow.has(end)) is some(area) {
-    wide = area.gates.filter(gate => layout.gates[gate].span().x.abs() >= 2 * elbow_room)
-    return if wide.is_empty() { [area.gates[0]] } else { wide }
-  }
-
-  [layout.gates.find_where(gate => gate.has(end)) else panic("an open way ends in a gate")]
 }
 
 // Which way it runs, if it's just two parallel fences up to 6 m apart, with gates all across one

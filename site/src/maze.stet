@@ -1,15 +1,15 @@
 // Surveys a layout: which lanes it has, where they merge, and how many people each one holds.
 import ./areas { Area }
 import ./branches { Branch }
+import ./gates
 import ./geometry { Point, Segment }
 import ./layout { Layout, are_apart }
-import ./merges { Stretch, Way }
+import ./merges { Way }
 import ./routes { Route }
 import ./sides { Sides }
 import ./spots { Spot, Stand, all_have_room, can_get_to }
 import ./stands { Proposal }
 import ./terrain { Terrain }
-import ./ties
 import ./ways { has_skiable_way, is_skiable }
 
 // A lane runs from an entrance or a merge to the next merge or a gate. `path` and `spots` are in
@@ -109,7 +109,7 @@ pub fn survey(layout: Layout) -> Maze {
   found = layout.entrances.map(entrance => routes.route_from(layout, terrain, entrance.line))
   open = open_lines(layout, found)
   reached = areas.find(layout, terrain, found, open)
-  empty = lanes_along(ties.weigh(layout, terrain, reached, open_ways(layout, found, reached)))
+  empty = lanes_along(ways_taking_turns(layout, terrain, found, reached))
   proposal = Proposal(layout, reached, rows_along_ways(layout, terrain, found), empty)
   lanes = with_people(layout, terrain, empty, proposal.by_lane)
   Maze {
@@ -130,18 +130,39 @@ fn open_lines(layout: Layout, found: [Route]) -> List<Segment> {
   lines
 }
 
-fn open_ways(layout: Layout, found: [Route], reached: [Area]) -> List<Way> {
+// Each entrance's way, with the gates that it takes turns at. The search finds any one of the ways
+// that are equally easy, so the others count too, or that choice would decide who gets which turns.
+fn ways_taking_turns(
+  layout: Layout,
+  terrain: Terrain,
+  found: [Route],
+  reached: [Area],
+) -> List<Way> {
+  proved require terrain.maps(layout)
   claim every way in result { way.points.is_empty() or way.gates.size > 0 }
   claim result.size == found.size
   claim every entrance, route in found {
     result[entrance].points == if route is :open(points) { points.reversed() } else { [] }
   }
 
-  found.map(route => {
-    points: List<Point> = if route is :open(way) { way.reversed() } else { [] }
-    end = points.first() else return Way { points }
-    Way { points, gates: areas.gates_for(layout, reached, end) }
+  ways = List.filled_by(found.size, entrance => {
+    :open(way) = found[entrance] else return Way { points: [] }
+    optional = routes.optional_points(layout, terrain, layout.entrances[entrance].line, way)
+    Way { points: way.reversed(), optional }
   })
+
+  shared = gates.with_turns(layout, reached, ways.map(way => way.ends()))
+  List.filled_by(ways.size, entrance => Way { ..ways[entrance], gates: shared[entrance] })
+}
+
+// Just the way that the search found, and the gate that it ends in.
+fn way_alone(layout: Layout, route: Route) -> Way {
+  claim result.points.is_empty() or result.gates.size > 0
+
+  :open(way) = route else return Way { points: [] }
+  gate = layout.gates.find_where(it => it.has(way[way.size - 1]))
+    else panic("an open way ends in a gate")
+  Way { points: way.reversed(), gates: [gate] }
 }
 
 spec fn runs_along(lane: Lane, ways: [Way]) -> Bool {
@@ -186,11 +207,13 @@ fn lanes_along(ways: [Way]) -> List<Lane> {
   lanes
 }
 
-// The lanes as they'd be if no area were fenced in, with rows of people along just their paths.
+// Rows of people along just the ways. They have lanes of their own, which merge only where the ways
+// join or end in one gate, so that the rows don't depend on who shares which turns.
 fn rows_along_ways(layout: Layout, terrain: Terrain, found: [Route]) -> List<Lane> {
   proved require terrain.maps(layout)
 
-  (ways, fences, walls) = (open_ways(layout, found, []), layout.fences, layout.station_walls())
+  ways = found.map(route => way_alone(layout, route))
+  (fences, walls) = (layout.fences, layout.station_walls())
 
   // A side of one lane also serves the next, which may be too short to have one of its own.
   beside = Sides(ways.map(way => way.points).filter(points => not points.is_empty()), fences, walls)

@@ -9,6 +9,14 @@ const least_steps_between = 8
 // there are just as easy, `optional` has the points that only some of them pass.
 pub data Way { points: List<Point>, gates: List<Size> = [], optional: Set<Point> = Set() }
 
+// The points of the station's front where it ends, or where one that's just as easy does.
+pub fn Way.ends(self) -> List<Point> {
+  claim result.is_empty() == @points.is_empty()
+
+  end = @points.first() else return []
+  [end] + @optional.keys().filter(point => point.y == 0)
+}
+
 // `ways` all run together from their point `from` to their point `to`. The gates that they share
 // count as one point, so ways that come to those side by side merge there. `into` is the stretch
 // that this one feeds, which comes earlier in the list, and is none at a gate.
