@@ -62,7 +62,7 @@ pub fn stretches(ways: [Way]) -> List<Stretch> {
     if not way.points.is_empty() { open.push(index) }
   }
 
-  add_branches(edit found, ways, open, 0, none, 0, none)
+  add_stretches(edit found, ways, split(ways, open, 0), none)
 
   found
 }
@@ -78,100 +78,123 @@ spec fn missing(found: [Stretch], into: Size?, way: Size) -> Int {
   shared - ways_into(found, into).count_of(way)
 }
 
-// Adds what lies behind the point `from`, for a group of ways that first differ at the point
-// `fork`. `first_join` is where their merge begins, if it has taken in a join already.
-fn add_branches(
-  edit found: List<Stretch>,
-  ways: [Way],
-  group: [Size],
-  from: Size,
-  first_join: Int?,
-  fork: Size,
-  into: Size?,
-) {
-  proved require are_in_order(found, ways) and are_open(group, ways)
+// Ways that run together from their point `first` to their point `last`.
+data Bundle { ways: List<Size>, first: Size, last: Size }
+
+spec fn are_usable(bundles: [Bundle], ways: [Way]) -> Bool {
+  every bundle in bundles { bundle.ways.size > 0 and are_open(bundle.ways, ways) }
+}
+
+spec fn times_in(bundles: [Bundle], way: Size) -> Int {
+  bundles.sum(bundle => bundle.ways.count_of(way))
+}
+
+// Adds a stretch for each of the bundles that feed `into`, and then all that lies behind it.
+fn add_stretches(edit found: List<Stretch>, ways: [Way], bundles: [Bundle], into: Size?) {
+  proved require are_in_order(found, ways) and are_usable(bundles, ways)
   proved require if into is some(index) { index < found.size and found[index].ways.size > 1 }
   claim are_in_order(found, ways) and found.size >= old found.size
   claim every index, stretch in old found { found[index] == stretch }
   claim every other: Size? {
     every way: Size {
       missing(found, other, way)
-        == missing(old found, other, way) - if other == into { group.count_of(way) } else { 0 }
+        == missing(old found, other, way) - if other == into { times_in(bundles, way) } else { 0 }
     }
   }
 
-  branches = split(ways, group, fork)
-  for done, branch in branches {
+  from = if into is some(index) { found[index].to } else { 0 }
+  for done, bundle in bundles {
     invariant are_in_order(found, ways) and found.size >= old found.size
     invariant every index, stretch in old found { found[index] == stretch }
     invariant every other: Size? {
       every way: Size {
         missing(found, other, way)
           == missing(old found, other, way)
-            - if other == into { times_in(branches[..done], way) } else { 0 }
+            - if other == into { times_in(bundles[..done], way) } else { 0 }
       }
     }
 
-    // A join that only some of the easiest ways would make is no merge of its own. So only the part
-    // that these ways are sure to have to themselves can keep two joins apart.
-    (points, to) = (ways[branch[0]].points, last_shared(ways, branch, fork))
-    sure = sure_points(ways, points, fork, to)
-    start = if first_join is none { sure.first().map(index => index - 1) } else { first_join }
-    has_room = start is some(join) and sure.any(index => index - join >= least_steps_between)
-    if branch.size > 1 and into is not none and not has_room {
-      // Those that could go elsewhere come last, so the snow that they share counts for the others.
-      in_order = branch.sorted_by(way => ways[way].optional.has(points[to]))
-      add_branches(edit found, ways, in_order, from, start, to + 1, into)
-      continue
-    }
-
-    found.push(Stretch { ways: branch, from, to, into })
-    if branch.size > 1 {
-      add_branches(edit found, ways, branch, to, none, to + 1, found.size - 1)
-    }
+    found.push(Stretch { ways: bundle.ways, from, to: bundle.last, into })
+    if bundle.ways.size == 1 { continue }
+    behind = feeders(ways, bundle.ways, bundle.last + 1, none)
+    add_stretches(edit found, ways, behind, found.size - 1)
   }
 }
 
-// Those of the points from `first` to `last` that each way is sure either to pass or to miss.
-fn sure_points(ways: [Way], points: [Point], first: Size, last: Size) -> List<Int> {
+// The bundles that take turns at one merge, for a group of ways that first differ at the point
+// `fork`. A bundle whose own join is too close behind is replaced by those that feed it.
+// `first_join` is where the merge begins, if it has taken in such a join already.
+fn feeders(ways: [Way], group: [Size], fork: Size, first_join: Int?) -> List<Bundle> {
+  proved require are_open(group, ways)
+  claim are_usable(result, ways)
+  claim every way: Size { times_in(result, way) == group.count_of(way) }
+
+  var found = List<Bundle>()
+  bundles = split(ways, group, fork)
+  for done, bundle in bundles {
+    invariant are_usable(found, ways)
+    invariant every way: Size { times_in(found, way) == times_in(bundles[..done], way) }
+
+    sure = bundle.sure_points(ways)
+    join = if first_join is none { sure.first().map(index => index - 1) } else { first_join }
+    has_room = join is some(start) and sure.any(index => index - start >= least_steps_between)
+    if bundle.ways.size == 1 or has_room {
+      found.push(bundle)
+    } else {
+      found.append(feeders(ways, bundle.undecided_last(ways), bundle.last + 1, join))
+    }
+  }
+
+  found
+}
+
+// The points that each way is sure either to pass or to miss. Only these can keep two joins apart,
+// since a join that just some of the easiest ways would make is no merge of its own.
+fn Bundle.sure_points(self, ways: [Way]) -> List<Int> {
+  points = ways[@ways[0]].points
   var sure = List<Int>()
-  for index in first..=last {
+  for index in @first..=@last {
     if not ways.any(way => way.optional.has(points[index])) { sure.push(index) }
   }
 
   sure
 }
 
-spec fn times_in(branches: [List<Size>], way: Size) -> Int {
-  branches.sum(branch => branch.count_of(way))
+// The ways that could go elsewhere come last, so the snow that they share counts for the others.
+fn Bundle.undecided_last(self, ways: [Way]) -> List<Size> {
+  claim is_permutation(result, @ways)
+
+  back = ways[@ways[0]].points[@last]
+  @ways.sorted_by(way => ways[way].optional.has(back))
 }
 
-fn split(ways: [Way], group: [Size], at: Size) -> List<List<Size>> {
-  claim every branch in result {
-    branch.size > 0 and every way in branch { group.has(way) }
+// Sorts a group of ways into those that pass the same point `at`.
+fn split(ways: [Way], group: [Size], at: Size) -> List<Bundle> {
+  claim every bundle in result {
+    bundle.ways.size > 0 and every way in bundle.ways { group.has(way) }
   }
 
   claim every way: Size { times_in(result, way) == group.count_of(way) }
 
-  var branches = List<List<Size>>()
+  var bundles = List<Bundle>()
   for done, way in group {
-    invariant every other: Size { times_in(branches, other) == group[..done].count_of(other) }
+    invariant every other: Size { times_in(bundles, other) == group[..done].count_of(other) }
 
-    if branches.find_where(branch => meet_at(ways[branch[0]], ways[way], at)) is some(index) {
-      branches[index].push(way)
+    if bundles.find_where(it => meet_at(ways[it.ways[0]], ways[way], at)) is some(index) {
+      bundles[index].ways.push(way)
     } else {
-      branches.push([way])
+      bundles.push(Bundle { ways: [way], first: at, last: at })
     }
   }
 
-  branches
+  bundles.map(bundle => Bundle { ..bundle, last: last_shared(ways, bundle.ways, at) })
 }
 
-fn last_shared(ways: [Way], branch: [Size], start: Size) -> Size {
-  first = ways[branch[0]]
-  if branch.size == 1 { return first.points.size - 1 }
+fn last_shared(ways: [Way], group: [Size], start: Size) -> Size {
+  first = ways[group[0]]
+  if group.size == 1 { return first.points.size - 1 }
   var last = start
-  while branch.all(way => meet_at(first, ways[way], last + 1)) { last += 1 }
+  while group.all(way => meet_at(first, ways[way], last + 1)) { last += 1 }
   last
 }
 
