@@ -1,6 +1,6 @@
 // Finds the snow that skiers can reach from the open entrances, and the gates that it comes to.
 import ./geometry { Point, Segment }
-import ./layout { Layout }
+import ./layout { Layout, left_end, right_end }
 import ./routes { Route }
 import ./snow { Snow }
 import ./terrain { Terrain, reach, step }
@@ -47,7 +47,7 @@ fn ways_in(snow: Snow) -> List<Int> {
 
 // Snow that only touches a gate's post is the next gate's, unless that's the one way through.
 fn comes_to(front: [Int], gate: Segment) -> Bool {
-  (left, right) = (min(gate.from.x, gate.to.x), max(gate.from.x, gate.to.x))
+  (left, right) = (left_end(gate), right_end(gate))
   front.any(x => {
     left < x < right or (left <= x <= right and not front.has(x - step) and not front.has(x + step))
   })

@@ -3,7 +3,7 @@
 import ./center_line { CenterLine }
 import ./frame { Frame, placed, polyline, station_depth }
 import ./geometry { Point, Segment }
-import ./layout { Entrance, Layout }
+import ./layout { Entrance, Layout, left_end }
 import ./materials { Materials }
 import ./maze { Lane, Maze }
 import ./targets { gate_depth, marker_radius }
@@ -45,11 +45,10 @@ pub view Station(layout: Layout, lift_rate: Int, unused_gates: [Size]) {
     }
     <text x={width - 30} y="-55">"Lift · {lift_rate.with_commas()} an hour"</text>
     for index, gate in layout.gates key index {
-      left = min(gate.from.x, gate.to.x)
       is_unused = unused_gates.has(Size(index))
       <g class="gate" class.unused={is_unused}>
         <rect
-          x={left + 6}
+          x={left_end(gate) + 6}
           y={-gate_depth}
           width={gate.span().x.abs() - 12}
           height={gate_depth}

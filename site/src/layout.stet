@@ -114,7 +114,7 @@ pub fn Layout.ends(self) -> List<Point> {
 }
 
 // No centimeter of the station's front belongs to two gates.
-pub spec fn are_apart(gates: [Segment]) -> Bool {
+pub spec fn have_no_overlap(gates: [Segment]) -> Bool {
   every x: Int { gates_at(gates, x) <= 1 }
 }
 
@@ -128,7 +128,7 @@ spec fn is_inside_one(gates: [Segment], x: Int) -> Bool {
 
 // Gates that overlap become one between their outer ends, which is listed where the first was.
 pub fn Layout.with_gates_joined(self) -> Layout {
-  claim are_apart(result.gates) and identical(result, Layout { ..self, gates: result.gates })
+  claim have_no_overlap(result.gates) and identical(result, Layout { ..self, gates: result.gates })
 
   // No gate is lost or made up, and a post stays between two that only touch.
   claim every x: Int { is_inside_one(result.gates, x) == is_inside_one(@gates, x) }
@@ -140,8 +140,8 @@ pub fn Layout.with_gates_joined(self) -> Layout {
 }
 
 fn with_gate(gates: [Segment], gate: Segment) -> List<Segment> {
-  proved require are_apart(gates)
-  claim are_apart(result)
+  proved require have_no_overlap(gates)
+  claim have_no_overlap(result)
   claim every x: Int {
     is_inside_one(result, x) == (is_inside_one(gates, x) or left_end(gate) < x < right_end(gate))
   }
@@ -177,9 +177,10 @@ fn overlap(a: Segment, b: Segment) -> Bool {
   max(left_end(a), left_end(b)) < min(right_end(a), right_end(b))
 }
 
-fn left_end(gate: Segment) -> Int { min(gate.from.x, gate.to.x) }
+// A gate may have been drawn from either end.
+pub fn left_end(gate: Segment) -> Int { min(gate.from.x, gate.to.x) }
 
-fn right_end(gate: Segment) -> Int { max(gate.from.x, gate.to.x) }
+pub fn right_end(gate: Segment) -> Int { max(gate.from.x, gate.to.x) }
 
 // The stretches of the station's front that have no gate. Nobody can ski through them. The front
 // goes on for one step of the grid past each edge of the site.
@@ -191,25 +192,24 @@ pub fn Layout.station_walls(self) -> List<Segment> {
   // The front is all gate or wall, to just past its corners, so a gate has a post at both ends.
   claim every x in -1..=@width * 100 + 1 { is_within_one(@gates, x) or is_within_one(result, x) }
 
-  // No wall reaches into a gate.
+  // No wall reaches into a gate. Its ends are written out, so that this checks the code's helpers.
   claim every wall in result {
     every gate in @gates {
       wall.to.x <= min(gate.from.x, gate.to.x) or wall.from.x >= max(gate.from.x, gate.to.x)
     }
   }
 
-  gates = @gates.sorted_by(gate => min(gate.from.x, gate.to.x))
+  gates = @gates.sorted_by(gate => left_end(gate))
   var walls = List<Segment>(), x = -grid
   for done, gate in gates {
-    invariant x >= -grid and every passed in gates[..done] { max(passed.from.x, passed.to.x) <= x }
+    invariant x >= -grid and every passed in gates[..done] { right_end(passed) <= x }
 
     invariant x == -grid or every passed in -grid..=x {
       is_within_one(@gates, passed) or is_within_one(walls, passed)
     }
 
-    opens_at = min(gate.from.x, gate.to.x)
-    if x < opens_at { walls.push(along_station(x, opens_at)) }
-    x = max(x, max(gate.from.x, gate.to.x))
+    if x < left_end(gate) { walls.push(along_station(x, left_end(gate))) }
+    x = max(x, right_end(gate))
   }
 
   ends_at = @far_corner().x + grid

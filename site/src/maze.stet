@@ -3,7 +3,7 @@ import ./areas { Area }
 import ./branches { Branch }
 import ./gates
 import ./geometry { Point, Segment }
-import ./layout { Layout, are_apart }
+import ./layout { Layout, have_no_overlap }
 import ./merges { Way }
 import ./routes { Route }
 import ./sides { Sides }
@@ -66,7 +66,7 @@ pub proof fn feeds_own_entrances(maze: Maze, feeder: Size, lane: Size) {
 
 pub fn survey(layout: Layout) -> Maze {
   // Each gate may take a turn, so no opening can have two.
-  proved require are_apart(layout.gates)
+  proved require have_no_overlap(layout.gates)
   claim result.routes.size == layout.entrances.size
 
   // An entrance is open whenever there's a way from it to a gate that's wide enough for skis.
