@@ -58,7 +58,7 @@ test "the largest site, filled with one winding lane, opens and adds up" {
 
   entrances = [Entrance { sign: :a, line: line(46.5, 48, 48, 48), arrivals: 4000 }]
   layout = Layout { width: 48, depth: 48, fences, gates: [line(0, 0, 1.5, 0)], entrances }
-  tab = open_plan(Plan { layout, lift_rate: 300, rush_minutes: 90 })
+  tab = open_plan(Plan(layout, lift_rate: 300, rush_minutes: 90))
 
   // The last of 6,000 people gets a seat after 20 hours, and came after an hour and a half.
   expect tab.texts(css(".wait")) == ["18 h 30 min"]

@@ -113,7 +113,7 @@ test "a finger drags too, a second one doesn't interfere, and an interrupted dra
 test "a drag doesn't overwrite what another tab saved meanwhile" {
   tab = open_layout(small_lane(1.5, 9))
   begin_drag(tab, 5.5, 5, 7, 5)
-  tab.store(:local, "plan", json.encode(Plan { layout: small_lane(1, 9) }))
+  tab.store(:local, "plan", json.encode(Plan(small_lane(1, 9))))
   tab.pointer_up()
   expect saved_plan(tab).layout == small_lane(1, 9) and totals(tab)[0] == "5"
 }

@@ -23,12 +23,10 @@ pub var revision = 0
 // The text of a saved plan that couldn't be read.
 pub var unread_text = find_unread_text()
 
-pub live saved = @store.value.with_gates_joined()
+pub live saved = @store.value
 pub live plan = @draft else @saved
 pub live layout = @plan.layout
-
-// Its gates are joined already, but a proof can't see through a live value.
-pub live maze = survey(@layout.with_gates_joined())
+pub live maze = survey(@plan.layout)
 pub live forecast = Forecast(@plan, @maze)
 pub live readings = report.readings(@plan, @maze, @forecast)
 pub live needed = materials.needed_for(@layout.fences, @plan.net_length)
@@ -61,6 +59,13 @@ pub fn save(changed: Plan) {
   if changed == @saved { return }
   @history.record(@saved)
   put(changed)
+}
+
+// Saves a change to the plan's name or settings.
+pub fn change(make_change: fn(edit Plan)) {
+  var changed = copy @saved
+  make_change(edit changed)
+  save(changed)
 }
 
 fn put(changed: Plan) {

@@ -9,7 +9,7 @@ import ./plan_files
 
 live store = storage.slot("earlier", Kept {}, shows_notice: false)
 
-pub live all = @store.value.with_gates_joined().plans
+pub live all = @store.value.plans
 
 pub action replace_with(other: Plan) {
   restart if running
@@ -26,10 +26,6 @@ pub action replace_with(other: Plan) {
 // Returns false if the plan would be lost. An unchanged example can always be had again.
 fn keep(present: Plan) -> Bool {
   if Example.all.any(example => example.plan() == present) { return true }
-  @store.change(it => {
-    it = it.with_gates_joined()
-    it.add(present)
-  })
-
+  @store.change(it => it.add(present))
   not @store.has_failed
 }

@@ -9,7 +9,7 @@ import ./plan { Plan }
 
 with test_tabs
 
-fn named(title: Str) -> Plan { Plan { title, layout: small_lane(1.5, 4), rush_minutes: 5 } }
+fn named(title: Str) -> Plan { Plan(small_lane(1.5, 4), title: title, rush_minutes: 5) }
 
 fn offered(tab: BrowserTab) -> List<Text> {
   if not tab.is_visible("Earlier plans") { return [] }
@@ -26,7 +26,7 @@ fn bring_back(tab: BrowserTab, position: Int) {
 
 test "a plan that an example or a file replaced is offered after a reload" {
   set_time_limit(120s)
-  tab = open_plan(Plan { ..named(""), lift_rate: 1800 })
+  tab = open_plan(Plan(named("").layout, lift_rate: 1800, rush_minutes: 5))
   drag(tab, 5.5, 2, 7, 2)
   enter(tab, "Arrivals an hour at A", "1250")
   enter(tab, "Name of the plan", "Monday")

@@ -23,7 +23,7 @@ pub fn Example.plan(self) -> Plan {
     :empty => Layout { gates: [gate(15, 17)] }
   }
 
-  Plan { title: @title, layout }
+  Plan(layout, title: @title)
 }
 
 fn side_entry() -> Layout {

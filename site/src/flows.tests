@@ -32,7 +32,7 @@ test "the flows fill the lift, or carry all who come to an open entrance" (
   lift_rate: LiftRate,
 ) {
   set_time_limit(120s)
-  plan = Plan { layout: scattered(sketches), lift_rate }
+  plan = Plan(scattered(sketches), lift_rate: lift_rate)
   maze = survey(plan.layout)
   var coming = 0
   for index, entrance in plan.layout.entrances {

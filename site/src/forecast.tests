@@ -4,7 +4,7 @@ import ./maze { survey }
 import ./plan { LiftRate, RushMinutes }
 
 fn forecast_for(layout: Layout) -> Forecast {
-  Forecast(Plan { layout, lift_rate: 1200, rush_minutes: 10 }, survey(layout))
+  Forecast(Plan(layout, lift_rate: 1200, rush_minutes: 10), survey(layout))
 }
 
 // This lane holds ten, and the lift takes one person every three seconds.
@@ -76,6 +76,6 @@ test "one lane's waits and spill are those of a plain line" (
   set_time_limit(120s)
   var layout = small_lane(1.5, 9)
   layout.entrances[0].arrivals = arrivals
-  expect Forecast(Plan { layout, lift_rate, rush_minutes }, survey(layout))
+  expect Forecast(Plan(layout, lift_rate: lift_rate, rush_minutes: rush_minutes), survey(layout))
     == one_line(arrivals, lift_rate, rush_minutes, 10)
 }

@@ -65,7 +65,7 @@ test "every gate gets the same share of a full lift" (lanes: [Abreast; 5]) {
   }
 
   var through = List.filled(layout.gates.size, 0)
-  for entrance, flow in flows.hourly(Plan { layout }, survey(layout)) {
+  for entrance, flow in flows.hourly(Plan(layout), survey(layout)) {
     through[gate_of[entrance]] += flow
   }
 
@@ -112,7 +112,7 @@ test "the verdict gives both shares" with test_tabs {
 }
 
 test "the waits follow the gates' turns" {
-  outlooks = Forecast(Plan { layout: side_lane(900) }, survey(side_lane(900))).outlooks
+  outlooks = Forecast(Plan(side_lane(900)), survey(side_lane(900))).outlooks
   for entrance, seconds in [16 * 60 + 52, 21 * 60 + 52] {
     expect ((outlooks[entrance].longest_wait() else 0) - seconds * 1000).abs() <= 10_000
   }
@@ -159,7 +159,7 @@ fn with_split_gate(layout: Layout) -> Layout {
 
 fn riders(layout: Layout, seats: Int) -> Text {
   maze = survey(layout)
-  var rush = Rush.at(Plan { layout }, maze, 5 * minute)
+  var rush = Rush.at(Plan(layout), maze, 5 * minute)
   List
     .filled_by(seats, _ => {
       layout.entrances[rush.fill_seat(maze)?.entrance else panic("an empty seat")].sign.letter
@@ -189,7 +189,7 @@ test "while people wait for two gates, neither gets more than a turn ahead" (
   var layout = shared_pen(0)
   for index, crowd in crowds { layout.entrances[index].arrivals = crowd }
   maze = survey(layout)
-  var rush = Rush(Plan { layout, rush_minutes: 5 }, maze), boarded = [0, 0, 0], run = ""
+  var rush = Rush(Plan(layout, rush_minutes: 5), maze), boarded = [0, 0, 0], run = ""
   while not rush.is_over() {
     rider = rush.fill_seat(maze) else continue
     boarded[rider.entrance] += 1

@@ -98,7 +98,7 @@ pub fn holds(layout: Layout) -> List<Int> { survey(layout).lanes.map(lane => lan
 
 // How many get on in an hour from each entrance, on a lift that carries 2,400.
 pub fn flows_of(layout: Layout) -> List<Size> {
-  flows.hourly(Plan { layout, lift_rate: 2400 }, survey(layout))
+  flows.hourly(Plan(layout, lift_rate: 2400), survey(layout))
 }
 
 pub fn one_seat_in(rounds: [Int]) -> List<Share> {

@@ -8,10 +8,6 @@ const max_kept = 5
 pub data Kept { plans: List<Plan> = [] }
 pub Kept is Json
 
-pub fn Kept.with_gates_joined(self) -> Kept {
-  Kept { plans: @plans.map(plan => plan.with_gates_joined()) }
-}
-
 // A plan that's kept already moves to the front, so that it isn't the next to go.
 pub fn Kept.add(edit self, plan: Plan) {
   spec others = (old @plans).filter(other => other != plan)

@@ -67,7 +67,7 @@ test "a run of arrow keys on anything leaves the plan as one drag would" {
   set_time_limit(120s)
   (is_untied, start) = (each(false, true), crowded())
   var dice = random.new(1)
-  tab = open_plan(Plan { layout: start, rush_minutes: 5 })
+  tab = open_plan(Plan(start, rush_minutes: 5))
   for target in targets.all(start, survey(start)) {
     tab.press("n")
     var drag = Stroke { tool: :move, line: line(0, 0, 0, 0), held: target, is_untied }

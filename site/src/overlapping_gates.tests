@@ -3,13 +3,12 @@ import json
 import test_tabs { BrowserTab, css, open_tab }
 import ./geometry { Segment }
 import ./helpers { line, site, with_divider }
-import ./kept { Kept }
 import ./layout { Entrance, Layout }
 import ./pages {
-  begin_drag, choose_example, click_at, drag, enter, expect_waits, open_file, open_layout, point_at,
-  saved_plan, totals,
+  begin_drag, choose_example, click_at, drag, enter, expect_waits, open_file_with, open_layout,
+  point_at, saved_plan, totals,
 }
-import ./plan { Plan }
+import ./plan { Plan, SavedPlan }
 
 with test_tabs
 
@@ -48,21 +47,21 @@ test "a gate that's drawn over another widens it, and Undo takes that back" {
   expect gates_on_sheet(tab) == ["10 / 0 to 11.5 / 0", "16 / 0 to 18 / 0"]
 }
 
-fn saved_with_three() -> Plan {
-  Plan { title: "Monday", layout: two_lanes([(10, 11.5), (16, 18), (10, 12)]) }
+fn saved_with_three() -> SavedPlan {
+  SavedPlan { title: "Monday", layout: two_lanes([(10, 11.5), (16, 18), (10, 12)]) }
 }
 
 test "a plan that was saved with one gate over another opens with them joined" {
   expect_two_equal_lanes(open_layout(saved_with_three().layout))
 
   tab = open_tab("/", browser: "hut")
-  open_file(tab, saved_with_three())
+  open_file_with(tab, json.encode(saved_with_three()))
   expect_two_equal_lanes(tab)
 }
 
 test "so does an earlier plan, which is still kept just once" {
   tab = open_tab("/")
-  tab.store(:local, "earlier", json.encode(Kept { plans: [saved_with_three()] }))
+  tab.store(:local, "earlier", json.fill(`{"plans":[?]}`, saved_with_three()))
   tab.reload()
   tab.click("Earlier plans")
   tab.click(css(".earlier-plan"))
@@ -131,7 +130,7 @@ test "an old plan is saved with its gates joined, and Undo doesn't part them" {
 
   enter(tab, "Name of the plan", "Monday")
   joined = Layout { ..three_and_one(), gates: [line(10, 0, 18, 0), line(18, 0, 20, 0)] }
-  expect tab.stored(:local, "plan") == json.encode(Plan { title: "Monday", layout: joined })
+  expect tab.stored(:local, "plan") == json.encode(Plan(joined, title: "Monday"))
   tab.click("Undo")
   expect gates_on_sheet(tab) == ["10 / 0 to 18 / 0", "18 / 0 to 20 / 0"]
 }

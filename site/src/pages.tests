@@ -5,28 +5,36 @@ import ./examples { Example }
 import ./geometry { Point }
 import ./helpers { small_lane }
 import ./layout { Layout }
-import ./plan { Plan }
+import ./plan { Plan, SavedPlan }
 import ./wording { duration }
 
-pub fn open_plan(plan: Plan) -> BrowserTab {
+// Opens the page in a browser that has this text as its saved plan.
+pub fn open_with(text: Str) -> BrowserTab {
   tab = open_blank_tab()
-  tab.store(:local, "plan", json.encode(plan))
+  tab.store(:local, "plan", text)
   tab.visit("/")
   tab
 }
 
-pub fn open_layout(layout: Layout) -> BrowserTab { open_plan(Plan { layout }) }
+pub fn open_plan(plan: Plan) -> BrowserTab { open_with(json.encode(plan)) }
+
+// It's saved just as it is, even if its gates overlap.
+pub fn open_layout(layout: Layout) -> BrowserTab { open_with(json.encode(SavedPlan { layout })) }
 
 // The lane holds five rows of two, and each of its fences takes four nets and five posts. Its line
 // grows by ten people a minute for ten minutes.
 pub fn open_one_lane() -> BrowserTab {
-  tab = open_plan(Plan { layout: small_lane(1.5, 9), lift_rate: 1200, rush_minutes: 10 })
+  tab = open_plan(Plan(small_lane(1.5, 9), lift_rate: 1200, rush_minutes: 10))
   enter(tab, "Arrivals an hour at A", "1800")
   tab
 }
 
+// Reading a plan joins its gates, so this also checks that it was saved that way.
 pub fn saved_plan(tab: BrowserTab) -> Plan {
-  json.try_decode<Plan>(tab.stored(:local, "plan") else "") else panic("no plan is saved")
+  text = tab.stored(:local, "plan") else ""
+  plan = json.try_decode<Plan>(text) else panic("no plan is saved")
+  expect json.encode(plan) == text
+  plan
 }
 
 pub fn enter(tab: BrowserTab, field: Str, text: Str) {
@@ -84,7 +92,9 @@ pub fn choose_example(tab: BrowserTab, example: Example) {
   tab.click(role(:menuitem, example.title))
 }
 
-pub fn open_file(tab: BrowserTab, plan: Plan) {
-  tab.add_file("plan.json", "application/json", json.encode(plan).bytes)
+pub fn open_file(tab: BrowserTab, plan: Plan) { open_file_with(tab, json.encode(plan)) }
+
+pub fn open_file_with(tab: BrowserTab, text: Str) {
+  tab.add_file("plan.json", "application/json", text.bytes)
   tab.type(css("input[type=file]"), "plan.json")
 }

@@ -8,7 +8,6 @@ import ./geometry { Point }
 import ./layout { Layout }
 import ./limits { Limits }
 import ./number_field { NumberField }
-import ./plan { Plan }
 import ./report
 import ./waits_panel { WaitsPanel }
 import ./wording { meters }
@@ -116,13 +115,13 @@ view Settings() {
     label="People the lift carries in an hour"
     number={desk.plan.lift_rate}
     limits={limits.lift_rate}
-    on.enter={desk.save(Plan { ..desk.saved, lift_rate: value })}
+    on.enter={desk.change(it => it.lift_rate = value)}
   />
   <Setting
     label="Minutes that the rush lasts"
     number={desk.plan.rush_minutes}
     limits={limits.rush_minutes}
-    on.enter={desk.save(Plan { ..desk.saved, rush_minutes: value })}
+    on.enter={desk.change(it => it.rush_minutes = value)}
   />
   <div class="pair">
     <Setting
@@ -140,10 +139,7 @@ view Settings() {
   </div>
   <label>
     "Length of a net"
-    <select
-      value={desk.plan.net_length}
-      on.change={desk.save(Plan { ..desk.saved, net_length: value })}
-    >
+    <select value={desk.plan.net_length} on.change={desk.change(it => it.net_length = value)}>
       for length in Set.of([150, 200, 250, 300, 400, 500, desk.plan.net_length]).keys().sorted() {
         <option value={length}>{meters(F64(length))}</option>
       }

@@ -93,7 +93,7 @@ test "the largest pen holds the whole rush" {
   layout = Layout { ..fenced, width: 48, depth: 48 }
   maze = survey(layout)
   expect 1373 <= maze.capacity() <= 1533
-  expect Forecast(Plan { layout }, maze).outlooks[0].spill is none
+  expect Forecast(Plan(layout), maze).outlooks[0].spill is none
 }
 
 test "a pen with a hole holds nobody, and the one beside it still fills" {

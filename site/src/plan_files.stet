@@ -17,7 +17,7 @@ pub action open(file: File) {
 
   text = await Files.read_text(file) else ""
   if json.try_decode<Plan>(text) is some(opened) {
-    earlier_plans.replace_with(opened.with_gates_joined())
+    earlier_plans.replace_with(opened)
   } else {
     toasts.show("That file isn't a plan from this page, so nothing was changed.", kind: :error)
   }

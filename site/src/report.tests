@@ -5,11 +5,11 @@ import ./maze { survey }
 import ./plan { LiftRate }
 
 fn verdict_on(layout: Layout) -> Text {
-  (plan, maze) = (Plan { layout }, survey(layout))
+  (plan, maze) = (Plan(layout), survey(layout))
   verdict(readings(plan, maze, Forecast(plan, maze)))
 }
 
-fn problems_in(layout: Layout) -> List<Text> { problems(Plan { layout }, survey(layout)) }
+fn problems_in(layout: Layout) -> List<Text> { problems(Plan(layout), survey(layout)) }
 
 test "the verdict blames the merges only when they're the cause" {
   expect verdict_on(comb(900, 900, 900))
@@ -34,8 +34,9 @@ test "no reason is given where every crowd has seats enough" {
 }
 
 fn readings_for(example: Example, crowds: [Arrivals], lift_rate: LiftRate) -> List<Reading> {
-  var plan = Plan { ..example.plan(), lift_rate }
-  for index, arrivals in crowds { plan.layout.entrances[index].arrivals = arrivals }
+  var layout = example.plan().layout
+  for index, arrivals in crowds { layout.entrances[index].arrivals = arrivals }
+  plan = Plan(layout, lift_rate: lift_rate)
   maze = survey(plan.layout)
   readings(plan, maze, Forecast(plan, maze))
 }
@@ -74,7 +75,7 @@ test "each fault is named" {
 
 test "a shared lane carries the flows of the lanes behind it, and a closed one has nothing" {
   layout = with_fences(comb(900, 2000, 900), [line(7, 12, 8, 12)])
-  rows = lane_rows(Plan { layout }, survey(layout))
+  rows = lane_rows(Plan(layout), survey(layout))
   expect rows.map(row => "{row.name} {row.flow}") == ["A+B 2400", "A 900", "B 1500", "C (closed) 0"]
   expect rows[3].holds == 0
 }

@@ -8,7 +8,7 @@ fn standing(rush: Rush) -> Int {
 }
 
 test "in a full maze, A gets every second seat, and B and C share the others" {
-  plan = Plan { layout: comb(4000, 4000, 4000) }
+  plan = Plan(comb(4000, 4000, 4000))
   maze = survey(plan.layout)
   var rush = Rush.at(plan, maze, 5 * minute)
   riders = List.filled_by(8, _ => rush.fill_seat(maze)?.entrance else panic("an empty seat"))
@@ -17,8 +17,9 @@ test "in a full maze, A gets every second seat, and B and C share the others" {
 
 // How many of the next 24 seats each entrance gets, when they all have a crowd.
 fn seats_when_full(example: Example) -> List<Int> {
-  var plan = example.plan()
-  for edit entrance in plan.layout.entrances { entrance.arrivals = 4000 }
+  var layout = example.plan().layout
+  for edit entrance in layout.entrances { entrance.arrivals = 4000 }
+  plan = Plan(layout)
   maze = survey(plan.layout)
   var rush = Rush.at(plan, maze, 10 * minute), seats = List.filled(maze.routes.size, 0)
   for _ in 0..24 {
@@ -49,7 +50,7 @@ test "it settles with two gates, and with three lanes at one merge" (crowds: [Ar
 }
 
 fn expect_to_settle(layout: Layout) {
-  plan = Plan { layout, lift_rate: 600, rush_minutes: 90 }
+  plan = Plan(layout, lift_rate: 600, rush_minutes: 90)
   maze = survey(plan.layout)
   var rush = Rush.at(plan, maze, 30 * minute), carried = List.filled(maze.routes.size, 0)
   for _ in 0..600 {
@@ -66,7 +67,7 @@ test "nobody is lost, jumps their line, overfills a lane or waits by an empty se
   sketches: List<Sketch>,
 ) {
   set_time_limit(120s)
-  plan = Plan { layout: scattered(sketches), rush_minutes: 5 }
+  plan = Plan(scattered(sketches), rush_minutes: 5)
   maze = survey(plan.layout)
   var rush = Rush(plan, maze), carried = [0, 0, 0]
   while not rush.is_over() {

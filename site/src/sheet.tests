@@ -10,7 +10,7 @@ with test_tabs
 test "the sheet counts a shared post once, and its rows add up" {
   // The third fence starts at the second one's last post.
   layout = with_fences(small_lane(1.5, 9), [line(5.5, 9, 8.5, 9)])
-  tab = open_plan(Plan { title: "Monday", layout, lift_rate: 300, rush_minutes: 10 })
+  tab = open_plan(Plan(layout, title: "Monday", lift_rate: 300, rush_minutes: 10))
   tab.click("Setup plan")
   expect tab.texts(css(".sheet h2")) == ["Setup plan: Monday"]
   expect tab.texts(css(".counts dt"))[..4]

@@ -9,7 +9,7 @@ import ./rush { Rush, minute }
 // Where people are drawn in the lanes, so many seconds into the rush.
 fn drawn(layout: Layout, seconds: Size) -> List<Point> {
   maze = survey(layout)
-  queues = Rush.at(Plan { layout }, maze, seconds * 1000).queues
+  queues = Rush.at(Plan(layout), maze, seconds * 1000).queues
   crowd.figures(layout, maze, [], queues).map(figure => figure.spot.line.middle())
 }
 

@@ -50,7 +50,7 @@ test "the rush plays from its start, pauses, and stops by itself" {
 
 test "a skier stands on a spot, in the color of their entrance" {
   // Two people come to C for each seat. After two seats, four have come and two are left.
-  tab = open_plan(Plan { layout: comb(0, 0, 2400), lift_rate: 1200 })
+  tab = open_plan(Plan(comb(0, 0, 2400), lift_rate: 1200))
   tab.type("Time into the rush", "6")
   expect tab.count(css(".skier")) == 2 and tab.count(css(".skier.sign-c")) == 2
   for y in [90, 270] { expect tab.count(css(".skier[style*='0, 750, {y})']")) == 1 }
@@ -66,7 +66,7 @@ test "the rush can be played more slowly" {
 }
 
 test "a line that takes hours to clear is followed for as long again as the rush" {
-  tab = open_plan(Plan { layout: backward_lane(4000), lift_rate: 300, rush_minutes: 90 })
+  tab = open_plan(Plan(backward_lane(4000), lift_rate: 300, rush_minutes: 90))
   expect tab.texts(css(".wait")) == ["18 h 30 min"]
   expect tab.texts(css(".spill")) == ["Up to 5,540 on the slope, starting after 12 s"]
   expect tab.attribute("Time into the rush", "max") == "{180 * 60}"

@@ -5,7 +5,6 @@ import ./commands
 import ./desk
 import ./earlier_plans
 import ./examples { Example }
-import ./plan { Plan }
 import ./plan_files
 
 pub view TopBar() {
@@ -16,7 +15,7 @@ pub view TopBar() {
       placeholder="Name this plan"
       maxlength="60"
       value={desk.plan.title}
-      on.change={desk.save(Plan { ..desk.saved, title: value })}
+      on.change={desk.change(it => it.title = value)}
     />
     <div class="buttons">
       <IconButton label="Undo" disabled={not desk.can_undo} on.click={commands.run(:undo)}>

@@ -1,23 +1,14 @@
 // A saved plan that can't be read is owned up to, and its text can still be had.
 import json
-import test_tabs { BrowserTab, css, open_blank_tab, open_tab }
+import test_tabs { BrowserTab, css, open_tab }
 import ./examples { Example }
 import ./helpers { small_lane }
-import ./pages { choose_example, drag, enter, saved_plan }
+import ./pages { choose_example, drag, enter, open_with, saved_plan }
 import ./plan { Plan }
 
 with test_tabs
 
-fn monday() -> Text {
-  json.encode(Plan { title: "Montag früh", layout: small_lane(1.5, 9) })
-}
-
-fn open_with(text: Str) -> BrowserTab {
-  tab = open_blank_tab()
-  tab.store(:local, "plan", text)
-  tab.visit("/")
-  tab
-}
+fn monday() -> Text { json.encode(Plan(small_lane(1.5, 9), title: "Montag früh")) }
 
 fn expect_to_download(tab: BrowserTab, text: Str) {
   expect tab.has_text(css("body"), "Your saved plan couldn't be read")
