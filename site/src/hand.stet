@@ -24,18 +24,20 @@ type Run { start: Layout, held: Target, offset: Point, is_untied: Bool, revision
 
 fn Run.outcome(self) -> Edit { @held.moved(@start, @offset, is_untied: @is_untied) }
 
+// A selection is kept with the layout that was `shown`, so that after an Undo it can't mean some
+// other piece. Its edit is kept as it was made, since a gate may only be passing over another.
+type Selection { made_by: Edit, shown: Layout }
+
 pub var tool = Tool.move
 
 var drag: Drag? = none
 var run: Run? = none
 var pointer_at: (Vector, F64)? = none
 
-// A selection is kept with its layout, so that after an Undo it can't mean some other piece. Its
-// gates aren't joined, since one of them may only be passing over another.
-var latest: Edit? = none
+var latest: Selection? = none
 
-pub live selected = if @latest?.with_gates_joined() is some(it) and it.layout == desk.layout {
-  it.selected
+pub live selected = if @latest is some(it) and it.shown == desk.layout {
+  it.made_by.selected_in(it.shown)
 } else {
   none
 }
@@ -63,15 +65,18 @@ pub fn choose(chosen: Tool) {
 
 pub fn select(take target: Target?) {
   @run = none
-  @latest = Edit { layout: desk.layout, selected: target }
+  remember(Edit { layout: desk.layout, selected: target })
 }
+
+// The desk has to be showing this edit already.
+fn remember(outcome: Edit) { @latest = Selection { made_by: outcome, shown: desk.layout } }
 
 // Moves what's selected a little farther, from where it was when the run of keys began.
 pub fn nudge(by: Point, has_shift: Bool) {
   if @selected is none { return }
   going = if @run is some(it) and it.revision == desk.revision { @run } else { none }
   if going is none { select(@selected) }
-  some(Edit { layout: start, selected: some(held) }) = copy @latest else return
+  some(Edit { layout: start, selected: some(held) }) = copy @latest?.made_by else return
   is_untied = has_shift and held is :piece(_)
 
   // Shift unties a piece from where it is now, and it stays untied for the rest of the run.
@@ -121,7 +126,7 @@ pub fn move(event: PointerEvent) {
   current.stroke.line.to = end
   if not current.stroke.is_click() { current.has_moved = true }
   proposed = if current.stroke.is_click() { none } else { current.stroke.applied_to(current.start) }
-  fits = proposed?.layout.with_gates_joined().is_sound() else true
+  fits = proposed.map(it => desk.saved.with_layout(it.layout) is not none) else true
 
   // A move that doesn't fit stays where it last did, and anything else that doesn't isn't drawn.
   if fits { current.outcome = proposed } else if @tool is not :move { current.outcome = none }
@@ -159,7 +164,7 @@ pub fn draw(stroke: Stroke) {
 // Saves an edit, or says why it can't be made.
 pub fn apply(outcome: Edit) {
   if desk.save_layout(outcome.layout) {
-    @latest = outcome
+    remember(outcome)
   } else if outcome.layout.fences.size > max_fences or outcome.layout.gates.size > max_gates {
     toasts.show("A plan can have {max_fences} fences and {max_gates} gates.", kind: :warning)
   } else {
@@ -186,7 +191,7 @@ fn show(current: Drag) {
 
   outcome = current.outcome else unchanged
   desk.preview(desk.saved.with_layout(outcome.layout) else return)
-  @latest = outcome
+  remember(outcome)
 }
 
 fn under(with_tool: Tool, at: Vector, slack: F64) -> Target? {

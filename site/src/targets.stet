@@ -85,20 +85,19 @@ pub fn Target.posts(self, layout: Layout) -> List<Point> {
   }
 }
 
-// A layout after a change, and what's selected in it.
+// A layout after a change, and what's selected in it. Its gates may overlap, until a plan takes it.
 pub data Edit { layout: Layout, selected: Target? = none }
 
-// A gate that's selected, or a post of one, gives way to the gate that it becomes part of.
-pub fn Edit.with_gates_joined(self) -> Edit {
-  layout = @layout.with_gates_joined()
+// What's selected in the plan that took this edit, whose layout is `joined`. A gate, or a post of
+// one, gives way to the gate that it has become part of.
+pub fn Edit.selected_in(self, joined: Layout) -> Target? {
   inside = match @selected {
     some(:piece(:gate(index))) => @layout.gates[index].middle()
-    some(:post(post)) if not layout.ends().has(post) => post
-    else => return Edit { ..self, layout }
+    some(:post(post)) if not joined.ends().has(post) => post
+    else => return @selected
   }
 
-  index = layout.gates.find_where(gate => gate.has(inside))
-  Edit { layout, selected: index.map(it => Target.piece(:gate(it))) }
+  :piece(:gate(try joined.gates.find_where(gate => gate.has(inside))))
 }
 
 // Whatever is tied to the target stretches to follow it, unless it's a piece that `is_untied`. An
