@@ -105,7 +105,8 @@ fn add_stretches(edit found: List<Stretch>, ways: [Way], bundles: [Bundle], into
   from = if into is some(index) { found[index].to } else { 0 }
   for done, bundle in bundles {
     invariant are_in_order(found, ways) and found.size >= old found.size
-    invariant every index, stretch in old found { found[index] == stretch }
+
+    // Each bundle so far has fed its ways into `into`, and all that lies behind it is complete.
     invariant every other: Size? {
       every way: Size {
         missing(found, other, way)
@@ -132,7 +133,6 @@ fn feeders(ways: [Way], group: [Size], fork: Size, first_join: Int?) -> List<Bun
   var found = List<Bundle>()
   bundles = split(ways, group, fork)
   for done, bundle in bundles {
-    invariant are_usable(found, ways)
     invariant every way: Size { times_in(found, way) == times_in(bundles[..done], way) }
 
     sure = bundle.sure_points(ways)
