@@ -46,14 +46,15 @@ crowds. Read [Limits](#limits) before you rely on a plan of your own.
 ## What's proved, and what's only tested
 
 A proof covers every plan, while a test tries only some. No proof here rules out a crash, or a
-calculation that never ends. **These things are only tested, though most of the figures rest on
-them:**
+calculation that never ends.
 
-- How many people a lane holds is only tested, so lanes that held nobody would meet every proof. So
-  are which areas are fenced in, that they hold no fewer for it, that blind or pinched branches stay
-  empty, which way people face, and that they stand between their lane's sides.
-- Where lanes merge, which gates they take turns at, and which gates are unused are only tested. The
-  proofs about turns take those as given. Tests also show that in a plan that's its own mirror
+**Most of the figures rest on things that are only tested.**
+
+- Only tests check how many people a lane holds, so lanes that held nobody would meet every proof.
+  The same goes for which areas are fenced in, that they hold no fewer for it, that blind or pinched
+  branches stay empty, which way people face, and that they stand between their lane's sides.
+- Only tests check where lanes merge, which gates they take turns at, and which gates are unused.
+  The proofs about turns take those as given. Tests also show that in a plan that's its own mirror
   image, entrances that mirror each other get the same share.
 - The waits and spills are only tested, against answers worked out by hand and a simple model of one
   lane. So are shares such as "1 seat in 4", and the reason that's given for a long wait.
